@@ -1,0 +1,36 @@
+// The catalog: what every region may know. It has a folder of its own, and never holds a field's
+// value.
+import error
+import json { Json }
+import server/saved_state { Tx }
+import server/store
+import ./names { Region }
+
+// A clerk writes records, and an analyst defines and runs reports. Both may read records.
+pub type Role = clerk | analyst
+
+pub type Holder = Text where 1 <= it.size <= 200
+
+// A key never changes, so a request that is under way can't find itself in another region.
+pub data Key is Json { holder: Holder, region: Region, role: Role }
+
+pub type Catalog {
+  pub keys: store.Table<Text, Key> = store.Table(),  // By the token's hash, which is the key's id.
+}
+
+pub Catalog is store.Tables
+
+pub const database = saved_state.Database<Catalog>.new()
+
+pub Catalog is saved_state.Stored {
+  fn rules(before: Catalog, after: Catalog, edit tx: Tx) {
+    keys_are_fixed =
+      after.keys.all_changes(before.keys, (_, was, now) => was is none or now is none)
+    tx.guard_rule("a key is never edited", keys_are_fixed)
+  }
+
+  fn check_caller(self, user: saved_state.AppUser, _now: Moment) {
+    hash = user.key_hash else return
+    if not @keys.has(hash) { fail error.new(401, code: "key_revoked") }
+  }
+}

@@ -1,0 +1,42 @@
+// A service whose fields stay in their own regions. NOTES.md lists the rules that must always hold.
+
+import settings
+import system
+import server/config
+import server/http
+import server/saved_state
+import ./access
+import ./catalog { database }
+import ./deployment
+import ./key_routes
+import ./problems
+
+fn add_routes(edit router: http.Router<Text>) {
+  key_routes.add_routes(edit router)
+  router.health("/healthz", () => true)
+}
+
+fn main() {
+  system.private_file_modes()  // so that this machine's other users can't read what it saves
+  host = settings.host("HOST") else "127.0.0.1"
+  port = settings.port("PORT") else 8080
+  folder = settings.path("DATA") else "data"
+  admins = config.tokens_from_env("ADMIN_TOKENS")
+  deployed = deployment.from_settings()
+  http_config = http.Config { staff_role: access.admin_role }
+
+  // Check the settings first, since opening the data may upgrade it, and that can't be undone.
+  http_config.validate(host)
+  with saved_state.Store = database.open_in("{folder}/catalog"),
+      settings.Given = settings.give(deployed) {
+    http.serve(
+      host,
+      port,
+      http_config,
+      request => access.sign_in(admins, request),
+      problems.respond,
+      add_routes,
+      store: database.upkeep(),
+    )
+  }
+}

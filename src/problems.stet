@@ -1,0 +1,21 @@
+// How a request is refused. What a client sent may be restricted, so an explanation travels as an
+// error's sentence, which reaches the client and never the log.
+import error
+import json
+import server/http
+
+pub fn invalid(field: Str, message: Str) -> error.Error {
+  about(error.bad_request(code: "invalid"), field, message)
+}
+
+fn about(take failure: error.Error, field: Str, message: Str) -> error.Error {
+  error.with_sentence(failure, "It was refused.", [("message", message), ("field", field)])
+}
+
+// Every failure comes here, whether it's a handler's or the library's.
+pub fn respond(request: http.Request, failure: error.Error) -> http.Response {
+  (_, details) = failure.sentence() else return http.coded_errors(request, failure)
+  var body = json.object().put("error", failure.client_code())
+  for (name, text) in details { body = body.put(name, text) }
+  http.json(failure.status, body.finish())
+}
