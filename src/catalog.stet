@@ -5,6 +5,7 @@ import json { Json }
 import server/saved_state { Tx }
 import server/store
 import ./names { Region }
+import ./schema { RecordType }
 
 // A clerk writes records, and an analyst defines and runs reports. Both may read records.
 pub type Role = clerk | analyst
@@ -16,6 +17,7 @@ pub data Key is Json { holder: Holder, region: Region, role: Role }
 
 pub type Catalog {
   pub keys: store.Table<Text, Key> = store.Table(),  // By the token's hash, which is the key's id.
+  pub types: store.Table<Text, RecordType> = store.Table(),
 }
 
 pub Catalog is store.Tables
@@ -27,6 +29,14 @@ pub Catalog is saved_state.Stored {
     keys_are_fixed =
       after.keys.all_changes(before.keys, (_, was, now) => was is none or now is none)
     tx.guard_rule("a key is never edited", keys_are_fixed)
+
+    fields_stay = after.types.all_changes(before.types, (_, was, now) => {
+      not (was is some(earlier)
+        and now is some(later)
+        and later.stranded_field(earlier) is not none)
+    })
+
+    tx.guard_rule("a field keeps its kind and its region", fields_stay)
   }
 
   fn check_caller(self, user: saved_state.AppUser, _now: Moment) {

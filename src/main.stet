@@ -10,9 +10,11 @@ import ./catalog { database }
 import ./deployment
 import ./key_routes
 import ./problems
+import ./type_routes
 
 fn add_routes(edit router: http.Router<Text>) {
   key_routes.add_routes(edit router)
+  type_routes.add_routes(edit router)
   router.health("/healthz", () => true)
 }
 

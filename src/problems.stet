@@ -8,6 +8,10 @@ pub fn invalid(field: Str, message: Str) -> error.Error {
   about(error.bad_request(code: "invalid"), field, message)
 }
 
+pub fn conflict(field: Str, message: Str) -> error.Error {
+  about(error.conflict(code: "conflict"), field, message)
+}
+
 fn about(take failure: error.Error, field: Str, message: Str) -> error.Error {
   error.with_sentence(failure, "It was refused.", [("message", message), ("field", field)])
 }

@@ -19,3 +19,20 @@ pub fn hire(region: Str, role: Str) -> TestClient {
   key = json.object().put("holder", name).put("region", region).put("role", role).finish()
   as_user(name).with_login(admin().post("/keys", key), "token")
 }
+
+// The alloy and the cost stay in Germany, the hours stay in France, and the US may have some
+// totals.
+pub const batch_type = """
+  \{"fields": \{
+    "plant":    \{"kind": "text",    "kept_in": "us", "read_in": ["de", "fr", "us"]},
+    "made":     \{"kind": "date",    "kept_in": "us", "read_in": ["de", "fr", "us"]},
+    "alloy":    \{"kind": "text",    "kept_in": "de", "read_in": ["de"]},
+    "cost":     \{"kind": "number",  "kept_in": "de", "read_in": ["de"]},
+    "scrapped": \{"kind": "boolean", "kept_in": "de", "read_in": ["de", "fr"]},
+    "hours":    \{"kind": "number",  "kept_in": "fr", "read_in": ["fr"]}},
+   "totals": [\{"read_in": ["us"], "sum": ["cost", "hours"], "by": ["plant", "scrapped"]}]}
+  """
+
+pub fn define_batch() {
+  expect admin().put("/types/batch", batch_type).status() == 200
+}

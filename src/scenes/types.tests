@@ -1,0 +1,58 @@
+import server/scenarios { anonymous }
+import ./company { admin, batch_type, define_batch, hire, with_server }
+
+with scenarios
+
+test "an administrator defines a type, and anyone with a key can look it up" {
+  with_server(() => {
+    analyst = hire("us", "analyst")
+    expect analyst.put("/types/batch", batch_type).status() == 403
+    expect analyst.get("/types/batch").status() == 404
+
+    define_batch()
+    expect analyst.get("/types").body == `{"types":["batch"]}`
+    expect analyst.get("/types/batch").json_at("fields.alloy")
+      == `{"kind":"text","kept_in":"de","read_in":["de"]}`
+    expect anonymous().get("/types/batch").status() == 401
+  })
+}
+
+test "a definition that doesn't fit together is refused" {
+  with_server(() => {
+    mistakes = [
+      (`"kept_in": "fr"`, `"kept_in": "us"`, "fields.hours"),
+      (`, "read_in": ["fr"]`, "", "fields.hours.read_in"),
+      (`["de", "fr"]`, `["de", "uk"]`, "read_in"),
+      (`["us"]`, `["uk"]`, "read_in"),
+      (`["cost", "hours"]`, `["alloy"]`, "totals[0].sum"),
+      (`["cost", "hours"]`, `["price"]`, "totals[0].sum"),
+      (`["plant", "scrapped"]`, `["line"]`, "totals[0].by"),
+      (`["plant", "scrapped"]`, `["cost"]`, "totals[0].by"),
+    ]
+    for (right, wrong, field) in mistakes {
+      refusal = admin().put("/types/batch", batch_type.replace(right, wrong))
+      expect refusal.status() == 400 and refusal.text_at("field") == field
+    }
+
+    expect admin().put("/types/batch", `{"fields":{}}`).status() == 400
+    expect admin().get("/types").int_at("types.size") == 0
+  })
+}
+
+test "a field's readers can change, but not its name, kind or home" {
+  with_server(() => {
+    define_batch()
+    changes = [
+      (`"alloy"`, `"metal"`, "fields.alloy"),
+      (`"date"`, `"text"`, "fields.made"),
+      (`"kept_in": "fr", "read_in": ["fr"]`, `"kept_in": "de", "read_in": ["de"]`, "fields.hours"),
+    ]
+    for (was, now, field) in changes {
+      refusal = admin().put("/types/batch", batch_type.replace(was, now))
+      expect refusal.status() == 409 and refusal.text_at("field") == field
+    }
+
+    expect admin().put("/types/batch", batch_type.replace(`["de", "fr"]`, `["de"]`)).status() == 200
+    expect admin().get("/types/batch").json_at("fields.scrapped.read_in") == `["de"]`
+  })
+}

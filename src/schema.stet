@@ -1,0 +1,62 @@
+// Record types: their fields, where each may be kept and read, and which totals may go further.
+import json { Json }
+import ./names { Name, Region }
+import ./problems
+
+pub type Kind = text | number | date | boolean
+
+// Its values are saved in the folder of `kept_in` alone. The regions in `read_in` may be shown
+// them, and may work on them in a step of a report.
+pub data Field { kind: Kind, kept_in: Region, read_in: List<Region> }
+  where read_in.has(kept_in), "must have its kept_in among its read_in"
+
+// Lets the regions in `read_in` learn the number of records, and the sum of each field in `sum`,
+// for each combination of the values of the fields in `by`.
+pub data Allowance { read_in: List<Region>, sum: List<Name> = [], by: List<Name> = [] }
+
+pub data RecordType { fields: Map<Name, Field>, totals: List<Allowance> = [] }
+pub RecordType is Json
+
+const max_fields = 200
+
+// Every region that this type mentions.
+pub fn RecordType.regions(self) -> Set<Region> {
+  var regions = Set<Region>()
+  for _, field in @fields { regions.extend(field.read_in) }
+  for allowance in @totals { regions.extend(allowance.read_in) }
+  regions
+}
+
+// Refuses a definition whose parts don't fit together.
+pub fn RecordType.validate(self) {
+  if not (1 <= @fields.size <= max_fields) {
+    fail problems.invalid("fields", "A type has 1 to {max_fields} fields.")
+  }
+
+  for index, allowance in @totals {
+    for name in allowance.sum {
+      if @fields.get(name)?.kind != :number {
+        fail problems.invalid("totals[{index}].sum", "There is no number field {name}.")
+      }
+    }
+
+    for name in allowance.by {
+      path = "totals[{index}].by"
+      if not @fields.has(name) { fail problems.invalid(path, "There is no field {name}.") }
+      if allowance.sum.has(name) {
+        fail problems.invalid(path, "Breaking a total of {name} down by {name} shows each value.")
+      }
+    }
+  }
+}
+
+// Returns a field of `earlier` that this definition drops, moves or gives another kind. Its saved
+// values would be left behind, in a region that might no longer be allowed them.
+pub fn RecordType.stranded_field(self, earlier: RecordType) -> Name? {
+  for name, was in earlier.fields {
+    now = @fields.get(name) else return name
+    if now.kind != was.kind or now.kept_in != was.kept_in { return name }
+  }
+
+  none
+}

@@ -1,0 +1,45 @@
+// Administrators define record types, and anyone with a key may look them up.
+import error
+import json { Json }
+import server/http { Request, Response, SignedIn }
+import server/verbs { Verbs }
+import ./access { Admin }
+import ./catalog { database }
+import ./deployment
+import ./names { Name }
+import ./problems
+import ./schema { RecordType }
+
+pub fn add_routes(edit router: http.Router<Text>) {
+  // allow(mass-assignment): an administrator chooses all of a type's definition.
+  router.write("PUT /types/:name", define)
+  router.read("GET /types", list)
+  router.read("GET /types/:name", show)
+}
+
+fn define(admin: Admin, request: Request, name: Name, record_type: RecordType) -> Response {
+  record_type.validate()
+  for region in record_type.regions() { deployment.check_region("read_in", region) }
+  database.write(request, admin, (catalog, _) => {
+    if catalog.types.get(name) is some(earlier)
+        and record_type.stranded_field(earlier) is some(field) {
+      fail problems.conflict(
+        "fields.{field}",
+        "A field can't be dropped, moved or given another kind.",
+      )
+    }
+
+    catalog.types.put(name, record_type)
+    http.json_of(200, record_type)
+  })
+}
+
+data TypeList is Json { types: List<Text> }
+
+fn list(_: SignedIn<Text>, request: Request) -> TypeList {
+  database.read(request, catalog => TypeList { types: catalog.types.all().keys() })
+}
+
+fn show(_: SignedIn<Text>, name: Name) -> RecordType {
+  error.found(database.state().types.get(name))
+}
