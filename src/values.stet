@@ -1,0 +1,63 @@
+// What a field holds, and how that's read from JSON, written to it and compared.
+import json
+import time
+import ./schema { Kind }
+
+// A number is exact, and counted in ten-thousandths. One that's sent in has to fit in an Amount,
+// and the rest of the i128 is room for totals.
+pub type Value = missing | boolean(Bool) | number(i128) | date(time.Date) | text(Text)
+
+type Amount = Decimal(4)
+pub const units_in_one = 10_000
+
+const max_text_bytes = 4_000
+
+// Returns none if what was sent isn't of this kind. A null is a missing value of any kind.
+pub fn from_json(kind: Kind, sent: json.Tree) -> Value? {
+  match (kind, sent) {
+    (_, :null) => :missing
+    (:boolean, :bool(truth)) => :boolean(truth)
+    (:number, :number(number)) => :number((try Amount.read(number.source)).units)
+    (:date, :text(text)) => :date(try time.Date.parse(text))
+    (:text, :text(text)) if text.size <= max_text_bytes => :text(text)
+    else => none
+  }
+}
+
+// What `from_json` accepts, in words.
+pub fn expected(kind: Kind) -> Text {
+  match kind {
+    :boolean => "true or false"
+    :number => "a number of up to 4 decimal places, within 922 trillion of zero"
+    :date => "a date such as 2027-01-31"
+    :text => "a text of up to {max_text_bytes} bytes"
+  }
+}
+
+pub fn Value.to_json(self) -> json.Tree {
+  match self {
+    :missing => :null
+    :boolean(truth) => :bool(truth)
+    :number(units) => :number(json.Number.of(digits(units)) else panic("digits make a number"))
+    :date(date) => :text("{date}")
+    :text(text) => :text(text)
+  }
+}
+
+fn digits(units: i128) -> Text {
+  sign = if units < 0 { "-" } else { "" }
+  whole = (units / units_in_one).abs()
+  fraction = Int(units % units_in_one).abs()
+  "{sign}{whole}.{fraction.zero_pad(4)}".without_trailing_zeros()
+}
+
+// Orders the values of one kind, with a missing one first and text by its code points.
+pub fn Value.sort_key(self) -> (Bool, i128, Str) {
+  match self {
+    :missing => (false, 0, "")
+    :boolean(truth) => (true, if truth { 1 } else { 0 }, "")
+    :number(units) => (true, units, "")
+    :date(date) => (true, date.day_number(), "")
+    :text(text) => (true, 0, text)
+  }
+}
