@@ -1,0 +1,25 @@
+// Every value is saved by itself, in a cell, so that each can be in its own field's region.
+import ./names { Region }
+import ./schema { Field }
+import ./values { Value }
+
+pub type Address = (Text, Text, Text)
+
+pub fn in_record(type_name: Str, field_name: Str, id: Str) -> Address {
+  (type_name, field_name, id)
+}
+
+// A value on its way to a region's folder. Only `put` makes one, so nothing else chooses the
+// region. Saving a missing value empties the cell.
+pub type Put {
+  pub readonly region: Region,
+  pub readonly address: Address,
+  pub readonly value: Value,
+}
+
+pub fn put(field: Field, take address: Address, take value: Value) -> Put {
+  claim result.region == field.kept_in
+  claim field.read_in.has(result.region)
+
+  Put { region: field.kept_in, address, value }
+}

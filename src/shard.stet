@@ -1,0 +1,74 @@
+// What one region's folder holds.
+//
+// A write can span several folders, and has to be saved in all or none. So writes are numbered, and
+// each folder first *stages* its part. One change to the catalog then *commits* the write, by
+// recording its number for each of those regions. A staged cell counts only once its write is the
+// committed one, so it doesn't matter when the folder *settles* it among the others.
+import error
+import server/saved_state { Tx }
+import server/store
+import ./cells { Address, Put }
+import ./names { Region }
+import ./values { Value }
+
+pub type Shard {
+  region: Region? = none,  // Set by the first write.
+  settled: store.Table<Address, Value> = store.Table(),
+  settled_write: Int = 0,
+  staged: store.Table<Address, Value> = store.Table(),
+  staged_write: Int = 0,
+}
+
+pub Shard is store.Tables
+
+// This is whichever region's store the calling task has open.
+pub const database = saved_state.Database<Shard>.new()
+
+pub Shard is saved_state.Stored {
+  fn rules(before: Shard, after: Shard, edit tx: Tx) {
+    tx.guard_rule(
+      "a folder stays one region's",
+      before.region is none or after.region == before.region,
+    )
+  }
+}
+
+// One region's part of a write. `committed` is the last write that the catalog has for the region.
+pub data Part { region: Region, write: Int, committed: Int, puts: List<Put> }
+  where every put in puts { put.region == region }
+
+// Returns false if this is another region's folder, or if it and the catalog are copies from
+// different times. Reading it would then give wrong answers.
+pub fn Shard.is_in_step(self, region: Region, committed: Int) -> Bool {
+  (@region is none or @region == region)
+    and (committed == @settled_write or committed == @staged_write)
+}
+
+pub fn Shard.get(self, committed: Int, address: Address) -> Value {
+  if committed == @staged_write and @staged.get(address) is some(value) { return value }
+  @settled.get(address) else :missing
+}
+
+// Stages a part, in place of any earlier one that was never committed.
+pub fn Shard.stage(edit self, part: Part) {
+  if part.write <= @staged_write or not @is_in_step(part.region, part.committed) {
+    fail error.other("write {part.write} is out of step with a region's folder")
+  }
+
+  @settle(part.committed)
+  @region = part.region
+  @staged.clear()
+  for put in part.puts { @staged.put(put.address, put.value) }
+  @staged_write = part.write
+}
+
+// Moves the staged cells in among the others, if they're those of the committed write.
+pub fn Shard.settle(edit self, committed: Int) {
+  if committed != @staged_write { return }
+  for (address, value) in @staged.all().to_list() {
+    if value is :missing { @settled.remove(address) } else { @settled.put(address, value) }
+  }
+
+  @staged.clear()
+  @settled_write = committed
+}
