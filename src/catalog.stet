@@ -18,11 +18,24 @@ pub data Key is Json { holder: Holder, region: Region, role: Role }
 pub type Catalog {
   pub keys: store.Table<Text, Key> = store.Table(),  // By the token's hash, which is the key's id.
   pub types: store.Table<Text, RecordType> = store.Table(),
+
+  // The number of the last write that each region had a part in (see shard.stet).
+  committed_writes: store.Table<Text, Int> = store.Table(),
 }
 
 pub Catalog is store.Tables
 
 pub const database = saved_state.Database<Catalog>.new()
+
+pub fn Catalog.committed_write(self, region: Region) -> Int {
+  @committed_writes.get(region) else 0  // Writes are numbered from 1.
+}
+
+pub fn Catalog.regions_in_use(self) -> Set<Region> {
+  var regions = Set.of(@keys.all().values().map(key => key.region))
+  for record_type in @types.all().values() { regions.add_all(record_type.regions()) }
+  regions
+}
 
 pub Catalog is saved_state.Stored {
   fn rules(before: Catalog, after: Catalog, edit tx: Tx) {

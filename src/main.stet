@@ -4,12 +4,14 @@ import settings
 import system
 import server/config
 import server/http
+import server/mailbox
 import server/saved_state
 import ./access
-import ./catalog { database }
+import ./catalog { Catalog, database }
 import ./deployment
 import ./key_routes
 import ./problems
+import ./regions
 import ./type_routes
 
 fn add_routes(edit router: http.Router<Text>) {
@@ -29,16 +31,22 @@ fn main() {
 
   // Check the settings first, since opening the data may upgrade it, and that can't be undone.
   http_config.validate(host)
-  with saved_state.Store = database.open_in("{folder}/catalog"),
-      settings.Given = settings.give(deployed) {
-    http.serve(
-      host,
-      port,
-      http_config,
-      request => access.sign_in(admins, request),
-      problems.respond,
-      add_routes,
-      store: database.upkeep(),
-    )
+  with saved_state.Store<Catalog> = database.open_in("{folder}/catalog"),
+      settings.Given = settings.give(deployed),
+      regions.Orders = mailbox.new(),
+      regions.Desks = regions.DeskState() {
+    // This serves on one core, which is what lets a request take the catalog and every region's
+    // state at the same instant. Long reads still move to helper threads.
+    regions.run_during(regions.open(folder, deployed.regions), () => {
+      http.serve(
+        host,
+        port,
+        http_config,
+        request => access.sign_in(admins, request),
+        problems.respond,
+        add_routes,
+        store: database.upkeep(),
+      )
+    })
   }
 }

@@ -31,6 +31,10 @@ pub Shard is saved_state.Stored {
       before.region is none or after.region == before.region,
     )
   }
+
+  fn check_caller(self, _user: saved_state.AppUser, _now: Moment) {
+    fail error.other("only a region's own task changes its folder")
+  }
 }
 
 // One region's part of a write. `committed` is the last write that the catalog has for the region.
