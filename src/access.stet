@@ -1,9 +1,12 @@
 // Who is calling, and from which region. An administrator has no region, and so reads no values.
 import codec
+import error
 import server/auth
 import server/config
 import server/http
-import ./catalog { database }
+import server/verbs
+import ./catalog { database, Role }
+import ./names { Region }
 
 pub const admin_role = 1
 
@@ -18,4 +21,31 @@ pub fn sign_in(admins: config.Tokens, request: http.SignInRequest) -> auth.SignI
     id = codec.hex(hash)
     if database.state().keys.has(id) { :found(id, 0) } else { :unknown }
   })
+}
+
+// Someone who has a key of either role, and the region that it was issued for.
+pub check Employee { pub readonly region: Region }
+
+pub check Clerk { pub readonly caller: http.SignedIn<Text>, pub readonly region: Region }
+
+pub Employee is verbs.Caller<Text> {
+  checks = ["key"]
+  fn admit(take by: http.SignedIn<Text>, _given: (), edit _tx: verbs.NoDatabase) -> Employee {
+    Employee { region: region_of(by, Role.all) }
+  }
+}
+
+pub Clerk is verbs.Caller<Text> {
+  checks = ["key", "clerk"]
+  fn admit(take by: http.SignedIn<Text>, _given: (), edit _tx: verbs.NoDatabase) -> Clerk {
+    region = region_of(by, [:clerk])
+    Clerk { caller: by, region }
+  }
+}
+
+fn region_of(caller: http.SignedIn<Text>, roles: [Role]) -> Region {
+  if caller.role == admin_role { fail error.forbidden(code: "wrong_role") }
+  key = database.state().keys.get(caller.id) else fail error.new(401, code: "key_revoked")
+  if not roles.has(key.role) { fail error.forbidden(code: "wrong_role") }
+  key.region
 }

@@ -18,9 +18,11 @@ pub data Key is Json { holder: Holder, region: Region, role: Role }
 pub type Catalog {
   pub keys: store.Table<Text, Key> = store.Table(),  // By the token's hash, which is the key's id.
   pub types: store.Table<Text, RecordType> = store.Table(),
+  pub records: store.Table<(Text, Text), Bool> = store.Table(),  // A set of types' names and ids.
 
   // The number of the last write that each region had a part in (see shard.stet).
   committed_writes: store.Table<Text, Int> = store.Table(),
+  writes_begun: Int = 0,
 }
 
 pub Catalog is store.Tables
@@ -29,6 +31,17 @@ pub const database = saved_state.Database<Catalog>.new()
 
 pub fn Catalog.committed_write(self, region: Region) -> Int {
   @committed_writes.get(region) else 0  // Writes are numbered from 1.
+}
+
+// Returns the number of a new write. No earlier one can be committed after this.
+pub fn Catalog.begin_write(edit self) -> Int {
+  @writes_begun += 1
+  @writes_begun
+}
+
+pub fn Catalog.commit_write(edit self, write: Int, regions: [Region]) {
+  if write != @writes_begun { fail error.unavailable("a later write has begun") }
+  for region in regions { @committed_writes.put(region, write) }
 }
 
 pub fn Catalog.regions_in_use(self) -> Set<Region> {

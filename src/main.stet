@@ -1,5 +1,6 @@
 // A service whose fields stay in their own regions. NOTES.md lists the rules that must always hold.
 
+import semaphore
 import settings
 import system
 import server/config
@@ -11,12 +12,15 @@ import ./catalog { Catalog, database }
 import ./deployment
 import ./key_routes
 import ./problems
+import ./record_routes
 import ./regions
+import ./writes
 import ./type_routes
 
 fn add_routes(edit router: http.Router<Text>) {
   key_routes.add_routes(edit router)
   type_routes.add_routes(edit router)
+  record_routes.add_routes(edit router)
   router.health("/healthz", () => true)
 }
 
@@ -33,6 +37,7 @@ fn main() {
   http_config.validate(host)
   with saved_state.Store<Catalog> = database.open_in("{folder}/catalog"),
       settings.Given = settings.give(deployed),
+      writes.Turns = semaphore.Semaphore(1),
       regions.Orders = mailbox.new(),
       regions.Desks = regions.DeskState() {
     // This serves on one core, which is what lets a request take the catalog and every region's

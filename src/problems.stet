@@ -12,6 +12,17 @@ pub fn conflict(field: Str, message: Str) -> error.Error {
   about(error.conflict(code: "conflict"), field, message)
 }
 
+// `field` is a type's field, as in batch.cost, that the caller's region may not use in this way.
+pub fn restricted(field: Str, message: Str) -> error.Error {
+  about(error.forbidden(code: "restricted"), field, message)
+}
+
+pub fn too_large(status: u16, message: Str) -> error.Error {
+  error.with_sentence(error.new(status, code: "too_large"), "It was refused.", [
+    ("message", message),
+  ])
+}
+
 fn about(take failure: error.Error, field: Str, message: Str) -> error.Error {
   error.with_sentence(failure, "It was refused.", [("message", message), ("field", field)])
 }

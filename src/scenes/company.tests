@@ -1,7 +1,7 @@
 // The set-up that the scenes share. They run the real server on a simulated network, disk and
 // clock.
 import json
-import server/scenarios { TestClient, as_user }
+import server/scenarios { Reply, TestClient, as_user }
 import ../main
 
 const admin_token = "an-admin-token-for-the-tests"
@@ -35,4 +35,11 @@ pub const batch_type = """
 
 pub fn define_batch() {
   expect admin().put("/types/batch", batch_type).status() == 200
+}
+
+pub fn save(clerk: TestClient, id: Str, fields: Str, type_name: Str = "batch") -> Reply {
+  clerk.post(
+    "/types/{type_name}/records",
+    "\{\"records\":[\{\"id\":\"{id}\",\"fields\":{fields}}]}",
+  )
 }

@@ -1,0 +1,97 @@
+// Clerks save records. A caller can only write and read the fields that their region may read.
+import error
+import json { Json }
+import server/http { Request, Response }
+import server/verbs { Verbs }
+import ./access { Clerk, Employee }
+import ./cells { Put }
+import ./names { Name, RecordId, Region }
+import ./problems
+import ./schema { RecordType }
+import ./snapshot { Snapshot }
+import ./values
+import ./writes
+
+pub fn add_routes(edit router: http.Router<Text>) {
+  // Without `sensitive`, the catalog would keep a hash of the body with an idempotency key.
+  router.with(http.Options { sensitive: true, cpu: 10s }, group => {
+    group.write("POST /types/:name/records", save)
+  })
+
+  router.read("GET /types/:name/records/:id", show)
+}
+
+// These keep a write well within what one change to a store may hold.
+const max_records = 10_000
+const max_values = 50_000
+
+data SentRecord { id: RecordId, fields: Map<Name, json.Tree> }
+data SentRecords is Json { records: List<SentRecord> }
+data Saved is Json { saved: Int }
+
+fn save(clerk: Clerk, request: Request, name: Name, sent: SentRecords) -> Response {
+  records = sent.records
+  if records.size > max_records or records.sum(record => record.fields.size) > max_values {
+    fail problems.too_large(
+      413,
+      "A write has at most {max_records} records and {max_values} values.",
+    )
+  }
+
+  writes.save(
+    request,
+    clerk.caller,
+    catalog => puts_for(name, error.found(catalog.types.get(name)), records, clerk.region),
+    catalog => {
+      for record in records { catalog.records.put((name, record.id), true) }
+      http.json_of(200, Saved { saved: records.size })
+    },
+  )
+}
+
+fn puts_for(name: Name, record_type: RecordType, records: [SentRecord], from: Region) -> List<Put> {
+  var puts = List<Put>()
+  for index, record in records {
+    for field_name, sent in record.fields {
+      path = "records[{index}].fields.{field_name}"
+      field = record_type.fields.get(field_name)
+        else fail problems.invalid(path, "There is no such field.")
+      if not field.read_in.has(from) {
+        fail problems.restricted("{name}.{field_name}", "It can't be written from {from}.")
+      }
+
+      value = values.from_json(field.kind, sent)
+        else fail problems.invalid(path, "It must be {values.expected(field.kind)}, or null.")
+      puts.push(cells.put(field, cells.in_record(name, field_name, record.id), value))
+    }
+  }
+
+  puts
+}
+
+data RecordView is Json { id: Text, fields: Map<Text, json.Tree>, withheld: List<Text> }
+
+fn view(
+  saved: Snapshot,
+  name: Name,
+  record_type: RecordType,
+  id: Str,
+  reader: Region,
+) -> RecordView {
+  var shown = RecordView { id, fields: Map(), withheld: [] }
+  for field_name, field in record_type.fields {
+    match saved.read_for(reader, field, cells.in_record(name, field_name, id)) {
+      some(value) => shown.fields[field_name] = value.to_json()
+      none => shown.withheld.push(field_name)
+    }
+  }
+
+  shown
+}
+
+fn show(employee: Employee, name: Name, id: RecordId) -> RecordView {
+  saved = snapshot.now()
+  record_type = error.found(saved.catalog.types.get(name))
+  _ = error.found(saved.catalog.records.get((name, id)))
+  view(saved, name, record_type, id, employee.region)
+}
