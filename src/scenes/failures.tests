@@ -1,0 +1,116 @@
+// A write reaches several folders. These scenes try to catch one half done.
+import tasks
+import server/scenarios {
+  Reply, TestClient, checkpoint, kill, main_host, power_loss, set_disk_fault, start,
+}
+import ./company { define_batch, hire, save, with_server }
+
+with scenarios
+
+// Writes the same number to a field that's kept in the US and to one that's kept in Germany.
+fn write_both(clerk: TestClient, number: Int) -> Reply {
+  save(clerk, "b1", "\{\"plant\":\"{number}\",\"cost\":{number}}")
+}
+
+fn read_both(clerk: TestClient) -> Int {
+  record = clerk.get("/types/batch/records/b1")
+  expect record.text_at("fields.plant") == record.json_at("fields.cost")
+  record.int_at("fields.cost")
+}
+
+fn first_write() -> TestClient {
+  define_batch()
+  clerk = hire("de", "clerk")
+  expect write_both(clerk, 1).status() == 200
+  clerk
+}
+
+test "whatever fails, a write is in all of its folders or in none, and stays that way" {
+  set_time_limit(5m)
+  with_server(() => {
+    clerk = first_write()
+    reply = simulate(() => write_both(clerk, 2))
+    found = read_both(clerk)
+    expect found == 2 or (found == 1 and reply.end is not :status(200))
+
+    // This one only reaches Germany's folder, where it replaces whatever is still staged.
+    expect save(clerk, "b1", `{"alloy":"X-17"}`).status() == 200
+    found_later = read_both(clerk)
+    expect found_later >= found
+
+    power_loss()
+    start([])
+    expect read_both(clerk) == found_later
+    expect write_both(clerk, 3).status() == 200 and read_both(clerk) == 3
+  })
+}
+
+test "writers and readers at the same time never see or leave half of a write" {
+  set_time_limit(5m)
+  with_server(() => {
+    clerk = first_write()
+    french = hire("fr", "clerk")
+    _ = simulate(only: [], () => tasks.map_index(6, i => match i {
+      0 => expect save(french, "b1", `{"hours":8}`).status() == 200
+      1 | 2 => expect write_both(clerk, i + 1).status() == 200
+      else => for _ in 0..3 { _ = read_both(clerk) }
+    }))
+
+    expect read_both(clerk) is 2 | 3
+    expect french.get("/types/batch/records/b1").int_at("fields.hours") == 8
+  })
+}
+
+test "syncs that start to fail partway through a write leave all of it or none" {
+  with_server(() => {
+    clerk = first_write()
+    set_disk_fault(:error_after(each(0..5)))
+    reply = write_both(clerk, 2)
+    set_disk_fault(:ok)
+    kill()
+    start([])
+
+    found = read_both(clerk)
+    expect found == 2 or (found == 1 and reply.status() >= 500)
+    expect save(clerk, "b1", `{"alloy":"X-17"}`).status() == 200
+    expect read_both(clerk) == found
+  })
+}
+
+test "a repeat under an idempotency key doesn't undo a later write" {
+  with_server(() => {
+    clerk = first_write()
+    expect write_both(clerk.with_header("idempotency-key", "k"), 2).status() == 200
+    expect write_both(clerk, 3).status() == 200
+    expect write_both(clerk.with_header("idempotency-key", "k"), 2).text_at("error")
+      == "already_done"
+    expect read_both(clerk) == 3
+  })
+}
+
+// Returns the files of a folder under data/, by their names.
+fn copy_folder(name: Str) -> List<(Text, List<u8>)> {
+  main_host().edit_disk(disk => disk.files.filter_map((path, contents) => {
+    (copy try path.strip_prefix("data/{name}/"), copy contents)
+  }))
+}
+
+test "the server won't start on a folder that's out of date or another region's" {
+  with_server(() => {
+    clerk = first_write()
+    kill()
+    (name, files) = each(
+      ("regions/de", copy_folder("regions/de")),
+      ("catalog", copy_folder("catalog")),
+      ("regions/fr", copy_folder("regions/de")),
+    )
+    start([])
+    expect write_both(clerk, 2).status() == 200
+    kill()
+
+    for (file, contents) in files { scenarios.write_file("data/{name}/{file}", contents) }
+    since = checkpoint()
+    start([])
+    expect since.exit_codes() == [1] and since.was_logged("from the same time as the catalog")
+  })
+}
