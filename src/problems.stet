@@ -17,14 +17,20 @@ pub fn restricted(field: Str, message: Str) -> error.Error {
   about(error.forbidden(code: "restricted"), field, message)
 }
 
+pub fn in_use(message: Str) -> error.Error {
+  explained(error.conflict(code: "in_use"), [("message", message)])
+}
+
 pub fn too_large(status: u16, message: Str) -> error.Error {
-  error.with_sentence(error.new(status, code: "too_large"), "It was refused.", [
-    ("message", message),
-  ])
+  explained(error.new(status, code: "too_large"), [("message", message)])
 }
 
 fn about(take failure: error.Error, field: Str, message: Str) -> error.Error {
-  error.with_sentence(failure, "It was refused.", [("message", message), ("field", field)])
+  explained(failure, [("message", message), ("field", field)])
+}
+
+fn explained(take failure: error.Error, details: [(Text, Text)]) -> error.Error {
+  error.with_sentence(failure, "It was refused.", details)
 }
 
 // Every failure comes here, whether it's a handler's or the library's.

@@ -18,6 +18,8 @@ pub fn add_routes(edit router: http.Router<Text>) {
     group.write("POST /types/:name/records", save)
   })
 
+  router.write("DELETE /types/:name/records/:id", delete)
+  router.read("GET /types/:name/records", list)
   router.read("GET /types/:name/records/:id", show)
 }
 
@@ -69,6 +71,24 @@ fn puts_for(name: Name, record_type: RecordType, records: [SentRecord], from: Re
   puts
 }
 
+// Any clerk may do this, since no one region need be able to read all of a record.
+fn delete(clerk: Clerk, request: Request, name: Name, id: RecordId) -> Response {
+  writes.save(
+    request,
+    clerk.caller,
+    catalog => {
+      _ = error.found(catalog.records.get((name, id)))
+      error.found(catalog.types.get(name)).fields.map((field_name, field) => {
+        cells.put(field, cells.in_record(name, field_name, id), :missing)
+      })
+    },
+    catalog => {
+      catalog.records.remove((name, id))
+      http.empty(204)
+    },
+  )
+}
+
 data RecordView is Json { id: Text, fields: Map<Text, json.Tree>, withheld: List<Text> }
 
 fn view(
@@ -94,4 +114,22 @@ fn show(employee: Employee, name: Name, id: RecordId) -> RecordView {
   record_type = error.found(saved.catalog.types.get(name))
   _ = error.found(saved.catalog.records.get((name, id)))
   view(saved, name, record_type, id, employee.region)
+}
+
+type PageSize = Int where 1 <= it <= 1_000
+data Wanted is http.Query { from: Text = "", limit: PageSize = 100 }
+
+data RecordPage { records: List<RecordView>, next: Text? }
+RecordPage is Json { writes_null = true }
+
+fn list(employee: Employee, request: Request, name: Name, wanted: Wanted) -> RecordPage {
+  (saved, reader) = (snapshot.now(), employee.region)
+  record_type = error.found(saved.catalog.types.get(name))
+  request.compute(() => {
+    page = saved.catalog.records.all().under(name).page(wanted.from, wanted.limit, ((_, id), _) => {
+      view(saved, name, record_type, id, reader)
+    })
+
+    RecordPage { records: page.items, next: page.next }
+  })
 }

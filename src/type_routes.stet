@@ -9,10 +9,12 @@ import ./deployment
 import ./names { Name }
 import ./problems
 import ./schema { RecordType }
+import ./writes
 
 pub fn add_routes(edit router: http.Router<Text>) {
   // allow(mass-assignment): an administrator chooses all of a type's definition.
   router.write("PUT /types/:name", define)
+  router.write("DELETE /types/:name", delete)
   router.read("GET /types", list)
   router.read("GET /types/:name", show)
 }
@@ -32,6 +34,25 @@ fn define(admin: Admin, request: Request, name: Name, record_type: RecordType) -
     catalog.types.put(name, record_type)
     http.json_of(200, record_type)
   })
+}
+
+// This takes its turn among the writes. Otherwise one that had staged its values could be committed
+// after the type was gone, or had been defined again with its fields in other regions.
+fn delete(admin: Admin, request: Request, name: Name) -> Response {
+  writes.save(
+    request,
+    admin,
+    _ => [],
+    catalog => {
+      _ = error.found(catalog.types.get(name))
+      if catalog.records.count_under(name) > 0 {
+        fail problems.in_use("The type still has records.")
+      }
+
+      catalog.types.remove(name)
+      http.empty(204)
+    },
+  )
 }
 
 data TypeList is Json { types: List<Text> }

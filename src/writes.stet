@@ -3,7 +3,8 @@
 import error
 import semaphore
 import tasks
-import server/http { Request, Response, SignedIn }
+import server/http { Request, Response }
+import server/saved_state
 import ./catalog { Catalog, database }
 import ./cells { Put }
 import ./names { Region }
@@ -17,7 +18,7 @@ pub shared port Turns = semaphore.Semaphore
 // change to the catalog, in the change that commits it, and returns the response.
 pub fn save(
   request: Request,
-  caller: SignedIn<Text>,
+  caller: any saved_state.Author,
   prepare: pure fn(Catalog) -> List<Put> fails error.Error,
   finish: pure fn(edit Catalog) -> Response fails error.Error,
 ) -> Response {
