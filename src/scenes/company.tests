@@ -33,6 +33,13 @@ pub const batch_type = """
    "totals": [\{"read_in": ["us"], "sum": ["cost", "hours"], "by": ["plant", "scrapped"]}]}
   """
 
+pub const plant_type = """
+  \{"fields": \{
+    "name":    \{"kind": "text", "kept_in": "us", "read_in": ["de", "fr", "us"]},
+    "country": \{"kind": "text", "kept_in": "us", "read_in": ["de", "fr", "us"]},
+    "furnace": \{"kind": "text", "kept_in": "de", "read_in": ["de"]}}}
+  """
+
 pub fn define_batch() {
   expect admin().put("/types/batch", batch_type).status() == 200
 }

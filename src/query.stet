@@ -1,0 +1,145 @@
+// A report with its names looked up, and arranged by what it does with each type's fields.
+import ./names { Name }
+import ./problems
+import ./report { Comparison, Join, Output, Reference, Report }
+import ./schema { Allowance, Field, RecordType }
+
+pub data Query { sources: List<Source>, columns: List<Column>, has_totals: Bool }
+
+// One type's part in a report. `keys` are the fields whose own values the rest of the report needs,
+// since it shows them, groups by them, joins on them or takes their least or greatest.
+pub data Source {
+  alias: Name,
+  type_name: Name,
+  allowances: List<Allowance>,
+  filters: List<Filter> = [],
+  keys: List<Used> = [],
+  sums: List<Used> = [],
+  links: List<Link> = [],
+}
+
+pub data Used { name: Name, field: Field }
+
+// `position` is the filter's place among all of the report's.
+pub data Filter { used: Used, op: Comparison, position: Size }
+
+// A position in one source's keys, or for a sum, in its sums.
+pub data Slot { source: Size, at: Size }
+
+// This source's key at `at` has to equal an earlier source's.
+pub data Link { at: Size, earlier: Slot }
+
+pub type Column = value(Slot) | min(Slot) | max(Slot) | sum(Slot) | count
+
+const max_joins = 7
+const max_filters = 50
+const max_columns = 50
+
+// Fails with a 400 that says which part of the report is wrong.
+pub fn resolve(report: Report, find_type: fn(Name) -> RecordType?) -> Query {
+  if report.joins.size > max_joins {
+    fail problems.invalid("join", "At most {max_joins} are allowed.")
+  }
+
+  if report.filters.size > max_filters {
+    fail problems.invalid("where", "At most {max_filters} are allowed.")
+  }
+
+  if not (1 <= report.columns.size <= max_columns) {
+    fail problems.invalid("columns", "A report has 1 to {max_columns} columns.")
+  }
+
+  var scope = Scope {}
+  scope.add_source("from", report.from, report.from, find_type(report.from))
+  for index, join in report.joins {
+    scope.add_join("join[{index}]", join, find_type(join.type_name))
+  }
+
+  for position, condition in report.filters {
+    (source, used) = scope.find("where[{position}].field", condition.field)
+    scope.sources[source].filters.push(Filter { used, op: condition.op, position })
+  }
+
+  var columns = List<Column>()
+  for index, output in report.columns { columns.push(scope.add_column("columns[{index}]", output)) }
+  Query {
+    sources: scope.sources,
+    columns,
+    has_totals: columns.any(column => column is not :value(_)),
+  }
+}
+
+// The sources so far, and the fields of each.
+type Scope { sources: List<Source> = [], fields: List<Map<Name, Field>> = [] }
+
+fn Scope.add_source(edit self, path: Str, alias: Name, type_name: Name, found: RecordType?) {
+  record_type = found else fail problems.invalid(path, "There is no type {type_name}.")
+  if @sources.any(source => source.alias == alias) {
+    fail problems.invalid(path, "The name {alias} is taken, so give this another with \"as\".")
+  }
+
+  @sources.push(Source { alias, type_name, allowances: record_type.totals })
+  @fields.push(record_type.fields)
+}
+
+fn Scope.add_join(edit self, path: Str, join: Join, found: RecordType?) {
+  if join.on.is_empty() {
+    fail problems.invalid("{path}.on", "A join needs a field to match.")
+  }
+
+  alias = join.alias else join.type_name
+  @add_source(path, alias, join.type_name, found)
+  for name, reference in join.on {
+    pair_path = "{path}.on.{name}"
+    (source, own) = @find(pair_path, "{alias}.{name}")
+    (other_source, other) = @find(pair_path, reference)
+    if other_source == source or other.field.kind != own.field.kind {
+      fail problems.invalid(pair_path, "It must match an earlier type's field of the same kind.")
+    }
+
+    link = Link { at: @add_key(source, own).at, earlier: @add_key(other_source, other) }
+    @sources[source].links.push(link)
+  }
+}
+
+fn Scope.add_column(edit self, path: Str, output: Output) -> Column {
+  reference = output.field else {
+    if output.total == :count { return :count }
+    fail problems.invalid(path, "It needs a field.")
+  }
+
+  (source, used) = @find("{path}.field", reference)
+  match output.total {
+    none => :value(@add_key(source, used))
+    some(:min) => :min(@add_key(source, used))
+    some(:max) => :max(@add_key(source, used))
+    some(:count) => fail problems.invalid(path, "A count is of rows, and takes no field.")
+    some(:sum) => {
+      if used.field.kind is not :number { fail problems.invalid(path, "Only a number has a sum.") }
+      :sum(Slot { source, at: position_in(edit @sources[source].sums, used) })
+    }
+  }
+}
+
+fn Scope.find(self, path: Str, reference: Str) -> (Size, Used) {
+  (alias, rest) = reference.cut('.')
+  if @sources.find_where(each => each.alias == alias) is some(source)
+      and rest is some(text)
+      and Name.of(text) is some(name)
+      and @fields[source].get(name) is some(field) {
+    return (source, Used { name, field })
+  }
+
+  fail problems.invalid(path, "There is no field {reference}. Write one as TYPE.FIELD.")
+}
+
+fn Scope.add_key(edit self, source: Size, used: Used) -> Slot {
+  Slot { source, at: position_in(edit @sources[source].keys, used) }
+}
+
+// Adds the field, unless the list has it.
+fn position_in(edit list: List<Used>, used: Used) -> Size {
+  if list.find(used) is some(at) { return at }
+  list.push(used)
+  list.size - 1
+}

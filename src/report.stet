@@ -1,0 +1,53 @@
+// A report as its analyst defined it, less the values that its filters compare with. Those are as
+// restricted as their fields, so they're kept in cells, and the rest of it in the catalog.
+import json { Json }
+import ./names { Name, Region }
+
+pub data Report {
+  defined_in: Region,
+  from: Name,
+  joins: List<Join>,
+  filters: List<Condition>,
+  columns: List<Output>,
+}
+
+// A field is written as its type's name or alias, a dot and its own name, as in batch.cost.
+pub type Reference = Text where it.size <= 129
+
+// `on` pairs fields of the joined type with the earlier fields that they have to equal.
+pub data Join { type_name: Name, alias: Name? = none, on: Map<Name, Reference> }
+
+pub Join is Json {
+  type_name as "type"
+  alias as "as"
+}
+
+pub data Condition { field: Reference, op: Comparison }
+
+pub type Comparison = equal | not_equal | less | at_most | greater | at_least
+
+pub Comparison is Json {
+  equal as "="
+  not_equal as "!="
+  less as "<"
+  at_most as "<="
+  greater as ">"
+  at_least as ">="
+}
+
+pub data Output is Json { total: Total? = none, field: Reference? = none }
+
+pub type Total = count | sum | min | max
+
+pub fn Output.heading(self) -> Text {
+  match (@total, @field) {
+    (some(total), some(field)) => "{total.name}({field})"
+    (some(total), none) => total.name
+    (none, some(field)) => field
+    (none, none) => panic("a saved report's column has a field or a total")
+  }
+}
+
+pub fn Report.uses_type(self, name: Name) -> Bool {
+  @from == name or @joins.any(join => join.type_name == name)
+}
