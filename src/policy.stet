@@ -1,0 +1,82 @@
+// Decides whether a region may have a report's result.
+//
+// A result inherits the restrictions of every field that it uses. The one exception is a total that
+// an allowance covers. To be covered, all that it does with a type's records has to go by the
+// fields in the allowance's `by`. Even a filter on an open field could otherwise pick out one
+// record.
+import ./names { Region }
+import ./query { Source, Used }
+import ./schema { Allowance }
+
+pub spec fn may_read(region: Region, used: Used) -> Bool { used.field.read_in.has(region) }
+
+pub spec fn uses_field(source: Source, used: Used) -> Bool {
+  source.keys.has(used)
+    or source.sums.has(used)
+    or any filter in source.filters { filter.used == used }
+}
+
+pub spec fn reads_filters(region: Region, source: Source) -> Bool {
+  every filter in source.filters { may_read(region, filter.used) }
+}
+
+spec fn allows_breakdown(allowance: Allowance, source: Source, reader: Region) -> Bool {
+  allowance.read_in.has(reader)
+    and every key in source.keys { allowance.by.has(key.name) }
+    and every filter in source.filters { allowance.by.has(filter.used.name) }
+}
+
+// The rule. An allowance never covers a key, since a key's own values reach the reader.
+pub spec fn is_permitted(source: Source, has_totals: Bool, reader: Region) -> Bool {
+  keys_are_permitted = every key in source.keys { may_read(reader, key) }
+  count_is_permitted = reads_filters(reader, source)
+    or (has_totals
+      and any allowance in source.allowances { allows_breakdown(allowance, source, reader) })
+  sums_are_permitted = every sum in source.sums {
+    (may_read(reader, sum) and reads_filters(reader, source))
+      or (has_totals and any allowance in source.allowances {
+        allows_breakdown(allowance, source, reader) and allowance.sum.has(sum.name)
+      })
+  }
+
+  keys_are_permitted and count_is_permitted and sums_are_permitted
+}
+
+// Returns the field that keeps this source's part of a report from `reader`, if there is one.
+pub fn obstacle(source: Source, has_totals: Bool, reader: Region) -> Used? {
+  claim (result is none) == is_permitted(source, has_totals, reader)
+
+  // The field that gets the blame deserves it. So a report of readable fields is never refused.
+  claim if result is some(used) { uses_field(source, used) and not may_read(reader, used) }
+
+  // Whatever an administrator allows, a restricted field's own values don't get out.
+  claim if result is none {
+    every key in source.keys { may_read(reader, key) }
+  }
+
+  // A region that no allowance names learns nothing from a restricted field, and nor does any
+  // region from a report with no totals.
+  claim if result is none
+      and not (has_totals
+        and any allowance in source.allowances { allowance.read_in.has(reader) }) {
+    reads_filters(reader, source) and every sum in source.sums { may_read(reader, sum) }
+  }
+
+  if source.keys.first_where(key => not key.field.read_in.has(reader)) is some(key) { return key }
+
+  covering = source.allowances.filter(allowance => has_totals and covers(allowance, source, reader))
+  hidden_filter = source.filters.first_where(filter => not filter.used.field.read_in.has(reader))
+  for sum in source.sums {
+    if covering.any(allowance => allowance.sum.has(sum.name)) { continue }
+    if not sum.field.read_in.has(reader) { return sum }
+    if hidden_filter is some(filter) { return filter.used }
+  }
+
+  if hidden_filter is some(filter) and covering.is_empty() { filter.used } else { none }
+}
+
+fn covers(allowance: Allowance, source: Source, reader: Region) -> Bool {
+  allowance.read_in.has(reader)
+    and source.keys.all(key => allowance.by.has(key.name))
+    and source.filters.all(filter => allowance.by.has(filter.used.name))
+}
