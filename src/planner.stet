@@ -1,0 +1,147 @@
+// Decides which region does each part of a report.
+//
+// Each field is *scanned* and filtered in the region that keeps it. A source's scans meet in a
+// region that may read them all, which *tallies* them: it counts the records and adds up their
+// sums, for each combination of the source's keys. Only tallies go on to the reader's region, to be
+// joined and totaled there. So two fields that may never meet can still be summed in one report.
+import ./names { Name, Region }
+import ./policy { is_permitted, may_read, reads_filters, uses_field }
+import ./query { Filter, Query, Source, Used }
+
+// `tallies` has a list for each of the query's sources.
+pub data Plan { query: Query, reader: Region, tallies: List<List<Tally>> }
+
+pub data Tally { region: Region, scans: List<Scan>, sums: List<Used> }
+
+// Sends on the `carried` fields of the records that pass the filters.
+pub data Scan { region: Region, filters: List<Filter>, carried: List<Used> }
+
+pub data Refusal { source: Source, used: Used, reason: Reason }
+
+// With `cannot_meet`, the reader may have the totals, but no region may read all of these fields.
+pub type Reason = restricted | cannot_meet(List<Name>)
+
+// A scan reads only its own region's folder, and sends only what `destination` may read. Which
+// records it sends gives away its filters' fields, so those count too.
+spec fn scans_safely(scan: Scan, destination: Region) -> Bool {
+  (every used in scan.carried {
+    used.field.kept_in == scan.region and may_read(destination, used)
+  })
+    and every filter in scan.filters {
+      filter.used.field.kept_in == scan.region and may_read(destination, filter.used)
+    }
+}
+
+spec fn stays_home(tally: Tally) -> Bool {
+  (every scan in tally.scans { scans_safely(scan, tally.region) })
+    and every sum in tally.sums { may_read(tally.region, sum) }
+}
+
+spec fn reads_breakdown(region: Region, source: Source) -> Bool {
+  reads_filters(region, source) and every key in source.keys { may_read(region, key) }
+}
+
+spec fn reads_all(region: Region, source: Source) -> Bool {
+  reads_breakdown(region, source) and every sum in source.sums { may_read(region, sum) }
+}
+
+pub fn plan(query: Query, reader: Region) -> Plan fails Refusal {
+  claim if succeeds { result.query == query and result.reader == reader }
+  claim if succeeds {
+    every source in query.sources { is_permitted(source, query.has_totals, reader) }
+  }
+
+  claim if succeeds {
+    every tallies in result.tallies {
+      every tally in tallies { stays_home(tally) }
+    }
+  }
+
+  // Wherever its fields are kept, a report has a plan for a region that may read them all.
+  claim if every source in query.sources { reads_all(reader, source) } { succeeds }
+
+  for source in query.sources {
+    if policy.obstacle(source, query.has_totals, reader) is some(used) {
+      fail Refusal { source, used, reason: :restricted }
+    }
+  }
+
+  var tallies = List<List<Tally>>()
+  for source in query.sources { tallies.push(tallies_for(source, reader)) }
+  Plan { query, reader, tallies }
+}
+
+// Makes one tally in each region that adds up any of the sums. A source with none needs one too.
+fn tallies_for(source: Source, reader: Region) -> List<Tally> fails Refusal {
+  claim if succeeds {
+    every tally in result { stays_home(tally) }
+  }
+
+  claim if reads_all(reader, source) { succeeds }
+
+  breakdown = source.filters.map(filter => filter.used) + source.keys
+  if source.sums.is_empty() {
+    return [
+      tally_in(
+        meeting_place(source, breakdown, sole_home(breakdown) else reader, reader),
+        source,
+        [],
+      ),
+    ]
+  }
+
+  var sums_by_region = Map<Region, List<Used>>()
+  for sum in source.sums {
+    region = meeting_place(source, copy breakdown + [sum], sum.field.kept_in, reader)
+    sums_by_region.get_or_insert(region, []).push(sum)
+  }
+
+  var tallies = List<Tally>()
+  for region, sums in sums_by_region { tallies.push(tally_in(region, source, sums)) }
+  tallies
+}
+
+// The region that keeps all of these fields, if they're kept together.
+fn sole_home(fields: [Used]) -> Region? {
+  home = (try fields.first()).field.kept_in
+  if fields.all(used => used.field.kept_in == home) { home } else { none }
+}
+
+// Chooses a region that may read all of `fields`: `preferred` if it may, or else the reader's.
+fn meeting_place(source: Source, fields: [Used], preferred: Region, reader: Region) -> Region
+    fails Refusal {
+  claim if succeeds {
+    every used in fields { may_read(result, used) }
+  }
+
+  claim every region: Region {
+    if every used in fields { may_read(region, used) } { succeeds }
+  }
+
+  var candidates: List<Region> = [preferred, reader]
+  if fields.first() is some(first) { candidates.extend(first.field.read_in) }
+  found = candidates.first_where(region => fields.all(used => used.field.read_in.has(region)))
+  if found is some(region) { return region }
+
+  used = fields.first_where(used => not used.field.read_in.has(reader))
+    else panic("the reader's region was a candidate")
+  fail Refusal { source, used, reason: :cannot_meet(fields.map(each => each.name)) }
+}
+
+fn tally_in(region: Region, source: Source, sums: [Used]) -> Tally {
+  proved require reads_breakdown(region, source) and every sum in sums { may_read(region, sum) }
+  claim stays_home(result)
+
+  carried = source.keys + sums.filter(sum => not source.keys.has(sum))
+  homes = Set.of(
+    source.filters.map(filter => filter.used.field.kept_in)
+      + carried.map(used => used.field.kept_in)
+  )
+  scans = homes.keys().map(home => Scan {
+    region: home,
+    filters: source.filters.filter(filter => filter.used.field.kept_in == home),
+    carried: carried.filter(used => used.field.kept_in == home),
+  })
+
+  Tally { region, scans, sums }
+}

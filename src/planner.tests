@@ -1,0 +1,39 @@
+import ./samples { on_batches }
+
+// Each of the batches' tallies, as its region, its scans' regions and its sums.
+fn outline(reader: Region, asked: Query) -> List<Text> {
+  plan(asked, reader).tallies[0].map(tally => {
+    scanned = tally.scans.map(scan => scan.region).join("+")
+    "{tally.region} from {scanned}: {tally.sums.map(sum => sum.name).join("+")}"
+  })
+}
+
+test "each sum is added up in its own region, if two may not meet" {
+  asked = on_batches(["batch.plant", "sum(batch.cost)", "sum(batch.hours)"], ["batch.scrapped"])
+  expect outline("us", asked) == ["de from de+us: cost", "fr from de+us+fr: hours"]
+}
+
+test "fields that are kept together are tallied there, and others where they're read" {
+  expect outline("fr", on_batches(["batch.plant", "batch.made"])) == ["us from us: "]
+  expect outline("fr", on_batches(["batch.plant", "batch.scrapped"])) == ["fr from us+de: "]
+  expect outline("fr", on_batches(["count"])) == ["fr from : "]
+}
+
+test "an allowed count is made in a region that may read its filter" {
+  expect outline("us", on_batches(["batch.plant", "count"], ["batch.scrapped"]))
+    == ["de from de+us: "]
+}
+
+test "a refusal names the field" {
+  expect plan(on_batches(["batch.plant"], ["batch.alloy"]), "us") fails refusal
+    and refusal.used.name == "alloy"
+    and refusal.reason is :restricted
+}
+
+test "an allowed total is refused if no region may work it out" {
+  var asked = on_batches(["sum(batch.hours)"], ["batch.alloy"])
+  asked.sources[0].allowances[0].by.push("alloy")
+  expect plan(asked, "us") fails refusal
+    and refusal.used.name == "alloy"
+    and refusal.reason == :cannot_meet(["alloy", "hours"])
+}
