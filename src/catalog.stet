@@ -27,6 +27,8 @@ pub type Catalog {
 
 pub Catalog is store.Tables
 
+pub fn Catalog.new() -> Catalog { Catalog {} }
+
 pub const database = saved_state.Database<Catalog>.new()
 
 pub fn Catalog.committed_write(self, region: Region) -> Int {

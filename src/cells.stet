@@ -9,6 +9,11 @@ pub fn in_record(type_name: Str, field_name: Str, id: Str) -> Address {
   (type_name, field_name, id)
 }
 
+// The cell for what a report's filter compares its field with. No type's name is empty.
+pub fn in_report(report_name: Str, filter_position: Size) -> Address {
+  ("", report_name, "{filter_position}")
+}
+
 // A value on its way to a region's folder. Only `put` makes one, so nothing else chooses the
 // region. Saving a missing value empties the cell.
 pub type Put {

@@ -21,6 +21,8 @@ pub type Shard {
 
 pub Shard is store.Tables
 
+pub fn Shard.new() -> Shard { Shard {} }
+
 // This is whichever region's store the calling task has open.
 pub const database = saved_state.Database<Shard>.new()
 

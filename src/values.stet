@@ -61,3 +61,12 @@ pub fn Value.sort_key(self) -> (Bool, i128, Str) {
     :text(text) => (true, 0, text)
   }
 }
+
+// Orders two rows of the same kinds by their first difference.
+pub fn sorts_before(a: [Value], b: [Value]) -> Bool {
+  for at, value in a {
+    if value != b[at] { return value.sort_key() < b[at].sort_key() }
+  }
+
+  false
+}

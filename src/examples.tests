@@ -1,0 +1,175 @@
+// Makes up small deployments and reports. Values are few, so joins and groups often coincide.
+import random { Rng }
+import time
+import ./catalog { Catalog }
+import ./cells
+import ./names { Name, Region }
+import ./query { Query }
+import ./report { Comparison, Condition, Join, Output, Report, Total }
+import ./schema { Allowance, Field, Kind, RecordType }
+import ./shard { Part, Shard }
+import ./snapshot { Snapshot }
+import ./values { Value }
+
+pub const regions: List<Region> = ["de", "fr", "us"]
+pub const type_names: List<Name> = ["a", "b"]
+pub const field_names: List<Name> = ["n", "m", "t", "d"]
+
+// Here a value of any kind is a small Int, or none if it's missing.
+pub type Record = Map<Name, Int?>
+
+// `constants` has a value for each of the report's filters.
+pub data Example {
+  types: Map<Name, RecordType>,
+  records: Map<Name, List<Record>>,
+  report: Report,
+  constants: List<Int?>,
+}
+
+pub fn kind_of(field_name: Str) -> Kind {
+  match field_name {
+    "t" => :text
+    "d" => :date
+    else => :number
+  }
+}
+
+pub fn as_value(kind: Kind, small: Int?) -> Value {
+  n = small else return :missing
+  match kind {
+    :number => :number(n * 10_000)
+    :text => :text("text {n + 1}")
+    :date => :date(time.Date.of(2027, 1, n + 2) else panic("it's a day in January"))
+    :boolean => :boolean(n > 0)
+  }
+}
+
+pub fn pick<T: Copy + Owned>(edit rng: Rng, choices: [T]) -> T { choices[rng.below(choices.size)] }
+
+pub fn any_small(edit rng: Rng) -> Int? { pick(edit rng, [none, some(-1), 0, 2, 2, 2]) }
+
+fn some_of(edit rng: Rng, names: [Name], in_four: Int) -> List<Name> {
+  var chosen = List<Name>()
+  for name in names {
+    if rng.below(4) < in_four { chosen.push(name) }
+  }
+
+  chosen
+}
+
+fn any_type(edit rng: Rng) -> RecordType {
+  var fields = Map<Name, Field>(), totals = List<Allowance>()
+  for name in field_names {
+    var read_in = some_of(edit rng, regions, pick(edit rng, [0, 2, 4, 4]))
+    kept_in = pick(edit rng, regions)
+    read_in.push_unique(kept_in)
+    fields[name] = Field { kind: kind_of(name), kept_in, read_in }
+  }
+
+  for _ in 0..rng.below(3) {
+    sum = some_of(edit rng, ["n", "m"], 2)
+    by = some_of(edit rng, field_names, 3).filter(name => not sum.has(name))
+    totals.push(Allowance { read_in: some_of(edit rng, regions, 3), sum, by })
+  }
+
+  RecordType { fields, totals }
+}
+
+fn any_records(edit rng: Rng) -> List<Record> {
+  var records = List<Record>()
+  for _ in 0..rng.below(7) {
+    var record = Map<Name, Int?>()
+    for name in field_names { record[name] = any_small(edit rng) }
+    records.push(record)
+  }
+
+  records
+}
+
+fn any_field(edit rng: Rng, aliases: [Name], names: [Name] = field_names) -> Text {
+  "{pick(edit rng, aliases)}.{pick(edit rng, names)}"
+}
+
+fn any_output(edit rng: Rng, aliases: [Name]) -> Output {
+  match rng.below(8) {
+    0 => Output { total: :count }
+    1 | 2 | 3 => Output { total: :sum, field: any_field(edit rng, aliases, ["n", "m"]) }
+    4 => Output { total: pick(edit rng, [Total.min, :max]), field: any_field(edit rng, aliases) }
+    else => Output { field: any_field(edit rng, aliases) }
+  }
+}
+
+pub fn any_example(edit rng: Rng) -> Example {
+  var types = Map<Name, RecordType>(), records = Map<Name, List<Record>>()
+  for name in type_names {
+    types[name] = any_type(edit rng)
+    records[name] = any_records(edit rng)
+  }
+
+  var aliases: List<Name> = ["a"]
+  var joins = List<Join>(), filters = List<Condition>(), constants = List<Int?>()
+  for index in 0..pick(edit rng, [0, 0, 1, 1, 2]) {
+    var on = Map<Name, report.Reference>()
+    for _ in 0..=rng.below(2) {
+      name = pick(edit rng, field_names)
+      on[name] =
+        any_field(edit rng, aliases, field_names.filter(each => kind_of(each) == kind_of(name)))
+    }
+
+    joins.push(Join { type_name: pick(edit rng, type_names), alias: "j{index}", on })
+    aliases.push("j{index}")
+  }
+
+  for _ in 0..rng.below(3) {
+    (op, constant) = (pick(edit rng, Comparison.all), any_small(edit rng))
+    if constant is none and op is not :equal | :not_equal { continue }  // The route refuses these.
+    filters.push(Condition { field: any_field(edit rng, aliases), op })
+    constants.push(constant)
+  }
+
+  var columns = List<Output>()
+  for _ in 0..=rng.below(3) { columns.push(any_output(edit rng, aliases)) }
+  Example {
+    types,
+    records,
+    report: Report { defined_in: "de", from: "a", joins, filters, columns },
+    constants,
+  }
+}
+
+pub fn Example.query(self) -> Query { query.resolve(@report, name => @types.get(name)) }
+
+// Spreads the example over the regions' folders, with its report under the name "r".
+pub fn Example.snapshot(self) -> Snapshot {
+  var listed = Catalog(), puts = List<cells.Put>()
+  for type_name, records in @records {
+    for id, record in records {
+      listed.records.put((type_name, "{id}"), true)
+      for name, field in @types[type_name].fields {
+        address = cells.in_record(type_name, name, "{id}")
+        puts.push(cells.put(field, address, as_value(field.kind, record[name])))
+      }
+    }
+  }
+
+  for filter in @query().sources.flat_map(source => source.filters) {
+    constant = as_value(filter.used.field.kind, @constants[filter.position])
+    puts.push(cells.put(filter.used.field, cells.in_report("r", filter.position), constant))
+  }
+
+  write = listed.begin_write()
+  listed.commit_write(write, regions)
+  shards = Map.of(regions, region => {
+    var folder = Shard()
+    folder.stage(Part {
+      region,
+      write,
+      committed: 0,
+      puts: puts.filter(put => put.region == region),
+    })
+
+    (region, Frozen.of(folder))
+  })
+
+  Snapshot { catalog: Frozen.of(listed), shards }
+}

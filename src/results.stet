@@ -1,0 +1,122 @@
+// The steps of a plan that run in the reader's region: joining the sources' groups, and totaling.
+//
+// A joined row pairs one group from each source, and stands for every pairing of their records. So
+// its count is the product of theirs, and a group's sum is repeated for each pairing of the others.
+import error
+import ./names { Name }
+import ./planner { Plan }
+import ./problems
+import ./query { Column, Query, Slot, Source }
+import ./snapshot { Snapshot }
+import ./tallying { Group }
+import ./values { Value, units_in_one }
+
+pub type Row = List<Value>
+
+// Returns the report's rows, sorted by its plain columns from left to right. It fails if the
+// result, or a join on the way to it, has more than `max_rows`.
+pub fn run(saved: Snapshot, report_name: Name, plan: Plan, max_rows: Int = 1_000_000) -> List<Row> {
+  query = plan.query
+  var groups = List<List<Group>>(), joined: List<Pairing> = [[]]
+  for index, source in query.sources {
+    groups.push(tallying.groups_of(saved, report_name, source, plan.tallies[index]))
+    joined = join(joined, groups, source, max_rows)
+  }
+
+  var rows = List<Row>()
+  for outcome in outcomes(query, joined, groups) {
+    copies = if query.has_totals { 1 } else { outcome.count }
+    if copies > max_rows - rows.size { fail too_many_rows(max_rows) }
+    rows.grow_by(Int(copies), outcome.row)
+  }
+
+  rows
+}
+
+// For each source so far, the position of one of its groups.
+type Pairing = List<Size>
+
+fn key_at(groups: [List<Group>], pairing: Pairing, slot: Slot) -> read Value {
+  groups[slot.source][pairing[slot.source]].keys[slot.at]
+}
+
+// Pairs each of `earlier` with the matching groups of `source`, which are the last in `groups`. The
+// first source has no links, so all of its groups match. A missing value matches nothing.
+fn join(earlier: [Pairing], groups: [List<Group>], source: Source, max_rows: Int) -> List<Pairing> {
+  var matches = Map<List<Value>, List<Size>>()
+  for position, group in groups[groups.size - 1] {
+    linked = source.links.map(link => group.keys[link.at])
+    if not linked.has(:missing) { matches.get_or_insert(linked, []).push(position) }
+  }
+
+  var joined = List<Pairing>()
+  for pairing in earlier {
+    wanted = source.links.map(link => copy key_at(groups, pairing, link.earlier))
+    for position in matches.get(wanted) else continue { joined.push(copy pairing + [position]) }
+    if joined.size > max_rows { fail too_many_rows(max_rows) }
+  }
+
+  joined
+}
+
+// One of the result's rows, and the number of joined records that it stands for.
+data Outcome { row: Row, count: i128 }
+
+fn outcomes(query: Query, joined: [Pairing], groups: [List<Group>]) -> List<Outcome> {
+  plain = query.columns.filter_map(column => if column is :value(slot) { slot } else { none })
+  empty = Outcome { row: query.columns.map(of_no_records), count: 0 }
+
+  // Totals that aren't broken down make one row, even when there are no records.
+  var by_key = Map<List<Value>, Outcome>()
+  if plain.is_empty() { by_key[[]] = empty }
+
+  for pairing in joined {
+    var count: i128 = 1
+    for source, position in pairing { count = times(count, groups[source][position].count) }
+
+    key = plain.map(slot => copy key_at(groups, pairing, slot))
+    edit outcome = by_key.get_or_insert_by(key, () => empty)
+    outcome.count = plus(outcome.count, count)
+    for at, column in query.columns {
+      outcome.row[at] = match column {
+        :value(slot) => copy key_at(groups, pairing, slot)
+        :min(slot) => extreme(outcome.row[at], key_at(groups, pairing, slot), is_min: true)
+        :max(slot) => extreme(outcome.row[at], key_at(groups, pairing, slot), is_min: false)
+        :count => :number(times(outcome.count, units_in_one))
+        :sum(slot) => {
+          group = groups[slot.source][pairing[slot.source]]
+          :number(sum) = outcome.row[at] else panic("a sum starts at zero")
+          :number(plus(sum, times(group.sums[slot.at], count / group.count)))
+        }
+      }
+    }
+  }
+
+  var sorted = by_key.entry_list()
+  sorted.sort_with((a, b) => values.sorts_before(a.key, b.key))
+  sorted.map(entry => entry.value)
+}
+
+// A sum of nothing is zero. A null would tell the reader that a group's values are all missing,
+// which is more than an allowance lets out.
+fn of_no_records(column: Column) -> Value {
+  match column {
+    :count | :sum(_) => :number(0)
+    :value(_) | :min(_) | :max(_) => :missing
+  }
+}
+
+fn extreme(best: Value, next: Value, is_min: Bool) -> Value {
+  if next is :missing { return best }
+  if best is :missing or (next.sort_key() < best.sort_key()) == is_min { next } else { best }
+}
+
+fn plus(a: i128, b: i128) -> i128 { a.checked_add(b) else fail total_too_large() }
+
+fn times(a: i128, b: i128) -> i128 { a.checked_mul(b) else fail total_too_large() }
+
+fn total_too_large() -> error.Error { problems.too_large(422, "A total has over 34 digits.") }
+
+fn too_many_rows(max_rows: Int) -> error.Error {
+  problems.too_large(422, "The result or one of its joins has over {max_rows} rows.")
+}

@@ -1,0 +1,55 @@
+import random
+import ./examples { Example, any_example, as_value, kind_of, regions }
+import ./names { Region }
+import ./planner
+import ./single_store
+
+// Returns none if the report is refused.
+fn rows_for(example: Example, reader: Region, max_rows: Int = 1_000) -> List<Row>? {
+  plan = planner.plan(example.query(), reader) catch _ { return none }
+  run(example.snapshot(), "r", plan, max_rows)
+}
+
+fn expected_rows(example: Example) -> List<Row> {
+  kinds = example.report.columns.map(column => kind_of(column.field?.last_bytes(1) else "n"))
+  single_store.rows(example)
+    .map(row => List.filled_by(row.size, at => as_value(kinds[at], row[at])))
+}
+
+// Returns how many regions were permitted the report.
+fn compare_with_single_store(seed: u64) -> Int {
+  var rng = random.new(seed), permitted = 0
+  example = any_example(edit rng)
+  for reader in regions {
+    expect (rows_for(example, reader) else continue) == expected_rows(example)
+    permitted += 1
+  }
+
+  permitted
+}
+
+test "a permitted report gives exactly the rows of a single store" (seed: u64) {
+  _ = compare_with_single_store(seed)
+}
+
+test "plenty of the made-up reports are permitted, and plenty refused" {
+  var permitted = 0
+  for seed in 0..2_000 { permitted += compare_with_single_store(u64(seed)) }
+  expect 1_500 < permitted < 4_500
+}
+
+test "a result that's too large is refused, and never cut short" (seed: u64) {
+  var rng = random.new(seed)
+  example = any_example(edit rng)
+  found = rows_for(example, "de", max_rows: 3) catch failure {
+    expect failure.status == 422
+    return
+  }
+
+  if found is some(rows) { expect rows.size <= 3 and rows == expected_rows(example) }
+}
+
+test "a total that's too large is refused" {
+  expect times(i128.max_value() / 2, 3) fails e and e.status == 422
+  expect plus(i128.max_value(), 1) fails e and e.status == 422
+}
