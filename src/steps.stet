@@ -1,0 +1,125 @@
+// A plan as its reader is shown it: the steps, and what crosses a border between them. It's made
+// from definitions alone, and has no values or counts, so showing it gives nothing away.
+import json { Json }
+import ./names { Region }
+import ./planner { Plan, Scan }
+import ./query { Source, Used }
+
+pub data PlanView is Json { steps: List<Step> = [], transfers: List<Transfer> = [] }
+
+// `inputs` are the numbers of earlier steps, and the other lists are of fields.
+pub data Step {
+  step: Int,
+  action: Action,
+  region: Region,
+  inputs: List<Int>,
+  filtered_by: List<Text> = [],
+  fields: List<Text> = [],
+  sums: List<Text> = [],
+}
+
+pub type Action = scan | tally | join | total | list
+
+// The output of `step`. `allowed_totals` are those of its fields that `to` may not read, which only
+// an allowance lets it have in totals.
+pub data Transfer {
+  step: Int,
+  from: Region,
+  to: Region,
+  carries: Cargo,
+  filtered_by: List<Text>,
+  fields: List<Text>,
+  sums: List<Text> = [],
+  allowed_totals: List<Text> = [],
+}
+
+// Records have their ids, and totals have their counts.
+pub type Cargo = records | totals
+
+pub fn describe(plan: Plan) -> PlanView {
+  var view = PlanView {}, so_far = List<Int>()
+  for index, source in plan.query.sources {
+    for tally in plan.tallies[index] { so_far.push(view.add_tally(source, tally, plan.reader)) }
+    if index > 0 {
+      fields = source.links.flat_map(link => {
+        earlier = plan.query.sources[link.earlier.source]
+        named(earlier, [earlier.keys[link.earlier.at]]) + named(source, [source.keys[link.at]])
+      })
+
+      so_far = [
+        view.add(Step {
+          step: view.next(),
+          action: :join,
+          region: plan.reader,
+          inputs: so_far,
+          fields,
+        }),
+      ]
+    }
+  }
+
+  action: Action = if plan.query.has_totals { :total } else { :list }
+  _ = view.add(Step { step: view.next(), action, region: plan.reader, inputs: so_far })
+  view
+}
+
+fn PlanView.add_tally(edit self, source: Source, tally: planner.Tally, reader: Region) -> Int {
+  var inputs = List<Int>()
+  for scan in tally.scans { inputs.push(@add_scan(source, scan, tally.region)) }
+
+  (fields, sums) = (named(source, source.keys), named(source, tally.sums))
+  step = @add(Step { step: @next(), action: :tally, region: tally.region, inputs, fields, sums })
+  if tally.region != reader {
+    filtered = source.filters.map(filter => filter.used)
+    hidden = (filtered + tally.sums).filter(used => not used.field.read_in.has(reader))
+    @transfers.push(Transfer {
+      step,
+      from: tally.region,
+      to: reader,
+      carries: :totals,
+      filtered_by: named(source, filtered),
+      fields,
+      sums,
+      allowed_totals: named(source, hidden),
+    })
+  }
+
+  step
+}
+
+fn PlanView.add_scan(edit self, source: Source, scan: Scan, to: Region) -> Int {
+  filtered_by = named(source, scan.filters.map(filter => filter.used))
+  fields = named(source, scan.carried)
+  step = @add(Step {
+    step: @next(),
+    action: :scan,
+    region: scan.region,
+    inputs: [],
+    filtered_by,
+    fields,
+  })
+
+  if scan.region != to {
+    @transfers.push(Transfer {
+      step,
+      from: scan.region,
+      to,
+      carries: :records,
+      filtered_by,
+      fields,
+    })
+  }
+
+  step
+}
+
+fn PlanView.next(self) -> Int { @steps.size + 1 }
+
+fn PlanView.add(edit self, take step: Step) -> Int {
+  @steps.push(step)
+  @steps.size
+}
+
+fn named(source: Source, fields: [Used]) -> List<Text> {
+  Set.of(fields.map(used => "{source.alias}.{used.name}")).keys()
+}

@@ -1,0 +1,71 @@
+import random
+import ./examples { any_example, regions }
+import ./samples { on_batches, plants }
+
+test "a plan shows each step's region, and what crosses each border" {
+  asked = on_batches(["plant.country", "sum(batch.cost)"], ["batch.scrapped"], plants)
+  view = describe(planner.plan(asked, "us"))
+  expect view.steps.map(step => "{step.step} {step.action.name} {step.region} {step.inputs}") == [
+    "1 scan de []",
+    "2 scan us []",
+    "3 tally de [1, 2]",
+    "4 scan us []",
+    "5 tally us [4]",
+    "6 join us [3, 5]",
+    "7 total us [6]",
+  ]
+  expect view.transfers == [
+    Transfer {
+      step: 2,
+      from: "us",
+      to: "de",
+      carries: :records,
+      filtered_by: [],
+      fields: ["batch.plant"],
+    },
+    Transfer {
+      step: 3,
+      from: "de",
+      to: "us",
+      carries: :totals,
+      filtered_by: ["batch.scrapped"],
+      fields: ["batch.plant"],
+      sums: ["batch.cost"],
+      allowed_totals: ["batch.scrapped", "batch.cost"],
+    },
+  ]
+}
+
+// This reads a plan as an auditor would, with only the types' definitions beside it.
+test "no step handles a field that its region may not read, and every crossing is listed" (
+  seed: u64,
+) {
+  var rng = random.new(seed)
+  example = any_example(edit rng)
+  asked = example.query()
+  var read_in = Map<Text, List<Region>>()
+  for source in asked.sources {
+    for name, field in example.types[source.type_name].fields {
+      read_in["{source.alias}.{name}"] = field.read_in
+    }
+  }
+
+  view = describe(planner.plan(asked, each(regions)) catch _ { return })
+  var crossings = List<(Int, Region, Region)>()
+  for step in view.steps {
+    for name in step.filtered_by + step.fields + step.sums { expect read_in[name].has(step.region) }
+    for input in step.inputs {
+      from = view.steps[input - 1].region
+      if from != step.region { crossings.push((input, from, step.region)) }
+    }
+  }
+
+  expect view.transfers.map(each => (each.step, each.from, each.to)).sorted() == crossings.sorted()
+  for transfer in view.transfers {
+    for name in transfer.fields { expect read_in[name].has(transfer.to) }
+    for name in transfer.filtered_by + transfer.sums {
+      expect read_in[name].has(transfer.to)
+        or (transfer.carries is :totals and transfer.allowed_totals.has(name))
+    }
+  }
+}
