@@ -28,6 +28,8 @@ pub check Employee { pub readonly region: Region }
 
 pub check Clerk { pub readonly caller: http.SignedIn<Text>, pub readonly region: Region }
 
+pub check Analyst { pub readonly caller: http.SignedIn<Text>, pub readonly region: Region }
+
 pub Employee is verbs.Caller<Text> {
   checks = ["key"]
   fn admit(take by: http.SignedIn<Text>, _given: (), edit _tx: verbs.NoDatabase) -> Employee {
@@ -40,6 +42,14 @@ pub Clerk is verbs.Caller<Text> {
   fn admit(take by: http.SignedIn<Text>, _given: (), edit _tx: verbs.NoDatabase) -> Clerk {
     region = region_of(by, [:clerk])
     Clerk { caller: by, region }
+  }
+}
+
+pub Analyst is verbs.Caller<Text> {
+  checks = ["key", "analyst"]
+  fn admit(take by: http.SignedIn<Text>, _given: (), edit _tx: verbs.NoDatabase) -> Analyst {
+    region = region_of(by, [:analyst])
+    Analyst { caller: by, region }
   }
 }
 

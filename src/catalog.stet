@@ -5,6 +5,8 @@ import json { Json }
 import server/saved_state { Tx }
 import server/store
 import ./names { Region }
+import ./query { Query }
+import ./report { Report }
 import ./schema { RecordType }
 
 // A clerk writes records, and an analyst defines and runs reports. Both may read records.
@@ -19,6 +21,7 @@ pub type Catalog {
   pub keys: store.Table<Text, Key> = store.Table(),  // By the token's hash, which is the key's id.
   pub types: store.Table<Text, RecordType> = store.Table(),
   pub records: store.Table<(Text, Text), Bool> = store.Table(),  // A set of types' names and ids.
+  pub reports: store.Table<Text, Report> = store.Table(),
 
   // The number of the last write that each region had a part in (see shard.stet).
   committed_writes: store.Table<Text, Int> = store.Table(),
@@ -30,6 +33,11 @@ pub Catalog is store.Tables
 pub fn Catalog.new() -> Catalog { Catalog {} }
 
 pub const database = saved_state.Database<Catalog>.new()
+
+// This can't fail for a saved report, since the types and fields that it uses can't be removed.
+pub fn Catalog.resolve(self, defined: Report) -> Query {
+  query.resolve(defined, name => @types.get(name))
+}
 
 pub fn Catalog.committed_write(self, region: Region) -> Int {
   @committed_writes.get(region) else 0  // Writes are numbered from 1.

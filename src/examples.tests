@@ -152,7 +152,7 @@ pub fn Example.snapshot(self) -> Snapshot {
     }
   }
 
-  for filter in @query().sources.flat_map(source => source.filters) {
+  for filter in @query().filters() {
     constant = as_value(filter.used.field.kind, @constants[filter.position])
     puts.push(cells.put(filter.used.field, cells.in_report("r", filter.position), constant))
   }

@@ -14,6 +14,7 @@ import ./key_routes
 import ./problems
 import ./record_routes
 import ./regions
+import ./report_routes
 import ./writes
 import ./type_routes
 
@@ -21,6 +22,7 @@ fn add_routes(edit router: http.Router<Text>) {
   key_routes.add_routes(edit router)
   type_routes.add_routes(edit router)
   record_routes.add_routes(edit router)
+  report_routes.add_routes(edit router)
   router.health("/healthz", () => true)
 }
 

@@ -31,6 +31,11 @@ pub data Link { at: Size, earlier: Slot }
 
 pub type Column = value(Slot) | min(Slot) | max(Slot) | sum(Slot) | count
 
+// All of the sources' filters, in the report's order.
+pub fn Query.filters(self) -> List<Filter> {
+  @sources.flat_map(source => source.filters).sorted_by(filter => filter.position)
+}
+
 const max_joins = 7
 const max_filters = 50
 const max_columns = 50

@@ -49,6 +49,10 @@ fn delete(admin: Admin, request: Request, name: Name) -> Response {
         fail problems.in_use("The type still has records.")
       }
 
+      if catalog.reports.all().values().any(report => report.uses_type(name)) {
+        fail problems.in_use("A report still uses the type.")
+      }
+
       catalog.types.remove(name)
       http.empty(204)
     },

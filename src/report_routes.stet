@@ -1,0 +1,144 @@
+// Analysts save reports. Every analyst can see them, but only the defining region's can change one.
+import error
+import json { Json }
+import server/http { Request, Response }
+import server/verbs { Verbs }
+import ./access { Analyst }
+import ./catalog { Catalog, database }
+import ./cells { Put }
+import ./names { Name, Region }
+import ./problems
+import ./query { Filter }
+import ./report { Comparison, Condition, Join, Output, Reference, Report }
+import ./snapshot
+import ./values { Value }
+import ./writes
+
+pub fn add_routes(edit router: http.Router<Text>) {
+  // Without `sensitive`, the catalog would keep a hash of the body with an idempotency key.
+  router.with(http.Options { sensitive: true }, group => group.write("PUT /reports/:name", define))
+  router.write("DELETE /reports/:name", delete)
+  router.read("GET /reports", list)
+  router.read("GET /reports/:name", show)
+}
+
+data SentFilter { field: Reference, op: Comparison, value: json.Tree }
+
+data SentReport {
+  from: Name,
+  join: List<Join> = [],
+  filters: List<SentFilter> = [],
+  columns: List<Output>,
+}
+
+SentReport is Json { filters as "where" }
+
+fn define(analyst: Analyst, request: Request, name: Name, sent: SentReport) -> Response {
+  region = analyst.region
+  defined = Report {
+    defined_in: region,
+    from: sent.from,
+    joins: sent.join,
+    filters: sent.filters.map(filter => Condition { field: filter.field, op: filter.op }),
+    columns: sent.columns,
+  }
+
+  writes.save(
+    request,
+    analyst.caller,
+    catalog => {
+      var puts = clear_constants(catalog, name, region)
+      for filter in catalog.resolve(defined).filters() {
+        puts.push(
+          put_constant(name, filter, constant_for(filter, sent.filters[filter.position].value))
+        )
+      }
+
+      puts
+    },
+    catalog => {
+      catalog.reports.put(name, defined)
+      http.empty(204)
+    },
+  )
+}
+
+fn delete(analyst: Analyst, request: Request, name: Name) -> Response {
+  region = analyst.region
+  writes.save(
+    request,
+    analyst.caller,
+    catalog => {
+      _ = error.found(catalog.reports.get(name))
+      clear_constants(catalog, name, region)
+    },
+    catalog => {
+      catalog.reports.remove(name)
+      http.empty(204)
+    },
+  )
+}
+
+fn constant_for(filter: Filter, sent: json.Tree) -> Value {
+  (path, kind) = ("where[{filter.position}].value", filter.used.field.kind)
+  constant = values.from_json(kind, sent)
+    else fail problems.invalid(path, "It must be {values.expected(kind)}, or null.")
+  if constant is :missing and filter.op is not :equal | :not_equal {
+    fail problems.invalid(path, "Only = and != can compare with null.")
+  }
+
+  constant
+}
+
+// What a field is compared with may well be one of its values, so it's kept where they are.
+fn put_constant(name: Name, filter: Filter, constant: Value) -> Put {
+  cells.put(filter.used.field, cells.in_report(name, filter.position), constant)
+}
+
+// Empties the cells of the report that has this name, if there is one and `by` may change it.
+fn clear_constants(catalog: Catalog, name: Name, by: Region) -> List<Put> {
+  earlier = catalog.reports.get(name) else return []
+  if earlier.defined_in != by { fail error.forbidden(code: "another_regions_report") }
+  catalog.resolve(earlier).filters().map(filter => put_constant(name, filter, :missing))
+}
+
+data ReportList is Json { reports: List<Text> }
+
+fn list(_: Analyst, request: Request) -> ReportList {
+  database.read(request, catalog => ReportList { reports: catalog.reports.all().keys() })
+}
+
+// `value` is left out for a region that may not read the field.
+data FilterView { field: Text, op: Comparison, value: json.Tree? }
+
+data ReportView {
+  defined_in: Region,
+  from: Name,
+  join: List<Join>,
+  filters: List<FilterView>,
+  columns: List<Output>,
+}
+
+ReportView is Json { filters as "where" }
+
+fn show(analyst: Analyst, name: Name) -> ReportView {
+  saved = snapshot.now()
+  defined = error.found(saved.catalog.reports.get(name))
+  filters = saved.catalog.resolve(defined).filters().map(filter => {
+    constant =
+      saved.read_for(analyst.region, filter.used.field, cells.in_report(name, filter.position))
+    FilterView {
+      field: defined.filters[filter.position].field,
+      op: filter.op,
+      value: constant?.to_json(),
+    }
+  })
+
+  ReportView {
+    defined_in: defined.defined_in,
+    from: defined.from,
+    join: defined.joins,
+    filters,
+    columns: defined.columns,
+  }
+}

@@ -1,0 +1,82 @@
+import server/scenarios { count_files_containing, kill, start, wait }
+import ./company { admin, define_batch, hire, with_server }
+
+with scenarios
+
+const by_alloy = """
+  \{"from": "batch",
+   "where": [\{"field": "batch.alloy", "op": "=", "value": "X-17"},
+             \{"field": "batch.made", "op": ">=", "value": "2027-01-01"}],
+   "columns": [\{"field": "batch.plant"}, \{"total": "count"}]}
+  """
+
+test "a saved report shows a filter's value only where its field may be read" {
+  with_server(() => {
+    define_batch()
+    (german, american) = (hire("de", "analyst"), hire("us", "analyst"))
+    expect german.put("/reports/x", by_alloy).status() == 204
+    kill()
+    start([])
+
+    expect american.get("/reports").body == `{"reports":["x"]}`
+    expect german.get("/reports/x").text_at("where.0.value") == "X-17"
+    abroad = american.get("/reports/x")
+    expect abroad.json_at("where.0") == `{"field":"batch.alloy","op":"="}`
+    expect abroad.text_at("where.1.value") == "2027-01-01"
+    expect abroad.json_at("columns") == `[{"field":"batch.plant"},{"total":"count"}]`
+  })
+}
+
+test "only analysts of the defining region change a report" {
+  with_server(() => {
+    define_batch()
+    expect hire("de", "analyst").put("/reports/x", by_alloy).status() == 204
+    for other in [hire("us", "analyst"), hire("de", "clerk"), admin()] {
+      expect other.put("/reports/x", by_alloy).status() == 403
+      expect other.delete("/reports/x").status() == 403
+    }
+
+    expect hire("de", "clerk").get("/reports/x").status() == 403
+    expect hire("de", "analyst").delete("/reports/x").status() == 204
+    expect hire("de", "analyst").delete("/reports/x").status() == 404
+  })
+}
+
+test "replacing or deleting a report leaves none of its values behind" {
+  with_server(() => {
+    define_batch()
+    analyst = hire("de", "analyst")
+    expect analyst.put("/reports/x", by_alloy).status() == 204
+    expect count_files_containing("X-17") > 0
+    reply = if each(true, false) {
+      analyst.put("/reports/x", `{"from":"batch","columns":[{"total":"count"}]}`)
+    } else {
+      analyst.delete("/reports/x")
+    }
+
+    expect reply.status() == 204
+    wait(25h)  // A store erases what was removed within a day.
+    expect count_files_containing("X-17") == 0
+  })
+}
+
+test "a filter's value has to suit its field" {
+  with_server(() => {
+    define_batch()
+    analyst = hire("de", "analyst")
+    refusal = analyst.put("/reports/x", by_alloy.replace(`"2027-01-01"`, each("20270101", "null")))
+    expect refusal.status() == 400 and refusal.text_at("field") == "where[1].value"
+    expect analyst.get("/reports/x").status() == 404
+  })
+}
+
+test "a type can't be deleted while a report uses it" {
+  with_server(() => {
+    define_batch()
+    analyst = hire("de", "analyst")
+    expect analyst.put("/reports/x", by_alloy).status() == 204
+    expect admin().delete("/types/batch").status() == 409
+    expect analyst.delete("/reports/x").status() == 204
+    expect admin().delete("/types/batch").status() == 204
+  })
+}
