@@ -15,6 +15,7 @@ import ./problems
 import ./record_routes
 import ./regions
 import ./report_routes
+import ./result_routes
 import ./writes
 import ./type_routes
 
@@ -23,6 +24,7 @@ fn add_routes(edit router: http.Router<Text>) {
   type_routes.add_routes(edit router)
   record_routes.add_routes(edit router)
   report_routes.add_routes(edit router)
+  result_routes.add_routes(edit router)
   router.health("/healthz", () => true)
 }
 
