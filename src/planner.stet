@@ -8,8 +8,13 @@ import ./names { Name, Region }
 import ./policy { is_permitted, may_read, reads_filters, uses_field }
 import ./query { Filter, Query, Source, Used }
 
-// `tallies` has a list for each of the query's sources.
-pub data Plan { query: Query, reader: Region, tallies: List<List<Tally>> }
+// Only `plan` makes one, so no report runs without passing the policy. `tallies` has a list for
+// each of the query's sources.
+pub type Plan {
+  pub readonly query: Query,
+  pub readonly reader: Region,
+  pub readonly tallies: List<List<Tally>>,
+}
 
 pub data Tally { region: Region, scans: List<Scan>, sums: List<Used> }
 

@@ -1,0 +1,70 @@
+// Looks for leaks without consulting the policy. If two sets of records differ only in what a
+// region isn't entitled to know, any report has to give that region the same rows for both.
+import random { Rng }
+import ./examples {
+  Example, Record, any_example, any_small, field_names, pick, regions, type_names,
+}
+import ./names { Name, Region }
+import ./planner
+import ./results
+import ./schema { Allowance }
+
+// What an allowance lets out: for each combination of its `by`, the count and then the sums.
+fn allowed_totals(records: [Record], allowance: Allowance) -> Map<List<Int?>, List<Int>> {
+  var totals = Map<List<Int?>, List<Int>>()
+  for record in records {
+    key = allowance.by.map(name => record[name])
+    edit cell = totals.get_or_insert(key, List.filled(allowance.sum.size + 1, 0))
+    cell[0] += 1
+    for at, name in allowance.sum { cell[at + 1] += record[name] else 0 }
+  }
+
+  totals
+}
+
+// Changes or swaps values that `reader` may not read, wherever that leaves its allowed totals
+// alone.
+fn with_other_secrets(edit rng: Rng, example: Example, reader: Region) -> Example {
+  var other = copy example
+  for _ in 0..30 {
+    type_name = pick(edit rng, type_names)
+    record_type = example.types[type_name]
+    name = pick(edit rng, field_names)
+    var records = copy other.records[type_name]
+    if records.is_empty() or record_type.fields[name].read_in.has(reader) { continue }
+
+    (i, j) = (rng.below(records.size), rng.below(records.size))
+    (first, second) = (records[i][name], records[j][name])
+    records[i][name] = second
+    records[j][name] = if rng.below(2) == 0 { first } else { any_small(edit rng) }
+    is_unnoticeable = record_type.totals.all(allowance => {
+      not allowance.read_in.has(reader)
+        or allowed_totals(records, allowance)
+          == allowed_totals(example.records[type_name], allowance)
+    })
+
+    if is_unnoticeable { other.records[type_name] = records }
+  }
+
+  other
+}
+
+fn look_for_leak(seed: u64) {
+  var rng = random.new(seed)
+  example = any_example(edit rng)
+  for reader in regions {
+    plan = planner.plan(example.query(), reader) catch _ { continue }
+    other = with_other_secrets(edit rng, example, reader)
+    expect results.run(example.snapshot(), "r", plan) == results.run(other.snapshot(), "r", plan)
+  }
+}
+
+test "a report tells a region only what its fields and allowed totals do" (seed: u64) {
+  look_for_leak(seed)
+}
+
+// A leak needs a rare mix of report and records, so this tries more than the test above would.
+test "nor does any of the first few thousand reports" {
+  set_time_limit(120s)
+  for seed in 0..4_000 { look_for_leak(u64(seed)) }
+}
