@@ -68,7 +68,7 @@ fn any_type(edit rng: Rng) -> RecordType {
 
   for _ in 0..rng.below(3) {
     sum = some_of(edit rng, ["n", "m"], 2)
-    by = some_of(edit rng, field_names, 3).filter(name => not sum.has(name))
+    by = some_of(edit rng, field_names, 1 + rng.below(3)).filter(name => not sum.has(name))
     totals.push(Allowance { read_in: some_of(edit rng, regions, 3), sum, by })
   }
 
