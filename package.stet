@@ -13,4 +13,4 @@ limits src/main.stet
 
   // A region's folder is only changed as part of a write.
   only src/writes may use src/regions.send
-  only src/main, src/regions may use files
+  only src/main, src/regions, test/run may use files

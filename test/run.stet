@@ -1,0 +1,112 @@
+// Runs the built server on real sockets and files, with the largest write that it accepts and a
+// report over 100,000 records. Tests of behavior, races and failures are in src/scenes/.
+import exec
+import io
+import json { Json }
+import settings
+import web
+
+const admin_token = "an-admin-token-for-the-script"
+
+const batch_type = """
+  \{"fields": \{
+    "plant": \{"kind": "text", "kept_in": "us", "read_in": ["de", "us"]},
+    "line": \{"kind": "number", "kept_in": "us", "read_in": ["de", "us"]},
+    "alloy": \{"kind": "text", "kept_in": "de", "read_in": ["de"]},
+    "cost": \{"kind": "number", "kept_in": "de", "read_in": ["de"]},
+    "scrapped": \{"kind": "boolean", "kept_in": "de", "read_in": ["de"]}},
+   "totals": [\{"read_in": ["us"], "sum": ["cost"], "by": ["plant", "scrapped"]}]}
+  """
+
+const cost_by_plant = """
+  \{"from": "batch", "where": [\{"field": "batch.scrapped", "op": "=", "value": false}],
+   "columns": [\{"field": "batch.plant"}, \{"total": "sum", "field": "batch.cost"}]}
+  """
+
+data Issued is Json { token: Text }
+data Fields { plant: Text, line: Int, alloy: Text, cost: Int, scrapped: Bool }
+data Record { id: Text, fields: Fields }
+data Records is Json { records: List<Record> }
+data Results is Json { rows: List<(Text, Int)> }
+
+// Starts the server, and waits until it says that it's ready.
+fn start() -> exec.Child {
+  program = settings.program("PROGRAM") else panic("PROGRAM isn't set")
+  options = exec.Start {
+    output: :pipe,
+    error: :inherit,
+    overrides: exec.any_environment(),
+    settings: [
+      exec.EnvVar { name: "REGIONS", value: "de,us" },
+      exec.EnvVar { name: "ADMIN_TOKENS", value: "ada:an-admin-token-for-the-script" },
+    ],
+  }
+
+  :started(server) = exec.start(program, options) else panic("the server didn't start")
+  if Exec.stream(server, :output)?.next() is none { panic("the server didn't start") }
+  server
+}
+
+fn client(token: Str) -> web.Client {
+  url = settings.url("URL") else panic("URL isn't set")
+  web.Client { site: web.site(url), auth: web.bearer_from_secret(copy token, url), timeout: 60s }
+}
+
+fn hire(admin: web.Client, region: Str, role: Str) -> web.Client {
+  key = json.object().put("holder", role).put("region", region).put("role", role).finish()
+  client(admin.post_json<Issued>("/keys", key).token)
+}
+
+fn put(caller: web.Client, path: Url, body: Str) {
+  _ = caller.request(path, web.Request {
+    method: "PUT",
+    body: :bytes("application/json", copy body.bytes),
+  })
+}
+
+fn batch(n: Int) -> Record {
+  fields = Fields {
+    plant: "plant {n % 4}",
+    line: n,
+    alloy: "secret-alloy",
+    cost: n,
+    scrapped: n % 7 == 0,
+  }
+
+  Record { id: "b{n}", fields }
+}
+
+fn holds_alloy(folder: Path) -> Bool {
+  io.list_names(folder).any(name => io.read("{folder}/{name}").contains("secret-alloy"))
+}
+
+fn main() {
+  var server = start()
+  admin = client(admin_token)
+  (clerk, analyst) = (hire(admin, "de", "clerk"), hire(admin, "us", "analyst"))
+  put(admin, "/types/batch", batch_type)
+  put(analyst, "/reports/cost", cost_by_plant)
+
+  var expected = List.filled_by(4, plant => ("plant {plant}", 0))
+  for first in 0..100_000 by 10_000 {
+    records = List.filled_by(10_000, n => batch(first + n))
+    _ = clerk.post_json<json.Tree>("/types/batch/records", json.encode(Records { records }))
+    for n in first..first + 10_000 {
+      if n % 7 != 0 { expected[n % 4].1 += n }
+    }
+  }
+
+  // What was acknowledged is really on the disk.
+  _ = exec.stop(server, :kill, 0s)
+  server = start()
+  if analyst.get_json<Results>("/reports/cost/results").rows != expected {
+    panic("the totals are wrong")
+  }
+
+  if exec.stop(server, :term, 10s) is not :exited(0) { panic("the server didn't stop cleanly") }
+
+  if not holds_alloy("data/regions/de") { panic("the alloy isn't in Germany's folder") }
+  if holds_alloy("data/regions/us") or holds_alloy("data/catalog") {
+    panic("the alloy left Germany")
+  }
+}
