@@ -42,7 +42,6 @@ fn delete(admin: Admin, request: Request, name: Name) -> Response {
   writes.save(
     request,
     admin,
-    _ => [],
     catalog => {
       _ = error.found(catalog.types.get(name))
       if catalog.records.count_under(name) > 0 {
@@ -53,6 +52,9 @@ fn delete(admin: Admin, request: Request, name: Name) -> Response {
         fail problems.in_use("A report still uses the type.")
       }
 
+      []
+    },
+    catalog => {
       catalog.types.remove(name)
       http.empty(204)
     },

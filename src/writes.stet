@@ -14,8 +14,9 @@ import ./shard { Part }
 // A folder has room for one staged write, so writers take turns.
 pub shared port Turns = semaphore.Semaphore
 
-// `prepare` checks the request and returns the values to save. `finish` makes the write's own
-// change to the catalog, in the change that commits it, and returns the response.
+// `prepare` returns the values to save. Refuse the request there, while nothing has been saved.
+// `finish` makes the write's own change to the catalog, in the change that commits it, and returns
+// the response.
 pub fn save(
   request: Request,
   caller: any saved_state.Author,

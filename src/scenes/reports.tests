@@ -75,7 +75,8 @@ test "a type can't be deleted while a report uses it" {
     define_batch()
     analyst = hire("de", "analyst")
     expect analyst.put("/reports/x", by_alloy).status() == 204
-    expect admin().delete("/types/batch").status() == 409
+    refusal = admin().delete("/types/batch")
+    expect refusal.status() == 409 and not refusal.contains("x-partly-done")
     expect analyst.delete("/reports/x").status() == 204
     expect admin().delete("/types/batch").status() == 204
   })
