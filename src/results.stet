@@ -14,7 +14,7 @@ import ./values { Value, units_in_one }
 pub type Row = List<Value>
 
 // Returns the report's rows, sorted by its plain columns from left to right. It fails if the
-// result, or a join on the way to it, has more than `max_rows`.
+// result, or a tally or a join on the way to it, has more than `max_rows`.
 pub fn run(saved: Snapshot, report_name: Name, plan: Plan, max_rows: Int = 1_000_000) -> List<Row> {
   query = plan.query
   var groups = List<List<Group>>(), joined: List<Pairing> = [[]]
@@ -118,5 +118,5 @@ fn times(a: i128, b: i128) -> i128 { a.checked_mul(b) else fail total_too_large(
 fn total_too_large() -> error.Error { problems.too_large(422, "A total has over 34 digits.") }
 
 fn too_many_rows(max_rows: Int) -> error.Error {
-  problems.too_large(422, "The result or one of its joins has over {max_rows} rows.")
+  problems.too_large(422, "The report has over {max_rows} rows, at its end or on the way.")
 }

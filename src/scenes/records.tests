@@ -99,3 +99,12 @@ test "a type is only deleted while it has no records, even if one is being saved
     expect statuses is (200, 409) | (404, 204)
   })
 }
+
+test "a write of too many records is refused" {
+  with_server(() => {
+    define_batch()
+    records = List.filled_by(10_001, n => "\{\"id\":\"{n}\",\"fields\":\{}}").join(",")
+    refusal = hire("de", "clerk").post("/types/batch/records", "\{\"records\":[{records}]}")
+    expect refusal.status() == 413 and refusal.text_at("error") == "too_large"
+  })
+}
