@@ -23,3 +23,29 @@
 4. No step of a plan handles a value in a region that may not read it.
 5. A permitted report gives exactly the rows that a single store would.
 6. A write is saved in all of its regions or in none, and one that was acknowledged is never lost.
+
+## Other rules
+
+- A field is kept in one region, which has to be among those that may read it.
+- A type can gain fields, and change its readers and allowances, which applies to saved reports at
+  once. A field can't be dropped, moved or given another kind (409). A type can only be deleted
+  while it has no records and no report uses it.
+- An allowance can't break a sum down by the summed field.
+- A clerk may only write the fields that their region may read, but any clerk may delete a record.
+- Administrators belong to no region, and can't read records or reports.
+- Every analyst can see and run every report, but only those of the region that defined it can replace
+  or delete it. A report can be saved by a region that may not run it.
+- A filter's value is left out of a report's definition for a region that may not read the field.
+- An allowed total is still refused if no one region may read the summed field together with those
+  that it's filtered, joined and grouped by.
+- Names have 1 to 64 small letters, digits, `_` or `-`. An id has up to 100 letters, digits, `_`, `-` or
+  dots, and doesn't begin with a dot.
+- A number has up to 4 decimal places and is never rounded. A text has up to 4,000 bytes, and is
+  compared by its code points.
+- A type has up to 200 fields. A write has up to 2 MB, 10,000 records and 50,000 values (413).
+- A report has up to 7 joins, 50 filters and 50 columns. One with over a million rows, at its end or in
+  a tally or a join, gets 422 and is never cut short. A run may use 60 s of CPU time and 2 GiB.
+- Saving records or a report again under the same `idempotency-key` gets 409 `already_done`, since the
+  request isn't remembered. Deleting a record, a report or a type again gets 404.
+- A region can be added to `REGIONS` at a restart, but not dropped while a type or a key names it. One
+  that's added back needs its old folder.
