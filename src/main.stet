@@ -16,8 +16,8 @@ import ./record_routes
 import ./regions
 import ./report_routes
 import ./result_routes
-import ./writes
 import ./type_routes
+import ./writes
 
 fn add_routes(edit router: http.Router<Text>) {
   key_routes.add_routes(edit router)

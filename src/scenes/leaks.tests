@@ -81,5 +81,6 @@ fn set_up_staff(name: Str) -> Customer {
 }
 
 test "no sequence of requests breaks a rule, panics or gets a 500" (seed: request_search.Seed) {
+  set_time_limit(5m)
   request_search.run(with_server, seed, set_up_staff)
 }
