@@ -12,5 +12,9 @@ limits src/main.stet
   only src/results may use src/tallying.groups_of
 
   // A region's folder is only changed as part of a write.
-  only src/writes may use src/regions.send
+  only src/writes may use src/regions.send, src/catalog.Catalog.commit_write
+  only src/regions may use src/shard.Shard.stage, src/shard.Shard.settle
   only src/main, src/regions, test/run may use files
+
+  // No change is let off the catalog's proved rules.
+  nobody may use saved_state.Tx.skip_proof

@@ -45,11 +45,21 @@ pub fn Catalog.committed_write(self, region: Region) -> Int {
 
 // Returns the number of a new write. No earlier one can be committed after this.
 pub fn Catalog.begin_write(edit self) -> Int {
+  claim result > old @writes_begun
+  claim identical(self, Catalog { ..old self, writes_begun: result })
+
   @writes_begun += 1
   @writes_begun
 }
 
 pub fn Catalog.commit_write(edit self, write: Int, regions: [Region]) {
+  claim succeeds == (write == old @writes_begun)
+  claim identical(self, Catalog { ..old self, committed_writes: @committed_writes })
+  claim every region: Region {
+    @committed_write(region)
+      == if succeeds and regions.has(region) { write } else { (old self).committed_write(region) }
+  }
+
   if write != @writes_begun { fail error.unavailable("a later write has begun") }
   for region in regions { @committed_writes.put(region, write) }
 }
@@ -64,7 +74,8 @@ pub Catalog is saved_state.Stored {
   fn rules(before: Catalog, after: Catalog, edit tx: Tx) {
     keys_are_fixed =
       after.keys.all_changes(before.keys, (_, was, now) => was is none or now is none)
-    tx.guard_rule("a key is never edited", keys_are_fixed)
+    kept_keys_fixed = tx.keeps_rule("a key is never edited", keys_are_fixed)
+    proved require kept_keys_fixed
 
     fields_stay = after.types.all_changes(before.types, (_, was, now) => {
       not (was is some(earlier)
@@ -72,7 +83,8 @@ pub Catalog is saved_state.Stored {
         and later.stranded_field(earlier) is not none)
     })
 
-    tx.guard_rule("a field keeps its kind and its region", fields_stay)
+    kept_fields_stay = tx.keeps_rule("a field keeps its kind and its region", fields_stay)
+    proved require kept_fields_stay
   }
 
   fn check_caller(self, user: saved_state.AppUser, _now: Moment) {

@@ -53,6 +53,10 @@ pub fn RecordType.validate(self) {
 // Returns a field of `earlier` that this definition drops, moves or gives another kind. Its saved
 // values would be left behind, in a region that might no longer be allowed them.
 pub fn RecordType.stranded_field(self, earlier: RecordType) -> Name? {
+  claim (result is none) == every name, was in earlier.fields {
+    @fields.get(name) is some(now) and now.kind == was.kind and now.kept_in == was.kept_in
+  }
+
   for name, was in earlier.fields {
     now = @fields.get(name) else return name
     if now.kind != was.kind or now.kept_in != was.kept_in { return name }

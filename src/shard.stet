@@ -41,7 +41,7 @@ pub Shard is saved_state.Stored {
 
 // One region's part of a write. `committed` is the last write that the catalog has for the region.
 pub data Part { region: Region, write: Int, committed: Int, puts: List<Put> }
-  where every put in puts { put.region == region }
+  where committed < write, every put in puts { put.region == region }
 
 // Returns false if this is another region's folder, or if it and the catalog are copies from
 // different times. Reading it would then give wrong answers.
@@ -50,13 +50,49 @@ pub fn Shard.is_in_step(self, region: Region, committed: Int) -> Bool {
     and (committed == @settled_write or committed == @staged_write)
 }
 
+// What a reader finds in a cell, while the catalog has `committed` for this region.
+pub spec fn Shard.cell(self, committed: Int, address: Address) -> Value {
+  staged = if committed == @staged_write { @staged.row(address) } else { none }
+  staged else @settled.row(address) else :missing
+}
+
+// The value that the last of these puts to a cell gives it, if there is one.
+pub spec fn last_put(puts: [Put], address: Address) -> Value? {
+  put = puts.last() else return none
+  if put.address == address { put.value } else { last_put(puts[..puts.size - 1], address) }
+}
+
 pub fn Shard.get(self, committed: Int, address: Address) -> Value {
+  claim result == @cell(committed, address)
+
   if committed == @staged_write and @staged.get(address) is some(value) { return value }
   @settled.get(address) else :missing
 }
 
 // Stages a part, in place of any earlier one that was never committed.
 pub fn Shard.stage(edit self, part: Part) {
+  // Until the write is committed, readers find none of it, and all that they found before.
+  claim every address: Address {
+    @cell(part.committed, address) == (old self).cell(part.committed, address)
+  }
+
+  // Once it's committed, they find all of it, and nothing of an earlier write that never was.
+  claim if succeeds {
+    every address: Address {
+      @cell(part.write, address)
+        == (last_put(part.puts, address) else (old self).cell(part.committed, address))
+    }
+  }
+
+  // The server can start again either way.
+  claim if succeeds {
+    @is_in_step(part.region, part.committed) and @is_in_step(part.region, part.write)
+  }
+
+  claim succeeds
+    == (part.write > old @staged_write and (old self).is_in_step(part.region, part.committed))
+  claim if fails { identical(self, old self) }
+
   if part.write <= @staged_write or not @is_in_step(part.region, part.committed) {
     fail error.other("write {part.write} is out of step with a region's folder")
   }
@@ -64,12 +100,34 @@ pub fn Shard.stage(edit self, part: Part) {
   @settle(part.committed)
   @region = part.region
   @staged.clear()
-  for put in part.puts { @staged.put(put.address, put.value) }
+  for done, put in part.puts {
+    invariant every address: Address {
+      @staged.row(address) == last_put(part.puts[..done], address)
+    }
+
+    @staged.put(put.address, put.value)
+  }
+
   @staged_write = part.write
 }
 
 // Moves the staged cells in among the others, if they're those of the committed write.
 pub fn Shard.settle(edit self, committed: Int) {
+  // No reader can tell whether it has happened.
+  claim every address: Address {
+    @cell(committed, address) == (old self).cell(committed, address)
+  }
+
+  claim every region: Region {
+    @is_in_step(region, committed) == (old self).is_in_step(region, committed)
+  }
+
+  // An order that comes late, or after a write that wasn't committed, changes nothing.
+  claim if committed != old @staged_write { identical(self, old self) }
+  claim if committed == old @staged_write {
+    @settled_write == committed and every address: Address { @staged.row(address) is none }
+  }
+
   if committed != @staged_write { return }
   for (address, value) in @staged.all().to_list() {
     if value is :missing { @settled.remove(address) } else { @settled.put(address, value) }

@@ -23,6 +23,23 @@ pub fn save(
   prepare: pure fn(Catalog) -> List<Put> fails error.Error,
   finish: pure fn(edit Catalog) -> Response fails error.Error,
 ) -> Response {
+  // What's staged is a write's values, split by region.
+  claim before stage_all(parts) {
+    any split(_, _, _) returned made { identical(made, parts) }
+  }
+
+  // A write is only committed once all of its parts are staged, and then for all of their regions.
+  claim before Catalog.commit_write(_, write, involved) {
+    any stage_all(parts) returned _ {
+      involved == parts.map(part => part.region) and every part in parts { part.write == write }
+    }
+  }
+
+  // Only the change that commits a write can answer for it.
+  claim if succeeds {
+    any saved_state.Database.write(_, _, _, _) returned response { identical(response, result) }
+  }
+
   semaphore.with_permit(Turns, () => {
     // An earlier write may have given up without learning whether it was committed. This change
     // decides that for good, before a folder is told to settle or drop what it staged.
@@ -31,7 +48,7 @@ pub fn save(
       (number, split(prepare(state), number, state))
     })
 
-    _ = tasks.map(parts, part => regions.send(:stage(part)))
+    stage_all(parts)
     involved = parts.map(part => part.region)
     response = database.write(request, caller, (state, _) => {
       state.commit_write(write, involved)
@@ -46,12 +63,34 @@ pub fn save(
 }
 
 fn split(puts: [Put], write: Int, before: Catalog) -> List<Part> {
+  // No value is left out, and each region gets one part, with its own values in their order.
+  claim every put in puts {
+    any part in result { part.region == put.region }
+  }
+
+  claim result.all_distinct(part => part.region)
+  claim every part in result {
+    part.puts == puts.filter(put => put.region == part.region)
+      and part.write == write
+      and part.committed == before.committed_write(part.region)
+  }
+
   Set.of(puts.map(put => put.region)).keys().map(region => Part {
     region,
     write,
     committed: before.committed_write(region),
     puts: puts.filter(put => put.region == region),
   })
+}
+
+fn stage_all(parts: [Part]) {
+  claim if succeeds {
+    every part in parts {
+      any regions.send(order) returned _ { order == :stage(part) }
+    }
+  }
+
+  _ = tasks.map(parts, part => regions.send(:stage(part)))
 }
 
 // The write is saved whether or not this works, and the region's next one settles it if need be.
