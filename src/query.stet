@@ -1,7 +1,10 @@
 // A report with its names looked up, and arranged by what it does with each type's fields.
+part query_terms
+
+import error
 import ./names { Name }
 import ./problems
-import ./report { Comparison, Join, Output, Reference, Report }
+import ./report { Comparison, Condition, Join, Output, Reference, Report, refers_to }
 import ./schema { Allowance, Field, RecordType }
 
 pub data Query { sources: List<Source>, columns: List<Column>, has_totals: Bool }
@@ -42,6 +45,25 @@ const max_columns = 50
 
 // Fails with a 400 that says which part of the report is wrong.
 pub fn resolve(report: Report, find_type: fn(Name) -> RecordType?) -> Query {
+  claim if succeeds { result.has_totals == report.has_totals() }
+  claim if succeeds { has_sources_of(result.sources, report) }
+  claim if succeeds { has_filters_of(result.sources, report.filters) }
+  claim if succeeds { has_links_of(result.sources, report.joins) }
+  claim if succeeds {
+    are_columns_of(result.sources, result.columns, report.columns)
+  }
+
+  claim if succeeds {
+    every source in result.sources { source.uses_no_more_than(report) }
+  }
+
+  // Each field and allowance is as its type has it now.
+  claim if succeeds {
+    every source in result.sources {
+      find_type(source.type_name) is some(record_type) and source.is_defined_by(record_type)
+    }
+  }
+
   if report.joins.size > max_joins {
     fail problems.invalid("join", "At most {max_joins} are allowed.")
   }
@@ -57,16 +79,34 @@ pub fn resolve(report: Report, find_type: fn(Name) -> RecordType?) -> Query {
   var scope = Scope {}
   scope.add_source("from", report.from, report.from, find_type(report.from))
   for index, join in report.joins {
+    invariant scope.sources.size == index + 1
+    invariant has_links_of(scope.sources, report.joins[..index])
+    invariant every source in scope.sources {
+      source.filters.is_empty() and source.uses_no_more_than(report)
+    }
+
     scope.add_join("join[{index}]", join, find_type(join.type_name))
   }
 
   for position, condition in report.filters {
+    invariant has_links_of(scope.sources, report.joins)
+    invariant has_filters_of(scope.sources, report.filters[..position])
+    invariant every source in scope.sources { source.uses_no_more_than(report) }
+
     (source, used) = scope.find("where[{position}].field", condition.field)
     scope.sources[source].filters.push(Filter { used, op: condition.op, position })
   }
 
   var columns = List<Column>()
-  for index, output in report.columns { columns.push(scope.add_column("columns[{index}]", output)) }
+  for index, output in report.columns {
+    invariant has_links_of(scope.sources, report.joins)
+    invariant has_filters_of(scope.sources, report.filters)
+    invariant are_columns_of(scope.sources, columns, report.columns[..index])
+    invariant every source in scope.sources { source.uses_no_more_than(report) }
+
+    columns.push(scope.add_column("columns[{index}]", output))
+  }
+
   Query {
     sources: scope.sources,
     columns,
@@ -76,8 +116,17 @@ pub fn resolve(report: Report, find_type: fn(Name) -> RecordType?) -> Query {
 
 // The sources so far, and the fields of each.
 type Scope { sources: List<Source> = [], fields: List<Map<Name, Field>> = [] }
+  claim @sources.size == @fields.size
+  claim every index, source in @sources { source.has_only(@fields[index]) }
+  claim @sources.all_distinct(source => source.alias)
 
 fn Scope.add_source(edit self, path: Str, alias: Name, type_name: Name, found: RecordType?) {
+  claim if succeeds {
+    found is some(record_type)
+      and @sources == old @sources + [Source { alias, type_name, allowances: record_type.totals }]
+      and identical(@fields, old @fields + [record_type.fields])
+  }
+
   record_type = found else fail problems.invalid(path, "There is no type {type_name}.")
   if @sources.any(source => source.alias == alias) {
     fail problems.invalid(path, "The name {alias} is taken, so give this another with \"as\".")
@@ -88,15 +137,47 @@ fn Scope.add_source(edit self, path: Str, alias: Name, type_name: Name, found: R
 }
 
 fn Scope.add_join(edit self, path: Str, join: Join, found: RecordType?) {
+  claim if succeeds {
+    found is some(record_type)
+      and @sources.size == old @sources.size + 1
+      and identical(@fields, old @fields + [record_type.fields])
+      and @sources.last() is some(added)
+      and added.alias == join.source_alias()
+      and added.type_name == join.type_name
+      and added.allowances == record_type.totals
+      and added.filters.is_empty()
+      and added.sums.is_empty()
+  }
+
+  claim if succeeds {
+    every index, was in old @sources {
+      index < @sources.size
+        and @sources[index] == Source { ..was, keys: @sources[index].keys }
+        and was.keys.is_prefix_of(@sources[index].keys)
+    }
+  }
+
+  claim if succeeds { is_linked(@sources, old @sources.size, join.on.entry_list()) }
+  claim if succeeds {
+    every index, source in @sources {
+      every key in source.keys {
+        (index < old @sources.size and (old @sources)[index].keys.has(key))
+          or join.matches_on(source.alias, key.name)
+      }
+    }
+  }
+
   if join.on.is_empty() {
     fail problems.invalid("{path}.on", "A join needs a field to match.")
   }
 
   alias = join.alias else join.type_name
   @add_source(path, alias, join.type_name, found)
+  source = @sources.size - 1
   for name, reference in join.on {
     pair_path = "{path}.on.{name}"
-    (source, own) = @find(pair_path, "{alias}.{name}")
+    field = @fields[source].get(name) else fail no_field(pair_path, "{alias}.{name}")
+    own = Used { name, field }
     (other_source, other) = @find(pair_path, reference)
     if other_source == source or other.field.kind != own.field.kind {
       fail problems.invalid(pair_path, "It must match an earlier type's field of the same kind.")
@@ -108,6 +189,27 @@ fn Scope.add_join(edit self, path: Str, join: Join, found: RecordType?) {
 }
 
 fn Scope.add_column(edit self, path: Str, output: Output) -> Column {
+  claim if succeeds { is_column(@sources, result, output) }
+  claim identical(@fields, old @fields)
+  claim every index, source in @sources {
+    was = (old @sources)[index]
+    (every key in source.keys {
+      was.keys.has(key)
+        or (output.total != :sum and refers_to(output.field, source.alias, key.name))
+    })
+      and every sum in source.sums {
+        was.sums.has(sum)
+          or (output.total == :sum and refers_to(output.field, source.alias, sum.name))
+      }
+  }
+
+  claim every index, was in old @sources {
+    now = @sources[index]
+    now == Source { ..was, keys: now.keys, sums: now.sums }
+      and was.keys.is_prefix_of(now.keys)
+      and was.sums.is_prefix_of(now.sums)
+  }
+
   reference = output.field else {
     if output.total == :count { return :count }
     fail problems.invalid(path, "It needs a field.")
@@ -126,7 +228,14 @@ fn Scope.add_column(edit self, path: Str, output: Output) -> Column {
   }
 }
 
-fn Scope.find(self, path: Str, reference: Str) -> (Size, Used) {
+fn Scope.find(self, path: Str, reference: Reference) -> (Size, Used) {
+  claim if succeeds {
+    (source, used) = result
+    source < @sources.size
+      and refers_to(reference, @sources[source].alias, used.name)
+      and @fields[source].get(used.name) == used.field
+  }
+
   (alias, rest) = reference.cut('.')
   if @sources.find_where(each => each.alias == alias) is some(source)
       and rest is some(text)
@@ -135,15 +244,24 @@ fn Scope.find(self, path: Str, reference: Str) -> (Size, Used) {
     return (source, Used { name, field })
   }
 
-  fail problems.invalid(path, "There is no field {reference}. Write one as TYPE.FIELD.")
+  fail no_field(path, reference)
+}
+
+fn no_field(path: Str, reference: Str) -> error.Error {
+  problems.invalid(path, "There is no field {reference}. Write one as TYPE.FIELD.")
 }
 
 fn Scope.add_key(edit self, source: Size, used: Used) -> Slot {
+  proved require source < @sources.size and @fields[source].get(used.name) == used.field
+
   Slot { source, at: position_in(edit @sources[source].keys, used) }
 }
 
 // Adds the field, unless the list has it.
 fn position_in(edit list: List<Used>, used: Used) -> Size {
+  claim list == if (old list).has(used) { old list } else { old list + [used] }
+  claim list.get(result) == used
+
   if list.find(used) is some(at) { return at }
   list.push(used)
   list.size - 1

@@ -1,4 +1,3 @@
-import error
 import ./samples { on_batches, plants }
 
 test "fields are arranged by their source and their use, and listed once" {

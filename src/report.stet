@@ -51,3 +51,51 @@ pub fn Output.heading(self) -> Text {
 pub fn Report.uses_type(self, name: Name) -> Bool {
   @from == name or @joins.any(join => join.type_name == name)
 }
+
+// The rest are terms for claims, which say what a report does with a field. In each, `alias` is
+// what the report calls the field's type.
+
+pub spec fn refers_to(reference: Reference?, alias: Name, name: Name) -> Bool {
+  reference is some(text)
+    and text.cut('.') is (before, some(after))
+    and before == alias
+    and after == name
+}
+
+pub spec fn Join.source_alias(self) -> Name { @alias else @type_name }
+
+// The report's types, each with its alias.
+pub spec fn Report.sources(self) -> [(Name, Name)] {
+  [(@from, @from)] + @joins.map(join => (join.source_alias(), join.type_name))
+}
+
+pub spec fn Report.has_totals(self) -> Bool {
+  any output in @columns { output.total is not none }
+}
+
+pub spec fn Report.filters_by(self, alias: Name, name: Name) -> Bool {
+  any condition in @filters { refers_to(condition.field, alias, name) }
+}
+
+pub spec fn Report.sums(self, alias: Name, name: Name) -> Bool {
+  any output in @columns {
+    output.total == :sum and refers_to(output.field, alias, name)
+  }
+}
+
+// It shows the field, groups by it, or takes its least or greatest.
+pub spec fn Report.shows(self, alias: Name, name: Name) -> Bool {
+  any output in @columns {
+    output.total != :sum and refers_to(output.field, alias, name)
+  }
+}
+
+pub spec fn Join.matches_on(self, alias: Name, name: Name) -> Bool {
+  any own, other in @on {
+    (@source_alias() == alias and own == name) or refers_to(other, alias, name)
+  }
+}
+
+pub spec fn Report.joins_on(self, alias: Name, name: Name) -> Bool {
+  any join in @joins { join.matches_on(alias, name) }
+}

@@ -1,0 +1,88 @@
+// Terms for the claims that a query is the report that was saved, with nothing left out or added.
+part of query
+
+// There's a source for each of the report's types, in order, and no two have the same alias.
+pub spec fn has_sources_of(sources: [Source], report: Report) -> Bool {
+  sources.size == report.joins.size + 1
+    and sources.all_distinct(source => source.alias)
+    and every index, source in sources {
+      (source.alias, source.type_name) == report.sources()[index]
+    }
+}
+
+// Each condition is a filter of the source that it names, and there are no others.
+pub spec fn has_filters_of(sources: [Source], conditions: [Condition]) -> Bool {
+  none_is_left_out = every position in 0..conditions.size {
+    any source in sources {
+      any filter in source.filters { filter.position == position }
+    }
+  }
+
+  none_is_left_out and every source in sources {
+    every filter in source.filters {
+      conditions.get(filter.position) is some(condition)
+        and condition.op == filter.op
+        and refers_to(condition.field, source.alias, filter.used.name)
+    }
+  }
+}
+
+pub spec fn has_links_of(sources: [Source], joins: [Join]) -> Bool {
+  is_linked(sources, 0, [])
+    and every index, join in joins { is_linked(sources, index + 1, join.on.entry_list()) }
+}
+
+// The source at `index` has a link for each pair in `on`, and no others.
+spec fn is_linked(sources: [Source], index: Int, on: [MapEntry<Name, Reference>]) -> Bool {
+  0 <= index < sources.size and sources[index].links.size == on.size and every at, pair in on {
+    link = sources[index].links[at]
+    link.at < sources[index].keys.size
+      and sources[index].keys[link.at].name == pair.key
+      and link.earlier.source < index
+      and is_key(sources, link.earlier, pair.value)
+  }
+}
+
+pub spec fn are_columns_of(sources: [Source], columns: [Column], outputs: [Output]) -> Bool {
+  columns.size == outputs.size
+    and every index, column in columns { is_column(sources, column, outputs[index]) }
+}
+
+spec fn is_column(sources: [Source], column: Column, output: Output) -> Bool {
+  match column {
+    :value(slot) => output.total is none and is_key(sources, slot, output.field)
+    :min(slot) => output.total == :min and is_key(sources, slot, output.field)
+    :max(slot) => output.total == :max and is_key(sources, slot, output.field)
+    :sum(slot) => output.total == :sum and is_sum(sources, slot, output.field)
+    :count => output.total == :count and output.field is none
+  }
+}
+
+spec fn is_key(sources: [Source], slot: Slot, reference: Reference?) -> Bool {
+  slot.source < sources.size
+    and slot.at < sources[slot.source].keys.size
+    and refers_to(reference, sources[slot.source].alias, sources[slot.source].keys[slot.at].name)
+}
+
+spec fn is_sum(sources: [Source], slot: Slot, reference: Reference?) -> Bool {
+  slot.source < sources.size
+    and slot.at < sources[slot.source].sums.size
+    and refers_to(reference, sources[slot.source].alias, sources[slot.source].sums[slot.at].name)
+}
+
+// A key or a sum that the report doesn't ask for could get it refused for no reason.
+pub spec fn Source.uses_no_more_than(self, report: Report) -> Bool {
+  (every key in @keys {
+    report.shows(@alias, key.name) or report.joins_on(@alias, key.name)
+  }) and every sum in @sums { report.sums(@alias, sum.name) }
+}
+
+pub spec fn Source.is_defined_by(self, record_type: RecordType) -> Bool {
+  @allowances == record_type.totals and @has_only(record_type.fields)
+}
+
+spec fn Source.has_only(self, fields: Map<Name, Field>) -> Bool {
+  (every key in @keys { fields.get(key.name) == key.field })
+    and (every sum in @sums { fields.get(sum.name) == sum.field })
+    and every filter in @filters { fields.get(filter.used.name) == filter.used.field }
+}
