@@ -10,6 +10,7 @@ limits src/main.stet
   only src/snapshot may use src/shard.Shard.get
   only src/snapshot, src/tallying may use src/snapshot.Folder.get
   only src/results may use src/tallying.groups_of
+  only src/result_routes may use src/planner.plan, src/results.run
 
   // A region's folder is only changed as part of a write.
   only src/writes may use src/regions.send, src/catalog.Catalog.commit_write

@@ -36,6 +36,13 @@ pub const database = saved_state.Database<Catalog>.new()
 
 // This can't fail for a saved report, since the types and fields that it uses can't be removed.
 pub fn Catalog.resolve(self, defined: Report) -> Query {
+  claim if succeeds { result.stands_for(defined) }
+  claim if succeeds {
+    every source in result.sources {
+      @types.row(source.type_name) is some(record_type) and source.is_defined_by(record_type)
+    }
+  }
+
   query.resolve(defined, name => @types.get(name))
 }
 

@@ -50,6 +50,10 @@ spec fn reads_all(region: Region, source: Source) -> Bool {
   reads_breakdown(region, source) and every sum in source.sums { may_read(region, sum) }
 }
 
+pub spec fn is_to_blame(refusal: Refusal, reader: Region) -> Bool {
+  uses_field(refusal.source, refusal.used) and not may_read(reader, refusal.used)
+}
+
 pub fn plan(query: Query, reader: Region) -> Plan fails Refusal {
   claim if succeeds { result.query == query and result.reader == reader }
   claim if succeeds {
@@ -64,6 +68,11 @@ pub fn plan(query: Query, reader: Region) -> Plan fails Refusal {
 
   // Wherever its fields are kept, a report has a plan for a region that may read them all.
   claim if every source in query.sources { reads_all(reader, source) } { succeeds }
+
+  // Whichever the reason, the field that gets the blame deserves it.
+  claim if fails refusal {
+    query.sources.has(refusal.source) and is_to_blame(refusal, reader)
+  }
 
   for source in query.sources {
     if policy.obstacle(source, query.has_totals, reader) is some(used) {
@@ -83,6 +92,7 @@ fn tallies_for(source: Source, reader: Region) -> List<Tally> fails Refusal {
   }
 
   claim if reads_all(reader, source) { succeeds }
+  claim if fails refusal { refusal.source == source and is_to_blame(refusal, reader) }
 
   breakdown = source.filters.map(filter => filter.used) + source.keys
   if source.sums.is_empty() {
@@ -121,6 +131,10 @@ fn meeting_place(source: Source, fields: [Used], preferred: Region, reader: Regi
 
   claim every region: Region {
     if every used in fields { may_read(region, used) } { succeeds }
+  }
+
+  claim if fails refusal {
+    refusal.source == source and fields.has(refusal.used) and not may_read(reader, refusal.used)
   }
 
   var candidates: List<Region> = [preferred, reader]

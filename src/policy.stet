@@ -4,9 +4,12 @@
 // an allowance covers. To be covered, all that it does with a type's records has to go by the
 // fields in the allowance's `by`. Even a filter on an open field could otherwise pick out one
 // record.
-import ./names { Region }
-import ./query { Source, Used }
-import ./schema { Allowance }
+part policy_terms
+
+import ./names { Name, Region }
+import ./query { Query, Source, Used }
+import ./report { Report }
+import ./schema { Allowance, RecordType }
 
 pub spec fn may_read(region: Region, used: Used) -> Bool { used.field.read_in.has(region) }
 

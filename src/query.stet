@@ -45,17 +45,7 @@ const max_columns = 50
 
 // Fails with a 400 that says which part of the report is wrong.
 pub fn resolve(report: Report, find_type: fn(Name) -> RecordType?) -> Query {
-  claim if succeeds { result.has_totals == report.has_totals() }
-  claim if succeeds { has_sources_of(result.sources, report) }
-  claim if succeeds { has_filters_of(result.sources, report.filters) }
-  claim if succeeds { has_links_of(result.sources, report.joins) }
-  claim if succeeds {
-    are_columns_of(result.sources, result.columns, report.columns)
-  }
-
-  claim if succeeds {
-    every source in result.sources { source.uses_no_more_than(report) }
-  }
+  claim if succeeds { result.stands_for(report) }
 
   // Each field and allowance is as its type has it now.
   claim if succeeds {

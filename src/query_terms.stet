@@ -1,8 +1,17 @@
 // Terms for the claims that a query is the report that was saved, with nothing left out or added.
 part of query
 
+pub spec fn Query.stands_for(self, report: Report) -> Bool {
+  @has_totals == report.has_totals()
+    and has_sources_of(@sources, report)
+    and has_filters_of(@sources, report.filters)
+    and has_links_of(@sources, report.joins)
+    and are_columns_of(@sources, @columns, report.columns)
+    and every source in @sources { source.uses_no_more_than(report) }
+}
+
 // There's a source for each of the report's types, in order, and no two have the same alias.
-pub spec fn has_sources_of(sources: [Source], report: Report) -> Bool {
+spec fn has_sources_of(sources: [Source], report: Report) -> Bool {
   sources.size == report.joins.size + 1
     and sources.all_distinct(source => source.alias)
     and every index, source in sources {
@@ -11,7 +20,7 @@ pub spec fn has_sources_of(sources: [Source], report: Report) -> Bool {
 }
 
 // Each condition is a filter of the source that it names, and there are no others.
-pub spec fn has_filters_of(sources: [Source], conditions: [Condition]) -> Bool {
+spec fn has_filters_of(sources: [Source], conditions: [Condition]) -> Bool {
   none_is_left_out = every position in 0..conditions.size {
     any source in sources {
       any filter in source.filters { filter.position == position }
@@ -27,7 +36,7 @@ pub spec fn has_filters_of(sources: [Source], conditions: [Condition]) -> Bool {
   }
 }
 
-pub spec fn has_links_of(sources: [Source], joins: [Join]) -> Bool {
+spec fn has_links_of(sources: [Source], joins: [Join]) -> Bool {
   is_linked(sources, 0, [])
     and every index, join in joins { is_linked(sources, index + 1, join.on.entry_list()) }
 }
@@ -43,7 +52,7 @@ spec fn is_linked(sources: [Source], index: Int, on: [MapEntry<Name, Reference>]
   }
 }
 
-pub spec fn are_columns_of(sources: [Source], columns: [Column], outputs: [Output]) -> Bool {
+spec fn are_columns_of(sources: [Source], columns: [Column], outputs: [Output]) -> Bool {
   columns.size == outputs.size
     and every index, column in columns { is_column(sources, column, outputs[index]) }
 }
@@ -71,7 +80,7 @@ spec fn is_sum(sources: [Source], slot: Slot, reference: Reference?) -> Bool {
 }
 
 // A key or a sum that the report doesn't ask for could get it refused for no reason.
-pub spec fn Source.uses_no_more_than(self, report: Report) -> Bool {
+spec fn Source.uses_no_more_than(self, report: Report) -> Bool {
   (every key in @keys {
     report.shows(@alias, key.name) or report.joins_on(@alias, key.name)
   }) and every sum in @sums { report.sums(@alias, sum.name) }
@@ -85,4 +94,26 @@ spec fn Source.has_only(self, fields: Map<Name, Field>) -> Bool {
   (every key in @keys { fields.get(key.name) == key.field })
     and (every sum in @sums { fields.get(sum.name) == sum.field })
     and every filter in @filters { fields.get(filter.used.name) == filter.used.field }
+}
+
+// A source lists a field under each use that the report makes of it, and under no other.
+pub proof fn lists_every_use(query: Query, report: Report, index: Size, record_type: RecordType) {
+  require query.stands_for(report), index < query.sources.size
+  require query.sources[index].is_defined_by(record_type)
+
+  spec source = query.sources[index]
+
+  claim every name, _ in record_type.fields {
+    (any key in source.keys { key.name == name })
+      == (report.shows(source.alias, name) or report.joins_on(source.alias, name))
+  }
+
+  claim every name, _ in record_type.fields {
+    (any sum in source.sums { sum.name == name }) == report.sums(source.alias, name)
+  }
+
+  claim every name, _ in record_type.fields {
+    (any filter in source.filters { filter.used.name == name })
+      == report.filters_by(source.alias, name)
+  }
 }

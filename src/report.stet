@@ -99,3 +99,7 @@ pub spec fn Join.matches_on(self, alias: Name, name: Name) -> Bool {
 pub spec fn Report.joins_on(self, alias: Name, name: Name) -> Bool {
   any join in @joins { join.matches_on(alias, name) }
 }
+
+pub spec fn Report.uses_field(self, alias: Name, name: Name) -> Bool {
+  @shows(alias, name) or @joins_on(alias, name) or @filters_by(alias, name) or @sums(alias, name)
+}

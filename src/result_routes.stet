@@ -7,6 +7,7 @@ import ./access { Analyst }
 import ./catalog { Catalog, database }
 import ./names { Name, Region }
 import ./planner { Plan, Refusal }
+import ./policy
 import ./problems
 import ./results
 import ./snapshot { Snapshot }
@@ -24,6 +25,12 @@ fn show_plan(analyst: Analyst, name: Name) -> PlanView {
 }
 
 fn run(analyst: Analyst, request: Request, name: Name) -> Response {
+  // The only plan that's run is this report's, for the caller's own region.
+  claim before plan_for(_, planned, reader) { planned == name and reader == analyst.region }
+  claim before results.run(_, ran, plan, _) {
+    ran == name and any plan_for(_, _, _) returned made { made == plan }
+  }
+
   (saved, reader) = (snapshot.now(), analyst.region)
   http.json(200, request.compute(() => results_for(saved, name, reader)))
 }
@@ -41,9 +48,54 @@ fn results_for(saved: Snapshot, name: Name, reader: Region) -> Text {
 }
 
 fn plan_for(catalog: Catalog, name: Name, reader: Region) -> Plan {
-  asked = catalog.resolve(error.found(catalog.reports.get(name)))
+  claim if succeeds {
+    catalog.reports.row(name) is some(report)
+      and result.query.stands_for(report)
+      and result.reader == reader
+  }
+
+  // The report that's saved under this name is permitted by its types, as they are now.
+  claim if succeeds {
+    catalog.reports.row(name) is some(report) and every index in 0..=report.joins.size {
+      (alias, type_name) = report.sources()[index]
+      catalog.types.row(type_name) is some(record_type)
+        and policy.permits(report, alias, record_type, reader)
+    }
+  }
+
+  // A refusal names a field that the report uses, and that the reader may not read.
+  claim before problems.restricted(blamed, _) {
+    catalog.reports.row(name) is some(report) and any index in 0..=report.joins.size {
+      (alias, type_name) = report.sources()[index]
+      catalog.types.row(type_name) is some(record_type)
+        and any field_name, field in record_type.fields {
+          blamed == full_name(type_name, field_name)
+            and report.uses_field(alias, field_name)
+            and not field.read_in.has(reader)
+        }
+    }
+  }
+
+  defined = error.found(catalog.reports.get(name))
+  asked = catalog.resolve(defined)
+  prove every index, source in asked.sources {
+    if catalog.types.row(source.type_name) is some(record_type) {
+      policy.is_permitted(source, asked.has_totals, reader)
+        == policy.permits(defined, source.alias, record_type, reader)
+    }
+  } by {
+    if catalog.types.row(source.type_name) is some(record_type) {
+      policy.is_about_the_report(asked, defined, index, record_type, reader)
+    }
+  }
+
   planner.plan(asked, reader) catch refusal {
-    field = "{refusal.source.type_name}.{refusal.used.name}"
+    field = full_name(refusal.source.type_name, refusal.used.name)
+    prove defined.uses_field(refusal.source.alias, refusal.used.name)
+    prove catalog.types.row(refusal.source.type_name) is some(record_type)
+      and record_type.fields.get(refusal.used.name) == refusal.used.field
+    prove asked.sources.find(refusal.source) is some(index)
+      and defined.sources()[index] == (refusal.source.alias, refusal.source.type_name)
     readers = refusal.used.field.read_in.join(", ")
     fail problems.restricted(
       field,
@@ -51,6 +103,8 @@ fn plan_for(catalog: Catalog, name: Name, reader: Region) -> Plan {
     )
   }
 }
+
+fn full_name(type_name: Name, field_name: Name) -> Text { "{type_name}.{field_name}" }
 
 fn explain(refusal: Refusal, has_totals: Bool, reader: Region) -> Text {
   source = refusal.source

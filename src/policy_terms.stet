@@ -1,0 +1,88 @@
+// The rule as README.md gives it, in terms of a saved report and the definition of one of its
+// types.
+part of policy
+
+pub spec fn permits(report: Report, alias: Name, record_type: RecordType, reader: Region) -> Bool {
+  fields = record_type.fields
+  values_are_readable = every name, field in fields {
+    if report.shows(alias, name) or report.joins_on(alias, name) { field.read_in.has(reader) }
+  }
+
+  filters_are_readable = every name, field in fields {
+    if report.filters_by(alias, name) { field.read_in.has(reader) }
+  }
+
+  count_is_allowed = any allowance in record_type.totals {
+    applies(allowance, report, alias, record_type, reader)
+  }
+
+  sums_are_permitted = every name, field in fields {
+    not report.sums(alias, name)
+      or (field.read_in.has(reader) and filters_are_readable)
+      or any allowance in record_type.totals {
+        applies(allowance, report, alias, record_type, reader) and allowance.sum.has(name)
+      }
+  }
+
+  values_are_readable and (filters_are_readable or count_is_allowed) and sums_are_permitted
+}
+
+spec fn applies(
+  allowance: Allowance,
+  report: Report,
+  alias: Name,
+  record_type: RecordType,
+  reader: Region,
+) -> Bool {
+  report.has_totals() and allowance.read_in.has(reader) and every name, _ in record_type.fields {
+    if report.shows(alias, name) or report.joins_on(alias, name) or report.filters_by(alias, name) {
+      allowance.by.has(name)
+    }
+  }
+}
+
+// So deciding from a query's lists is deciding from the report.
+pub proof fn is_about_the_report(
+  asked: Query,
+  report: Report,
+  index: Size,
+  record_type: RecordType,
+  reader: Region,
+) {
+  require asked.stands_for(report), index < asked.sources.size
+  require asked.sources[index].is_defined_by(record_type)
+
+  spec source = asked.sources[index]
+  claim is_permitted(source, asked.has_totals, reader)
+    == permits(report, source.alias, record_type, reader)
+
+  query.lists_every_use(asked, report, index, record_type)
+  prove every allowance in record_type.totals {
+    applies(allowance, report, source.alias, record_type, reader)
+      == (asked.has_totals and allows_breakdown(allowance, source, reader))
+  }
+}
+
+// The harms that the rule is there to prevent, stated without it.
+pub proof fn keeps_fields_home(
+  report: Report,
+  alias: Name,
+  record_type: RecordType,
+  reader: Region,
+) {
+  require permits(report, alias, record_type, reader)
+
+  // Whatever is allowed, a restricted field isn't shown, grouped by or joined on.
+  claim every name, field in record_type.fields {
+    field.read_in.has(reader) or not (report.shows(alias, name) or report.joins_on(alias, name))
+  }
+
+  // It's only used at all for totals, and if an administrator named both it and the reader.
+  claim every name, field in record_type.fields {
+    if report.uses_field(alias, name) and not field.read_in.has(reader) {
+      report.has_totals() and any allowance in record_type.totals {
+        allowance.read_in.has(reader) and (allowance.sum.has(name) or allowance.by.has(name))
+      }
+    }
+  }
+}
