@@ -15,6 +15,12 @@ pub type Plan {
   pub readonly reader: Region,
   pub readonly tallies: List<List<Tally>>,
 }
+  claim every source in @query.sources { is_permitted(source, @query.has_totals, @reader) }
+  claim @tallies.size == @query.sources.size
+  claim every index, source in @query.sources { do_all_of(@tallies[index], source) }
+  claim every tallies in @tallies {
+    every tally in tallies { stays_home(tally) }
+  }
 
 pub data Tally { region: Region, scans: List<Scan>, sums: List<Used> }
 
@@ -37,9 +43,53 @@ spec fn scans_safely(scan: Scan, destination: Region) -> Bool {
     }
 }
 
-spec fn stays_home(tally: Tally) -> Bool {
+pub spec fn stays_home(tally: Tally) -> Bool {
   (every scan in tally.scans { scans_safely(scan, tally.region) })
     and every sum in tally.sums { may_read(tally.region, sum) }
+}
+
+// The tally's scans apply all of the source's filters, and carry all of its keys and the tally's
+// sums. They do nothing else.
+pub spec fn is_fed(tally: Tally, source: Source) -> Bool {
+  (every filter in source.filters {
+    any scan in tally.scans { scan.filters.has(filter) }
+  })
+    and (every key in source.keys {
+      any scan in tally.scans { scan.carried.has(key) }
+    })
+    and (every sum in tally.sums {
+      any scan in tally.scans { scan.carried.has(sum) }
+    })
+    and every scan in tally.scans {
+      (every filter in scan.filters { source.filters.has(filter) })
+        and every used in scan.carried { source.keys.has(used) or tally.sums.has(used) }
+    }
+}
+
+// There's a tally to count the records, and each of the source's sums is in exactly one. A tally
+// sends the reader its keys, counts and sums, so it has no sum that the policy didn't see.
+pub spec fn do_all_of(tallies: [Tally], source: Source) -> Bool {
+  tallies.size > 0
+    and (every tally in tallies {
+      is_fed(tally, source) and every sum in tally.sums { source.sums.has(sum) }
+    })
+    and (every sum in source.sums {
+      any tally in tallies { tally.sums.has(sum) }
+    })
+    and every j in 0..tallies.size {
+      every i in 0..j {
+        every sum in tallies[i].sums { not tallies[j].sums.has(sum) }
+      }
+    }
+}
+
+// No one region may read all that one of the source's totals needs.
+spec fn cannot_meet(source: Source) -> Bool {
+  (every region: Region { not reads_breakdown(region, source) }) or any sum in source.sums {
+    every region: Region {
+      not (reads_breakdown(region, source) and may_read(region, sum))
+    }
+  }
 }
 
 spec fn reads_breakdown(region: Region, source: Source) -> Bool {
@@ -56,18 +106,14 @@ pub spec fn is_to_blame(refusal: Refusal, reader: Region) -> Bool {
 
 pub fn plan(query: Query, reader: Region) -> Plan fails Refusal {
   claim if succeeds { result.query == query and result.reader == reader }
-  claim if succeeds {
-    every source in query.sources { is_permitted(source, query.has_totals, reader) }
-  }
-
-  claim if succeeds {
-    every tallies in result.tallies {
-      every tally in tallies { stays_home(tally) }
-    }
-  }
 
   // Wherever its fields are kept, a report has a plan for a region that may read them all.
   claim if every source in query.sources { reads_all(reader, source) } { succeeds }
+
+  // An allowed total is only refused if there's nowhere to work it out.
+  claim if fails refusal {
+    not is_permitted(refusal.source, query.has_totals, reader) or cannot_meet(refusal.source)
+  }
 
   // Whichever the reason, the field that gets the blame deserves it.
   claim if fails refusal {
@@ -91,10 +137,16 @@ fn tallies_for(source: Source, reader: Region) -> List<Tally> fails Refusal {
     every tally in result { stays_home(tally) }
   }
 
+  claim if succeeds { do_all_of(result, source) }
   claim if reads_all(reader, source) { succeeds }
+  claim if fails { cannot_meet(source) }
   claim if fails refusal { refusal.source == source and is_to_blame(refusal, reader) }
 
   breakdown = source.filters.map(filter => filter.used) + source.keys
+  prove every region: Region {
+    (every used in breakdown { may_read(region, used) }) == reads_breakdown(region, source)
+  }
+
   if source.sums.is_empty() {
     return [
       tally_in(
@@ -106,14 +158,38 @@ fn tallies_for(source: Source, reader: Region) -> List<Tally> fails Refusal {
   }
 
   var sums_by_region = Map<Region, List<Used>>()
-  for sum in source.sums {
-    region = meeting_place(source, copy breakdown + [sum], sum.field.kept_in, reader)
+  for done, sum in source.sums {
+    invariant every region, sums in sums_by_region {
+      every each in sums {
+        source.sums.has(each)
+          and place_for(source, breakdown, each, reader) returns place
+          and place == region
+      }
+    }
+
+    invariant every each in source.sums[..done] {
+      any _, sums in sums_by_region { sums.has(each) }
+    }
+
+    region = place_for(source, breakdown, sum, reader)
     sums_by_region.get_or_insert(region, []).push(sum)
   }
 
   var tallies = List<Tally>()
   for region, sums in sums_by_region { tallies.push(tally_in(region, source, sums)) }
   tallies
+}
+
+fn place_for(source: Source, breakdown: [Used], sum: Used, reader: Region) -> Region fails Refusal {
+  claim if succeeds {
+    may_read(result, sum) and every used in breakdown { may_read(result, used) }
+  }
+
+  claim every region: Region {
+    if may_read(region, sum) and every used in breakdown { may_read(region, used) } { succeeds }
+  }
+
+  meeting_place(source, copy breakdown + [sum], sum.field.kept_in, reader)
 }
 
 // The region that keeps all of these fields, if they're kept together.
@@ -149,18 +225,38 @@ fn meeting_place(source: Source, fields: [Used], preferred: Region, reader: Regi
 
 fn tally_in(region: Region, source: Source, sums: [Used]) -> Tally {
   proved require reads_breakdown(region, source) and every sum in sums { may_read(region, sum) }
-  claim stays_home(result)
+  claim stays_home(result) and is_fed(result, source)
+  claim result.region == region and result.sums == sums
 
   carried = source.keys + sums.filter(sum => not source.keys.has(sum))
+  prove every key in source.keys { carried.has(key) }
+  prove every sum in sums { carried.has(sum) }
+  prove every used in carried { source.keys.has(used) or sums.has(used) }
+  Tally { region, scans: scans_for(source.filters, carried), sums }
+}
+
+// Makes a scan in each region that keeps any of these fields.
+fn scans_for(filters: [Filter], carried: [Used]) -> List<Scan> {
+  claim every filter in filters {
+    any scan in result { scan.filters.has(filter) }
+  }
+
+  claim every used in carried {
+    any scan in result { scan.carried.has(used) }
+  }
+
+  claim every scan in result {
+    (every filter in scan.filters {
+      filters.has(filter) and filter.used.field.kept_in == scan.region
+    }) and every used in scan.carried { carried.has(used) and used.field.kept_in == scan.region }
+  }
+
   homes = Set.of(
-    source.filters.map(filter => filter.used.field.kept_in)
-      + carried.map(used => used.field.kept_in)
+    filters.map(filter => filter.used.field.kept_in) + carried.map(used => used.field.kept_in)
   )
-  scans = homes.keys().map(home => Scan {
+  homes.keys().map(home => Scan {
     region: home,
-    filters: source.filters.filter(filter => filter.used.field.kept_in == home),
+    filters: filters.filter(filter => filter.used.field.kept_in == home),
     carried: carried.filter(used => used.field.kept_in == home),
   })
-
-  Tally { region, scans, sums }
 }
