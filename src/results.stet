@@ -9,7 +9,7 @@ import ./problems
 import ./query { Column, Query, Slot, Source }
 import ./snapshot { Snapshot }
 import ./tallying { Group }
-import ./values { Value, units_in_one }
+import ./values { Value, are_comparable, is_less, units_in_one }
 
 pub type Row = List<Value>
 
@@ -107,6 +107,15 @@ fn of_no_records(column: Column) -> Value {
 }
 
 fn extreme(best: Value, next: Value, is_min: Bool) -> Value {
+  claim result == best or result == next
+  claim if are_comparable(best, next) {
+    every value in [best, next] {
+      value is :missing
+        or (result is not :missing
+          and not if is_min { is_less(value, result) } else { is_less(result, value) })
+    }
+  }
+
   if next is :missing { return best }
   if best is :missing or (next.sort_key() < best.sort_key()) == is_min { next } else { best }
 }

@@ -5,7 +5,7 @@ import ./planner { Scan, Tally }
 import ./query { Source }
 import ./report { Comparison }
 import ./snapshot { Folder, Snapshot }
-import ./values { Value }
+import ./values { Value, are_comparable, is_less }
 
 // The records that share one combination of a source's keys. `sums` is in the source's order.
 pub data Group { keys: List<Value>, count: Int, sums: List<i128> }
@@ -106,6 +106,18 @@ fn assemble(sent: [List<List<Value>?>], index: Size) -> List<Value>? {
 // A missing value passes no comparison, except that `= null` and `!= null` ask whether it's
 // missing.
 fn passes(value: Value, op: Comparison, constant: Value) -> Bool {
+  claim if are_comparable(value, constant)
+      and (constant is not :missing or op is :equal | :not_equal) {
+    result == match op {
+      :equal => value == constant
+      :not_equal => value is not :missing and value != constant
+      :less => value is not :missing and is_less(value, constant)
+      :at_most => value is not :missing and (value == constant or is_less(value, constant))
+      :greater => is_less(constant, value)
+      :at_least => value == constant or is_less(constant, value)
+    }
+  }
+
   if value is :missing { return op is :equal and constant is :missing }
   (left, right) = (value.sort_key(), constant.sort_key())
   match op {

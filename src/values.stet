@@ -12,8 +12,38 @@ pub const units_in_one = 10_000
 
 const max_text_bytes = 4_000
 
+// A missing value is of every kind.
+pub spec fn Value.is_of(self, kind: Kind) -> Bool {
+  match self {
+    :missing => true
+    :boolean(_) => kind is :boolean
+    :number(_) => kind is :number
+    :date(_) => kind is :date
+    :text(_) => kind is :text
+  }
+}
+
+pub spec fn are_comparable(a: Value, b: Value) -> Bool {
+  any kind in Kind.all { a.is_of(kind) and b.is_of(kind) }
+}
+
+// The order of comparable values, by what they mean. It doesn't use `sort_key`, which it checks.
+pub spec fn is_less(a: Value, b: Value) -> Bool {
+  match (a, b) {
+    (_, :missing) => false
+    (:missing, _) => true
+    (:boolean(x), :boolean(y)) => y and not x
+    (:number(x), :number(y)) => x < y
+    (:date(x), :date(y)) => x < y
+    (:text(x), :text(y)) => x < y
+    else => false
+  }
+}
+
 // Returns none if what was sent isn't of this kind. A null is a missing value of any kind.
 pub fn from_json(kind: Kind, sent: json.Tree) -> Value? {
+  claim if result is some(value) { value.is_of(kind) and (value is :missing) == (sent is :null) }
+
   match (kind, sent) {
     (_, :null) => :missing
     (:boolean, :bool(truth)) => :boolean(truth)
@@ -62,8 +92,18 @@ pub fn Value.sort_key(self) -> (Bool, i128, Str) {
   }
 }
 
+pub proof fn sort_key_is_faithful(a: Value, b: Value) {
+  require are_comparable(a, b)
+  claim (a.sort_key() == b.sort_key()) == (a == b)
+  claim (a.sort_key() < b.sort_key()) == is_less(a, b)
+}
+
 // Orders two rows of the same kinds by their first difference.
 pub fn sorts_before(a: [Value], b: [Value]) -> Bool {
+  claim if a.size == b.size and every at, value in a { are_comparable(value, b[at]) } {
+    result == any at, value in a { a[..at] == b[..at] and is_less(value, b[at]) }
+  }
+
   for at, value in a {
     if value != b[at] { return value.sort_key() < b[at].sort_key() }
   }
