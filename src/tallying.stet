@@ -1,8 +1,10 @@
 // The steps of a plan that come before the reader's region: scans, and the tallies that they feed.
+part tallying_terms
+
 import ./cells
 import ./names { Name }
-import ./planner { Scan, Tally }
-import ./query { Source }
+import ./planner { Scan, Tally, do_all_of, is_fed, stays_home }
+import ./query { Filter, Source, Used }
 import ./report { Comparison }
 import ./snapshot { Folder, Snapshot }
 import ./values { Value, are_comparable, is_less }
@@ -21,20 +23,68 @@ pub fn groups_of(
   source: Source,
   tallies: [Tally],
 ) -> List<Group> {
-  ids = saved.catalog.records.all().under(source.type_name).keys().map(key => key.1)
-  var merged = Map<List<Value>, Group>()
-  for tally in tallies {
-    for keys, group in run_tally(saved, report_name, source, tally, ids) {
-      // Each tally has the same groups and counts, and leaves the other tallies' sums at zero.
-      if edit merged.get(keys) is some(known) {
-        for at, sum in group.sums { known.sums[at] += sum }
-      } else {
-        merged[keys] = group
-      }
+  proved require do_all_of(tallies, source) and every tally in tallies { stays_home(tally) }
+  spec subject = Subject { saved, report_name, source }
+  claim subject.are_groups(result, ids_of(saved, source.type_name))
+
+  ids = ids_of(saved, source.type_name)
+  var merged = run_tally(saved, report_name, source, tallies[0], ids)
+  spec var summed = tallies[0].sums[..]
+  for next in 1..tallies.size {
+    invariant subject.is_tallied(merged, ids, summed)
+    invariant every sum: Used {
+      summed.has(sum) == any i in 0..next { tallies[i].sums.has(sum) }
     }
+
+    more = run_tally(saved, report_name, source, tallies[next], ids)
+    spec before = merged
+    add_sums(edit merged, more)
+    proof with_tally(subject, before, more, merged, ids, summed, tallies[next].sums)
+    spec summed = summed + tallies[next].sums
   }
 
+  proof when_all_are_summed(subject, merged, ids, summed)
   merged.values()
+}
+
+fn ids_of(saved: Snapshot, type_name: Name) -> List<Text> {
+  claim every id: Text {
+    result.has(id) == (saved.catalog.records.row((type_name, id)) is not none)
+  }
+
+  claim result.all_distinct(id => id)
+
+  saved.catalog.records.all().under(type_name).keys().map(key => key.1)
+}
+
+// Each tally has the same groups and counts, and leaves the other tallies' sums at zero.
+fn add_sums(edit groups: Map<List<Value>, Group>, more: Map<List<Value>, Group>) {
+  claim every keys: List<Value> { groups.has(keys) == (old groups).has(keys) }
+  claim every keys, group in groups {
+    (old groups).get(keys) is some(was)
+      and more.get(keys) is some(other)
+      and is_sum_of(group, was, other)
+  }
+
+  for keys, edit group in groups {
+    group.add_sums(more.get(keys) else panic("each tally has the same groups"))
+  }
+}
+
+fn Group.add_sums(edit self, other: Group) {
+  claim is_sum_of(self, old self, other)
+
+  for at in 0..@sums.size {
+    invariant every i, sum in @sums {
+      if i < at {
+        i < other.sums.size and sum == (old @sums)[i] + other.sums[i]
+      } else {
+        sum == (old @sums)[i]
+      }
+    }
+
+    @sums[at] += other.sums[at]
+  }
 }
 
 fn run_tally(
@@ -44,32 +94,118 @@ fn run_tally(
   tally: Tally,
   ids: [Text],
 ) -> Map<List<Value>, Group> {
+  proved require stays_home(tally) and is_fed(tally, source)
+  spec subject = Subject { saved, report_name, source }
+  claim subject.is_tallied(result, ids, tally.sums)
+
   // A record's values arrive in the order of the scans.
   carried = tally.scans.flat_map(scan => scan.carried)
   key_places = source.keys.map(key => carried.find(key) else panic("a scan carries each key"))
   sum_places = source.sums.map(sum => if tally.sums.has(sum) { carried.find(sum) } else { none })
+  prove every sum in tally.sums { carried.has(sum) }
 
-  var groups = Map<List<Value>, Group>()
-  for batch in ids.chunks(batch_size) {
-    sent = tally.scans.map(scan => {
-      run_scan(saved.folder(scan.region), report_name, source.type_name, scan, batch)
-    })
+  var groups = Map<List<Value>, Group>(), first: Size = 0
+  while first < ids.size {
+    invariant first <= ids.size and subject.is_tallied(groups, ids[..first], tally.sums)
 
-    for index in 0..batch.size {
-      record = assemble(sent, index) else continue
-      keys = key_places.map(place => record[place])
-      edit group = groups.get_or_insert_by(keys, () => {
-        Group { keys, count: 0, sums: List.filled(source.sums.size, i128(0)) }
-      })
+    batch = ids[first..].first_items(batch_size)
+    for index, arrived in run_scans(saved, report_name, source, tally, batch) {
+      invariant subject.is_tallied(groups, ids[..first + index], tally.sums)
 
-      group.count += 1
-      for at, place in sum_places {
-        if place is some(found) and record[found] is :number(units) { group.sums[at] += units }
+      spec id = ids[first + index]
+      spec before = groups
+      prove batch[index] == id
+      if arrived is some(record) {
+        keys = key_places.map(place => record[place])
+        prove keys == subject.values(id, source.keys)
+        prove every at, sum in source.sums {
+          amount(record, sum_places[at])
+            == if tally.sums.has(sum) { units_of(subject.value(id, sum)) } else { 0 }
+        }
+
+        add_record(edit groups, keys, record, sum_places)
+        proof with_record(
+          subject,
+          before,
+          groups,
+          ids,
+          first + index,
+          tally.sums,
+          keys,
+          record,
+          sum_places,
+        )
+      } else {
+        proof without_record(subject, groups, ids, first + index, tally.sums)
       }
     }
+
+    first += batch.size
   }
 
   groups
+}
+
+// `sum_places` says where the record has each of the sums that this tally adds up.
+fn add_record(
+  edit groups: Map<List<Value>, Group>,
+  keys: List<Value>,
+  record: [Value],
+  sum_places: [Int?],
+) {
+  proved require if groups.get(keys) is some(group) { group.sums.size == sum_places.size }
+  claim is_added(old groups, groups, keys, record, sum_places)
+
+  edit group = groups.get_or_insert_by(keys, () => {
+    Group { keys, count: 0, sums: List.filled(sum_places.size, i128(0)) }
+  })
+
+  group.add(record, sum_places)
+}
+
+fn Group.add(edit self, record: [Value], sum_places: [Int?]) {
+  proved require @sums.size == sum_places.size
+  claim @keys == old @keys and @count == old @count + 1 and @sums.size == sum_places.size
+  claim every at, place in sum_places { @sums[at] == (old @sums)[at] + amount(record, place) }
+
+  @count += 1
+  for at, place in sum_places {
+    invariant every i, sum in @sums {
+      sum == (old @sums)[i] + if i < at { amount(record, sum_places[i]) } else { 0 }
+    }
+
+    if place is some(found) and record[found] is :number(units) { @sums[at] += units }
+  }
+}
+
+// Returns what reaches the tally of each record: the values from all of its scans, or none for a
+// record that fails any of the source's filters.
+fn run_scans(
+  saved: Snapshot,
+  report_name: Name,
+  source: Source,
+  tally: Tally,
+  ids: [Text],
+) -> List<List<Value>?> {
+  proved require stays_home(tally) and is_fed(tally, source)
+  spec subject = Subject { saved, report_name, source }
+  claim subject.are_scanned(result, ids, source.filters, tally.scans.flat_map(scan => scan.carried))
+
+  sent = tally.scans.map(scan => {
+    run_scan(saved.folder(scan.region), report_name, source, scan, ids)
+  })
+
+  prove every at, scan in tally.scans {
+    subject.are_scanned(sent[at], ids, scan.filters, scan.carried)
+  }
+
+  prove every index in 0..ids.size {
+    subject.is_assembled(sent, index, ids[index], tally.scans)
+  } by {
+    scans_add_up(subject, sent, ids, index, tally.scans)
+  }
+
+  List.filled_by(ids.size, index => assemble(sent, index))
 }
 
 // Returns each record's carried values, or none for one that fails a filter. A scan is given one
@@ -77,10 +213,19 @@ fn run_tally(
 fn run_scan(
   folder: Folder,
   report_name: Name,
-  type_name: Name,
+  source: Source,
   scan: Scan,
   ids: [Text],
 ) -> List<List<Value>?> {
+  claim every saved: Snapshot {
+    if (every address: cells.Address { folder.cell(address) == saved.cell(scan.region, address) })
+        and (every used in scan.carried { used.field.kept_in == scan.region })
+        and (every filter in scan.filters { filter.used.field.kept_in == scan.region }) {
+      Subject { saved, report_name, source }.are_scanned(result, ids, scan.filters, scan.carried)
+    }
+  }
+
+  type_name = source.type_name
   tests =
     scan.filters.map(filter => (filter, folder.get(cells.in_report(report_name, filter.position))))
   ids.map(id => {
@@ -98,6 +243,10 @@ fn run_scan(
 
 // Puts a record's values together, if every scan sent it.
 fn assemble(sent: [List<List<Value>?>], index: Size) -> List<Value>? {
+  proved require every records in sent { index < records.size }
+  claim (result is not none) == every records in sent { records[index] is not none }
+  claim if result is some(record) { record == sent.flat_map(records => records[index] else []) }
+
   var record = List<Value>()
   for records in sent { record.extend(try records[index]) }
   record
