@@ -1,5 +1,5 @@
 // Every value is saved by itself, in a cell, so that each can be in its own field's region.
-import ./names { Region }
+import ./names { Name, Region }
 import ./schema { Field }
 import ./values { Value }
 
@@ -25,6 +25,14 @@ pub type Put {
 pub fn put(field: Field, take address: Address, take value: Value) -> Put {
   claim result.region == field.kept_in
   claim field.read_in.has(result.region)
+  claim result.address == address and result.value == value
 
   Put { region: field.kept_in, address, value }
+}
+
+// No two cells share an address, so no value can be read back as another field's or a filter's.
+pub proof fn addresses_differ(a: (Name, Name, Text), b: (Name, Name, Text), i: Size, j: Size) {
+  claim (in_record(a.0, a.1, a.2) == in_record(b.0, b.1, b.2)) == (a == b)
+  claim (in_report(a.0, i) == in_report(b.0, j)) == (a.0 == b.0 and i == j)
+  claim in_record(a.0, a.1, a.2) != in_report(b.0, j)
 }

@@ -36,6 +36,10 @@ pub type Column = value(Slot) | min(Slot) | max(Slot) | sum(Slot) | count
 
 // All of the sources' filters, in the report's order.
 pub fn Query.filters(self) -> List<Filter> {
+  claim every filter: Filter {
+    result.has(filter) == any source in @sources { source.filters.has(filter) }
+  }
+
   @sources.flat_map(source => source.filters).sorted_by(filter => filter.position)
 }
 

@@ -32,6 +32,8 @@ data SentRecords is Json { records: List<SentRecord> }
 data Saved is Json { saved: Int }
 
 fn save(clerk: Clerk, request: Request, name: Name, sent: SentRecords) -> Response {
+  claim before puts_for(type_name, _, _, from) { type_name == name and from == clerk.region }
+
   records = sent.records
   if records.size > max_records or records.sum(record => record.fields.size) > max_values {
     fail problems.too_large(
@@ -51,7 +53,59 @@ fn save(clerk: Clerk, request: Request, name: Name, sent: SentRecords) -> Respon
   )
 }
 
+spec fn is_put_for(
+  put: Put,
+  name: Name,
+  record_type: RecordType,
+  id: RecordId,
+  field_name: Name,
+  sent: json.Tree,
+) -> Bool {
+  put.address == cells.in_record(name, field_name, id)
+    and record_type.fields.get(field_name) is some(field)
+    and values.from_json(field.kind, sent) == put.value
+}
+
 fn puts_for(name: Name, record_type: RecordType, records: [SentRecord], from: Region) -> List<Put> {
+  // A clerk writes only fields that their region may read, and each value goes to its field's home.
+  claim if succeeds {
+    every put in result {
+      record_type.fields.get(put.address.1) is some(field)
+        and put.address.0 == name
+        and field.read_in.has(from)
+        and put.region == field.kept_in
+    }
+  }
+
+  // What's saved is all that was sent, and nothing else.
+  claim if succeeds {
+    every record in records {
+      every field_name, sent in record.fields {
+        any put in result {
+          is_put_for(put, name, record_type, record.id, field_name, sent)
+        }
+      }
+    }
+  }
+
+  claim if succeeds {
+    every put in result {
+      any record in records {
+        any field_name, sent in record.fields {
+          is_put_for(put, name, record_type, record.id, field_name, sent)
+        }
+      }
+    }
+  }
+
+  claim succeeds == every record in records {
+    every field_name, sent in record.fields {
+      record_type.fields.get(field_name) is some(field)
+        and field.read_in.has(from)
+        and values.from_json(field.kind, sent) is not none
+    }
+  }
+
   var puts = List<Put>()
   for index, record in records {
     for field_name, sent in record.fields {
@@ -78,15 +132,28 @@ fn delete(clerk: Clerk, request: Request, name: Name, id: RecordId) -> Response 
     clerk.caller,
     catalog => {
       _ = error.found(catalog.records.get((name, id)))
-      error.found(catalog.types.get(name)).fields.map((field_name, field) => {
-        cells.put(field, cells.in_record(name, field_name, id), :missing)
-      })
+      clear_record(name, error.found(catalog.types.get(name)), id)
     },
     catalog => {
       catalog.records.remove((name, id))
       http.empty(204)
     },
   )
+}
+
+fn clear_record(name: Name, record_type: RecordType, id: RecordId) -> List<Put> {
+  // Each of the record's cells is emptied where it's kept, and no other cell is touched.
+  claim result.size == record_type.fields.size
+  claim every at, entry in record_type.fields.entry_list() {
+    put = result[at]
+    put.region == entry.value.kept_in
+      and put.address == cells.in_record(name, entry.key, id)
+      and put.value is :missing
+  }
+
+  record_type.fields.map((field_name, field) => {
+    cells.put(field, cells.in_record(name, field_name, id), :missing)
+  })
 }
 
 data RecordView is Json { id: Text, fields: Map<Text, json.Tree>, withheld: List<Text> }

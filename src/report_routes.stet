@@ -8,7 +8,7 @@ import ./catalog { Catalog, database }
 import ./cells { Put }
 import ./names { Name, Region }
 import ./problems
-import ./query { Filter }
+import ./query { Filter, Query }
 import ./report { Comparison, Condition, Join, Output, Reference, Report }
 import ./snapshot
 import ./values { Value }
@@ -47,14 +47,8 @@ fn define(analyst: Analyst, request: Request, name: Name, sent: SentReport) -> R
     request,
     analyst.caller,
     catalog => {
-      var puts = clear_constants(catalog, name, region)
-      for filter in catalog.resolve(defined).filters() {
-        puts.push(
-          put_constant(name, filter, constant_for(filter, sent.filters[filter.position].value))
-        )
-      }
-
-      puts
+      clear_constants(catalog, name, region)
+        + put_constants(name, catalog.resolve(defined), sent.filters)
     },
     catalog => {
       catalog.reports.put(name, defined)
@@ -79,7 +73,41 @@ fn delete(analyst: Analyst, request: Request, name: Name) -> Response {
   )
 }
 
+fn put_constants(name: Name, asked: Query, sent: [SentFilter]) -> List<Put> {
+  // Each filter's value goes to the home of the field that it's compared with, and nowhere else.
+  claim if succeeds {
+    every source in asked.sources {
+      every filter in source.filters {
+        any put in result { is_put_for(put, name, filter, sent) }
+      }
+    }
+  }
+
+  claim if succeeds {
+    every put in result {
+      any source in asked.sources {
+        any filter in source.filters { is_put_for(put, name, filter, sent) }
+      }
+    }
+  }
+
+  asked.filters()
+    .map(filter => put_constant(name, filter, constant_for(filter, sent[filter.position].value)))
+}
+
+spec fn is_put_for(put: Put, name: Name, filter: Filter, sent: [SentFilter]) -> Bool {
+  put.region == filter.used.field.kept_in
+    and put.address == cells.in_report(name, filter.position)
+    and sent.get(filter.position) is some(given)
+    and values.from_json(filter.used.field.kind, given.value) == put.value
+}
+
 fn constant_for(filter: Filter, sent: json.Tree) -> Value {
+  claim if succeeds {
+    result.is_of(filter.used.field.kind)
+      and (result is not :missing or filter.op is :equal | :not_equal)
+  }
+
   (path, kind) = ("where[{filter.position}].value", filter.used.field.kind)
   constant = values.from_json(kind, sent)
     else fail problems.invalid(path, "It must be {values.expected(kind)}, or null.")
@@ -92,11 +120,16 @@ fn constant_for(filter: Filter, sent: json.Tree) -> Value {
 
 // What a field is compared with may well be one of its values, so it's kept where they are.
 fn put_constant(name: Name, filter: Filter, constant: Value) -> Put {
+  claim result.region == filter.used.field.kept_in
+  claim result.address == cells.in_report(name, filter.position) and result.value == constant
+
   cells.put(filter.used.field, cells.in_report(name, filter.position), constant)
 }
 
 // Empties the cells of the report that has this name, if there is one and `by` may change it.
 fn clear_constants(catalog: Catalog, name: Name, by: Region) -> List<Put> {
+  claim if succeeds and catalog.reports.row(name) is some(earlier) { earlier.defined_in == by }
+
   earlier = catalog.reports.get(name) else return []
   if earlier.defined_in != by { fail error.forbidden(code: "another_regions_report") }
   catalog.resolve(earlier).filters().map(filter => put_constant(name, filter, :missing))
