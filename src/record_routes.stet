@@ -8,8 +8,9 @@ import ./cells { Put }
 import ./names { Name, RecordId, Region }
 import ./problems
 import ./schema { RecordType }
-import ./snapshot { Snapshot }
+import ./snapshot
 import ./values
+import ./views { RecordPage, RecordView }
 import ./writes
 
 pub fn add_routes(edit router: http.Router<Text>) {
@@ -156,47 +157,18 @@ fn clear_record(name: Name, record_type: RecordType, id: RecordId) -> List<Put> 
   })
 }
 
-data RecordView is Json { id: Text, fields: Map<Text, json.Tree>, withheld: List<Text> }
-
-fn view(
-  saved: Snapshot,
-  name: Name,
-  record_type: RecordType,
-  id: Str,
-  reader: Region,
-) -> RecordView {
-  var shown = RecordView { id, fields: Map(), withheld: [] }
-  for field_name, field in record_type.fields {
-    match saved.read_for(reader, field, cells.in_record(name, field_name, id)) {
-      some(value) => shown.fields[field_name] = value.to_json()
-      none => shown.withheld.push(field_name)
-    }
-  }
-
-  shown
-}
-
 fn show(employee: Employee, name: Name, id: RecordId) -> RecordView {
-  saved = snapshot.now()
-  record_type = error.found(saved.catalog.types.get(name))
-  _ = error.found(saved.catalog.records.get((name, id)))
-  view(saved, name, record_type, id, employee.region)
+  claim before views.record(_, _, _, reader) { reader == employee.region }
+
+  views.record(snapshot.now(), name, id, employee.region)
 }
 
 type PageSize = Int where 1 <= it <= 1_000
 data Wanted is http.Query { from: Text = "", limit: PageSize = 100 }
 
-data RecordPage { records: List<RecordView>, next: Text? }
-RecordPage is Json { writes_null = true }
-
 fn list(employee: Employee, request: Request, name: Name, wanted: Wanted) -> RecordPage {
-  (saved, reader) = (snapshot.now(), employee.region)
-  record_type = error.found(saved.catalog.types.get(name))
-  request.compute(() => {
-    page = saved.catalog.records.all().under(name).page(wanted.from, wanted.limit, ((_, id), _) => {
-      view(saved, name, record_type, id, reader)
-    })
+  claim before views.page(_, _, _, _, reader) { reader == employee.region }
 
-    RecordPage { records: page.items, next: page.next }
-  })
+  (saved, reader) = (snapshot.now(), employee.region)
+  request.compute(() => views.page(saved, name, wanted.from, wanted.limit, reader))
 }

@@ -12,6 +12,7 @@ import ./query { Filter, Query }
 import ./report { Comparison, Condition, Join, Output, Reference, Report }
 import ./snapshot
 import ./values { Value }
+import ./views { ReportView }
 import ./writes
 
 pub fn add_routes(edit router: http.Router<Text>) {
@@ -141,37 +142,8 @@ fn list(_: Analyst, request: Request) -> ReportList {
   database.read(request, catalog => ReportList { reports: catalog.reports.all().keys() })
 }
 
-// `value` is left out for a region that may not read the field.
-data FilterView { field: Text, op: Comparison, value: json.Tree? }
-
-data ReportView {
-  defined_in: Region,
-  from: Name,
-  join: List<Join>,
-  filters: List<FilterView>,
-  columns: List<Output>,
-}
-
-ReportView is Json { filters as "where" }
-
 fn show(analyst: Analyst, name: Name) -> ReportView {
-  saved = snapshot.now()
-  defined = error.found(saved.catalog.reports.get(name))
-  filters = saved.catalog.resolve(defined).filters().map(filter => {
-    constant =
-      saved.read_for(analyst.region, filter.used.field, cells.in_report(name, filter.position))
-    FilterView {
-      field: defined.filters[filter.position].field,
-      op: filter.op,
-      value: constant?.to_json(),
-    }
-  })
+  claim before views.definition(_, _, reader) { reader == analyst.region }
 
-  ReportView {
-    defined_in: defined.defined_in,
-    from: defined.from,
-    join: defined.joins,
-    filters,
-    columns: defined.columns,
-  }
+  views.definition(snapshot.now(), name, analyst.region)
 }

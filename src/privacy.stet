@@ -1,0 +1,108 @@
+// Proves that a value which a region may not read makes no difference to what it's shown, or to how
+// it's refused. Nothing calls this code.
+part of views
+
+spec fn agree_on(a: Snapshot, b: Snapshot, field: Field, address: cells.Address) -> Bool {
+  a.cell(field.kept_in, address) == b.cell(field.kept_in, address)
+}
+
+// The two have the same definitions and ids, and the same values in each field that `reader` may
+// read. Any other cell may differ.
+pub spec fn agree_on_records(a: Snapshot, b: Snapshot, reader: Region) -> Bool {
+  identical(a.catalog, b.catalog) and every type_name: Name {
+    if a.catalog.types.row(type_name) is some(record_type) {
+      every name, field in record_type.fields {
+        if field.read_in.has(reader) {
+          every id: Text { agree_on(a, b, field, cells.in_record(type_name, name, id)) }
+        }
+      }
+    }
+  }
+}
+
+// The same, for what the report with this name compares those fields with.
+pub spec fn agree_on_filters(a: Snapshot, b: Snapshot, name: Name, reader: Region) -> Bool {
+  identical(a.catalog, b.catalog)
+    and if a.catalog.reports.row(name) is some(defined) {
+      every (alias, type_name) in defined.sources() {
+        if a.catalog.types.row(type_name) is some(record_type) {
+          every position, condition in defined.filters {
+            every field_name, field in record_type.fields {
+              if report.refers_to(condition.field, alias, field_name)
+                  and field.read_in.has(reader) {
+                agree_on(a, b, field, cells.in_report(name, position))
+              }
+            }
+          }
+        }
+      }
+    }
+}
+
+type Outcome<T> = replied(T) | refused(error.Error)
+
+fn outcome<T>(reply: fn() -> T fails error.Error) -> Outcome<T> {
+  :replied(reply() catch failure { return :refused(failure) })
+}
+
+pub fn a_record_hides_the_rest(
+  a: Snapshot,
+  b: Snapshot,
+  name: Name,
+  id: RecordId,
+  reader: Region,
+) -> ProofOnly<Bool> fails nothing {
+  claim if agree_on_records(a, b, reader) { result }
+
+  (first, second) =
+    (outcome(() => record(a, name, id, reader)), outcome(() => record(b, name, id, reader)))
+  proof_only(identical(first, second))
+}
+
+pub fn a_page_hides_the_rest(
+  a: Snapshot,
+  b: Snapshot,
+  name: Name,
+  from: Str,
+  limit: Int,
+  reader: Region,
+) -> ProofOnly<Bool> fails nothing {
+  claim if agree_on_records(a, b, reader) { result }
+
+  (first, second) = (
+    outcome(() => page(a, name, from, limit, reader)),
+    outcome(() => page(b, name, from, limit, reader)),
+  )
+  proof_only(identical(first, second))
+}
+
+pub fn a_definition_hides_the_rest(
+  a: Snapshot,
+  b: Snapshot,
+  name: Name,
+  reader: Region,
+) -> ProofOnly<Bool> fails nothing {
+  claim if agree_on_filters(a, b, name, reader) { result }
+
+  prove if agree_on_filters(a, b, name, reader)
+      and a.catalog.reports.row(name) is some(defined)
+      and filters_of(a.catalog, defined) returns filters {
+    every filter in filters {
+      if filter.used.field.read_in.has(reader) {
+        agree_on(a, b, filter.used.field, cells.in_report(name, filter.position))
+      }
+    }
+  }
+
+  prove if agree_on_filters(a, b, name, reader)
+      and a.catalog.reports.row(name) is some(defined)
+      and filters_of(a.catalog, defined) returns filters
+      and constants_of(a, name, filters, reader) returns x
+      and constants_of(b, name, filters, reader) returns y {
+    x == y
+  }
+
+  (first, second) =
+    (outcome(() => definition(a, name, reader)), outcome(() => definition(b, name, reader)))
+  proof_only(identical(first, second))
+}

@@ -1,0 +1,116 @@
+// Records and reports as a region is shown them. Apart from a report's results, these are the only
+// replies that are made from saved values, so privacy.stet proves that they give none away.
+part privacy
+
+import error
+import json { Json }
+import ./catalog { Catalog }
+import ./cells
+import ./names { Name, RecordId, Region }
+import ./query { Filter }
+import ./report { Comparison, Join, Output, Report }
+import ./schema { Field, RecordType }
+import ./snapshot { Snapshot }
+import ./values { Value }
+
+pub data RecordView is Json { id: Text, fields: Map<Text, json.Tree>, withheld: List<Text> }
+
+pub fn record(saved: Snapshot, name: Name, id: RecordId, reader: Region) -> RecordView {
+  record_type = error.found(saved.catalog.types.get(name))
+  _ = error.found(saved.catalog.records.get((name, id)))
+  view(saved, name, record_type, id, reader)
+}
+
+pub data RecordPage { records: List<RecordView>, next: Text? }
+pub RecordPage is Json { writes_null = true }
+
+pub fn page(saved: Snapshot, name: Name, from: Str, limit: Int, reader: Region) -> RecordPage {
+  record_type = error.found(saved.catalog.types.get(name))
+  (ids, next) = page_of_ids(saved.catalog, name, from, limit)
+  RecordPage { records: ids.map(id => view(saved, name, record_type, id, reader)), next }
+}
+
+fn page_of_ids(listed: Catalog, name: Name, from: Str, limit: Int) -> (List<Text>, Text?) {
+  found = listed.records.all().under(name).page(from, limit, ((_, id), _) => id)
+  (found.items, found.next)
+}
+
+fn view(
+  saved: Snapshot,
+  name: Name,
+  record_type: RecordType,
+  id: Str,
+  reader: Region,
+) -> RecordView {
+  found = record_type.fields.entry_list().map(
+    entry => (entry.key, saved.read_for(reader, entry.value, cells.in_record(name, entry.key, id)))
+  )
+  arrange(id, found)
+}
+
+fn arrange(id: Str, found: [(Name, Value?)]) -> RecordView {
+  var shown = RecordView { id, fields: Map(), withheld: [] }
+  for (field_name, readable) in found {
+    match readable {
+      some(value) => shown.fields[field_name] = value.to_json()
+      none => shown.withheld.push(field_name)
+    }
+  }
+
+  shown
+}
+
+// `value` is left out for a region that may not read the field.
+pub data FilterView { field: Text, op: Comparison, value: json.Tree? }
+
+pub data ReportView {
+  defined_in: Region,
+  from: Name,
+  join: List<Join>,
+  filters: List<FilterView>,
+  columns: List<Output>,
+}
+
+pub ReportView is Json { filters as "where" }
+
+pub fn definition(saved: Snapshot, name: Name, reader: Region) -> ReportView {
+  defined = error.found(saved.catalog.reports.get(name))
+  with_constants(defined, constants_of(saved, name, filters_of(saved.catalog, defined), reader))
+}
+
+fn filters_of(listed: Catalog, defined: Report) -> List<Filter> {
+  listed.resolve(defined).filters()
+}
+
+fn constants_of(saved: Snapshot, name: Name, filters: [Filter], reader: Region) -> List<Value?> {
+  claim result.size == filters.size
+  claim every at, filter in filters {
+    field = filter.used.field
+    result[at]
+      == if field.read_in.has(reader) {
+        some(saved.cell(field.kept_in, cells.in_report(name, filter.position)))
+      } else {
+        none
+      }
+  }
+
+  filters.map(
+    filter => saved.read_for(reader, filter.used.field, cells.in_report(name, filter.position))
+  )
+}
+
+fn with_constants(defined: Report, constants: [Value?]) -> ReportView {
+  filters = List.filled_by(constants.size, position => FilterView {
+    field: defined.filters[position].field,
+    op: defined.filters[position].op,
+    value: constants[position]?.to_json(),
+  })
+
+  ReportView {
+    defined_in: defined.defined_in,
+    from: defined.from,
+    join: defined.joins,
+    filters,
+    columns: defined.columns,
+  }
+}
