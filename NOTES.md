@@ -2,12 +2,12 @@
 
 ## Open questions
 
-- **What does allowing a total let out?** Taken as: an administrator names the fields that may be
-  summed, the fields that the totals may be broken down by, and the regions that may read them.
-  Those regions can then learn the count and the sums for each combination of the breakdown's
-  values, and no more. There is no smallest group, since leaving one out would give other rows than
-  a single store does. So the total of a group with one record is that record's value, and totals
-  from before and after a write show what it changed. Is that acceptable?
+- **What should allowing a total let out?** The owner will decide. Today an administrator names the
+  fields that may be summed, the fields that the totals may be broken down by, and the regions that
+  may read them. There is no smallest group, since leaving one out would give other rows than a single
+  store does. And those regions' clerks may write the breakdown's fields and delete records, so they
+  can make groups of one, and learn every value. README.md lists the ways, under "What an allowance
+  lets out". Stopping them from writing those fields wouldn't be enough while they may delete.
 - **Are record ids restricted?** Taken as no. Ids, the number of records, and the names of types,
   fields and reports are known in every region. A secret serial number belongs in a field.
 - **Where is a caller?** Taken as: in the region that their key was issued for, wherever they

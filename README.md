@@ -16,8 +16,8 @@ with the server stopped: it won't start on folders that are from different times
 
 ## An example
 
-An administrator issues keys, and defines a type. Costs stay in Germany, but the US may have their
-totals by plant.
+An administrator issues keys, and defines a type. Costs are kept in Germany, but the US may have
+their totals by plant.
 
     call() { curl -s -X $2 127.0.0.1:8080$3 -H "Authorization: Bearer $1" ${4:+--json "$4"}; echo; }
     token() { sed 's/.*"token":"\([^"]*\)".*/\1/'; }
@@ -40,7 +40,8 @@ totals by plant.
     call $SAM GET /reports/costs/results
 
 Sam gets `"rows":[["Ulm",14.25]]`. The `plan` beside them shows that the plants went to Germany, were
-tallied with the costs there, and came back as totals. This one is refused, with 403 and
+tallied with the costs there, and came back as totals. (Totals can give single costs away: see
+[What an allowance lets out](#what-an-allowance-lets-out).) This one is refused, with 403 and
 `"field":"batch.alloy"`:
 
     call $SAM PUT /reports/x17 '{"from": "batch",
@@ -78,12 +79,29 @@ A region may have a result if it may read every field that the report shows, fil
 totals. An entry in a type's `totals` makes an exception for the regions in its `read_in`. They may
 have the count and the sums in `sum`, as long as the report only filters, joins and groups that type
 by fields in `by`. Showing a field, joining on it or taking its `min` or `max` is never excepted.
-**Choose `by` with care.** Those regions can filter by its fields, even restricted ones, and the total
-of a group of one record is that record's value.
 
 In a plan, a `scan` reads and filters fields where they're kept. A `tally` counts and sums a type's
 records in a region that may read all it needs. Then `join`, and `total` or `list`, run in the caller's
 region. `transfers` lists what crosses each border.
+
+## What an allowance lets out
+
+**An allowance can give its regions every single value of the fields in its `sum` and `by`.** They
+get the count and the sums for each combination of the `by` fields, as often as they ask, and there is
+no smallest group. So:
+
+- **A region can make the groups itself.** Its clerks may write any field that it may read. In the
+  example above, a US clerk can set each batch's `plant` to the batch's id in one write, and the
+  allowed report then gives the US every German cost.
+- A group that happens to have one record shows that record's value, with no write at all.
+- Totals from before and after a write show what it changed. Any clerk may delete any record, so a
+  region with a clerk can learn a record's value that way, even if `by` is empty.
+- A restricted field in `by` is never shown, but filters with `<` and `=` find its values. Matching
+  counts can also give away what another region's report compares it with.
+
+So only name a field in an allowance if you could accept those regions learning its values. Taking a
+region out of a field's `read_in` doesn't withdraw an allowance. A field that none of a region's
+allowances names stays hidden from it, whatever it writes.
 
 ## How sure it is
 

@@ -68,3 +68,62 @@ test "nor does any of the first few thousand reports" {
   set_time_limit(120s)
   for seed in 0..4_000 { look_for_leak(u64(seed)) }
 }
+
+// What a clerk does to the record at `at`, which is a new one if it's past the end. With no values,
+// it's deleted.
+data Write { type_name: Name, at: Size, values: Record }
+
+fn any_write(edit rng: Rng, example: Example, from: Region) -> Write {
+  type_name = pick(edit rng, type_names)
+  var values = Record()
+  for name, field in example.types[type_name].fields {
+    if field.read_in.has(from) and rng.below(3) > 0 { values[name] = any_small(edit rng) }
+  }
+
+  Write { type_name, at: rng.below(7), values }
+}
+
+fn apply(write: Write, edit example: Example) {
+  edit records = example.records[write.type_name]
+  if write.at >= records.size { records.push(Map.of(field_names, name => (name, none))) }
+  at = min(write.at, records.size - 1)
+  if write.values.is_empty() { _ = records.remove(at) }
+  for name, value in write.values { records[at][name] = value }
+}
+
+// Draws new values for each field that `reader` may not read, and that none of its allowances
+// names.
+fn with_other_unnamed_secrets(edit rng: Rng, example: Example, reader: Region) -> Example {
+  var other = copy example
+  for type_name, record_type in example.types {
+    for name, field in record_type.fields {
+      is_named = record_type.totals.any(allowance => {
+        allowance.read_in.has(reader) and (allowance.sum.has(name) or allowance.by.has(name))
+      })
+
+      if is_named or field.read_in.has(reader) { continue }
+      for edit record in other.records[type_name] { record[name] = any_small(edit rng) }
+    }
+  }
+
+  other
+}
+
+fn look_for_leak_by_writing(seed: u64) {
+  var rng = random.new(seed)
+  var example = any_example(edit rng)
+  reader = pick(edit rng, regions)
+  plan = planner.plan(example.query(), reader) catch _ { return }
+  var other = with_other_unnamed_secrets(edit rng, example, reader)
+  for _ in 0..4 {
+    write = any_write(edit rng, example, reader)
+    apply(write, edit example)
+    apply(write, edit other)
+    expect results.run(example.snapshot(), "r", plan) == results.run(other.snapshot(), "r", plan)
+  }
+}
+
+test "whatever a region writes, it learns nothing of a field that its allowances don't name" {
+  set_time_limit(120s)
+  for seed in 0..2_000 { look_for_leak_by_writing(u64(seed)) }
+}

@@ -1,0 +1,91 @@
+// The ways in which README.md says that an allowance lets out single values. The owner has yet to
+// decide on that rule (NOTES.md), so if one of these scenes changes, change those words too.
+import server/scenarios { TestClient }
+import ./company { admin, batch_type, define_batch, hire, save, with_server }
+
+with scenarios
+
+fn save_batches() {
+  define_batch()
+  german = hire("de", "clerk")
+  saves = [
+    save(german, "b1", `{"plant":"Ulm","alloy":"X-17","cost":10.25,"scrapped":false}`),
+    save(german, "b2", `{"plant":"Ulm","alloy":"Y-2","cost":4,"scrapped":true}`),
+    save(german, "b3", `{"plant":"Ulm","alloy":"Y-2","cost":7,"scrapped":false}`),
+  ]
+  expect saves.all(reply => reply.status() == 200)
+}
+
+const cost_by_plant = `[{"field":"batch.plant"},{"total":"sum","field":"batch.cost"}]`
+const count = `[{"total":"count"}]`
+
+fn report(columns: Str, filter: Str = "") -> Text {
+  "\{\"from\":\"batch\",\"where\":[{filter}],\"columns\":{columns}}"
+}
+
+fn rows(analyst: TestClient, columns: Str, filter: Str = "") -> Text {
+  expect analyst.put("/reports/r", report(columns, filter)).status() == 204
+  analyst.get("/reports/r/results").json_at("rows")
+}
+
+test "a region that may write a field in `by` can give each record a group of its own" {
+  with_server(() => {
+    save_batches()
+    (clerk, analyst) = (hire("us", "clerk"), hire("us", "analyst"))
+    expect rows(analyst, cost_by_plant) == `[["Ulm",21.25]]`
+
+    for id in ["b1", "b2", "b3"] {
+      expect save(clerk, id, "\{\"plant\":\"{id}\"}").status() == 200
+    }
+
+    expect rows(analyst, cost_by_plant) == `[["b1",10.25],["b2",4],["b3",7]]`
+    scrapped = `{"field":"batch.scrapped","op":"=","value":true}`
+    expect rows(analyst, cost_by_plant, scrapped) == `[["b2",4]]`
+  })
+}
+
+test "totals from before and after a deletion give that record's value, even with no `by`" {
+  with_server(() => {
+    save_batches()
+    expect admin().put("/types/batch", batch_type.replace(`["plant", "scrapped"]`, "[]")).status()
+      == 200
+    (analyst, cost) = (hire("us", "analyst"), `[{"total":"sum","field":"batch.cost"}]`)
+    expect rows(analyst, cost) == "[[21.25]]"
+    expect hire("us", "clerk").delete("/types/batch/records/b2").status() == 204
+    expect rows(analyst, cost) == "[[17.25]]"
+  })
+}
+
+fn alloy_is(op: Str, value: Str) -> Text {
+  "\{\"field\":\"batch.alloy\",\"op\":\"{op}\",\"value\":\"{value}\"}"
+}
+
+test "filters find the values of a restricted field in `by`, and another region's filter's" {
+  with_server(() => {
+    save_batches()
+    expect admin().put("/types/batch", batch_type.replace(`"scrapped"]`, `"alloy"]`)).status()
+      == 200
+    american = hire("us", "analyst")
+    expect rows(american, count, alloy_is("<", "X-17")) == "[[0]]"
+    expect rows(american, count, alloy_is("<", "X-18")) == "[[1]]"
+
+    // The US isn't shown what this one looks for, but only Y-2 gives the same count.
+    expect hire("de", "analyst").put("/reports/de", report(count, alloy_is("=", "Y-2"))).status()
+      == 204
+    expect not american.get("/reports/de").contains("Y-2")
+    expect american.get("/reports/de/results").json_at("rows") == "[[2]]"
+    expect rows(american, count, alloy_is("=", "Y-2")) == "[[2]]"
+  })
+}
+
+test "narrowing a field's readers doesn't withdraw an allowance that names it" {
+  with_server(() => {
+    save_batches()
+    open_type = batch_type.replace(`"read_in": ["de"]`, `"read_in": ["de", "us"]`)
+    expect admin().put("/types/batch", open_type).status() == 200
+    american = hire("us", "analyst")
+    expect rows(american, cost_by_plant) == `[["Ulm",21.25]]`
+    define_batch()
+    expect american.get("/reports/r/results").json_at("rows") == `[["Ulm",21.25]]`
+  })
+}
