@@ -1,0 +1,124 @@
+// Sends made-up deployments through the routes, and compares the results with a single store's. The
+// proofs start from what's saved, so this covers the way there and back.
+import json
+import random { Rng }
+import server/scenarios { TestClient, power_loss, start }
+import ../examples { Example, any_example, as_value, kind_of, regions }
+import ../names { Region }
+import ../planner
+import ../schema { Field }
+import ../single_store
+import ./company { admin, hire, with_server }
+
+with scenarios
+
+fn as_json(reference: Str, small: Int?) -> json.Tree {
+  as_value(kind_of(reference.last_bytes(1)), small).to_json()
+}
+
+// Each field is written from its own region, so every record takes several writes.
+fn save_records(example: Example, from: Region, clerk: TestClient) {
+  for type_name, records in example.records {
+    var sent = List<json.RawJson>()
+    for id, record in records {
+      var fields = json.object()
+      for name, field in example.types[type_name].fields {
+        if field.kept_in == from { fields = fields.put(name, as_json(name, record[name])) }
+      }
+
+      sent.push(raw(json.object().put("id", "{id}").object("fields", fields).finish()))
+    }
+
+    body = json.object().put("records", sent).finish()
+    expect clerk.post("/types/{type_name}/records", body).status() == 200
+  }
+}
+
+fn raw(text: Str) -> json.RawJson { json.decode<json.RawJson>(text) }
+
+fn save_report(example: Example, analyst: TestClient) {
+  asked = example.report
+  filters = List.filled_by(asked.filters.size, at => {
+    filter = asked.filters[at]
+    value = as_json(filter.field, example.constants[at])
+    raw(json.object().put("field", filter.field).put("op", filter.op).put("value", value).finish())
+  })
+
+  body = json.object()
+    .put("from", asked.from)
+    .put("join", asked.joins)
+    .put("where", filters)
+    .put("columns", asked.columns)
+    .finish()
+  expect analyst.put("/reports/r", body).status() == 204
+}
+
+fn expected_rows(example: Example) -> Text {
+  columns = example.report.columns
+  json.encode_deep(single_store.rows(example).map(row => {
+    List.filled_by(row.size, at => as_json(columns[at].field else "n", row[at]))
+  }))
+}
+
+// Another example, whose fields are kept in the same regions as `earlier`'s.
+fn next_example(edit rng: Rng, earlier: Example) -> Example {
+  var next = any_example(edit rng)
+  for type_name, edit record_type in next.types {
+    for name, field in earlier.types[type_name].fields {
+      var read_in = copy record_type.fields[name].read_in
+      read_in.push_unique(field.kept_in)
+      record_type.fields[name] = Field { ..field, read_in }
+    }
+  }
+
+  next
+}
+
+// Replaces the types, records and report twenty times, and returns how many results it compared.
+fn compare_through_routes(seed: u64) -> Int {
+  var rng = random.new(seed), compared = 0
+  var example = any_example(edit rng)
+  staff = Map.of(regions, region => (region, (hire(region, "clerk"), hire(region, "analyst"))))
+  for round in 0..20 {
+    for name, record_type in example.types {
+      expect admin().put("/types/{name}", json.encode(record_type)).status() == 200
+    }
+
+    for region, (clerk, _) in staff { save_records(example, region, clerk) }
+    save_report(example, staff["de"].1)
+    if round % 7 == 3 {
+      power_loss()
+      start([])
+    }
+
+    asked = example.query()
+    for region, (_, analyst) in staff {
+      reply = analyst.get("/reports/r/results")
+      _ = planner.plan(asked, region) catch refusal {
+        expect reply.status() == 403
+        expect reply.text_at("field") == "{refusal.source.type_name}.{refusal.used.name}"
+        continue
+      }
+
+      expect reply.json_at("rows") == expected_rows(example)
+      compared += 1
+    }
+
+    next = next_example(edit rng, example)
+    for name, records in example.records {
+      for id in next.records[name].size..records.size {
+        expect staff["us"].0.delete("/types/{name}/records/{id}").status() == 204
+      }
+    }
+
+    example = next
+  }
+
+  compared
+}
+
+test "the server gives a single store's rows, as its types, records and report change" {
+  set_time_limit(120s)
+  seed = each(0..8)
+  with_server(() => expect compare_through_routes(u64(seed)) >= 10)
+}
