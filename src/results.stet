@@ -2,6 +2,8 @@
 //
 // A joined row pairs one group from each source, and stands for every pairing of their records. So
 // its count is the product of theirs, and a group's sum is repeated for each pairing of the others.
+part results_terms
+
 import error
 import ./names { Name }
 import ./planner { Plan }
@@ -43,20 +45,47 @@ fn key_at(groups: [List<Group>], pairing: Pairing, slot: Slot) -> read Value {
 // Pairs each of `earlier` with the matching groups of `source`, which are the last in `groups`. The
 // first source has no links, so all of its groups match. A missing value matches nothing.
 fn join(earlier: [Pairing], groups: [List<Group>], source: Source, max_rows: Int) -> List<Pairing> {
-  var matches = Map<List<Value>, List<Size>>()
-  for position, group in groups[groups.size - 1] {
-    linked = source.links.map(link => group.keys[link.at])
-    if not linked.has(:missing) { matches.get_or_insert(linked, []).push(position) }
+  claim if succeeds {
+    result == earlier.flat_map(pairing => extensions(pairing, groups, source))
   }
 
+  matches = by_linked_values(groups[groups.size - 1], source)
   var joined = List<Pairing>()
-  for pairing in earlier {
+  for done, pairing in earlier {
+    invariant joined == earlier[..done].flat_map(each => extensions(each, groups, source))
+
     wanted = source.links.map(link => copy key_at(groups, pairing, link.earlier))
-    for position in matches.get(wanted) else continue { joined.push(copy pairing + [position]) }
+    prove wanted == wanted_values(groups, pairing, source)
+    add_pairings(edit joined, pairing, matches.get(wanted) else continue)
     if joined.size > max_rows { fail too_many_rows(max_rows) }
   }
 
   joined
+}
+
+fn add_pairings(edit joined: List<Pairing>, pairing: Pairing, positions: [Size]) {
+  claim joined == old joined + positions.map(position => pairing + [position])
+
+  for position in positions { joined.push(copy pairing + [position]) }
+}
+
+fn by_linked_values(candidates: [Group], source: Source) -> Map<List<Value>, List<Size>> {
+  claim every wanted: List<Value> {
+    (result.get(wanted) else []) == matching(candidates, source, wanted)
+  }
+
+  var matches = Map<List<Value>, List<Size>>()
+  for position, group in candidates {
+    invariant every wanted: List<Value> {
+      (matches.get(wanted) else []) == matching(candidates[..position], source, wanted)
+    }
+
+    linked = source.links.map(link => group.keys[link.at])
+    prove linked == own_values(group, source)
+    if not linked.has(:missing) { matches.get_or_insert(linked, []).push(position) }
+  }
+
+  matches
 }
 
 // One of the result's rows, and the number of joined records that it stands for.
