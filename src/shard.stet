@@ -28,10 +28,9 @@ pub const database = saved_state.Database<Shard>.new()
 
 pub Shard is saved_state.Stored {
   fn rules(before: Shard, after: Shard, edit tx: Tx) {
-    tx.guard_rule(
-      "a folder stays one region's",
-      before.region is none or after.region == before.region,
-    )
+    region_stays = before.region is none or after.region == before.region
+    kept_region_stays = tx.keeps_rule("a folder stays one region's", region_stays)
+    proved require kept_region_stays
   }
 
   fn check_caller(self, _user: saved_state.AppUser, _now: Moment) {

@@ -3,7 +3,7 @@ import tasks
 import server/scenarios {
   Reply, TestClient, checkpoint, kill, main_host, power_loss, set_disk_fault, start,
 }
-import ./company { define_batch, hire, save, with_server }
+import ./company { admin, define_batch, hire, save, with_server }
 
 with scenarios
 
@@ -74,6 +74,43 @@ test "syncs that start to fail partway through a write leave all of it or none" 
     expect found == 2 or (found == 1 and reply.status() >= 500)
     expect save(clerk, "b1", `{"alloy":"X-17"}`).status() == 200
     expect read_both(clerk) == found
+  })
+}
+
+fn count_where(field: Str, value: Str) -> Text {
+  """
+    \{"from": "batch", "where": [\{"field": "batch.{field}", "op": "=", "value": {value}}],
+     "columns": [\{"total": "count"}]}
+    """
+}
+
+// The filter's value moves from one folder to another, while its field changes in the catalog.
+test "whatever fails, a replaced report has its old filter and value, or its new ones" {
+  set_time_limit(5m)
+  with_server(() => {
+    _ = first_write()
+    analyst = hire("de", "analyst")
+    expect analyst.put("/reports/r", count_where("cost", "1")).status() == 204
+    reply = simulate(() => analyst.put("/reports/r", count_where("plant", `"1"`)))
+
+    filter = analyst.get("/reports/r").json_at("where.0")
+    expect filter == `{"field":"batch.plant","op":"=","value":"1"}`
+      or (filter == `{"field":"batch.cost","op":"=","value":1}` and reply.end is not :status(204))
+    expect analyst.get("/reports/r/results").json_at("rows") == "[[1]]"
+  })
+}
+
+test "a write whose key is revoked partway through saves all of it or none" {
+  set_time_limit(5m)
+  with_server(() => {
+    clerk = first_write()
+    path = "/keys/{admin().get("/keys").text_at("keys.0.id")}"
+    (status, revoked) = simulate(
+      only: [],
+      () => tasks.all(() => write_both(clerk, 2).status(), () => admin().delete(path).status()),
+    )
+    expect revoked == 204
+    expect (status, read_both(hire("de", "clerk"))) is (200, 2) | (401, 1)
   })
 }
 
