@@ -44,3 +44,24 @@ test "a mistake in a join is reported with its place" {
   )
   expect on_batches(["count"], joins: joins) fails e and is_about(e, path)
 }
+
+fn joins_to_plants(count: Int) -> Text {
+  joins = List.filled_by(
+    count,
+    n => "\{\"type\":\"plant\",\"as\":\"p{n}\",\"on\":\{\"name\":\"batch.plant\"}}",
+  )
+  "[{joins.join(",")}]"
+}
+
+test "a report has up to 7 joins, 50 filters and 50 columns" {
+  (fifty, too_many) = (List.filled(50, "batch.plant"[..]), List.filled(51, "batch.plant"[..]))
+  expect on_batches(fifty, fifty, joins_to_plants(7)) succeeds
+  expect on_batches(fifty, fifty, joins_to_plants(8)) fails e and is_about(e, "join")
+  expect on_batches(fifty, too_many) fails e and is_about(e, "where")
+  expect on_batches(too_many) fails e and is_about(e, "columns")
+}
+
+test "a join's own field has to exist" {
+  expect on_batches(["count"], joins: `[{"type":"plant","on":{"town":"batch.plant"}}]`) fails e
+    and is_about(e, "join[0].on.town")
+}

@@ -22,6 +22,7 @@ pub fn run(saved: Snapshot, report_name: Name, plan: Plan, max_rows: Int = 1_000
   var groups = List<List<Group>>(), joined: List<Pairing> = [[]]
   for index, source in query.sources {
     groups.push(tallying.groups_of(saved, report_name, source, plan.tallies[index]))
+    if groups[index].size > max_rows { fail too_many_rows(max_rows) }
     joined = join(joined, groups, source, max_rows)
   }
 

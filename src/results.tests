@@ -1,7 +1,9 @@
 import random
-import ./examples { Example, any_example, as_value, kind_of, regions }
+import ./examples { Example, Record, any_example, as_value, kind_of, regions, type_names }
 import ./names { Region }
 import ./planner
+import ./report { Join, Output, Report }
+import ./schema { Field, RecordType }
 import ./single_store
 
 // Returns none if the report is refused.
@@ -47,6 +49,32 @@ test "a result that's too large is refused, and never cut short" (seed: u64) {
   }
 
   if found is some(rows) { expect rows.size <= 3 and rows == expected_rows(example) }
+}
+
+// Lists the `n` of each record of a, once for each record of b that has the same.
+fn joined_example(in_a: [Int], in_b: [Int]) -> Example {
+  open = Field { kind: :number, kept_in: "de", read_in: ["de"] }
+  Example {
+    types: Map.of(type_names, name => (name, RecordType { fields: Map.of_pairs([("n", open)]) })),
+    records: Map.of_pairs([("a", in_a.map(record_with)), ("b", in_b.map(record_with))]),
+    report: Report {
+      defined_in: "de",
+      from: "a",
+      joins: [Join { type_name: "b", on: Map.of_pairs([("n", "a.n")]) }],
+      filters: [],
+      columns: [Output { field: "a.n" }],
+    },
+    constants: [],
+  }
+}
+
+fn record_with(n: Int) -> Record { Map.of_pairs([("n", n)]) }
+
+test "the limit on rows is exact, in the result and in each tally" {
+  expect rows_for(joined_example([1, 2, 3], [1, 2, 3]), "de", max_rows: 3)?.size == 3
+  expect rows_for(joined_example([1, 1], [1, 1]), "de", max_rows: 3) fails e and e.status == 422
+  expect rows_for(joined_example([1, 2, 3, 4], [1]), "de", max_rows: 3) fails e and e.status == 422
+  expect rows_for(joined_example([1], [1, 2, 3, 4]), "de", max_rows: 3) fails e and e.status == 422
 }
 
 test "a total that's too large is refused" {
