@@ -189,6 +189,12 @@ fn place_for(source: Source, breakdown: [Used], sum: Used, reader: Region) -> Re
     if may_read(region, sum) and every used in breakdown { may_read(region, used) } { succeeds }
   }
 
+  claim if fails refusal {
+    refusal.source == source
+      and (refusal.used == sum or breakdown.has(refusal.used))
+      and not may_read(reader, refusal.used)
+  }
+
   meeting_place(source, copy breakdown + [sum], sum.field.kept_in, reader)
 }
 
@@ -229,9 +235,6 @@ fn tally_in(region: Region, source: Source, sums: [Used]) -> Tally {
   claim result.region == region and result.sums == sums
 
   carried = source.keys + sums.filter(sum => not source.keys.has(sum))
-  prove every key in source.keys { carried.has(key) }
-  prove every sum in sums { carried.has(sum) }
-  prove every used in carried { source.keys.has(used) or sums.has(used) }
   Tally { region, scans: scans_for(source.filters, carried), sums }
 }
 

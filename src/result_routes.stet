@@ -94,8 +94,6 @@ fn plan_for(catalog: Catalog, name: Name, reader: Region) -> Plan {
     prove defined.uses_field(refusal.source.alias, refusal.used.name)
     prove catalog.types.row(refusal.source.type_name) is some(record_type)
       and record_type.fields.get(refusal.used.name) == refusal.used.field
-    prove asked.sources.find(refusal.source) is some(index)
-      and defined.sources()[index] == (refusal.source.alias, refusal.source.type_name)
     readers = refusal.used.field.read_in.join(", ")
     fail problems.restricted(
       field,

@@ -52,9 +52,7 @@ fn join(earlier: [Pairing], groups: [List<Group>], source: Source, max_rows: Int
 
   matches = by_linked_values(groups[groups.size - 1], source)
   var joined = List<Pairing>()
-  for done, pairing in earlier {
-    invariant joined == earlier[..done].flat_map(each => extensions(each, groups, source))
-
+  for pairing in earlier {
     wanted = source.links.map(link => copy key_at(groups, pairing, link.earlier))
     prove wanted == wanted_values(groups, pairing, source)
     add_pairings(edit joined, pairing, matches.get(wanted) else continue)
@@ -82,7 +80,6 @@ fn by_linked_values(candidates: [Group], source: Source) -> Map<List<Value>, Lis
     }
 
     linked = source.links.map(link => group.keys[link.at])
-    prove linked == own_values(group, source)
     if not linked.has(:missing) { matches.get_or_insert(linked, []).push(position) }
   }
 

@@ -99,13 +99,7 @@ pub fn Shard.stage(edit self, part: Part) {
   @settle(part.committed)
   @region = part.region
   @staged.clear()
-  for done, put in part.puts {
-    invariant every address: Address {
-      @staged.row(address) == last_put(part.puts[..done], address)
-    }
-
-    @staged.put(put.address, put.value)
-  }
+  for put in part.puts { @staged.put(put.address, put.value) }
 
   @staged_write = part.write
 }

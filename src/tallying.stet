@@ -31,6 +31,7 @@ pub fn groups_of(
   var merged = run_tally(saved, report_name, source, tallies[0], ids)
   spec var summed = tallies[0].sums[..]
   for next in 1..tallies.size {
+    // The groups have the totals of the tallies so far, and zeros for the rest.
     invariant subject.is_tallied(merged, ids, summed)
     invariant every sum: Used {
       summed.has(sum) == any i in 0..next { tallies[i].sums.has(sum) }
@@ -74,17 +75,7 @@ fn add_sums(edit groups: Map<List<Value>, Group>, more: Map<List<Value>, Group>)
 fn Group.add_sums(edit self, other: Group) {
   claim is_sum_of(self, old self, other)
 
-  for at in 0..@sums.size {
-    invariant every i, sum in @sums {
-      if i < at {
-        i < other.sums.size and sum == (old @sums)[i] + other.sums[i]
-      } else {
-        sum == (old @sums)[i]
-      }
-    }
-
-    @sums[at] += other.sums[at]
-  }
+  for at in 0..@sums.size { @sums[at] += other.sums[at] }
 }
 
 fn run_tally(
@@ -117,7 +108,6 @@ fn run_tally(
       prove batch[index] == id
       if arrived is some(record) {
         keys = key_places.map(place => record[place])
-        prove keys == subject.values(id, source.keys)
         prove every at, sum in source.sums {
           amount(record, sum_places[at])
             == if tally.sums.has(sum) { units_of(subject.value(id, sum)) } else { 0 }
@@ -170,10 +160,6 @@ fn Group.add(edit self, record: [Value], sum_places: [Int?]) {
 
   @count += 1
   for at, place in sum_places {
-    invariant every i, sum in @sums {
-      sum == (old @sums)[i] + if i < at { amount(record, sum_places[i]) } else { 0 }
-    }
-
     if place is some(found) and record[found] is :number(units) { @sums[at] += units }
   }
 }

@@ -187,7 +187,6 @@ proof fn with_record(
 
   one_more(subject, ids, done)
   nothing_adds_up_to_zero(subject, ids[..done], keys)
-  prove every other: List<Value> { subject.is_in_group(ids[done], other) == (other == keys) }
 }
 
 proof fn without_record(
@@ -200,9 +199,6 @@ proof fn without_record(
   require done < ids.size, subject.is_tallied(groups, ids[..done], sums)
   require not subject.meets_all(ids[done], subject.source.filters)
   claim subject.is_tallied(groups, ids[..done + 1], sums)
-
-  one_more(subject, ids, done)
-  prove every keys: List<Value> { not subject.is_in_group(ids[done], keys) }
 }
 
 spec fn is_sum_of(group: Group, was: Group, other: Group) -> Bool {
