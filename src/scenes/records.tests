@@ -108,3 +108,15 @@ test "a write of too many records is refused" {
     expect refusal.status() == 413 and refusal.text_at("error") == "too_large"
   })
 }
+
+test "a write that has a record twice saves the later value" {
+  with_server(() => {
+    define_batch()
+    clerk = hire("de", "clerk")
+    first = `{"id":"b1","fields":{"plant":"Ulm","cost":1}}`
+    later = `{"id":"b1","fields":{"cost":2}}`
+    expect clerk.post("/types/batch/records", "\{\"records\":[{first},{later}]}").status() == 200
+    record = clerk.get("/types/batch/records/b1")
+    expect record.text_at("fields.plant") == "Ulm" and record.int_at("fields.cost") == 2
+  })
+}
