@@ -42,10 +42,26 @@ fn view(
   id: Str,
   reader: Region,
 ) -> RecordView {
-  found = record_type.fields.entry_list().map(
-    entry => (entry.key, saved.read_for(reader, entry.value, cells.in_record(name, entry.key, id)))
-  )
-  arrange(id, found)
+  arrange(id, values_of(saved, name, record_type, id, reader))
+}
+
+fn values_of(
+  saved: Snapshot,
+  name: Name,
+  record_type: RecordType,
+  id: Str,
+  reader: Region,
+) -> List<(Name, Value?)> {
+  claim result.size == record_type.fields.size
+  claim every at, entry in record_type.fields.entry_list() {
+    value = saved.cell(entry.value.kept_in, cells.in_record(name, entry.key, id))
+    result[at].0 == entry.key
+      and result[at].1 == if entry.value.read_in.has(reader) { some(value) } else { none }
+  }
+
+  record_type.fields.map((field_name, field) => {
+    (field_name, saved.read_for(reader, field, cells.in_record(name, field_name, id)))
+  })
 }
 
 fn arrange(id: Str, found: [(Name, Value?)]) -> RecordView {
