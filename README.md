@@ -105,30 +105,72 @@ allowances names stays hidden from it, whatever it writes.
 
 ## How sure it is
 
-**Proved**, for any definitions:
-- A value that's made ready for saving is addressed to the region that keeps its field. Choosing the
-  right field for it, and delivering it, are only tested.
-- The lookup that shows a record's value, or a filter's, gives one exactly when the reader's region
-  may read the field.
-- A plan is only made if the rule above permits the report. No allowance lets a restricted field be
-  shown, grouped by or joined on. A region that no allowance names gets no plan that filters by or
-  sums a field that it may not read.
-- In a plan, each scan reads only fields that are kept in its own region, and feeds a tally in a
-  region that may read them all, including those that it filters by.
-- A report always has a plan for a region that may read all of its fields, and the field that the rule
-  blames is one that the report uses and the reader may not read.
+The numbers are those of the rules in NOTES.md. The proofs hold for any definitions and saved values.
+They take the store library's word for what its tables and changes do. They don't show that nothing
+panics, and they start after a request is read and its caller's region is looked up.
 
-The last three start from the list of fields that a report uses. Making that list is only tested.
+**Where values are saved (1)**
+- Proved: given a type, a clerk's values are accepted exactly when their region may read each field and
+  each value is of its field's kind. What's then made ready for saving is what was sent, each value
+  addressed to its own field's region. So is each value that a report's filters compare with, and so
+  is the emptying of a deleted record's cells.
+- Proved for every route: no change to a type drops a field, moves it or gives it another kind, no key
+  is edited, and a folder stays one region's. These are also checked at each change.
+- Checked at run time: a folder is only sent its own region's values.
+- Only tested: that the routes pass on the right type and values, that each part reaches its folder,
+  and that no restricted value turns up in another folder or the log.
 
-**Checked at run time:** a folder is only sent its own region's values, and is in step with the catalog.
+**What's shown (2)**
+- Proved: a value that the caller's region may not read makes no difference to a record, a page of
+  records or a report's definition, or to their refusals.
+- Only tested: that those replies are right, and that no other route gives a value away. Scenes are
+  played twice with different secrets: for a field with no allowance, for fields under one, for a field
+  whose readers were narrowed, and with the outsiders writing and deleting.
 
-**Only tested:**
-- Results equal those of a plain single store, on thousands of made-up deployments and reports.
-- Changing what a region isn't entitled to know doesn't change its results.
-- The plan that's shown lists every crossing, and no restricted value turns up in another folder, the
-  log or another region's replies.
-- Crashes, power failures, bad disks and concurrent callers leave each write whole or absent.
-- Who may call each route.
+**Who gets a result (3)**
+- Proved: a report only runs if the rule under "Reports" permits the report that was saved, by its
+  types as they are now, for the caller's region.
+- Proved: no allowance lets a restricted field be shown, grouped by or joined on. One is only filtered
+  by or summed in a report with totals, and if an allowance names both it and the caller's region.
+  That doesn't keep an allowed field's values hidden (see above).
+- Proved: once a report's names are looked up, it's only refused a plan if the rule forbids it, or no
+  one region may read all that one of its totals needs. The refusal names a field that the report uses
+  and the caller's region may not read.
+- Only tested: that a valid report's names are accepted, and that results tell a region no more than its
+  own fields and allowed totals do.
+
+**Plans (4)**
+- Proved: each scan reads only fields that are kept in its own region, and feeds a tally in a region
+  that may read them all, including those that it filters by. Every type in the report has a tally,
+  every tally gets all of its type's filters and the fields to group by, and each sum is in exactly one.
+- Proved: a tally's output is the count and its sums for each combination of the fields that the
+  report shows, groups by, joins on or takes the `min` or `max` of. The order of those groups is left
+  out of the proof.
+- Only tested: that the plan that's shown describes this one, and lists every crossing.
+
+**A single store's rows (5)**
+- Proved: the report that's planned has the saved one's types, filters, joins and columns.
+- Proved: values of one kind compare by what they mean, in a filter, between two rows, and in a step of
+  `min` or `max`. That the values compared are of one kind is only tested.
+- Proved: for each type, the tallies count and sum exactly the records that pass its filters, once each,
+  wherever the fields are kept. Each join pairs exactly the groups whose values match.
+- Only tested: the last step, which multiplies joined groups out into totals and sorted rows, and reading
+  and writing values as JSON. Whole results are compared with a plain single store's, for thousands of
+  made-up reports, and through the routes for 160.
+
+**All of a write or none (6)**
+- Proved: once a folder has staged its part, it shows none of it until the catalog commits the write,
+  and all of it from then on, with nothing of an earlier write that was abandoned. Settling changes
+  nothing that it shows.
+- Proved: a write's values are split among the regions with none left out. It's only committed after
+  every region has reported its part staged, for all of those regions in one change, and never after a
+  later write has begun.
+- Checked at run time: a folder is in step with the catalog, at the start and whenever it's read or
+  staged to.
+- Only tested: that these pieces work together, through crashes, power failures, bad disks and concurrent
+  callers, and that an acknowledged write is never lost.
+
+Who may call each route, and the limits on sizes, are only tested.
 
 One process serves all regions, so values share its memory. How long a report takes, and whether it
 runs out of time or memory, isn't hidden.
