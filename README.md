@@ -154,9 +154,9 @@ panics, and they start after a request is read and its caller's region is looked
   `min` or `max`. That the values compared are of one kind is only tested.
 - Proved: for each type, the tallies count and sum exactly the records that pass its filters, once each,
   wherever the fields are kept. Each join pairs exactly the groups whose values match.
-- Only tested: the last step, which multiplies joined groups out into totals and sorted rows, and reading
-  and writing values as JSON. Whole results are compared with a plain single store's, for thousands of
-  made-up reports, and through the routes for 160.
+- Only tested: handing each step's output to the next, the last step, which multiplies joined groups
+  out into totals and sorted rows, and values as JSON. Whole results are compared with a plain single
+  store's for thousands of made-up reports, and for some through the routes.
 
 **All of a write or none (6)**
 - Proved: once a folder has staged its part, it shows none of it until the catalog commits the write,
@@ -167,8 +167,8 @@ panics, and they start after a request is read and its caller's region is looked
   later write has begun.
 - Checked at run time: a folder is in step with the catalog, at the start and whenever it's read or
   staged to.
-- Only tested: that these pieces work together, through crashes, power failures, bad disks and concurrent
-  callers, and that an acknowledged write is never lost.
+- Only tested: that these pieces work together, through crashes, power failures, bad disks and
+  concurrent callers, and that an acknowledged write is never lost.
 
 Who may call each route, and the limits on sizes, are only tested.
 

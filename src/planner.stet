@@ -167,6 +167,11 @@ fn tallies_for(source: Source, reader: Region) -> List<Tally> fails Refusal {
       }
     }
 
+    // This follows from the one above, but the proof is slow without it.
+    invariant every region, sums in sums_by_region {
+      reads_breakdown(region, source) and every each in sums { may_read(region, each) }
+    }
+
     invariant every each in source.sums[..done] {
       any _, sums in sums_by_region { sums.has(each) }
     }

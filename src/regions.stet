@@ -25,6 +25,8 @@ pub shared port Orders = mailbox.Mailbox<Order, error.Error?>
 
 // Returns once the region has carried out the order, and synced it to its disk.
 pub fn send(take order: Order) {
+  claim if succeeds { mailbox.call<Order, error.Error?> returned none }
+
   if mailbox.call(Orders, order) is some(failure) { fail failure }
 }
 

@@ -36,6 +36,10 @@ fn run(analyst: Analyst, request: Request, name: Name) -> Response {
 }
 
 fn results_for(saved: Snapshot, name: Name, reader: Region) -> Text {
+  // It's planned by the definitions of the same instant as the values that it reads.
+  claim before plan_for(catalog, _, _) { identical(catalog, saved.catalog) }
+  claim before results.run(read_from, _, _, _) { identical(read_from, saved) }
+
   plan = plan_for(saved.catalog, name, reader)
   headings = error.found(saved.catalog.reports.get(name)).columns.map(column => column.heading())
   rows =
