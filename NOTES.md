@@ -32,6 +32,7 @@
   while it has no records and no report uses it.
 - An allowance can't break a sum down by the summed field.
 - A clerk may only write the fields that their region may read, but any clerk may delete a record.
+- A write that's under way when its key is revoked, or its region loses one of its fields, is refused.
 - Administrators belong to no region, and can't read records or reports.
 - Every analyst can see and run every report, but only those of the region that defined it can replace
   or delete it. A report can be saved by a region that may not run it.

@@ -113,7 +113,7 @@ panics, and they start after a request is read and its caller's region is looked
 - Proved: given a type, a clerk's values are accepted exactly when their region may read each field and
   each value is of its field's kind. What's then made ready for saving is what was sent, each value
   addressed to its own field's region. So is each value that a report's filters compare with, and so
-  is the emptying of a deleted record's cells.
+  is the emptying of a deleted record's cells. The fields' readers are checked again as it's committed.
 - Proved for every route: no change to a type drops a field, moves it or gives it another kind, no key
   is edited, and a folder stays one region's. These are also checked at each change.
 - Checked at run time: a folder is only sent its own region's values.

@@ -4,6 +4,7 @@ import json { Json }
 import server/http { Request, Response }
 import server/verbs { Verbs }
 import ./access { Clerk, Employee }
+import ./catalog { Catalog }
 import ./cells { Put }
 import ./names { Name, RecordId, Region }
 import ./problems
@@ -34,6 +35,7 @@ data Saved is Json { saved: Int }
 
 fn save(clerk: Clerk, request: Request, name: Name, sent: SentRecords) -> Response {
   claim before puts_for(type_name, _, _, from) { type_name == name and from == clerk.region }
+  claim before add_ids(_, type_name, _, from) { type_name == name and from == clerk.region }
 
   records = sent.records
   if records.size > max_records or records.sum(record => record.fields.size) > max_values {
@@ -48,7 +50,7 @@ fn save(clerk: Clerk, request: Request, name: Name, sent: SentRecords) -> Respon
     clerk.caller,
     catalog => puts_for(name, error.found(catalog.types.get(name)), records, clerk.region),
     catalog => {
-      for record in records { catalog.records.put((name, record.id), true) }
+      add_ids(edit catalog, name, records, clerk.region)
       http.json_of(200, Saved { saved: records.size })
     },
   )
@@ -113,9 +115,7 @@ fn puts_for(name: Name, record_type: RecordType, records: [SentRecord], from: Re
       path = "records[{index}].fields.{field_name}"
       field = record_type.fields.get(field_name)
         else fail problems.invalid(path, "There is no such field.")
-      if not field.read_in.has(from) {
-        fail problems.restricted("{name}.{field_name}", "It can't be written from {from}.")
-      }
+      if not field.read_in.has(from) { fail not_writable(name, field_name, from) }
 
       value = values.from_json(field.kind, sent)
         else fail problems.invalid(path, "It must be {values.expected(field.kind)}, or null.")
@@ -124,6 +124,33 @@ fn puts_for(name: Name, record_type: RecordType, records: [SentRecord], from: Re
   }
 
   puts
+}
+
+// The catalog's part of a write. A type's readers can change while the values are being staged, so
+// they're checked again here.
+fn add_ids(edit catalog: Catalog, name: Name, records: [SentRecord], from: Region) {
+  claim if succeeds {
+    (old catalog).types.row(name) is some(record_type) and every record in records {
+      every field_name, _ in record.fields {
+        record_type.fields.get(field_name) is some(field) and field.read_in.has(from)
+      }
+    }
+  }
+
+  record_type = catalog.types.get(name) else panic("a type isn't deleted during another write")
+  for record in records {
+    for field_name, _ in record.fields {
+      if not record_type.fields[field_name].read_in.has(from) {
+        fail not_writable(name, field_name, from)
+      }
+    }
+
+    catalog.records.put((name, record.id), true)
+  }
+}
+
+fn not_writable(name: Name, field_name: Name, from: Region) -> error.Error {
+  problems.restricted("{name}.{field_name}", "It can't be written from {from}.")
 }
 
 // Any clerk may do this, since no one region need be able to read all of a record.

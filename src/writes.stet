@@ -16,7 +16,8 @@ pub shared port Turns = semaphore.Semaphore
 
 // `prepare` returns the values to save. Refuse the request there, while nothing has been saved.
 // `finish` makes the write's own change to the catalog, in the change that commits it, and returns
-// the response.
+// the response. Keys and a type's readers can change between the two, so `finish` has to check any
+// readers that `prepare` relied on. The store checks the caller's key.
 pub fn save(
   request: Request,
   caller: any saved_state.Author,
