@@ -3,10 +3,7 @@
 import exec
 import io
 import json { Json }
-import settings
-import web
-
-const admin_token = "an-admin-token-for-the-script"
+import ./built { admin_token, client, hire, put, start }
 
 const batch_type = """
   \{"fields": \{
@@ -23,46 +20,10 @@ const cost_by_plant = """
    "columns": [\{"field": "batch.plant"}, \{"total": "sum", "field": "batch.cost"}]}
   """
 
-data Issued is Json { token: Text }
 data Fields { plant: Text, line: Int, alloy: Text, cost: Int, scrapped: Bool }
 data Record { id: Text, fields: Fields }
 data Records is Json { records: List<Record> }
 data Results is Json { rows: List<(Text, Int)> }
-
-// Starts the server, and waits until it says that it's ready.
-fn start() -> exec.Child {
-  program = settings.program("PROGRAM") else panic("PROGRAM isn't set")
-  options = exec.Start {
-    output: :pipe,
-    error: :inherit,
-    overrides: exec.any_environment(),
-    settings: [
-      exec.EnvVar { name: "REGIONS", value: "de,us" },
-      exec.EnvVar { name: "ADMIN_TOKENS", value: "ada:an-admin-token-for-the-script" },
-    ],
-  }
-
-  :started(server) = exec.start(program, options) else panic("the server didn't start")
-  if Exec.stream(server, :output)?.next() is none { panic("the server didn't start") }
-  server
-}
-
-fn client(token: Str) -> web.Client {
-  url = settings.url("URL") else panic("URL isn't set")
-  web.Client { site: web.site(url), auth: web.bearer_from_secret(copy token, url), timeout: 60s }
-}
-
-fn hire(admin: web.Client, region: Str, role: Str) -> web.Client {
-  key = json.object().put("holder", role).put("region", region).put("role", role).finish()
-  client(admin.post_json<Issued>("/keys", key).token)
-}
-
-fn put(caller: web.Client, path: Url, body: Str) {
-  _ = caller.request(path, web.Request {
-    method: "PUT",
-    body: :bytes("application/json", copy body.bytes),
-  })
-}
 
 fn batch(n: Int) -> Record {
   fields = Fields {

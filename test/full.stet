@@ -1,0 +1,68 @@
+// Makes room in a built server whose memory is full. A scene can't do this, since it has no limit
+// on memory.
+import exec
+import tasks
+import web
+import ./built { admin_token, client, hire, put, start }
+
+const note_type = """
+  \{"fields": \{
+    "title": \{"kind": "text", "kept_in": "us", "read_in": ["de", "us"]},
+    "text": \{"kind": "text", "kept_in": "de", "read_in": ["de"]}}}
+  """
+
+fn status_of(caller: web.Client, method: Str, path: Url, body: Str = "") -> Int {
+  request = web.Request { method, body: :bytes("application/json", copy body.bytes) }
+  :response(response) = caller.send(path, request) else panic("the server didn't answer")
+  response.status
+}
+
+fn save_notes(clerk: web.Client, first: Int, count: Size) -> Int {
+  fields = "\{\"text\":\"{"x".repeat(4_000)}\"}"
+  records = List.filled_by(count, n => "\{\"id\":\"{first + n}\",\"fields\":{fields}}")
+  status_of(clerk, "POST", "/types/note/records", "\{\"records\":[{records.join(",")}]}")
+}
+
+// Saves notes until there's no room for even one.
+fn fill(admin: web.Client, clerk: web.Client) {
+  var saved = 0
+  for count in [400, 40, 40, 1] {
+    while save_notes(clerk, saved, count) == 200 { saved += count }
+    _ = tasks.sleep(500ms)  // The store frees some memory when it has rewritten its log.
+  }
+
+  // That leaves it at the very edge. Some of an administrator's changes get in, and take it past.
+  field = `{"kind": "text", "kept_in": "de", "read_in": ["de"]}`
+  fields = List.filled_by(20, n => "\"{n.zero_pad(64)}\": {field}").join(",")
+  for n in 0..400 {
+    _ = status_of(admin, "PUT", "/types/ballast-{n}", "\{\"fields\": \{{fields}}}")
+  }
+}
+
+fn finds_room(clerk: web.Client) -> Bool {
+  for _ in 0..60 {
+    if save_notes(clerk, 0, 1) == 200 { return true }
+    _ = tasks.sleep(500ms)  // Deleted rows stay in memory while the log is being rewritten.
+  }
+
+  false
+}
+
+fn check(what: Str, status: Int, expected: Int) {
+  if status != expected { panic("{what} got {status}, and not {expected}") }
+}
+
+fn main() {
+  server = start(memory: "256M")
+  admin = client(admin_token)
+  clerk = hire(admin, "de", "clerk")
+  put(admin, "/types/note", note_type)
+  fill(admin, clerk)
+
+  for id in 0..2_000 {
+    check("deleting a record", status_of(clerk, "DELETE", "/types/note/records/{id}"), 204)
+  }
+
+  if not finds_room(clerk) { panic("deleting records made no room") }
+  if exec.stop(server, :term, 10s) is not :exited(0) { panic("the server didn't stop cleanly") }
+}
