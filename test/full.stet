@@ -1,6 +1,7 @@
 // Makes room in a built server whose memory is full. A scene can't do this, since it has no limit
 // on memory.
 import exec
+import json { Json }
 import tasks
 import web
 import ./built { admin_token, client, hire, put, start }
@@ -10,6 +11,14 @@ const note_type = """
     "title": \{"kind": "text", "kept_in": "us", "read_in": ["de", "us"]},
     "text": \{"kind": "text", "kept_in": "de", "read_in": ["de"]}}}
   """
+
+const count_of_drafts = """
+  \{"from": "note", "where": [\{"field": "note.title", "op": "=", "value": "draft"}],
+   "columns": [\{"total": "count"}]}
+  """
+
+data Key { id: Text }
+data Keys is Json { keys: List<Key> }
 
 fn status_of(caller: web.Client, method: Str, path: Url, body: Str = "") -> Int {
   request = web.Request { method, body: :bytes("application/json", copy body.bytes) }
@@ -55,10 +64,22 @@ fn check(what: Str, status: Int, expected: Int) {
 fn main() {
   server = start(memory: "256M")
   admin = client(admin_token)
-  clerk = hire(admin, "de", "clerk")
+  _ = hire(admin, "us", "clerk")
+  spare_key = admin.get_json<Keys>("/keys").keys[0].id
+  (clerk, analyst) = (hire(admin, "de", "clerk"), hire(admin, "de", "analyst"))
   put(admin, "/types/note", note_type)
+  put(admin, "/types/spare", note_type)
+  put(analyst, "/reports/drafts", count_of_drafts)
   fill(admin, clerk)
 
+  // Whatever only takes something away has to work.
+  emptied = `{"records": [{"id": "0", "fields": {"title": null, "text": null}}]}`
+  narrower = note_type.replace(`["de", "us"]`, `["us"]`)
+  check("revoking a key", status_of(admin, "DELETE", "/keys/{spare_key}"), 204)
+  check("narrowing a field", status_of(admin, "PUT", "/types/spare", narrower), 200)
+  check("deleting a type", status_of(admin, "DELETE", "/types/spare"), 204)
+  check("deleting a report", status_of(analyst, "DELETE", "/reports/drafts"), 204)
+  check("emptying fields", status_of(clerk, "POST", "/types/note/records", emptied), 200)
   for id in 0..2_000 {
     check("deleting a record", status_of(clerk, "DELETE", "/types/note/records/{id}"), 204)
   }
