@@ -46,6 +46,8 @@
 - A type has up to 200 fields. A write has up to 2 MB, 10,000 records and 50,000 values (413).
 - A report has up to 7 joins, 50 filters and 50 columns. One with over a million rows, at its end or in
   a tally or a join, gets 422 and is never cut short. A run may use 60 s of CPU time and 2 GiB.
+- Everything is held in memory. Once that's three quarters full (`STET_MEMORY`), a write that adds
+  data gets 507, but deleting and emptying still work.
 - Saving records or a report again under the same `idempotency-key` gets 409 `already_done`, since the
   request isn't remembered. Deleting a record, a report or a type again gets 404.
 - A region can be added to `REGIONS` at a restart, but not dropped while a type or a key names it. One

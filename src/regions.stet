@@ -21,6 +21,11 @@ fn Order.region(self) -> Region {
   }
 }
 
+// Settling only moves values, and a part that only empties cells is how a deletion begins.
+fn Order.adds_values(self) -> Bool {
+  self is :stage(part) and part.puts.any(put => put.value is not :missing)
+}
+
 pub shared port Orders = mailbox.Mailbox<Order, error.Error?>
 
 // Returns once the region has carried out the order, and synced it to its disk.
@@ -130,9 +135,13 @@ fn carry_out_orders(region: Region) {
 }
 
 fn carry_out(order: Order) -> error.Error? {
-  shard.database.change(rules.no_caller(), (state, _) => match order {
-    :stage(part) => state.stage(part)
-    :settle(_, committed) => state.settle(committed)
+  shard.database.change(rules.no_caller(), (state, tx) => {
+    // A full store lets removals through, but a staged one looks to it like new rows.
+    if not order.adds_values() { tx.allow_when_full() }
+    match order {
+      :stage(part) => state.stage(part)
+      :settle(_, committed) => state.settle(committed)
+    }
   }) catch failure {
     return failure
   }
