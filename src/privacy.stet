@@ -39,6 +39,51 @@ pub spec fn agree_on_filters(a: Snapshot, b: Snapshot, name: Name, reader: Regio
     }
 }
 
+// What a record adds to a page's size, in terms of the cells that `reader` may read.
+spec fn shown_bytes(
+  saved: Snapshot,
+  name: Name,
+  record_type: RecordType,
+  id: Str,
+  reader: Region,
+) -> Int {
+  record_type.fields.entry_list().sum(entry => {
+    value = saved.cell(entry.value.kept_in, cells.in_record(name, entry.key, id))
+    entry.key.size
+      + if entry.value.read_in.has(reader) and value is :text(text) { text.size } else { 8 }
+  })
+}
+
+spec fn sizes_shown(
+  saved: Snapshot,
+  name: Name,
+  record_type: RecordType,
+  ids: [Text],
+  reader: Region,
+) -> [Int] {
+  ids.map(id => shown_bytes(saved, name, record_type, id, reader))
+}
+
+spec fn count_within_page(sizes: [Int], used: Int) -> Int {
+  if sizes.is_empty() or used >= page_bytes { return 0 }
+  1 + count_within_page(sizes[1..], used + sizes[0])
+}
+
+proof fn pages_end_together(a: Snapshot, b: Snapshot, name: Name, reader: Region) {
+  claim if agree_on_records(a, b, reader) and a.catalog.types.row(name) is some(record_type) {
+    every ids: List<Text> {
+      sizes_shown(a, name, record_type, ids, reader)
+        == sizes_shown(b, name, record_type, ids, reader)
+    }
+  }
+
+  prove if agree_on_records(a, b, reader) and a.catalog.types.row(name) is some(record_type) {
+    every id: Text {
+      shown_bytes(a, name, record_type, id, reader) == shown_bytes(b, name, record_type, id, reader)
+    }
+  }
+}
+
 type Outcome<T> = replied(T) | refused(error.Error)
 
 fn outcome<T>(reply: fn() -> T fails error.Error) -> Outcome<T> {
@@ -69,6 +114,7 @@ pub fn a_page_hides_the_rest(
 ) -> ProofOnly<Bool> fails nothing {
   claim if agree_on_records(a, b, reader) { result }
 
+  proof pages_end_together(a, b, name, reader)
   (first, second) = (
     outcome(() => page(a, name, from, limit, reader)),
     outcome(() => page(b, name, from, limit, reader)),

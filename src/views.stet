@@ -26,8 +26,44 @@ pub RecordPage is Json { writes_null = true }
 
 pub fn page(saved: Snapshot, name: Name, from: Str, limit: Int, reader: Region) -> RecordPage {
   record_type = error.found(saved.catalog.types.get(name))
-  (ids, next) = page_of_ids(saved.catalog, name, from, limit)
+  (wanted, _) = page_of_ids(saved.catalog, name, from, limit)
+  count = count_that_fit(saved, name, record_type, wanted, reader)
+  (ids, next) = page_of_ids(saved.catalog, name, from, count)
   RecordPage { records: ids.map(id => view(saved, name, record_type, id, reader)), next }
+}
+
+// A page ends with the record that takes it past about this size.
+const page_bytes = 2_000_000
+
+// Only what the reader is shown counts, or a page's length would tell of the rest.
+fn count_that_fit(
+  saved: Snapshot,
+  name: Name,
+  record_type: RecordType,
+  ids: [Text],
+  reader: Region,
+) -> Size {
+  claim result == count_within_page(sizes_shown(saved, name, record_type, ids, reader), 0)
+
+  spec sizes = sizes_shown(saved, name, record_type, ids, reader)
+  var bytes = 0
+  for count, id in ids {
+    invariant count_within_page(sizes, 0) == count + count_within_page(sizes[count..], bytes)
+
+    if bytes >= page_bytes { return count }
+    bytes += bytes_of(saved, name, record_type, id, reader)
+  }
+
+  ids.size
+}
+
+fn bytes_of(saved: Snapshot, name: Name, record_type: RecordType, id: Str, reader: Region) -> Int {
+  claim result == shown_bytes(saved, name, record_type, id, reader)
+
+  record_type.fields.entry_list().sum(entry => {
+    value = saved.read_for(reader, entry.value, cells.in_record(name, entry.key, id))
+    entry.key.size + if value is some(:text(text)) { text.size } else { 8 }
+  })
 }
 
 fn page_of_ids(listed: Catalog, name: Name, from: Str, limit: Int) -> (List<Text>, Text?) {
