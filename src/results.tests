@@ -77,6 +77,18 @@ test "the limit on rows is exact, in the result and in each tally" {
   expect rows_for(joined_example([1], [1, 2, 3, 4]), "de", max_rows: 3) fails e and e.status == 422
 }
 
+test "the greatest values of two joined types make one row, however many pairs there are" {
+  var example = joined_example([], [])
+  for name in type_names {
+    example.types[name].fields["m"] = example.types[name].fields["n"]
+    example.records[name] = List.filled_by(1_001, m => Map.of_pairs([("n", 1), ("m", some(m))]))
+  }
+
+  example.report.columns = type_names.map(name => Output { total: :max, field: "{name}.m" })
+  greatest = as_value(:number, 1_000)
+  expect rows_for(example, "de", max_rows: 1_000_000) == [[greatest, greatest]]
+}
+
 test "a total that's too large is refused" {
   expect times(i128.max_value() / 2, 3) fails e and e.status == 422
   expect plus(i128.max_value(), 1) fails e and e.status == 422

@@ -98,3 +98,19 @@ test "only analysts run reports" {
     expect hire("us", "analyst").get("/reports/other/results").status() == 404
   })
 }
+
+test "an allowed sum can stand beside the latest of an open field that isn't in `by`" {
+  with_server(() => {
+    set_up()
+    american = hire("us", "clerk")
+    expect save(american, "b1", `{"made":"2027-01-05"}`).status() == 200
+    expect save(american, "b2", `{"made":"2027-01-02"}`).status() == 200
+    report = """
+      \{"from": "batch",
+       "columns": [\{"field": "batch.plant"}, \{"total": "sum", "field": "batch.cost"},
+                   \{"total": "max", "field": "batch.made"}]}
+      """
+    expect run_in("us", report).json_at("rows")
+      == `[["Kiel",0.5,null],["Lyon",7,null],["Ulm",109.25,"2027-01-05"]]`
+  })
+}
