@@ -51,6 +51,49 @@ test "a result that's too large is refused, and never cut short" (seed: u64) {
   if found is some(rows) { expect rows.size <= 3 and rows == expected_rows(example) }
 }
 
+fn with_columns(example: Example, columns: List<Output>) -> Example {
+  Example { ..example, report: Report { ..example.report, columns } }
+}
+
+fn is_permitted(example: Example, reader: Region) -> Bool {
+  _ = planner.plan(example.query(), reader) catch _ { return false }
+  true
+}
+
+test "totals that are permitted one at a time are permitted together" {
+  set_time_limit(120s)
+  for seed in 0..4_000 {
+    var rng = random.new(u64(seed))
+    example = any_example(edit rng)
+    plain = example.report.columns.filter(column => column.total is none)
+    totals = example.report.columns.filter(column => column.total is not none)
+    if totals.size < 2 { continue }
+    for reader in regions {
+      expect is_permitted(example, reader)
+        == totals.all(total => is_permitted(with_columns(example, plain + [total]), reader))
+    }
+  }
+}
+
+fn is_too_large(example: Example) -> Bool {
+  _ = rows_for(example, "de", max_rows: 3) catch _ { return true }
+  false
+}
+
+test "which totals a report has makes no difference to whether it's too large" {
+  set_time_limit(120s)
+  for seed in 0..2_000 {
+    var rng = random.new(u64(seed))
+    example = any_example(edit rng)
+    if not is_permitted(example, "de") { continue }
+    counts = example.report.columns.map(column => {
+      if column.total is none { copy column } else { Output { total: :count } }
+    })
+
+    expect is_too_large(example) == is_too_large(with_columns(example, counts))
+  }
+}
+
 // Lists the `n` of each record of a, once for each record of b that has the same.
 fn joined_example(in_a: [Int], in_b: [Int]) -> Example {
   open = Field { kind: :number, kept_in: "de", read_in: ["de"] }
