@@ -37,15 +37,16 @@
 - Every analyst can see and run every report, but only those of the region that defined it can replace
   or delete it. A report can be saved by a region that may not run it.
 - A filter's value is left out of a report's definition for a region that may not read the field.
-- An allowed total is still refused if no one region may read the summed field together with those
+- An allowed total is still refused if no one region may read the totaled field together with those
   that it's filtered, joined and grouped by.
 - Names have 1 to 64 small letters, digits, `_` or `-`. An id has up to 100 letters, digits, `_`, `-` or
   dots, and doesn't begin with a dot.
 - A number has up to 4 decimal places and is never rounded. A text has up to 4,000 bytes, and is
   compared by its code points.
 - A type has up to 200 fields. A write has up to 2 MB, 10,000 records and 50,000 values (413).
-- A report has up to 7 joins, 50 filters and 50 columns. One with over a million rows, at its end or in
-  a tally or a join, gets 422 and is never cut short. A run may use 60 s of CPU time and 2 GiB.
+- A report has up to 7 joins, 50 filters and 50 columns. One with over a million rows gets 422 and is
+  never cut short. So does one where a type or a join has over a million combinations of the fields that
+  are shown or joined on. A run may use 60 s of CPU time and 2 GiB.
 - Everything is held in memory. Once that's three quarters full (`STET_MEMORY`), a write that adds
   data gets 507, but deleting and emptying still work.
 - Saving records or a report again under the same `idempotency-key` gets 409 `already_done`, since the

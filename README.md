@@ -78,11 +78,14 @@ An error is `{"error": code, "message": …}`, with a `field` if it's about one.
 A region may have a result if it may read every field that the report shows, filters by, joins on or
 totals. An entry in a type's `totals` makes an exception for the regions in its `read_in`. They may
 have the count and the sums in `sum`, as long as the report only filters, joins and groups that type
-by fields in `by`. Showing a field, joining on it or taking its `min` or `max` is never excepted.
+by fields in `by`. Showing a field, joining on it or taking its `min` or `max` is never excepted. The
+`min` or `max` of a field that the region may read can stand beside an allowed total. If the type is
+filtered by a field that it may not read, both have to be in `by`.
 
 In a plan, a `scan` reads and filters fields where they're kept. A `tally` counts and sums a type's
-records in a region that may read all it needs. Then `join`, and `total` or `list`, run in the caller's
-region. `transfers` lists what crosses each border.
+records in a region that may read all it needs, and a field's `min` or `max` is taken from a tally of
+its own. Then `join`, and `total` or `list`, run in the caller's region. `transfers` lists what crosses
+each border.
 
 ## What an allowance lets out
 
@@ -130,8 +133,8 @@ panics, and they start after a request is read and its caller's region is looked
 **Who gets a result (3)**
 - Proved: a report only runs if the rule under "Reports" permits the report that was saved, by its
   types as they are now, for the caller's region.
-- Proved: no allowance lets a restricted field be shown, grouped by or joined on. One is only filtered
-  by or summed in a report with totals, and if an allowance names both it and the caller's region.
+- Proved: no allowance lets a restricted field be shown, grouped by or joined on, or its `min` or `max`
+  be taken. One is only filtered by or summed in a report with totals, and if an allowance names both it and the caller's region.
   That doesn't keep an allowed field's values hidden (see above).
 - Proved: once a report's names are looked up, it's only refused a plan if the rule forbids it, or no
   one region may read all that one of its totals needs. The refusal names a field that the report uses
@@ -144,8 +147,8 @@ panics, and they start after a request is read and its caller's region is looked
   that may read them all, including those that it filters by. Every type in the report has a tally,
   every tally gets all of its type's filters and the fields to group by, and each sum is in exactly one.
 - Proved: a tally's output is the count and its sums for each combination of the fields that the
-  report shows, groups by, joins on or takes the `min` or `max` of. The order of those groups is left
-  out of the proof.
+  report shows, groups by or joins on. The tally for a `min` or `max` is broken down by that field too,
+  and is one that the caller would be permitted. The order of the groups is left out of the proof.
 - Only tested: that the plan that's shown describes this one, and lists every crossing.
 
 **A single store's rows (5)**
@@ -154,7 +157,7 @@ panics, and they start after a request is read and its caller's region is looked
   `min` or `max`. That the values compared are of one kind is only tested.
 - Proved: for each type, the tallies count and sum exactly the records that pass its filters, once each,
   wherever the fields are kept. Each join pairs exactly the groups whose values match.
-- Only tested: handing each step's output to the next, the last step, which multiplies joined groups
+- Only tested: handing each step's output to the next, the last step, which takes each group's `min` and `max` and multiplies joined groups
   out into totals and sorted rows, and values as JSON. Whole results are compared with a plain single
   store's for thousands of made-up reports, and for some through the routes.
 

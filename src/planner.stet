@@ -4,16 +4,19 @@
 // region that may read them all, which *tallies* them: it counts the records and adds up their
 // sums, for each combination of the source's keys. Only tallies go on to the reader's region, to be
 // joined and totaled there. So two fields that may never meet can still be summed in one report.
+//
+// A field's least and greatest get a tally of their own, which is broken down by that field too.
 import ./names { Name, Region }
 import ./policy { is_permitted, may_read, reads_filters, uses_field }
 import ./query { Filter, Query, Source, Used }
 
 // Only `plan` makes one, so no report runs without passing the policy. `tallies` has a list for
-// each of the query's sources.
+// each of the query's sources, and `extreme_tallies` for each extreme of each source.
 pub type Plan {
   pub readonly query: Query,
   pub readonly reader: Region,
   pub readonly tallies: List<List<Tally>>,
+  pub readonly extreme_tallies: List<List<List<Tally>>>,
 }
   claim every source in @query.sources { is_permitted(source, @query.has_totals, @reader) }
   claim @tallies.size == @query.sources.size
@@ -21,6 +24,8 @@ pub type Plan {
   claim every tallies in @tallies {
     every tally in tallies { stays_home(tally) }
   }
+  claim @extreme_tallies.size == @query.sources.size
+  claim every index, source in @query.sources { find_extremes_of(@extreme_tallies[index], source) }
 
 pub data Tally { region: Region, scans: List<Scan>, sums: List<Used> }
 
@@ -83,12 +88,23 @@ pub spec fn do_all_of(tallies: [Tally], source: Source) -> Bool {
     }
 }
 
+pub spec fn find_extremes_of(tallies: [List<Tally>], source: Source) -> Bool {
+  tallies.size == source.extremes.size and every at, extreme in source.extremes {
+    do_all_of(tallies[at], source.split_by(extreme))
+      and every tally in tallies[at] { stays_home(tally) }
+  }
+}
+
 // No one region may read all that one of the source's totals needs.
 spec fn cannot_meet(source: Source) -> Bool {
-  (every region: Region { not reads_breakdown(region, source) }) or any sum in source.sums {
-    every region: Region {
-      not (reads_breakdown(region, source) and may_read(region, sum))
-    }
+  (every region: Region { not reads_breakdown(region, source) })
+    or (any sum in source.sums { cannot_meet_for(source, sum) })
+    or any extreme in source.extremes { cannot_meet_for(source, extreme) }
+}
+
+spec fn cannot_meet_for(source: Source, totaled: Used) -> Bool {
+  every region: Region {
+    not (reads_breakdown(region, source) and may_read(region, totaled))
   }
 }
 
@@ -97,7 +113,9 @@ spec fn reads_breakdown(region: Region, source: Source) -> Bool {
 }
 
 spec fn reads_all(region: Region, source: Source) -> Bool {
-  reads_breakdown(region, source) and every sum in source.sums { may_read(region, sum) }
+  reads_breakdown(region, source)
+    and (every sum in source.sums { may_read(region, sum) })
+    and every extreme in source.extremes { may_read(region, extreme) }
 }
 
 pub spec fn is_to_blame(refusal: Refusal, reader: Region) -> Bool {
@@ -126,9 +144,31 @@ pub fn plan(query: Query, reader: Region) -> Plan fails Refusal {
     }
   }
 
+  var tallies = List<List<Tally>>(), extreme_tallies = List<List<List<Tally>>>()
+  for source in query.sources {
+    tallies.push(tallies_for(source, reader))
+    extreme_tallies.push(extreme_tallies_for(source, reader))
+  }
+
+  Plan { query, reader, tallies, extreme_tallies }
+}
+
+fn extreme_tallies_for(source: Source, reader: Region) -> List<List<Tally>> fails Refusal {
+  claim if succeeds { find_extremes_of(result, source) }
+  claim if reads_all(reader, source) { succeeds }
+  claim if fails { cannot_meet(source) }
+  claim if fails refusal { refusal.source == source and is_to_blame(refusal, reader) }
+
   var tallies = List<List<Tally>>()
-  for source in query.sources { tallies.push(tallies_for(source, reader)) }
-  Plan { query, reader, tallies }
+  for extreme in source.extremes {
+    found = tallies_for(source.split_by(extreme), reader) catch refusal {
+      fail Refusal { ..refusal, source }
+    }
+
+    tallies.push(found)
+  }
+
+  tallies
 }
 
 // Makes one tally in each region that adds up any of the sums. A source with none needs one too.

@@ -16,6 +16,7 @@ pub spec fn may_read(region: Region, used: Used) -> Bool { used.field.read_in.ha
 pub spec fn uses_field(source: Source, used: Used) -> Bool {
   source.keys.has(used)
     or source.sums.has(used)
+    or source.extremes.has(used)
     or any filter in source.filters { filter.used == used }
 }
 
@@ -29,7 +30,8 @@ spec fn allows_breakdown(allowance: Allowance, source: Source, reader: Region) -
     and every filter in source.filters { allowance.by.has(filter.used.name) }
 }
 
-// The rule. An allowance never covers a key, since a key's own values reach the reader.
+// The rule. An allowance never covers a key or an extreme, since their own values reach the reader.
+// Under a hidden filter, an extreme says which of its values pass, as grouping by it would.
 pub spec fn is_permitted(source: Source, has_totals: Bool, reader: Region) -> Bool {
   keys_are_permitted = every key in source.keys { may_read(reader, key) }
   count_is_permitted = reads_filters(reader, source)
@@ -42,7 +44,23 @@ pub spec fn is_permitted(source: Source, has_totals: Bool, reader: Region) -> Bo
       })
   }
 
-  keys_are_permitted and count_is_permitted and sums_are_permitted
+  extremes_are_permitted = every extreme in source.extremes {
+    may_read(reader, extreme)
+      and (reads_filters(reader, source)
+        or (has_totals and any allowance in source.allowances {
+          allows_breakdown(allowance, source, reader) and allowance.by.has(extreme.name)
+        }))
+  }
+
+  keys_are_permitted and count_is_permitted and sums_are_permitted and extremes_are_permitted
+}
+
+// So the tally that an extreme is taken from is one that the reader could have asked for.
+pub proof fn extremes_tell_no_more(source: Source, has_totals: Bool, reader: Region) {
+  require is_permitted(source, has_totals, reader)
+  claim every extreme in source.extremes {
+    is_permitted(source.split_by(extreme), has_totals, reader)
+  }
 }
 
 // Returns the field that keeps this source's part of a report from `reader`, if there is one.
@@ -54,7 +72,8 @@ pub fn obstacle(source: Source, has_totals: Bool, reader: Region) -> Used? {
 
   // Whatever an administrator allows, a restricted field's own values don't get out.
   claim if result is none {
-    every key in source.keys { may_read(reader, key) }
+    (every key in source.keys { may_read(reader, key) })
+      and every extreme in source.extremes { may_read(reader, extreme) }
   }
 
   // A region that no allowance names learns nothing from a restricted field, and nor does any
@@ -66,6 +85,9 @@ pub fn obstacle(source: Source, has_totals: Bool, reader: Region) -> Used? {
   }
 
   if source.keys.first_where(key => not key.field.read_in.has(reader)) is some(key) { return key }
+  if source.extremes.first_where(each => not each.field.read_in.has(reader)) is some(extreme) {
+    return extreme
+  }
 
   covering = source.allowances.filter(allowance => has_totals and covers(allowance, source, reader))
   hidden_filter = source.filters.first_where(filter => not filter.used.field.read_in.has(reader))
@@ -75,7 +97,10 @@ pub fn obstacle(source: Source, has_totals: Bool, reader: Region) -> Used? {
     if hidden_filter is some(filter) { return filter.used }
   }
 
-  if hidden_filter is some(filter) and covering.is_empty() { filter.used } else { none }
+  filter = try hidden_filter
+  covers_extremes =
+    source.extremes.all(extreme => covering.any(allowance => allowance.by.has(extreme.name)))
+  if covering.is_empty() or not covers_extremes { filter.used } else { none }
 }
 
 fn covers(allowance: Allowance, source: Source, reader: Region) -> Bool {

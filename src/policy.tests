@@ -31,6 +31,12 @@ test "an allowed total gets out, by any of the allowed fields" {
   expect blamed("us", ["plant.country", "sum(batch.cost)"], joins: plants) is none
 }
 
+test "the least or greatest of an open field needs an allowance only under a hidden filter" {
+  expect blamed("us", ["batch.plant", "sum(batch.cost)", "max(batch.made)"]) is none
+  expect blamed("us", ["sum(batch.cost)", "min(batch.plant)"], ["batch.scrapped"]) is none
+  expect blamed("us", ["sum(batch.cost)", "max(batch.made)"], ["batch.scrapped"]) == "scrapped"
+}
+
 test "an allowance can't be used to pick out records" {
   expect blamed("us", ["batch.made", "sum(batch.cost)"]) == "cost"
   expect blamed("us", ["sum(batch.cost)"], ["batch.made"]) == "cost"

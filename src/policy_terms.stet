@@ -5,7 +5,11 @@ part of policy
 pub spec fn permits(report: Report, alias: Name, record_type: RecordType, reader: Region) -> Bool {
   fields = record_type.fields
   values_are_readable = every name, field in fields {
-    if report.shows(alias, name) or report.joins_on(alias, name) { field.read_in.has(reader) }
+    if report.shows(alias, name)
+        or report.joins_on(alias, name)
+        or report.takes_extreme_of(alias, name) {
+      field.read_in.has(reader)
+    }
   }
 
   filters_are_readable = every name, field in fields {
@@ -24,7 +28,18 @@ pub spec fn permits(report: Report, alias: Name, record_type: RecordType, reader
       }
   }
 
-  values_are_readable and (filters_are_readable or count_is_allowed) and sums_are_permitted
+  extremes_are_permitted = every name, _ in fields {
+    not report.takes_extreme_of(alias, name)
+      or filters_are_readable
+      or any allowance in record_type.totals {
+        applies(allowance, report, alias, record_type, reader) and allowance.by.has(name)
+      }
+  }
+
+  values_are_readable
+    and (filters_are_readable or count_is_allowed)
+    and sums_are_permitted
+    and extremes_are_permitted
 }
 
 spec fn applies(
@@ -61,6 +76,18 @@ pub proof fn is_about_the_report(
     applies(allowance, report, source.alias, record_type, reader)
       == (asked.has_totals and allows_breakdown(allowance, source, reader))
   }
+
+  prove reads_filters(reader, source) == every name, field in record_type.fields {
+    if report.filters_by(source.alias, name) { field.read_in.has(reader) }
+  }
+
+  prove every name, field in record_type.fields {
+    used = Used { name, field }
+    source.keys.has(used)
+        == (report.shows(source.alias, name) or report.joins_on(source.alias, name))
+      and source.sums.has(used) == report.sums(source.alias, name)
+      and source.extremes.has(used) == report.takes_extreme_of(source.alias, name)
+  }
 }
 
 // The harms that the rule is there to prevent, stated without it.
@@ -72,9 +99,13 @@ pub proof fn keeps_fields_home(
 ) {
   require permits(report, alias, record_type, reader)
 
-  // Whatever is allowed, a restricted field isn't shown, grouped by or joined on.
+  // Whatever is allowed, a restricted field isn't shown, grouped by or joined on, and nor is its
+  // least or greatest taken.
   claim every name, field in record_type.fields {
-    field.read_in.has(reader) or not (report.shows(alias, name) or report.joins_on(alias, name))
+    field.read_in.has(reader)
+      or not (report.shows(alias, name)
+        or report.joins_on(alias, name)
+        or report.takes_extreme_of(alias, name))
   }
 
   // It's only used at all for totals, and if an administrator named both it and the reader.

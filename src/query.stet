@@ -10,7 +10,8 @@ import ./schema { Allowance, Field, RecordType }
 pub data Query { sources: List<Source>, columns: List<Column>, has_totals: Bool }
 
 // One type's part in a report. `keys` are the fields whose own values the rest of the report needs,
-// since it shows them, groups by them, joins on them or takes their least or greatest.
+// since it shows them, groups by them or joins on them. It takes the least or greatest of
+// `extremes`.
 pub data Source {
   alias: Name,
   type_name: Name,
@@ -18,7 +19,14 @@ pub data Source {
   filters: List<Filter> = [],
   keys: List<Used> = [],
   sums: List<Used> = [],
+  extremes: List<Used> = [],
   links: List<Link> = [],
+}
+
+// The same records, broken down by one more field and with no totals but their count. Its groups
+// have each value of that field, from which the least and the greatest are taken.
+pub fn Source.split_by(self, extreme: Used) -> Source {
+  Source { ..self, keys: @keys + [extreme], sums: [], extremes: [] }
 }
 
 pub data Used { name: Name, field: Field }
@@ -26,7 +34,7 @@ pub data Used { name: Name, field: Field }
 // `position` is the filter's place among all of the report's.
 pub data Filter { used: Used, op: Comparison, position: Size }
 
-// A position in one source's keys, or for a sum, in its sums.
+// A position in one source's keys, or for a total, in its sums or its extremes.
 pub data Slot { source: Size, at: Size }
 
 // This source's key at `at` has to equal an earlier source's.
@@ -74,6 +82,10 @@ pub fn resolve(report: Report, find_type: fn(Name) -> RecordType?) -> Query {
   scope.add_source("from", report.from, report.from, find_type(report.from))
   for index, join in report.joins {
     invariant scope.sources.size == index + 1
+    invariant every at, source in scope.sources {
+      find_type(source.type_name) is some(record_type) and scope.has_type(at, record_type)
+    }
+
     invariant has_links_of(scope.sources, report.joins[..index])
     invariant every source in scope.sources {
       source.filters.is_empty() and source.uses_no_more_than(report)
@@ -85,6 +97,10 @@ pub fn resolve(report: Report, find_type: fn(Name) -> RecordType?) -> Query {
   for position, condition in report.filters {
     invariant has_links_of(scope.sources, report.joins)
     invariant has_filters_of(scope.sources, report.filters[..position])
+    invariant every at, source in scope.sources {
+      find_type(source.type_name) is some(record_type) and scope.has_type(at, record_type)
+    }
+
     invariant every source in scope.sources { source.uses_no_more_than(report) }
 
     (source, used) = scope.find("where[{position}].field", condition.field)
@@ -95,6 +111,10 @@ pub fn resolve(report: Report, find_type: fn(Name) -> RecordType?) -> Query {
   for index, output in report.columns {
     invariant has_links_of(scope.sources, report.joins)
     invariant has_filters_of(scope.sources, report.filters)
+    invariant every at, source in scope.sources {
+      find_type(source.type_name) is some(record_type) and scope.has_type(at, record_type)
+    }
+
     invariant are_columns_of(scope.sources, columns, report.columns[..index])
     invariant every source in scope.sources { source.uses_no_more_than(report) }
 
@@ -141,6 +161,7 @@ fn Scope.add_join(edit self, path: Str, join: Join, found: RecordType?) {
       and added.allowances == record_type.totals
       and added.filters.is_empty()
       and added.sums.is_empty()
+      and added.extremes.is_empty()
   }
 
   claim if succeeds {
@@ -189,19 +210,25 @@ fn Scope.add_column(edit self, path: Str, output: Output) -> Column {
     was = (old @sources)[index]
     (every key in source.keys {
       was.keys.has(key)
-        or (output.total != :sum and refers_to(output.field, source.alias, key.name))
+        or (output.total is none and refers_to(output.field, source.alias, key.name))
     })
-      and every sum in source.sums {
+      and (every sum in source.sums {
         was.sums.has(sum)
           or (output.total == :sum and refers_to(output.field, source.alias, sum.name))
+      })
+      and every extreme in source.extremes {
+        was.extremes.has(extreme)
+          or (output.total is some(:min | :max)
+            and refers_to(output.field, source.alias, extreme.name))
       }
   }
 
   claim every index, was in old @sources {
     now = @sources[index]
-    now == Source { ..was, keys: now.keys, sums: now.sums }
+    now == Source { ..was, keys: now.keys, sums: now.sums, extremes: now.extremes }
       and was.keys.is_prefix_of(now.keys)
       and was.sums.is_prefix_of(now.sums)
+      and was.extremes.is_prefix_of(now.extremes)
   }
 
   reference = output.field else {
@@ -212,8 +239,8 @@ fn Scope.add_column(edit self, path: Str, output: Output) -> Column {
   (source, used) = @find("{path}.field", reference)
   match output.total {
     none => :value(@add_key(source, used))
-    some(:min) => :min(@add_key(source, used))
-    some(:max) => :max(@add_key(source, used))
+    some(:min) => :min(@add_extreme(source, used))
+    some(:max) => :max(@add_extreme(source, used))
     some(:count) => fail problems.invalid(path, "A count is of rows, and takes no field.")
     some(:sum) => {
       if used.field.kind is not :number { fail problems.invalid(path, "Only a number has a sum.") }
@@ -249,6 +276,12 @@ fn Scope.add_key(edit self, source: Size, used: Used) -> Slot {
   proved require source < @sources.size and @fields[source].get(used.name) == used.field
 
   Slot { source, at: position_in(edit @sources[source].keys, used) }
+}
+
+fn Scope.add_extreme(edit self, source: Size, used: Used) -> Slot {
+  proved require source < @sources.size and @fields[source].get(used.name) == used.field
+
+  Slot { source, at: position_in(edit @sources[source].extremes, used) }
 }
 
 // Adds the field, unless the list has it.

@@ -9,6 +9,7 @@ test "fields are arranged by their source and their use, and listed once" {
   [batch, plant] = found.sources else panic("there are two sources")
   expect batch.keys.map(key => key.name) == ["plant"]
     and batch.sums.map(sum => sum.name) == ["cost"]
+  expect batch.extremes.map(extreme => extreme.name) == ["plant"]
   expect plant.keys.map(key => key.name) == ["name", "country"]
   expect batch.filters.map(filter => (filter.used.name, filter.position)) == [("scrapped", 1)]
   expect plant.links == [Link { at: 0, earlier: Slot { source: 0, at: 0 } }]

@@ -60,8 +60,8 @@ spec fn are_columns_of(sources: [Source], columns: [Column], outputs: [Output]) 
 spec fn is_column(sources: [Source], column: Column, output: Output) -> Bool {
   match column {
     :value(slot) => output.total is none and is_key(sources, slot, output.field)
-    :min(slot) => output.total == :min and is_key(sources, slot, output.field)
-    :max(slot) => output.total == :max and is_key(sources, slot, output.field)
+    :min(slot) => output.total == :min and is_extreme(sources, slot, output.field)
+    :max(slot) => output.total == :max and is_extreme(sources, slot, output.field)
     :sum(slot) => output.total == :sum and is_sum(sources, slot, output.field)
     :count => output.total == :count and output.field is none
   }
@@ -79,20 +79,39 @@ spec fn is_sum(sources: [Source], slot: Slot, reference: Reference?) -> Bool {
     and refers_to(reference, sources[slot.source].alias, sources[slot.source].sums[slot.at].name)
 }
 
-// A key or a sum that the report doesn't ask for could get it refused for no reason.
+spec fn is_extreme(sources: [Source], slot: Slot, reference: Reference?) -> Bool {
+  slot.source < sources.size
+    and slot.at < sources[slot.source].extremes.size
+    and refers_to(
+      reference,
+      sources[slot.source].alias,
+      sources[slot.source].extremes[slot.at].name,
+    )
+}
+
+// A key or a total that the report doesn't ask for could get it refused for no reason.
 spec fn Source.uses_no_more_than(self, report: Report) -> Bool {
   (every key in @keys {
     report.shows(@alias, key.name) or report.joins_on(@alias, key.name)
-  }) and every sum in @sums { report.sums(@alias, sum.name) }
+  })
+    and (every sum in @sums { report.sums(@alias, sum.name) })
+    and every extreme in @extremes { report.takes_extreme_of(@alias, extreme.name) }
 }
 
 pub spec fn Source.is_defined_by(self, record_type: RecordType) -> Bool {
   @allowances == record_type.totals and @has_only(record_type.fields)
 }
 
+spec fn Scope.has_type(self, at: Size, record_type: RecordType) -> Bool {
+  at < @sources.size
+    and @sources[at].allowances == record_type.totals
+    and identical(@fields[at], record_type.fields)
+}
+
 spec fn Source.has_only(self, fields: Map<Name, Field>) -> Bool {
   (every key in @keys { fields.get(key.name) == key.field })
     and (every sum in @sums { fields.get(sum.name) == sum.field })
+    and (every extreme in @extremes { fields.get(extreme.name) == extreme.field })
     and every filter in @filters { fields.get(filter.used.name) == filter.used.field }
 }
 
@@ -110,6 +129,11 @@ pub proof fn lists_every_use(query: Query, report: Report, index: Size, record_t
 
   claim every name, _ in record_type.fields {
     (any sum in source.sums { sum.name == name }) == report.sums(source.alias, name)
+  }
+
+  claim every name, _ in record_type.fields {
+    (any extreme in source.extremes { extreme.name == name })
+      == report.takes_extreme_of(source.alias, name)
   }
 
   claim every name, _ in record_type.fields {

@@ -83,10 +83,16 @@ pub spec fn Report.sums(self, alias: Name, name: Name) -> Bool {
   }
 }
 
-// It shows the field, groups by it, or takes its least or greatest.
+// It shows the field, or groups by it.
 pub spec fn Report.shows(self, alias: Name, name: Name) -> Bool {
   any output in @columns {
-    output.total != :sum and refers_to(output.field, alias, name)
+    output.total is none and refers_to(output.field, alias, name)
+  }
+}
+
+pub spec fn Report.takes_extreme_of(self, alias: Name, name: Name) -> Bool {
+  any output in @columns {
+    output.total is some(:min | :max) and refers_to(output.field, alias, name)
   }
 }
 
@@ -101,5 +107,9 @@ pub spec fn Report.joins_on(self, alias: Name, name: Name) -> Bool {
 }
 
 pub spec fn Report.uses_field(self, alias: Name, name: Name) -> Bool {
-  @shows(alias, name) or @joins_on(alias, name) or @filters_by(alias, name) or @sums(alias, name)
+  @shows(alias, name)
+    or @joins_on(alias, name)
+    or @filters_by(alias, name)
+    or @sums(alias, name)
+    or @takes_extreme_of(alias, name)
 }

@@ -115,10 +115,18 @@ fn explain(refusal: Refusal, has_totals: Bool, reader: Region) -> Text {
   }
 
   if source.keys.has(refusal.used) { return "The report shows it, groups by it or joins on it." }
+  if source.extremes.has(refusal.used) { return "The report takes its least or greatest." }
   if not has_totals { return "The report's rows are filtered by it." }
 
-  breakdown =
-    Set.of(source.filters.map(filter => filter.used.name) + source.keys.map(key => key.name))
+  // An extreme only has to be in an allowance's `by` if a filter is hidden.
+  filtered = source.filters.map(filter => filter.used)
+  extremes = if filtered.all(used => used.field.read_in.has(reader)) {
+    []
+  } else {
+    copy source.extremes
+  }
+
+  breakdown = Set.of((filtered + source.keys + extremes).map(used => used.name))
   by = if breakdown.is_empty() { "" } else { " by {breakdown.keys().join(", ")}" }
   "No allowance for {reader} covers this report's totals of {source.type_name}{by}."
 }

@@ -16,18 +16,25 @@ import ./values { Value, are_comparable, is_less, units_in_one }
 pub type Row = List<Value>
 
 // Returns the report's rows, sorted by its plain columns from left to right. It fails if the
-// result, or a tally or a join on the way to it, has more than `max_rows`.
+// result, or a source's groups or a join on the way to it, has more than `max_rows`.
 pub fn run(saved: Snapshot, report_name: Name, plan: Plan, max_rows: Int = 1_000_000) -> List<Row> {
   query = plan.query
-  var groups = List<List<Group>>(), joined: List<Pairing> = [[]]
+  var groups = List<List<Group>>(), spans = List<List<List<Span>>>(), joined: List<Pairing> = [[]]
   for index, source in query.sources {
     groups.push(tallying.groups_of(saved, report_name, source, plan.tallies[index]))
     if groups[index].size > max_rows { fail too_many_rows(max_rows) }
     joined = join(joined, groups, source, max_rows)
+    spans.push(List.filled_by(source.extremes.size, at => {
+      split = source.split_by(source.extremes[at])
+      spans_of(
+        groups[index],
+        tallying.groups_of(saved, report_name, split, plan.extreme_tallies[index][at]),
+      )
+    }))
   }
 
   var rows = List<Row>()
-  for outcome in outcomes(query, joined, groups) {
+  for outcome in outcomes(query, joined, groups, spans) {
     copies = if query.has_totals { 1 } else { outcome.count }
     if copies > max_rows - rows.size { fail too_many_rows(max_rows) }
     rows.grow_by(Int(copies), outcome.row)
@@ -36,11 +43,32 @@ pub fn run(saved: Snapshot, report_name: Name, plan: Plan, max_rows: Int = 1_000
   rows
 }
 
+// The least and the greatest value that a group's records have in one field.
+data Span { least: Value = :missing, greatest: Value = :missing }
+
+// Returns a span for each of `groups`. `split` has the same records, with the field as a last key.
+fn spans_of(groups: [Group], split: [Group]) -> List<Span> {
+  var spans = Map.of(groups, group => (copy group.keys, Span {}))
+  for part in split {
+    last = part.keys.size - 1
+    edit span = spans.get(part.keys[..last]) else panic("both tallies have the same records")
+    span.least = extreme(span.least, part.keys[last], is_min: true)
+    span.greatest = extreme(span.greatest, part.keys[last], is_min: false)
+  }
+
+  spans.values()
+}
+
 // For each source so far, the position of one of its groups.
 type Pairing = List<Size>
 
 fn key_at(groups: [List<Group>], pairing: Pairing, slot: Slot) -> read Value {
   groups[slot.source][pairing[slot.source]].keys[slot.at]
+}
+
+// `spans` is by source, then by extreme, and then by group.
+fn span_at(spans: [List<List<Span>>], pairing: Pairing, slot: Slot) -> read Span {
+  spans[slot.source][slot.at][pairing[slot.source]]
 }
 
 // Pairs each of `earlier` with the matching groups of `source`, which are the last in `groups`. The
@@ -89,7 +117,12 @@ fn by_linked_values(candidates: [Group], source: Source) -> Map<List<Value>, Lis
 // One of the result's rows, and the number of joined records that it stands for.
 data Outcome { row: Row, count: i128 }
 
-fn outcomes(query: Query, joined: [Pairing], groups: [List<Group>]) -> List<Outcome> {
+fn outcomes(
+  query: Query,
+  joined: [Pairing],
+  groups: [List<Group>],
+  spans: [List<List<Span>>],
+) -> List<Outcome> {
   plain = query.columns.filter_map(column => if column is :value(slot) { slot } else { none })
   empty = Outcome { row: query.columns.map(of_no_records), count: 0 }
 
@@ -107,8 +140,9 @@ fn outcomes(query: Query, joined: [Pairing], groups: [List<Group>]) -> List<Outc
     for at, column in query.columns {
       outcome.row[at] = match column {
         :value(slot) => copy key_at(groups, pairing, slot)
-        :min(slot) => extreme(outcome.row[at], key_at(groups, pairing, slot), is_min: true)
-        :max(slot) => extreme(outcome.row[at], key_at(groups, pairing, slot), is_min: false)
+        :min(slot) => extreme(outcome.row[at], span_at(spans, pairing, slot).least, is_min: true)
+        :max(slot) =>
+          extreme(outcome.row[at], span_at(spans, pairing, slot).greatest, is_min: false)
         :count => :number(times(outcome.count, units_in_one))
         :sum(slot) => {
           group = groups[slot.source][pairing[slot.source]]

@@ -40,6 +40,12 @@ pub fn describe(plan: Plan) -> PlanView {
   var view = PlanView {}, so_far = List<Int>()
   for index, source in plan.query.sources {
     for tally in plan.tallies[index] { so_far.push(view.add_tally(source, tally, plan.reader)) }
+    for at, extreme in source.extremes {
+      for tally in plan.extreme_tallies[index][at] {
+        so_far.push(view.add_tally(source.split_by(extreme), tally, plan.reader))
+      }
+    }
+
     if index > 0 {
       fields = source.links.flat_map(link => {
         earlier = plan.query.sources[link.earlier.source]

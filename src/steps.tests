@@ -36,6 +36,14 @@ test "a plan shows each step's region, and what crosses each border" {
   ]
 }
 
+test "a field's greatest has a tally of its own, so the sums aren't broken down by it" {
+  view = describe(planner.plan(on_batches(["sum(batch.cost)", "max(batch.made)"]), "us"))
+  tallies = view.steps.filter(step => step.action is :tally)
+  expect tallies.map(step => (step.region, step.fields, step.sums))
+    == [("de", [], ["batch.cost"]), ("us", ["batch.made"], [])]
+  expect view.steps.last()?.inputs == tallies.map(step => step.step)
+}
+
 // This reads a plan as an auditor would, with only the types' definitions beside it.
 test "no step handles a field that its region may not read, and every crossing is listed" (
   seed: u64,
