@@ -52,3 +52,8 @@ test "an allowance lets out no value, no plain rows and no other type's field" {
   expect blamed("us", ["batch.plant"], ["batch.scrapped"]) == "scrapped"
   expect blamed("us", ["sum(batch.cost)"], ["plant.furnace"], plants) == "furnace"
 }
+
+test "a field that's allowed isn't blamed for one that isn't" {
+  expect blamed("us", ["count"], ["batch.scrapped", "batch.alloy"]) == "alloy"
+  expect blamed("us", ["sum(batch.cost)"], ["batch.alloy"]) == "alloy"
+}
