@@ -39,6 +39,7 @@
 - A filter's value is left out of a report's definition for a region that may not read the field.
 - An allowed total is still refused if no one region may read the totaled field together with those
   that it's filtered, joined and grouped by.
+- If several fields are in a report's way, or two can't be used together, the refusal names one.
 - Names have 1 to 64 small letters, digits, `_` or `-`. An id has up to 100 letters, digits, `_`, `-` or
   dots, and doesn't begin with a dot.
 - A number has up to 4 decimal places and is never rounded. A text has up to 4,000 bytes, and is

@@ -139,8 +139,8 @@ panics, and they start after a request is read and its caller's region is looked
 - Proved: once a report's names are looked up, it's only refused a plan if the rule forbids it, or no
   one region may read all that one of its totals needs. The refusal names a field that the report uses
   and the caller's region may not read.
-- Only tested: that a valid report's names are accepted, and that results tell a region no more than its
-  own fields and allowed totals do.
+- Only tested: that this field is really in the way, that a valid report's names are accepted, and that
+  results tell a region no more than its own fields and allowed totals do.
 
 **Plans (4)**
 - Proved: each scan reads only fields that are kept in its own region, and feeds a tally in a region

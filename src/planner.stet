@@ -133,7 +133,7 @@ pub fn plan(query: Query, reader: Region) -> Plan fails Refusal {
     not is_permitted(refusal.source, query.has_totals, reader) or cannot_meet(refusal.source)
   }
 
-  // Whichever the reason, the field that gets the blame deserves it.
+  // Whichever the reason, the field that gets the blame is a hidden one that the report uses.
   claim if fails refusal {
     query.sources.has(refusal.source) and is_to_blame(refusal, reader)
   }
@@ -269,9 +269,23 @@ fn meeting_place(source: Source, fields: [Used], preferred: Region, reader: Regi
   found = candidates.first_where(region => fields.all(used => used.field.read_in.has(region)))
   if found is some(region) { return region }
 
-  used = fields.first_where(used => not used.field.read_in.has(reader))
-    else panic("the reader's region was a candidate")
+  used = odd_one_out(fields, candidates, reader)
   fail Refusal { source, used, reason: :cannot_meet(fields.map(each => each.name)) }
+}
+
+// Returns the first hidden field that can't meet the readable ones and the hidden ones before it.
+fn odd_one_out(fields: [Used], take places: List<Region>, reader: Region) -> Used {
+  claim fields.has(result) and not may_read(reader, result)
+
+  open = fields.filter(used => used.field.read_in.has(reader))
+  places.retain(region => open.all(used => used.field.read_in.has(region)))
+  for used in fields {
+    if used.field.read_in.has(reader) { continue }
+    places.retain(region => used.field.read_in.has(region))
+    if places.is_empty() { return used }
+  }
+
+  panic("none of the places may read all of the fields")
 }
 
 fn tally_in(region: Region, source: Source, sums: [Used]) -> Tally {

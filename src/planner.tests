@@ -34,6 +34,6 @@ test "an allowed total is refused if no region may work it out" {
   var asked = on_batches(["sum(batch.hours)"], ["batch.alloy"])
   asked.sources[0].allowances[0].by.push("alloy")
   expect plan(asked, "us") fails refusal
-    and refusal.used.name == "alloy"
+    and refusal.used.name == "hours"
     and refusal.reason == :cannot_meet(["alloy", "hours"])
 }

@@ -67,7 +67,7 @@ pub proof fn extremes_tell_no_more(source: Source, has_totals: Bool, reader: Reg
 pub fn obstacle(source: Source, has_totals: Bool, reader: Region) -> Used? {
   claim (result is none) == is_permitted(source, has_totals, reader)
 
-  // The field that gets the blame deserves it. So a report of readable fields is never refused.
+  // The field that gets the blame is a hidden one. So a report of readable fields is never refused.
   claim if result is some(used) { uses_field(source, used) and not may_read(reader, used) }
 
   // Whatever an administrator allows, a restricted field's own values don't get out.
@@ -89,22 +89,57 @@ pub fn obstacle(source: Source, has_totals: Bool, reader: Region) -> Used? {
     return extreme
   }
 
-  covering = source.allowances.filter(allowance => has_totals and covers(allowance, source, reader))
-  hidden_filter = source.filters.first_where(filter => not filter.used.field.read_in.has(reader))
-  for sum in source.sums {
-    if covering.any(allowance => allowance.sum.has(sum.name)) { continue }
-    if not sum.field.read_in.has(reader) { return sum }
-    if hidden_filter is some(filter) { return filter.used }
+  // The hidden fields are added one at a time, and the one that the allowances run out at is named.
+  var covering = source.allowances.filter(
+    allowance => has_totals and covers_open_fields(allowance, source, reader)
+  )
+  for done, filter in source.filters {
+    invariant every allowance: Allowance {
+      covering.has(allowance)
+        == (source.allowances.has(allowance)
+          and has_totals
+          and covers_open_fields(allowance, source, reader)
+          and every earlier in source.filters[..done] { allowance.by.has(earlier.used.name) })
+    }
+
+    invariant (every earlier in source.filters[..done] { may_read(reader, earlier.used) })
+      or cover_open_totals(covering, source, reader)
+
+    if filter.used.field.read_in.has(reader) { continue }
+    covering.retain(allowance => allowance.by.has(filter.used.name))
+    if not cover_open_totals(covering, source, reader) { return filter.used }
   }
 
-  filter = try hidden_filter
-  covers_extremes =
-    source.extremes.all(extreme => covering.any(allowance => allowance.by.has(extreme.name)))
-  if covering.is_empty() or not covers_extremes { filter.used } else { none }
+  prove every allowance in covering {
+    has_totals and source.allowances.has(allowance) and allows_breakdown(allowance, source, reader)
+  }
+
+  prove reads_filters(reader, source)
+    or (covering.size > 0
+      and source.allowances.has(covering[0])
+      and allows_breakdown(covering[0], source, reader))
+
+  source.sums.first_where(sum => {
+    not sum.field.read_in.has(reader) and not covering.any(allowance => allowance.sum.has(sum.name))
+  })
 }
 
-fn covers(allowance: Allowance, source: Source, reader: Region) -> Bool {
+// Whether it's for this reader, and breaks totals down by the keys and the filters that it may
+// read.
+fn covers_open_fields(allowance: Allowance, source: Source, reader: Region) -> Bool {
   allowance.read_in.has(reader)
     and source.keys.all(key => allowance.by.has(key.name))
-    and source.filters.all(filter => allowance.by.has(filter.used.name))
+    and source.filters.all(
+      filter => allowance.by.has(filter.used.name) or not filter.used.field.read_in.has(reader)
+    )
+}
+
+// Under a hidden filter, even the count and the totals of readable fields need an allowance.
+fn cover_open_totals(covering: [Allowance], source: Source, reader: Region) -> Bool {
+  not covering.is_empty()
+    and source.extremes.all(extreme => covering.any(allowance => allowance.by.has(extreme.name)))
+    and source.sums.all(
+      sum => not sum.field.read_in.has(reader)
+        or covering.any(allowance => allowance.sum.has(sum.name))
+    )
 }

@@ -83,7 +83,7 @@ test "withdrawing an allowance stops a saved report at once" {
     set_up()
     expect run_in("us", good_batches_by_country).status() == 200
     expect admin().put("/types/batch", batch_type.replace(`["us"]`, "[]")).status() == 200
-    expect hire("us", "analyst").get("/reports/r/results").text_at("field") == "batch.cost"
+    expect hire("us", "analyst").get("/reports/r/results").text_at("field") == "batch.scrapped"
   })
 }
 

@@ -85,9 +85,8 @@ test "narrowing a field's readers hides the values and reports that were saved b
     )
     define_batch()
 
-    // One of the reports also sums the cost, which no allowance lets it filter by the alloy.
-    for at, blamed in ["alloy", "alloy", "alloy", "alloy", "cost", "alloy"] {
-      expect american.get("/reports/alloy{at}/results").text_at("field") == "batch.{blamed}"
+    for at in 0..reports.size {
+      expect american.get("/reports/alloy{at}/results").text_at("field") == "batch.alloy"
     }
 
     expect american.get("/reports/german").json_at("where.0") == `{"field":"batch.alloy","op":"="}`
