@@ -151,3 +151,36 @@ test "the server won't start on a folder that's out of date or another region's"
     expect since.exit_codes() == [1] and since.was_logged("from the same time as the catalog")
   })
 }
+
+type Backup = List<(Text, List<u8>)>
+
+const folders: List<Text> = ["catalog", "regions/de", "regions/us"]
+
+fn back_up() -> Map<Text, Backup> {
+  kill()
+  Map.of(folders, name => (copy name, copy_folder(name)))
+}
+
+fn restore(name: Str, backup: Map<Text, Backup>) {
+  for (file, contents) in backup[name] { scenarios.write_file("data/{name}/{file}", contents) }
+}
+
+test "the server won't start on a folder from a history that a restore gave up" {
+  with_server(() => {
+    clerk = first_write()
+    earlier = back_up()
+    start([])
+    expect write_both(clerk, 2).status() == 200
+    given_up = back_up()
+
+    for name in folders { restore(name, earlier) }
+    start([])
+    expect write_both(clerk, 3).status() == 200
+    kill()
+
+    restore("regions/de", given_up)
+    since = checkpoint()
+    start([])
+    expect since.exit_codes() == [1] and since.was_logged("from the same time as the catalog")
+  })
+}
