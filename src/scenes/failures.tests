@@ -184,3 +184,31 @@ test "the server won't start on a folder from a history that a restore gave up" 
     expect since.exit_codes() == [1] and since.was_logged("from the same time as the catalog")
   })
 }
+
+test "the server starts on a mix of backups only if they're all the same one" {
+  set_time_limit(120s)
+  with_server(() => {
+    // Each backup is made after one more write to an earlier one, so two of the histories part.
+    clerk = first_write()
+    var backups: List<Map<Text, Backup>> = [back_up()]
+    for parent in [0, 0, 1] {
+      for name in folders { restore(name, backups[parent]) }
+      start([])
+      expect write_both(clerk, backups.size + 1).status() == 200
+      backups.push(back_up())
+    }
+
+    (usual, other, odd_folder) = (each(0..4), each(0..4), each(folders))
+    for name in folders {
+      restore(name, backups[if name == odd_folder { other } else { usual }])
+    }
+
+    since = checkpoint()
+    start([])
+    if other == usual {
+      expect read_both(clerk) == usual + 1
+    } else {
+      expect since.exit_codes() == [1] and since.was_logged("from the same time as the catalog")
+    }
+  })
+}
