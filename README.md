@@ -12,7 +12,8 @@ it, and gives either its rows along with that plan, or the name of the field tha
 
 It listens on `HOST`:`PORT` (127.0.0.1:8080). Under `DATA` (data), `regions/de` and the like hold the
 values, and `catalog` holds keys, definitions and record ids. Back up each folder in its own region,
-with the server stopped: it won't start on folders that are from different times.
+with the server stopped. It won't start on folders that disagree about which values were written. An
+old catalog does bring back old keys and readers, if no value was written since.
 
 ## An example
 

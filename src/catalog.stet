@@ -25,7 +25,7 @@ pub type Catalog {
 
   // The number of the last write that each region had a part in (see shard.stet).
   committed_writes: store.Table<Text, Int> = store.Table(),
-  writes_begun: Int = 0,
+  writes_begun: Int = 0,  // The latest write's number, and not a count.
 }
 
 pub Catalog is store.Tables
@@ -47,15 +47,16 @@ pub fn Catalog.resolve(self, defined: Report) -> Query {
 }
 
 pub fn Catalog.committed_write(self, region: Region) -> Int {
-  @committed_writes.get(region) else 0  // Writes are numbered from 1.
+  @committed_writes.get(region) else 0  // No write has this number.
 }
 
-// Returns the number of a new write. No earlier one can be committed after this.
-pub fn Catalog.begin_write(edit self) -> Int {
+// Returns the number of a new write. No earlier one can be committed after this. Numbers follow the
+// clock, so that a restored catalog doesn't reuse those that a later backup of a folder may have.
+pub fn Catalog.begin_write(edit self, now: Moment) -> Int {
   claim result > old @writes_begun
   claim identical(self, Catalog { ..old self, writes_begun: result })
 
-  @writes_begun += 1
+  @writes_begun = max(@writes_begun + 1, now.micros())
   @writes_begun
 }
 

@@ -47,7 +47,7 @@ test "a field can gain readers, but can't be moved, dropped or given another kin
 
 test "a write can't be committed once a later one has begun" {
   var state = Catalog {}
-  (first, second) = (state.begin_write(), state.begin_write())
+  (first, second) = (state.begin_write(Moment.epoch()), state.begin_write(Moment.epoch()))
   expect state.commit_write(first, ["de"]) fails e and e.status == 503
   state.commit_write(second, ["us"])
   expect state.committed_write("de") == 0 and state.committed_write("us") == second

@@ -157,7 +157,7 @@ pub fn Example.snapshot(self) -> Snapshot {
     puts.push(cells.put(filter.used.field, cells.in_report("r", filter.position), constant))
   }
 
-  write = listed.begin_write()
+  write = listed.begin_write(Moment.epoch())
   listed.commit_write(write, regions)
   shards = Map.of(regions, region => {
     var folder = Shard()

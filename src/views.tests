@@ -17,7 +17,7 @@ fn saved_records(count: Size, width: Size, size: Size) -> Snapshot {
     }
   }
 
-  write = listed.begin_write()
+  write = listed.begin_write(Moment.epoch())
   listed.commit_write(write, ["de"])
   folder.stage(Part { region: "de", write, committed: 0, puts })
   Snapshot { catalog: Frozen.of(listed), shards: Map.of_pairs([("de", Frozen.of(folder))]) }

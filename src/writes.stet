@@ -44,8 +44,8 @@ pub fn save(
   semaphore.with_permit(Turns, () => {
     // An earlier write may have given up without learning whether it was committed. This change
     // decides that for good, before a folder is told to settle or drop what it staged.
-    (write, parts) = database.change(caller, (state, _) => {
-      number = state.begin_write()
+    (write, parts) = database.change(caller, (state, tx) => {
+      number = state.begin_write(tx.now)
       (number, split(prepare(state), number, state))
     })
 
