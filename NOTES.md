@@ -7,7 +7,17 @@
   may read them. There is no smallest group, since leaving one out would give other rows than a single
   store does. And those regions' clerks may write the breakdown's fields and delete records, so they
   can make groups of one, and learn every value. README.md lists the ways, under "What an allowance
-  lets out". Stopping them from writing those fields wouldn't be enough while they may delete.
+  lets out". Stopping them from writing those fields wouldn't be enough while they may delete. The
+  alternatives are a smallest group with no writes or deletions from those regions, or totals that an
+  administrator releases once for a closed period.
+- **Who may delete a record?** Today any clerk may, so a US clerk can erase German values that they
+  may neither read nor write. The alternative is to ask for a region that may read every field, but
+  some types have none.
+- **Should one caller's use be limited?** Today it isn't. Heavy reports share a few threads, so one
+  analyst can hold up everyone's reports for minutes, and one clerk can fill the memory that all
+  regions share. The alternative is a quota for each key or region.
+- **Who may delete a report whose region was dropped?** Today nobody, until the region is added back,
+  and its types can't be deleted either. The alternative is to let administrators.
 - **Are record ids restricted?** Taken as no. Ids, the number of records, and the names of types,
   fields and reports are known in every region. A secret serial number belongs in a field.
 - **Where is a caller?** Taken as: in the region that their key was issued for, wherever they
@@ -53,4 +63,4 @@
 - Saving records or a report again under the same `idempotency-key` gets 409 `already_done`, since the
   request isn't remembered. Deleting a record, a report or a type again gets 404.
 - A region can be added to `REGIONS` at a restart, but not dropped while a type or a key names it. One
-  that's added back needs its old folder.
+  that's added back needs its old folder. A new one has none yet, so leave `DATA_THERE` unset that once.
