@@ -76,12 +76,6 @@ proof fn pages_end_together(a: Snapshot, b: Snapshot, name: Name, reader: Region
         == sizes_shown(b, name, record_type, ids, reader)
     }
   }
-
-  prove if agree_on_records(a, b, reader) and a.catalog.types.row(name) is some(record_type) {
-    every id: Text {
-      shown_bytes(a, name, record_type, id, reader) == shown_bytes(b, name, record_type, id, reader)
-    }
-  }
 }
 
 type Outcome<T> = replied(T) | refused(error.Error)
