@@ -117,12 +117,13 @@ panics, and they start after a request is read and its caller's region is looked
 - Proved: given a type, a clerk's values are accepted exactly when their region may read each field and
   each value is of its field's kind. What's then made ready for saving is what was sent, each value
   addressed to its own field's region. So is each value that a report's filters compare with, and so
-  is the emptying of a deleted record's cells. The fields' readers are checked again as it's committed.
+  is the emptying of a deleted record's cells.
 - Proved for every route: no change to a type drops a field, moves it or gives it another kind, no key
   is edited, and a folder stays one region's. These are also checked at each change.
 - Checked at run time: a folder is only sent its own region's values.
 - Only tested: that the routes pass on the right type and values, that each part reaches its folder,
-  and that no restricted value turns up in another folder or the log.
+  that a write stops if its key or one of its fields is withdrawn partway, and that no restricted value
+  turns up in another folder or the log.
 
 **What's shown (2)**
 - Proved: a value that the caller's region may not read makes no difference to a record, a page of
@@ -135,8 +136,8 @@ panics, and they start after a request is read and its caller's region is looked
 - Proved: a report only runs if the rule under "Reports" permits the report that was saved, by its
   types as they are now, for the caller's region.
 - Proved: no allowance lets a restricted field be shown, grouped by or joined on, or its `min` or `max`
-  be taken. One is only filtered by or summed in a report with totals, and if an allowance names both it and the caller's region.
-  That doesn't keep an allowed field's values hidden (see above).
+  be taken. One is only filtered by or summed in a report with totals, and if an allowance names both
+  it and the caller's region. That doesn't keep an allowed field's values hidden (see above).
 - Proved: once a report's names are looked up, it's only refused a plan if the rule forbids it, or no
   one region may read all that one of its totals needs. The refusal names a field that the report uses
   and the caller's region may not read.
@@ -158,9 +159,10 @@ panics, and they start after a request is read and its caller's region is looked
   `min` or `max`. That the values compared are of one kind is only tested.
 - Proved: for each type, the tallies count and sum exactly the records that pass its filters, once each,
   wherever the fields are kept. Each join pairs exactly the groups whose values match.
-- Only tested: handing each step's output to the next, the last step, which takes each group's `min` and `max` and multiplies joined groups
-  out into totals and sorted rows, and values as JSON. Whole results are compared with a plain single
-  store's for thousands of made-up reports, and for some through the routes.
+- Only tested: handing each step's output to the next, the last step, which takes each group's `min` and
+  `max` and multiplies joined groups out into totals and sorted rows, and values as JSON. Whole results
+  are compared with a plain single store's for thousands of made-up reports, and for some through the
+  routes.
 
 **All of a write or none (6)**
 - Proved: once a folder has staged its part, it shows none of it until the catalog commits the write,
