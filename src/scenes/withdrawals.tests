@@ -58,7 +58,7 @@ fn all_that_is_saved(analyst: TestClient) -> List<Text> {
 
 test "once a right is withdrawn, no write that needed it takes effect" {
   set_time_limit(5m)
-  (write, withdrawal) = (each(Write.all), each(Withdrawal.all))
+  (write, withdrawal, head_start) = (each(Write.all), each(Withdrawal.all), each(0s, 1s))
   if withdrawal is :narrow_readers and write is not :save_record { return }  // It needs no field.
 
   with_server(() => {
@@ -75,6 +75,7 @@ test "once a right is withdrawn, no write that needed it takes effect" {
       () => tasks.all(
         () => send(write, french).status(),
         () => {
+          if head_start > 0s { _ = tasks.sleep(head_start) }
           match withdrawal {
             :revoke_key => expect admin().delete(key).status() == 204
             :narrow_readers => keep_scrapped_from_france()
