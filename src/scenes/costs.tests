@@ -1,0 +1,42 @@
+// The US may have totals of Germany's costs, and tries to get at single ones.
+import server/scenarios { TestClient }
+import ./company { admin, hire, save, with_server }
+
+with scenarios
+
+const by_plant = `{"read_in":["us"],"sum":["cost"],"by":["plant"]}`
+
+fn define(allowances: Str, more_fields: Str = "") -> Int {
+  definition = """
+    \{"fields": \{{more_fields}
+      "plant": \{"kind": "text",   "kept_in": "us", "read_in": ["de", "fr", "us"]},
+      "line":  \{"kind": "text",   "kept_in": "us", "read_in": ["de", "fr", "us"]},
+      "cost":  \{"kind": "number", "kept_in": "de", "read_in": ["de"]}},
+     "totals": [{allowances}]}
+    """
+  admin().put("/types/batch", definition).status()
+}
+
+// Returns the German clerk.
+fn set_up() -> TestClient {
+  expect define(by_plant) == 200
+  german = hire("de", "clerk")
+  saves = [
+    save(german, "b1", `{"plant":"Ulm","line":"A","cost":10}`),
+    save(german, "b2", `{"plant":"Ulm","line":"A","cost":20}`),
+    save(german, "b3", `{"plant":"Ulm","line":"B","cost":40}`),
+    save(german, "b4", `{"plant":"Kiel","line":"A","cost":7}`),
+  ]
+  expect saves.all(reply => reply.status() == 200)
+  german
+}
+
+test "a clerk can't delete a record that has a field which their region may not read" {
+  with_server(() => {
+    german = set_up()
+    refusal = hire("us", "clerk").delete("/types/batch/records/{each("b1", "no-such-record")}")
+    expect refusal.status() == 403 and refusal.text_at("error") == "restricted"
+    expect refusal.text_at("field") == "batch.cost"
+    expect german.get("/types/batch/records/b1").int_at("fields.cost") == 10
+  })
+}
