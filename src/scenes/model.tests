@@ -12,12 +12,12 @@ import ./company { admin, hire, with_server }
 
 with scenarios
 
-fn as_json(reference: Str, small: Int?) -> json.Tree {
+pub fn as_json(reference: Str, small: Int?) -> json.Tree {
   as_value(kind_of(reference.last_bytes(1)), small).to_json()
 }
 
 // Each field is written from its own region, so every record takes several writes.
-fn save_records(example: Example, from: Region, clerk: TestClient) {
+pub fn save_records(example: Example, from: Region, clerk: TestClient) {
   for type_name, records in example.records {
     var sent = List<json.RawJson>()
     for id, record in records {

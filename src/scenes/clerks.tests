@@ -1,0 +1,112 @@
+// Clerks send made-up requests about made-up types, and these tests look at what each one changed.
+import json { Json }
+import random { Rng }
+import server/scenarios { Reply, TestClient }
+import ../examples { any_example, any_small, field_names, pick, regions }
+import ../names { Name, Region }
+import ../schema { RecordType }
+import ./company { admin, hire, save, with_server }
+import ./model { as_json, save_records }
+
+with scenarios
+
+// Each record's values, by its id and then by field.
+type Records = Map<Text, Map<Text, json.Tree>>
+
+data Listed { id: Text, fields: Map<Text, json.Tree> }
+data Page is Json { records: List<Listed> }
+
+// Between them, the regions may read every field.
+fn all_records(clerks: Map<Region, TestClient>) -> Records {
+  var records = Records()
+  for _, clerk in clerks {
+    for listed in json.decode<Page>(clerk.get("/types/a/records").body).records {
+      for name, value in listed.fields { records.get_or_insert(listed.id, Map())[name] = value }
+    }
+  }
+
+  records
+}
+
+fn value_in(records: Records, id: Str, name: Name) -> json.Tree {
+  record = records.get(id) else return :null
+  record[name]
+}
+
+type Asked = deletion | write(Map<Name, json.Tree>)
+
+fn any_request(edit rng: Rng) -> Asked {
+  if rng.below(4) == 0 { return :deletion }
+  var fields = Map<Name, json.Tree>()
+  for _ in 0..=rng.below(2) {
+    name = pick(edit rng, field_names)
+    fields[name] = as_json(name, any_small(edit rng))
+  }
+
+  :write(fields)
+}
+
+// One request about one record, and all of the records before and after it.
+data Attempt {
+  record_type: RecordType,
+  from: Region,
+  id: Text,
+  asked: Asked,
+  reply: Reply,
+  before: Records,
+  after: Records,
+}
+
+fn Attempt.hidden_fields(self) -> List<Name> {
+  field_names.filter(name => not @record_type.fields[name].read_in.has(@from))
+}
+
+fn for_each_attempt(seed: Int, judge: fn(Attempt)) {
+  var rng = random.new(u64(seed))
+  example = any_example(edit rng)
+  for name, record_type in example.types {
+    expect admin().put("/types/{name}", json.encode(record_type)).status() == 200
+  }
+
+  clerks = Map.of(regions, region => (region, hire(region, "clerk")))
+  for region, clerk in clerks { save_records(example, region, clerk) }
+
+  var before = all_records(clerks)
+  for _ in 0..30 {
+    (from, id, asked) = (pick(edit rng, regions), "{rng.below(7)}", any_request(edit rng))
+    reply = match asked {
+      :deletion => clerks[from].delete("/types/a/records/{id}")
+      :write(fields) => save(clerks[from], id, json.encode_deep(fields), "a")
+    }
+
+    after = all_records(clerks)
+    judge(Attempt { record_type: example.types["a"], from, id, asked, reply, before, after })
+    before = after
+  }
+}
+
+test "nothing that a clerk sends changes or erases a value that's hidden from their region" {
+  set_time_limit(120s)
+  seed = each(0..20)
+  with_server(() => for_each_attempt(seed, attempt => {
+    for name in attempt.hidden_fields() {
+      for id, record in attempt.before { expect value_in(attempt.after, id, name) == record[name] }
+    }
+  }))
+}
+
+test "a deletion is refused exactly when a field is hidden, whatever the record holds" {
+  set_time_limit(120s)
+  seed = each(0..20)
+  with_server(() => for_each_attempt(seed, attempt => {
+    if attempt.asked is not :deletion { return }
+    (hidden, reply) = (attempt.hidden_fields(), attempt.reply)
+    if hidden.is_empty() {
+      expect reply.status() == if attempt.before.has(attempt.id) { 204 } else { 404 }
+      expect not attempt.after.has(attempt.id)
+    } else {
+      expect reply.status() == 403 and attempt.after == attempt.before
+      expect hidden.any(name => reply.text_at("field") == "a.{name}")
+    }
+  }))
+}
