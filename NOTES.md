@@ -10,9 +10,6 @@
   lets out". Stopping them from writing those fields wouldn't be enough while they may delete. The
   alternatives are a smallest group with no writes or deletions from those regions, or totals that an
   administrator releases once for a closed period.
-- **Who may delete a record?** Today any clerk may, so a US clerk can erase German values that they
-  may neither read nor write. The alternative is to ask for a region that may read every field, but
-  some types have none.
 - **Should one caller's use be limited?** Today it isn't. Heavy reports share a few threads, so one
   analyst can hold up everyone's reports for minutes, and one clerk can fill the memory that all
   regions share. The alternative is a quota for each key or region.
@@ -33,6 +30,7 @@
 4. No step of a plan handles a value in a region that may not read it.
 5. A permitted report gives exactly the rows that a single store would.
 6. A write is saved in all of its regions or in none, and one that was acknowledged is never lost.
+7. A clerk can't erase a value that their region may not read.
 
 ## Other rules
 
@@ -41,8 +39,9 @@
   once. A field can't be dropped, moved or given another kind (409). A type can only be deleted
   while it has no records and no report uses it.
 - An allowance can't break a sum down by the summed field.
-- A clerk may only write the fields that their region may read, but any clerk may delete a record.
-- A write that's under way when its key is revoked, or its region loses one of its fields, is refused.
+- A clerk may only write the fields that their region may read.
+- A write or a deletion that's under way when its key is revoked, or its region loses the right to it,
+  is refused.
 - Administrators belong to no region, and can't read records or reports.
 - Every analyst can see and run every report, but only those of the region that defined it can replace
   or delete it. A report can be saved by a region that may not run it.

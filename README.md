@@ -58,7 +58,7 @@ tallied with the costs there, and came back as totals. (Totals can give single c
 | `PUT /types/:name`, `DELETE /types/:name` | administrator | A field is a `text`, `number`, `date` or `boolean` |
 | `GET /types`, `GET /types/:name` | anyone signed in | |
 | `POST /types/:name/records` | clerk | Adds or changes records, all or none. Fields that it leaves out stay as they were, and null empties one |
-| `DELETE /types/:name/records/:id` | clerk | |
+| `DELETE /types/:name/records/:id` | clerk, administrator | A clerk's region has to be able to read every field of the type, whatever the record holds |
 | `GET /types/:name/records/:id`, `GET /types/:name/records?limit=&from=` | clerk, analyst | Fields that the caller may not read are listed as `withheld`. Pass a page's `next` as `from`, until it's null. A page of large records ends early, at about 2 MB |
 | `PUT /reports/:name`, `DELETE /reports/:name`, `GET /reports`, `GET /reports/:name` | analyst | |
 | `GET /reports/:name/results`, `GET /reports/:name/plan` | analyst | The rows and the plan, or the plan alone |
@@ -98,8 +98,8 @@ no smallest group. So:
   example above, a US clerk can set each batch's `plant` to the batch's id in one write, and the
   allowed report then gives the US every German cost.
 - A group that happens to have one record shows that record's value, with no write at all.
-- Totals from before and after a write show what it changed. Any clerk may delete any record, so a
-  region with a clerk can learn a record's value that way, even if `by` is empty.
+- Totals from before and after a write show what it changed. A deletion gives that record's value,
+  even if `by` is empty.
 - A restricted field in `by` is never shown, but filters with `<` and `=` find its values. Matching
   counts can also give away what another region's report compares it with.
 

@@ -30,6 +30,14 @@ pub check Clerk { pub readonly caller: http.SignedIn<Text>, pub readonly region:
 
 pub check Analyst { pub readonly caller: http.SignedIn<Text>, pub readonly region: Region }
 
+// Whose rights a caller has, on a route that's open to administrators too.
+pub type Authority = administrator | employee_in(Region)
+
+pub check ClerkOrAdmin {
+  pub readonly caller: http.SignedIn<Text>,
+  pub readonly authority: Authority,
+}
+
 pub Employee is verbs.Caller<Text> {
   checks = ["key"]
   fn admit(take by: http.SignedIn<Text>, _given: (), edit _tx: verbs.NoDatabase) -> Employee {
@@ -51,6 +59,18 @@ pub Analyst is verbs.Caller<Text> {
     region = region_of(by, [:analyst])
     Analyst { caller: by, region }
   }
+}
+
+pub ClerkOrAdmin is verbs.Caller<Text> {
+  checks = ["clerk or administrator"]
+  fn admit(take by: http.SignedIn<Text>, _given: (), edit _tx: verbs.NoDatabase) -> ClerkOrAdmin {
+    authority = authority_of(by, :clerk)
+    ClerkOrAdmin { caller: by, authority }
+  }
+}
+
+fn authority_of(caller: http.SignedIn<Text>, role: Role) -> Authority {
+  if caller.role == admin_role { :administrator } else { :employee_in(region_of(caller, [role])) }
 }
 
 fn region_of(caller: http.SignedIn<Text>, roles: [Role]) -> Region {

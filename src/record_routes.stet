@@ -1,9 +1,9 @@
-// Clerks save records. A caller can only write and read the fields that their region may read.
+// Clerks save and delete records. A caller can only touch the fields that their region may read.
 import error
 import json { Json }
 import server/http { Request, Response }
 import server/verbs { Verbs }
-import ./access { Clerk, Employee }
+import ./access { Authority, Clerk, ClerkOrAdmin, Employee }
 import ./catalog { Catalog }
 import ./cells { Put }
 import ./names { Name, RecordId, Region }
@@ -153,20 +153,55 @@ fn not_writable(name: Name, field_name: Name, from: Region) -> error.Error {
   problems.restricted("{name}.{field_name}", "It can't be written from {from}.")
 }
 
-// Any clerk may do this, since no one region need be able to read all of a record.
-fn delete(clerk: Clerk, request: Request, name: Name, id: RecordId) -> Response {
+fn delete(by: ClerkOrAdmin, request: Request, name: Name, id: RecordId) -> Response {
+  claim before remove_id(_, type_name, _, authority) {
+    type_name == name and authority == by.authority
+  }
+
   writes.save(
     request,
-    clerk.caller,
+    by.caller,
     catalog => {
+      record_type = error.found(catalog.types.get(name))
+      check_may_delete(name, record_type, by.authority)
       _ = error.found(catalog.records.get((name, id)))
-      clear_record(name, error.found(catalog.types.get(name)), id)
+      clear_record(name, record_type, id)
     },
     catalog => {
-      catalog.records.remove((name, id))
+      remove_id(edit catalog, name, id, by.authority)
       http.empty(204)
     },
   )
+}
+
+spec fn may_delete(record_type: RecordType, authority: Authority) -> Bool {
+  match authority {
+    :administrator => true
+    :employee_in(region) => every _, field in record_type.fields { field.read_in.has(region) }
+  }
+}
+
+// This goes by the type alone, or a refusal would tell whether a record holds a hidden value.
+fn check_may_delete(name: Name, record_type: RecordType, authority: Authority) {
+  claim succeeds == may_delete(record_type, authority)
+
+  :employee_in(region) = authority else return
+  for field_name, field in record_type.fields {
+    if not field.read_in.has(region) {
+      fail problems.restricted("{name}.{field_name}", "It can't be erased from {region}.")
+    }
+  }
+}
+
+// The catalog's part of a deletion. The type can change while it's staged, so it's checked again.
+fn remove_id(edit catalog: Catalog, name: Name, id: RecordId, authority: Authority) {
+  claim if succeeds {
+    (old catalog).types.row(name) is some(record_type) and may_delete(record_type, authority)
+  }
+
+  record_type = catalog.types.get(name) else panic("a type isn't deleted during another write")
+  check_may_delete(name, record_type, authority)
+  catalog.records.remove((name, id))
 }
 
 fn clear_record(name: Name, record_type: RecordType, id: RecordId) -> List<Put> {

@@ -51,7 +51,7 @@ test "totals from before and after a deletion give that record's value, even wit
       == 200
     (analyst, cost) = (hire("us", "analyst"), `[{"total":"sum","field":"batch.cost"}]`)
     expect rows(analyst, cost) == "[[21.25]]"
-    expect hire("us", "clerk").delete("/types/batch/records/b2").status() == 204
+    expect admin().delete("/types/batch/records/b2").status() == 204
     expect rows(analyst, cost) == "[[17.25]]"
   })
 }

@@ -107,7 +107,7 @@ fn compare_through_routes(seed: u64) -> Int {
     next = next_example(edit rng, example)
     for name, records in example.records {
       for id in next.records[name].size..records.size {
-        expect staff["us"].0.delete("/types/{name}/records/{id}").status() == 204
+        expect admin().delete("/types/{name}/records/{id}").status() == 204
       }
     }
 

@@ -1,6 +1,6 @@
 import tasks
 import server/scenarios { anonymous }
-import ./company { admin, define_batch, hire, save, with_server }
+import ./company { admin, define_batch, hire, plant_type, save, with_server }
 
 with scenarios
 
@@ -52,7 +52,20 @@ test "only clerks write records, and administrators can't read them" {
     expect save(hire("de", "analyst"), "b1", "\{}").status() == 403
     expect save(admin(), "b1", "\{}").status() == 403
     expect admin().get("/types/batch/records/b1").status() == 403
+    expect admin().get("/types/batch/records").status() == 403
     expect anonymous().get("/types/batch/records/b1").status() == 401
+  })
+}
+
+test "only clerks and administrators delete records" {
+  with_server(() => {
+    expect admin().put("/types/plant", plant_type).status() == 200
+    clerk = hire("de", "clerk")
+    expect save(clerk, "p1", "\{}", "plant").status() == 200
+    expect anonymous().delete("/types/plant/records/p1").status() == 401
+    expect hire("de", "analyst").delete("/types/plant/records/p1").text_at("error") == "wrong_role"
+    expect clerk.delete("/types/order/records/p1").status() == 404
+    expect each(clerk, admin()).delete("/types/plant/records/p1").status() == 204
   })
 }
 
@@ -74,10 +87,10 @@ test "records are listed in pages, by id" {
 test "deleting a record empties its cells in every region" {
   with_server(() => {
     define_batch()
-    (german, american) = (hire("de", "clerk"), hire("us", "clerk"))
+    german = hire("de", "clerk")
     expect save(german, "b1", `{"plant":"Ulm","alloy":"X-17"}`).status() == 200
-    expect american.delete("/types/batch/records/b1").status() == 204
-    expect american.delete("/types/batch/records/b1").status() == 404
+    expect admin().delete("/types/batch/records/b1").status() == 204
+    expect admin().delete("/types/batch/records/b1").status() == 404
     expect german.get("/types/batch/records/b1").status() == 404
 
     expect save(german, "b1", "\{}").status() == 200

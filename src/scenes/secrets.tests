@@ -115,7 +115,7 @@ test "a region's own writes tell it nothing of a field that no allowance gives i
       () => save_both(german, "\{\"{field}\":{second}}", `{"plant":null}`),
     )
 
-    // It guesses the value, gives each batch a group of its own, and then deletes one.
+    // It guesses the value, gives each batch a group of its own, and then has one deleted.
     for guess in [first, second, "null"] {
       expect save(clerk, "b1", "\{\"{field}\":{guess}}").status() == 403
     }
@@ -126,7 +126,8 @@ test "a region's own writes tell it nothing of a field that no allowance gives i
     reports = probes(field, first) + [by_plant]
     before = try_all(analyst, "r", reports)
     expect before.last() == if region == "us" { 200 } else { 403 }
-    expect clerk.delete("/types/batch/records/b2").status() == 204
+    expect clerk.delete("/types/batch/records/b2").status() == 403
+    expect admin().delete("/types/batch/records/b2").status() == 204
     expect try_all(analyst, "r", reports) == before
   })
 }

@@ -33,6 +33,33 @@ test "a write that's under way can't change a field once its region has lost it"
   })
 }
 
+fn open_to_france() -> Text { batch_type.replace(`["de"]`, `["de", "fr"]`) }
+
+test "a deletion that's under way is refused once the type has gained a hidden field" {
+  set_time_limit(5m)
+  with_server(() => {
+    expect admin().put("/types/batch", open_to_france()).status() == 200
+    french = hire("fr", "clerk")
+    expect save(french, "b1", `{"hours":8}`).status() == 200
+    mold = `"mold": {"kind": "text", "kept_in": "de", "read_in": ["de"]}, "hours":`
+    (reply, seen) = simulate(
+      only: [],
+      () => tasks.all(
+        () => french.delete("/types/batch/records/b1"),
+        () => {
+          expect admin().put("/types/batch", open_to_france().replace(`"hours":`, mold)).status()
+            == 200
+          french.get("/types/batch/records/b1").status()
+        },
+      ),
+    )
+
+    expect french.get("/types/batch/records/b1").status() == seen
+    expect (reply.status(), seen) is (204, 404) | (403, 200)
+    if reply.status() == 403 { expect reply.text_at("field") == "batch.mold" }
+  })
+}
+
 type Write = save_record | delete_record | save_report | delete_report
 type Withdrawal = revoke_key | narrow_readers
 
@@ -59,11 +86,12 @@ fn all_that_is_saved(analyst: TestClient) -> List<Text> {
 test "once a right is withdrawn, no write that needed it takes effect" {
   set_time_limit(5m)
   (write, withdrawal, head_start) = (each(Write.all), each(Withdrawal.all), each(0s, 1s))
-  if withdrawal is :narrow_readers and write is not :save_record { return }  // It needs no field.
+  is_by_clerk = write is :save_record | :delete_record
+  if withdrawal is :narrow_readers and not is_by_clerk { return }  // It needs no field.
 
   with_server(() => {
-    define_batch()
-    french = hire("fr", if write is :save_record | :delete_record { "clerk" } else { "analyst" })
+    expect admin().put("/types/batch", open_to_france()).status() == 200
+    french = hire("fr", if is_by_clerk { "clerk" } else { "analyst" })
     key = "/keys/{admin().get("/keys").text_at("keys.0.id")}"
     expect save(hire("de", "clerk"), "b1", `{"plant":"Ulm","scrapped":false}`).status() == 200
     expect hire("fr", "analyst").put("/reports/r", count_where_scrapped(false)).status() == 204
