@@ -1,5 +1,5 @@
 import server/scenarios { checkpoint, read_file_bytes, run_command, send_sigterm, start, main_host }
-import ./company { admin, define_batch, with_server }
+import ./company { admin, define_batch, hire, with_server }
 
 with scenarios
 
@@ -26,5 +26,23 @@ test "a region can be added, but not dropped while it's in use" {
     since = checkpoint()
     start([each("REGIONS=de,fr,us", "REGIONS=de,us,jp")])
     expect since.exit_codes() == [2] and since.was_logged("leaves out")
+  })
+}
+
+const kept_in_germany = `{"fields":{"cost":{"kind":"number","kept_in":"de","read_in":["de"]}}}`
+
+test "an administrator can delete a dropped region's report, and then its type" {
+  with_server(() => {
+    expect admin().put("/types/part", kept_in_germany).status() == 200
+    report = `{"from":"part","columns":[{"total":"count"}]}`
+    expect hire("fr", "analyst").put("/reports/parts", report).status() == 204
+    expect admin().delete("/keys/{admin().get("/keys").text_at("keys.0.id")}").status() == 204
+    send_sigterm()
+    start(["REGIONS=de,us"])
+
+    expect admin().get("/reports").body == `{"reports":["parts"]}`
+    expect admin().get("/reports/parts").status() == 403
+    expect admin().delete("/reports/parts").status() == 204
+    expect admin().delete("/types/part").status() == 204
   })
 }
