@@ -1,5 +1,8 @@
-import server/scenarios { checkpoint, read_file_bytes, run_command, send_sigterm, start, main_host }
-import ./company { admin, define_batch, hire, with_server }
+import server/scenarios {
+  checkpoint, count_files_containing, read_file_bytes, run_command, send_sigterm, start, main_host,
+  wait,
+}
+import ./company { admin, define_batch, hire, save, with_server }
 
 with scenarios
 
@@ -44,5 +47,40 @@ test "an administrator can delete a dropped region's report, and then its type" 
     expect admin().get("/reports/parts").status() == 403
     expect admin().delete("/reports/parts").status() == 204
     expect admin().delete("/types/part").status() == 204
+  })
+}
+
+fn delete_all(list: Str, name_at: Str = "") {
+  listed = admin().get("/{list}")
+  expect listed.status() == 200
+  for at in 0..listed.int_at("{list}.size") {
+    expect admin().delete("/{list}/{listed.text_at("{list}.{at}{name_at}")}").status() == 204
+  }
+
+  expect admin().get("/{list}").int_at("{list}.size") == 0
+}
+
+test "whoever saved it, and whichever regions are left, an administrator can delete everything" {
+  set_time_limit(120s)
+  (author, left) = (each("de", "fr", "us"), each("de", "de,fr", "de,us", "de,fr,us"))
+  with_server(() => {
+    shared = kept_in_germany.replace(`["de"]`, `["de","fr","us"]`).replace("number", "text")
+    expect admin().put("/types/part", shared).status() == 200
+    expect save(hire(author, "clerk"), "p1", `{"cost":"a secret"}`, "part").status() == 200
+    report = """
+      \{"from": "part", "where": [\{"field": "part.cost", "op": "=", "value": "a secret"}],
+       "columns": [\{"total": "count"}]}
+      """
+    expect hire(author, "analyst").put("/reports/parts", report).status() == 204
+    expect admin().put("/types/part", shared.replace(`,"fr","us"`, "")).status() == 200
+    delete_all("keys", ".id")
+    send_sigterm()
+    start(["REGIONS={left}"])
+
+    delete_all("reports")
+    expect admin().delete("/types/part/records/p1").status() == 204
+    delete_all("types")
+    wait(25h)  // A store erases what was removed within a day.
+    expect count_files_containing("a secret") == 0
   })
 }
