@@ -13,8 +13,6 @@
 - **Should one caller's use be limited?** Today it isn't. Heavy reports share a few threads, so one
   analyst can hold up everyone's reports for minutes, and one clerk can fill the memory that all
   regions share. The alternative is a quota for each key or region.
-- **Who may delete a report whose region was dropped?** Today nobody, until the region is added back,
-  and its types can't be deleted either. The alternative is to let administrators.
 - **Are record ids restricted?** Taken as no. Ids, the number of records, and the names of types,
   fields and reports are known in every region. A secret serial number belongs in a field.
 - **Where is a caller?** Taken as: in the region that their key was issued for, wherever they
@@ -42,9 +40,9 @@
 - A clerk may only write the fields that their region may read.
 - A write or a deletion that's under way when its key is revoked, or its region loses the right to it,
   is refused.
-- Administrators belong to no region, and can't read records or reports.
+- Administrators belong to no region, and can't read records, or read, save or run reports.
 - Every analyst can see and run every report, but only those of the region that defined it can replace
-  or delete it. A report can be saved by a region that may not run it.
+  it, and only they or an administrator can delete it. A report can be saved by a region that may not run it.
 - A filter's value is left out of a report's definition for a region that may not read the field.
 - An allowed total is still refused if no one region may read the totaled field together with those
   that it's filtered, joined and grouped by.

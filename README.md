@@ -60,7 +60,8 @@ tallied with the costs there, and came back as totals. (Totals can give single c
 | `POST /types/:name/records` | clerk | Adds or changes records, all or none. Fields that it leaves out stay as they were, and null empties one |
 | `DELETE /types/:name/records/:id` | clerk, administrator | A clerk's region has to be able to read every field of the type, whatever the record holds |
 | `GET /types/:name/records/:id`, `GET /types/:name/records?limit=&from=` | clerk, analyst | Fields that the caller may not read are listed as `withheld`. Pass a page's `next` as `from`, until it's null. A page of large records ends early, at about 2 MB |
-| `PUT /reports/:name`, `DELETE /reports/:name`, `GET /reports`, `GET /reports/:name` | analyst | |
+| `PUT /reports/:name`, `GET /reports/:name` | analyst | |
+| `GET /reports`, `DELETE /reports/:name` | analyst, administrator | The list has only names. An administrator may delete any region's report |
 | `GET /reports/:name/results`, `GET /reports/:name/plan` | analyst | The rows and the plan, or the plan alone |
 | `GET /healthz` | anyone | |
 

@@ -38,6 +38,11 @@ pub check ClerkOrAdmin {
   pub readonly authority: Authority,
 }
 
+pub check AnalystOrAdmin {
+  pub readonly caller: http.SignedIn<Text>,
+  pub readonly authority: Authority,
+}
+
 pub Employee is verbs.Caller<Text> {
   checks = ["key"]
   fn admit(take by: http.SignedIn<Text>, _given: (), edit _tx: verbs.NoDatabase) -> Employee {
@@ -66,6 +71,14 @@ pub ClerkOrAdmin is verbs.Caller<Text> {
   fn admit(take by: http.SignedIn<Text>, _given: (), edit _tx: verbs.NoDatabase) -> ClerkOrAdmin {
     authority = authority_of(by, :clerk)
     ClerkOrAdmin { caller: by, authority }
+  }
+}
+
+pub AnalystOrAdmin is verbs.Caller<Text> {
+  checks = ["analyst or administrator"]
+  fn admit(take by: http.SignedIn<Text>, _given: (), edit _tx: verbs.NoDatabase) -> AnalystOrAdmin {
+    authority = authority_of(by, :analyst)
+    AnalystOrAdmin { caller: by, authority }
   }
 }
 

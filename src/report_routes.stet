@@ -1,12 +1,13 @@
 // Analysts save reports. Every analyst can see them, but only the defining region's can change one.
+// An administrator can list their names and delete any, so that none is stranded by its region.
 import error
 import json { Json }
 import server/http { Request, Response }
 import server/verbs { Verbs }
-import ./access { Analyst }
+import ./access { Analyst, AnalystOrAdmin, Authority }
 import ./catalog { Catalog, database }
 import ./cells { Put }
-import ./names { Name, Region }
+import ./names { Name }
 import ./problems
 import ./query { Filter, Query }
 import ./report { Comparison, Condition, Join, Output, Reference, Report }
@@ -48,7 +49,7 @@ fn define(analyst: Analyst, request: Request, name: Name, sent: SentReport) -> R
     request,
     analyst.caller,
     catalog => {
-      clear_constants(catalog, name, region)
+      clear_constants(catalog, name, :employee_in(region))
         + put_constants(name, catalog.resolve(defined), sent.filters)
     },
     catalog => {
@@ -58,14 +59,13 @@ fn define(analyst: Analyst, request: Request, name: Name, sent: SentReport) -> R
   )
 }
 
-fn delete(analyst: Analyst, request: Request, name: Name) -> Response {
-  region = analyst.region
+fn delete(by: AnalystOrAdmin, request: Request, name: Name) -> Response {
   writes.save(
     request,
-    analyst.caller,
+    by.caller,
     catalog => {
       _ = error.found(catalog.reports.get(name))
-      clear_constants(catalog, name, region)
+      clear_constants(catalog, name, by.authority)
     },
     catalog => {
       catalog.reports.remove(name)
@@ -128,17 +128,22 @@ fn put_constant(name: Name, filter: Filter, constant: Value) -> Put {
 }
 
 // Empties the cells of the report that has this name, if there is one and `by` may change it.
-fn clear_constants(catalog: Catalog, name: Name, by: Region) -> List<Put> {
-  claim if succeeds and catalog.reports.row(name) is some(earlier) { earlier.defined_in == by }
+fn clear_constants(catalog: Catalog, name: Name, by: Authority) -> List<Put> {
+  claim if succeeds and catalog.reports.row(name) is some(earlier) {
+    by is :administrator or by == :employee_in(earlier.defined_in)
+  }
 
   earlier = catalog.reports.get(name) else return []
-  if earlier.defined_in != by { fail error.forbidden(code: "another_regions_report") }
+  if by is :employee_in(region) and region != earlier.defined_in {
+    fail error.forbidden(code: "another_regions_report")
+  }
+
   catalog.resolve(earlier).filters().map(filter => put_constant(name, filter, :missing))
 }
 
 data ReportList is Json { reports: List<Text> }
 
-fn list(_: Analyst, request: Request) -> ReportList {
+fn list(_: AnalystOrAdmin, request: Request) -> ReportList {
   database.read(request, catalog => ReportList { reports: catalog.reports.all().keys() })
 }
 

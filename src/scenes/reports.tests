@@ -31,14 +31,35 @@ test "only analysts of the defining region change a report" {
   with_server(() => {
     define_batch()
     expect hire("de", "analyst").put("/reports/x", by_alloy).status() == 204
-    for other in [hire("us", "analyst"), hire("de", "clerk"), admin()] {
+    for other in [hire("us", "analyst"), hire("de", "clerk")] {
       expect other.put("/reports/x", by_alloy).status() == 403
       expect other.delete("/reports/x").status() == 403
     }
 
     expect hire("de", "clerk").get("/reports/x").status() == 403
+    expect hire("de", "clerk").get("/reports").status() == 403
     expect hire("de", "analyst").delete("/reports/x").status() == 204
     expect hire("de", "analyst").delete("/reports/x").status() == 404
+  })
+}
+
+test "an administrator can list and delete reports, but not read, save or run one" {
+  with_server(() => {
+    define_batch()
+    analyst = hire("de", "analyst")
+    expect analyst.put("/reports/x", by_alloy).status() == 204
+    expect admin().get("/reports").body == `{"reports":["x"]}`
+    for path in ["x", "x/plan", "x/results"] {
+      expect admin().get("/reports/{path}").status() == 403
+    }
+
+    for name in ["x", "y"] {
+      expect admin().put("/reports/{name}", by_alloy).status() == 403
+    }
+
+    expect admin().delete("/reports/x").status() == 204
+    expect analyst.get("/reports/x").status() == 404
+    expect admin().delete("/reports/x").status() == 404
   })
 }
 
