@@ -40,3 +40,17 @@ test "a clerk can't delete a record that has a field which their region may not 
     expect german.get("/types/batch/records/b1").int_at("fields.cost") == 10
   })
 }
+
+test "a clerk can't move a record to another of their allowance's groups" {
+  with_server(() => {
+    german = set_up()
+    american = hire("us", "clerk")
+    added = `{"id":"b8","fields":{"plant":"Ulm"}}`
+    moved = "\{\"id\":\"b1\",\"fields\":\{\"plant\":{each(`"b1"`, "null")}}}"
+    refusal = american.post("/types/batch/records", "\{\"records\":[{added},{moved}]}")
+    expect refusal.status() == 403 and refusal.text_at("error") == "restricted"
+    expect refusal.text_at("field") == "batch.plant"
+    expect german.get("/types/batch/records/b8").status() == 404
+    expect german.get("/types/batch/records/b1").text_at("fields.plant") == "Ulm"
+  })
+}
