@@ -5,8 +5,8 @@ import server/scenarios { Reply, TestClient }
 import ../examples { any_example, any_small, field_names, pick, regions }
 import ../names { Name, Region }
 import ../schema { RecordType }
-import ./company { admin, hire, save, with_server }
-import ./model { as_json, save_records }
+import ./company { hire, save, with_server }
+import ./model { as_json, save_example }
 
 with scenarios
 
@@ -64,12 +64,8 @@ fn Attempt.hidden_fields(self) -> List<Name> {
 fn for_each_attempt(seed: Int, judge: fn(Attempt)) {
   var rng = random.new(u64(seed))
   example = any_example(edit rng)
-  for name, record_type in example.types {
-    expect admin().put("/types/{name}", json.encode(record_type)).status() == 200
-  }
-
   clerks = Map.of(regions, region => (region, hire(region, "clerk")))
-  for region, clerk in clerks { save_records(example, region, clerk) }
+  save_example(example, clerks)
 
   var before = all_records(clerks)
   for _ in 0..30 {
@@ -107,6 +103,46 @@ test "a deletion is refused exactly when a field is hidden, whatever the record 
     } else {
       expect reply.status() == 403 and attempt.after == attempt.before
       expect hidden.any(name => reply.text_at("field") == "a.{name}")
+    }
+  }))
+}
+
+// The fields that make the groups of a total which tells the clerk's region of a hidden field.
+fn Attempt.grouping_fields(self) -> List<Name> {
+  hidden = @hidden_fields()
+  @record_type.totals
+    .filter(allowance => allowance.read_in.has(@from))
+    .filter(allowance => (allowance.sum + allowance.by).any(name => hidden.has(name)))
+    .flat_map(allowance => allowance.by)
+}
+
+test "nothing that a clerk sends takes a record out of its group under their allowance" {
+  set_time_limit(120s)
+  seed = each(0..20)
+  with_server(() => for_each_attempt(seed, attempt => {
+    for name in attempt.grouping_fields() {
+      for id, record in attempt.before { expect value_in(attempt.after, id, name) == record[name] }
+    }
+  }))
+}
+
+test "a write is saved in full, unless it has a hidden field or would regroup a record" {
+  set_time_limit(120s)
+  seed = each(0..20)
+  with_server(() => for_each_attempt(seed, attempt => {
+    :write(fields) = attempt.asked else return
+    (id, reply) = (attempt.id, attempt.reply)
+    in_the_way = fields.keys().filter(name => {
+      is_changed = attempt.before.has(id) and attempt.before[id][name] != fields[name]
+      attempt.hidden_fields().has(name) or (is_changed and attempt.grouping_fields().has(name))
+    })
+
+    if in_the_way.is_empty() {
+      expect reply.status() == 200
+      for name, value in fields { expect attempt.after[id][name] == value }
+    } else {
+      expect reply.status() == 403 and attempt.after == attempt.before
+      expect in_the_way.any(name => reply.text_at("field") == "a.{name}")
     }
   }))
 }

@@ -6,7 +6,7 @@ import server/scenarios { TestClient, power_loss, start }
 import ../examples { Example, any_example, as_value, kind_of, regions }
 import ../names { Region }
 import ../planner
-import ../schema { Field }
+import ../schema { Field, RecordType }
 import ../single_store
 import ./company { admin, hire, with_server }
 
@@ -16,8 +16,19 @@ pub fn as_json(reference: Str, small: Int?) -> json.Tree {
   as_value(kind_of(reference.last_bytes(1)), small).to_json()
 }
 
-// Each field is written from its own region, so every record takes several writes.
-pub fn save_records(example: Example, from: Region, clerk: TestClient) {
+// Each field is written from its own region, so every record takes several writes. The allowances
+// come last, since they'd stop those from filling in a record's `by`.
+pub fn save_example(example: Example, clerks: Map<Region, TestClient>) {
+  for name, record_type in example.types { define(name, RecordType { ..record_type, totals: [] }) }
+  for region, clerk in clerks { save_records(example, region, clerk) }
+  for name, record_type in example.types { define(name, record_type) }
+}
+
+fn define(name: Str, record_type: RecordType) {
+  expect admin().put("/types/{name}", json.encode(record_type)).status() == 200
+}
+
+fn save_records(example: Example, from: Region, clerk: TestClient) {
   for type_name, records in example.records {
     var sent = List<json.RawJson>()
     for id, record in records {
@@ -78,21 +89,18 @@ fn next_example(edit rng: Rng, earlier: Example) -> Example {
 fn compare_through_routes(seed: u64) -> Int {
   var rng = random.new(seed), compared = 0
   var example = any_example(edit rng)
-  staff = Map.of(regions, region => (region, (hire(region, "clerk"), hire(region, "analyst"))))
+  clerks = Map.of(regions, region => (region, hire(region, "clerk")))
+  analysts = Map.of(regions, region => (region, hire(region, "analyst")))
   for round in 0..20 {
-    for name, record_type in example.types {
-      expect admin().put("/types/{name}", json.encode(record_type)).status() == 200
-    }
-
-    for region, (clerk, _) in staff { save_records(example, region, clerk) }
-    save_report(example, staff["de"].1)
+    save_example(example, clerks)
+    save_report(example, analysts["de"])
     if round % 7 == 3 {
       power_loss()
       start([])
     }
 
     asked = example.query()
-    for region, (_, analyst) in staff {
+    for region, analyst in analysts {
       reply = analyst.get("/reports/r/results")
       _ = planner.plan(asked, region) catch refusal {
         expect reply.status() == 403
