@@ -28,7 +28,8 @@
 4. No step of a plan handles a value in a region that may not read it.
 5. A permitted report gives exactly the rows that a single store would.
 6. A write is saved in all of its regions or in none, and one that was acknowledged is never lost.
-7. A clerk can't erase a value that their region may not read.
+7. A clerk can't erase a value that their region may not read, or regroup a record under an allowance
+   that tells their region of one.
 
 ## Other rules
 
@@ -38,6 +39,7 @@
   while it has no records and no report uses it.
 - An allowance can't break a sum down by the summed field.
 - A clerk may only write the fields that their region may read.
+- If a write has a record twice, the later value is saved, but each of them has to be permitted.
 - A write or a deletion that's under way when its key is revoked, or its region loses the right to it,
   is refused.
 - Administrators belong to no region, and can't read records, or read, save or run reports.

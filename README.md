@@ -84,6 +84,10 @@ by fields in `by`. Showing a field, joining on it or taking its `min` or `max` i
 `min` or `max` of a field that the region may read can stand beside an allowed total. If the type is
 filtered by a field that it may not read, both have to be in `by`.
 
+If an allowance names a field that one of its regions may not read, that region's clerks may give its
+`by` fields only when they add a record. A write that changes, fills or empties one later gets 403
+`restricted`. Sending the present value again is fine.
+
 In a plan, a `scan` reads and filters fields where they're kept. A `tally` counts and sums a type's
 records in a region that may read all it needs, and a field's `min` or `max` is taken from a tally of
 its own. Then `join`, and `total` or `list`, run in the caller's region. `transfers` lists what crosses
@@ -95,9 +99,7 @@ each border.
 get the count and the sums for each combination of the `by` fields, as often as they ask, and there is
 no smallest group. So:
 
-- **A region can make the groups itself.** Its clerks may write any field that it may read. In the
-  example above, a US clerk can set each batch's `plant` to the batch's id in one write, and the
-  allowed report then gives the US every German cost.
+- The clerks of a region that has no such allowance can regroup records for one that does.
 - A group that happens to have one record shows that record's value, with no write at all.
 - Totals from before and after a write show what it changed. A deletion gives that record's value,
   even if `by` is empty.

@@ -9,7 +9,7 @@ import ./cells { Put }
 import ./names { Name, RecordId, Region }
 import ./problems
 import ./schema { RecordType }
-import ./snapshot
+import ./snapshot { Snapshot }
 import ./values
 import ./views { RecordPage, RecordView }
 import ./writes
@@ -35,7 +35,7 @@ data Saved is Json { saved: Int }
 
 fn save(clerk: Clerk, request: Request, name: Name, sent: SentRecords) -> Response {
   claim before puts_for(type_name, _, _, from) { type_name == name and from == clerk.region }
-  claim before add_ids(_, type_name, _, from) { type_name == name and from == clerk.region }
+  claim before add_ids(_, _, type_name, _, from) { type_name == name and from == clerk.region }
 
   records = sent.records
   if records.size > max_records or records.sum(record => record.fields.size) > max_values {
@@ -48,9 +48,14 @@ fn save(clerk: Clerk, request: Request, name: Name, sent: SentRecords) -> Respon
   writes.save(
     request,
     clerk.caller,
-    catalog => puts_for(name, error.found(catalog.types.get(name)), records, clerk.region),
-    catalog => {
-      add_ids(edit catalog, name, records, clerk.region)
+    saved => {
+      record_type = error.found(saved.catalog.types.get(name))
+      puts = puts_for(name, record_type, records, clerk.region)
+      check_groups_stay(saved, name, record_type, records, clerk.region)
+      puts
+    },
+    (catalog, saved) => {
+      add_ids(edit catalog, saved, name, records, clerk.region)
       http.json_of(200, Saved { saved: records.size })
     },
   )
@@ -126,9 +131,86 @@ fn puts_for(name: Name, record_type: RecordType, records: [SentRecord], from: Re
   puts
 }
 
-// The catalog's part of a write. A type's readers can change while the values are being staged, so
-// they're checked again here.
-fn add_ids(edit catalog: Catalog, name: Name, records: [SentRecord], from: Region) {
+// The record is either new, or is sent the values that it already has in its fixed fields.
+spec fn stays_in_groups(
+  saved: Snapshot,
+  name: Name,
+  record_type: RecordType,
+  record: SentRecord,
+  from: Region,
+) -> Bool {
+  saved.catalog.records.row((name, record.id)) is none or every field_name, sent in record.fields {
+    if record_type.fields.get(field_name) is some(field)
+        and record_type.is_fixed_for(from, field_name) {
+      values.from_json(field.kind, sent)
+        == saved.cell(field.kept_in, cells.in_record(name, field_name, record.id))
+    }
+  }
+}
+
+// Call this once `from` is known to be able to read every field that it sent.
+fn check_groups_stay(
+  saved: Snapshot,
+  name: Name,
+  record_type: RecordType,
+  records: [SentRecord],
+  from: Region,
+) {
+  claim succeeds
+    == every record in records { stays_in_groups(saved, name, record_type, record, from) }
+
+  fixed = record_type.fixed_fields(from)
+  for record in records {
+    if changed_field(saved, name, record_type, record, fixed, from) is some(field_name) {
+      fail problems.restricted(
+        "{name}.{field_name}",
+        "Allowed totals go by it, so {from} can only give it when adding a record.",
+      )
+    }
+  }
+}
+
+// Returns one of `fixed` that a record which exists is sent another value for.
+fn changed_field(
+  saved: Snapshot,
+  name: Name,
+  record_type: RecordType,
+  record: SentRecord,
+  fixed: Set<Name>,
+  from: Region,
+) -> Name? {
+  proved require every field_name: Name {
+    fixed.has(field_name) == record_type.is_fixed_for(from, field_name)
+  }
+
+  claim (result is none) == stays_in_groups(saved, name, record_type, record, from)
+
+  if fixed.is_empty() or not saved.catalog.records.has((name, record.id)) { return none }
+  for field_name, sent in record.fields {
+    if not fixed.has(field_name) { continue }
+    field = record_type.fields[field_name]
+    present = saved.read_for(from, field, cells.in_record(name, field_name, record.id))
+      else panic("a clerk only writes what they may read")
+    if values.from_json(field.kind, sent) != present { return field_name }
+  }
+
+  none
+}
+
+// The catalog's part of a write. A type's readers and allowances can change while the values are
+// being staged, so they're checked again here.
+fn add_ids(
+  edit catalog: Catalog,
+  saved: Snapshot,
+  name: Name,
+  records: [SentRecord],
+  from: Region,
+) {
+  claim if succeeds {
+    (old catalog).types.row(name) is some(record_type)
+      and every record in records { stays_in_groups(saved, name, record_type, record, from) }
+  }
+
   claim if succeeds {
     (old catalog).types.row(name) is some(record_type) and every record in records {
       every field_name, _ in record.fields {
@@ -147,6 +229,8 @@ fn add_ids(edit catalog: Catalog, name: Name, records: [SentRecord], from: Regio
 
     catalog.records.put((name, record.id), true)
   }
+
+  check_groups_stay(saved, name, record_type, records, from)
 }
 
 fn not_writable(name: Name, field_name: Name, from: Region) -> error.Error {
@@ -161,13 +245,13 @@ fn delete(by: ClerkOrAdmin, request: Request, name: Name, id: RecordId) -> Respo
   writes.save(
     request,
     by.caller,
-    catalog => {
-      record_type = error.found(catalog.types.get(name))
+    saved => {
+      record_type = error.found(saved.catalog.types.get(name))
       check_may_delete(name, record_type, by.authority)
-      _ = error.found(catalog.records.get((name, id)))
+      _ = error.found(saved.catalog.records.get((name, id)))
       clear_record(name, record_type, id)
     },
-    catalog => {
+    (catalog, _) => {
       remove_id(edit catalog, name, id, by.authority)
       http.empty(204)
     },
@@ -179,6 +263,12 @@ spec fn may_delete(record_type: RecordType, authority: Authority) -> Bool {
     :administrator => true
     :employee_in(region) => every _, field in record_type.fields { field.read_in.has(region) }
   }
+}
+
+// So a clerk can't regroup a record by deleting it and adding it again, either.
+pub proof fn deleters_have_no_fixed_fields(record_type: RecordType, region: Region, name: Name) {
+  claim not (may_delete(record_type, :employee_in(region))
+    and record_type.is_fixed_for(region, name))
 }
 
 // This goes by the type alone, or a refusal would tell whether a record holds a hidden value.

@@ -48,11 +48,11 @@ fn define(analyst: Analyst, request: Request, name: Name, sent: SentReport) -> R
   writes.save(
     request,
     analyst.caller,
-    catalog => {
-      clear_constants(catalog, name, :employee_in(region))
-        + put_constants(name, catalog.resolve(defined), sent.filters)
+    saved => {
+      clear_constants(saved.catalog, name, :employee_in(region))
+        + put_constants(name, saved.catalog.resolve(defined), sent.filters)
     },
-    catalog => {
+    (catalog, _) => {
       catalog.reports.put(name, defined)
       http.empty(204)
     },
@@ -63,11 +63,11 @@ fn delete(by: AnalystOrAdmin, request: Request, name: Name) -> Response {
   writes.save(
     request,
     by.caller,
-    catalog => {
-      _ = error.found(catalog.reports.get(name))
-      clear_constants(catalog, name, by.authority)
+    saved => {
+      _ = error.found(saved.catalog.reports.get(name))
+      clear_constants(saved.catalog, name, by.authority)
     },
-    catalog => {
+    (catalog, _) => {
       catalog.reports.remove(name)
       http.empty(204)
     },

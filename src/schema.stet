@@ -27,6 +27,32 @@ pub fn RecordType.regions(self) -> Set<Region> {
   regions
 }
 
+// An allowance that tells `region` of a hidden field is broken down by this one. If its clerks
+// could change it, they could give each record a group of its own.
+pub spec fn RecordType.is_fixed_for(self, region: Region, name: Name) -> Bool {
+  any allowance in @totals {
+    allowance.read_in.has(region) and allowance.by.has(name) and any named, field in @fields {
+      (allowance.sum.has(named) or allowance.by.has(named)) and not field.read_in.has(region)
+    }
+  }
+}
+
+// The fields that this region's clerks may only give when they add a record.
+pub fn RecordType.fixed_fields(self, region: Region) -> Set<Name> {
+  claim every name: Name { result.has(name) == @is_fixed_for(region, name) }
+
+  var fixed = Set<Name>()
+  for allowance in @totals {
+    names_hidden_field = @fields.any((name, field) => {
+      not field.read_in.has(region) and (allowance.sum.has(name) or allowance.by.has(name))
+    })
+
+    if allowance.read_in.has(region) and names_hidden_field { fixed.extend(allowance.by) }
+  }
+
+  fixed
+}
+
 // Refuses a definition whose parts don't fit together.
 pub fn RecordType.validate(self) {
   if not (1 <= @fields.size <= max_fields) {

@@ -42,19 +42,19 @@ fn delete(admin: Admin, request: Request, name: Name) -> Response {
   writes.save(
     request,
     admin,
-    catalog => {
-      _ = error.found(catalog.types.get(name))
-      if catalog.records.count_under(name) > 0 {
+    saved => {
+      _ = error.found(saved.catalog.types.get(name))
+      if saved.catalog.records.count_under(name) > 0 {
         fail problems.in_use("The type still has records.")
       }
 
-      if catalog.reports.all().values().any(report => report.uses_type(name)) {
+      if saved.catalog.reports.all().values().any(report => report.uses_type(name)) {
         fail problems.in_use("A report still uses the type.")
       }
 
       []
     },
-    catalog => {
+    (catalog, _) => {
       catalog.types.remove(name)
       http.empty(204)
     },

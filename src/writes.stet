@@ -10,19 +10,21 @@ import ./cells { Put }
 import ./names { Region }
 import ./regions
 import ./shard { Part }
+import ./snapshot { Snapshot }
 
 // A folder has room for one staged write, so writers take turns.
 pub shared port Turns = semaphore.Semaphore
 
 // `prepare` returns the values to save. Refuse the request there, while nothing has been saved.
 // `finish` makes the write's own change to the catalog, in the change that commits it, and returns
-// the response. Keys and a type's readers can change between the two, so `finish` has to check any
-// readers that `prepare` relied on. The store checks the caller's key.
+// the response. Both are given what was saved when the write began. Records and values stay that
+// way between the two, but keys, readers and allowances can change, so `finish` has to check any
+// rights that `prepare` relied on. The store checks the caller's key.
 pub fn save(
   request: Request,
   caller: any saved_state.Author,
-  prepare: pure fn(Catalog) -> List<Put> fails error.Error,
-  finish: pure fn(edit Catalog) -> Response fails error.Error,
+  prepare: pure fn(Snapshot) -> List<Put> fails error.Error,
+  finish: pure fn(edit Catalog, Snapshot) -> Response fails error.Error,
 ) -> Response {
   // What's staged is a write's values, split by region.
   claim before stage_all(parts) {
@@ -42,18 +44,22 @@ pub fn save(
   }
 
   semaphore.with_permit(Turns, () => {
+    // Any write that has been or may yet be committed was staged by now.
+    shards = regions.shards()
+
     // An earlier write may have given up without learning whether it was committed. This change
     // decides that for good, before a folder is told to settle or drop what it staged.
-    (write, parts) = database.change(caller, (state, tx) => {
+    (write, parts, before) = database.change(caller, (state, tx) => {
       number = state.begin_write(tx.now)
-      (number, split(prepare(state), number, state))
+      saved = Snapshot { catalog: Frozen.of(copy state), shards }
+      (number, split(prepare(saved), number, state), saved)
     })
 
     stage_all(parts)
     involved = parts.map(part => part.region)
     response = database.write(request, caller, (state, _) => {
       state.commit_write(write, involved)
-      finish(edit state)
+      finish(edit state, before)
     })
 
     _ = tasks.map(involved, region => settle(region))

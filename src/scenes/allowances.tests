@@ -28,10 +28,10 @@ fn rows(analyst: TestClient, columns: Str, filter: Str = "") -> Text {
   analyst.get("/reports/r/results").json_at("rows")
 }
 
-test "a region that may write a field in `by` can give each record a group of its own" {
+test "another region's clerk can give each record a group of its own" {
   with_server(() => {
     save_batches()
-    (clerk, analyst) = (hire("us", "clerk"), hire("us", "analyst"))
+    (clerk, analyst) = (hire("fr", "clerk"), hire("us", "analyst"))
     expect rows(analyst, cost_by_plant) == `[["Ulm",21.25]]`
 
     for id in ["b1", "b2", "b3"] {

@@ -1,4 +1,5 @@
 // The US may have totals of Germany's costs, and tries to get at single ones.
+import tasks
 import server/scenarios { TestClient }
 import ./company { admin, hire, save, with_server }
 
@@ -51,6 +52,64 @@ test "a clerk can't move a record to another of their allowance's groups" {
     expect refusal.status() == 403 and refusal.text_at("error") == "restricted"
     expect refusal.text_at("field") == "batch.plant"
     expect german.get("/types/batch/records/b8").status() == 404
-    expect german.get("/types/batch/records/b1").text_at("fields.plant") == "Ulm"
+    expect plant_of("b1", german) == "Ulm"
+  })
+}
+
+test "a record that a write adds may be in it twice, but one that exists can't be moved and put back" {
+  with_server(() => {
+    german = set_up()
+    american = hire("us", "clerk")
+    twice =
+      `{"records":[{"id":"ID","fields":{"plant":"Reno"}},{"id":"ID","fields":{"plant":"Ulm"}}]}`
+    for (id, status) in [("b8", 200), ("b1", 403)] {
+      expect american.post("/types/batch/records", twice.replace("ID", id)).status() == status
+      expect plant_of(id, german) == "Ulm"
+    }
+  })
+}
+
+fn plant_of(id: Str, clerk: TestClient) -> Text {
+  clerk.get("/types/batch/records/{id}").text_at("fields.plant")
+}
+
+test "a write that's under way can't regroup a record once the allowance is there" {
+  set_time_limit(5m)
+  with_server(() => {
+    german = set_up()
+    american = hire("us", "clerk")
+    expect define("") == 200
+    (reply, seen) = simulate(
+      only: [],
+      () => tasks.all(
+        () => save(american, "b1", `{"plant":"b1"}`),
+        () => {
+          expect define(by_plant) == 200
+          plant_of("b1", german)
+        },
+      ),
+    )
+
+    expect plant_of("b1", german) == seen
+    expect (reply.status(), seen) is (200, "b1") | (403, "Ulm")
+    if reply.status() == 403 { expect reply.text_at("field") == "batch.plant" }
+  })
+}
+
+test "a clerk can't regroup a record by racing another who adds or moves it" {
+  set_time_limit(5m)
+  (id, plant) = each(("b8", "b8"), ("b1", "Ulm"))
+  with_server(() => {
+    german = set_up()
+    american = hire("us", "clerk")
+    statuses = simulate(
+      only: [],
+      () => tasks.all(
+        () => save(american, id, "\{\"plant\":\"{plant}\"}").status(),
+        () => save(german, id, `{"plant":"Kiel","cost":5}`).status(),
+      ),
+    )
+
+    expect statuses is (200 | 403, 200) and plant_of(id, german) == "Kiel"
   })
 }

@@ -115,12 +115,13 @@ test "a region's own writes tell it nothing of a field that no allowance gives i
       () => save_both(german, "\{\"{field}\":{second}}", `{"plant":null}`),
     )
 
-    // It guesses the value, gives each batch a group of its own, and then has one deleted.
+    // It guesses the value. Then each batch gets a group of its own, and one is deleted.
     for guess in [first, second, "null"] {
       expect save(clerk, "b1", "\{\"{field}\":{guess}}").status() == 403
     }
 
-    expect save_both(clerk, `{"plant":"b1"}`, `{"plant":"b2"}`).status() == 200
+    expect save(clerk, "b1", `{"plant":"b1"}`).status() == if region == "us" { 403 } else { 200 }
+    expect save_both(hire("fr", "clerk"), `{"plant":"b1"}`, `{"plant":"b2"}`).status() == 200
     by_plant =
       `{"from":"batch","columns":[{"field":"batch.plant"},{"total":"sum","field":"batch.cost"}]}`
     reports = probes(field, first) + [by_plant]
