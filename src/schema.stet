@@ -11,8 +11,16 @@ pub data Field { kind: Kind, kept_in: Region, read_in: List<Region> }
   where read_in.has(kept_in), "must have its kept_in among its read_in"
 
 // Lets the regions in `read_in` learn the number of records, and the sum of each field in `sum`,
-// for each combination of the values of the fields in `by`.
-pub data Allowance { read_in: List<Region>, sum: List<Name> = [], by: List<Name> = [] }
+// for each combination of the values of the fields in `by`. The records that share one are a
+// *group*, which is *small* for a field if some hold a value there, but fewer than `min_group`.
+pub data Allowance {
+  read_in: List<Region>,
+  sum: List<Name> = [],
+  by: List<Name> = [],
+  min_group: GroupSize = 3,
+}
+
+pub type GroupSize = Int where 1 <= it <= 1_000_000
 
 pub data RecordType { fields: Map<Name, Field>, totals: List<Allowance> = [] }
 pub RecordType is Json

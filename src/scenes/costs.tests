@@ -1,6 +1,6 @@
 // The US may have totals of Germany's costs, and tries to get at single ones.
 import tasks
-import server/scenarios { TestClient }
+import server/scenarios { TestClient, kill, start }
 import ./company { admin, hire, save, with_server }
 
 with scenarios
@@ -30,6 +30,26 @@ fn set_up() -> TestClient {
   ]
   expect saves.all(reply => reply.status() == 200)
   german
+}
+
+// The folders in which the last build without `min_group` saved that set-up and the report `costs`,
+// less their padding.
+const old_data = embed "before_min_group/"
+
+fn start_on_old_data() {
+  kill()
+  for (file, contents) in old_data { scenarios.write_file("data/{file}", contents) }
+  start([])
+}
+
+test "an allowance that was saved without a min_group has one of 3" {
+  with_server(() => {
+    start_on_old_data()
+    expect admin().get("/types/batch").json_at("totals")
+      == `[{"read_in":["us"],"sum":["cost"],"by":["plant"],"min_group":3}]`
+    expect hire("de", "analyst").get("/reports/costs/results").json_at("rows")
+      == `[["Kiel",7],["Ulm",70]]`
+  })
 }
 
 test "a clerk can't delete a record that has a field which their region may not read" {

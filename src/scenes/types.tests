@@ -1,4 +1,4 @@
-import server/scenarios { anonymous }
+import server/scenarios { Reply, anonymous }
 import ./company { admin, batch_type, define_batch, hire, with_server }
 
 with scenarios
@@ -54,5 +54,25 @@ test "a field's readers can change, but not its name, kind or home" {
 
     expect admin().put("/types/batch", batch_type.replace(`["de", "fr"]`, `["de"]`)).status() == 200
     expect admin().get("/types/batch").json_at("fields.scrapped.read_in") == `["de"]`
+  })
+}
+
+fn define_with_min_group(sent: Str) -> Reply {
+  admin().put("/types/batch", batch_type.replace(`"sum":`, "\"min_group\": {sent}, \"sum\":"))
+}
+
+test "an allowance's min_group is a whole number from 1 to a million, and 3 if it's left out" {
+  with_server(() => {
+    define_batch()
+    for sent in ["0", "-1", "2.5", "1000001", `"3"`, "null"] {
+      refusal = define_with_min_group(sent)
+      expect refusal.status() == 400 and refusal.text_at("field") == "totals[0].min_group"
+    }
+
+    expect admin().get("/types/batch").int_at("totals.0.min_group") == 3
+    for size in [1, 1_000_000] {
+      expect define_with_min_group("{size}").status() == 200
+      expect admin().get("/types/batch").int_at("totals.0.min_group") == size
+    }
   })
 }

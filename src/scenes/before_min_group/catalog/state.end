@@ -1,0 +1,2 @@
+
+738597546 3009 12 2 2284

@@ -1,0 +1,2 @@
+
+776298540 2089 7 2 1656

@@ -1,0 +1,2 @@
+
+2672918090 2325 7 2 1656
