@@ -1,6 +1,6 @@
 // The US may have totals of Germany's costs, and tries to get at single ones.
 import tasks
-import server/scenarios { TestClient, kill, start }
+import server/scenarios { Reply, TestClient, kill, start }
 import ./company { admin, hire, save, with_server }
 
 with scenarios
@@ -32,6 +32,19 @@ fn set_up() -> TestClient {
   german
 }
 
+const plant_and_cost = `[{"field":"batch.plant"},{"total":"sum","field":"batch.cost"}]`
+const cost_alone = `[{"total":"sum","field":"batch.cost"}]`
+
+fn run(analyst: TestClient, columns: Str, filter: Str = "") -> Reply {
+  report = "\{\"from\":\"batch\",\"where\":[{filter}],\"columns\":{columns}}"
+  expect analyst.put("/reports/costs", report).status() == 204
+  analyst.get("/reports/costs/results")
+}
+
+fn is_refused(reply: Reply, code: Str, field: Str) -> Bool {
+  reply.status() == 403 and reply.text_at("error") == code and reply.text_at("field") == field
+}
+
 // The folders in which the last build without `min_group` saved that set-up and the report `costs`,
 // less their padding.
 const old_data = embed "before_min_group/"
@@ -56,8 +69,7 @@ test "a clerk can't delete a record that has a field which their region may not 
   with_server(() => {
     german = set_up()
     refusal = hire("us", "clerk").delete("/types/batch/records/{each("b1", "no-such-record")}")
-    expect refusal.status() == 403 and refusal.text_at("error") == "restricted"
-    expect refusal.text_at("field") == "batch.cost"
+    expect is_refused(refusal, "restricted", "batch.cost")
     expect german.get("/types/batch/records/b1").int_at("fields.cost") == 10
   })
 }
@@ -69,8 +81,7 @@ test "a clerk can't move a record to another of their allowance's groups" {
     added = `{"id":"b8","fields":{"plant":"Ulm"}}`
     moved = "\{\"id\":\"b1\",\"fields\":\{\"plant\":{each(`"b1"`, "null")}}}"
     refusal = american.post("/types/batch/records", "\{\"records\":[{added},{moved}]}")
-    expect refusal.status() == 403 and refusal.text_at("error") == "restricted"
-    expect refusal.text_at("field") == "batch.plant"
+    expect is_refused(refusal, "restricted", "batch.plant")
     expect german.get("/types/batch/records/b8").status() == 404
     expect plant_of("b1", german) == "Ulm"
   })
@@ -131,5 +142,13 @@ test "a clerk can't regroup a record by racing another who adds or moves it" {
     )
 
     expect statuses is (200 | 403, 200) and plant_of(id, german) == "Kiel"
+  })
+}
+
+test "a total that has a small group in it is refused" {
+  with_server(() => {
+    _ = set_up()
+    refusal = run(hire("us", "analyst"), each(plant_and_cost, cost_alone))
+    expect is_refused(refusal, "group_too_small", "batch.cost") and not refusal.contains("Kiel")
   })
 }
