@@ -6,7 +6,7 @@ import ./cells
 import ./names { Name, Region }
 import ./query { Query }
 import ./report { Comparison, Condition, Join, Output, Report, Total }
-import ./schema { Allowance, Field, Kind, RecordType }
+import ./schema { Allowance, Field, GroupSize, Kind, RecordType }
 import ./shard { Part, Shard }
 import ./snapshot { Snapshot }
 import ./values { Value }
@@ -69,7 +69,7 @@ fn any_type(edit rng: Rng) -> RecordType {
   for _ in 0..rng.below(3) {
     sum = some_of(edit rng, ["n", "m"], 2)
     by = some_of(edit rng, field_names, 1 + rng.below(3)).filter(name => not sum.has(name))
-    totals.push(Allowance { read_in: some_of(edit rng, regions, 3), sum, by })
+    totals.push(Allowance { read_in: some_of(edit rng, regions, 3), sum, by, min_group: 1 })
   }
 
   RecordType { fields, totals }
@@ -99,6 +99,7 @@ fn any_output(edit rng: Rng, aliases: [Name]) -> Output {
   }
 }
 
+// Its allowances have no smallest group, so whether a report runs doesn't depend on the records.
 pub fn any_example(edit rng: Rng) -> Example {
   var types = Map<Name, RecordType>(), records = Map<Name, List<Record>>()
   for name in type_names {
@@ -136,6 +137,30 @@ pub fn any_example(edit rng: Rng) -> Example {
     constants,
   }
 }
+
+// Has more allowances, most with a smallest group, and repeats records so that some groups reach it.
+pub fn any_example_with_min_groups(edit rng: Rng) -> Example {
+  var example = any_example(edit rng)
+  for _, edit record_type in example.types {
+    for _ in 0..=rng.below(2) {
+      sum = some_of(edit rng, ["n", "m"], 3)
+      by = some_of(edit rng, field_names, 3).filter(name => not sum.has(name))
+      record_type.totals.push(Allowance { read_in: regions, sum, by })
+    }
+
+    for edit allowance in record_type.totals { allowance.min_group = pick(edit rng, group_sizes) }
+  }
+
+  for _, edit records in example.records {
+    for record in copy records {
+      for _ in 0..rng.below(3) { records.push(record) }
+    }
+  }
+
+  example
+}
+
+const group_sizes: List<GroupSize> = [1, 2, 2, 2, 3, 3]
 
 pub fn Example.query(self) -> Query { query.resolve(@report, name => @types.get(name)) }
 

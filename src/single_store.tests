@@ -11,7 +11,7 @@ fn field(joined: Joined, reference: Str) -> Int? {
   joined[alias][name else panic("a reference has a dot")]
 }
 
-fn holds(value: Int?, op: Comparison, constant: Int?) -> Bool {
+pub fn holds(value: Int?, op: Comparison, constant: Int?) -> Bool {
   b = constant else return (value is none) == (op is :equal)
   a = value else return false
   match op {
