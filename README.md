@@ -88,7 +88,8 @@ If an allowance names a field that one of its regions may not read, that region'
 `by` fields only when they add a record. A write that changes, fills or empties one later gets 403
 `restricted`. Sending the present value again is fine.
 
-In a plan, a `scan` reads and filters fields where they're kept. A `tally` counts and sums a type's
+In a plan, a `scan` reads and filters fields where they're kept. A `check` looks for an allowance's
+small groups, in a region that may read the sum and all of `by`, and sends on only its `verdict`. A `tally` counts and sums a type's
 records in a region that may read all it needs, and a field's `min` or `max` is taken from a tally of
 its own. Then `join`, and `total` or `list`, run in the caller's region. `transfers` lists what crosses
 each border.

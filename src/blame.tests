@@ -62,13 +62,17 @@ fn is_in_the_way(refusal: Refusal, has_totals: Bool, reader: Region) -> Bool {
 
 test "the field that a refusal names is in the way" {
   set_time_limit(120s)
-  allows_everything = each(false, true)  // Then only fields that can't meet are refused.
+
+  // If everything is allowed, only fields that can't meet are refused.
+  (allows_everything, min_group) = each((false, 1), (true, 1), (true, 3))
   for seed in 0..4_000 {
     var rng = random.new(u64(seed))
     var asked = any_example(edit rng).query()
     if allows_everything {
       for edit source in asked.sources {
-        source.allowances = [Allowance { read_in: regions, sum: field_names, by: field_names }]
+        source.allowances = [
+          Allowance { read_in: regions, sum: field_names, by: field_names, min_group },
+        ]
       }
     }
 

@@ -138,7 +138,8 @@ pub fn any_example(edit rng: Rng) -> Example {
   }
 }
 
-// Has more allowances, most with a smallest group, and repeats records so that some groups reach it.
+// Has more allowances, most with a smallest group, and repeats records so that some groups reach
+// it.
 pub fn any_example_with_min_groups(edit rng: Rng) -> Example {
   var example = any_example(edit rng)
   for _, edit record_type in example.types {

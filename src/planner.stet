@@ -6,19 +6,26 @@
 // joined and totaled there. So two fields that may never meet can still be summed in one report.
 //
 // A field's least and greatest get a tally of their own, which is broken down by that field too.
+//
+// Before any of that, a sum that the reader may not read is *checked* for small groups, in a region
+// that may read it. Only the verdict goes to the reader.
 import ./names { Name, Region }
-import ./policy { is_permitted, may_read, reads_filters, uses_field }
+import ./policy { allows_sum, is_permitted, may_read, needs_check, reads_filters, uses_field }
 import ./query { Filter, Query, Source, Used }
+import ./schema { Allowance }
 
-// Only `plan` makes one, so no report runs without passing the policy. `tallies` has a list for
-// each of the query's sources, and `extreme_tallies` for each extreme of each source.
+// Only `plan` makes one, so no report runs without passing the policy. `checks` and `tallies` have
+// a list for each of the query's sources, and `extreme_tallies` for each extreme of each source.
 pub type Plan {
   pub readonly query: Query,
   pub readonly reader: Region,
+  pub readonly checks: List<List<Check>>,
   pub readonly tallies: List<List<Tally>>,
   pub readonly extreme_tallies: List<List<List<Tally>>>,
 }
   claim every source in @query.sources { is_permitted(source, @query.has_totals, @reader) }
+  claim @checks.size == @query.sources.size
+  claim every index, source in @query.sources { check_all_of(@checks[index], source, @reader) }
   claim @tallies.size == @query.sources.size
   claim every index, source in @query.sources { do_all_of(@tallies[index], source) }
   claim every tallies in @tallies {
@@ -29,13 +36,18 @@ pub type Plan {
 
 pub data Tally { region: Region, scans: List<Scan>, sums: List<Used> }
 
+// Finds which of the tally's sums have a small group among the allowance's. The tally stays where
+// it's made.
+pub data Check { allowance: Allowance, tally: Tally }
+
 // Sends on the `carried` fields of the records that pass the filters.
 pub data Scan { region: Region, filters: List<Filter>, carried: List<Used> }
 
 pub data Refusal { source: Source, used: Used, reason: Reason }
 
 // With `cannot_meet`, the reader may have the totals, but no region may read all of these fields.
-pub type Reason = restricted | cannot_meet(List<Name>)
+// With `cannot_check`, none may read a sum together with all of any covering allowance's `by`.
+pub type Reason = restricted | cannot_meet(List<Name>) | cannot_check
 
 // A scan reads only its own region's folder, and sends only what `destination` may read. Which
 // records it sends gives away its filters' fields, so those count too.
@@ -95,6 +107,46 @@ pub spec fn find_extremes_of(tallies: [List<Tally>], source: Source) -> Bool {
   }
 }
 
+// The allowance permits the sum, and some region may read all that its check needs.
+pub spec fn is_checkable(allowance: Allowance, source: Source, sum: Used, reader: Region) -> Bool {
+  allows_sum(allowance, source, sum, reader) and any region in sum.field.read_in {
+    reads_breakdown(region, source.grouped_for(allowance, []))
+  }
+}
+
+// A check goes by all of its allowance's `by`, in a region that may read them and its sums. That's
+// never the reader's, which may not read those sums.
+pub spec fn is_check_of(check: Check, source: Source, reader: Region) -> Bool {
+  source.allowances.has(check.allowance)
+    and stays_home(check.tally)
+    and is_fed(check.tally, source.grouped_for(check.allowance, []))
+    and every sum in check.tally.sums {
+      needs_check(source, sum, reader) and is_checkable(check.allowance, source, sum, reader)
+    }
+}
+
+spec fn is_checked(checks: [Check], allowance: Allowance, sum: Used) -> Bool {
+  any check in checks { check.allowance == allowance and check.tally.sums.has(sum) }
+}
+
+// Each sum that needs it is checked under every allowance that could let it out.
+pub spec fn check_all_of(checks: [Check], source: Source, reader: Region) -> Bool {
+  (every check in checks { is_check_of(check, source, reader) }) and every sum in source.sums {
+    every allowance in source.allowances {
+      if needs_check(source, sum, reader) and is_checkable(allowance, source, sum, reader) {
+        is_checked(checks, allowance, sum)
+      }
+    }
+  }
+}
+
+spec fn cannot_check(source: Source, reader: Region) -> Bool {
+  any sum in source.sums {
+    needs_check(source, sum, reader)
+      and every allowance in source.allowances { not is_checkable(allowance, source, sum, reader) }
+  }
+}
+
 // No one region may read all that one of the source's totals needs.
 spec fn cannot_meet(source: Source) -> Bool {
   (every region: Region { not reads_breakdown(region, source) })
@@ -128,9 +180,15 @@ pub fn plan(query: Query, reader: Region) -> Plan fails Refusal {
   // Wherever its fields are kept, a report has a plan for a region that may read them all.
   claim if every source in query.sources { reads_all(reader, source) } { succeeds }
 
-  // An allowed total is only refused if there's nowhere to work it out.
+  // An allowed total is only refused if there's nowhere to work it out, or to check its groups.
   claim if fails refusal {
-    not is_permitted(refusal.source, query.has_totals, reader) or cannot_meet(refusal.source)
+    not is_permitted(refusal.source, query.has_totals, reader)
+      or cannot_meet(refusal.source)
+      or cannot_check(refusal.source, reader)
+  }
+
+  claim if succeeds {
+    every source in query.sources { not cannot_check(source, reader) }
   }
 
   // Whichever the reason, the field that gets the blame is a hidden one that the report uses.
@@ -150,7 +208,59 @@ pub fn plan(query: Query, reader: Region) -> Plan fails Refusal {
     extreme_tallies.push(extreme_tallies_for(source, reader))
   }
 
-  Plan { query, reader, tallies, extreme_tallies }
+  var checks = List<List<Check>>()
+  for source in query.sources { checks.push(checks_for(source, reader)) }
+  Plan { query, reader, checks, tallies, extreme_tallies }
+}
+
+fn checks_for(source: Source, reader: Region) -> List<Check> fails Refusal {
+  claim if succeeds { check_all_of(result, source, reader) }
+  claim fails == cannot_check(source, reader)
+  claim if fails refusal { refusal.source == source and is_to_blame(refusal, reader) }
+
+  sums = policy.sums_to_check(source, reader)
+  if sums.is_empty() { return [] }
+
+  var checks = List<Check>()
+  for allowance in source.allowances {
+    checks.append(checks_under(allowance, source, sums, reader))
+  }
+
+  for sum in sums {
+    if not checks.any(check => check.tally.sums.has(sum)) {
+      fail Refusal { source, used: sum, reason: :cannot_check }
+    }
+  }
+
+  checks
+}
+
+fn checks_under(allowance: Allowance, source: Source, sums: [Used], reader: Region) -> List<Check> {
+  checkable = checkable_sums(allowance, source, sums, reader)
+  if checkable.is_empty() { return [] }
+  tallies = tallies_for(source.grouped_for(allowance, checkable), reader) catch _ {
+    panic("some region may read each of these sums with the allowance's groups")
+  }
+
+  tallies.map(tally => Check { allowance, tally })
+}
+
+// Those of `sums` that the allowance permits, and that some region may read with all of its `by`.
+fn checkable_sums(
+  allowance: Allowance,
+  source: Source,
+  sums: [Used],
+  reader: Region,
+) -> List<Used> {
+  claim every sum: Used {
+    result.has(sum) == (sums.has(sum) and is_checkable(allowance, source, sum, reader))
+  }
+
+  breakdown = source.filters.map(filter => filter.used) + source.grouped_for(allowance, []).keys
+  sums.filter(sum => {
+    policy.covers_sum(allowance, source, sum, reader)
+      and sum.field.read_in.any(region => breakdown.all(used => used.field.read_in.has(region)))
+  })
 }
 
 fn extreme_tallies_for(source: Source, reader: Region) -> List<List<Tally>> fails Refusal {

@@ -37,3 +37,27 @@ test "an allowed total is refused if no region may work it out" {
     and refusal.used.name == "hours"
     and refusal.reason == :cannot_meet(["alloy", "hours"])
 }
+
+fn with_min_groups(take asked: Query, bys: [List<Name>]) -> Query {
+  asked.sources[0].allowances =
+    bys.map(by => Allowance { read_in: ["us"], sum: ["cost", "hours"], by })
+  asked
+}
+
+test "each hidden sum is checked where it may meet an allowance's `by`" {
+  both = on_batches(["sum(batch.cost)", "sum(batch.hours)"])
+  checks = plan(with_min_groups(both, [["alloy"], ["plant"]]), "us").checks[0]
+  expect checks.map(
+    check => "{check.tally.sums[0].name} by {check.allowance.by[0]} in {check.tally.region}"
+  ) == ["cost by alloy in de", "cost by plant in de", "hours by plant in fr"]
+
+  expect plan(with_min_groups(both, [["alloy"]]), "us") fails refusal
+    and refusal.used.name == "hours"
+    and refusal.reason is :cannot_check
+}
+
+test "a count, or a sum that the reader may read, has no check" {
+  var asked = on_batches(["count", "sum(batch.cost)"], ["batch.alloy"])
+  asked.sources[0].sums[0].field.read_in.push("us")
+  expect plan(with_min_groups(asked, [["alloy"]]), "us").checks == [[]]
+}

@@ -143,3 +143,33 @@ fn cover_open_totals(covering: [Allowance], source: Source, reader: Region) -> B
         or covering.any(allowance => allowance.sum.has(sum.name))
     )
 }
+
+// The allowance permits this one of the source's sums, if its groups are large enough.
+pub spec fn allows_sum(allowance: Allowance, source: Source, sum: Used, reader: Region) -> Bool {
+  allows_breakdown(allowance, source, reader) and allowance.sum.has(sum.name)
+}
+
+pub fn covers_sum(allowance: Allowance, source: Source, sum: Used, reader: Region) -> Bool {
+  claim result == allows_sum(allowance, source, sum, reader)
+
+  allowance.sum.has(sum.name)
+    and covers_open_fields(allowance, source, reader)
+    and source.filters.all(filter => allowance.by.has(filter.used.name))
+}
+
+pub spec fn needs_check(source: Source, sum: Used, reader: Region) -> Bool {
+  source.sums.has(sum) and not may_read(reader, sum) and every allowance in source.allowances {
+    if allows_sum(allowance, source, sum, reader) { allowance.min_group > 1 }
+  }
+}
+
+// The sums that `reader` may only have once an allowance is found to have no small group.
+pub fn sums_to_check(source: Source, reader: Region) -> List<Used> {
+  claim every sum: Used { result.has(sum) == needs_check(source, sum, reader) }
+
+  source.sums.filter(sum => {
+    not sum.field.read_in.has(reader) and not source.allowances.any(allowance => {
+      allowance.min_group == 1 and covers_sum(allowance, source, sum, reader)
+    })
+  })
+}

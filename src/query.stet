@@ -11,10 +11,11 @@ pub data Query { sources: List<Source>, columns: List<Column>, has_totals: Bool 
 
 // One type's part in a report. `keys` are the fields whose own values the rest of the report needs,
 // since it shows them, groups by them or joins on them. It takes the least or greatest of
-// `extremes`.
+// `extremes`. `fields` has all of the type's, whether or not the report uses them.
 pub data Source {
   alias: Name,
   type_name: Name,
+  fields: List<Used>,
   allowances: List<Allowance>,
   filters: List<Filter> = [],
   keys: List<Used> = [],
@@ -29,7 +30,19 @@ pub fn Source.split_by(self, extreme: Used) -> Source {
   Source { ..self, keys: @keys + [extreme], sums: [], extremes: [] }
 }
 
+// The same records in an allowance's own groups, which go by all of its `by`.
+pub fn Source.grouped_for(self, allowance: Allowance, sums: [Used]) -> Source {
+  keys = @fields.filter(used => allowance.by.has(used.name))
+  Source { alias: @alias, type_name: @type_name, fields: [], allowances: [], filters: @filters, keys, sums }
+}
+
 pub data Used { name: Name, field: Field }
+
+fn fields_of(record_type: RecordType) -> List<Used> {
+  claim lists_fields_of(result, record_type)
+
+  record_type.fields.map((name, field) => Used { name, field })
+}
 
 // `position` is the filter's place among all of the report's.
 pub data Filter { used: Used, op: Comparison, position: Size }
@@ -137,7 +150,11 @@ type Scope { sources: List<Source> = [], fields: List<Map<Name, Field>> = [] }
 fn Scope.add_source(edit self, path: Str, alias: Name, type_name: Name, found: RecordType?) {
   claim if succeeds {
     found is some(record_type)
-      and @sources == old @sources + [Source { alias, type_name, allowances: record_type.totals }]
+      and @sources.last() is some(added)
+      and lists_fields_of(added.fields, record_type)
+      and @sources
+        == old @sources
+          + [Source { alias, type_name, fields: added.fields, allowances: record_type.totals }]
       and identical(@fields, old @fields + [record_type.fields])
   }
 
@@ -146,7 +163,8 @@ fn Scope.add_source(edit self, path: Str, alias: Name, type_name: Name, found: R
     fail problems.invalid(path, "The name {alias} is taken, so give this another with \"as\".")
   }
 
-  @sources.push(Source { alias, type_name, allowances: record_type.totals })
+  fields = fields_of(record_type)
+  @sources.push(Source { alias, type_name, fields, allowances: record_type.totals })
   @fields.push(record_type.fields)
 }
 
@@ -158,6 +176,7 @@ fn Scope.add_join(edit self, path: Str, join: Join, found: RecordType?) {
       and @sources.last() is some(added)
       and added.alias == join.source_alias()
       and added.type_name == join.type_name
+      and lists_fields_of(added.fields, record_type)
       and added.allowances == record_type.totals
       and added.filters.is_empty()
       and added.sums.is_empty()

@@ -99,11 +99,20 @@ spec fn Source.uses_no_more_than(self, report: Report) -> Bool {
 }
 
 pub spec fn Source.is_defined_by(self, record_type: RecordType) -> Bool {
-  @allowances == record_type.totals and @has_only(record_type.fields)
+  lists_fields_of(@fields, record_type)
+    and @allowances == record_type.totals
+    and @has_only(record_type.fields)
+}
+
+spec fn lists_fields_of(fields: [Used], record_type: RecordType) -> Bool {
+  opaque
+  (every used in fields { record_type.fields.get(used.name) == used.field })
+    and every name, field in record_type.fields { fields.has(Used { name, field }) }
 }
 
 spec fn Scope.has_type(self, at: Size, record_type: RecordType) -> Bool {
   at < @sources.size
+    and lists_fields_of(@sources[at].fields, record_type)
     and @sources[at].allowances == record_type.totals
     and identical(@fields[at], record_type.fields)
 }

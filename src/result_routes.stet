@@ -114,6 +114,10 @@ fn explain(refusal: Refusal, has_totals: Bool, reader: Region) -> Text {
     return "No one region may read all of {Set.of(fields).keys().join(", ")} to work out the total."
   }
 
+  if refusal.reason is :cannot_check {
+    return "No one region may read it and all of an allowance's `by`, to look for small groups."
+  }
+
   if source.keys.has(refusal.used) { return "The report shows it, groups by it or joins on it." }
   if source.extremes.has(refusal.used) { return "The report takes its least or greatest." }
   if not has_totals { return "The report's rows are filtered by it." }

@@ -2,7 +2,7 @@
 // from definitions alone, and has no values or counts, so showing it gives nothing away.
 import json { Json }
 import ./names { Region }
-import ./planner { Plan, Scan }
+import ./planner { Check, Plan, Scan }
 import ./query { Source, Used }
 
 pub data PlanView is Json { steps: List<Step> = [], transfers: List<Transfer> = [] }
@@ -18,7 +18,7 @@ pub data Step {
   sums: List<Text> = [],
 }
 
-pub type Action = scan | tally | join | total | list
+pub type Action = scan | check | tally | join | total | list
 
 // The output of `step`. `allowed_totals` are those of its fields that `to` may not read, which only
 // an allowance lets it have in totals.
@@ -33,11 +33,16 @@ pub data Transfer {
   allowed_totals: List<Text> = [],
 }
 
-// Records have their ids, and totals have their counts.
-pub type Cargo = records | totals
+// Records have their ids, and totals have their counts. A verdict only says which of a check's sums
+// have a small group.
+pub type Cargo = records | totals | verdict
 
 pub fn describe(plan: Plan) -> PlanView {
-  var view = PlanView {}, so_far = List<Int>()
+  var view = PlanView {}, verdicts = List<Int>(), so_far = List<Int>()
+  for index, source in plan.query.sources {
+    for check in plan.checks[index] { verdicts.push(view.add_check(source, check, plan.reader)) }
+  }
+
   for index, source in plan.query.sources {
     for tally in plan.tallies[index] { so_far.push(view.add_tally(source, tally, plan.reader)) }
     for at, extreme in source.extremes {
@@ -65,16 +70,27 @@ pub fn describe(plan: Plan) -> PlanView {
   }
 
   action: Action = if plan.query.has_totals { :total } else { :list }
-  _ = view.add(Step { step: view.next(), action, region: plan.reader, inputs: so_far })
+  _ = view.add(Step { step: view.next(), action, region: plan.reader, inputs: verdicts + so_far })
   view
 }
 
-fn PlanView.add_tally(edit self, source: Source, tally: planner.Tally, reader: Region) -> Int {
-  var inputs = List<Int>()
-  for scan in tally.scans { inputs.push(@add_scan(source, scan, tally.region)) }
+fn PlanView.add_check(edit self, source: Source, check: Check, reader: Region) -> Int {
+  grouped = source.grouped_for(check.allowance, check.tally.sums)
+  step = @add_with_scans(:check, grouped, check.tally)
+  @transfers.push(Transfer {
+    step,
+    from: check.tally.region,
+    to: reader,
+    carries: :verdict,
+    filtered_by: [],
+    fields: [],
+  })
 
-  (fields, sums) = (named(source, source.keys), named(source, tally.sums))
-  step = @add(Step { step: @next(), action: :tally, region: tally.region, inputs, fields, sums })
+  step
+}
+
+fn PlanView.add_tally(edit self, source: Source, tally: planner.Tally, reader: Region) -> Int {
+  step = @add_with_scans(:tally, source, tally)
   if tally.region != reader {
     filtered = source.filters.map(filter => filter.used)
     hidden = (filtered + tally.sums).filter(used => not used.field.read_in.has(reader))
@@ -84,13 +100,21 @@ fn PlanView.add_tally(edit self, source: Source, tally: planner.Tally, reader: R
       to: reader,
       carries: :totals,
       filtered_by: named(source, filtered),
-      fields,
-      sums,
+      fields: named(source, source.keys),
+      sums: named(source, tally.sums),
       allowed_totals: named(source, hidden),
     })
   }
 
   step
+}
+
+fn PlanView.add_with_scans(edit self, action: Action, source: Source, tally: planner.Tally) -> Int {
+  var inputs = List<Int>()
+  for scan in tally.scans { inputs.push(@add_scan(source, scan, tally.region)) }
+
+  (fields, sums) = (named(source, source.keys), named(source, tally.sums))
+  @add(Step { step: @next(), action, region: tally.region, inputs, fields, sums })
 }
 
 fn PlanView.add_scan(edit self, source: Source, scan: Scan, to: Region) -> Int {

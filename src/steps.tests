@@ -1,5 +1,5 @@
 import random
-import ./examples { any_example, regions }
+import ./examples { any_example, any_example_with_min_groups, regions }
 import ./samples { on_batches, plants }
 
 test "a plan shows each step's region, and what crosses each border" {
@@ -44,12 +44,36 @@ test "a field's greatest has a tally of its own, so the sums aren't broken down 
   expect view.steps.last()?.inputs == tallies.map(step => step.step)
 }
 
+test "a check comes first, goes by all of its allowance's `by`, and sends only its verdict" {
+  var asked = on_batches(["sum(batch.cost)"])
+  asked.sources[0].allowances[0].min_group = 3
+  view = describe(planner.plan(asked, "us"))
+  expect view.steps.map(
+    step => "{step.action.name} {step.region} {step.inputs} {step.fields.join("+")}"
+  )
+    == [
+      "scan us [] batch.plant",
+      "scan de [] batch.scrapped+batch.cost",
+      "check de [1, 2] batch.plant+batch.scrapped",
+      "scan de [] batch.cost",
+      "tally de [4] ",
+      "total us [3, 5] ",
+    ]
+  expect view.transfers.map(each => (each.step, each.to, each.carries))
+    == [(1, "de", :records), (3, "us", :verdict), (5, "us", :totals)]
+}
+
 // This reads a plan as an auditor would, with only the types' definitions beside it.
 test "no step handles a field that its region may not read, and every crossing is listed" (
   seed: u64,
 ) {
   var rng = random.new(seed)
-  example = any_example(edit rng)
+  example = if each(false, true) {
+    any_example_with_min_groups(edit rng)
+  } else {
+    any_example(edit rng)
+  }
+
   asked = example.query()
   var read_in = Map<Text, List<Region>>()
   for source in asked.sources {

@@ -21,7 +21,7 @@ pub fn hire(region: Str, role: Str) -> TestClient {
 }
 
 // The alloy and the cost stay in Germany, the hours stay in France, and the US may have some
-// totals.
+// totals, however few batches are in them.
 pub const batch_type = """
   \{"fields": \{
     "plant":    \{"kind": "text",    "kept_in": "us", "read_in": ["de", "fr", "us"]},
@@ -30,7 +30,8 @@ pub const batch_type = """
     "cost":     \{"kind": "number",  "kept_in": "de", "read_in": ["de"]},
     "scrapped": \{"kind": "boolean", "kept_in": "de", "read_in": ["de", "fr"]},
     "hours":    \{"kind": "number",  "kept_in": "fr", "read_in": ["fr"]}},
-   "totals": [\{"read_in": ["us"], "sum": ["cost", "hours"], "by": ["plant", "scrapped"]}]}
+   "totals": [\{"read_in": ["us"], "sum": ["cost", "hours"], "by": ["plant", "scrapped"],
+               "min_group": 1}]}
   """
 
 pub const plant_type = """

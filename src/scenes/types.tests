@@ -58,12 +58,13 @@ test "a field's readers can change, but not its name, kind or home" {
 }
 
 fn define_with_min_group(sent: Str) -> Reply {
-  admin().put("/types/batch", batch_type.replace(`"sum":`, "\"min_group\": {sent}, \"sum\":"))
+  admin().put("/types/batch", batch_type.replace(`"min_group": 1`, "\"min_group\": {sent}"))
 }
 
 test "an allowance's min_group is a whole number from 1 to a million, and 3 if it's left out" {
   with_server(() => {
-    define_batch()
+    left_out = batch_type.replace(`"scrapped"],`, `"scrapped"]`).replace(`"min_group": 1`, "")
+    expect admin().put("/types/batch", left_out).status() == 200
     for sent in ["0", "-1", "2.5", "1000001", `"3"`, "null"] {
       refusal = define_with_min_group(sent)
       expect refusal.status() == 400 and refusal.text_at("field") == "totals[0].min_group"
