@@ -10,7 +10,8 @@ limits src/main.stet
   only src/snapshot may use src/shard.Shard.get
   only src/snapshot, src/tallying may use src/snapshot.Folder.get
   only src/views, src/record_routes may use src/snapshot.Snapshot.read_for
-  only src/results may use src/tallying.groups_of
+  only src/results, src/tallying may use src/tallying.groups_of
+  only src/results may use src/tallying.verdict_of
   only src/result_routes may use src/planner.plan, src/results.run
 
   // A region's folder is only changed as part of a write.

@@ -99,8 +99,8 @@ fn any_output(edit rng: Rng, aliases: [Name]) -> Output {
   }
 }
 
-// Its allowances have no smallest group, so whether a report runs doesn't depend on the records.
-pub fn any_example(edit rng: Rng) -> Example {
+// Without `has_min_groups`, whether its report runs doesn't depend on its records.
+pub fn any_example(edit rng: Rng, has_min_groups: Bool = false) -> Example {
   var types = Map<Name, RecordType>(), records = Map<Name, List<Record>>()
   for name in type_names {
     types[name] = any_type(edit rng)
@@ -130,6 +130,11 @@ pub fn any_example(edit rng: Rng) -> Example {
 
   var columns = List<Output>()
   for _ in 0..=rng.below(3) { columns.push(any_output(edit rng, aliases)) }
+  if has_min_groups {
+    columns.push(Output { total: :sum, field: any_field(edit rng, aliases, ["n", "m"]) })
+    add_min_groups(edit rng, edit types, edit records)
+  }
+
   Example {
     types,
     records,
@@ -138,11 +143,14 @@ pub fn any_example(edit rng: Rng) -> Example {
   }
 }
 
-// Has more allowances, most with a smallest group, and repeats records so that some groups reach
-// it.
-pub fn any_example_with_min_groups(edit rng: Rng) -> Example {
-  var example = any_example(edit rng)
-  for _, edit record_type in example.types {
+// Adds allowances, gives most a smallest group, and nearly repeats records so that some groups
+// reach it.
+fn add_min_groups(
+  edit rng: Rng,
+  edit types: Map<Name, RecordType>,
+  edit by_type: Map<Name, List<Record>>,
+) {
+  for _, edit record_type in types {
     for _ in 0..=rng.below(2) {
       sum = some_of(edit rng, ["n", "m"], 3)
       by = some_of(edit rng, field_names, 3).filter(name => not sum.has(name))
@@ -152,13 +160,15 @@ pub fn any_example_with_min_groups(edit rng: Rng) -> Example {
     for edit allowance in record_type.totals { allowance.min_group = pick(edit rng, group_sizes) }
   }
 
-  for _, edit records in example.records {
+  for _, edit records in by_type {
     for record in copy records {
       for _ in 0..rng.below(3) { records.push(record) }
     }
-  }
 
-  example
+    for edit record in records {
+      if rng.below(8) == 0 { record[pick(edit rng, field_names)] = any_small(edit rng) }
+    }
+  }
 }
 
 const group_sizes: List<GroupSize> = [1, 2, 2, 2, 3, 3]

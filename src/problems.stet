@@ -17,6 +17,12 @@ pub fn restricted(field: Str, message: Str) -> error.Error {
   about(error.forbidden(code: "restricted"), field, message)
 }
 
+// It doesn't say which group, or how small.
+pub fn group_too_small(field: Str) -> error.Error {
+  message = "Too few of a group's records hold a value in {field} for its total to be allowed."
+  about(error.forbidden(code: "group_too_small"), field, message)
+}
+
 pub fn in_use(message: Str) -> error.Error {
   explained(error.conflict(code: "in_use"), [("message", message)])
 }

@@ -33,7 +33,15 @@ pub fn Source.split_by(self, extreme: Used) -> Source {
 // The same records in an allowance's own groups, which go by all of its `by`.
 pub fn Source.grouped_for(self, allowance: Allowance, sums: [Used]) -> Source {
   keys = @fields.filter(used => allowance.by.has(used.name))
-  Source { alias: @alias, type_name: @type_name, fields: [], allowances: [], filters: @filters, keys, sums }
+  Source {
+    alias: @alias,
+    type_name: @type_name,
+    fields: [],
+    allowances: [],
+    filters: @filters,
+    keys,
+    sums,
+  }
 }
 
 pub data Used { name: Name, field: Field }

@@ -1,12 +1,14 @@
-// The steps of a plan that run in the reader's region: joining the sources' groups, and totaling.
+// The steps of a plan that run in the reader's region: weighing the checks' verdicts, joining the
+// sources' groups, and totaling.
 //
 // A joined row pairs one group from each source, and stands for every pairing of their records. So
 // its count is the product of theirs, and a group's sum is repeated for each pairing of the others.
 part results_terms
 
 import error
-import ./names { Name }
-import ./planner { Plan }
+import ./names { Name, Region }
+import ./planner { Check, Plan }
+import ./policy
 import ./problems
 import ./query { Column, Query, Slot, Source }
 import ./snapshot { Snapshot }
@@ -15,10 +17,17 @@ import ./values { Value, are_comparable, is_less, units_in_one }
 
 pub type Row = List<Value>
 
-// Returns the report's rows, sorted by its plain columns from left to right. It fails if the
-// result, or a source's groups or a join on the way to it, has more than `max_rows`.
+// Returns the report's rows, sorted by its plain columns from left to right. It fails if a hidden
+// sum has a small group, or if the result, or a source's groups or a join on the way to it, has
+// more than `max_rows`.
 pub fn run(saved: Snapshot, report_name: Name, plan: Plan, max_rows: Int = 1_000_000) -> List<Row> {
   query = plan.query
+
+  // No tally is sent to the reader until every source has passed.
+  for index, source in query.sources {
+    check_groups(saved, report_name, source, plan.checks[index], plan.reader)
+  }
+
   var groups = List<List<Group>>(), spans = List<List<List<Span>>>(), joined: List<Pairing> = [[]]
   for index, source in query.sources {
     groups.push(tallying.groups_of(saved, report_name, source, plan.tallies[index]))
@@ -41,6 +50,26 @@ pub fn run(saved: Snapshot, report_name: Name, plan: Plan, max_rows: Int = 1_000
   }
 
   rows
+}
+
+// Fails unless each of the source's hidden sums has an allowance under which no group is small.
+fn check_groups(
+  saved: Snapshot,
+  report_name: Name,
+  source: Source,
+  checks: [Check],
+  reader: Region,
+) {
+  var waiting = policy.sums_to_check(source, reader)
+  for check in checks {
+    if not check.tally.sums.any(sum => waiting.has(sum)) { continue }
+    passed = tallying.verdict_of(saved, report_name, source, check)
+    waiting.retain(sum => not passed.has(sum))
+  }
+
+  if waiting.first() is some(sum) {
+    fail problems.group_too_small("{source.type_name}.{sum.name}")
+  }
 }
 
 // The least and the greatest value that a group's records have in one field.

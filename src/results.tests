@@ -5,6 +5,7 @@ import ./planner
 import ./report { Join, Output, Report }
 import ./schema { Field, RecordType }
 import ./single_store
+import ./small_groups
 
 // Returns none if the report is refused.
 fn rows_for(example: Example, reader: Region, max_rows: Int = 1_000) -> List<Row>? {
@@ -38,6 +39,18 @@ test "plenty of the made-up reports are permitted, and plenty refused" {
   var permitted = 0
   for seed in 0..2_000 { permitted += compare_with_single_store(u64(seed)) }
   expect 1_500 < permitted < 4_500
+}
+
+test "a report that passes its checks for small groups has no row dropped or blanked" {
+  set_time_limit(120s)
+  for seed in 0..2_000 {
+    var rng = random.new(u64(seed))
+    example = any_example(edit rng, has_min_groups: true)
+    for reader in regions {
+      if small_groups.answer(example, reader) is not :rows { continue }
+      expect rows_for(example, reader, max_rows: 10_000) == expected_rows(example)
+    }
+  }
 }
 
 test "a result that's too large is refused, and never cut short" (seed: u64) {

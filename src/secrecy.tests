@@ -8,6 +8,7 @@ import ./names { Name, Region }
 import ./planner
 import ./results
 import ./schema { Allowance }
+import ./small_groups
 
 // What an allowance lets out: for each combination of its `by`, the count and then the sums.
 fn allowed_totals(records: [Record], allowance: Allowance) -> Map<List<Int?>, List<Int>> {
@@ -126,4 +127,15 @@ fn look_for_leak_by_writing(seed: u64) {
 test "whatever a region writes, it learns nothing of a field that its allowances don't name" {
   set_time_limit(120s)
   for seed in 0..2_000 { look_for_leak_by_writing(u64(seed)) }
+}
+
+test "nor does a refusal for a small group tell it anything of such a field" {
+  set_time_limit(120s)
+  for seed in 0..2_000 {
+    var rng = random.new(u64(seed))
+    example = any_example(edit rng, has_min_groups: true)
+    reader = pick(edit rng, regions)
+    other = with_other_unnamed_secrets(edit rng, example, reader)
+    expect small_groups.answer(example, reader) == small_groups.answer(other, reader)
+  }
 }

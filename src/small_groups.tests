@@ -1,7 +1,7 @@
 // Checks the smallest group on made-up reports. Its model of the rule works on one list of records,
 // and shares nothing with the code that plans and runs the checks.
 import random
-import ./examples { Example, Record, any_example_with_min_groups, regions }
+import ./examples { Example, Record, any_example, regions }
 import ./names { Name, Region }
 import ./planner
 import ./report { Output }
@@ -123,9 +123,9 @@ fn right_answers(example: Example, reader: Region) -> List<Answer> {
 test "a hidden sum is given exactly when an allowance that permits it has no small group" {
   set_time_limit(120s)
   var given = 0, refused = 0
-  for seed in 0..3_000 {
+  for seed in 0..7_000 {
     var rng = random.new(u64(seed))
-    example = any_example_with_min_groups(edit rng)
+    example = any_example(edit rng, has_min_groups: true)
     for reader in regions {
       found = answer(example, reader)
       expect right_answers(example, reader).has(found)
@@ -153,7 +153,7 @@ test "each hidden value in a sum is mixed with enough others that no row tells a
   set_time_limit(120s)
   for seed in 0..2_000 {
     var rng = random.new(u64(seed))
-    example = any_example_with_min_groups(edit rng)
+    example = any_example(edit rng, has_min_groups: true)
     reader = regions[seed % 3]
     if answer(example, reader) is not :rows { continue }
     for sum in hidden_sums(example, reader) {

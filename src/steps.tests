@@ -1,5 +1,5 @@
 import random
-import ./examples { any_example, any_example_with_min_groups, regions }
+import ./examples { any_example, regions }
 import ./samples { on_batches, plants }
 
 test "a plan shows each step's region, and what crosses each border" {
@@ -68,11 +68,7 @@ test "no step handles a field that its region may not read, and every crossing i
   seed: u64,
 ) {
   var rng = random.new(seed)
-  example = if each(false, true) {
-    any_example_with_min_groups(edit rng)
-  } else {
-    any_example(edit rng)
-  }
+  example = any_example(edit rng, has_min_groups: each(false, true))
 
   asked = example.query()
   var read_in = Map<Text, List<Region>>()

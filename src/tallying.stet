@@ -1,34 +1,70 @@
-// The steps of a plan that come before the reader's region: scans, and the tallies that they feed.
+// The steps of a plan that come before the reader's region: scans, and the tallies and checks that
+// they feed.
 part tallying_terms
 
 import ./cells
 import ./names { Name }
-import ./planner { Scan, Tally, do_all_of, is_fed, stays_home }
+import ./planner { Check, Scan, Tally, do_all_of, is_fed, stays_home }
 import ./query { Filter, Source, Used }
 import ./report { Comparison }
+import ./schema { Allowance }
 import ./snapshot { Folder, Snapshot }
 import ./values { Value, are_comparable, is_less }
 
 // The records that share one combination of a source's keys. `sums` is in the source's order.
 pub data Group { keys: List<Value>, count: Int, sums: List<i128> }
 
+// What a tally adds up for each of its sums: the values, or the number of records that hold one.
+pub type Measure = amounts | holders
+
+fn Measure.of(self, value: Value) -> i128 {
+  claim result == units_of(self, value)
+
+  match (self, value) {
+    (:amounts, :number(units)) => units
+    (:amounts, _) | (:holders, :missing) => 0
+    (:holders, _) => 1
+  }
+}
+
 // Records are scanned this many at a time, so a report holds its groups and not all of their
 // records.
 const batch_size = 1_000
 
-// Runs a source's tallies, and merges what they send to the reader.
+// Returns those of the check's sums that have no small group. That's all that leaves its region.
+pub fn verdict_of(saved: Snapshot, report_name: Name, source: Source, check: Check) -> List<Used> {
+  proved require stays_home(check.tally)
+    and is_fed(check.tally, source.grouped_for(check.allowance, []))
+  claim every sum: Used {
+    result.has(sum)
+      == (check.tally.sums.has(sum)
+        and has_no_small_group(saved, report_name, source, check.allowance, sum))
+  }
+
+  grouped = source.grouped_for(check.allowance, check.tally.sums)
+  groups = groups_of(saved, report_name, grouped, [check.tally], :holders)
+  var passed = List<Used>()
+  for at, sum in grouped.sums {
+    if not groups.any(group => 0 < group.sums[at] < check.allowance.min_group) { passed.push(sum) }
+  }
+
+  passed
+}
+
+// Runs a source's tallies, and merges their groups.
 pub fn groups_of(
   saved: Snapshot,
   report_name: Name,
   source: Source,
   tallies: [Tally],
+  measure: Measure = :amounts,
 ) -> List<Group> {
   proved require do_all_of(tallies, source) and every tally in tallies { stays_home(tally) }
-  spec subject = Subject { saved, report_name, source }
+  spec subject = Subject { saved, report_name, source, measure }
   claim subject.are_groups(result, ids_of(saved, source.type_name))
 
   ids = ids_of(saved, source.type_name)
-  var merged = run_tally(saved, report_name, source, tallies[0], ids)
+  var merged = run_tally(saved, report_name, source, tallies[0], ids, measure)
   spec var summed = tallies[0].sums[..]
   for next in 1..tallies.size {
     // The groups have the totals of the tallies so far, and zeros for the rest.
@@ -37,7 +73,7 @@ pub fn groups_of(
       summed.has(sum) == any i in 0..next { tallies[i].sums.has(sum) }
     }
 
-    more = run_tally(saved, report_name, source, tallies[next], ids)
+    more = run_tally(saved, report_name, source, tallies[next], ids, measure)
     spec before = merged
     add_sums(edit merged, more)
     proof with_tally(subject, before, more, merged, ids, summed, tallies[next].sums)
@@ -84,9 +120,10 @@ fn run_tally(
   source: Source,
   tally: Tally,
   ids: [Text],
+  measure: Measure,
 ) -> Map<List<Value>, Group> {
   proved require stays_home(tally) and is_fed(tally, source)
-  spec subject = Subject { saved, report_name, source }
+  spec subject = Subject { saved, report_name, source, measure }
   claim subject.is_tallied(result, ids, tally.sums)
 
   // A record's values arrive in the order of the scans.
@@ -109,11 +146,11 @@ fn run_tally(
       if arrived is some(record) {
         keys = key_places.map(place => record[place])
         prove every at, sum in source.sums {
-          amount(record, sum_places[at])
-            == if tally.sums.has(sum) { units_of(subject.value(id, sum)) } else { 0 }
+          amount(measure, record, sum_places[at])
+            == if tally.sums.has(sum) { units_of(measure, subject.value(id, sum)) } else { 0 }
         }
 
-        add_record(edit groups, keys, record, sum_places)
+        add_record(edit groups, keys, record, sum_places, measure)
         proof with_record(
           subject,
           before,
@@ -142,25 +179,28 @@ fn add_record(
   keys: List<Value>,
   record: [Value],
   sum_places: [Int?],
+  measure: Measure,
 ) {
   proved require if groups.get(keys) is some(group) { group.sums.size == sum_places.size }
-  claim is_added(old groups, groups, keys, record, sum_places)
+  claim is_added(old groups, groups, keys, record, sum_places, measure)
 
   edit group = groups.get_or_insert_by(keys, () => {
     Group { keys, count: 0, sums: List.filled(sum_places.size, i128(0)) }
   })
 
-  group.add(record, sum_places)
+  group.add(record, sum_places, measure)
 }
 
-fn Group.add(edit self, record: [Value], sum_places: [Int?]) {
+fn Group.add(edit self, record: [Value], sum_places: [Int?], measure: Measure) {
   proved require @sums.size == sum_places.size
   claim @keys == old @keys and @count == old @count + 1 and @sums.size == sum_places.size
-  claim every at, place in sum_places { @sums[at] == (old @sums)[at] + amount(record, place) }
+  claim every at, place in sum_places {
+    @sums[at] == (old @sums)[at] + amount(measure, record, place)
+  }
 
   @count += 1
   for at, place in sum_places {
-    if place is some(found) and record[found] is :number(units) { @sums[at] += units }
+    if place is some(found) { @sums[at] += measure.of(record[found]) }
   }
 }
 

@@ -3,7 +3,12 @@
 part of tallying
 
 // One of a report's sources, and all that's saved, as if it were in one place.
-pub spec data Subject { saved: Snapshot, report_name: Name, source: Source }
+pub spec data Subject {
+  saved: Snapshot,
+  report_name: Name,
+  source: Source,
+  measure: Measure = :amounts,
+}
 
 spec fn Subject.value(self, id: Text, used: Used) -> Value {
   @saved.cell(used.field.kept_in, cells.in_record(@source.type_name, used.name, id))
@@ -32,10 +37,14 @@ spec fn Subject.count(self, ids: [Text], keys: [Value]) -> Int {
 }
 
 spec fn Subject.total(self, ids: [Text], keys: [Value], sum: Used) -> Int {
-  ids.sum(id => if @is_in_group(id, keys) { units_of(@value(id, sum)) } else { 0 })
+  ids.sum(id => if @is_in_group(id, keys) { units_of(@measure, @value(id, sum)) } else { 0 })
 }
 
-spec fn units_of(value: Value) -> Int {
+spec fn units_of(measure: Measure, value: Value) -> Int {
+  if measure is :holders {
+    return if value is :missing { 0 } else { 1 }
+  }
+
   if value is :number(found) { found } else { 0 }
 }
 
@@ -77,7 +86,7 @@ proof fn one_more(subject: Subject, ids: [Text], done: Size) {
       subject.total(ids[..done + 1], keys, sum)
         == subject.total(ids[..done], keys, sum)
           + if subject.is_in_group(ids[done], keys) {
-            units_of(subject.value(ids[done], sum))
+            units_of(subject.measure, subject.value(ids[done], sum))
           } else {
             0
           }
@@ -137,8 +146,12 @@ proof fn scans_add_up(
   }
 }
 
-spec fn amount(record: [Value], place: Int?) -> Int {
-  if place is some(found) and record.get(found) is some(value) { units_of(value) } else { 0 }
+spec fn amount(measure: Measure, record: [Value], place: Int?) -> Int {
+  if place is some(found) and record.get(found) is some(value) {
+    units_of(measure, value)
+  } else {
+    0
+  }
 }
 
 spec fn is_added(
@@ -147,6 +160,7 @@ spec fn is_added(
   keys: List<Value>,
   record: [Value],
   sum_places: [Int?],
+  measure: Measure,
 ) -> Bool {
   (every other: List<Value> { other == keys or after.get(other) == before.get(other) })
     and after.get(keys) is some(group)
@@ -154,11 +168,13 @@ spec fn is_added(
     and match before.get(keys) {
       none => group.keys == keys
         and group.count == 1
-        and every at, place in sum_places { group.sums[at] == amount(record, place) }
+        and every at, place in sum_places { group.sums[at] == amount(measure, record, place) }
       some(was) => group.keys == was.keys
         and group.count == was.count + 1
         and was.sums.size == sum_places.size
-        and every at, place in sum_places { group.sums[at] == was.sums[at] + amount(record, place) }
+        and every at, place in sum_places {
+          group.sums[at] == was.sums[at] + amount(measure, record, place)
+        }
     }
 }
 
@@ -176,11 +192,11 @@ proof fn with_record(
   require done < ids.size, subject.is_tallied(before, ids[..done], sums)
   require subject.meets_all(ids[done], subject.source.filters),
     keys == subject.values(ids[done], subject.source.keys)
-  require is_added(before, after, keys, record, sum_places),
+  require is_added(before, after, keys, record, sum_places, subject.measure),
     sum_places.size == subject.source.sums.size
   require every at, sum in subject.source.sums {
-    amount(record, sum_places[at])
-      == if sums.has(sum) { units_of(subject.value(ids[done], sum)) } else { 0 }
+    amount(subject.measure, record, sum_places[at])
+      == if sums.has(sum) { units_of(subject.measure, subject.value(ids[done], sum)) } else { 0 }
   }
 
   claim subject.is_tallied(after, ids[..done + 1], sums)
@@ -247,4 +263,24 @@ proof fn when_all_are_summed(
   require subject.is_tallied(groups, ids, summed),
     every sum in subject.source.sums { summed.has(sum) }
   claim subject.are_groups(groups.values(), ids)
+}
+
+// How many of a group's records hold a value in this field.
+spec fn Subject.holders(self, ids: [Text], keys: [Value], sum: Used) -> Int {
+  ids.count(id => @is_in_group(id, keys) and @value(id, sum) is not :missing)
+}
+
+// Split by all of the allowance's `by`, the records that pass the source's filters make no group in
+// which some hold a value to sum, but fewer than `min_group`.
+pub spec fn has_no_small_group(
+  saved: Snapshot,
+  report_name: Name,
+  source: Source,
+  allowance: Allowance,
+  sum: Used,
+) -> Bool {
+  subject = Subject { saved, report_name, source: source.grouped_for(allowance, []) }
+  every keys: List<Value> {
+    not (0 < subject.holders(ids_of(saved, source.type_name), keys, sum) < allowance.min_group)
+  }
 }

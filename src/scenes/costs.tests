@@ -45,6 +45,21 @@ fn is_refused(reply: Reply, code: Str, field: Str) -> Bool {
   reply.status() == 403 and reply.text_at("error") == code and reply.text_at("field") == field
 }
 
+fn expect_only_ulm_to_get_out(american: TestClient) {
+  for columns in [cost_alone, plant_and_cost] {
+    refusal = run(american, columns)
+    expect is_refused(refusal, "group_too_small", "batch.cost") and not refusal.contains("Kiel")
+  }
+
+  expect american.get("/reports/costs/plan").status() == 200
+  expect hire("de", "analyst").get("/reports/costs/results").json_at("rows")
+    == `[["Kiel",7],["Ulm",70]]`
+  not_kiel = `{"field":"batch.plant","op":"!=","value":"Kiel"}`
+  expect run(american, plant_and_cost, not_kiel).json_at("rows") == `[["Ulm",70]]`
+  plant_and_count = `[{"field":"batch.plant"},{"total":"count"}]`
+  expect run(american, plant_and_count).json_at("rows") == `[["Kiel",1],["Ulm",3]]`
+}
+
 // The folders in which the last build without `min_group` saved that set-up and the report `costs`,
 // less their padding.
 const old_data = embed "before_min_group/"
@@ -55,13 +70,12 @@ fn start_on_old_data() {
   start([])
 }
 
-test "an allowance that was saved without a min_group has one of 3" {
+test "an allowance that was saved without a min_group has one of 3, which is enforced" {
   with_server(() => {
     start_on_old_data()
     expect admin().get("/types/batch").json_at("totals")
       == `[{"read_in":["us"],"sum":["cost"],"by":["plant"],"min_group":3}]`
-    expect hire("de", "analyst").get("/reports/costs/results").json_at("rows")
-      == `[["Kiel",7],["Ulm",70]]`
+    expect_only_ulm_to_get_out(hire("us", "analyst"))
   })
 }
 
@@ -148,7 +162,77 @@ test "a clerk can't regroup a record by racing another who adds or moves it" {
 test "a total that has a small group in it is refused" {
   with_server(() => {
     _ = set_up()
-    refusal = run(hire("us", "analyst"), each(plant_and_cost, cost_alone))
-    expect is_refused(refusal, "group_too_small", "batch.cost") and not refusal.contains("Kiel")
+    expect_only_ulm_to_get_out(hire("us", "analyst"))
+  })
+}
+
+test "totals get out as their groups fill up, and as the allowances change" {
+  with_server(() => {
+    german = set_up()
+    (clerk, analyst) = (hire("us", "clerk"), hire("us", "analyst"))
+
+    // Only records that hold a cost make a group large enough, and one with none isn't small.
+    for (id, plant) in [("b5", "Kiel"), ("b6", "Kiel"), ("b7", "Reno")] {
+      expect save(clerk, id, "\{\"plant\":\"{plant}\"}").status() == 200
+    }
+
+    expect is_refused(run(analyst, plant_and_cost), "group_too_small", "batch.cost")
+    expect save(german, "b5", `{"cost":0}`).status() == 200
+    expect save(german, "b6", `{"cost":5}`).status() == 200
+    expect run(analyst, plant_and_cost).json_at("rows") == `[["Kiel",12],["Reno",0],["Ulm",70]]`
+
+    expect save(clerk, "b3", `{"plant":"Ulm","line":"C"}`).status() == 200
+    expect save(german, "b7", `{"plant":"Waco"}`).status() == 200
+
+    // The groups go by all of `by`, and any one allowance is enough.
+    by_line = `{"read_in":["us"],"sum":["cost"],"by":["plant","line"]}`
+    ulm = `{"field":"batch.plant","op":"=","value":"Ulm"}`
+    expect define(by_line) == 200
+    expect is_refused(run(analyst, plant_and_cost, ulm), "group_too_small", "batch.cost")
+    for allowances in ["{by_line},{by_plant}", with_min_group(by_line, "1")] {
+      expect define(allowances) == 200
+      expect run(analyst, plant_and_cost, ulm).json_at("rows") == `[["Ulm",70]]`
+    }
+
+    for size in ["0", "2.5"] { expect define(with_min_group(by_line, size)) == 400 }
+
+    expect is_refused(clerk.delete("/types/batch/records/b1"), "restricted", "batch.cost")
+    expect german.delete("/types/batch/records/b7").status() == 204
+    shift = `"shift": {"kind": "text", "kept_in": "fr", "read_in": ["fr"]},`
+    expect define(with_min_group(by_line, "1"), shift) == 200
+    expect is_refused(german.delete("/types/batch/records/b6"), "restricted", "batch.shift")
+    expect admin().delete("/types/batch/records/b6").status() == 204
+    expect admin().get("/types/batch/records/b5").status() == 403
+
+    // No region may read both the cost and the shift, so none could look for small groups.
+    by_shift = `{"read_in":["us"],"sum":["cost"],"by":["shift"]}`
+    expect define(by_shift, shift) == 200
+    expect is_refused(run(analyst, cost_alone), "restricted", "batch.cost")
+    expect is_refused(analyst.get("/reports/costs/plan"), "restricted", "batch.cost")
+    expect define(with_min_group(by_shift, "1"), shift) == 200
+    expect run(analyst, cost_alone).json_at("rows") == "[[77]]"
+  })
+}
+
+fn with_min_group(allowance: Str, size: Str) -> Text {
+  allowance.replace("}", ",\"min_group\":{size}}")
+}
+
+test "a report that runs while a group shrinks gets its whole total, or is refused" {
+  set_time_limit(5m)
+  with_server(() => {
+    german = set_up()
+    analyst = hire("us", "analyst")
+    expect german.delete("/types/batch/records/b4").status() == 204
+    expect run(analyst, cost_alone).json_at("rows") == "[[70]]"
+    (_, reply) = simulate(
+      only: [],
+      () => tasks.all(
+        () => expect save(german, "b1", `{"cost":null}`).status() == 200,
+        () => analyst.get("/reports/costs/results"),
+      ),
+    )
+
+    expect is_refused(reply, "group_too_small", "batch.cost") or reply.json_at("rows") == "[[70]]"
   })
 }

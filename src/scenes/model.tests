@@ -5,9 +5,9 @@ import random { Rng }
 import server/scenarios { TestClient, power_loss, start }
 import ../examples { Example, any_example, as_value, kind_of, regions }
 import ../names { Region }
-import ../planner
 import ../schema { Field, RecordType }
 import ../single_store
+import ../small_groups
 import ./company { admin, hire, with_server }
 
 with scenarios
@@ -72,8 +72,8 @@ fn expected_rows(example: Example) -> Text {
 }
 
 // Another example, whose fields are kept in the same regions as `earlier`'s.
-fn next_example(edit rng: Rng, earlier: Example) -> Example {
-  var next = any_example(edit rng)
+fn next_example(edit rng: Rng, earlier: Example, has_min_groups: Bool) -> Example {
+  var next = any_example(edit rng, has_min_groups)
   for type_name, edit record_type in next.types {
     for name, field in earlier.types[type_name].fields {
       var read_in = copy record_type.fields[name].read_in
@@ -86,9 +86,9 @@ fn next_example(edit rng: Rng, earlier: Example) -> Example {
 }
 
 // Replaces the types, records and report twenty times, and returns how many results it compared.
-fn compare_through_routes(seed: u64) -> Int {
+fn compare_through_routes(seed: u64, has_min_groups: Bool) -> Int {
   var rng = random.new(seed), compared = 0
-  var example = any_example(edit rng)
+  var example = any_example(edit rng, has_min_groups)
   clerks = Map.of(regions, region => (region, hire(region, "clerk")))
   analysts = Map.of(regions, region => (region, hire(region, "analyst")))
   for round in 0..20 {
@@ -99,20 +99,24 @@ fn compare_through_routes(seed: u64) -> Int {
       start([])
     }
 
-    asked = example.query()
     for region, analyst in analysts {
       reply = analyst.get("/reports/r/results")
-      _ = planner.plan(asked, region) catch refusal {
-        expect reply.status() == 403
-        expect reply.text_at("field") == "{refusal.source.type_name}.{refusal.used.name}"
-        continue
+      (code, field) = match small_groups.answer(example, region) {
+        :restricted(field) => ("restricted", field)
+        :group_too_small(field) => ("group_too_small", field)
+        :rows => {
+          expect reply.json_at("rows") == expected_rows(example)
+          compared += 1
+          continue
+        }
       }
 
-      expect reply.json_at("rows") == expected_rows(example)
-      compared += 1
+      expect reply.status() == 403
+        and reply.text_at("error") == code
+        and reply.text_at("field") == field
     }
 
-    next = next_example(edit rng, example)
+    next = next_example(edit rng, example, has_min_groups)
     for name, records in example.records {
       for id in next.records[name].size..records.size {
         expect admin().delete("/types/{name}/records/{id}").status() == 204
@@ -127,6 +131,6 @@ fn compare_through_routes(seed: u64) -> Int {
 
 test "the server gives a single store's rows, as its types, records and report change" {
   set_time_limit(120s)
-  seed = each(0..8)
-  with_server(() => expect compare_through_routes(u64(seed)) >= 10)
+  (seed, has_min_groups) = (each(0..8), each(false, true))
+  with_server(() => expect compare_through_routes(u64(seed), has_min_groups) >= 10)
 }
