@@ -20,8 +20,9 @@ pub fn add_routes(edit router: http.Router<Text>) {
   })
 }
 
-fn show_plan(analyst: Analyst, name: Name) -> PlanView {
-  steps.describe(plan_for(database.state(), name, analyst.region))
+fn show_plan(analyst: Analyst, request: Request, name: Name) -> PlanView {
+  reader = analyst.region
+  database.read(request, catalog => steps.describe(plan_for(catalog, name, reader)))
 }
 
 fn run(analyst: Analyst, request: Request, name: Name) -> Response {

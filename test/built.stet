@@ -44,3 +44,13 @@ pub fn put(caller: web.Client, path: Url, body: Str) {
     body: :bytes("application/json", copy body.bytes),
   })
 }
+
+pub fn status_of(caller: web.Client, method: Str, path: Url, body: Str = "") -> Int {
+  request = web.Request { method, body: :bytes("application/json", copy body.bytes) }
+  :response(response) = caller.send(path, request) else panic("the server didn't answer")
+  response.status
+}
+
+pub fn check(what: Str, status: Int, expected: Int) {
+  if status != expected { panic("{what} got {status}, and not {expected}") }
+}

@@ -4,7 +4,7 @@ import exec
 import json { Json }
 import tasks
 import web
-import ./built { admin_token, client, hire, put, start }
+import ./built { admin_token, check, client, hire, put, start, status_of }
 
 const note_type = """
   \{"fields": \{
@@ -19,12 +19,6 @@ const count_of_drafts = """
 
 data Key { id: Text }
 data Keys is Json { keys: List<Key> }
-
-fn status_of(caller: web.Client, method: Str, path: Url, body: Str = "") -> Int {
-  request = web.Request { method, body: :bytes("application/json", copy body.bytes) }
-  :response(response) = caller.send(path, request) else panic("the server didn't answer")
-  response.status
-}
 
 fn save_notes(clerk: web.Client, first: Int, count: Size) -> Int {
   fields = "\{\"text\":\"{"x".repeat(4_000)}\"}"
@@ -55,10 +49,6 @@ fn finds_room(clerk: web.Client) -> Bool {
   }
 
   false
-}
-
-fn check(what: Str, status: Int, expected: Int) {
-  if status != expected { panic("{what} got {status}, and not {expected}") }
 }
 
 fn main() {
