@@ -236,6 +236,13 @@ fn checks_for(source: Source, reader: Region) -> List<Check> fails Refusal {
 }
 
 fn checks_under(allowance: Allowance, source: Source, sums: [Used], reader: Region) -> List<Check> {
+  proved require source.allowances.has(allowance)
+    and every sum in sums { needs_check(source, sum, reader) }
+  claim every check in result { is_check_of(check, source, reader) }
+  claim every sum in sums {
+    if is_checkable(allowance, source, sum, reader) { is_checked(result, allowance, sum) }
+  }
+
   checkable = checkable_sums(allowance, source, sums, reader)
   if checkable.is_empty() { return [] }
   tallies = tallies_for(source.grouped_for(allowance, checkable), reader) catch _ {

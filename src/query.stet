@@ -103,6 +103,7 @@ pub fn resolve(report: Report, find_type: fn(Name) -> RecordType?) -> Query {
   scope.add_source("from", report.from, report.from, find_type(report.from))
   for index, join in report.joins {
     invariant scope.sources.size == index + 1
+    invariant are_named_by(scope.sources, report)
     invariant every at, source in scope.sources {
       find_type(source.type_name) is some(record_type) and scope.has_type(at, record_type)
     }
@@ -117,6 +118,7 @@ pub fn resolve(report: Report, find_type: fn(Name) -> RecordType?) -> Query {
 
   for position, condition in report.filters {
     invariant has_links_of(scope.sources, report.joins)
+    invariant are_named_by(scope.sources, report)
     invariant has_filters_of(scope.sources, report.filters[..position])
     invariant every at, source in scope.sources {
       find_type(source.type_name) is some(record_type) and scope.has_type(at, record_type)
@@ -131,6 +133,7 @@ pub fn resolve(report: Report, find_type: fn(Name) -> RecordType?) -> Query {
   var columns = List<Column>()
   for index, output in report.columns {
     invariant has_links_of(scope.sources, report.joins)
+    invariant are_named_by(scope.sources, report)
     invariant has_filters_of(scope.sources, report.filters)
     invariant every at, source in scope.sources {
       find_type(source.type_name) is some(record_type) and scope.has_type(at, record_type)

@@ -14,9 +14,13 @@ pub spec fn Query.stands_for(self, report: Report) -> Bool {
 spec fn has_sources_of(sources: [Source], report: Report) -> Bool {
   sources.size == report.joins.size + 1
     and sources.all_distinct(source => source.alias)
-    and every index, source in sources {
-      (source.alias, source.type_name) == report.sources()[index]
-    }
+    and are_named_by(sources, report)
+}
+
+spec fn are_named_by(sources: [Source], report: Report) -> Bool {
+  every index, source in sources {
+    report.sources().get(index) == (source.alias, source.type_name)
+  }
 }
 
 // Each condition is a filter of the source that it names, and there are no others.

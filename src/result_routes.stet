@@ -59,6 +59,12 @@ fn plan_for(catalog: Catalog, name: Name, reader: Region) -> Plan {
       and result.reader == reader
   }
 
+  claim if succeeds {
+    every source in result.query.sources {
+      catalog.types.row(source.type_name) is some(record_type) and source.is_defined_by(record_type)
+    }
+  }
+
   // The report that's saved under this name is permitted by its types, as they are now.
   claim if succeeds {
     catalog.reports.row(name) is some(report) and every index in 0..=report.joins.size {

@@ -10,7 +10,7 @@ import ./names { Name, Region }
 import ./planner { Check, Plan }
 import ./policy
 import ./problems
-import ./query { Column, Query, Slot, Source }
+import ./query { Column, Query, Slot, Source, Used }
 import ./snapshot { Snapshot }
 import ./tallying { Group }
 import ./values { Value, are_comparable, is_less, units_in_one }
@@ -21,6 +21,14 @@ pub type Row = List<Value>
 // sum has a small group, or if the result, or a source's groups or a join on the way to it, has
 // more than `max_rows`.
 pub fn run(saved: Snapshot, report_name: Name, plan: Plan, max_rows: Int = 1_000_000) -> List<Row> {
+  // Rows are only returned, and a tally is only sent, if no hidden sum has a small group.
+  claim if succeeds { has_large_groups(saved, report_name, plan) }
+  claim before tallying.groups_of(_, _, _, _, measure) {
+    measure is :holders or has_large_groups(saved, report_name, plan)
+  }
+
+  claim before problems.group_too_small(_) { not has_large_groups(saved, report_name, plan) }
+
   query = plan.query
 
   // No tally is sent to the reader until every source has passed.
@@ -60,8 +68,20 @@ fn check_groups(
   checks: [Check],
   reader: Region,
 ) {
+  proved require planner.check_all_of(checks, source, reader)
+  claim succeeds
+    == every sum in source.sums { may_have_sum(saved, report_name, source, sum, reader) }
+
   var waiting = policy.sums_to_check(source, reader)
-  for check in checks {
+  for done, check in checks {
+    invariant every sum: Used {
+      waiting.has(sum)
+        == (policy.needs_check(source, sum, reader) and not any earlier in checks[..done] {
+          earlier.tally.sums.has(sum)
+            and tallying.has_no_small_group(saved, report_name, source, earlier.allowance, sum)
+        })
+    }
+
     if not check.tally.sums.any(sum => waiting.has(sum)) { continue }
     passed = tallying.verdict_of(saved, report_name, source, check)
     waiting.retain(sum => not passed.has(sum))

@@ -3,11 +3,12 @@
 part tallying_terms
 
 import ./cells
-import ./names { Name }
+import ./names { Name, Region }
 import ./planner { Check, Scan, Tally, do_all_of, is_fed, stays_home }
+import ./policy
 import ./query { Filter, Source, Used }
 import ./report { Comparison }
-import ./schema { Allowance }
+import ./schema { Allowance, RecordType }
 import ./snapshot { Folder, Snapshot }
 import ./values { Value, are_comparable, is_less }
 
@@ -45,6 +46,13 @@ pub fn verdict_of(saved: Snapshot, report_name: Name, source: Source, check: Che
   groups = groups_of(saved, report_name, grouped, [check.tally], :holders)
   var passed = List<Used>()
   for at, sum in grouped.sums {
+    invariant every each: Used {
+      passed.has(each)
+        == (grouped.sums[..at].has(each)
+          and has_no_small_group(saved, report_name, source, check.allowance, each))
+    }
+
+    proof small_groups_show(saved, report_name, source, check, groups, at)
     if not groups.any(group => 0 < group.sums[at] < check.allowance.min_group) { passed.push(sum) }
   }
 

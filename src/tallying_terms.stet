@@ -284,3 +284,83 @@ pub spec fn has_no_small_group(
     not (0 < subject.holders(ids_of(saved, source.type_name), keys, sum) < allowance.min_group)
   }
 }
+
+proof fn holders_add_up(tallied: Subject, plain: Subject, ids: [Text], keys: [Value], sum: Used) {
+  require tallied.measure is :holders
+  require every id: Text {
+    tallied.is_in_group(id, keys) == plain.is_in_group(id, keys)
+      and tallied.value(id, sum) == plain.value(id, sum)
+  }
+
+  claim tallied.total(ids, keys, sum) == plain.holders(ids, keys, sum)
+  claim plain.holders(ids, keys, sum) <= tallied.count(ids, keys)
+
+  if ids.size > 0 {
+    holders_add_up(tallied, plain, ids[..ids.size - 1], keys, sum)
+  }
+}
+
+proof fn small_groups_show(
+  saved: Snapshot,
+  report_name: Name,
+  source: Source,
+  check: Check,
+  groups: [Group],
+  at: Size,
+) {
+  spec allowance = check.allowance
+  spec tallied = Subject {
+    saved,
+    report_name,
+    source: source.grouped_for(allowance, check.tally.sums),
+    measure: :holders,
+  }
+
+  spec plain = Subject { saved, report_name, source: source.grouped_for(allowance, []) }
+  spec ids = ids_of(saved, source.type_name)
+
+  require at < check.tally.sums.size, tallied.are_groups(groups, ids)
+
+  spec sum = check.tally.sums[at]
+  claim has_no_small_group(saved, report_name, source, allowance, sum)
+    == every group in groups { not (0 < group.sums[at] < allowance.min_group) }
+
+  prove every keys: List<Value> {
+    tallied.total(ids, keys, sum) == plain.holders(ids, keys, sum)
+      and plain.holders(ids, keys, sum) <= tallied.count(ids, keys)
+  } by {
+    holders_add_up(tallied, plain, ids, keys, sum)
+  }
+
+  prove every group in groups { group.sums[at] == plain.holders(ids, group.keys, sum) }
+}
+
+// A sum that an allowance permits is made of its whole groups. Two records that agree in all of the
+// type's `by` fields pass the report's filters together, and are then added to the same total. They
+// are also in the same group of the check, which has no records that differ in one of those fields.
+pub proof fn groups_stay_whole(
+  subject: Subject,
+  record_type: RecordType,
+  allowance: Allowance,
+  sum: Used,
+  reader: Region,
+  a: Text,
+  b: Text,
+) {
+  require subject.source.is_defined_by(record_type)
+  require policy.allows_sum(allowance, subject.source, sum, reader)
+
+  spec agree = every name, field in record_type.fields {
+    if allowance.by.has(name) {
+      subject.value(a, Used { name, field }) == subject.value(b, Used { name, field })
+    }
+  }
+
+  spec checked = subject.source.grouped_for(allowance, []).keys
+
+  claim if agree {
+    every keys: List<Value> { subject.is_in_group(a, keys) == subject.is_in_group(b, keys) }
+  }
+
+  claim agree == (subject.values(a, checked) == subject.values(b, checked))
+}
