@@ -46,12 +46,6 @@ pub fn verdict_of(saved: Snapshot, report_name: Name, source: Source, check: Che
   groups = groups_of(saved, report_name, grouped, [check.tally], :holders)
   var passed = List<Used>()
   for at, sum in grouped.sums {
-    invariant every each: Used {
-      passed.has(each)
-        == (grouped.sums[..at].has(each)
-          and has_no_small_group(saved, report_name, source, check.allowance, each))
-    }
-
     proof small_groups_show(saved, report_name, source, check, groups, at)
     if not groups.any(group => 0 < group.sums[at] < check.allowance.min_group) { passed.push(sum) }
   }

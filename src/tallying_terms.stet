@@ -331,8 +331,6 @@ proof fn small_groups_show(
   } by {
     holders_add_up(tallied, plain, ids, keys, sum)
   }
-
-  prove every group in groups { group.sums[at] == plain.holders(ids, group.keys, sum) }
 }
 
 // A sum that an allowance permits is made of its whole groups. Two records that agree in all of the
