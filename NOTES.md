@@ -2,21 +2,14 @@
 
 ## Open questions
 
-- **What should allowing a total let out?** The owner will decide. Today an administrator names the
-  fields that may be summed, the fields that the totals may be broken down by, and the regions that
-  may read them. There is no smallest group, since leaving one out would give other rows than a single
-  store does. And those regions' clerks may write the breakdown's fields and delete records, so they
-  can make groups of one, and learn every value. README.md lists the ways, under "What an allowance
-  lets out". Stopping them from writing those fields wouldn't be enough while they may delete. The
-  alternatives are a smallest group with no writes or deletions from those regions, or totals that an
-  administrator releases once for a closed period.
-- **Should one caller's use be limited?** Today it isn't. Heavy reports share a few threads, so one
-  analyst can hold up everyone's reports for minutes, and one clerk can fill the memory that all
-  regions share. The alternative is a quota for each key or region.
-- **Are record ids restricted?** Taken as no. Ids, the number of records, and the names of types,
-  fields and reports are known in every region. A secret serial number belongs in a field.
-- **Where is a caller?** Taken as: in the region that their key was issued for, wherever they
-  connect from. Administrators are trusted to issue keys honestly.
+None. The owner has settled these:
+
+- **There are no quotas,** since a key can be revoked. One analyst can hold up everyone's reports, and
+  one clerk can fill the memory that all regions share.
+- **Record ids aren't restricted.** Ids, the number of records, and the names of types, fields and
+  reports are known in every region. A secret serial number belongs in a field.
+- **A caller's region is their key's,** wherever they connect from.
+- **What an allowance still lets out is accepted.** README.md lists it.
 
 ## Rules that must always hold
 
@@ -30,6 +23,8 @@
 6. A write is saved in all of its regions or in none, and one that was acknowledged is never lost.
 7. A clerk can't erase a value that their region may not read, or regroup a record under an allowance
    that tells their region of one.
+8. A sum of a field that's hidden from its caller is only made of an allowance's whole groups, none of
+   them small.
 
 ## Other rules
 
@@ -44,11 +39,14 @@
   is refused.
 - Administrators belong to no region, and can't read records, or read, save or run reports.
 - Every analyst can see and run every report, but only those of the region that defined it can replace
-  it, and only they or an administrator can delete it. A report can be saved by a region that may not run it.
+  it, and only they or an administrator can delete it. A report can be saved by a region that may not
+  run it.
 - A filter's value is left out of a report's definition for a region that may not read the field.
 - An allowed total is still refused if no one region may read the totaled field together with those
   that it's filtered, joined and grouped by.
-- If several fields are in a report's way, or two can't be used together, the refusal names one.
+- If several fields are in a report's way, or two can't be used together, the refusal names one. If no
+  region could look for a sum's small groups, it names the summed field. `restricted` comes before
+  `group_too_small`.
 - Names have 1 to 64 small letters, digits, `_` or `-`. An id has up to 100 letters, digits, `_`, `-` or
   dots, and doesn't begin with a dot.
 - A number has up to 4 decimal places and is never rounded. A text has up to 4,000 bytes, and is
@@ -56,7 +54,8 @@
 - A type has up to 200 fields. A write has up to 2 MB, 10,000 records and 50,000 values (413).
 - A report has up to 7 joins, 50 filters and 50 columns. One with over a million rows gets 422 and is
   never cut short. So does one where a type or a join has over a million combinations of the fields that
-  are shown or joined on. A run may use 60 s of CPU time and 2 GiB.
+  are shown or joined on. A run may use 60 s of CPU time and 2 GiB. That includes looking for small
+  groups, which takes one more scan for each allowance that's tried.
 - Everything is held in memory. Once that's three quarters full (`STET_MEMORY`), a write that adds
   data gets 507, but deleting and emptying still work.
 - Saving records or a report again under the same `idempotency-key` gets 409 `already_done`, since the

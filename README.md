@@ -34,14 +34,16 @@ their totals by plant.
 
     call $KAI POST /types/batch/records '{"records": [
       {"id": "b1", "fields": {"plant": "Ulm", "alloy": "X-17", "cost": 10.25}},
-      {"id": "b2", "fields": {"plant": "Ulm", "alloy": "Y-2", "cost": 4}}]}'
+      {"id": "b2", "fields": {"plant": "Ulm", "alloy": "Y-2", "cost": 4}},
+      {"id": "b3", "fields": {"plant": "Ulm", "alloy": "Y-2", "cost": 7}}]}'
 
     call $SAM PUT /reports/costs '{"from": "batch",
       "columns": [{"field": "batch.plant"}, {"total": "sum", "field": "batch.cost"}]}'
     call $SAM GET /reports/costs/results
 
-Sam gets `"rows":[["Ulm",14.25]]`. The `plan` beside them shows that the plants went to Germany, were
-tallied with the costs there, and came back as totals. (Totals can give single costs away: see
+Sam gets `"rows":[["Ulm",21.25]]`. The `plan` beside them shows that the plants went to Germany, were
+tallied with the costs there, and came back as totals. With only two batches he'd get 403
+`group_too_small`. (Totals can still give single costs away: see
 [What an allowance lets out](#what-an-allowance-lets-out).) This one is refused, with 403 and
 `"field":"batch.alloy"`:
 
@@ -84,32 +86,49 @@ by fields in `by`. Showing a field, joining on it or taking its `min` or `max` i
 `min` or `max` of a field that the region may read can stand beside an allowed total. If the type is
 filtered by a field that it may not read, both have to be in `by`.
 
-If an allowance names a field that one of its regions may not read, that region's clerks may give its
-`by` fields only when they add a record. A write that changes, fills or empties one later gets 403
-`restricted`. Sending the present value again is fine.
+An allowance's *groups* are the type's records, split by all of its `by` fields, whichever of them the
+report uses. Null is a value like any other, and an empty `by` makes one group. A group is *small* for
+a field if some of its records hold a value there, but fewer than the allowance's `min_group` (1 to
+1,000,000, and 3 if it's left out).
+
+- A region only gets the sum of a field that it may not read if some allowance that permits it has no
+  small group among those that pass the report's filters on that use of the type. Joins make no
+  difference. Otherwise the results get 403 `group_too_small`, which names the field and not the
+  group. No row is ever dropped or blanked.
+- With a `min_group` above 1, an allowance only permits such a sum if one region may read that field
+  and all of `by`. Without one, it's 403 `restricted`.
+- Counts, and sums of fields that the region may read, have no smallest group. Asking for the plan
+  alone doesn't look at the groups.
+- If an allowance names any field that one of its regions may not read, that region's clerks may give
+  its `by` fields only when they add a record, whatever `min_group` is. A write that changes, fills or
+  empties one later gets 403 `restricted`. Sending the present value again is fine.
 
 In a plan, a `scan` reads and filters fields where they're kept. A `check` looks for an allowance's
-small groups, in a region that may read the sum and all of `by`, and sends on only its `verdict`. A `tally` counts and sums a type's
-records in a region that may read all it needs, and a field's `min` or `max` is taken from a tally of
-its own. Then `join`, and `total` or `list`, run in the caller's region. `transfers` lists what crosses
-each border.
+small groups, in a region that may read the sum and all of `by`, and sends on only its `verdict`. Once
+every hidden sum has passed one, a `tally` counts and sums a type's records in a region that may read
+all it needs, and a field's `min` or `max` is taken from a tally of its own. Then `join`, and `total` or
+`list`, run in the caller's region. `transfers` lists what crosses each border.
 
 ## What an allowance lets out
 
-**An allowance can give its regions every single value of the fields in its `sum` and `by`.** They
-get the count and the sums for each combination of the `by` fields, as often as they ask, and there is
-no smallest group. So:
+**Even with a smallest group, an allowance's regions can learn single values in these ways:**
 
-- The clerks of a region that has no such allowance can regroup records for one that does.
-- A group that happens to have one record shows that record's value, with no write at all.
-- Totals from before and after a write show what it changed. A deletion gives that record's value,
-  even if `by` is empty.
-- A restricted field in `by` is never shown, but filters with `<` and `=` find its values. Matching
-  counts can also give away what another region's report compares it with.
+- **Totals from before and after a permitted write.** Their difference is the value that was added,
+  changed or deleted.
+- **Overlapping allowances.** If Ulm has four batches, and three of them are all of line A's, the total
+  by plant less the total by line is the fourth's cost.
+- **Help from another region's clerk.** One whose region has no such allowance can move a record from
+  one group to another, and the totals move by its value.
+- **The values of a restricted field in `by`.** It's never shown, but counts under filters with `<` and
+  `=` find its values. Matching counts can also give away what another region's report compares it
+  with.
 
-So only name a field in an allowance if you could accept those regions learning its values. Taking a
-region out of a field's `read_in` doesn't withdraw an allowance. A field that none of a region's
-allowances names stays hidden from it, whatever it writes.
+A `min_group` of 1 gives a lone record's value outright. And though a refusal doesn't say which group is
+small, an analyst can find that out by trying filters.
+
+So only name a field in an allowance if you could accept that. Taking a region out of a field's
+`read_in` doesn't withdraw an allowance. A field that none of a region's allowances names stays hidden
+from it, whatever it writes.
 
 ## How sure it is
 
@@ -138,15 +157,16 @@ panics, and they start after a request is read and its caller's region is looked
 
 **Who gets a result (3)**
 - Proved: a report only runs if the rule under "Reports" permits the report that was saved, by its
-  types as they are now, for the caller's region.
+  types as they are now, for the caller's region. For the smallest group, see (8).
 - Proved: no allowance lets a restricted field be shown, grouped by or joined on, or its `min` or `max`
   be taken. One is only filtered by or summed in a report with totals, and if an allowance names both
   it and the caller's region. That doesn't keep an allowed field's values hidden (see above).
 - Proved: once a report's names are looked up, it's only refused a plan if the rule forbids it, or no
-  one region may read all that one of its totals needs. The refusal names a field that the report uses
-  and the caller's region may not read.
+  one region may read all that one of its totals, or the check of a hidden sum, needs. The refusal names
+  a field that the report uses and the caller's region may not read.
 - Only tested: that this field is really in the way, that a valid report's names are accepted, and that
-  results tell a region no more than its own fields and allowed totals do.
+  results tell a region no more than its own fields and allowed totals do, apart from whether a group
+  is small.
 
 **Plans (4)**
 - Proved: each scan reads only fields that are kept in its own region, and feeds a tally in a region
@@ -155,6 +175,8 @@ panics, and they start after a request is read and its caller's region is looked
 - Proved: a tally's output is the count and its sums for each combination of the fields that the
   report shows, groups by or joins on. The tally for a `min` or `max` is broken down by that field too,
   and is one that the caller would be permitted. The order of the groups is left out of the proof.
+- Proved: a check's scans keep to the same rule, and it's made in a region that may read its sums and
+  all of its allowance's `by`.
 - Only tested: that the plan that's shown describes this one, and lists every crossing.
 
 **A single store's rows (5)**
@@ -179,6 +201,24 @@ panics, and they start after a request is read and its caller's region is looked
   staged to.
 - Only tested: that these pieces work together, through crashes, power failures, bad disks and
   concurrent callers, and that an acknowledged write is never lost.
+
+**What a clerk can't erase or regroup (7)**
+- Proved: the step that commits a deletion only succeeds for an administrator, or for a region that may
+  read every field of the type as it is then. Such a region has no fields that an allowance fixes, so
+  it can't regroup a record by adding it again.
+- Proved: given the saved records and values, a write passes the test for regrouping exactly when it
+  leaves the existing records' fixed fields as they are. The step that commits it only succeeds if it
+  passes by the allowances as they are then.
+- Only tested: that the routes take those steps, with the values that a write would replace, that a
+  refusal saves nothing, and which field it names.
+
+**Whole groups, none of them small (8)**
+- Proved: no tally is run and no rows are returned unless each hidden sum has an allowance that permits
+  it, and that has a `min_group` of 1 or no small group among those that pass the filters. That's by
+  the same saved values as the tallies read. `group_too_small` is only the answer if some sum has none.
+- Proved: records that agree in all of that allowance's `by` pass the filters together, and go into the
+  same group of a tally. Those are exactly the records that the check takes as one group.
+- Only tested: that joins and the last step keep those groups whole, and which field the refusal names.
 
 Who may call each route, and the limits on sizes, are only tested.
 

@@ -1,5 +1,5 @@
-// The ways in which README.md says that an allowance lets out single values. The owner has yet to
-// decide on that rule (NOTES.md), so if one of these scenes changes, change those words too.
+// The ways in which README.md says that an allowance lets out single values. The owner accepts
+// them, so if one of these scenes changes, change those words too.
 import server/scenarios { TestClient }
 import ./company { admin, batch_type, define_batch, hire, save, with_server }
 
@@ -53,6 +53,25 @@ test "totals from before and after a deletion give that record's value, even wit
     expect rows(analyst, cost) == "[[21.25]]"
     expect admin().delete("/types/batch/records/b2").status() == 204
     expect rows(analyst, cost) == "[[17.25]]"
+  })
+}
+
+test "two allowances that overlap give a record's value, though neither has a small group" {
+  with_server(() => {
+    save_batches()
+    by_scrapped = `"by": ["plant"]}, {"read_in": ["us"], "sum": ["cost"], "by": ["scrapped"],`
+    overlapping = batch_type.replace(`"by": ["plant", "scrapped"],`, by_scrapped)
+    expect admin()
+        .put("/types/batch", overlapping.replace(`"min_group": 1`, `"min_group": 3`))
+        .status()
+      == 200
+    expect save(hire("de", "clerk"), "b4", `{"plant":"Ulm","cost":1,"scrapped":false}`).status()
+      == 200
+
+    analyst = hire("us", "analyst")
+    expect rows(analyst, cost_by_plant) == `[["Ulm",22.25]]`
+    kept = `{"field":"batch.scrapped","op":"=","value":false}`
+    expect rows(analyst, `[{"total":"sum","field":"batch.cost"}]`, kept) == "[[18.25]]"
   })
 }
 
