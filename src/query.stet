@@ -30,8 +30,14 @@ pub fn Source.split_by(self, extreme: Used) -> Source {
   Source { ..self, keys: @keys + [extreme], sums: [], extremes: [] }
 }
 
-// The same records in an allowance's own groups, which go by all of its `by`.
+// The same records in an allowance's own groups, which go by all of its `by`. It's only for
+// tallying, so the type's definition, which may be large, is left out.
 pub fn Source.grouped_for(self, allowance: Allowance, sums: [Used]) -> Source {
+  claim result.type_name == @type_name and result.filters == @filters and result.sums == sums
+  claim every used: Used {
+    result.keys.has(used) == (@fields.has(used) and allowance.by.has(used.name))
+  }
+
   keys = @fields.filter(used => allowance.by.has(used.name))
   Source {
     alias: @alias,
