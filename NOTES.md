@@ -15,16 +15,20 @@ None. The owner has settled these:
 
 1. A value is only ever written to the folder of the region where its field is kept. That goes for
    a value that a report's filter compares it with, too.
-2. Nobody is shown a value that their region may not read.
+2. Nobody is shown a value that their region may not read. A period is as restricted as its date,
+   except as a plain column beside totals that an administrator allowed.
 3. Nobody gets a result that was computed from, filtered by or joined on a field that their region
    may not read, except a total that an administrator allowed. They're told which field is in the way.
-4. No step of a plan handles a value in a region that may not read it.
+4. No step of a plan handles a value in a region that may not read it, and that includes turning a
+   date into a period.
 5. A permitted report gives exactly the rows that a single store would.
 6. A write is saved in all of its regions or in none, and one that was acknowledged is never lost.
 7. A clerk can't erase a value that their region may not read, or regroup a record under an allowance
-   that tells their region of one.
+   that tells their region of one. Correcting a date within the allowance's period isn't regrouping.
 8. A sum of a field that's hidden from its caller is only made of an allowance's whole groups, none of
    them small.
+9. If a date is hidden from a region, and its allowances name only one period of it, nothing that it's
+   told depends on the day within that period.
 
 ## Other rules
 
@@ -33,6 +37,8 @@ None. The owner has settled these:
   once. A field can't be dropped, moved or given another kind (409). A type can only be deleted
   while it has no records and no report uses it.
 - An allowance can't break a sum down by the summed field.
+- A period is only read as it's written, so `2026-W7` and `2026-q1` get 400. The first two days of the
+  year 0 are in the week `-0001-W52`.
 - A clerk may only write the fields that their region may read.
 - If a write has a record twice, the later value is saved, but each of them has to be permitted.
 - A write or a deletion that's under way when its key is revoked, or its region loses the right to it,
@@ -41,7 +47,8 @@ None. The owner has settled these:
 - Every analyst can see and run every report, but only those of the region that defined it can replace
   it, and only they or an administrator can delete it. A report can be saved by a region that may not
   run it.
-- A filter's value is left out of a report's definition for a region that may not read the field.
+- A filter's value is left out of a report's definition for a region that may not read the field, even
+  if it's a period that the region may have totals by.
 - An allowed total is still refused if no one region may read the totaled field together with those
   that it's filtered, joined and grouped by.
 - If several fields are in a report's way, or two can't be used together, the refusal names one. If no
