@@ -1,11 +1,19 @@
 // What a field holds, and how that's read from JSON, written to it and compared.
 import json
 import time
+import ./periods { Period }
 import ./schema { Kind }
 
 // A number is exact, and counted in ten-thousandths. One that's sent in has to fit in an Amount,
-// and the rest of the i128 is room for totals.
-pub type Value = missing | boolean(Bool) | number(i128) | date(time.Date) | text(Text)
+// and the rest of the i128 is room for totals. No field holds a period, but a report makes one from
+// a date, and a filter compares with one. It has only its first day.
+pub type Value =
+  | missing
+  | boolean(Bool)
+  | number(i128)
+  | date(time.Date)
+  | text(Text)
+  | period(Period, time.Date)
 
 type Amount = Decimal(4)
 pub const units_in_one = 10_000
@@ -20,11 +28,18 @@ pub spec fn Value.is_of(self, kind: Kind) -> Bool {
     :number(_) => kind is :number
     :date(_) => kind is :date
     :text(_) => kind is :text
+    :period(_, _) => false
   }
 }
 
+// And it's of every sort of period.
+pub spec fn Value.is_period(self, period: Period) -> Bool {
+  self is :missing or (self is :period(sort, _) and sort == period)
+}
+
 pub spec fn are_comparable(a: Value, b: Value) -> Bool {
-  any kind in Kind.all { a.is_of(kind) and b.is_of(kind) }
+  (any kind in Kind.all { a.is_of(kind) and b.is_of(kind) })
+    or any period in Period.all { a.is_period(period) and b.is_period(period) }
 }
 
 // The order of comparable values, by what they mean. It doesn't use `sort_key`, which it checks.
@@ -36,6 +51,7 @@ pub spec fn is_less(a: Value, b: Value) -> Bool {
     (:number(x), :number(y)) => x < y
     (:date(x), :date(y)) => x < y
     (:text(x), :text(y)) => x < y
+    (:period(_, x), :period(_, y)) => x < y
     else => false
   }
 }
@@ -64,6 +80,28 @@ pub fn expected(kind: Kind) -> Text {
   }
 }
 
+// Returns none if what was sent is neither null nor a real period of this sort.
+pub fn period_from_json(period: Period, sent: json.Tree) -> Value? {
+  claim if result is some(value) {
+    value.is_period(period) and (value is :missing) == (sent is :null)
+  }
+
+  match sent {
+    :null => :missing
+    :text(text) => :period(period, try period.parse(text))
+    else => none
+  }
+}
+
+// Turns a date into the period that it's in. With no period, a value stays as it is.
+pub fn Value.rounded_to(take self, period: Period?) -> Value {
+  if period is some(sort) and self is :date(date) {
+    :period(sort, sort.start_of(date))
+  } else {
+    self
+  }
+}
+
 pub fn Value.to_json(self) -> json.Tree {
   match self {
     :missing => :null
@@ -71,6 +109,7 @@ pub fn Value.to_json(self) -> json.Tree {
     :number(units) => :number(json.Number.of(digits(units)) else panic("digits make a number"))
     :date(date) => :text("{date}")
     :text(text) => :text(text)
+    :period(period, start) => :text(period.label(start))
   }
 }
 
@@ -87,7 +126,7 @@ pub fn Value.sort_key(self) -> (Bool, i128, Str) {
     :missing => (false, 0, "")
     :boolean(truth) => (true, if truth { 1 } else { 0 }, "")
     :number(units) => (true, units, "")
-    :date(date) => (true, date.day_number(), "")
+    :date(date) | :period(_, date) => (true, date.day_number(), "")
     :text(text) => (true, 0, text)
   }
 }

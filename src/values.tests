@@ -41,3 +41,13 @@ test "values sort by what they mean, with a missing one first" {
   sorted = texts.map(text => parsed(kind, text) else panic("it's of that kind"))
   for i in 1..sorted.size { expect sorted[i - 1].sort_key() < sorted[i].sort_key() }
 }
+
+test "a date's period is written, and read back, as its label" {
+  date = parsed(:date, `"2027-01-01"`) else panic("it's a date")
+  (period, label) = each((Period.week, "2026-W53"), (Period.quarter, "2027-Q1"))
+  expect date.rounded_to(period).to_json() == :text(label)
+  expect period_from_json(period, :text(label)) == date.rounded_to(period)
+  expect period_from_json(period, date.to_json()) is none
+  expect period_from_json(period, :null) == Value.missing.rounded_to(period)
+  expect date.rounded_to(none) == date
+}

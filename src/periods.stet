@@ -1,0 +1,53 @@
+// The weeks, months, quarters and years that a date falls in. Each is known by its first day.
+import time { Date }
+
+// Weeks are those of ISO 8601, which start on Monday and belong to the year of their Thursday.
+pub type Period = week | month | quarter | year
+
+pub fn Period.start_of(self, date: Date) -> Date {
+  match self {
+    :week => date.monday()
+    :month => first_of(date, date.month)
+    :quarter => first_of(date, date.month - (date.month - 1) % 3)
+    :year => first_of(date, 1)
+  }
+}
+
+fn first_of(date: Date, month: time.Month) -> Date { Date { year: date.year, month, day: 1 } }
+
+// How the period that has this date is written.
+pub fn Period.label(self, date: Date) -> Text {
+  match self {
+    :week => {
+      (year, week) = date.iso_week()
+      "{year_label(year)}-W{week.zero_pad(2)}"
+    }
+    :month => "{year_label(date.year)}-{date.month.zero_pad(2)}"
+    :quarter => "{year_label(date.year)}-Q{(date.month + 2) / 3}"
+    :year => year_label(date.year)
+  }
+}
+
+// The first two days of the year 0 are in the last week of the year before.
+fn year_label(year: Int) -> Text { "{if year < 0 { "-" } else { "" }}{year.abs().zero_pad(4)}" }
+
+// Returns the start of the period that's written exactly like this, if there is one.
+pub fn Period.parse(self, text: Str) -> Date? {
+  start = @start_of(try @likely_date(text))
+  if @label(start) == text { start } else { none }
+}
+
+// If `text` is a label, this is a date in its period.
+fn Period.likely_date(self, text: Str) -> Date? {
+  if text.starts_with("-") { return Date.of(0, 1, 1) }
+  (before, after) = text.cut('-')
+  year = try before.to_int()
+  number = try u8.of(try (after else "1").trim_chars(markers).to_int())
+  match self {
+    :week => (try Date.of(year, 1, 4)).plus_days(7 * (Int(number) - 1))  // January 4 is in week 1.
+    :month | :year => Date.of(year, number, 1)
+    :quarter => Date.of(year, 3 * Int(number), 1)
+  }
+}
+
+const markers = ascii_set("WQ")
