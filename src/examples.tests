@@ -4,6 +4,7 @@ import time
 import ./catalog { Catalog }
 import ./cells
 import ./names { Name, Region }
+import ./periods { Facet }
 import ./query { Query }
 import ./report { Comparison, Condition, Join, Output, Report, Total }
 import ./schema { Allowance, Field, GroupSize, Kind, RecordType }
@@ -110,10 +111,10 @@ pub fn any_example(edit rng: Rng, has_min_groups: Bool = false) -> Example {
   var aliases: List<Name> = ["a"]
   var joins = List<Join>(), filters = List<Condition>(), constants = List<Int?>()
   for index in 0..pick(edit rng, [0, 0, 1, 1, 2]) {
-    var on = Map<Name, report.Reference>()
+    var on = Map<Facet, report.Reference>()
     for _ in 0..=rng.below(2) {
       name = pick(edit rng, field_names)
-      on[name] =
+      on[Facet { name }] =
         any_field(edit rng, aliases, field_names.filter(each => kind_of(each) == kind_of(name)))
     }
 

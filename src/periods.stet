@@ -1,8 +1,33 @@
 // The weeks, months, quarters and years that a date falls in. Each is known by its first day.
 import time { Date }
+import ./names { Name }
 
 // Weeks are those of ISO 8601, which start on Monday and belong to the year of their Thursday.
 pub type Period = week | month | quarter | year
+
+// A field, or one period of a date field. It's sent and saved as text, such as made or made:month.
+pub data Facet { name: Name, period: Period? = none }
+
+pub Facet is Shown {
+  fn text(self) -> Text {
+    if @period is some(period) { "{@name}:{period.name}" } else { @name }
+  }
+}
+
+pub Facet is FromText {
+  misfit = "must be a field's name, which :week, :month, :quarter or :year may follow"
+  fn read(text: Str) -> Facet? { facet_in(text) }
+}
+
+pub fn facet_in(text: Str) -> Facet? {
+  // So a plain name, which is all that earlier builds saved, still reads as that field.
+  claim if Name.of(text) is some(name) { result == Facet { name } }
+
+  (before, after) = text.cut(':')
+  name = try Name.of(before)
+  word = after else return Facet { name }
+  Facet { name, period: try Period.from_name(word) }
+}
 
 pub fn Period.start_of(self, date: Date) -> Date {
   match self {
@@ -35,6 +60,11 @@ fn year_label(year: Int) -> Text { "{if year < 0 { "-" } else { "" }}{year.abs()
 pub fn Period.parse(self, text: Str) -> Date? {
   start = @start_of(try @likely_date(text))
   if @label(start) == text { start } else { none }
+}
+
+// What `parse` accepts, in words.
+pub fn Period.expected(self) -> Text {
+  "a {@name} such as {@label(Date { year: 2027, month: 2, day: 15 })}"
 }
 
 // If `text` is a label, this is a date in its period.

@@ -44,3 +44,9 @@ test "only a real period of the right sort is read" {
   for text in texts.split(' ') { expect period.parse(text) is none }
   expect period.parse(each("", "-", " 2026")) is none
 }
+
+test "a facet is read only as it's written" {
+  text = each("made", "made:week", "made:month", "made:quarter", "made:year")
+  expect facet_in(text)?.text() == text
+  expect facet_in(each("", ":week", "made:", "made:day", "made:Week", "made:week:year")) is none
+}

@@ -7,6 +7,7 @@
 part policy_terms
 
 import ./names { Name, Region }
+import ./periods { Facet, Period }
 import ./query { Query, Source, Used }
 import ./report { Report }
 import ./schema { Allowance, RecordType }

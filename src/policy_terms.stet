@@ -3,36 +3,35 @@
 part of policy
 
 pub spec fn permits(report: Report, alias: Name, record_type: RecordType, reader: Region) -> Bool {
-  fields = record_type.fields
-  values_are_readable = every name, field in fields {
-    if report.shows(alias, name)
-        or report.joins_on(alias, name)
-        or report.takes_extreme_of(alias, name) {
-      field.read_in.has(reader)
+  values_are_readable = every facet: Facet {
+    if report.shows(alias, facet)
+        or report.joins_on(alias, facet)
+        or report.takes_extreme_of(alias, facet) {
+      not record_type.hides(facet.name, reader)
     }
   }
 
-  filters_are_readable = every name, field in fields {
-    if report.filters_by(alias, name) { field.read_in.has(reader) }
+  filters_are_readable = every facet: Facet {
+    if report.filters_by(alias, facet) { not record_type.hides(facet.name, reader) }
   }
 
   count_is_allowed = any allowance in record_type.totals {
-    applies(allowance, report, alias, record_type, reader)
+    applies(allowance, report, alias, reader)
   }
 
-  sums_are_permitted = every name, field in fields {
-    not report.sums(alias, name)
-      or (field.read_in.has(reader) and filters_are_readable)
+  sums_are_permitted = every facet: Facet {
+    not report.sums(alias, facet)
+      or (not record_type.hides(facet.name, reader) and filters_are_readable)
       or any allowance in record_type.totals {
-        applies(allowance, report, alias, record_type, reader) and allowance.sum.has(name)
+        applies(allowance, report, alias, reader) and allowance.sum.has(facet.name)
       }
   }
 
-  extremes_are_permitted = every name, _ in fields {
-    not report.takes_extreme_of(alias, name)
+  extremes_are_permitted = every facet: Facet {
+    not report.takes_extreme_of(alias, facet)
       or filters_are_readable
       or any allowance in record_type.totals {
-        applies(allowance, report, alias, record_type, reader) and allowance.by.has(name)
+        applies(allowance, report, alias, reader) and allowance.by.has(facet.name)
       }
   }
 
@@ -42,16 +41,12 @@ pub spec fn permits(report: Report, alias: Name, record_type: RecordType, reader
     and extremes_are_permitted
 }
 
-spec fn applies(
-  allowance: Allowance,
-  report: Report,
-  alias: Name,
-  record_type: RecordType,
-  reader: Region,
-) -> Bool {
-  report.has_totals() and allowance.read_in.has(reader) and every name, _ in record_type.fields {
-    if report.shows(alias, name) or report.joins_on(alias, name) or report.filters_by(alias, name) {
-      allowance.by.has(name)
+spec fn applies(allowance: Allowance, report: Report, alias: Name, reader: Region) -> Bool {
+  report.has_totals() and allowance.read_in.has(reader) and every facet: Facet {
+    if report.shows(alias, facet)
+        or report.joins_on(alias, facet)
+        or report.filters_by(alias, facet) {
+      allowance.by.has(facet.name)
     }
   }
 }
@@ -71,22 +66,14 @@ pub proof fn is_about_the_report(
   claim is_permitted(source, asked.has_totals, reader)
     == permits(report, source.alias, record_type, reader)
 
-  query.lists_every_use(asked, report, index, record_type)
+  query.lists_every_use(asked, report, index)
   prove every allowance in record_type.totals {
-    applies(allowance, report, source.alias, record_type, reader)
+    applies(allowance, report, source.alias, reader)
       == (asked.has_totals and allows_breakdown(allowance, source, reader))
   }
 
-  prove reads_filters(reader, source) == every name, field in record_type.fields {
-    if report.filters_by(source.alias, name) { field.read_in.has(reader) }
-  }
-
-  prove every name, field in record_type.fields {
-    used = Used { name, field }
-    source.keys.has(used)
-        == (report.shows(source.alias, name) or report.joins_on(source.alias, name))
-      and source.sums.has(used) == report.sums(source.alias, name)
-      and source.extremes.has(used) == report.takes_extreme_of(source.alias, name)
+  prove reads_filters(reader, source) == every facet: Facet {
+    if report.filters_by(source.alias, facet) { not record_type.hides(facet.name, reader) }
   }
 }
 
@@ -101,11 +88,11 @@ pub proof fn keeps_fields_home(
 
   // Whatever is allowed, a restricted field isn't shown, grouped by or joined on, and nor is its
   // least or greatest taken.
-  claim every name, field in record_type.fields {
-    field.read_in.has(reader)
-      or not (report.shows(alias, name)
-        or report.joins_on(alias, name)
-        or report.takes_extreme_of(alias, name))
+  claim every facet: Facet {
+    not record_type.hides(facet.name, reader)
+      or not (report.shows(alias, facet)
+        or report.joins_on(alias, facet)
+        or report.takes_extreme_of(alias, facet))
   }
 
   // It's only used at all for totals, and if an administrator named both it and the reader.

@@ -28,8 +28,9 @@ pub spec fn agree_on_filters(a: Snapshot, b: Snapshot, name: Name, reader: Regio
         if a.catalog.types.row(type_name) is some(record_type) {
           every position, condition in defined.filters {
             every field_name, field in record_type.fields {
-              if report.refers_to(condition.field, alias, field_name)
-                  and field.read_in.has(reader) {
+              if (any period: Period? {
+                report.refers_to(condition.field, alias, Facet { name: field_name, period })
+              }) and field.read_in.has(reader) {
                 agree_on(a, b, field, cells.in_report(name, position))
               }
             }

@@ -3,6 +3,7 @@ part query_terms
 
 import error
 import ./names { Name }
+import ./periods { Facet, Period }
 import ./problems
 import ./report { Comparison, Condition, Join, Output, Reference, Report, refers_to }
 import ./schema { Allowance, Field, RecordType }
@@ -50,7 +51,10 @@ pub fn Source.grouped_for(self, allowance: Allowance, sums: [Used]) -> Source {
   }
 }
 
-pub data Used { name: Name, field: Field }
+// A field, or with a `period`, that period of it. A period is kept and read where its date is.
+pub data Used { name: Name, field: Field, period: Period? = none }
+
+pub fn Used.facet(self) -> Facet { Facet { name: @name, period: @period } }
 
 fn fields_of(record_type: RecordType) -> List<Used> {
   claim lists_fields_of(result, record_type)
@@ -213,7 +217,7 @@ fn Scope.add_join(edit self, path: Str, join: Join, found: RecordType?) {
     every index, source in @sources {
       every key in source.keys {
         (index < old @sources.size and (old @sources)[index].keys.has(key))
-          or join.matches_on(source.alias, key.name)
+          or join.matches_on(source.alias, key.facet())
       }
     }
   }
@@ -225,13 +229,16 @@ fn Scope.add_join(edit self, path: Str, join: Join, found: RecordType?) {
   alias = join.alias else join.type_name
   @add_source(path, alias, join.type_name, found)
   source = @sources.size - 1
-  for name, reference in join.on {
-    pair_path = "{path}.on.{name}"
-    field = @fields[source].get(name) else fail no_field(pair_path, "{alias}.{name}")
-    own = Used { name, field }
+  for facet, reference in join.on {
+    pair_path = "{path}.on.{facet}"
+    own = @find_in(source, pair_path, facet)
     (other_source, other) = @find(pair_path, reference)
     if other_source == source or other.field.kind != own.field.kind {
       fail problems.invalid(pair_path, "It must match an earlier type's field of the same kind.")
+    }
+
+    if other.period != own.period {
+      fail problems.invalid(pair_path, "A period only matches the same sort of period.")
     }
 
     link = Link { at: @add_key(source, own).at, earlier: @add_key(other_source, other) }
@@ -246,16 +253,16 @@ fn Scope.add_column(edit self, path: Str, output: Output) -> Column {
     was = (old @sources)[index]
     (every key in source.keys {
       was.keys.has(key)
-        or (output.total is none and refers_to(output.field, source.alias, key.name))
+        or (output.total is none and refers_to(output.field, source.alias, key.facet()))
     })
       and (every sum in source.sums {
         was.sums.has(sum)
-          or (output.total == :sum and refers_to(output.field, source.alias, sum.name))
+          or (output.total == :sum and refers_to(output.field, source.alias, sum.facet()))
       })
       and every extreme in source.extremes {
         was.extremes.has(extreme)
           or (output.total is some(:min | :max)
-            and refers_to(output.field, source.alias, extreme.name))
+            and refers_to(output.field, source.alias, extreme.facet()))
       }
   }
 
@@ -289,19 +296,33 @@ fn Scope.find(self, path: Str, reference: Reference) -> (Size, Used) {
   claim if succeeds {
     (source, used) = result
     source < @sources.size
-      and refers_to(reference, @sources[source].alias, used.name)
+      and refers_to(reference, @sources[source].alias, used.facet())
       and @fields[source].get(used.name) == used.field
   }
 
   (alias, rest) = reference.cut('.')
   if @sources.find_where(each => each.alias == alias) is some(source)
       and rest is some(text)
-      and Name.of(text) is some(name)
-      and @fields[source].get(name) is some(field) {
-    return (source, Used { name, field })
+      and periods.facet_in(text) is some(facet) {
+    return (source, @find_in(source, path, facet))
   }
 
   fail no_field(path, reference)
+}
+
+fn Scope.find_in(self, source: Size, path: Str, facet: Facet) -> Used {
+  proved require source < @sources.size
+  claim if succeeds {
+    result.facet() == facet and @fields[source].get(facet.name) == result.field
+  }
+
+  field =
+    @fields[source].get(facet.name) else fail no_field(path, "{@sources[source].alias}.{facet}")
+  if facet.period is not none and field.kind is not :date {
+    fail problems.invalid(path, "Only a date has periods.")
+  }
+
+  Used { name: facet.name, field, period: facet.period }
 }
 
 fn no_field(path: Str, reference: Str) -> error.Error {

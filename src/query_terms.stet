@@ -35,7 +35,7 @@ spec fn has_filters_of(sources: [Source], conditions: [Condition]) -> Bool {
     every filter in source.filters {
       conditions.get(filter.position) is some(condition)
         and condition.op == filter.op
-        and refers_to(condition.field, source.alias, filter.used.name)
+        and refers_to(condition.field, source.alias, filter.used.facet())
     }
   }
 }
@@ -46,11 +46,11 @@ spec fn has_links_of(sources: [Source], joins: [Join]) -> Bool {
 }
 
 // The source at `index` has a link for each pair in `on`, and no others.
-spec fn is_linked(sources: [Source], index: Int, on: [MapEntry<Name, Reference>]) -> Bool {
+spec fn is_linked(sources: [Source], index: Int, on: [MapEntry<Facet, Reference>]) -> Bool {
   0 <= index < sources.size and sources[index].links.size == on.size and every at, pair in on {
     link = sources[index].links[at]
     link.at < sources[index].keys.size
-      and sources[index].keys[link.at].name == pair.key
+      and sources[index].keys[link.at].facet() == pair.key
       and link.earlier.source < index
       and is_key(sources, link.earlier, pair.value)
   }
@@ -74,13 +74,13 @@ spec fn is_column(sources: [Source], column: Column, output: Output) -> Bool {
 spec fn is_key(sources: [Source], slot: Slot, reference: Reference?) -> Bool {
   slot.source < sources.size
     and slot.at < sources[slot.source].keys.size
-    and refers_to(reference, sources[slot.source].alias, sources[slot.source].keys[slot.at].name)
+    and refers_to(reference, sources[slot.source].alias, sources[slot.source].keys[slot.at].facet())
 }
 
 spec fn is_sum(sources: [Source], slot: Slot, reference: Reference?) -> Bool {
   slot.source < sources.size
     and slot.at < sources[slot.source].sums.size
-    and refers_to(reference, sources[slot.source].alias, sources[slot.source].sums[slot.at].name)
+    and refers_to(reference, sources[slot.source].alias, sources[slot.source].sums[slot.at].facet())
 }
 
 spec fn is_extreme(sources: [Source], slot: Slot, reference: Reference?) -> Bool {
@@ -89,17 +89,17 @@ spec fn is_extreme(sources: [Source], slot: Slot, reference: Reference?) -> Bool
     and refers_to(
       reference,
       sources[slot.source].alias,
-      sources[slot.source].extremes[slot.at].name,
+      sources[slot.source].extremes[slot.at].facet(),
     )
 }
 
 // A key or a total that the report doesn't ask for could get it refused for no reason.
 spec fn Source.uses_no_more_than(self, report: Report) -> Bool {
   (every key in @keys {
-    report.shows(@alias, key.name) or report.joins_on(@alias, key.name)
+    report.shows(@alias, key.facet()) or report.joins_on(@alias, key.facet())
   })
-    and (every sum in @sums { report.sums(@alias, sum.name) })
-    and every extreme in @extremes { report.takes_extreme_of(@alias, extreme.name) }
+    and (every sum in @sums { report.sums(@alias, sum.facet()) })
+    and every extreme in @extremes { report.takes_extreme_of(@alias, extreme.facet()) }
 }
 
 pub spec fn Source.is_defined_by(self, record_type: RecordType) -> Bool {
@@ -110,8 +110,9 @@ pub spec fn Source.is_defined_by(self, record_type: RecordType) -> Bool {
 
 spec fn lists_fields_of(fields: [Used], record_type: RecordType) -> Bool {
   opaque
-  (every used in fields { record_type.fields.get(used.name) == used.field })
-    and every name, field in record_type.fields { fields.has(Used { name, field }) }
+  (every used in fields {
+    record_type.fields.get(used.name) == used.field and used.period is none
+  }) and every name, field in record_type.fields { fields.has(Used { name, field }) }
 }
 
 spec fn Scope.has_type(self, at: Size, record_type: RecordType) -> Bool {
@@ -128,29 +129,29 @@ spec fn Source.has_only(self, fields: Map<Name, Field>) -> Bool {
     and every filter in @filters { fields.get(filter.used.name) == filter.used.field }
 }
 
-// A source lists a field under each use that the report makes of it, and under no other.
-pub proof fn lists_every_use(query: Query, report: Report, index: Size, record_type: RecordType) {
+// A source lists a field or a period under each use that the report makes of it, and under no
+// other.
+pub proof fn lists_every_use(query: Query, report: Report, index: Size) {
   require query.stands_for(report), index < query.sources.size
-  require query.sources[index].is_defined_by(record_type)
 
   spec source = query.sources[index]
 
-  claim every name, _ in record_type.fields {
-    (any key in source.keys { key.name == name })
-      == (report.shows(source.alias, name) or report.joins_on(source.alias, name))
+  claim every facet: Facet {
+    (any key in source.keys { key.facet() == facet })
+      == (report.shows(source.alias, facet) or report.joins_on(source.alias, facet))
   }
 
-  claim every name, _ in record_type.fields {
-    (any sum in source.sums { sum.name == name }) == report.sums(source.alias, name)
+  claim every facet: Facet {
+    (any sum in source.sums { sum.facet() == facet }) == report.sums(source.alias, facet)
   }
 
-  claim every name, _ in record_type.fields {
-    (any extreme in source.extremes { extreme.name == name })
-      == report.takes_extreme_of(source.alias, name)
+  claim every facet: Facet {
+    (any extreme in source.extremes { extreme.facet() == facet })
+      == report.takes_extreme_of(source.alias, facet)
   }
 
-  claim every name, _ in record_type.fields {
-    (any filter in source.filters { filter.used.name == name })
-      == report.filters_by(source.alias, name)
+  claim every facet: Facet {
+    (any filter in source.filters { filter.used.facet() == facet })
+      == report.filters_by(source.alias, facet)
   }
 }

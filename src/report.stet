@@ -2,6 +2,7 @@
 // restricted as their fields, so they're kept in cells, and the rest of it in the catalog.
 import json { Json }
 import ./names { Name, Region }
+import ./periods { Facet, Period }
 
 pub data Report {
   defined_in: Region,
@@ -11,11 +12,12 @@ pub data Report {
   columns: List<Output>,
 }
 
-// A field is written as its type's name or alias, a dot and its own name, as in batch.cost.
-pub type Reference = Text where it.size <= 129
+// A field is written as its type's name or alias, a dot and its own name, as in batch.cost. A
+// date's period follows a colon, as in batch.made:quarter.
+pub type Reference = Text where it.size <= 137
 
 // `on` pairs fields of the joined type with the earlier fields that they have to equal.
-pub data Join { type_name: Name, alias: Name? = none, on: Map<Name, Reference> }
+pub data Join { type_name: Name, alias: Name? = none, on: Map<Facet, Reference> }
 
 pub Join is Json {
   type_name as "type"
@@ -52,14 +54,14 @@ pub fn Report.uses_type(self, name: Name) -> Bool {
   @from == name or @joins.any(join => join.type_name == name)
 }
 
-// The rest are terms for claims, which say what a report does with a field. In each, `alias` is
-// what the report calls the field's type.
+// The rest are terms for claims, which say what a report does with a field or a period. In each,
+// `alias` is what the report calls the field's type.
 
-pub spec fn refers_to(reference: Reference?, alias: Name, name: Name) -> Bool {
+pub spec fn refers_to(reference: Reference?, alias: Name, facet: Facet) -> Bool {
   reference is some(text)
     and text.cut('.') is (before, some(after))
     and before == alias
-    and after == name
+    and periods.facet_in(after) == facet
 }
 
 pub spec fn Join.source_alias(self) -> Name { @alias else @type_name }
@@ -73,43 +75,48 @@ pub spec fn Report.has_totals(self) -> Bool {
   any output in @columns { output.total is not none }
 }
 
-pub spec fn Report.filters_by(self, alias: Name, name: Name) -> Bool {
-  any condition in @filters { refers_to(condition.field, alias, name) }
+pub spec fn Report.filters_by(self, alias: Name, facet: Facet) -> Bool {
+  any condition in @filters { refers_to(condition.field, alias, facet) }
 }
 
-pub spec fn Report.sums(self, alias: Name, name: Name) -> Bool {
+pub spec fn Report.sums(self, alias: Name, facet: Facet) -> Bool {
   any output in @columns {
-    output.total == :sum and refers_to(output.field, alias, name)
+    output.total == :sum and refers_to(output.field, alias, facet)
   }
 }
 
 // It shows the field, or groups by it.
-pub spec fn Report.shows(self, alias: Name, name: Name) -> Bool {
+pub spec fn Report.shows(self, alias: Name, facet: Facet) -> Bool {
   any output in @columns {
-    output.total is none and refers_to(output.field, alias, name)
+    output.total is none and refers_to(output.field, alias, facet)
   }
 }
 
-pub spec fn Report.takes_extreme_of(self, alias: Name, name: Name) -> Bool {
+pub spec fn Report.takes_extreme_of(self, alias: Name, facet: Facet) -> Bool {
   any output in @columns {
-    output.total is some(:min | :max) and refers_to(output.field, alias, name)
+    output.total is some(:min | :max) and refers_to(output.field, alias, facet)
   }
 }
 
-pub spec fn Join.matches_on(self, alias: Name, name: Name) -> Bool {
+pub spec fn Join.matches_on(self, alias: Name, facet: Facet) -> Bool {
   any own, other in @on {
-    (@source_alias() == alias and own == name) or refers_to(other, alias, name)
+    (@source_alias() == alias and own == facet) or refers_to(other, alias, facet)
   }
 }
 
-pub spec fn Report.joins_on(self, alias: Name, name: Name) -> Bool {
-  any join in @joins { join.matches_on(alias, name) }
+pub spec fn Report.joins_on(self, alias: Name, facet: Facet) -> Bool {
+  any join in @joins { join.matches_on(alias, facet) }
 }
 
+pub spec fn Report.uses_facet(self, alias: Name, facet: Facet) -> Bool {
+  @shows(alias, facet)
+    or @joins_on(alias, facet)
+    or @filters_by(alias, facet)
+    or @sums(alias, facet)
+    or @takes_extreme_of(alias, facet)
+}
+
+// It uses the field itself, or any of its periods.
 pub spec fn Report.uses_field(self, alias: Name, name: Name) -> Bool {
-  @shows(alias, name)
-    or @joins_on(alias, name)
-    or @filters_by(alias, name)
-    or @sums(alias, name)
-    or @takes_extreme_of(alias, name)
+  any period: Period? { @uses_facet(alias, Facet { name, period }) }
 }

@@ -9,7 +9,7 @@ import ./catalog { Catalog, database }
 import ./cells { Put }
 import ./names { Name }
 import ./problems
-import ./query { Filter, Query }
+import ./query { Filter, Query, Used }
 import ./report { Comparison, Condition, Join, Output, Reference, Report }
 import ./snapshot
 import ./values { Value }
@@ -100,23 +100,36 @@ spec fn is_put_for(put: Put, name: Name, filter: Filter, sent: [SentFilter]) -> 
   put.region == filter.used.field.kept_in
     and put.address == cells.in_report(name, filter.position)
     and sent.get(filter.position) is some(given)
-    and values.from_json(filter.used.field.kind, given.value) == put.value
+    and read_constant(filter.used, given.value) == put.value
 }
 
 fn constant_for(filter: Filter, sent: json.Tree) -> Value {
   claim if succeeds {
-    result.is_of(filter.used.field.kind)
-      and (result is not :missing or filter.op is :equal | :not_equal)
+    (if filter.used.period is some(period) {
+      result.is_period(period)
+    } else {
+      result.is_of(filter.used.field.kind)
+    }) and (result is not :missing or filter.op is :equal | :not_equal)
   }
 
-  (path, kind) = ("where[{filter.position}].value", filter.used.field.kind)
-  constant = values.from_json(kind, sent)
-    else fail problems.invalid(path, "It must be {values.expected(kind)}, or null.")
+  (path, used) = ("where[{filter.position}].value", filter.used)
+  constant = read_constant(used, sent) else {
+    expected = used.period?.expected() else values.expected(used.field.kind)
+    fail problems.invalid(path, "It must be {expected}, or null.")
+  }
+
   if constant is :missing and filter.op is not :equal | :not_equal {
     fail problems.invalid(path, "Only = and != can compare with null.")
   }
 
   constant
+}
+
+fn read_constant(used: Used, sent: json.Tree) -> Value? {
+  match used.period {
+    some(period) => values.period_from_json(period, sent)
+    none => values.from_json(used.field.kind, sent)
+  }
 }
 
 // What a field is compared with may well be one of its values, so it's kept where they are.

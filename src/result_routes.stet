@@ -102,7 +102,7 @@ fn plan_for(catalog: Catalog, name: Name, reader: Region) -> Plan {
 
   planner.plan(asked, reader) catch refusal {
     field = full_name(refusal.source.type_name, refusal.used.name)
-    prove defined.uses_field(refusal.source.alias, refusal.used.name)
+    prove defined.uses_facet(refusal.source.alias, refusal.used.facet())
     prove catalog.types.row(refusal.source.type_name) is some(record_type)
       and record_type.fields.get(refusal.used.name) == refusal.used.field
     readers = refusal.used.field.read_in.join(", ")
@@ -137,7 +137,7 @@ fn explain(refusal: Refusal, has_totals: Bool, reader: Region) -> Text {
     copy source.extremes
   }
 
-  breakdown = Set.of((filtered + source.keys + extremes).map(used => used.name))
+  breakdown = Set.of((filtered + source.keys + extremes).map(used => used.facet().text()))
   by = if breakdown.is_empty() { "" } else { " by {breakdown.keys().join(", ")}" }
   "No allowance for {reader} covers this report's totals of {source.type_name}{by}."
 }

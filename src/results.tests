@@ -1,6 +1,7 @@
 import random
 import ./examples { Example, Record, any_example, as_value, kind_of, regions, type_names }
 import ./names { Region }
+import ./periods { Facet }
 import ./planner
 import ./report { Join, Output, Report }
 import ./schema { Field, RecordType }
@@ -116,7 +117,7 @@ fn joined_example(in_a: [Int], in_b: [Int]) -> Example {
     report: Report {
       defined_in: "de",
       from: "a",
-      joins: [Join { type_name: "b", on: Map.of_pairs([("n", "a.n")]) }],
+      joins: [Join { type_name: "b", on: Map.of_pairs([(Facet { name: "n" }, "a.n")]) }],
       filters: [],
       columns: [Output { field: "a.n" }],
     },

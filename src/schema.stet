@@ -27,6 +27,11 @@ pub RecordType is Json
 
 const max_fields = 200
 
+// This type has the field, and `region` may read neither it nor its periods.
+pub spec fn RecordType.hides(self, name: Name, region: Region) -> Bool {
+  @fields.get(name) is some(field) and not field.read_in.has(region)
+}
+
 // Every region that this type mentions.
 pub fn RecordType.regions(self) -> Set<Region> {
   var regions = Set<Region>()

@@ -33,7 +33,7 @@ fn joined_and_filtered(example: Example) -> List<Joined> {
     for row in rows {
       for record in example.records[join.type_name] {
         if join.on.all(
-          (name, other) => record[name] is not none and record[name] == field(row, other)
+          (own, other) => record[own.name] is not none and record[own.name] == field(row, other)
         ) {
           var next = copy row
           next[join.alias else join.type_name] = record

@@ -151,5 +151,5 @@ fn PlanView.add(edit self, take step: Step) -> Int {
 }
 
 fn named(source: Source, fields: [Used]) -> List<Text> {
-  Set.of(fields.map(used => "{source.alias}.{used.name}")).keys()
+  Set.of(fields.map(used => "{source.alias}.{used.facet()}")).keys()
 }

@@ -237,7 +237,8 @@ fn run_scans(
 }
 
 // Returns each record's carried values, or none for one that fails a filter. A scan is given one
-// region's folder, and that's where it finds what its filters compare with.
+// region's folder, and that's where it finds what its filters compare with. It turns dates into
+// periods itself, so a date that's only wanted for its period goes no further.
 fn run_scan(
   folder: Folder,
   report_name: Name,
@@ -258,15 +259,19 @@ fn run_scan(
     scan.filters.map(filter => (filter, folder.get(cells.in_report(report_name, filter.position))))
   ids.map(id => {
     is_wanted = tests.all(((filter, constant)) => {
-      passes(folder.get(cells.in_record(type_name, filter.used.name, id)), filter.op, constant)
+      passes(value_in(folder, type_name, filter.used, id), filter.op, constant)
     })
 
     if is_wanted {
-      some(scan.carried.map(used => folder.get(cells.in_record(type_name, used.name, id))))
+      some(scan.carried.map(used => value_in(folder, type_name, used, id)))
     } else {
       none
     }
   })
+}
+
+fn value_in(folder: Folder, type_name: Name, used: Used, id: Str) -> Value {
+  folder.get(cells.in_record(type_name, used.name, id)).rounded_to(used.period)
 }
 
 // Puts a record's values together, if every scan sent it.

@@ -12,6 +12,7 @@ pub spec data Subject {
 
 spec fn Subject.value(self, id: Text, used: Used) -> Value {
   @saved.cell(used.field.kept_in, cells.in_record(@source.type_name, used.name, id))
+    .rounded_to(used.period)
 }
 
 spec fn Subject.values(self, id: Text, fields: [Used]) -> [Value] {

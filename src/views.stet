@@ -7,6 +7,7 @@ import json { Json }
 import ./catalog { Catalog }
 import ./cells
 import ./names { Name, RecordId, Region }
+import ./periods { Facet, Period }
 import ./query { Filter }
 import ./report { Comparison, Join, Output, Report }
 import ./schema { Field, RecordType }

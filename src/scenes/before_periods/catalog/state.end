@@ -1,0 +1,2 @@
+
+3656327463 3172 12 2 2341

@@ -1,0 +1,186 @@
+// Germany's costs by week, month, quarter and year.
+import server/scenarios { Reply, TestClient, kill, start }
+import ./company { admin, hire, save, with_server }
+
+with scenarios
+
+const open = `"kept_in": "us", "read_in": ["de", "fr", "us"]`
+const german = `"kept_in": "de", "read_in": ["de"]`
+
+fn allowance(by: Str) -> Text {
+  "\{\"read_in\":[\"us\"],\"sum\":[\"cost\"],\"by\":[{by}],\"min_group\":2}"
+}
+
+fn define(allowances: Str, made: Str = open) -> Reply {
+  definition = """
+    \{"fields": \{
+      "made": \{"kind": "date",   {made}},
+      "tons": \{"kind": "number", {open}},
+      "cost": \{"kind": "number", {german}}},
+     "totals": [{allowances}]}
+    """
+  admin().put("/types/batch", definition)
+}
+
+// Returns the German clerk.
+fn set_up(allowances: Str, made: Str = open) -> TestClient {
+  expect define(allowances, made).status() == 200
+  budget = """
+    \{"fields": \{"starts": \{"kind": "date", {open}}, "amount": \{"kind": "number", {open}}}}
+    """
+  expect admin().put("/types/budget", budget).status() == 200
+
+  clerk = hire("de", "clerk")
+  saves = [
+    save(clerk, "b1", `{"made":"2026-11-30","tons":1,"cost":10}`),
+    save(clerk, "b2", `{"made":"2026-11-02","tons":2,"cost":20}`),
+    save(clerk, "b3", `{"made":"2026-12-28","tons":3,"cost":40}`),
+    save(clerk, "b4", `{"made":"2026-12-31","tons":4,"cost":5}`),
+    save(clerk, "b5", `{"made":"2027-01-01","tons":5,"cost":100}`),
+    save(clerk, "b6", `{"made":"2027-01-04","tons":6,"cost":200}`),
+    save(clerk, "b7", `{"made":null,"tons":7,"cost":null}`),
+    save(clerk, "nov", `{"starts":"2026-11-01","amount":25}`, "budget"),
+    save(clerk, "dec", `{"starts":"2026-12-01","amount":50}`, "budget"),
+  ]
+  expect saves.all(reply => reply.status() == 200)
+  clerk
+}
+
+const cost = `{"total":"sum","field":"batch.cost"}`
+const count = `{"total":"count"}`
+
+fn report(columns: [Str], filter: Str = "", join: Str = "") -> Text {
+  "\{\"from\":\"batch\",\"join\":[{join}],\"where\":[{filter}],\"columns\":[{columns.join(",")}]}"
+}
+
+fn column(period: Str) -> Text { "\{\"field\":\"batch.made:{period}\"}" }
+
+fn cost_by(period: Str, filter: Str = "") -> Text { report([column(period), cost], filter) }
+
+fn filter_by(period: Str, op: Str, value: Str) -> Text {
+  "\{\"field\":\"batch.made:{period}\",\"op\":\"{op}\",\"value\":{value}}"
+}
+
+fn beside_budget(on: Str = `{"starts:month":"batch.made:month"}`) -> Text {
+  columns = [column("month"), `{"field":"budget.amount"}`, cost]
+  report(columns, join: "\{\"type\":\"budget\",\"on\":{on}}")
+}
+
+fn run(analyst: TestClient, definition: Str) -> Reply {
+  expect analyst.put("/reports/r", definition).status() == 204
+  analyst.get("/reports/r/results")
+}
+
+fn rows(analyst: TestClient, definition: Str) -> Text { run(analyst, definition).json_at("rows") }
+
+fn is_refused(reply: Reply, field: Str, code: Str = "restricted") -> Bool {
+  reply.status() == 403 and reply.text_at("error") == code and reply.text_at("field") == field
+}
+
+const weekly_rows = `[[null,0],["2026-W45",20],["2026-W49",10],["2026-W53",145],["2027-W01",200]]`
+
+test "a period is a column, a total's field or a filter, and is shown as it was written" {
+  with_server(() => {
+    _ = set_up("")
+    analyst = hire("de", "analyst")
+    expect rows(analyst, cost_by("week")) == weekly_rows
+    expect rows(analyst, cost_by("year", filter_by("week", "=", `"2026-W53"`)))
+      == `[["2026",45],["2027",100]]`
+    expect rows(analyst, cost_by("year", filter_by("month", "=", "null"))) == "[[null,0]]"
+
+    filter = filter_by("quarter", ">", `"2026-Q4"`)
+    reply = run(analyst, report([column("month"), `{"field":"batch.made"}`], filter))
+    expect reply.json_at("columns") == `["batch.made:month","batch.made"]`
+    expect reply.json_at("rows") == `[["2027-01","2027-01-01"],["2027-01","2027-01-04"]]`
+    expect reply.json_at("plan.steps.0.filtered_by") == `["batch.made:quarter"]`
+    expect reply.json_at("plan.steps.0.fields") == `["batch.made:month","batch.made"]`
+    kill()
+    start([])
+    expect analyst.get("/reports/r").json_at("where.0") == filter
+  })
+}
+
+test "a join pairs a period only with the same sort of period" {
+  with_server(() => {
+    _ = set_up("")
+    analyst = hire("de", "analyst")
+    expect rows(analyst, beside_budget()) == `[["2026-11",25,30],["2026-12",50,45]]`
+    expect analyst.get("/reports/r").json_at("join.0.on") == `{"starts:month":"batch.made:month"}`
+    for on in [
+      `{"starts":"batch.made:month"}`,
+      `{"starts:year":"batch.made:month"}`,
+      `{"starts:month":"batch.made"}`,
+      `{"starts:day":"batch.made:day"}`,
+      `{"amount:month":"batch.tons:month"}`,
+    ] {
+      expect analyst.put("/reports/r", beside_budget(on)).status() == 400
+    }
+  })
+}
+
+test "a period that doesn't exist, or is used as something else, is refused when it's saved" {
+  with_server(() => {
+    _ = set_up("")
+    analyst = hire("us", "analyst")
+    for (definition, place) in [
+      (report([`{"field":"batch.cost:month"}`]), "columns[0].field"),
+      (report([column("day")]), "columns[0].field"),
+      (report([`{"total":"sum","field":"batch.made:year"}`]), "columns[0]"),
+      (report([count], filter_by("month", "=", `"2026-13"`)), "where[0].value"),
+      (report([count], filter_by("month", "=", `"2026-12-01"`)), "where[0].value"),
+      (report([count], filter_by("week", "=", `"2027-W53"`)), "where[0].value"),
+      (report([count], filter_by("year", "=", "2026")), "where[0].value"),
+      (report([count], filter_by("year", "<", "null")), "where[0].value"),
+      (report([count], `{"field":"batch.made","op":"=","value":"2026-12"}`), "where[0].value"),
+    ] {
+      refusal = analyst.put("/reports/r", definition)
+      expect refusal.status() == 400 and refusal.text_at("field") == place
+    }
+  })
+}
+
+test "the longest names have room for a period" {
+  with_server(() => {
+    long = "n".repeat(64)
+    fields = "\{\"fields\":\{\"{long}\":\{\"kind\":\"date\",{open}}}}"
+    expect admin().put("/types/{long}", fields).status() == 200
+    expect save(hire("us", "clerk"), "a", "\{\"{long}\":\"2026-05-05\"}", long).status() == 200
+    definition = """
+      \{"from": "{long}", "columns": [\{"field": "{long}.{long}:quarter"}],
+       "join": [\{"type": "{long}", "as": "b", "on": \{"{long}:quarter": "{long}.{long}:quarter"}}]}
+      """
+    expect rows(hire("us", "analyst"), definition) == `[["2026-Q2"]]`
+  })
+}
+
+test "a period is as restricted as its date, and so is what a filter compares it with" {
+  with_server(() => {
+    _ = set_up("", german)
+    american = hire("us", "analyst")
+    for definition in [cost_by("year"), report([count], filter_by("year", "=", `"2026"`))] {
+      expect is_refused(run(american, definition), "batch.made")
+    }
+
+    expect american.get("/reports/r").json_at("where.0") == `{"field":"batch.made:year","op":"="}`
+  })
+}
+
+// The folders in which the last build without periods saved those batches, less their padding. Its
+// allowance is by `made`, with a `min_group` of 1, and the report `old` has a join and a filter.
+const old_data = embed "before_periods/"
+
+test "an allowance by a date that was saved earlier covers its periods, and still fixes the day" {
+  with_server(() => {
+    kill()
+    for (file, contents) in old_data { scenarios.write_file("data/{file}", contents) }
+    start([])
+
+    analyst = hire("us", "analyst")
+    expect admin().get("/types/batch").json_at("totals.0.by") == `["made"]`
+    expect analyst.get("/reports/old").json_at("join.0.on") == `{"made":"batch.made"}`
+    expect analyst.get("/reports/old/results").json_at("rows")
+      == `[["2027-01-01",100],["2027-01-04",200]]`
+    expect rows(analyst, cost_by("week")) == weekly_rows
+    expect is_refused(save(hire("us", "clerk"), "b1", `{"made":"2026-11-03"}`), "batch.made")
+  })
+}
