@@ -1,7 +1,7 @@
 // The field that a refusal names has to be in the way. That is, some part of the report is
 // accepted, and is refused once a use of that field is put back.
 import random
-import ./examples { any_example, field_names, regions }
+import ./examples { any_example, field_names, regions, whole }
 import ./names { Region }
 import ./planner { Refusal }
 import ./policy
@@ -71,7 +71,7 @@ test "the field that a refusal names is in the way" {
     if allows_everything {
       for edit source in asked.sources {
         source.allowances = [
-          Allowance { read_in: regions, sum: field_names, by: field_names, min_group },
+          Allowance { read_in: regions, sum: field_names, by: whole(field_names), min_group },
         ]
       }
     }

@@ -58,6 +58,8 @@ fn some_of(edit rng: Rng, names: [Name], in_four: Int) -> List<Name> {
   chosen
 }
 
+pub fn whole(names: [Name]) -> List<Facet> { names.map(name => Facet { name }) }
+
 fn any_type(edit rng: Rng) -> RecordType {
   var fields = Map<Name, Field>(), totals = List<Allowance>()
   for name in field_names {
@@ -70,7 +72,12 @@ fn any_type(edit rng: Rng) -> RecordType {
   for _ in 0..rng.below(3) {
     sum = some_of(edit rng, ["n", "m"], 2)
     by = some_of(edit rng, field_names, 1 + rng.below(3)).filter(name => not sum.has(name))
-    totals.push(Allowance { read_in: some_of(edit rng, regions, 3), sum, by, min_group: 1 })
+    totals.push(Allowance {
+      read_in: some_of(edit rng, regions, 3),
+      sum,
+      by: whole(by),
+      min_group: 1,
+    })
   }
 
   RecordType { fields, totals }
@@ -155,7 +162,7 @@ fn add_min_groups(
     for _ in 0..=rng.below(2) {
       sum = some_of(edit rng, ["n", "m"], 3)
       by = some_of(edit rng, field_names, 3).filter(name => not sum.has(name))
-      record_type.totals.push(Allowance { read_in: regions, sum, by })
+      record_type.totals.push(Allowance { read_in: regions, sum, by: whole(by) })
     }
 
     for edit allowance in record_type.totals { allowance.min_group = pick(edit rng, group_sizes) }

@@ -29,6 +29,17 @@ pub fn facet_in(text: Str) -> Facet? {
   Facet { name, period: try Period.from_name(word) }
 }
 
+// Whether each `inner` lies within one `outer`. None stands for the date itself. A week can span
+// two years.
+pub table covers(inner: Period?, outer: Period?) -> Bool {
+  none           | _                             => true
+  some(:week)    | some(:week)                   => true
+  some(:month)   | some(:month) or some(:quarter) or some(:year) => true
+  some(:quarter) | some(:quarter) or some(:year) => true
+  some(:year)    | some(:year)                   => true
+  _              | _                             => false
+}
+
 pub fn Period.start_of(self, date: Date) -> Date {
   match self {
     :week => date.monday()

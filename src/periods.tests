@@ -50,3 +50,15 @@ test "a facet is read only as it's written" {
   expect facet_in(text)?.text() == text
   expect facet_in(each("", ":week", "made:", "made:day", "made:Week", "made:week:year")) is none
 }
+
+test "one period covers another exactly when its days are never split between two of those" {
+  sorts: List<Period?> = [none] + Period.all.map(period => some(period))
+  (inner, outer) = (each(sorts), each(sorts))
+  days = day("2026-01-01").through(day("2027-12-31"))
+  expect covers(inner, outer)
+    == days.chunks_by(date => inner?.start_of(date) else date).all(chunk => {
+      chunk.all(
+        date => (outer?.start_of(date) else date) == (outer?.start_of(chunk[0]) else chunk[0])
+      )
+    })
+}

@@ -1,3 +1,5 @@
+import ./examples
+import ./periods { Facet }
 import ./samples { on_batches }
 
 // Each of the batches' tallies, as its region, its scans' regions and its sums.
@@ -32,7 +34,7 @@ test "a refusal names the field" {
 
 test "an allowed total is refused if no region may work it out" {
   var asked = on_batches(["sum(batch.hours)"], ["batch.alloy"])
-  asked.sources[0].allowances[0].by.push("alloy")
+  asked.sources[0].allowances[0].by.push(Facet { name: "alloy" })
   expect plan(asked, "us") fails refusal
     and refusal.used.name == "hours"
     and refusal.reason == :cannot_meet(["alloy", "hours"])
@@ -40,7 +42,7 @@ test "an allowed total is refused if no region may work it out" {
 
 fn with_min_groups(take asked: Query, bys: [List<Name>]) -> Query {
   asked.sources[0].allowances =
-    bys.map(by => Allowance { read_in: ["us"], sum: ["cost", "hours"], by })
+    bys.map(by => Allowance { read_in: ["us"], sum: ["cost", "hours"], by: examples.whole(by) })
   asked
 }
 

@@ -1,9 +1,9 @@
 // Decides whether a region may have a report's result.
 //
 // A result inherits the restrictions of every field that it uses. The one exception is a total that
-// an allowance covers. To be covered, all that it does with a type's records has to go by the
-// fields in the allowance's `by`. Even a filter on an open field could otherwise pick out one
-// record.
+// an allowance covers. To be covered, all that it does with a type's records has to go by
+// fields and periods that the allowance's `by` covers. Even a filter on an open field could
+// otherwise pick out one record.
 part policy_terms
 
 import ./names { Name, Region }
@@ -27,8 +27,8 @@ pub spec fn reads_filters(region: Region, source: Source) -> Bool {
 
 spec fn allows_breakdown(allowance: Allowance, source: Source, reader: Region) -> Bool {
   allowance.read_in.has(reader)
-    and every key in source.keys { allowance.by.has(key.name) }
-    and every filter in source.filters { allowance.by.has(filter.used.name) }
+    and every key in source.keys { allowance.covers(key.facet()) }
+    and every filter in source.filters { allowance.covers(filter.used.facet()) }
 }
 
 // The rule. An allowance never covers a key or an extreme, since their own values reach the reader.
@@ -49,7 +49,7 @@ pub spec fn is_permitted(source: Source, has_totals: Bool, reader: Region) -> Bo
     may_read(reader, extreme)
       and (reads_filters(reader, source)
         or (has_totals and any allowance in source.allowances {
-          allows_breakdown(allowance, source, reader) and allowance.by.has(extreme.name)
+          allows_breakdown(allowance, source, reader) and allowance.covers(extreme.facet())
         }))
   }
 
@@ -100,14 +100,14 @@ pub fn obstacle(source: Source, has_totals: Bool, reader: Region) -> Used? {
         == (source.allowances.has(allowance)
           and has_totals
           and covers_open_fields(allowance, source, reader)
-          and every earlier in source.filters[..done] { allowance.by.has(earlier.used.name) })
+          and every earlier in source.filters[..done] { allowance.covers(earlier.used.facet()) })
     }
 
     invariant (every earlier in source.filters[..done] { may_read(reader, earlier.used) })
       or cover_open_totals(covering, source, reader)
 
     if filter.used.field.read_in.has(reader) { continue }
-    covering.retain(allowance => allowance.by.has(filter.used.name))
+    covering.retain(allowance => allowance.covers(filter.used.facet()))
     if not cover_open_totals(covering, source, reader) { return filter.used }
   }
 
@@ -129,16 +129,16 @@ pub fn obstacle(source: Source, has_totals: Bool, reader: Region) -> Used? {
 // read.
 fn covers_open_fields(allowance: Allowance, source: Source, reader: Region) -> Bool {
   allowance.read_in.has(reader)
-    and source.keys.all(key => allowance.by.has(key.name))
+    and source.keys.all(key => allowance.covers(key.facet()))
     and source.filters.all(
-      filter => allowance.by.has(filter.used.name) or not filter.used.field.read_in.has(reader)
+      filter => allowance.covers(filter.used.facet()) or not filter.used.field.read_in.has(reader)
     )
 }
 
 // Under a hidden filter, even the count and the totals of readable fields need an allowance.
 fn cover_open_totals(covering: [Allowance], source: Source, reader: Region) -> Bool {
   not covering.is_empty()
-    and source.extremes.all(extreme => covering.any(allowance => allowance.by.has(extreme.name)))
+    and source.extremes.all(extreme => covering.any(allowance => allowance.covers(extreme.facet())))
     and source.sums.all(
       sum => not sum.field.read_in.has(reader)
         or covering.any(allowance => allowance.sum.has(sum.name))
@@ -155,7 +155,7 @@ pub fn covers_sum(allowance: Allowance, source: Source, sum: Used, reader: Regio
 
   allowance.sum.has(sum.name)
     and covers_open_fields(allowance, source, reader)
-    and source.filters.all(filter => allowance.by.has(filter.used.name))
+    and source.filters.all(filter => allowance.covers(filter.used.facet()))
 }
 
 pub spec fn needs_check(source: Source, sum: Used, reader: Region) -> Bool {

@@ -31,7 +31,7 @@ pub spec fn permits(report: Report, alias: Name, record_type: RecordType, reader
     not report.takes_extreme_of(alias, facet)
       or filters_are_readable
       or any allowance in record_type.totals {
-        applies(allowance, report, alias, reader) and allowance.by.has(facet.name)
+        applies(allowance, report, alias, reader) and allowance.covers(facet)
       }
   }
 
@@ -46,7 +46,7 @@ spec fn applies(allowance: Allowance, report: Report, alias: Name, reader: Regio
     if report.shows(alias, facet)
         or report.joins_on(alias, facet)
         or report.filters_by(alias, facet) {
-      allowance.by.has(facet.name)
+      allowance.covers(facet)
     }
   }
 }
@@ -99,7 +99,7 @@ pub proof fn keeps_fields_home(
   claim every name, field in record_type.fields {
     if report.uses_field(alias, name) and not field.read_in.has(reader) {
       report.has_totals() and any allowance in record_type.totals {
-        allowance.read_in.has(reader) and (allowance.sum.has(name) or allowance.by.has(name))
+        allowance.read_in.has(reader) and allowance.names(name)
       }
     }
   }

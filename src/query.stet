@@ -36,10 +36,15 @@ pub fn Source.split_by(self, extreme: Used) -> Source {
 pub fn Source.grouped_for(self, allowance: Allowance, sums: [Used]) -> Source {
   claim result.type_name == @type_name and result.filters == @filters and result.sums == sums
   claim every used: Used {
-    result.keys.has(used) == (@fields.has(used) and allowance.by.has(used.name))
+    result.keys.has(used)
+      == (@fields.has(Used { ..used, period: none }) and allowance.by.has(used.facet()))
   }
 
-  keys = @fields.filter(used => allowance.by.has(used.name))
+  keys = @fields.flat_map(used => {
+    named = allowance.by.filter(facet => facet.name == used.name).map(facet => facet.period)
+    Set.of(named).keys().map(period => Used { ..used, period })
+  })
+
   Source {
     alias: @alias,
     type_name: @type_name,

@@ -129,7 +129,7 @@ fn explain(refusal: Refusal, has_totals: Bool, reader: Region) -> Text {
   if source.extremes.has(refusal.used) { return "The report takes its least or greatest." }
   if not has_totals { return "The report's rows are filtered by it." }
 
-  // An extreme only has to be in an allowance's `by` if a filter is hidden.
+  // An extreme only has to be covered by an allowance's `by` if a filter is hidden.
   filtered = source.filters.map(filter => filter.used)
   extremes = if filtered.all(used => used.field.read_in.has(reader)) {
     []

@@ -1,6 +1,7 @@
 // Record types: their fields, where each may be kept and read, and which totals may go further.
 import json { Json }
 import ./names { Name, Region }
+import ./periods { Facet, Period }
 import ./problems
 
 pub type Kind = text | number | date | boolean
@@ -11,16 +12,27 @@ pub data Field { kind: Kind, kept_in: Region, read_in: List<Region> }
   where read_in.has(kept_in), "must have its kept_in among its read_in"
 
 // Lets the regions in `read_in` learn the number of records, and the sum of each field in `sum`,
-// for each combination of the values of the fields in `by`. The records that share one are a
-// *group*, which is *small* for a field if some hold a value there, but fewer than `min_group`.
+// for each combination of the values of the fields and periods in `by`. The records that share one
+// are a *group*, which is *small* for a field if some hold a value there, but fewer than
+// `min_group`.
 pub data Allowance {
   read_in: List<Region>,
   sum: List<Name> = [],
-  by: List<Name> = [],
+  by: List<Facet> = [],
   min_group: GroupSize = 3,
 }
 
 pub type GroupSize = Int where 1 <= it <= 1_000_000
+
+// The records of one group agree in this field or period.
+pub fn Allowance.covers(self, facet: Facet) -> Bool {
+  @by.any(named => named.name == facet.name and periods.covers(named.period, facet.period))
+}
+
+// It sums this field, or goes by it or by one of its periods.
+pub fn Allowance.names(self, name: Name) -> Bool {
+  @sum.has(name) or @by.any(facet => facet.name == name)
+}
 
 pub data RecordType { fields: Map<Name, Field>, totals: List<Allowance> = [] }
 pub RecordType is Json
@@ -40,13 +52,13 @@ pub fn RecordType.regions(self) -> Set<Region> {
   regions
 }
 
-// An allowance that tells `region` of a hidden field is broken down by this one. If its clerks
-// could change it, they could give each record a group of its own.
+// An allowance that tells `region` of a hidden field is broken down by this one, or by a period of
+// it. If its clerks could change it, they could give each record a group of its own.
 pub spec fn RecordType.is_fixed_for(self, region: Region, name: Name) -> Bool {
   any allowance in @totals {
-    allowance.read_in.has(region) and allowance.by.has(name) and any named, field in @fields {
-      (allowance.sum.has(named) or allowance.by.has(named)) and not field.read_in.has(region)
-    }
+    allowance.read_in.has(region)
+      and (any facet in allowance.by { facet.name == name })
+      and any named, field in @fields { allowance.names(named) and not field.read_in.has(region) }
   }
 }
 
@@ -56,11 +68,12 @@ pub fn RecordType.fixed_fields(self, region: Region) -> Set<Name> {
 
   var fixed = Set<Name>()
   for allowance in @totals {
-    names_hidden_field = @fields.any((name, field) => {
-      not field.read_in.has(region) and (allowance.sum.has(name) or allowance.by.has(name))
-    })
+    names_hidden_field =
+      @fields.any((name, field) => not field.read_in.has(region) and allowance.names(name))
 
-    if allowance.read_in.has(region) and names_hidden_field { fixed.extend(allowance.by) }
+    if allowance.read_in.has(region) and names_hidden_field {
+      fixed.extend(allowance.by.map(facet => facet.name))
+    }
   }
 
   fixed
@@ -79,9 +92,19 @@ pub fn RecordType.validate(self) {
       }
     }
 
-    for name in allowance.by {
-      path = "totals[{index}].by"
-      if not @fields.has(name) { fail problems.invalid(path, "There is no field {name}.") }
+    var seen = Map<Name, Period?>()
+    for facet in allowance.by {
+      (path, name) = ("totals[{index}].by", facet.name)
+      field = @fields.get(name) else fail problems.invalid(path, "There is no field {name}.")
+      if facet.period is not none and field.kind is not :date {
+        fail problems.invalid(path, "Only a date has periods.")
+      }
+
+      if seen.get(name) is some(earlier) and (earlier is not none or facet.period is not none) {
+        fail problems.invalid(path, "With a period of {name}, it can't name {name} again.")
+      }
+
+      seen[name] = facet.period
       if allowance.sum.has(name) {
         fail problems.invalid(path, "Breaking a total of {name} down by {name} shows each value.")
       }

@@ -14,7 +14,7 @@ import ./small_groups
 fn allowed_totals(records: [Record], allowance: Allowance) -> Map<List<Int?>, List<Int>> {
   var totals = Map<List<Int?>, List<Int>>()
   for record in records {
-    key = allowance.by.map(name => record[name])
+    key = allowance.by.map(facet => record[facet.name])
     edit cell = totals.get_or_insert(key, List.filled(allowance.sum.size + 1, 0))
     cell[0] += 1
     for at, name in allowance.sum { cell[at + 1] += record[name] else 0 }
@@ -99,7 +99,8 @@ fn with_other_unnamed_secrets(edit rng: Rng, example: Example, reader: Region) -
   for type_name, record_type in example.types {
     for name, field in record_type.fields {
       is_named = record_type.totals.any(allowance => {
-        allowance.read_in.has(reader) and (allowance.sum.has(name) or allowance.by.has(name))
+        allowance.read_in.has(reader)
+          and (allowance.sum.has(name) or allowance.by.any(facet => facet.name == name))
       })
 
       if is_named or field.read_in.has(reader) { continue }

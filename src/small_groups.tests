@@ -70,12 +70,14 @@ fn permitting(example: Example, sum: HiddenSum, reader: Region) -> List<Allowanc
   record_type = example.types[sum.type_name]
   record_type.totals.filter(allowance => {
     can_meet = regions.any(region => {
-      (allowance.by + [sum.name]).all(name => record_type.fields[name].read_in.has(region))
+      (allowance.by.map(facet => facet.name) + [sum.name]).all(
+        name => record_type.fields[name].read_in.has(region)
+      )
     })
 
     allowance.read_in.has(reader)
       and allowance.sum.has(sum.name)
-      and breakdown(example, sum.alias).all(name => allowance.by.has(name))
+      and breakdown(example, sum.alias).all(name => allowance.by.any(facet => facet.name == name))
       and (allowance.min_group == 1 or can_meet)
   })
 }
@@ -89,7 +91,8 @@ fn has_small_group(example: Example, sum: HiddenSum, allowance: Allowance) -> Bo
   }
 
   records.any(record => {
-    group = records.filter(other => allowance.by.all(name => other[name] == record[name]))
+    group =
+      records.filter(other => allowance.by.all(facet => other[facet.name] == record[facet.name]))
     0 < group.count(other => other[sum.name] is not none) < allowance.min_group
   })
 }

@@ -334,9 +334,9 @@ proof fn small_groups_show(
   }
 }
 
-// A sum that an allowance permits is made of its whole groups. Two records that agree in all of the
-// type's `by` fields pass the report's filters together, and are then added to the same total. They
-// are also in the same group of the check, which has no records that differ in one of those fields.
+// A sum that an allowance permits is made of its whole groups. Two records that agree in all of
+// its `by` pass the report's filters together, and are then added to the same total. They
+// are also in the same group of the check, which has no records that differ in any of `by`.
 pub proof fn groups_stay_whole(
   subject: Subject,
   record_type: RecordType,
@@ -349,9 +349,10 @@ pub proof fn groups_stay_whole(
   require subject.source.is_defined_by(record_type)
   require policy.allows_sum(allowance, subject.source, sum, reader)
 
-  spec agree = every name, field in record_type.fields {
-    if allowance.by.has(name) {
-      subject.value(a, Used { name, field }) == subject.value(b, Used { name, field })
+  spec agree = every facet in allowance.by {
+    if record_type.fields.get(facet.name) is some(field) {
+      used = Used { name: facet.name, field, period: facet.period }
+      subject.value(a, used) == subject.value(b, used)
     }
   }
 

@@ -112,8 +112,12 @@ fn Attempt.grouping_fields(self) -> List<Name> {
   hidden = @hidden_fields()
   @record_type.totals
     .filter(allowance => allowance.read_in.has(@from))
-    .filter(allowance => (allowance.sum + allowance.by).any(name => hidden.has(name)))
-    .flat_map(allowance => allowance.by)
+    .filter(
+      allowance => (allowance.sum + allowance.by.map(facet => facet.name)).any(
+        name => hidden.has(name)
+      )
+    )
+    .flat_map(allowance => allowance.by.map(facet => facet.name))
 }
 
 test "nothing that a clerk sends takes a record out of its group under their allowance" {

@@ -11,6 +11,8 @@ fn allowance(by: Str) -> Text {
   "\{\"read_in\":[\"us\"],\"sum\":[\"cost\"],\"by\":[{by}],\"min_group\":2}"
 }
 
+fn by_month() -> Text { allowance(`"made:month"`) }
+
 fn define(allowances: Str, made: Str = open) -> Reply {
   definition = """
     \{"fields": \{
@@ -162,6 +164,76 @@ test "a period is as restricted as its date, and so is what a filter compares it
     }
 
     expect american.get("/reports/r").json_at("where.0") == `{"field":"batch.made:year","op":"="}`
+  })
+}
+
+fn expect_monthly_figures(american: TestClient) {
+  reply = run(american, cost_by("month"))
+  expect reply.json_at("columns") == `["batch.made:month","sum(batch.cost)"]`
+  expect reply.json_at("rows") == `[[null,0],["2026-11",30],["2026-12",45],["2027-01",300]]`
+  expect rows(american, cost_by("quarter")) == `[[null,0],["2026-Q4",75],["2027-Q1",300]]`
+  expect rows(american, cost_by("year", filter_by("month", ">=", `"2026-12"`)))
+    == `[["2026",45],["2027",300]]`
+}
+
+test "an allowance by month covers months, quarters and years, before and after a restart" {
+  with_server(() => {
+    _ = set_up(by_month())
+    american = hire("us", "analyst")
+    expect_monthly_figures(american)
+    kill()
+    start([])
+    expect american.get("/reports/r/results").json_at("rows") == `[["2026",45],["2027",300]]`
+    expect_monthly_figures(american)
+    expect rows(american, beside_budget()) == `[["2026-11",25,30],["2026-12",50,45]]`
+    expect american.get("/types/batch").json_at("totals.0") == by_month()
+  })
+}
+
+test "it covers neither weeks nor the date, even on the first of a month" {
+  with_server(() => {
+    _ = set_up(by_month())
+    american = hire("us", "analyst")
+    from_december = `{"field":"batch.made","op":">=","value":"2026-12-01"}`
+    for definition in [cost_by("month", from_december), cost_by("week")] {
+      expect is_refused(run(american, definition), "batch.cost")
+    }
+
+    expect hire("de", "analyst").get("/reports/r/results").json_at("rows") == weekly_rows
+
+    first = `{"total":"min","field":"batch.made:week"}`
+    last = `{"total":"max","field":"batch.made:quarter"}`
+    expect rows(american, report([first, last])) == `[["2026-W45","2027-Q1"]]`
+  })
+}
+
+test "small groups go by the allowance's period, even if the report only asks for years" {
+  with_server(() => {
+    clerk = set_up(by_month())
+    expect save(clerk, "b8", `{"made":"2027-02-01","tons":8,"cost":7}`).status() == 200
+    american = hire("us", "analyst")
+    expect is_refused(run(american, cost_by("year")), "batch.cost", "group_too_small")
+    expect rows(american, cost_by("year", filter_by("month", "!=", `"2027-02"`)))
+      == `[["2026",75],["2027",300]]`
+  })
+}
+
+test "an allowance by a period names a date, and names it only once" {
+  with_server(() => {
+    for by in [
+      `"made","made:month"`,
+      `"made:month","tons","made"`,
+      `"made:month","made:year"`,
+      `"made:month","made:month"`,
+      `"tons:month"`,
+      `"sold:month"`,
+      `"made:day"`,
+    ] {
+      refusal = define(allowance(by))
+      expect refusal.status() == 400 and refusal.text_at("field").starts_with("totals[0].by")
+    }
+
+    expect define(allowance(each(`"made","made"`, `"tons","made:week"`))).status() == 200
   })
 }
 
