@@ -29,6 +29,9 @@ pub fn facet_in(text: Str) -> Facet? {
   Facet { name, period: try Period.from_name(word) }
 }
 
+// All that a facet's `period` can be.
+pub const forms: List<Period?> = [none, some(:week), some(:month), some(:quarter), some(:year)]
+
 // Whether each `inner` lies within one `outer`. None stands for the date itself. A week can span
 // two years.
 pub table covers(inner: Period?, outer: Period?) -> Bool {

@@ -52,8 +52,7 @@ test "a facet is read only as it's written" {
 }
 
 test "one period covers another exactly when its days are never split between two of those" {
-  sorts: List<Period?> = [none] + Period.all.map(period => some(period))
-  (inner, outer) = (each(sorts), each(sorts))
+  (inner, outer) = (each(forms), each(forms))
   days = day("2026-01-01").through(day("2027-12-31"))
   expect covers(inner, outer)
     == days.chunks_by(date => inner?.start_of(date) else date).all(chunk => {

@@ -7,6 +7,7 @@ import ./access { Authority, Clerk, ClerkOrAdmin, Employee }
 import ./catalog { Catalog }
 import ./cells { Put }
 import ./names { Name, RecordId, Region }
+import ./periods { Facet, Period }
 import ./problems
 import ./schema { RecordType }
 import ./snapshot { Snapshot }
@@ -131,7 +132,8 @@ fn puts_for(name: Name, record_type: RecordType, records: [SentRecord], from: Re
   puts
 }
 
-// The record is either new, or is sent the values that it already has in its fixed fields.
+// The record is either new, or is sent the values that it already has in its fixed fields, and
+// dates in the fixed periods that it's already in.
 spec fn stays_in_groups(
   saved: Snapshot,
   name: Name,
@@ -140,10 +142,13 @@ spec fn stays_in_groups(
   from: Region,
 ) -> Bool {
   saved.catalog.records.row((name, record.id)) is none or every field_name, sent in record.fields {
-    if record_type.fields.get(field_name) is some(field)
-        and record_type.is_fixed_for(from, field_name) {
-      values.from_json(field.kind, sent)
-        == saved.cell(field.kept_in, cells.in_record(name, field_name, record.id))
+    every period: Period? {
+      if record_type.fields.get(field_name) is some(field)
+          and record_type.is_fixed_for(from, Facet { name: field_name, period }) {
+        values.from_json(field.kind, sent)?.rounded_to(period)
+          == saved.cell(field.kept_in, cells.in_record(name, field_name, record.id))
+            .rounded_to(period)
+      }
     }
   }
 }
@@ -159,39 +164,43 @@ fn check_groups_stay(
   claim succeeds
     == every record in records { stays_in_groups(saved, name, record_type, record, from) }
 
-  fixed = record_type.fixed_fields(from)
+  fixed = record_type.fixed_facets(from)
   for record in records {
-    if changed_field(saved, name, record_type, record, fixed, from) is some(field_name) {
-      fail problems.restricted(
-        "{name}.{field_name}",
-        "Allowed totals go by it, so {from} can only give it when adding a record.",
-      )
+    changed = changed_facet(saved, name, record_type, record, fixed, from) else continue
+    message = match changed.period {
+      none => "Allowed totals go by it, so {from} can only give it when adding a record."
+      some(period) => "Allowed totals go by its {period.name}, which {from} can't change."
     }
+
+    fail problems.restricted("{name}.{changed.name}", message)
   }
 }
 
 // Returns one of `fixed` that a record which exists is sent another value for.
-fn changed_field(
+fn changed_facet(
   saved: Snapshot,
   name: Name,
   record_type: RecordType,
   record: SentRecord,
-  fixed: Set<Name>,
+  fixed: Set<Facet>,
   from: Region,
-) -> Name? {
-  proved require every field_name: Name {
-    fixed.has(field_name) == record_type.is_fixed_for(from, field_name)
-  }
+) -> Facet? {
+  proved require every facet: Facet { fixed.has(facet) == record_type.is_fixed_for(from, facet) }
 
   claim (result is none) == stays_in_groups(saved, name, record_type, record, from)
 
   if fixed.is_empty() or not saved.catalog.records.has((name, record.id)) { return none }
   for field_name, sent in record.fields {
-    if not fixed.has(field_name) { continue }
-    field = record_type.fields[field_name]
-    present = saved.read_for(from, field, cells.in_record(name, field_name, record.id))
-      else panic("a clerk only writes what they may read")
-    if values.from_json(field.kind, sent) != present { return field_name }
+    for period in periods.forms {
+      facet = Facet { name: field_name, period }
+      if not fixed.has(facet) { continue }
+      field = record_type.fields[field_name]
+      present = saved.read_for(from, field, cells.in_record(name, field_name, record.id))
+        else panic("a clerk only writes what they may read")
+      if values.from_json(field.kind, sent)?.rounded_to(period) != present.rounded_to(period) {
+        return facet
+      }
+    }
   }
 
   none
@@ -266,9 +275,9 @@ spec fn may_delete(record_type: RecordType, authority: Authority) -> Bool {
 }
 
 // So a clerk can't regroup a record by deleting it and adding it again, either.
-pub proof fn deleters_have_no_fixed_fields(record_type: RecordType, region: Region, name: Name) {
+pub proof fn deleters_have_no_fixed_fields(record_type: RecordType, region: Region, facet: Facet) {
   claim not (may_delete(record_type, :employee_in(region))
-    and record_type.is_fixed_for(region, name))
+    and record_type.is_fixed_for(region, facet))
 }
 
 // This goes by the type alone, or a refusal would tell whether a record holds a hidden value.

@@ -52,28 +52,25 @@ pub fn RecordType.regions(self) -> Set<Region> {
   regions
 }
 
-// An allowance that tells `region` of a hidden field is broken down by this one, or by a period of
-// it. If its clerks could change it, they could give each record a group of its own.
-pub spec fn RecordType.is_fixed_for(self, region: Region, name: Name) -> Bool {
+// An allowance that tells `region` of a hidden field is broken down by this field or period. If its
+// clerks could change that, they could give each record a group of its own.
+pub spec fn RecordType.is_fixed_for(self, region: Region, facet: Facet) -> Bool {
   any allowance in @totals {
     allowance.read_in.has(region)
-      and (any facet in allowance.by { facet.name == name })
+      and allowance.by.has(facet)
       and any named, field in @fields { allowance.names(named) and not field.read_in.has(region) }
   }
 }
 
-// The fields that this region's clerks may only give when they add a record.
-pub fn RecordType.fixed_fields(self, region: Region) -> Set<Name> {
-  claim every name: Name { result.has(name) == @is_fixed_for(region, name) }
+// What this region's clerks may only choose when they add a record.
+pub fn RecordType.fixed_facets(self, region: Region) -> Set<Facet> {
+  claim every facet: Facet { result.has(facet) == @is_fixed_for(region, facet) }
 
-  var fixed = Set<Name>()
+  var fixed = Set<Facet>()
   for allowance in @totals {
     names_hidden_field =
       @fields.any((name, field) => not field.read_in.has(region) and allowance.names(name))
-
-    if allowance.read_in.has(region) and names_hidden_field {
-      fixed.extend(allowance.by.map(facet => facet.name))
-    }
+    if allowance.read_in.has(region) and names_hidden_field { fixed.extend(allowance.by) }
   }
 
   fixed

@@ -1,4 +1,5 @@
 // Germany's costs by week, month, quarter and year.
+import tasks
 import server/scenarios { Reply, TestClient, kill, start }
 import ./company { admin, hire, save, with_server }
 
@@ -234,6 +235,89 @@ test "an allowance by a period names a date, and names it only once" {
     }
 
     expect define(allowance(each(`"made","made"`, `"tons","made:week"`))).status() == 200
+  })
+}
+
+fn move(clerk: TestClient, id: Str, date: Str) -> Reply {
+  save(clerk, id, "\{\"made\":\"{date}\"}")
+}
+
+fn date_of_b1(clerk: TestClient) -> Text {
+  clerk.get("/types/batch/records/b1").text_at("fields.made")
+}
+
+fn by_month_and_by_week() -> Text { "{by_month()},{allowance(`"made:week"`)}" }
+
+test "a clerk may correct a date only within each of their allowances' periods" {
+  with_server(() => {
+    _ = set_up(by_month())
+    clerk = hire("us", "clerk")
+    expect move(clerk, "b1", "2026-11-03").status() == 200
+    for refusal in [
+      move(clerk, "b1", "2026-12-01"),
+      move(clerk, "b1", "2027-11-03"),
+      move(clerk, "b7", "2026-11-03"),
+      save(clerk, "b1", `{"made":null}`),
+    ] {
+      expect is_refused(refusal, "batch.made")
+    }
+
+    expect date_of_b1(clerk) == "2026-11-03"
+    expect save(clerk, "b7", `{"made":null}`).status() == 200
+
+    expect define(by_month_and_by_week()).status() == 200
+    expect move(clerk, "b1", "2026-11-08").status() == 200
+    expect is_refused(move(clerk, "b1", "2026-11-09"), "batch.made")
+    expect is_refused(move(clerk, "b4", "2027-01-01"), "batch.made")
+
+    expect define("{by_month()},{allowance(`"made"`)}").status() == 200
+    expect is_refused(move(clerk, "b1", "2026-11-07"), "batch.made")
+    expect date_of_b1(clerk) == "2026-11-08"
+  })
+}
+
+test "a hidden date's period is enough to fix the rest of an allowance's `by`" {
+  with_server(() => {
+    _ = set_up(`{"read_in":["us"],"by":["made:month","tons"]}`, german)
+    expect is_refused(save(hire("us", "clerk"), "b1", `{"tons":2}`), "batch.tons")
+  })
+}
+
+test "a correction that's under way can't leave the week once an allowance goes by weeks" {
+  set_time_limit(5m)
+  with_server(() => {
+    german_clerk = set_up(by_month())
+    clerk = hire("us", "clerk")
+    (reply, seen) = simulate(
+      only: [],
+      () => tasks.all(
+        () => move(clerk, "b1", "2026-11-03"),
+        () => {
+          expect define(by_month_and_by_week()).status() == 200
+          date_of_b1(german_clerk)
+        },
+      ),
+    )
+
+    expect date_of_b1(clerk) == seen
+    expect (reply.status(), seen) is (200, "2026-11-03") | (403, "2026-11-30")
+  })
+}
+
+test "a correction can't undo another clerk's move to a different month" {
+  set_time_limit(5m)
+  with_server(() => {
+    german_clerk = set_up(by_month())
+    clerk = hire("us", "clerk")
+    statuses = simulate(
+      only: [],
+      () => tasks.all(
+        () => move(clerk, "b1", "2026-11-03").status(),
+        () => move(german_clerk, "b1", "2026-12-01").status(),
+      ),
+    )
+
+    expect statuses is (200 | 403, 200) and date_of_b1(clerk) == "2026-12-01"
   })
 }
 
