@@ -10,7 +10,7 @@
 // Before any of that, a sum that the reader may not read is *checked* for small groups, in a region
 // that may read it. Only the verdict goes to the reader.
 import ./names { Name, Region }
-import ./policy { allows_sum, is_permitted, may_read, needs_check, reads_filters, uses_field }
+import ./policy { allows_sum, is_permitted, may_read, needs_check, reads_breakdown, uses_field }
 import ./query { Filter, Query, Source, Used }
 import ./schema { Allowance }
 
@@ -160,10 +160,6 @@ spec fn cannot_meet_for(source: Source, totaled: Used) -> Bool {
   }
 }
 
-spec fn reads_breakdown(region: Region, source: Source) -> Bool {
-  reads_filters(region, source) and every key in source.keys { may_read(region, key) }
-}
-
 spec fn reads_all(region: Region, source: Source) -> Bool {
   reads_breakdown(region, source)
     and (every sum in source.sums { may_read(region, sum) })
@@ -263,7 +259,7 @@ fn checkable_sums(
     result.has(sum) == (sums.has(sum) and is_checkable(allowance, source, sum, reader))
   }
 
-  breakdown = source.filters.map(filter => filter.used) + source.grouped_for(allowance, []).keys
+  breakdown = source.grouped_for(allowance, []).breakdown()
   sums.filter(sum => {
     policy.covers_sum(allowance, source, sum, reader)
       and sum.field.read_in.any(region => breakdown.all(used => used.field.read_in.has(region)))
@@ -299,7 +295,7 @@ fn tallies_for(source: Source, reader: Region) -> List<Tally> fails Refusal {
   claim if fails { cannot_meet(source) }
   claim if fails refusal { refusal.source == source and is_to_blame(refusal, reader) }
 
-  breakdown = source.filters.map(filter => filter.used) + source.keys
+  breakdown = source.breakdown()
   prove every region: Region {
     (every used in breakdown { may_read(region, used) }) == reads_breakdown(region, source)
   }

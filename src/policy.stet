@@ -21,8 +21,14 @@ pub spec fn uses_field(source: Source, used: Used) -> Bool {
     or any filter in source.filters { filter.used == used }
 }
 
-pub spec fn reads_filters(region: Region, source: Source) -> Bool {
-  every filter in source.filters { may_read(region, filter.used) }
+pub spec fn reads_breakdown(region: Region, source: Source) -> Bool {
+  (every filter in source.filters { may_read(region, filter.used) })
+    and every key in source.keys { may_read(region, key) }
+}
+
+// The key is a period that's only a plain column. An allowance can cover it as it would a filter.
+pub fn is_period_column(source: Source, key: Used) -> Bool {
+  key.period is not none and not source.joined.has(key)
 }
 
 spec fn allows_breakdown(allowance: Allowance, source: Source, reader: Region) -> Bool {
@@ -31,15 +37,19 @@ spec fn allows_breakdown(allowance: Allowance, source: Source, reader: Region) -
     and every filter in source.filters { allowance.covers(filter.used.facet()) }
 }
 
-// The rule. An allowance never covers a key or an extreme, since their own values reach the reader.
-// Under a hidden filter, an extreme says which of its values pass, as grouping by it would.
+// The rule. Keys' and extremes' own values reach the reader, so the only hidden one that an
+// allowance lets out is a period in a plain column. Under that or a hidden filter, an extreme says
+// which of its values go with them, as grouping by it would.
 pub spec fn is_permitted(source: Source, has_totals: Bool, reader: Region) -> Bool {
-  keys_are_permitted = every key in source.keys { may_read(reader, key) }
-  count_is_permitted = reads_filters(reader, source)
+  keys_are_permitted = every key in source.keys {
+    may_read(reader, key) or is_period_column(source, key)
+  }
+
+  count_is_permitted = reads_breakdown(reader, source)
     or (has_totals
       and any allowance in source.allowances { allows_breakdown(allowance, source, reader) })
   sums_are_permitted = every sum in source.sums {
-    (may_read(reader, sum) and reads_filters(reader, source))
+    (may_read(reader, sum) and reads_breakdown(reader, source))
       or (has_totals and any allowance in source.allowances {
         allows_breakdown(allowance, source, reader) and allowance.sum.has(sum.name)
       })
@@ -47,7 +57,7 @@ pub spec fn is_permitted(source: Source, has_totals: Bool, reader: Region) -> Bo
 
   extremes_are_permitted = every extreme in source.extremes {
     may_read(reader, extreme)
-      and (reads_filters(reader, source)
+      and (reads_breakdown(reader, source)
         or (has_totals and any allowance in source.allowances {
           allows_breakdown(allowance, source, reader) and allowance.covers(extreme.facet())
         }))
@@ -71,10 +81,12 @@ pub fn obstacle(source: Source, has_totals: Bool, reader: Region) -> Used? {
   // The field that gets the blame is a hidden one. So a report of readable fields is never refused.
   claim if result is some(used) { uses_field(source, used) and not may_read(reader, used) }
 
-  // Whatever an administrator allows, a restricted field's own values don't get out.
+  // Whatever an administrator allows, a restricted field's own values don't get out, and nor are
+  // its periods joined on, or their least or greatest taken.
   claim if result is none {
-    (every key in source.keys { may_read(reader, key) })
-      and every extreme in source.extremes { may_read(reader, extreme) }
+    (every key in source.keys {
+      may_read(reader, key) or (key.period is not none and not source.joined.has(key))
+    }) and every extreme in source.extremes { may_read(reader, extreme) }
   }
 
   // A region that no allowance names learns nothing from a restricted field, and nor does any
@@ -82,10 +94,13 @@ pub fn obstacle(source: Source, has_totals: Bool, reader: Region) -> Used? {
   claim if result is none
       and not (has_totals
         and any allowance in source.allowances { allowance.read_in.has(reader) }) {
-    reads_filters(reader, source) and every sum in source.sums { may_read(reader, sum) }
+    reads_breakdown(reader, source) and every sum in source.sums { may_read(reader, sum) }
   }
 
-  if source.keys.first_where(key => not key.field.read_in.has(reader)) is some(key) { return key }
+  for key in source.keys {
+    if not key.field.read_in.has(reader) and not is_period_column(source, key) { return key }
+  }
+
   if source.extremes.first_where(each => not each.field.read_in.has(reader)) is some(extreme) {
     return extreme
   }
@@ -94,28 +109,29 @@ pub fn obstacle(source: Source, has_totals: Bool, reader: Region) -> Used? {
   var covering = source.allowances.filter(
     allowance => has_totals and covers_open_fields(allowance, source, reader)
   )
-  for done, filter in source.filters {
+  breakdown = source.breakdown()
+  for done, used in breakdown {
     invariant every allowance: Allowance {
       covering.has(allowance)
         == (source.allowances.has(allowance)
           and has_totals
           and covers_open_fields(allowance, source, reader)
-          and every earlier in source.filters[..done] { allowance.covers(earlier.used.facet()) })
+          and every earlier in breakdown[..done] { allowance.covers(earlier.facet()) })
     }
 
-    invariant (every earlier in source.filters[..done] { may_read(reader, earlier.used) })
+    invariant (every earlier in breakdown[..done] { may_read(reader, earlier) })
       or cover_open_totals(covering, source, reader)
 
-    if filter.used.field.read_in.has(reader) { continue }
-    covering.retain(allowance => allowance.covers(filter.used.facet()))
-    if not cover_open_totals(covering, source, reader) { return filter.used }
+    if used.field.read_in.has(reader) { continue }
+    covering.retain(allowance => allowance.covers(used.facet()))
+    if not cover_open_totals(covering, source, reader) { return used }
   }
 
   prove every allowance in covering {
     has_totals and source.allowances.has(allowance) and allows_breakdown(allowance, source, reader)
   }
 
-  prove reads_filters(reader, source)
+  prove reads_breakdown(reader, source)
     or (covering.size > 0
       and source.allowances.has(covering[0])
       and allows_breakdown(covering[0], source, reader))
@@ -129,13 +145,14 @@ pub fn obstacle(source: Source, has_totals: Bool, reader: Region) -> Used? {
 // read.
 fn covers_open_fields(allowance: Allowance, source: Source, reader: Region) -> Bool {
   allowance.read_in.has(reader)
-    and source.keys.all(key => allowance.covers(key.facet()))
+    and source.keys.all(key => allowance.covers(key.facet()) or not key.field.read_in.has(reader))
     and source.filters.all(
       filter => allowance.covers(filter.used.facet()) or not filter.used.field.read_in.has(reader)
     )
 }
 
-// Under a hidden filter, even the count and the totals of readable fields need an allowance.
+// Under a hidden filter or period, even the count and the totals of readable fields need an
+// allowance.
 fn cover_open_totals(covering: [Allowance], source: Source, reader: Region) -> Bool {
   not covering.is_empty()
     and source.extremes.all(extreme => covering.any(allowance => allowance.covers(extreme.facet())))
@@ -154,7 +171,8 @@ pub fn covers_sum(allowance: Allowance, source: Source, sum: Used, reader: Regio
   claim result == allows_sum(allowance, source, sum, reader)
 
   allowance.sum.has(sum.name)
-    and covers_open_fields(allowance, source, reader)
+    and allowance.read_in.has(reader)
+    and source.keys.all(key => allowance.covers(key.facet()))
     and source.filters.all(filter => allowance.covers(filter.used.facet()))
 }
 

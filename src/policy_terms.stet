@@ -4,15 +4,18 @@ part of policy
 
 pub spec fn permits(report: Report, alias: Name, record_type: RecordType, reader: Region) -> Bool {
   values_are_readable = every facet: Facet {
-    if report.shows(alias, facet)
+    if (report.shows(alias, facet) and facet.period is none)
         or report.joins_on(alias, facet)
         or report.takes_extreme_of(alias, facet) {
       not record_type.hides(facet.name, reader)
     }
   }
 
-  filters_are_readable = every facet: Facet {
-    if report.filters_by(alias, facet) { not record_type.hides(facet.name, reader) }
+  // So a period in a plain column is permitted exactly when a filter on it is.
+  breakdown_is_readable = every facet: Facet {
+    if report.filters_by(alias, facet) or report.shows(alias, facet) {
+      not record_type.hides(facet.name, reader)
+    }
   }
 
   count_is_allowed = any allowance in record_type.totals {
@@ -21,7 +24,7 @@ pub spec fn permits(report: Report, alias: Name, record_type: RecordType, reader
 
   sums_are_permitted = every facet: Facet {
     not report.sums(alias, facet)
-      or (not record_type.hides(facet.name, reader) and filters_are_readable)
+      or (not record_type.hides(facet.name, reader) and breakdown_is_readable)
       or any allowance in record_type.totals {
         applies(allowance, report, alias, reader) and allowance.sum.has(facet.name)
       }
@@ -29,14 +32,14 @@ pub spec fn permits(report: Report, alias: Name, record_type: RecordType, reader
 
   extremes_are_permitted = every facet: Facet {
     not report.takes_extreme_of(alias, facet)
-      or filters_are_readable
+      or breakdown_is_readable
       or any allowance in record_type.totals {
         applies(allowance, report, alias, reader) and allowance.covers(facet)
       }
   }
 
   values_are_readable
-    and (filters_are_readable or count_is_allowed)
+    and (breakdown_is_readable or count_is_allowed)
     and sums_are_permitted
     and extremes_are_permitted
 }
@@ -72,8 +75,12 @@ pub proof fn is_about_the_report(
       == (asked.has_totals and allows_breakdown(allowance, source, reader))
   }
 
-  prove reads_filters(reader, source) == every facet: Facet {
-    if report.filters_by(source.alias, facet) { not record_type.hides(facet.name, reader) }
+  prove reads_breakdown(reader, source) == every facet: Facet {
+    if report.filters_by(source.alias, facet)
+        or report.shows(source.alias, facet)
+        or report.joins_on(source.alias, facet) {
+      not record_type.hides(facet.name, reader)
+    }
   }
 }
 
@@ -87,10 +94,10 @@ pub proof fn keeps_fields_home(
   require permits(report, alias, record_type, reader)
 
   // Whatever is allowed, a restricted field isn't shown, grouped by or joined on, and nor is its
-  // least or greatest taken.
+  // least or greatest taken. Of those, only the first two can be done to one of its periods.
   claim every facet: Facet {
     not record_type.hides(facet.name, reader)
-      or not (report.shows(alias, facet)
+      or not ((report.shows(alias, facet) and facet.period is none)
         or report.joins_on(alias, facet)
         or report.takes_extreme_of(alias, facet))
   }

@@ -11,8 +11,9 @@ import ./schema { Allowance, Field, RecordType }
 pub data Query { sources: List<Source>, columns: List<Column>, has_totals: Bool }
 
 // One type's part in a report. `keys` are the fields whose own values the rest of the report needs,
-// since it shows them, groups by them or joins on them. It takes the least or greatest of
-// `extremes`. `fields` has all of the type's, whether or not the report uses them.
+// since it shows them, groups by them or joins on them, and `joined` are those that it joins on. It
+// takes the least or greatest of `extremes`. `fields` has all of the type's, whether or not the
+// report uses them.
 pub data Source {
   alias: Name,
   type_name: Name,
@@ -20,9 +21,19 @@ pub data Source {
   allowances: List<Allowance>,
   filters: List<Filter> = [],
   keys: List<Used> = [],
+  joined: List<Used> = [],
   sums: List<Used> = [],
   extremes: List<Used> = [],
   links: List<Link> = [],
+}
+
+// All that decides whether a record is tallied, and in which group.
+pub fn Source.breakdown(self) -> List<Used> {
+  claim every used: Used {
+    result.has(used) == (@keys.has(used) or any filter in @filters { filter.used == used })
+  }
+
+  @filters.map(filter => filter.used) + @keys
 }
 
 // The same records, broken down by one more field and with no totals but their count. Its groups
@@ -212,8 +223,10 @@ fn Scope.add_join(edit self, path: Str, join: Join, found: RecordType?) {
   claim if succeeds {
     every index, was in old @sources {
       index < @sources.size
-        and @sources[index] == Source { ..was, keys: @sources[index].keys }
+        and @sources[index]
+          == Source { ..was, keys: @sources[index].keys, joined: @sources[index].joined }
         and was.keys.is_prefix_of(@sources[index].keys)
+        and every key in was.joined { @sources[index].joined.has(key) }
     }
   }
 
@@ -222,6 +235,15 @@ fn Scope.add_join(edit self, path: Str, join: Join, found: RecordType?) {
     every index, source in @sources {
       every key in source.keys {
         (index < old @sources.size and (old @sources)[index].keys.has(key))
+          or join.matches_on(source.alias, key.facet())
+      }
+    }
+  }
+
+  claim if succeeds {
+    every index, source in @sources {
+      every key in source.joined {
+        (index < old @sources.size and (old @sources)[index].joined.has(key))
           or join.matches_on(source.alias, key.facet())
       }
     }
@@ -246,7 +268,7 @@ fn Scope.add_join(edit self, path: Str, join: Join, found: RecordType?) {
       fail problems.invalid(pair_path, "A period only matches the same sort of period.")
     }
 
-    link = Link { at: @add_key(source, own).at, earlier: @add_key(other_source, other) }
+    link = Link { at: @add_joined(source, own).at, earlier: @add_joined(other_source, other) }
     @sources[source].links.push(link)
   }
 }
@@ -338,6 +360,13 @@ fn Scope.add_key(edit self, source: Size, used: Used) -> Slot {
   proved require source < @sources.size and @fields[source].get(used.name) == used.field
 
   Slot { source, at: position_in(edit @sources[source].keys, used) }
+}
+
+fn Scope.add_joined(edit self, source: Size, used: Used) -> Slot {
+  proved require source < @sources.size and @fields[source].get(used.name) == used.field
+
+  _ = position_in(edit @sources[source].joined, used)
+  @add_key(source, used)
 }
 
 fn Scope.add_extreme(edit self, source: Size, used: Used) -> Slot {

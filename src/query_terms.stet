@@ -53,6 +53,10 @@ spec fn is_linked(sources: [Source], index: Int, on: [MapEntry<Facet, Reference>
       and sources[index].keys[link.at].facet() == pair.key
       and link.earlier.source < index
       and is_key(sources, link.earlier, pair.value)
+      and sources[index].joined.has(sources[index].keys[link.at])
+      and sources[link.earlier.source].joined.has(
+        sources[link.earlier.source].keys[link.earlier.at]
+      )
   }
 }
 
@@ -98,6 +102,7 @@ spec fn Source.uses_no_more_than(self, report: Report) -> Bool {
   (every key in @keys {
     report.shows(@alias, key.facet()) or report.joins_on(@alias, key.facet())
   })
+    and (every key in @joined { report.joins_on(@alias, key.facet()) })
     and (every sum in @sums { report.sums(@alias, sum.facet()) })
     and every extreme in @extremes { report.takes_extreme_of(@alias, extreme.facet()) }
 }
@@ -124,6 +129,7 @@ spec fn Scope.has_type(self, at: Size, record_type: RecordType) -> Bool {
 
 spec fn Source.has_only(self, fields: Map<Name, Field>) -> Bool {
   (every key in @keys { fields.get(key.name) == key.field })
+    and (every key in @joined { fields.get(key.name) == key.field })
     and (every sum in @sums { fields.get(sum.name) == sum.field })
     and (every extreme in @extremes { fields.get(extreme.name) == extreme.field })
     and every filter in @filters { fields.get(filter.used.name) == filter.used.field }
@@ -139,6 +145,10 @@ pub proof fn lists_every_use(query: Query, report: Report, index: Size) {
   claim every facet: Facet {
     (any key in source.keys { key.facet() == facet })
       == (report.shows(source.alias, facet) or report.joins_on(source.alias, facet))
+  }
+
+  claim every facet: Facet {
+    (any key in source.joined { key.facet() == facet }) == report.joins_on(source.alias, facet)
   }
 
   claim every facet: Facet {

@@ -125,19 +125,23 @@ fn explain(refusal: Refusal, has_totals: Bool, reader: Region) -> Text {
     return "No one region may read it and all of an allowance's `by`, to look for small groups."
   }
 
-  if source.keys.has(refusal.used) { return "The report shows it, groups by it or joins on it." }
+  is_key = source.keys.has(refusal.used)
+  if is_key and not policy.is_period_column(source, refusal.used) {
+    return "The report shows it, groups by it or joins on it."
+  }
+
   if source.extremes.has(refusal.used) { return "The report takes its least or greatest." }
+  if is_key and not has_totals { return "The report lists its periods, with no totals." }
   if not has_totals { return "The report's rows are filtered by it." }
 
-  // An extreme only has to be covered by an allowance's `by` if a filter is hidden.
-  filtered = source.filters.map(filter => filter.used)
-  extremes = if filtered.all(used => used.field.read_in.has(reader)) {
+  // An extreme only has to be covered by an allowance's `by` if a filter or a key is hidden.
+  extremes = if source.breakdown().all(used => used.field.read_in.has(reader)) {
     []
   } else {
     copy source.extremes
   }
 
-  breakdown = Set.of((filtered + source.keys + extremes).map(used => used.facet().text()))
+  breakdown = Set.of((source.breakdown() + extremes).map(used => used.facet().text()))
   by = if breakdown.is_empty() { "" } else { " by {breakdown.keys().join(", ")}" }
   "No allowance for {reader} covers this report's totals of {source.type_name}{by}."
 }

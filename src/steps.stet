@@ -20,8 +20,8 @@ pub data Step {
 
 pub type Action = scan | check | tally | join | total | list
 
-// The output of `step`. `allowed_totals` are those of its fields that `to` may not read, which only
-// an allowance lets it have in totals.
+// The output of `step`. `allowed_totals` are those of its fields and periods that `to` may not
+// read, which only an allowance lets it have in totals.
 pub data Transfer {
   step: Int,
   from: Region,
@@ -93,7 +93,7 @@ fn PlanView.add_tally(edit self, source: Source, tally: planner.Tally, reader: R
   step = @add_with_scans(:tally, source, tally)
   if tally.region != reader {
     filtered = source.filters.map(filter => filter.used)
-    hidden = (filtered + tally.sums).filter(used => not used.field.read_in.has(reader))
+    hidden = (source.breakdown() + tally.sums).filter(used => not used.field.read_in.has(reader))
     @transfers.push(Transfer {
       step,
       from: tally.region,

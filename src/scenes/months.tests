@@ -1,6 +1,7 @@
 // Germany's costs by week, month, quarter and year.
 import tasks
 import server/scenarios { Reply, TestClient, kill, start }
+import server/two_worlds
 import ./company { admin, hire, save, with_server }
 
 with scenarios
@@ -318,6 +319,87 @@ test "a correction can't undo another clerk's move to a different month" {
     )
 
     expect statuses is (200 | 403, 200) and date_of_b1(clerk) == "2026-12-01"
+  })
+}
+
+fn expect_only_months_to_get_out(american: TestClient, french: TestClient) {
+  expect_monthly_figures(american)
+  for definition in [
+    report([column("week"), count]),
+    report([column("month")]),
+    report([`{"total":"max","field":"batch.made:month"}`]),
+    report([`{"field":"batch.made"}`, count]),
+    beside_budget(),
+    report([column("month"), `{"total":"sum","field":"batch.tons"}`]),
+    report([column("month"), `{"total":"max","field":"batch.tons"}`]),
+    report([column("month"), `{"field":"batch.tons"}`, count]),
+    report([count], filter_by("week", "=", `"2026-W49"`)),
+  ] {
+    expect is_refused(run(american, definition), "batch.made")
+  }
+
+  expect run(american, report([column("year"), count])).json_at("rows")
+    == `[[null,1],["2026",4],["2027",2]]`
+  expect is_refused(french.get("/reports/r/results"), "batch.made")
+}
+
+fn with_tons(allowances: Str) -> Text { allowances.replace(`["cost"]`, `["cost","tons"]`) }
+
+test "a hidden date's allowed periods can stand beside allowed totals, and nowhere else" {
+  with_server(() => {
+    clerk = set_up(by_month(), german)
+    (american, french) = (hire("us", "analyst"), hire("fr", "analyst"))
+    for date in ["2026-11-30", "2026-11-03"] {
+      expect move(clerk, "b1", date).status() == 200
+      expect define(by_month(), german).status() == 200
+      expect_only_months_to_get_out(american, french)
+
+      expect define(with_tons(by_month()), german).status() == 200
+      expect rows(american, report([column("month"), `{"total":"sum","field":"batch.tons"}`]))
+        == `[[null,7],["2026-11",3],["2026-12",7],["2027-01",11]]`
+    }
+  })
+}
+
+test "a hidden date becomes a period at home, and the plan lists that as an allowed total" {
+  with_server(() => {
+    _ = set_up(by_month(), german)
+    reply = run(hire("us", "analyst"), cost_by("month"))
+    expect reply.json_at("plan.steps.2.fields") == `["batch.made:month","batch.cost"]`
+      and reply.text_at("plan.steps.2.region") == "de"
+    expect reply.int_at("plan.transfers.size") == 2
+      and reply.text_at("plan.transfers.0.carries") == "verdict"
+    expect reply.json_at("plan.transfers.1.allowed_totals") == `["batch.made:month","batch.cost"]`
+    expect not reply.contains(`"batch.made"`)
+  })
+}
+
+test "a hidden period can't be joined on from either side, even if it's a column too" {
+  with_server(() => {
+    _ = set_up(by_month(), german)
+    definition = """
+      \{"from": "budget", "join": [\{"type": "batch", "on": \{"made:month": "budget.starts:month"}}],
+       "columns": [{each("", "{column("month")},")}{count}]}
+      """
+    expect is_refused(run(hire("us", "analyst"), definition), "batch.made")
+  })
+}
+
+test "nobody abroad can tell on which day of its month a batch was made" {
+  set_time_limit(5m)
+  two_worlds.run(with_server, worlds => {
+    clerk = set_up(by_month(), german)
+    (american, french) = (hire("us", "analyst"), hire("fr", "analyst"))
+    american_clerk = hire("us", "clerk")
+    _ = worlds.secretly_either(
+      owner: clerk,
+      outsiders: [american, french, american_clerk],
+      () => move(clerk, "b1", "2026-11-30"),
+      () => move(clerk, "b1", "2026-11-02"),
+    )
+
+    expect is_refused(move(american_clerk, "b1", "2026-11-30"), "batch.made")
+    expect_only_months_to_get_out(american, french)
   })
 }
 
