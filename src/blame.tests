@@ -65,9 +65,10 @@ test "the field that a refusal names is in the way" {
 
   // If everything is allowed, only fields that can't meet are refused.
   (allows_everything, min_group) = each((false, 1), (true, 1), (true, 3))
+  has_periods = each(false, true)
   for seed in 0..4_000 {
     var rng = random.new(u64(seed))
-    var asked = any_example(edit rng).query()
+    var asked = any_example(edit rng, has_periods: has_periods).query()
     if allows_everything {
       for edit source in asked.sources {
         source.allowances = [

@@ -1,6 +1,7 @@
 // Makes up small deployments and reports. Values are few, so joins and groups often coincide.
 import random { Rng }
 import time
+import ./calendar
 import ./catalog { Catalog }
 import ./cells
 import ./names { Name, Region }
@@ -16,8 +17,18 @@ pub const regions: List<Region> = ["de", "fr", "us"]
 pub const type_names: List<Name> = ["a", "b"]
 pub const field_names: List<Name> = ["n", "m", "t", "d"]
 
+// What a report can use, in an example that has periods. Months come up most.
+const facets: List<Text> = [
+  "n", "m", "t", "d", "d:week", "d:month", "d:month", "d:quarter", "d:year",
+]
+
 // Here a value of any kind is a small Int, or none if it's missing.
 pub type Record = Map<Name, Int?>
+
+// The record's value for a field or a period, such as n or d:month.
+pub fn look_up(record: Record, facet: Str) -> Int? {
+  calendar.seen_as(facet, record[facet.first_bytes(1)])
+}
 
 // `constants` has a value for each of the report's filters.
 pub data Example {
@@ -40,14 +51,35 @@ pub fn as_value(kind: Kind, small: Int?) -> Value {
   match kind {
     :number => :number(n * 10_000)
     :text => :text("text {n + 1}")
-    :date => :date(time.Date.of(2027, 1, n + 2) else panic("it's a day in January"))
+    :date => :date(time.Date.of(2027, 1, 2)?.plus_days(n) else panic("it's a day near 2027"))
     :boolean => :boolean(n > 0)
   }
+}
+
+// The same, for whatever a reference such as a.n or a.d:month stands for.
+pub fn value_for(reference: Str, small: Int?) -> Value {
+  (field, sort) = reference.cut(':')
+  if sort is some(word) and small is some(day) {
+    period = periods.Period.from_name(word) else panic("it's a sort of period")
+    return values.period_from_json(period, :text(calendar.label(day, word))) else panic("it's real")
+  }
+
+  as_value(kind_of(field.last_bytes(1)), small)
 }
 
 pub fn pick<T: Copy + Owned>(edit rng: Rng, choices: [T]) -> T { choices[rng.below(choices.size)] }
 
 pub fn any_small(edit rng: Rng) -> Int? { pick(edit rng, [none, some(-1), 0, 2, 2, 2]) }
+
+// With `has_periods`, a date may be any day of the calendar.
+pub fn any_value(edit rng: Rng, name: Str, has_periods: Bool) -> Int? {
+  small = any_small(edit rng)
+  if small is not none and has_periods and kind_of(name) is :date {
+    pick(edit rng, calendar.days)
+  } else {
+    small
+  }
+}
 
 fn some_of(edit rng: Rng, names: [Name], in_four: Int) -> List<Name> {
   var chosen = List<Name>()
@@ -83,36 +115,44 @@ fn any_type(edit rng: Rng) -> RecordType {
   RecordType { fields, totals }
 }
 
-fn any_records(edit rng: Rng) -> List<Record> {
+fn any_records(edit rng: Rng, has_periods: Bool) -> List<Record> {
   var records = List<Record>()
   for _ in 0..rng.below(7) {
     var record = Map<Name, Int?>()
-    for name in field_names { record[name] = any_small(edit rng) }
+    for name in field_names { record[name] = any_value(edit rng, name, has_periods) }
     records.push(record)
   }
 
   records
 }
 
-fn any_field(edit rng: Rng, aliases: [Name], names: [Name] = field_names) -> Text {
+fn any_field(edit rng: Rng, aliases: [Name], names: [Text]) -> Text {
   "{pick(edit rng, aliases)}.{pick(edit rng, names)}"
 }
 
-fn any_output(edit rng: Rng, aliases: [Name]) -> Output {
+fn any_output(edit rng: Rng, aliases: [Name], usable: [Text]) -> Output {
   match rng.below(8) {
     0 => Output { total: :count }
     1 | 2 | 3 => Output { total: :sum, field: any_field(edit rng, aliases, ["n", "m"]) }
-    4 => Output { total: pick(edit rng, [Total.min, :max]), field: any_field(edit rng, aliases) }
-    else => Output { field: any_field(edit rng, aliases) }
+    4 => Output {
+      total: pick(edit rng, [Total.min, :max]),
+      field: any_field(edit rng, aliases, usable),
+    }
+    else => Output { field: any_field(edit rng, aliases, usable) }
   }
 }
 
 // Without `has_min_groups`, whether its report runs doesn't depend on its records.
-pub fn any_example(edit rng: Rng, has_min_groups: Bool = false) -> Example {
+pub fn any_example(
+  edit rng: Rng,
+  has_min_groups: Bool = false,
+  has_periods: Bool = false,
+) -> Example {
+  usable: List<Text> = if has_periods { facets } else { field_names.map(name => "{name}") }
   var types = Map<Name, RecordType>(), records = Map<Name, List<Record>>()
   for name in type_names {
     types[name] = any_type(edit rng)
-    records[name] = any_records(edit rng)
+    records[name] = any_records(edit rng, has_periods)
   }
 
   var aliases: List<Name> = ["a"]
@@ -120,9 +160,9 @@ pub fn any_example(edit rng: Rng, has_min_groups: Bool = false) -> Example {
   for index in 0..pick(edit rng, [0, 0, 1, 1, 2]) {
     var on = Map<Facet, report.Reference>()
     for _ in 0..=rng.below(2) {
-      name = pick(edit rng, field_names)
-      on[Facet { name }] =
-        any_field(edit rng, aliases, field_names.filter(each => kind_of(each) == kind_of(name)))
+      own = pick(edit rng, usable)
+      alike: List<Text> = if own is "n" | "m" { ["n", "m"] } else { [own] }
+      on[facet_named(own)] = any_field(edit rng, aliases, alike)
     }
 
     joins.push(Join { type_name: pick(edit rng, type_names), alias: "j{index}", on })
@@ -132,22 +172,44 @@ pub fn any_example(edit rng: Rng, has_min_groups: Bool = false) -> Example {
   for _ in 0..rng.below(3) {
     (op, constant) = (pick(edit rng, Comparison.all), any_small(edit rng))
     if constant is none and op is not :equal | :not_equal { continue }  // The route refuses these.
-    filters.push(Condition { field: any_field(edit rng, aliases), op })
-    constants.push(constant)
+    field = any_field(edit rng, aliases, usable)
+    constants.push(calendar.seen_as(field, constant))
+    filters.push(Condition { field, op })
   }
 
   var columns = List<Output>()
-  for _ in 0..=rng.below(3) { columns.push(any_output(edit rng, aliases)) }
+  for _ in 0..=rng.below(3) { columns.push(any_output(edit rng, aliases, usable)) }
   if has_min_groups {
     columns.push(Output { total: :sum, field: any_field(edit rng, aliases, ["n", "m"]) })
     add_min_groups(edit rng, edit types, edit records)
   }
+
+  if has_periods { go_by_periods(edit rng, edit types) }
 
   Example {
     types,
     records,
     report: Report { defined_in: "de", from: "a", joins, filters, columns },
     constants,
+  }
+}
+
+fn facet_named(text: Str) -> Facet { periods.facet_in(text) else panic("it's well formed") }
+
+// Has most of a type's allowances go by the date, and most of those in the same form. It also hides
+// the date more often.
+fn go_by_periods(edit rng: Rng, edit types: Map<Name, RecordType>) {
+  for _, edit record_type in types {
+    edit date = record_type.fields["d"]
+    if rng.below(3) == 0 { date = Field { ..date, read_in: [date.kept_in] } }
+
+    var form = pick(edit rng, facets[3..])
+    for edit allowance in record_type.totals {
+      if rng.below(4) == 0 { continue }
+      if rng.below(4) == 0 { form = pick(edit rng, facets[3..]) }
+      allowance.by.retain(facet => facet.name != "d")
+      allowance.by.push(facet_named(form))
+    }
   }
 }
 
@@ -197,7 +259,7 @@ pub fn Example.snapshot(self) -> Snapshot {
   }
 
   for filter in @query().filters() {
-    constant = as_value(filter.used.field.kind, @constants[filter.position])
+    constant = value_for(@report.filters[filter.position].field, @constants[filter.position])
     puts.push(cells.put(filter.used.field, cells.in_report("r", filter.position), constant))
   }
 

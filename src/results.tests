@@ -1,5 +1,5 @@
 import random
-import ./examples { Example, Record, any_example, as_value, kind_of, regions, type_names }
+import ./examples { Example, Record, any_example, as_value, regions, type_names, value_for }
 import ./names { Region }
 import ./periods { Facet }
 import ./planner
@@ -15,15 +15,15 @@ fn rows_for(example: Example, reader: Region, max_rows: Int = 1_000) -> List<Row
 }
 
 fn expected_rows(example: Example) -> List<Row> {
-  kinds = example.report.columns.map(column => kind_of(column.field?.last_bytes(1) else "n"))
+  columns = example.report.columns
   single_store.rows(example)
-    .map(row => List.filled_by(row.size, at => as_value(kinds[at], row[at])))
+    .map(row => List.filled_by(row.size, at => value_for(columns[at].field else "n", row[at])))
 }
 
 // Returns how many regions were permitted the report.
-fn compare_with_single_store(seed: u64) -> Int {
+fn compare_with_single_store(seed: u64, has_periods: Bool) -> Int {
   var rng = random.new(seed), permitted = 0
-  example = any_example(edit rng)
+  example = any_example(edit rng, has_periods: has_periods)
   for reader in regions {
     expect (rows_for(example, reader) else continue) == expected_rows(example)
     permitted += 1
@@ -33,20 +33,25 @@ fn compare_with_single_store(seed: u64) -> Int {
 }
 
 test "a permitted report gives exactly the rows of a single store" (seed: u64) {
-  _ = compare_with_single_store(seed)
+  _ = compare_with_single_store(seed, each(false, true))
 }
 
 test "plenty of the made-up reports are permitted, and plenty refused" {
   var permitted = 0
-  for seed in 0..2_000 { permitted += compare_with_single_store(u64(seed)) }
+  has_periods = each(false, true)
+  for seed in 0..2_000 {
+    permitted += compare_with_single_store(u64(seed), has_periods)
+  }
+
   expect 1_500 < permitted < 4_500
 }
 
 test "a report that passes its checks for small groups has no row dropped or blanked" {
   set_time_limit(120s)
+  has_periods = each(false, true)
   for seed in 0..2_000 {
     var rng = random.new(u64(seed))
-    example = any_example(edit rng, has_min_groups: true)
+    example = any_example(edit rng, has_min_groups: true, has_periods: has_periods)
     for reader in regions {
       if small_groups.answer(example, reader) is not :rows { continue }
       expect rows_for(example, reader, max_rows: 10_000) == expected_rows(example)
@@ -76,9 +81,10 @@ fn is_permitted(example: Example, reader: Region) -> Bool {
 
 test "totals that are permitted one at a time are permitted together" {
   set_time_limit(120s)
+  has_periods = each(false, true)
   for seed in 0..4_000 {
     var rng = random.new(u64(seed))
-    example = any_example(edit rng)
+    example = any_example(edit rng, has_periods: has_periods)
     plain = example.report.columns.filter(column => column.total is none)
     totals = example.report.columns.filter(column => column.total is not none)
     if totals.size < 2 { continue }
@@ -87,6 +93,28 @@ test "totals that are permitted one at a time are permitted together" {
         == totals.all(total => is_permitted(with_columns(example, plain + [total]), reader))
     }
   }
+}
+
+test "beside totals, a period is permitted as a plain column exactly when it is as a filter" {
+  set_time_limit(120s)
+  var hidden_but_permitted = 0
+  for seed in 0..4_000 {
+    var rng = random.new(u64(seed))
+    example = any_example(edit rng, has_min_groups: seed % 2 == 0, has_periods: true)
+    if not example.query().has_totals { continue }
+    field = "a.d:{examples.pick(edit rng, ["week", "month", "quarter", "year"])}"
+    shown = with_columns(example, example.report.columns + [Output { field }])
+    var filtered = copy example
+    filtered.report.filters.push(report.Condition { field, op: :equal })
+    for reader in regions {
+      expect is_permitted(shown, reader) == is_permitted(filtered, reader)
+      if is_permitted(shown, reader) and not example.types["a"].fields["d"].read_in.has(reader) {
+        hidden_but_permitted += 1
+      }
+    }
+  }
+
+  expect hidden_but_permitted > 100
 }
 
 fn is_too_large(example: Example) -> Bool {

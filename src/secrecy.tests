@@ -1,8 +1,9 @@
 // Looks for leaks without consulting the policy. If two sets of records differ only in what a
 // region isn't entitled to know, any report has to give that region the same rows for both.
 import random { Rng }
+import ./calendar
 import ./examples {
-  Example, Record, any_example, any_small, field_names, pick, regions, type_names,
+  Example, Record, any_example, any_small, field_names, look_up, pick, regions, type_names,
 }
 import ./names { Name, Region }
 import ./planner
@@ -14,7 +15,7 @@ import ./small_groups
 fn allowed_totals(records: [Record], allowance: Allowance) -> Map<List<Int?>, List<Int>> {
   var totals = Map<List<Int?>, List<Int>>()
   for record in records {
-    key = allowance.by.map(facet => record[facet.name])
+    key = allowance.by.map(facet => look_up(record, facet.text()))
     edit cell = totals.get_or_insert(key, List.filled(allowance.sum.size + 1, 0))
     cell[0] += 1
     for at, name in allowance.sum { cell[at + 1] += record[name] else 0 }
@@ -50,9 +51,9 @@ fn with_other_secrets(edit rng: Rng, example: Example, reader: Region) -> Exampl
   other
 }
 
-fn look_for_leak(seed: u64) {
+fn look_for_leak(seed: u64, has_periods: Bool) {
   var rng = random.new(seed)
-  example = any_example(edit rng)
+  example = any_example(edit rng, has_periods: has_periods)
   for reader in regions {
     plan = planner.plan(example.query(), reader) catch _ { continue }
     other = with_other_secrets(edit rng, example, reader)
@@ -61,13 +62,59 @@ fn look_for_leak(seed: u64) {
 }
 
 test "a report tells a region only what its fields and allowed totals do" (seed: u64) {
-  look_for_leak(seed)
+  look_for_leak(seed, each(false, true))
 }
 
 // A leak needs a rare mix of report and records, so this tries more than the test above would.
 test "nor does any of the first few thousand reports" {
   set_time_limit(120s)
-  for seed in 0..4_000 { look_for_leak(u64(seed)) }
+  has_periods = each(false, true)
+  for seed in 0..4_000 { look_for_leak(u64(seed), has_periods) }
+}
+
+// Wherever the date is hidden from `reader`, and its allowances name just one period of it, moves
+// each record to any day of that period.
+fn with_other_days(edit rng: Rng, example: Example, reader: Region) -> Example {
+  var other = copy example
+  for type_name, record_type in example.types {
+    by = record_type.totals.filter(each => each.read_in.has(reader)).flat_map(each => each.by)
+    [named] =
+      Set.of(by.filter(facet => facet.name == "d").map(facet => facet.text())).keys() else continue
+    if record_type.fields["d"].read_in.has(reader) { continue }
+    for edit record in other.records[type_name] {
+      period = look_up(record, named) else continue
+      record["d"] =
+        pick(edit rng, calendar.days.filter(day => calendar.seen_as(named, day) == period))
+    }
+  }
+
+  other
+}
+
+test "neither rows nor a refusal depend on a hidden date's day within its allowed period" {
+  set_time_limit(120s)
+  var compared = 0
+  for seed in 0..12_000 {
+    var rng = random.new(u64(seed))
+    example = any_example(edit rng, has_min_groups: seed % 2 == 0, has_periods: true)
+    for reader in regions {
+      other = with_other_days(edit rng, example, reader)
+      if other.records == example.records { continue }
+      answer = small_groups.answer(example, reader)
+      expect small_groups.answer(other, reader) == answer
+      if answer is not :rows { continue }
+      plan = planner.plan(example.query(), reader)
+      expect results.run(example.snapshot(), "r", plan) == results.run(other.snapshot(), "r", plan)
+      if plan.query.sources.any(
+        source => source.breakdown()
+          .any(used => used.name == "d" and not used.field.read_in.has(reader))
+      ) {
+        compared += 1
+      }
+    }
+  }
+
+  expect compared > 50
 }
 
 // What a clerk does to the record at `at`, which is a new one if it's past the end. With no values,

@@ -1,6 +1,6 @@
 // What a report gives when all the records are in one place: nested loops, with no regions, groups
 // or plan. It shares nothing with the code that it checks but the report's definition.
-import ./examples { Example, Record }
+import ./examples { Example, Record, look_up }
 import ./report { Comparison, Output }
 
 // One record of each type so far, by the type's alias.
@@ -8,7 +8,7 @@ type Joined = Map<Text, Record>
 
 fn field(joined: Joined, reference: Str) -> Int? {
   (alias, name) = reference.cut('.')
-  joined[alias][name else panic("a reference has a dot")]
+  look_up(joined[alias], name else panic("a reference has a dot"))
 }
 
 pub fn holds(value: Int?, op: Comparison, constant: Int?) -> Bool {
@@ -33,7 +33,8 @@ fn joined_and_filtered(example: Example) -> List<Joined> {
     for row in rows {
       for record in example.records[join.type_name] {
         if join.on.all(
-          (own, other) => record[own.name] is not none and record[own.name] == field(row, other)
+          (own, other) => record[own.name] is not none
+            and look_up(record, own.text()) == field(row, other)
         ) {
           var next = copy row
           next[join.alias else join.type_name] = record

@@ -1,7 +1,8 @@
 // Checks the smallest group on made-up reports. Its model of the rule works on one list of records,
 // and shares nothing with the code that plans and runs the checks.
 import random
-import ./examples { Example, Record, any_example, regions }
+import ./calendar
+import ./examples { Example, Record, any_example, look_up, regions }
 import ./names { Name, Region }
 import ./planner
 import ./report { Output }
@@ -30,9 +31,9 @@ pub fn answer(example: Example, reader: Region) -> Answer {
 // A column that sums a field which the reader may not read.
 data HiddenSum { alias: Text, type_name: Name, name: Name }
 
-fn split(reference: Str) -> (Text, Name) {
-  (alias, name) = reference.cut('.')
-  (alias, Name.of(name else "") else panic("a reference ends in a name"))
+fn split(reference: Str) -> (Text, Text) {
+  (alias, facet) = reference.cut('.')
+  (alias, facet else panic("a reference has a dot"))
 }
 
 fn hidden_sums(example: Example, reader: Region) -> List<HiddenSum> {
@@ -45,8 +46,8 @@ fn hidden_sums(example: Example, reader: Region) -> List<HiddenSum> {
   })
 }
 
-// The fields that the report groups, filters or joins this use of a type by.
-fn breakdown(example: Example, alias: Str) -> List<Name> {
+// The fields and periods that the report groups, filters or joins this use of a type by.
+fn breakdown(example: Example, alias: Str) -> List<Text> {
   asked = example.report
   var references = List<Text>()
   for column in asked.columns {
@@ -77,7 +78,8 @@ fn permitting(example: Example, sum: HiddenSum, reader: Region) -> List<Allowanc
 
     allowance.read_in.has(reader)
       and allowance.sum.has(sum.name)
-      and breakdown(example, sum.alias).all(name => allowance.by.any(facet => facet.name == name))
+      and breakdown(example, sum.alias)
+        .all(used => allowance.by.any(named => calendar.covered_by(named.text()).has(used)))
       and (allowance.min_group == 1 or can_meet)
   })
 }
@@ -85,14 +87,19 @@ fn permitting(example: Example, sum: HiddenSum, reader: Region) -> List<Allowanc
 fn has_small_group(example: Example, sum: HiddenSum, allowance: Allowance) -> Bool {
   var records: List<Record> = copy example.records[sum.type_name]
   for at, filter in example.report.filters {
-    (alias, name) = split(filter.field)
+    (alias, facet) = split(filter.field)
     if alias != sum.alias { continue }
-    records.retain(record => single_store.holds(record[name], filter.op, example.constants[at]))
+    records.retain(
+      record => single_store.holds(look_up(record, facet), filter.op, example.constants[at])
+    )
   }
 
   records.any(record => {
-    group =
-      records.filter(other => allowance.by.all(facet => other[facet.name] == record[facet.name]))
+    group = records.filter(
+      other => allowance.by.all(
+        facet => look_up(other, facet.text()) == look_up(record, facet.text())
+      )
+    )
     0 < group.count(other => other[sum.name] is not none) < allowance.min_group
   })
 }
@@ -126,9 +133,10 @@ fn right_answers(example: Example, reader: Region) -> List<Answer> {
 test "a hidden sum is given exactly when an allowance that permits it has no small group" {
   set_time_limit(120s)
   var given = 0, refused = 0
+  has_periods = each(false, true)
   for seed in 0..7_000 {
     var rng = random.new(u64(seed))
-    example = any_example(edit rng, has_min_groups: true)
+    example = any_example(edit rng, has_min_groups: true, has_periods: has_periods)
     for reader in regions {
       found = answer(example, reader)
       expect right_answers(example, reader).has(found)
@@ -154,9 +162,10 @@ fn weights(example: Example, sum: HiddenSum, at: Size) -> List<Int?> {
 // This doesn't consult the rule, or look at any allowance's `by`.
 test "each hidden value in a sum is mixed with enough others that no row tells apart from it" {
   set_time_limit(120s)
+  has_periods = each(false, true)
   for seed in 0..2_000 {
     var rng = random.new(u64(seed))
-    example = any_example(edit rng, has_min_groups: true)
+    example = any_example(edit rng, has_min_groups: true, has_periods: has_periods)
     reader = regions[seed % 3]
     if answer(example, reader) is not :rows { continue }
     for sum in hidden_sums(example, reader) {

@@ -1,4 +1,5 @@
 import random
+import ./calendar
 import ./examples { any_example, regions }
 import ./samples { on_batches, plants }
 
@@ -68,13 +69,13 @@ test "no step handles a field that its region may not read, and every crossing i
   seed: u64,
 ) {
   var rng = random.new(seed)
-  example = any_example(edit rng, has_min_groups: each(false, true))
+  example = any_example(edit rng, has_min_groups: each(false, true), has_periods: each(false, true))
 
   asked = example.query()
   var read_in = Map<Text, List<Region>>()
   for source in asked.sources {
     for name, field in example.types[source.type_name].fields {
-      read_in["{source.alias}.{name}"] = field.read_in
+      for facet in calendar.covered_by(name) { read_in["{source.alias}.{facet}"] = field.read_in }
     }
   }
 
@@ -90,8 +91,8 @@ test "no step handles a field that its region may not read, and every crossing i
 
   expect view.transfers.map(each => (each.step, each.from, each.to)).sorted() == crossings.sorted()
   for transfer in view.transfers {
-    for name in transfer.fields { expect read_in[name].has(transfer.to) }
-    for name in transfer.filtered_by + transfer.sums {
+    for name in transfer.fields { expect read_in[name].has(transfer.to) or name.contains(":") }
+    for name in transfer.filtered_by + transfer.fields + transfer.sums {
       expect read_in[name].has(transfer.to)
         or (transfer.carries is :totals and transfer.allowed_totals.has(name))
     }

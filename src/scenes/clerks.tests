@@ -2,8 +2,10 @@
 import json { Json }
 import random { Rng }
 import server/scenarios { Reply, TestClient }
-import ../examples { any_example, any_small, field_names, pick, regions }
+import ../calendar
+import ../examples { any_example, any_value, field_names, pick, regions }
 import ../names { Name, Region }
+import ../periods { Facet }
 import ../schema { RecordType }
 import ./company { hire, save, with_server }
 import ./model { as_json, save_example }
@@ -35,12 +37,12 @@ fn value_in(records: Records, id: Str, name: Name) -> json.Tree {
 
 type Asked = deletion | write(Map<Name, json.Tree>)
 
-fn any_request(edit rng: Rng) -> Asked {
+fn any_request(edit rng: Rng, has_periods: Bool) -> Asked {
   if rng.below(4) == 0 { return :deletion }
   var fields = Map<Name, json.Tree>()
   for _ in 0..=rng.below(2) {
     name = pick(edit rng, field_names)
-    fields[name] = as_json(name, any_small(edit rng))
+    fields[name] = as_json(name, any_value(edit rng, name, has_periods))
   }
 
   :write(fields)
@@ -61,15 +63,18 @@ fn Attempt.hidden_fields(self) -> List<Name> {
   field_names.filter(name => not @record_type.fields[name].read_in.has(@from))
 }
 
+// Seeds of 20 and up give examples that have periods.
 fn for_each_attempt(seed: Int, judge: fn(Attempt)) {
   var rng = random.new(u64(seed))
-  example = any_example(edit rng)
+  has_periods = seed >= 20
+  example = any_example(edit rng, has_periods: has_periods)
   clerks = Map.of(regions, region => (region, hire(region, "clerk")))
   save_example(example, clerks)
 
   var before = all_records(clerks)
   for _ in 0..30 {
-    (from, id, asked) = (pick(edit rng, regions), "{rng.below(7)}", any_request(edit rng))
+    (from, id, asked) =
+      (pick(edit rng, regions), "{rng.below(7)}", any_request(edit rng, has_periods))
     reply = match asked {
       :deletion => clerks[from].delete("/types/a/records/{id}")
       :write(fields) => save(clerks[from], id, json.encode_deep(fields), "a")
@@ -83,7 +88,7 @@ fn for_each_attempt(seed: Int, judge: fn(Attempt)) {
 
 test "nothing that a clerk sends changes or erases a value that's hidden from their region" {
   set_time_limit(120s)
-  seed = each(0..20)
+  seed = each(0..40)
   with_server(() => for_each_attempt(seed, attempt => {
     for name in attempt.hidden_fields() {
       for id, record in attempt.before { expect value_in(attempt.after, id, name) == record[name] }
@@ -93,7 +98,7 @@ test "nothing that a clerk sends changes or erases a value that's hidden from th
 
 test "a deletion is refused exactly when a field is hidden, whatever the record holds" {
   set_time_limit(120s)
-  seed = each(0..20)
+  seed = each(0..40)
   with_server(() => for_each_attempt(seed, attempt => {
     if attempt.asked is not :deletion { return }
     (hidden, reply) = (attempt.hidden_fields(), attempt.reply)
@@ -107,8 +112,9 @@ test "a deletion is refused exactly when a field is hidden, whatever the record 
   }))
 }
 
-// The fields that make the groups of a total which tells the clerk's region of a hidden field.
-fn Attempt.grouping_fields(self) -> List<Name> {
+// The fields and periods that make the groups of a total which tells the clerk's region of a hidden
+// field.
+fn Attempt.grouping_facets(self) -> List<Facet> {
   hidden = @hidden_fields()
   @record_type.totals
     .filter(allowance => allowance.read_in.has(@from))
@@ -117,28 +123,43 @@ fn Attempt.grouping_fields(self) -> List<Name> {
         name => hidden.has(name)
       )
     )
-    .flat_map(allowance => allowance.by.map(facet => facet.name))
+    .flat_map(allowance => allowance.by)
+}
+
+fn seen_as(facet: Facet, value: json.Tree) -> json.Tree {
+  if value is :text(date) and facet.period is not none {
+    as_json(facet.text(), calendar.day_of(date))
+  } else {
+    value
+  }
 }
 
 test "nothing that a clerk sends takes a record out of its group under their allowance" {
   set_time_limit(120s)
-  seed = each(0..20)
+  seed = each(0..40)
   with_server(() => for_each_attempt(seed, attempt => {
-    for name in attempt.grouping_fields() {
-      for id, record in attempt.before { expect value_in(attempt.after, id, name) == record[name] }
+    for facet in attempt.grouping_facets() {
+      for id, record in attempt.before {
+        expect seen_as(facet, value_in(attempt.after, id, facet.name))
+          == seen_as(facet, record[facet.name])
+      }
     }
   }))
 }
 
 test "a write is saved in full, unless it has a hidden field or would regroup a record" {
   set_time_limit(120s)
-  seed = each(0..20)
+  seed = each(0..40)
   with_server(() => for_each_attempt(seed, attempt => {
     :write(fields) = attempt.asked else return
     (id, reply) = (attempt.id, attempt.reply)
     in_the_way = fields.keys().filter(name => {
-      is_changed = attempt.before.has(id) and attempt.before[id][name] != fields[name]
-      attempt.hidden_fields().has(name) or (is_changed and attempt.grouping_fields().has(name))
+      is_regrouped = attempt.before.has(id) and attempt.grouping_facets().any(facet => {
+        facet.name == name
+          and seen_as(facet, attempt.before[id][name]) != seen_as(facet, fields[name])
+      })
+
+      attempt.hidden_fields().has(name) or is_regrouped
     })
 
     if in_the_way.is_empty() {

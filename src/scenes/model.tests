@@ -3,7 +3,8 @@
 import json
 import random { Rng }
 import server/scenarios { TestClient, power_loss, start }
-import ../examples { Example, any_example, as_value, kind_of, regions }
+import ../calendar
+import ../examples { Example, any_example, regions, value_for }
 import ../names { Region }
 import ../schema { Field, RecordType }
 import ../single_store
@@ -13,7 +14,11 @@ import ./company { admin, hire, with_server }
 with scenarios
 
 pub fn as_json(reference: Str, small: Int?) -> json.Tree {
-  as_value(kind_of(reference.last_bytes(1)), small).to_json()
+  if reference.cut(':').1 is some(sort) and small is some(day) {
+    return :text(calendar.label(day, sort))
+  }
+
+  value_for(reference, small).to_json()
 }
 
 // Each field is written from its own region, so every record takes several writes. The allowances
@@ -72,8 +77,13 @@ fn expected_rows(example: Example) -> Text {
 }
 
 // Another example, whose fields are kept in the same regions as `earlier`'s.
-fn next_example(edit rng: Rng, earlier: Example, has_min_groups: Bool) -> Example {
-  var next = any_example(edit rng, has_min_groups)
+fn next_example(
+  edit rng: Rng,
+  earlier: Example,
+  has_min_groups: Bool,
+  has_periods: Bool,
+) -> Example {
+  var next = any_example(edit rng, has_min_groups, has_periods)
   for type_name, edit record_type in next.types {
     for name, field in earlier.types[type_name].fields {
       var read_in = copy record_type.fields[name].read_in
@@ -86,9 +96,9 @@ fn next_example(edit rng: Rng, earlier: Example, has_min_groups: Bool) -> Exampl
 }
 
 // Replaces the types, records and report twenty times, and returns how many results it compared.
-fn compare_through_routes(seed: u64, has_min_groups: Bool) -> Int {
+fn compare_through_routes(seed: u64, has_min_groups: Bool, has_periods: Bool) -> Int {
   var rng = random.new(seed), compared = 0
-  var example = any_example(edit rng, has_min_groups)
+  var example = any_example(edit rng, has_min_groups, has_periods)
   clerks = Map.of(regions, region => (region, hire(region, "clerk")))
   analysts = Map.of(regions, region => (region, hire(region, "analyst")))
   for round in 0..20 {
@@ -116,7 +126,7 @@ fn compare_through_routes(seed: u64, has_min_groups: Bool) -> Int {
         and reply.text_at("field") == field
     }
 
-    next = next_example(edit rng, example, has_min_groups)
+    next = next_example(edit rng, example, has_min_groups, has_periods)
     for name, records in example.records {
       for id in next.records[name].size..records.size {
         expect admin().delete("/types/{name}/records/{id}").status() == 204
@@ -131,6 +141,6 @@ fn compare_through_routes(seed: u64, has_min_groups: Bool) -> Int {
 
 test "the server gives a single store's rows, as its types, records and report change" {
   set_time_limit(120s)
-  (seed, has_min_groups) = (each(0..8), each(false, true))
-  with_server(() => expect compare_through_routes(u64(seed), has_min_groups) >= 10)
+  (seed, has_min_groups, has_periods) = (each(0..8), each(false, true), each(false, true))
+  with_server(() => expect compare_through_routes(u64(seed), has_min_groups, has_periods) >= 10)
 }
