@@ -218,12 +218,25 @@ fn checks_for(source: Source, reader: Region) -> List<Check> fails Refusal {
   if sums.is_empty() { return [] }
 
   var checks = List<Check>()
-  for allowance in source.allowances {
+  for done, allowance in source.allowances {
+    invariant every check in checks { is_check_of(check, source, reader) }
+    invariant every earlier in source.allowances[..done] {
+      every sum in sums {
+        if is_checkable(earlier, source, sum, reader) { is_checked(checks, earlier, sum) }
+      }
+    }
+
     checks.append(checks_under(allowance, source, sums, reader))
   }
 
   for sum in sums {
     if not checks.any(check => check.tally.sums.has(sum)) {
+      prove needs_check(source, sum, reader)
+      prove every allowance in source.allowances { not is_checked(checks, allowance, sum) }
+      prove every allowance in source.allowances {
+        not is_checkable(allowance, source, sum, reader)
+      }
+
       fail Refusal { source, used: sum, reason: :cannot_check }
     }
   }
@@ -260,6 +273,15 @@ fn checkable_sums(
   }
 
   breakdown = source.grouped_for(allowance, []).breakdown()
+  prove every region: Region {
+    (every used in breakdown { may_read(region, used) })
+      == reads_breakdown(region, source.grouped_for(allowance, []))
+  }
+
+  prove every sum in sums {
+    allows_sum(allowance, source, sum, reader) == policy.covers_sum(allowance, source, sum, reader)
+  }
+
   sums.filter(sum => {
     policy.covers_sum(allowance, source, sum, reader)
       and sum.field.read_in.any(region => breakdown.all(used => used.field.read_in.has(region)))

@@ -97,7 +97,11 @@ pub fn obstacle(source: Source, has_totals: Bool, reader: Region) -> Used? {
     reads_breakdown(reader, source) and every sum in source.sums { may_read(reader, sum) }
   }
 
-  for key in source.keys {
+  for done, key in source.keys {
+    invariant every earlier in source.keys[..done] {
+      may_read(reader, earlier) or is_period_column(source, earlier)
+    }
+
     if not key.field.read_in.has(reader) and not is_period_column(source, key) { return key }
   }
 
@@ -110,6 +114,13 @@ pub fn obstacle(source: Source, has_totals: Bool, reader: Region) -> Used? {
     allowance => has_totals and covers_open_fields(allowance, source, reader)
   )
   breakdown = source.breakdown()
+  prove reads_breakdown(reader, source) == every used in breakdown { may_read(reader, used) }
+  prove every allowance in source.allowances {
+    allows_breakdown(allowance, source, reader)
+      == (covers_open_fields(allowance, source, reader)
+        and every used in breakdown { allowance.covers(used.facet()) })
+  }
+
   for done, used in breakdown {
     invariant every allowance: Allowance {
       covering.has(allowance)
@@ -124,6 +135,15 @@ pub fn obstacle(source: Source, has_totals: Bool, reader: Region) -> Used? {
 
     if used.field.read_in.has(reader) { continue }
     covering.retain(allowance => allowance.covers(used.facet()))
+    prove not reads_breakdown(reader, source)
+    prove every allowance in source.allowances {
+      if has_totals and allows_breakdown(allowance, source, reader) { covering.has(allowance) }
+    }
+
+    prove if is_permitted(source, has_totals, reader) {
+      cover_open_totals(covering, source, reader)
+    }
+
     if not cover_open_totals(covering, source, reader) { return used }
   }
 
@@ -135,6 +155,10 @@ pub fn obstacle(source: Source, has_totals: Bool, reader: Region) -> Used? {
     or (covering.size > 0
       and source.allowances.has(covering[0])
       and allows_breakdown(covering[0], source, reader))
+
+  prove every allowance in source.allowances {
+    if has_totals and allows_breakdown(allowance, source, reader) { covering.has(allowance) }
+  }
 
   source.sums.first_where(sum => {
     not sum.field.read_in.has(reader) and not covering.any(allowance => allowance.sum.has(sum.name))

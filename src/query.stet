@@ -48,14 +48,11 @@ pub fn Source.grouped_for(self, allowance: Allowance, sums: [Used]) -> Source {
   claim result.type_name == @type_name and result.filters == @filters and result.sums == sums
   claim every used: Used {
     result.keys.has(used)
-      == (@fields.has(Used { ..used, period: none }) and allowance.by.has(used.facet()))
+      == (allowance.by.has(used.facet())
+        and any whole in @fields { whole.name == used.name and whole.field == used.field })
   }
 
-  keys = @fields.flat_map(used => {
-    named = allowance.by.filter(facet => facet.name == used.name).map(facet => facet.period)
-    Set.of(named).keys().map(period => Used { ..used, period })
-  })
-
+  keys = @fields.flat_map(used => forms_in(allowance.by, used))
   Source {
     alias: @alias,
     type_name: @type_name,
@@ -65,6 +62,19 @@ pub fn Source.grouped_for(self, allowance: Allowance, sums: [Used]) -> Source {
     keys,
     sums,
   }
+}
+
+// The field itself and each of its periods, as far as `by` names them.
+fn forms_in(by: [Facet], whole: Used) -> List<Used> {
+  claim every used: Used {
+    result.has(used)
+      == (used.name == whole.name and used.field == whole.field and by.has(used.facet()))
+  }
+
+  named = by.filter(facet => facet.name == whole.name)
+  periods.forms
+    .filter(period => named.any(facet => facet.period == period))
+    .map(period => Used { ..whole, period })
 }
 
 // A field, or with a `period`, that period of it. A period is kept and read where its date is.

@@ -33,8 +33,14 @@ pub fn run(saved: Snapshot, report_name: Name, plan: Plan, max_rows: Int = 1_000
 
   // No tally is sent to the reader until every source has passed.
   for index, source in query.sources {
+    invariant every earlier in query.sources[..index] {
+      every sum in earlier.sums { may_have_sum(saved, report_name, earlier, sum, plan.reader) }
+    }
+
     check_groups(saved, report_name, source, plan.checks[index], plan.reader)
   }
+
+  prove has_large_groups(saved, report_name, plan)
 
   var groups = List<List<Group>>(), spans = List<List<List<Span>>>(), joined: List<Pairing> = [[]]
   for index, source in query.sources {

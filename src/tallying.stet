@@ -4,6 +4,7 @@ part tallying_terms
 
 import ./cells
 import ./names { Name, Region }
+import ./periods
 import ./planner { Check, Scan, Tally, do_all_of, is_fed, stays_home }
 import ./policy
 import ./query { Filter, Source, Used }
@@ -231,6 +232,15 @@ fn run_scans(
     subject.is_assembled(sent, index, ids[index], tally.scans)
   } by {
     scans_add_up(subject, sent, ids, index, tally.scans)
+  }
+
+  prove every id in ids {
+    subject.meets_all(id, source.filters)
+      == every scan in tally.scans { subject.meets_all(id, scan.filters) }
+  }
+
+  prove every index, id in ids {
+    subject.meets_all(id, source.filters) == every records in sent { records[index] is not none }
   }
 
   List.filled_by(ids.size, index => assemble(sent, index))

@@ -10,9 +10,12 @@ pub spec data Subject {
   measure: Measure = :amounts,
 }
 
-spec fn Subject.value(self, id: Text, used: Used) -> Value {
+spec fn Subject.cell(self, id: Text, used: Used) -> Value {
   @saved.cell(used.field.kept_in, cells.in_record(@source.type_name, used.name, id))
-    .rounded_to(used.period)
+}
+
+spec fn Subject.value(self, id: Text, used: Used) -> Value {
+  @cell(id, used).rounded_to(used.period)
 }
 
 spec fn Subject.values(self, id: Text, fields: [Used]) -> [Value] {
@@ -363,4 +366,32 @@ pub proof fn groups_stay_whole(
   }
 
   claim agree == (subject.values(a, checked) == subject.values(b, checked))
+
+  prove every used in subject.source.breakdown() {
+    if agree { subject.value(a, used) == subject.value(b, used) }
+  } by {
+    prove allowance.covers(used.facet()) and record_type.fields.get(used.name) == used.field
+    prove every facet in allowance.by {
+      if agree and facet.name == used.name and periods.covers(facet.period, used.period) {
+        subject.value(a, used) == subject.value(b, used)
+      }
+    } by {
+      values.covered_periods_agree(
+        subject.cell(a, used),
+        subject.cell(b, used),
+        facet.period,
+        used.period,
+      )
+    }
+  }
+
+  prove every facet in allowance.by {
+    if record_type.fields.get(facet.name) is some(field) {
+      checked.has(Used { name: facet.name, field, period: facet.period })
+    }
+  }
+
+  prove every used in checked {
+    allowance.by.has(used.facet()) and record_type.fields.get(used.name) == used.field
+  }
 }

@@ -95,10 +95,14 @@ pub fn period_from_json(period: Period, sent: json.Tree) -> Value? {
 
 // Turns a date into the period that it's in. With no period, a value stays as it is.
 pub fn Value.rounded_to(take self, period: Period?) -> Value {
-  if period is some(sort) and self is :date(date) {
-    :period(sort, sort.start_of(date))
-  } else {
-    self
+  sort = period else return self
+  if self is :date(date) { :period(sort, sort.start_of(date)) } else { :missing }
+}
+
+// So a period says all there is to know about those that it covers.
+pub proof fn covered_periods_agree(a: Value, b: Value, inner: Period?, outer: Period?) {
+  claim if periods.covers(inner, outer) and a.rounded_to(inner) == b.rounded_to(inner) {
+    a.rounded_to(outer) == b.rounded_to(outer)
   }
 }
 
