@@ -54,6 +54,22 @@ pub fn Period.start_of(self, date: Date) -> Date {
 
 fn first_of(date: Date, month: time.Month) -> Date { Date { year: date.year, month, day: 1 } }
 
+// Weeks are counted from the Monday of day 0, which is a Thursday.
+spec fn Period.has_both(self, a: Date, b: Date) -> Bool {
+  match self {
+    :week => (a.day_number() + 3).floor_div(7) == (b.day_number() + 3).floor_div(7)
+    :month => a.year == b.year and a.month == b.month
+    :quarter => a.year == b.year and (a.month - 1) / 3 == (b.month - 1) / 3
+    :year => a.year == b.year
+  }
+}
+
+// Two dates have the same start exactly when they're in one period, and starts are in time order.
+pub proof fn starts_are_faithful(period: Period, a: Date, b: Date) {
+  claim (period.start_of(a) == period.start_of(b)) == period.has_both(a, b)
+  claim if a < b { period.start_of(a) <= period.start_of(b) }
+}
+
 // How the period that has this date is written.
 pub fn Period.label(self, date: Date) -> Text {
   match self {

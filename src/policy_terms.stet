@@ -102,6 +102,16 @@ pub proof fn keeps_fields_home(
         or report.takes_extreme_of(alias, facet))
   }
 
+  // It's never grouped or filtered more finely than one of the reader's allowances goes.
+  claim every facet: Facet {
+    if record_type.hides(facet.name, reader)
+        and (report.shows(alias, facet) or report.filters_by(alias, facet)) {
+      any allowance in record_type.totals {
+        allowance.read_in.has(reader) and allowance.covers(facet)
+      }
+    }
+  }
+
   // It's only used at all for totals, and if an administrator named both it and the reader.
   claim every name, field in record_type.fields {
     if report.uses_field(alias, name) and not field.read_in.has(reader) {

@@ -4,7 +4,7 @@ part tallying_terms
 
 import ./cells
 import ./names { Name, Region }
-import ./periods
+import ./periods { Facet }
 import ./planner { Check, Scan, Tally, do_all_of, is_fed, stays_home }
 import ./policy
 import ./query { Filter, Source, Used }

@@ -395,3 +395,59 @@ pub proof fn groups_stay_whole(
     allowance.by.has(used.facet()) and record_type.fields.get(used.name) == used.field
   }
 }
+
+// Say that a date is hidden from the reader, and their allowances name only one period of it. If a
+// record is moved to another day of that period, then every value that a permitted report's tallies
+// and checks take from it stays the same.
+pub proof fn days_stay_home(
+  before: Subject,
+  after: Subject,
+  id: Text,
+  record_type: RecordType,
+  named: Facet,
+  has_totals: Bool,
+  reader: Region,
+) {
+  spec source = before.source
+  spec allowances = source.allowances.filter(allowance => allowance.read_in.has(reader))
+
+  require source.is_defined_by(record_type), policy.is_permitted(source, has_totals, reader)
+  require record_type.hides(named.name, reader)
+  require every allowance in allowances {
+    not allowance.sum.has(named.name)
+      and every facet in allowance.by { facet.name != named.name or facet == named }
+  }
+
+  require every name, field in record_type.fields {
+    used = Used { name, field, period: if name == named.name { named.period } else { none } }
+    before.value(id, used) == after.value(id, used)
+  }
+
+  claim every used: Used {
+    if policy.uses_field(source, used)
+        or any allowance in allowances { source.grouped_for(allowance, []).keys.has(used) } {
+      before.value(id, used) == after.value(id, used)
+    }
+  }
+
+  prove every used: Used {
+    if record_type.fields.get(used.name) == used.field
+        and (used.name != named.name or periods.covers(named.period, used.period)) {
+      before.value(id, used) == after.value(id, used)
+    }
+  } by {
+    values.covered_periods_agree(
+      before.cell(id, used),
+      after.cell(id, used),
+      named.period,
+      used.period,
+    )
+  }
+
+  prove every used: Used {
+    if policy.uses_field(source, used) {
+      record_type.fields.get(used.name) == used.field
+        and (used.name != named.name or periods.covers(named.period, used.period))
+    }
+  }
+}
