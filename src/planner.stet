@@ -199,7 +199,10 @@ pub fn plan(query: Query, reader: Region) -> Plan fails Refusal {
   }
 
   var tallies = List<List<Tally>>(), extreme_tallies = List<List<List<Tally>>>()
-  for source in query.sources {
+  for done, source in query.sources {
+    invariant extreme_tallies.size == done
+      and every index, found in extreme_tallies { find_extremes_of(found, query.sources[index]) }
+
     tallies.push(tallies_for(source, reader))
     extreme_tallies.push(extreme_tallies_for(source, reader))
   }

@@ -104,6 +104,7 @@ spec fn is_put_for(put: Put, name: Name, filter: Filter, sent: [SentFilter]) -> 
 }
 
 fn constant_for(filter: Filter, sent: json.Tree) -> Value {
+  claim if succeeds { read_constant(filter.used, sent) == result }
   claim if succeeds {
     (if filter.used.period is some(period) {
       result.is_period(period)

@@ -29,19 +29,11 @@ pub fn run(saved: Snapshot, report_name: Name, plan: Plan, max_rows: Int = 1_000
 
   claim before problems.group_too_small(_) { not has_large_groups(saved, report_name, plan) }
 
-  query = plan.query
-
   // No tally is sent to the reader until every source has passed.
-  for index, source in query.sources {
-    invariant every earlier in query.sources[..index] {
-      every sum in earlier.sums { may_have_sum(saved, report_name, earlier, sum, plan.reader) }
-    }
-
-    check_groups(saved, report_name, source, plan.checks[index], plan.reader)
-  }
-
+  check_sources(saved, report_name, plan)
   prove has_large_groups(saved, report_name, plan)
 
+  query = plan.query
   var groups = List<List<Group>>(), spans = List<List<List<Span>>>(), joined: List<Pairing> = [[]]
   for index, source in query.sources {
     groups.push(tallying.groups_of(saved, report_name, source, plan.tallies[index]))
@@ -64,6 +56,16 @@ pub fn run(saved: Snapshot, report_name: Name, plan: Plan, max_rows: Int = 1_000
   }
 
   rows
+}
+
+fn check_sources(saved: Snapshot, report_name: Name, plan: Plan) {
+  claim succeeds == has_large_groups(saved, report_name, plan)
+  claim before tallying.groups_of(_, _, _, _, measure) { measure is :holders }
+  claim before problems.group_too_small(_) { not has_large_groups(saved, report_name, plan) }
+
+  for index, source in plan.query.sources {
+    check_groups(saved, report_name, source, plan.checks[index], plan.reader)
+  }
 }
 
 // Fails unless each of the source's hidden sums has an allowance under which no group is small.

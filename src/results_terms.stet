@@ -19,6 +19,7 @@ spec fn may_have_sum(
 }
 
 spec fn has_large_groups(saved: Snapshot, report_name: Name, plan: Plan) -> Bool {
+  opaque
   every source in plan.query.sources {
     every sum in source.sums { may_have_sum(saved, report_name, source, sum, plan.reader) }
   }
