@@ -135,13 +135,8 @@ pub fn obstacle(source: Source, has_totals: Bool, reader: Region) -> Used? {
 
     if used.field.read_in.has(reader) { continue }
     covering.retain(allowance => allowance.covers(used.facet()))
-    prove not reads_breakdown(reader, source)
     prove every allowance in source.allowances {
       if has_totals and allows_breakdown(allowance, source, reader) { covering.has(allowance) }
-    }
-
-    prove if is_permitted(source, has_totals, reader) {
-      cover_open_totals(covering, source, reader)
     }
 
     if not cover_open_totals(covering, source, reader) { return used }

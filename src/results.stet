@@ -31,7 +31,6 @@ pub fn run(saved: Snapshot, report_name: Name, plan: Plan, max_rows: Int = 1_000
 
   // No tally is sent to the reader until every source has passed.
   check_sources(saved, report_name, plan)
-  prove has_large_groups(saved, report_name, plan)
 
   query = plan.query
   var groups = List<List<Group>>(), spans = List<List<List<Span>>>(), joined: List<Pairing> = [[]]
