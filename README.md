@@ -52,6 +52,28 @@ tallied with the costs there, and came back as totals. With only two batches he'
       "columns": [{"field": "batch.plant"}]}'
     call $SAM GET /reports/x17/results
 
+For cost by month, the type gains a date and an allowance by its month. Here even the days stay in
+Germany.
+
+    call $ADMIN PUT /types/batch '{
+      "fields": {
+        "plant": {"kind": "text",   "kept_in": "us", "read_in": ["de", "fr", "us"]},
+        "alloy": {"kind": "text",   "kept_in": "de", "read_in": ["de"]},
+        "cost":  {"kind": "number", "kept_in": "de", "read_in": ["de"]},
+        "made":  {"kind": "date",   "kept_in": "de", "read_in": ["de"]}},
+      "totals": [{"read_in": ["us"], "sum": ["cost"], "by": ["plant", "made:month"]}]}'
+
+    call $KAI POST /types/batch/records '{"records": [
+      {"id": "b1", "fields": {"made": "2026-11-02"}},
+      {"id": "b2", "fields": {"made": "2026-11-17"}},
+      {"id": "b3", "fields": {"made": "2026-11-30"}}]}'
+
+    call $SAM PUT /reports/monthly '{"from": "batch",
+      "columns": [{"field": "batch.made:month"}, {"total": "sum", "field": "batch.cost"}]}'
+    call $SAM GET /reports/monthly/results
+
+Sam gets `"rows":[["2026-11",21.25]]`. He may have it by quarter or by year too, but not by week or day.
+
 ## Routes
 
 | Route | Who | |
@@ -78,18 +100,31 @@ An error is `{"error": code, "message": …}`, with a `field` if it's about one.
 - Each of `columns` is a field, the `count` of rows, or a field's `sum`, `min` or `max`. If there are
   totals, the plain columns group them. Rows are sorted by the plain columns, with nulls first.
   Totals skip missing values, and the sum of none is 0.
+- A date has four *periods*: `batch.made:week`, `:month`, `:quarter` and `:year`, with values such as
+  `"2026-W07"` (ISO 8601), `"2026-02"`, `"2026-Q1"` and `"2026"`, or null if the date is missing. One can
+  stand wherever its date can, and is as restricted. A filter or a join only compares it with the same
+  sort of period, in time order. A period with no records gets no row.
 
 A region may have a result if it may read every field that the report shows, filters by, joins on or
 totals. An entry in a type's `totals` makes an exception for the regions in its `read_in`. They may
 have the count and the sums in `sum`, as long as the report only filters, joins and groups that type
-by fields in `by`. Showing a field, joining on it or taking its `min` or `max` is never excepted. The
+by what `by` covers. Showing a field, joining on it or taking its `min` or `max` is never excepted. The
 `min` or `max` of a field that the region may read can stand beside an allowed total. If the type is
-filtered by a field that it may not read, both have to be in `by`.
+filtered by a field that it may not read, `by` has to cover both.
 
-An allowance's *groups* are the type's records, split by all of its `by` fields, whichever of them the
-report uses. Null is a value like any other, and an empty `by` makes one group. A group is *small* for
-a field if some of its records hold a value there, but fewer than the allowance's `min_group` (1 to
-1,000,000, and 3 if it's left out).
+`by` may name a period, as in `made:month`, and then can't name that date again. A field *covers* itself,
+and a date all of its periods too. A month also covers quarter and year, and a quarter also covers year.
+A week or a year covers only itself.
+
+A period of a date that the region may not read can be a plain column in a report with totals, exactly
+when a filter on it would be permitted there. So the count needs an allowance, and so does each sum,
+`min` and `max` of that type, even of a readable field. Such a period can't be listed without totals,
+joined on, or put under `min` or `max`. A refusal names the date.
+
+An allowance's *groups* are the type's records, split by all of the fields and periods in its `by`,
+whatever the report uses. Null is a value like any other, and an empty `by` makes one group. A group is
+*small* for a field if some of its records hold a value there, but fewer than the allowance's
+`min_group` (1 to 1,000,000, and 3 if it's left out).
 
 - A region only gets the sum of a field that it may not read if some allowance that permits it has no
   small group among those that pass the report's filters on that use of the type. Joins make no
@@ -101,13 +136,15 @@ a field if some of its records hold a value there, but fewer than the allowance'
   alone doesn't look at the groups.
 - If an allowance names any field that one of its regions may not read, that region's clerks may give
   its `by` fields only when they add a record, whatever `min_group` is. A write that changes, fills or
-  empties one later gets 403 `restricted`. Sending the present value again is fine.
+  empties one later gets 403 `restricted`. Sending the present value again is fine, and so is correcting
+  a date within its period, if that keeps it in its group under each such allowance.
 
-In a plan, a `scan` reads and filters fields where they're kept. A `check` looks for an allowance's
-small groups, in a region that may read the sum and all of `by`, and sends on only its `verdict`. Once
-every hidden sum has passed one, a `tally` counts and sums a type's records in a region that may read
-all it needs, and a field's `min` or `max` is taken from a tally of its own. Then `join`, and `total` or
-`list`, run in the caller's region. `transfers` lists what crosses each border.
+In a plan, a `scan` reads and filters fields where they're kept, and turns dates into periods. A `check`
+looks for an allowance's small groups, in a region that may read the sum and all of `by`, and sends on
+only its `verdict`. Once every hidden sum has passed one, a `tally` counts and sums a type's records in a
+region that may read all it needs, and a field's `min` or `max` is taken from a tally of its own. Then
+`join`, and `total` or `list`, run in the caller's region. `transfers` lists what crosses each border,
+with the fields and periods that the other side may not read in `allowed_totals`.
 
 ## What an allowance lets out
 
@@ -117,11 +154,13 @@ all it needs, and a field's `min` or `max` is taken from a tally of its own. The
   changed or deleted.
 - **Overlapping allowances.** If Ulm has four batches, and three of them are all of line A's, the total
   by plant less the total by line is the fourth's cost.
+- **Allowances by both week and month,** which overlap in the same way. November's total less those of
+  its whole weeks may be one batch's cost, and shows that it was made in the days left over.
 - **Help from another region's clerk.** One whose region has no such allowance can move a record from
   one group to another, and the totals move by its value.
 - **The values of a restricted field in `by`.** It's never shown, but counts under filters with `<` and
   `=` find its values. Matching counts can also give away what another region's report compares it
-  with.
+  with. To keep a date's days secret, name only one period of it, and never the date.
 
 A `min_group` of 1 gives a lone record's value outright. And though a refusal doesn't say which group is
 small, an analyst can find that out by trying filters.
@@ -159,8 +198,9 @@ panics, and they start after a request is read and its caller's region is looked
 - Proved: a report only runs if the rule under "Reports" permits the report that was saved, by its
   types as they are now, for the caller's region. For the smallest group, see (8).
 - Proved: no allowance lets a restricted field be shown, grouped by or joined on, or its `min` or `max`
-  be taken. One is only filtered by or summed in a report with totals, and if an allowance names both
-  it and the caller's region. That doesn't keep an allowed field's values hidden (see above).
+  be taken. The same goes for its periods, except as plain columns. It's only used at all in a report
+  with totals, and if an allowance names both it and the caller's region. A filter or a column also has
+  to be covered by such an allowance. That doesn't keep an allowed field's values hidden (see above).
 - Proved: once a report's names are looked up, it's only refused a plan if the rule forbids it, or no
   one region may read all that one of its totals, or the check of a hidden sum, needs. The refusal names
   a field that the report uses and the caller's region may not read.
@@ -183,6 +223,9 @@ panics, and they start after a request is read and its caller's region is looked
 - Proved: the report that's planned has the saved one's types, filters, joins and columns.
 - Proved: values of one kind compare by what they mean, in a filter, between two rows, and in a step of
   `min` or `max`. That the values compared are of one kind is only tested.
+- Proved: two dates get the same period exactly when they share its week, month, quarter or year, and a
+  later date never gets an earlier one. How periods are written and read is only tested, on every day of
+  400 years.
 - Proved: for each type, the tallies count and sum exactly the records that pass its filters, once each,
   wherever the fields are kept. Each join pairs exactly the groups whose values match.
 - Only tested: handing each step's output to the next, the last step, which takes each group's `min` and
@@ -207,8 +250,8 @@ panics, and they start after a request is read and its caller's region is looked
   read every field of the type as it is then. Such a region has no fields that an allowance fixes, so
   it can't regroup a record by adding it again.
 - Proved: given the saved records and values, a write passes the test for regrouping exactly when it
-  leaves the existing records' fixed fields as they are. The step that commits it only succeeds if it
-  passes by the allowances as they are then.
+  leaves the existing records' fixed fields and periods as they are. The step that commits it only
+  succeeds if it passes by the allowances as they are then.
 - Only tested: that the routes take those steps, with the values that a write would replace, that a
   refusal saves nothing, and which field it names.
 
@@ -219,6 +262,13 @@ panics, and they start after a request is read and its caller's region is looked
 - Proved: records that agree in all of that allowance's `by` pass the filters together, and go into the
   same group of a tally. Those are exactly the records that the check takes as one group.
 - Only tested: that joins and the last step keep those groups whole, and which field the refusal names.
+
+**A hidden date's day (9)**
+- Proved: if a region may not read a date, and its allowances name only one period of it, then moving a
+  record within that period changes none of the values that a permitted report's tallies and checks take
+  from it. Records and definitions don't depend on the date at all (2).
+- Only tested: that the rows and refusals are then the same too, for made-up reports, and for every
+  route in a scene that's played with two different days.
 
 Who may call each route, and the limits on sizes, are only tested.
 

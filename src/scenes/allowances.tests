@@ -75,6 +75,26 @@ test "two allowances that overlap give a record's value, though neither has a sm
   })
 }
 
+test "so do allowances by week and by month, where a week has days in two months" {
+  with_server(() => {
+    by_week = `"by": ["made:week"], "min_group": 2}, {"read_in": ["us"], "sum": ["cost"], `
+    both = batch_type.replace(`"by": ["plant", "scrapped"],`, by_week + `"by": ["made:month"],`)
+    expect admin().put("/types/batch", both.replace(`"min_group": 1`, `"min_group": 2`)).status()
+      == 200
+    german = hire("de", "clerk")
+    for at, day in ["11-23", "11-24", "11-30", "12-01", "12-02"] {
+      expect save(german, day, "\{\"made\":\"2026-{day}\",\"cost\":{1 << at}}").status() == 200
+    }
+
+    // November less its one whole week is the cost of November 30.
+    analyst = hire("us", "analyst")
+    expect rows(analyst, cost_by_plant.replace("plant", "made:month"))
+      == `[["2026-11",7],["2026-12",24]]`
+    expect rows(analyst, cost_by_plant.replace("plant", "made:week"))
+      == `[["2026-W48",3],["2026-W49",28]]`
+  })
+}
+
 fn alloy_is(op: Str, value: Str) -> Text {
   "\{\"field\":\"batch.alloy\",\"op\":\"{op}\",\"value\":\"{value}\"}"
 }
