@@ -224,8 +224,8 @@ panics, and they start after a request is read and its caller's region is looked
 - Proved: values of one kind compare by what they mean, in a filter, between two rows, and in a step of
   `min` or `max`. That the values compared are of one kind is only tested.
 - Proved: two dates get the same period exactly when they share its week, month, quarter or year, and a
-  later date never gets an earlier one. How periods are written and read is only tested, on every day of
-  400 years.
+  later date never gets an earlier one. How periods and their names are written and read is only tested,
+  the periods on every day of 400 years.
 - Proved: for each type, the tallies count and sum exactly the records that pass its filters, once each,
   wherever the fields are kept. Each join pairs exactly the groups whose values match.
 - Only tested: handing each step's output to the next, the last step, which takes each group's `min` and

@@ -284,10 +284,18 @@ test "a hidden date's period is enough to fix the rest of an allowance's `by`" {
   })
 }
 
+// A short set-up leaves a race time to try more orders.
+fn set_up_only_b1() -> TestClient {
+  expect define(by_month()).status() == 200
+  clerk = hire("de", "clerk")
+  expect move(clerk, "b1", "2026-11-30").status() == 200
+  clerk
+}
+
 test "a correction that's under way can't leave the week once an allowance goes by weeks" {
   set_time_limit(5m)
   with_server(() => {
-    german_clerk = set_up(by_month())
+    german_clerk = set_up_only_b1()
     clerk = hire("us", "clerk")
     (reply, seen) = simulate(
       only: [],
@@ -308,7 +316,7 @@ test "a correction that's under way can't leave the week once an allowance goes 
 test "a correction can't undo another clerk's move to a different month" {
   set_time_limit(5m)
   with_server(() => {
-    german_clerk = set_up(by_month())
+    german_clerk = set_up_only_b1()
     clerk = hire("us", "clerk")
     statuses = simulate(
       only: [],
