@@ -29,6 +29,8 @@ None. The owner has settled these:
    them small.
 9. If a date is hidden from a region, and its allowances name only one period of it, nothing that it's
    told depends on the day within that period.
+10. Every region may use a record's id in a report, and see what a filter compares it with. A refusal
+    never names an id. No allowance covers one, so an id can't pick a record out of an allowed total.
 
 ## Other rules
 
@@ -39,6 +41,8 @@ None. The owner has settled these:
 - An allowance can't break a sum down by the summed field.
 - A period is only read as it's written, so `2026-W7` and `2026-q1` get 400. The first two days of the
   year 0 are in the week `-0001-W52`.
+- As with a text field, only `=` and `!=` compare an id with null. An allowance that names `@id` gets 400.
+- What a filter compares an id with is saved in the catalog, so it doesn't depend on any region's folder.
 - A clerk may only write the fields that their region may read.
 - If a write has a record twice, the later value is saved, but each of them has to be permitted.
 - A write or a deletion that's under way when its key is revoked, or its region loses the right to it,
@@ -60,9 +64,9 @@ None. The owner has settled these:
   compared by its code points.
 - A type has up to 200 fields. A write has up to 2 MB, 10,000 records and 50,000 values (413).
 - A report has up to 7 joins, 50 filters and 50 columns. One with over a million rows gets 422 and is
-  never cut short. So does one where a type or a join has over a million combinations of the fields that
-  are shown or joined on. A run may use 60 s of CPU time and 2 GiB. That includes looking for small
-  groups, which takes one more scan for each allowance that's tried.
+  never cut short. So does one where a type or a join has over a million combinations of the fields and
+  ids that are shown or joined on. A run may use 60 s of CPU time and 2 GiB. That includes looking for
+  small groups, which takes one more scan for each allowance that's tried.
 - Everything is held in memory. Once that's three quarters full (`STET_MEMORY`), a write that adds
   data gets 507, but deleting and emptying still work.
 - Saving records or a report again under the same `idempotency-key` gets 409 `already_done`, since the
