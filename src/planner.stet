@@ -287,7 +287,7 @@ fn checkable_sums(
 
   sums.filter(sum => {
     policy.covers_sum(allowance, source, sum, reader)
-      and sum.field.read_in.any(region => breakdown.all(used => used.field.read_in.has(region)))
+      and sum.field.read_in.any(region => breakdown.all(used => used.is_read_in(region)))
   })
 }
 
@@ -404,7 +404,7 @@ fn meeting_place(source: Source, fields: [Used], preferred: Region, reader: Regi
 
   var candidates: List<Region> = [preferred, reader]
   if fields.first() is some(first) { candidates.extend(first.field.read_in) }
-  found = candidates.first_where(region => fields.all(used => used.field.read_in.has(region)))
+  found = candidates.first_where(region => fields.all(used => used.is_read_in(region)))
   if found is some(region) { return region }
 
   used = odd_one_out(fields, candidates, reader)
@@ -415,11 +415,11 @@ fn meeting_place(source: Source, fields: [Used], preferred: Region, reader: Regi
 fn odd_one_out(fields: [Used], take places: List<Region>, reader: Region) -> Used {
   claim fields.has(result) and not may_read(reader, result)
 
-  open = fields.filter(used => used.field.read_in.has(reader))
-  places.retain(region => open.all(used => used.field.read_in.has(region)))
+  open = fields.filter(used => used.is_read_in(reader))
+  places.retain(region => open.all(used => used.is_read_in(region)))
   for used in fields {
-    if used.field.read_in.has(reader) { continue }
-    places.retain(region => used.field.read_in.has(region))
+    if used.is_read_in(reader) { continue }
+    places.retain(region => used.is_read_in(region))
     if places.is_empty() { return used }
   }
 

@@ -102,10 +102,10 @@ pub fn obstacle(source: Source, has_totals: Bool, reader: Region) -> Used? {
       may_read(reader, earlier) or is_period_column(source, earlier)
     }
 
-    if not key.field.read_in.has(reader) and not is_period_column(source, key) { return key }
+    if not key.is_read_in(reader) and not is_period_column(source, key) { return key }
   }
 
-  if source.extremes.first_where(each => not each.field.read_in.has(reader)) is some(extreme) {
+  if source.extremes.first_where(each => not each.is_read_in(reader)) is some(extreme) {
     return extreme
   }
 
@@ -133,7 +133,7 @@ pub fn obstacle(source: Source, has_totals: Bool, reader: Region) -> Used? {
     invariant (every earlier in breakdown[..done] { may_read(reader, earlier) })
       or cover_open_totals(covering, source, reader)
 
-    if used.field.read_in.has(reader) { continue }
+    if used.is_read_in(reader) { continue }
     covering.retain(allowance => allowance.covers(used.facet()))
     prove every allowance in source.allowances {
       if has_totals and allows_breakdown(allowance, source, reader) { covering.has(allowance) }
@@ -156,7 +156,7 @@ pub fn obstacle(source: Source, has_totals: Bool, reader: Region) -> Used? {
   }
 
   source.sums.first_where(sum => {
-    not sum.field.read_in.has(reader) and not covering.any(allowance => allowance.sum.has(sum.name))
+    not sum.is_read_in(reader) and not covering.any(allowance => allowance.sum.has(sum.name))
   })
 }
 
@@ -164,9 +164,9 @@ pub fn obstacle(source: Source, has_totals: Bool, reader: Region) -> Used? {
 // read.
 fn covers_open_fields(allowance: Allowance, source: Source, reader: Region) -> Bool {
   allowance.read_in.has(reader)
-    and source.keys.all(key => allowance.covers(key.facet()) or not key.field.read_in.has(reader))
+    and source.keys.all(key => allowance.covers(key.facet()) or not key.is_read_in(reader))
     and source.filters.all(
-      filter => allowance.covers(filter.used.facet()) or not filter.used.field.read_in.has(reader)
+      filter => allowance.covers(filter.used.facet()) or not filter.used.is_read_in(reader)
     )
 }
 
@@ -176,8 +176,7 @@ fn cover_open_totals(covering: [Allowance], source: Source, reader: Region) -> B
   not covering.is_empty()
     and source.extremes.all(extreme => covering.any(allowance => allowance.covers(extreme.facet())))
     and source.sums.all(
-      sum => not sum.field.read_in.has(reader)
-        or covering.any(allowance => allowance.sum.has(sum.name))
+      sum => not sum.is_read_in(reader) or covering.any(allowance => allowance.sum.has(sum.name))
     )
 }
 
@@ -206,7 +205,7 @@ pub fn sums_to_check(source: Source, reader: Region) -> List<Used> {
   claim every sum: Used { result.has(sum) == needs_check(source, sum, reader) }
 
   source.sums.filter(sum => {
-    not sum.field.read_in.has(reader) and not source.allowances.any(allowance => {
+    not sum.is_read_in(reader) and not source.allowances.any(allowance => {
       allowance.min_group == 1 and covers_sum(allowance, source, sum, reader)
     })
   })

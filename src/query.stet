@@ -2,11 +2,11 @@
 part query_terms
 
 import error
-import ./names { Name }
+import ./names { Name, Region }
 import ./periods { Facet, Period }
 import ./problems
 import ./report { Comparison, Condition, Join, Output, Reference, Report, refers_to }
-import ./schema { Allowance, Field, RecordType }
+import ./schema { Allowance, Field, Kind, RecordType }
 
 pub data Query { sources: List<Source>, columns: List<Column>, has_totals: Bool }
 
@@ -81,6 +81,10 @@ fn forms_in(by: [Facet], whole: Used) -> List<Used> {
 pub data Used { name: Name, field: Field, period: Period? = none }
 
 pub fn Used.facet(self) -> Facet { Facet { name: @name, period: @period } }
+
+pub fn Used.is_read_in(self, region: Region) -> Bool { @field.read_in.has(region) }
+
+pub fn Used.kind(self) -> Kind { @field.kind }
 
 fn fields_of(record_type: RecordType) -> List<Used> {
   claim lists_fields_of(result, record_type)
@@ -270,7 +274,7 @@ fn Scope.add_join(edit self, path: Str, join: Join, found: RecordType?) {
     pair_path = "{path}.on.{facet}"
     own = @find_in(source, pair_path, facet)
     (other_source, other) = @find(pair_path, reference)
-    if other_source == source or other.field.kind != own.field.kind {
+    if other_source == source or other.kind() != own.kind() {
       fail problems.invalid(pair_path, "It must match an earlier type's field of the same kind.")
     }
 
@@ -323,7 +327,7 @@ fn Scope.add_column(edit self, path: Str, output: Output) -> Column {
     some(:max) => :max(@add_extreme(source, used))
     some(:count) => fail problems.invalid(path, "A count is of rows, and takes no field.")
     some(:sum) => {
-      if used.field.kind is not :number { fail problems.invalid(path, "Only a number has a sum.") }
+      if used.kind() is not :number { fail problems.invalid(path, "Only a number has a sum.") }
       :sum(Slot { source, at: position_in(edit @sources[source].sums, used) })
     }
   }

@@ -109,13 +109,13 @@ fn constant_for(filter: Filter, sent: json.Tree) -> Value {
     (if filter.used.period is some(period) {
       result.is_period(period)
     } else {
-      result.is_of(filter.used.field.kind)
+      result.is_of(filter.used.kind())
     }) and (result is not :missing or filter.op is :equal | :not_equal)
   }
 
   (path, used) = ("where[{filter.position}].value", filter.used)
   constant = read_constant(used, sent) else {
-    expected = used.period?.expected() else values.expected(used.field.kind)
+    expected = used.period?.expected() else values.expected(used.kind())
     fail problems.invalid(path, "It must be {expected}, or null.")
   }
 
@@ -129,7 +129,7 @@ fn constant_for(filter: Filter, sent: json.Tree) -> Value {
 fn read_constant(used: Used, sent: json.Tree) -> Value? {
   match used.period {
     some(period) => values.period_from_json(period, sent)
-    none => values.from_json(used.field.kind, sent)
+    none => values.from_json(used.kind(), sent)
   }
 }
 

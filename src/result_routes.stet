@@ -135,7 +135,7 @@ fn explain(refusal: Refusal, has_totals: Bool, reader: Region) -> Text {
   if not has_totals { return "The report's rows are filtered by it." }
 
   // An extreme only has to be covered by an allowance's `by` if a filter or a key is hidden.
-  extremes = if source.breakdown().all(used => used.field.read_in.has(reader)) {
+  extremes = if source.breakdown().all(used => used.is_read_in(reader)) {
     []
   } else {
     copy source.extremes

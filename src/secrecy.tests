@@ -106,8 +106,7 @@ test "neither rows nor a refusal depend on a hidden date's day within its allowe
       plan = planner.plan(example.query(), reader)
       expect results.run(example.snapshot(), "r", plan) == results.run(other.snapshot(), "r", plan)
       if plan.query.sources.any(
-        source => source.breakdown()
-          .any(used => used.name == "d" and not used.field.read_in.has(reader))
+        source => source.breakdown().any(used => used.name == "d" and not used.is_read_in(reader))
       ) {
         compared += 1
       }

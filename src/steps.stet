@@ -93,7 +93,7 @@ fn PlanView.add_tally(edit self, source: Source, tally: planner.Tally, reader: R
   step = @add_with_scans(:tally, source, tally)
   if tally.region != reader {
     filtered = source.filters.map(filter => filter.used)
-    hidden = (source.breakdown() + tally.sums).filter(used => not used.field.read_in.has(reader))
+    hidden = (source.breakdown() + tally.sums).filter(used => not used.is_read_in(reader))
     @transfers.push(Transfer {
       step,
       from: tally.region,
