@@ -259,8 +259,9 @@ pub fn Example.snapshot(self) -> Snapshot {
   }
 
   for filter in @query().filters() {
+    field = filter.used.field else continue
     constant = value_for(@report.filters[filter.position].field, @constants[filter.position])
-    puts.push(cells.put(filter.used.field, cells.in_report("r", filter.position), constant))
+    puts.push(cells.put(field, cells.in_report("r", filter.position), constant))
   }
 
   write = listed.begin_write(Moment.epoch())

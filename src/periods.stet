@@ -5,8 +5,14 @@ import ./names { Name }
 // Weeks are those of ISO 8601, which start on Monday and belong to the year of their Thursday.
 pub type Period = week | month | quarter | year
 
-// A field, or one period of a date field. It's sent and saved as text, such as made or made:month.
-pub data Facet { name: Name, period: Period? = none }
+// What a report calls a record's id. No field can have this name.
+pub const id_name = "@id"
+
+pub type FacetName = Text where names.is_name(it) or it == id_name
+
+// A field, one period of a date field, or a record's id. It's sent and saved as text, such as made,
+// made:month or @id.
+pub data Facet { name: FacetName, period: Period? = none }
 
 pub Facet is Shown {
   fn text(self) -> Text {
@@ -24,7 +30,7 @@ pub fn facet_in(text: Str) -> Facet? {
   claim if Name.of(text) is some(name) { result == Facet { name } }
 
   (before, after) = text.cut(':')
-  name = try Name.of(before)
+  name = try FacetName.of(before)
   word = after else return Facet { name }
   Facet { name, period: try Period.from_name(word) }
 }

@@ -46,9 +46,10 @@ test "only a real period of the right sort is read" {
 }
 
 test "a facet is read only as it's written" {
-  text = each("made", "made:week", "made:month", "made:quarter", "made:year")
+  text = each("made", "made:week", "made:month", "made:quarter", "made:year", "@id")
   expect facet_in(text)?.text() == text
   expect facet_in(each("", ":week", "made:", "made:day", "made:Week", "made:week:year")) is none
+  expect facet_in(each("@", "@ID", "@ids", "@made", "made@id")) is none
 }
 
 test "one period covers another exactly when its days are never split between two of those" {

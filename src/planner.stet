@@ -4,15 +4,17 @@
 // region that may read them all, which *tallies* them: it counts the records and adds up their
 // sums, for each combination of the source's keys. Only tallies go on to the reader's region, to be
 // joined and totaled there. So two fields that may never meet can still be summed in one report.
+// Every region has the records' ids, so those are scanned where they're tallied.
 //
 // A field's least and greatest get a tally of their own, which is broken down by that field too.
 //
 // Before any of that, a sum that the reader may not read is *checked* for small groups, in a region
 // that may read it. Only the verdict goes to the reader.
-import ./names { Name, Region }
+import ./names { Region }
+import ./periods { FacetName }
 import ./policy { allows_sum, is_permitted, may_read, needs_check, reads_breakdown, uses_field }
 import ./query { Filter, Query, Source, Used }
-import ./schema { Allowance }
+import ./schema { Allowance, Field }
 
 // Only `plan` makes one, so no report runs without passing the policy. `checks` and `tallies` have
 // a list for each of the query's sources, and `extreme_tallies` for each extreme of each source.
@@ -47,16 +49,16 @@ pub data Refusal { source: Source, used: Used, reason: Reason }
 
 // With `cannot_meet`, the reader may have the totals, but no region may read all of these fields.
 // With `cannot_check`, none may read a sum together with all of any covering allowance's `by`.
-pub type Reason = restricted | cannot_meet(List<Name>) | cannot_check
+pub type Reason = restricted | cannot_meet(List<FacetName>) | cannot_check
 
 // A scan reads only its own region's folder, and sends only what `destination` may read. Which
 // records it sends gives away its filters' fields, so those count too.
 spec fn scans_safely(scan: Scan, destination: Region) -> Bool {
   (every used in scan.carried {
-    used.field.kept_in == scan.region and may_read(destination, used)
+    used.home_for(destination) == scan.region and may_read(destination, used)
   })
     and every filter in scan.filters {
-      filter.used.field.kept_in == scan.region and may_read(destination, filter.used)
+      filter.used.home_for(destination) == scan.region and may_read(destination, filter.used)
     }
 }
 
@@ -109,9 +111,9 @@ pub spec fn find_extremes_of(tallies: [List<Tally>], source: Source) -> Bool {
 
 // The allowance permits the sum, and some region may read all that its check needs.
 pub spec fn is_checkable(allowance: Allowance, source: Source, sum: Used, reader: Region) -> Bool {
-  allows_sum(allowance, source, sum, reader) and any region in sum.field.read_in {
-    reads_breakdown(region, source.grouped_for(allowance, []))
-  }
+  allows_sum(allowance, source, sum, reader)
+    and sum.field is some(field)
+    and any region in field.read_in { reads_breakdown(region, source.grouped_for(allowance, [])) }
 }
 
 // A check goes by all of its allowance's `by`, in a region that may read them and its sums. That's
@@ -287,7 +289,8 @@ fn checkable_sums(
 
   sums.filter(sum => {
     policy.covers_sum(allowance, source, sum, reader)
-      and sum.field.read_in.any(region => breakdown.all(used => used.is_read_in(region)))
+      and sum.field is some(field)
+      and field.read_in.any(region => breakdown.all(used => used.is_read_in(region)))
   })
 }
 
@@ -378,13 +381,18 @@ fn place_for(source: Source, breakdown: [Used], sum: Used, reader: Region) -> Re
       and not may_read(reader, refusal.used)
   }
 
-  meeting_place(source, copy breakdown + [sum], sum.field.kept_in, reader)
+  meeting_place(source, copy breakdown + [sum], sum.home_for(reader), reader)
 }
 
 // The region that keeps all of these fields, if they're kept together.
 fn sole_home(fields: [Used]) -> Region? {
-  home = (try fields.first()).field.kept_in
-  if fields.all(used => used.field.kept_in == home) { home } else { none }
+  home = (try first_field(fields)).kept_in
+  if fields.all(used => used.home_for(home) == home) { home } else { none }
+}
+
+// Skips ids, which have no say in where a step runs.
+fn first_field(fields: [Used]) -> Field? {
+  (try fields.first_where(used => used.field is not none)).field
 }
 
 // Chooses a region that may read all of `fields`: `preferred` if it may, or else the reader's.
@@ -403,7 +411,7 @@ fn meeting_place(source: Source, fields: [Used], preferred: Region, reader: Regi
   }
 
   var candidates: List<Region> = [preferred, reader]
-  if fields.first() is some(first) { candidates.extend(first.field.read_in) }
+  if first_field(fields) is some(first) { candidates.extend(first.read_in) }
   found = candidates.first_where(region => fields.all(used => used.is_read_in(region)))
   if found is some(region) { return region }
 
@@ -432,11 +440,11 @@ fn tally_in(region: Region, source: Source, sums: [Used]) -> Tally {
   claim result.region == region and result.sums == sums
 
   carried = source.keys + sums.filter(sum => not source.keys.has(sum))
-  Tally { region, scans: scans_for(source.filters, carried), sums }
+  Tally { region, scans: scans_for(source.filters, carried, region), sums }
 }
 
-// Makes a scan in each region that keeps any of these fields.
-fn scans_for(filters: [Filter], carried: [Used]) -> List<Scan> {
+// Makes a scan in each region that keeps any of these fields, for a tally in `to`.
+fn scans_for(filters: [Filter], carried: [Used], to: Region) -> List<Scan> {
   claim every filter in filters {
     any scan in result { scan.filters.has(filter) }
   }
@@ -447,16 +455,15 @@ fn scans_for(filters: [Filter], carried: [Used]) -> List<Scan> {
 
   claim every scan in result {
     (every filter in scan.filters {
-      filters.has(filter) and filter.used.field.kept_in == scan.region
-    }) and every used in scan.carried { carried.has(used) and used.field.kept_in == scan.region }
+      filters.has(filter) and filter.used.home_for(to) == scan.region
+    }) and every used in scan.carried { carried.has(used) and used.home_for(to) == scan.region }
   }
 
-  homes = Set.of(
-    filters.map(filter => filter.used.field.kept_in) + carried.map(used => used.field.kept_in)
-  )
+  homes =
+    Set.of(filters.map(filter => filter.used.home_for(to)) + carried.map(used => used.home_for(to)))
   homes.keys().map(home => Scan {
     region: home,
-    filters: filters.filter(filter => filter.used.field.kept_in == home),
-    carried: carried.filter(used => used.field.kept_in == home),
+    filters: filters.filter(filter => filter.used.home_for(to) == home),
+    carried: carried.filter(used => used.home_for(to) == home),
   })
 }

@@ -1,6 +1,8 @@
 import ./examples
+import ./names { Name }
 import ./periods { Facet }
 import ./samples { on_batches }
+import ./schema { Field }
 
 // Each of the batches' tallies, as its region, its scans' regions and its sums.
 fn outline(reader: Region, asked: Query) -> List<Text> {
@@ -60,6 +62,7 @@ test "each hidden sum is checked where it may meet an allowance's `by`" {
 
 test "a count, or a sum that the reader may read, has no check" {
   var asked = on_batches(["count", "sum(batch.cost)"], ["batch.alloy"])
-  asked.sources[0].sums[0].field.read_in.push("us")
+  field = Field { kind: :number, kept_in: "de", read_in: ["de", "us"] }
+  asked.sources[0].sums[0] = Used { name: "cost", field }
   expect plan(with_min_groups(asked, [["alloy"]]), "us").checks == [[]]
 }

@@ -12,7 +12,9 @@ import ./query { Query, Source, Used }
 import ./report { Report }
 import ./schema { Allowance, RecordType }
 
-pub spec fn may_read(region: Region, used: Used) -> Bool { used.field.read_in.has(region) }
+pub spec fn may_read(region: Region, used: Used) -> Bool {
+  if used.field is some(field) { field.read_in.has(region) }
+}
 
 pub spec fn uses_field(source: Source, used: Used) -> Bool {
   source.keys.has(used)

@@ -129,8 +129,8 @@ pub fn a_definition_hides_the_rest(
       and a.catalog.reports.row(name) is some(defined)
       and filters_of(a.catalog, defined) returns filters {
     every filter in filters {
-      if filter.used.field.read_in.has(reader) {
-        agree_on(a, b, filter.used.field, cells.in_report(name, filter.position))
+      if filter.used.field is some(field) and field.read_in.has(reader) {
+        agree_on(a, b, field, cells.in_report(name, filter.position))
       }
     }
   }

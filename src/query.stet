@@ -3,10 +3,11 @@ part query_terms
 
 import error
 import ./names { Name, Region }
-import ./periods { Facet, Period }
+import ./periods { Facet, FacetName, Period, id_name }
 import ./problems
 import ./report { Comparison, Condition, Join, Output, Reference, Report, refers_to }
 import ./schema { Allowance, Field, Kind, RecordType }
+import ./values { Value }
 
 pub data Query { sources: List<Source>, columns: List<Column>, has_totals: Bool }
 
@@ -78,13 +79,18 @@ fn forms_in(by: [Facet], whole: Used) -> List<Used> {
 }
 
 // A field, or with a `period`, that period of it. A period is kept and read where its date is.
-pub data Used { name: Name, field: Field, period: Period? = none }
+// With no `field`, it's the record's id, which is a text that every region has.
+pub data Used { name: FacetName, field: Field?, period: Period? = none }
+  where (field is none) == (name == id_name)
 
 pub fn Used.facet(self) -> Facet { Facet { name: @name, period: @period } }
 
-pub fn Used.is_read_in(self, region: Region) -> Bool { @field.read_in.has(region) }
+pub fn Used.is_read_in(self, region: Region) -> Bool { @field?.read_in.has(region) else true }
 
-pub fn Used.kind(self) -> Kind { @field.kind }
+pub fn Used.kind(self) -> Kind { @field?.kind else :text }
+
+// Where a step in `region` gets it from.
+pub fn Used.home_for(self, region: Region) -> Region { @field?.kept_in else region }
 
 fn fields_of(record_type: RecordType) -> List<Used> {
   claim lists_fields_of(result, record_type)
@@ -92,8 +98,13 @@ fn fields_of(record_type: RecordType) -> List<Used> {
   record_type.fields.map((name, field) => Used { name, field })
 }
 
-// `position` is the filter's place among all of the report's.
-pub data Filter { used: Used, op: Comparison, position: Size }
+// `position` is the filter's place among all of the report's, and `id` is its condition's.
+pub data Filter { used: Used, op: Comparison, position: Size, id: Text? }
+
+// What a filter on an id compares it with. One on a field has that in a cell.
+pub fn Filter.id_constant(self) -> Value {
+  if @id is some(text) { :text(text) } else { :missing }
+}
 
 // A position in one source's keys, or for a total, in its sums or its extremes.
 pub data Slot { source: Size, at: Size }
@@ -167,7 +178,12 @@ pub fn resolve(report: Report, find_type: fn(Name) -> RecordType?) -> Query {
     invariant every source in scope.sources { source.uses_no_more_than(report) }
 
     (source, used) = scope.find("where[{position}].field", condition.field)
-    scope.sources[source].filters.push(Filter { used, op: condition.op, position })
+    scope.sources[source].filters.push(Filter {
+      used,
+      op: condition.op,
+      position,
+      id: condition.id,
+    })
   }
 
   var columns = List<Column>()
@@ -357,9 +373,12 @@ fn Scope.find_in(self, source: Size, path: Str, facet: Facet) -> Used {
     result.facet() == facet and @fields[source].get(facet.name) == result.field
   }
 
-  field =
-    @fields[source].get(facet.name) else fail no_field(path, "{@sources[source].alias}.{facet}")
-  if facet.period is not none and field.kind is not :date {
+  field: read Field? = @fields[source].get(facet.name)
+  if field is none and facet.name != id_name {
+    fail no_field(path, "{@sources[source].alias}.{facet}")
+  }
+
+  if facet.period is not none and field?.kind != :date {
     fail problems.invalid(path, "Only a date has periods.")
   }
 

@@ -35,6 +35,7 @@ spec fn has_filters_of(sources: [Source], conditions: [Condition]) -> Bool {
     every filter in source.filters {
       conditions.get(filter.position) is some(condition)
         and condition.op == filter.op
+        and condition.id == filter.id
         and refers_to(condition.field, source.alias, filter.used.facet())
     }
   }

@@ -1,8 +1,9 @@
 // A report as its analyst defined it, less the values that its filters compare with. Those are as
-// restricted as their fields, so they're kept in cells, and the rest of it in the catalog.
+// restricted as their fields, so they're kept in cells, and the rest of it in the catalog. Ids
+// aren't restricted, so what they're compared with stays here.
 import json { Json }
 import ./names { Name, Region }
-import ./periods { Facet, Period }
+import ./periods { Facet, Period, id_name }
 
 pub data Report {
   defined_in: Region,
@@ -13,8 +14,10 @@ pub data Report {
 }
 
 // A field is written as its type's name or alias, a dot and its own name, as in batch.cost. A
-// date's period follows a colon, as in batch.made:quarter.
+// date's period follows a colon, as in batch.made:quarter, and a record's id is batch.@id.
 pub type Reference = Text where it.size <= 137
+
+pub fn names_id(reference: Reference) -> Bool { reference.cut('.').1 == id_name }
 
 // `on` pairs fields of the joined type with the earlier fields that they have to equal.
 pub data Join { type_name: Name, alias: Name? = none, on: Map<Facet, Reference> }
@@ -24,7 +27,9 @@ pub Join is Json {
   alias as "as"
 }
 
-pub data Condition { field: Reference, op: Comparison }
+// A filter on a record's id compares it with `id`, or with null if that's none.
+pub data Condition { field: Reference, op: Comparison, id: Text? = none }
+  where id is none or names_id(field)
 
 pub type Comparison = equal | not_equal | less | at_most | greater | at_least
 

@@ -41,7 +41,7 @@ fn define(analyst: Analyst, request: Request, name: Name, sent: SentReport) -> R
     defined_in: region,
     from: sent.from,
     joins: sent.join,
-    filters: sent.filters.map(filter => Condition { field: filter.field, op: filter.op }),
+    filters: sent.filters.map(condition_for),
     columns: sent.columns,
   }
 
@@ -57,6 +57,12 @@ fn define(analyst: Analyst, request: Request, name: Name, sent: SentReport) -> R
       http.empty(204)
     },
   )
+}
+
+// The catalog's part of a filter. `put_constants` refuses a value that doesn't suit it.
+fn condition_for(sent: SentFilter) -> Condition {
+  id: Text? = if report.names_id(sent.field) and sent.value is :text(text) { text } else { none }
+  Condition { field: sent.field, op: sent.op, id }
 }
 
 fn delete(by: AnalystOrAdmin, request: Request, name: Name) -> Response {
@@ -79,7 +85,7 @@ fn put_constants(name: Name, asked: Query, sent: [SentFilter]) -> List<Put> {
   claim if succeeds {
     every source in asked.sources {
       every filter in source.filters {
-        any put in result { is_put_for(put, name, filter, sent) }
+        filter.used.field is none or any put in result { is_put_for(put, name, filter, sent) }
       }
     }
   }
@@ -92,12 +98,13 @@ fn put_constants(name: Name, asked: Query, sent: [SentFilter]) -> List<Put> {
     }
   }
 
-  asked.filters()
-    .map(filter => put_constant(name, filter, constant_for(filter, sent[filter.position].value)))
+  asked.filters().filter_map(
+    filter => put_constant(name, filter, constant_for(filter, sent[filter.position].value))
+  )
 }
 
 spec fn is_put_for(put: Put, name: Name, filter: Filter, sent: [SentFilter]) -> Bool {
-  put.region == filter.used.field.kept_in
+  filter.used.field?.kept_in == put.region
     and put.address == cells.in_report(name, filter.position)
     and sent.get(filter.position) is some(given)
     and read_constant(filter.used, given.value) == put.value
@@ -133,12 +140,15 @@ fn read_constant(used: Used, sent: json.Tree) -> Value? {
   }
 }
 
-// What a field is compared with may well be one of its values, so it's kept where they are.
-fn put_constant(name: Name, filter: Filter, constant: Value) -> Put {
-  claim result.region == filter.used.field.kept_in
-  claim result.address == cells.in_report(name, filter.position) and result.value == constant
+// What a field is compared with may well be one of its values, so it's kept where they are. A
+// filter on an id has no cell.
+fn put_constant(name: Name, filter: Filter, constant: Value) -> Put? {
+  claim result?.region == filter.used.field?.kept_in
+  claim if result is some(put) {
+    put.address == cells.in_report(name, filter.position) and put.value == constant
+  }
 
-  cells.put(filter.used.field, cells.in_report(name, filter.position), constant)
+  cells.put(try filter.used.field, cells.in_report(name, filter.position), constant)
 }
 
 // Empties the cells of the report that has this name, if there is one and `by` may change it.
@@ -152,7 +162,7 @@ fn clear_constants(catalog: Catalog, name: Name, by: Authority) -> List<Put> {
     fail error.forbidden(code: "another_regions_report")
   }
 
-  catalog.resolve(earlier).filters().map(filter => put_constant(name, filter, :missing))
+  catalog.resolve(earlier).filters().filter_map(filter => put_constant(name, filter, :missing))
 }
 
 data ReportList is Json { reports: List<Text> }

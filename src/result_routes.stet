@@ -101,11 +101,12 @@ fn plan_for(catalog: Catalog, name: Name, reader: Region) -> Plan {
   }
 
   planner.plan(asked, reader) catch refusal {
+    hidden = refusal.used.field else panic("an id is never to blame")
     field = full_name(refusal.source.type_name, refusal.used.name)
     prove defined.uses_facet(refusal.source.alias, refusal.used.facet())
     prove catalog.types.row(refusal.source.type_name) is some(record_type)
       and record_type.fields.get(refusal.used.name) == refusal.used.field
-    readers = refusal.used.field.read_in.join(", ")
+    readers = hidden.read_in.join(", ")
     fail problems.restricted(
       field,
       "{field} may only be read in {readers}. {explain(refusal, asked.has_totals, reader)}",

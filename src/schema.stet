@@ -1,7 +1,7 @@
 // Record types: their fields, where each may be kept and read, and which totals may go further.
 import json { Json }
 import ./names { Name, Region }
-import ./periods { Facet, Period }
+import ./periods { Facet, FacetName, Period, id_name }
 import ./problems
 
 pub type Kind = text | number | date | boolean
@@ -24,9 +24,10 @@ pub data Allowance {
 
 pub type GroupSize = Int where 1 <= it <= 1_000_000
 
-// The records of one group agree in this field or period.
+// The records of one group agree in this field or period. They never agree in their ids.
 pub fn Allowance.covers(self, facet: Facet) -> Bool {
-  @by.any(named => named.name == facet.name and periods.covers(named.period, facet.period))
+  facet.name != id_name
+    and @by.any(named => named.name == facet.name and periods.covers(named.period, facet.period))
 }
 
 // It sums this field, or goes by it or by one of its periods.
@@ -40,7 +41,7 @@ pub RecordType is Json
 const max_fields = 200
 
 // This type has the field, and `region` may read neither it nor its periods.
-pub spec fn RecordType.hides(self, name: Name, region: Region) -> Bool {
+pub spec fn RecordType.hides(self, name: FacetName, region: Region) -> Bool {
   @fields.get(name) is some(field) and not field.read_in.has(region)
 }
 

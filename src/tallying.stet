@@ -4,7 +4,7 @@ part tallying_terms
 
 import ./cells
 import ./names { Name, Region }
-import ./periods { Facet }
+import ./periods { Facet, id_name }
 import ./planner { Check, Scan, Tally, do_all_of, is_fed, stays_home }
 import ./policy
 import ./query { Filter, Source, Used }
@@ -247,8 +247,8 @@ fn run_scans(
 }
 
 // Returns each record's carried values, or none for one that fails a filter. A scan is given one
-// region's folder, and that's where it finds what its filters compare with. It turns dates into
-// periods itself, so a date that's only wanted for its period goes no further.
+// region's folder, and that's where it finds what its fields are compared with. It turns dates
+// into periods itself, so a date that's only wanted for its period goes no further.
 fn run_scan(
   folder: Folder,
   report_name: Name,
@@ -258,15 +258,14 @@ fn run_scan(
 ) -> List<List<Value>?> {
   claim every saved: Snapshot {
     if (every address: cells.Address { folder.cell(address) == saved.cell(scan.region, address) })
-        and (every used in scan.carried { used.field.kept_in == scan.region })
-        and (every filter in scan.filters { filter.used.field.kept_in == scan.region }) {
+        and (every used in scan.carried { used.home_for(scan.region) == scan.region })
+        and (every filter in scan.filters { filter.used.home_for(scan.region) == scan.region }) {
       Subject { saved, report_name, source }.are_scanned(result, ids, scan.filters, scan.carried)
     }
   }
 
   type_name = source.type_name
-  tests =
-    scan.filters.map(filter => (filter, folder.get(cells.in_report(report_name, filter.position))))
+  tests = scan.filters.map(filter => (filter, constant_in(folder, report_name, filter)))
   ids.map(id => {
     is_wanted = tests.all(((filter, constant)) => {
       passes(value_in(folder, type_name, filter.used, id), filter.op, constant)
@@ -280,7 +279,13 @@ fn run_scan(
   })
 }
 
+fn constant_in(folder: Folder, report_name: Name, filter: Filter) -> Value {
+  if filter.used.field is none { return filter.id_constant() }
+  folder.get(cells.in_report(report_name, filter.position))
+}
+
 fn value_in(folder: Folder, type_name: Name, used: Used, id: Str) -> Value {
+  if used.field is none { return :text(id) }
   folder.get(cells.in_record(type_name, used.name, id)).rounded_to(used.period)
 }
 

@@ -11,11 +11,12 @@ pub spec data Subject {
 }
 
 spec fn Subject.cell(self, id: Text, used: Used) -> Value {
-  @saved.cell(used.field.kept_in, cells.in_record(@source.type_name, used.name, id))
+  field = used.field else return :missing
+  @saved.cell(field.kept_in, cells.in_record(@source.type_name, used.name, id))
 }
 
 spec fn Subject.value(self, id: Text, used: Used) -> Value {
-  @cell(id, used).rounded_to(used.period)
+  if used.name == id_name { :text(id) } else { @cell(id, used).rounded_to(used.period) }
 }
 
 spec fn Subject.values(self, id: Text, fields: [Used]) -> [Value] {
@@ -23,7 +24,11 @@ spec fn Subject.values(self, id: Text, fields: [Used]) -> [Value] {
 }
 
 spec fn Subject.meets(self, id: Text, filter: Filter) -> Bool {
-  constant = @saved.cell(filter.used.field.kept_in, cells.in_report(@report_name, filter.position))
+  constant = match filter.used.field {
+    some(field) => @saved.cell(field.kept_in, cells.in_report(@report_name, filter.position))
+    none => filter.id_constant()
+  }
+
   passes(@value(id, filter.used), filter.op, constant)
 }
 

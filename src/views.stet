@@ -138,18 +138,18 @@ fn filters_of(listed: Catalog, defined: Report) -> List<Filter> {
 fn constants_of(saved: Snapshot, name: Name, filters: [Filter], reader: Region) -> List<Value?> {
   claim result.size == filters.size
   claim every at, filter in filters {
-    field = filter.used.field
-    result[at]
-      == if field.read_in.has(reader) {
+    result[at] == match filter.used.field {
+      none => some(filter.id_constant())
+      some(field) if field.read_in.has(reader) =>
         some(saved.cell(field.kept_in, cells.in_report(name, filter.position)))
-      } else {
-        none
-      }
+      some(_) => none
+    }
   }
 
-  filters.map(
-    filter => saved.read_for(reader, filter.used.field, cells.in_report(name, filter.position))
-  )
+  filters.map(filter => {
+    field = filter.used.field else return some(filter.id_constant())
+    saved.read_for(reader, field, cells.in_report(name, filter.position))
+  })
 }
 
 fn with_constants(defined: Report, constants: [Value?]) -> ReportView {

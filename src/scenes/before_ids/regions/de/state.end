@@ -1,0 +1,2 @@
+
+3303849726 2446 8 2 1783
