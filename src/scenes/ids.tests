@@ -195,6 +195,97 @@ test "an id is only a text, and only a report can name it" {
   })
 }
 
+const cost = `{"total":"sum","field":"batch.cost"}`
+const alloy = `"alloy": {"kind": "text", "kept_in": "de", "read_in": ["de"]},`
+
+const by_plant_and_alloy =
+  `{"read_in":["us"],"sum":["cost"],"by":["plant","alloy","id"],"min_group":2}`
+
+const no_alloy = `{"field":"batch.alloy","op":"=","value":null}`
+
+test "an id can't pick a record out of an allowed total, and the hidden field gets the blame" {
+  with_server(() => {
+    add_inspections(set_up())
+    expect define(alloy + open_text("id"), by_plant_and_alloy).status() == 200
+    american = hire("us", "analyst")
+    to_batches = `{"type":"batch","on":{"@id":"inspection.batch"}}`
+    for (definition, field) in [
+      (report([id, cost]), "batch.cost"),
+      (report([cost], id_is("=", `"b2"`)), "batch.cost"),
+      (report([cost], id_is("!=", "null")), "batch.cost"),
+      (report([cost], join: inspections_on(`{"batch":"batch.@id"}`)), "batch.cost"),
+      (report([cost], join: to_batches, from: "inspection"), "batch.cost"),
+      (report([id], `{"field":"batch.cost","op":"=","value":null}`), "batch.cost"),
+      (report([id, count], no_alloy), "batch.alloy"),
+      (report([least_id], no_alloy), "batch.alloy"),
+      (report([count], "{id_is("=", `"b2"`)},{no_alloy}"), "batch.alloy"),
+      (report([count], join: inspections_on(`{"@id":"batch.alloy"}`)), "batch.alloy"),
+    ] {
+      refusal = run(american, definition)
+      expect refusal.status() == 403 and refusal.text_at("error") == "restricted"
+      expect refusal.text_at("field") == field
+    }
+
+    expect rows(american, report([count, cost], no_alloy)) == "[[5,75]]"
+    expect rows(american, report([plant, greatest_id, cost]))
+      == `[[null,"b4",0],["Kiel","b10",45],["Ulm","b2",30]]`
+  })
+}
+
+test "ids are scanned where they're tallied, so they add no crossing to a plan" {
+  with_server(() => {
+    _ = set_up()
+    french = hire("fr", "analyst")
+    alone = run(french, report([id], id_is(">", `"b1"`)))
+    expect alone.text_at("plan.steps.0.region") == "fr" and alone.json_at("plan.transfers") == "[]"
+    expect alone.json_at("plan.steps.0.filtered_by") == `["batch.@id"]`
+
+    with_plant = run(french, report([id, plant]))
+    expect with_plant.text_at("plan.steps.0.region") == "us"
+    expect with_plant.int_at("plan.transfers.size") == 1
+      and with_plant.json_at("plan.transfers.0.fields") == `["batch.@id","batch.plant"]`
+  })
+}
+
+test "a field's filter beside an id's stays out of the catalog, and neither outlasts its report" {
+  with_server(() => {
+    expect define(alloy).status() == 200
+    german = hire("de", "analyst")
+    by_id = id_is("=", `"wanted-id"`)
+    by_alloy = `{"field":"batch.alloy","op":"=","value":"X-17"}`
+    for filters in ["{by_alloy},{by_id}", "{by_id},{by_alloy}"] {
+      expect german.put("/reports/r", report([id], filters)).status() == 204
+    }
+
+    expect hire("us", "analyst").get("/reports/r").json_at("where")
+      == "[{by_id},{`{"field":"batch.alloy","op":"="}`}]"
+    listed = scenarios.read_file_bytes("data/catalog/state.1") else panic("it's the catalog's log")
+    expect listed.contains("wanted-id") and not listed.contains("X-17")
+
+    expect german.delete("/reports/r").status() == 204
+    scenarios.wait(25h)  // A store erases what was removed within a day.
+    for text in ["wanted-id", "X-17"] { expect scenarios.count_files_containing(text) == 0 }
+  })
+}
+
+test "a filter on an id outlasts the region that defined it, and works in a new one" {
+  with_server(() => {
+    kept_at_home = `{"fields":{"cost":{"kind":"number","kept_in":"de","read_in":["de"]}}}`
+    expect admin().put("/types/batch", kept_at_home).status() == 200
+    filter = id_is("=", `"b2"`)
+    expect hire("fr", "analyst").put("/reports/r", report([id], filter)).status() == 204
+    expect admin().delete("/keys/{admin().get("/keys").text_at("keys.0.id")}").status() == 204
+    clerk = hire("de", "clerk")
+    for name in ["b1", "b2"] { expect save(clerk, name, `{"cost":1}`).status() == 200 }
+    kill()
+    start(["REGIONS=jp,de"])
+
+    japanese = hire("jp", "analyst")
+    expect japanese.get("/reports/r").json_at("where.0") == filter
+    expect japanese.get("/reports/r/results").json_at("rows") == `[["b2"]]`
+  })
+}
+
 // The folders that the last build without ids saved, less their padding. Its batches have a field
 // called id, which its allowance and the report `old` use together with a month.
 const old_data = embed "before_ids/"
