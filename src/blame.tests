@@ -65,10 +65,10 @@ test "the field that a refusal names is in the way" {
 
   // If everything is allowed, only fields that can't meet are refused.
   (allows_everything, min_group) = each((false, 1), (true, 1), (true, 3))
-  has_periods = each(false, true)
+  (has_periods, has_ids) = each((false, false), (true, false), (true, true))
   for seed in 0..4_000 {
     var rng = random.new(u64(seed))
-    var asked = any_example(edit rng, has_periods: has_periods).query()
+    var asked = any_example(edit rng, has_periods: has_periods, has_ids: has_ids).query()
     if allows_everything {
       for edit source in asked.sources {
         source.allowances = [
@@ -80,6 +80,7 @@ test "the field that a refusal names is in the way" {
     for reader in regions {
       _ = planner.plan(asked, reader) catch refusal {
         expect is_in_the_way(refusal, asked.has_totals, reader)
+        expect refusal.used.name != "@id"
         continue
       }
     }

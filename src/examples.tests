@@ -46,11 +46,15 @@ pub fn kind_of(field_name: Str) -> Kind {
   }
 }
 
+// The id of a type's record at this position. The first 36 are in order, and texts are made of the
+// same ones, so that they can be joined.
+pub fn id_at(position: Size) -> Text { position.to_radix(36, 1) }
+
 pub fn as_value(kind: Kind, small: Int?) -> Value {
   n = small else return :missing
   match kind {
     :number => :number(n * 10_000)
-    :text => :text("text {n + 1}")
+    :text => :text(id_at(n + 1))
     :date => :date(time.Date.of(2027, 1, 2)?.plus_days(n) else panic("it's a day near 2027"))
     :boolean => :boolean(n > 0)
   }
@@ -58,6 +62,7 @@ pub fn as_value(kind: Kind, small: Int?) -> Value {
 
 // The same, for whatever a reference such as a.n or a.d:month stands for.
 pub fn value_for(reference: Str, small: Int?) -> Value {
+  if reference.ends_with("@id") { return as_value(:text, small) }
   (field, sort) = reference.cut(':')
   if sort is some(word) and small is some(day) {
     period = periods.Period.from_name(word) else panic("it's a sort of period")
@@ -147,8 +152,10 @@ pub fn any_example(
   edit rng: Rng,
   has_min_groups: Bool = false,
   has_periods: Bool = false,
+  has_ids: Bool = false,
 ) -> Example {
-  usable: List<Text> = if has_periods { facets } else { field_names.map(name => "{name}") }
+  var usable: List<Text> = if has_periods { facets } else { field_names.map(name => "{name}") }
+  if has_ids { usable.extend(["@id", "@id", "@id"]) }
   var types = Map<Name, RecordType>(), records = Map<Name, List<Record>>()
   for name in type_names {
     types[name] = any_type(edit rng)
@@ -161,7 +168,12 @@ pub fn any_example(
     var on = Map<Facet, report.Reference>()
     for _ in 0..=rng.below(2) {
       own = pick(edit rng, usable)
-      alike: List<Text> = if own is "n" | "m" { ["n", "m"] } else { [own] }
+      alike: List<Text> = match own {
+        "n" | "m" => ["n", "m"]
+        "t" | "@id" if has_ids => ["t", "@id"]
+        else => [own]
+      }
+
       on[facet_named(own)] = any_field(edit rng, aliases, alike)
     }
 
@@ -174,7 +186,8 @@ pub fn any_example(
     if constant is none and op is not :equal | :not_equal { continue }  // The route refuses these.
     field = any_field(edit rng, aliases, usable)
     constants.push(calendar.seen_as(field, constant))
-    filters.push(Condition { field, op })
+    id = if field.ends_with("@id") { constant.map(n => id_at(n + 1)) } else { none }
+    filters.push(Condition { field, op, id })
   }
 
   var columns = List<Output>()
@@ -249,10 +262,10 @@ pub fn Example.query(self) -> Query { query.resolve(@report, name => @types.get(
 pub fn Example.snapshot(self) -> Snapshot {
   var listed = Catalog(), puts = List<cells.Put>()
   for type_name, records in @records {
-    for id, record in records {
-      listed.records.put((type_name, "{id}"), true)
+    for position, record in records {
+      listed.records.put((type_name, id_at(position)), true)
       for name, field in @types[type_name].fields {
-        address = cells.in_record(type_name, name, "{id}")
+        address = cells.in_record(type_name, name, id_at(position))
         puts.push(cells.put(field, address, as_value(field.kind, record[name])))
       }
     }

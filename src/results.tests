@@ -21,9 +21,9 @@ fn expected_rows(example: Example) -> List<Row> {
 }
 
 // Returns how many regions were permitted the report.
-fn compare_with_single_store(seed: u64, has_periods: Bool) -> Int {
+fn compare_with_single_store(seed: u64, has_periods: Bool, has_ids: Bool) -> Int {
   var rng = random.new(seed), permitted = 0
-  example = any_example(edit rng, has_periods: has_periods)
+  example = any_example(edit rng, has_periods: has_periods, has_ids: has_ids)
   for reader in regions {
     expect (rows_for(example, reader) else continue) == expected_rows(example)
     permitted += 1
@@ -33,14 +33,14 @@ fn compare_with_single_store(seed: u64, has_periods: Bool) -> Int {
 }
 
 test "a permitted report gives exactly the rows of a single store" (seed: u64) {
-  _ = compare_with_single_store(seed, each(false, true))
+  _ = compare_with_single_store(seed, each(false, true), each(false, true))
 }
 
 test "plenty of the made-up reports are permitted, and plenty refused" {
   var permitted = 0
-  has_periods = each(false, true)
+  (has_periods, has_ids) = (each(false, true), each(false, true))
   for seed in 0..2_000 {
-    permitted += compare_with_single_store(u64(seed), has_periods)
+    permitted += compare_with_single_store(u64(seed), has_periods, has_ids)
   }
 
   expect 1_500 < permitted < 4_500
@@ -48,10 +48,11 @@ test "plenty of the made-up reports are permitted, and plenty refused" {
 
 test "a report that passes its checks for small groups has no row dropped or blanked" {
   set_time_limit(120s)
-  has_periods = each(false, true)
+  (has_periods, has_ids) = each((false, false), (true, false), (true, true))
   for seed in 0..2_000 {
     var rng = random.new(u64(seed))
-    example = any_example(edit rng, has_min_groups: true, has_periods: has_periods)
+    example =
+      any_example(edit rng, has_min_groups: true, has_periods: has_periods, has_ids: has_ids)
     for reader in regions {
       if small_groups.answer(example, reader) is not :rows { continue }
       expect rows_for(example, reader, max_rows: 10_000) == expected_rows(example)

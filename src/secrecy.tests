@@ -51,9 +51,9 @@ fn with_other_secrets(edit rng: Rng, example: Example, reader: Region) -> Exampl
   other
 }
 
-fn look_for_leak(seed: u64, has_periods: Bool) {
+fn look_for_leak(seed: u64, has_periods: Bool, has_ids: Bool) {
   var rng = random.new(seed)
-  example = any_example(edit rng, has_periods: has_periods)
+  example = any_example(edit rng, has_periods: has_periods, has_ids: has_ids)
   for reader in regions {
     plan = planner.plan(example.query(), reader) catch _ { continue }
     other = with_other_secrets(edit rng, example, reader)
@@ -62,14 +62,14 @@ fn look_for_leak(seed: u64, has_periods: Bool) {
 }
 
 test "a report tells a region only what its fields and allowed totals do" (seed: u64) {
-  look_for_leak(seed, each(false, true))
+  look_for_leak(seed, each(false, true), each(false, true))
 }
 
 // A leak needs a rare mix of report and records, so this tries more than the test above would.
 test "nor does any of the first few thousand reports" {
   set_time_limit(120s)
-  has_periods = each(false, true)
-  for seed in 0..4_000 { look_for_leak(u64(seed), has_periods) }
+  (has_periods, has_ids) = each((false, false), (true, false), (true, true))
+  for seed in 0..4_000 { look_for_leak(u64(seed), has_periods, has_ids) }
 }
 
 // Wherever the date is hidden from `reader`, and its allowances name just one period of it, moves

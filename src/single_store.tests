@@ -8,7 +8,18 @@ type Joined = Map<Text, Record>
 
 fn field(joined: Joined, reference: Str) -> Int? {
   (alias, name) = reference.cut('.')
-  look_up(joined[alias], name else panic("a reference has a dot"))
+  value_of(joined[alias], name else panic("a reference has a dot"))
+}
+
+fn value_of(record: Record, facet: Str) -> Int? {
+  if facet == "@id" { record["id"] } else { look_up(record, facet) }
+}
+
+// Here an id is one more field. The first record's is the least text, which is -1.
+fn records_of(example: Example, type_name: Str) -> List<Record> {
+  var records = copy example.records[type_name]
+  for position, edit record in records { record["id"] = position - 1 }
+  records
 }
 
 pub fn holds(value: Int?, op: Comparison, constant: Int?) -> Bool {
@@ -27,14 +38,14 @@ pub fn holds(value: Int?, op: Comparison, constant: Int?) -> Bool {
 fn joined_and_filtered(example: Example) -> List<Joined> {
   asked = example.report
   var rows: List<Joined> =
-    example.records[asked.from].map(record => Map.of_pairs([(asked.from, record)]))
+    records_of(example, asked.from).map(record => Map.of_pairs([(asked.from, record)]))
   for join in asked.joins {
     var longer = List<Joined>()
     for row in rows {
-      for record in example.records[join.type_name] {
+      for record in records_of(example, join.type_name) {
         if join.on.all(
-          (own, other) => record[own.name] is not none
-            and look_up(record, own.text()) == field(row, other)
+          (own, other) => value_of(record, own.name) is not none
+            and value_of(record, own.text()) == field(row, other)
         ) {
           var next = copy row
           next[join.alias else join.type_name] = record

@@ -69,11 +69,17 @@ test "no step handles a field that its region may not read, and every crossing i
   seed: u64,
 ) {
   var rng = random.new(seed)
-  example = any_example(edit rng, has_min_groups: each(false, true), has_periods: each(false, true))
+  example = any_example(
+    edit rng,
+    has_min_groups: each(false, true),
+    has_periods: each(false, true),
+    has_ids: each(false, true),
+  )
 
   asked = example.query()
   var read_in = Map<Text, List<Region>>()
   for source in asked.sources {
+    read_in["{source.alias}.@id"] = regions
     for name, field in example.types[source.type_name].fields {
       for facet in calendar.covered_by(name) { read_in["{source.alias}.{facet}"] = field.read_in }
     }

@@ -3,7 +3,7 @@ import json { Json }
 import random { Rng }
 import server/scenarios { Reply, TestClient }
 import ../calendar
-import ../examples { any_example, any_value, field_names, pick, regions }
+import ../examples { any_example, any_value, field_names, id_at, pick, regions }
 import ../names { Name, Region }
 import ../periods { Facet }
 import ../schema { RecordType }
@@ -74,7 +74,7 @@ fn for_each_attempt(seed: Int, judge: fn(Attempt)) {
   var before = all_records(clerks)
   for _ in 0..30 {
     (from, id, asked) =
-      (pick(edit rng, regions), "{rng.below(7)}", any_request(edit rng, has_periods))
+      (pick(edit rng, regions), id_at(rng.below(7)), any_request(edit rng, has_periods))
     reply = match asked {
       :deletion => clerks[from].delete("/types/a/records/{id}")
       :write(fields) => save(clerks[from], id, json.encode_deep(fields), "a")

@@ -4,7 +4,7 @@ import json
 import random { Rng }
 import server/scenarios { TestClient, power_loss, start }
 import ../calendar
-import ../examples { Example, any_example, regions, value_for }
+import ../examples { Example, any_example, id_at, regions, value_for }
 import ../names { Region }
 import ../schema { Field, RecordType }
 import ../single_store
@@ -36,13 +36,13 @@ fn define(name: Str, record_type: RecordType) {
 fn save_records(example: Example, from: Region, clerk: TestClient) {
   for type_name, records in example.records {
     var sent = List<json.RawJson>()
-    for id, record in records {
+    for position, record in records {
       var fields = json.object()
       for name, field in example.types[type_name].fields {
         if field.kept_in == from { fields = fields.put(name, as_json(name, record[name])) }
       }
 
-      sent.push(raw(json.object().put("id", "{id}").object("fields", fields).finish()))
+      sent.push(raw(json.object().put("id", id_at(position)).object("fields", fields).finish()))
     }
 
     body = json.object().put("records", sent).finish()
@@ -82,8 +82,9 @@ fn next_example(
   earlier: Example,
   has_min_groups: Bool,
   has_periods: Bool,
+  has_ids: Bool,
 ) -> Example {
-  var next = any_example(edit rng, has_min_groups, has_periods)
+  var next = any_example(edit rng, has_min_groups, has_periods, has_ids)
   for type_name, edit record_type in next.types {
     for name, field in earlier.types[type_name].fields {
       var read_in = copy record_type.fields[name].read_in
@@ -96,9 +97,14 @@ fn next_example(
 }
 
 // Replaces the types, records and report twenty times, and returns how many results it compared.
-fn compare_through_routes(seed: u64, has_min_groups: Bool, has_periods: Bool) -> Int {
+fn compare_through_routes(
+  seed: u64,
+  has_min_groups: Bool,
+  has_periods: Bool,
+  has_ids: Bool,
+) -> Int {
   var rng = random.new(seed), compared = 0
-  var example = any_example(edit rng, has_min_groups, has_periods)
+  var example = any_example(edit rng, has_min_groups, has_periods, has_ids)
   clerks = Map.of(regions, region => (region, hire(region, "clerk")))
   analysts = Map.of(regions, region => (region, hire(region, "analyst")))
   for round in 0..20 {
@@ -126,10 +132,10 @@ fn compare_through_routes(seed: u64, has_min_groups: Bool, has_periods: Bool) ->
         and reply.text_at("field") == field
     }
 
-    next = next_example(edit rng, example, has_min_groups, has_periods)
+    next = next_example(edit rng, example, has_min_groups, has_periods, has_ids)
     for name, records in example.records {
-      for id in next.records[name].size..records.size {
-        expect admin().delete("/types/{name}/records/{id}").status() == 204
+      for position in next.records[name].size..records.size {
+        expect admin().delete("/types/{name}/records/{id_at(position)}").status() == 204
       }
     }
 
@@ -141,6 +147,9 @@ fn compare_through_routes(seed: u64, has_min_groups: Bool, has_periods: Bool) ->
 
 test "the server gives a single store's rows, as its types, records and report change" {
   set_time_limit(120s)
-  (seed, has_min_groups, has_periods) = (each(0..8), each(false, true), each(false, true))
-  with_server(() => expect compare_through_routes(u64(seed), has_min_groups, has_periods) >= 10)
+  (seed, has_min_groups) = (each(0..8), each(false, true))
+  (has_periods, has_ids) = each((false, false), (true, false), (true, true))
+  with_server(
+    () => expect compare_through_routes(u64(seed), has_min_groups, has_periods, has_ids) >= 10
+  )
 }
