@@ -48,8 +48,11 @@ fn delete(admin: Admin, request: Request, name: Name) -> Response {
         fail problems.in_use("The type still has records.")
       }
 
-      if saved.catalog.reports.all().values().any(report => report.uses_type(name)) {
-        fail problems.in_use("A report still uses the type.")
+      // Filters on ids can make reports large, so they aren't all copied at once.
+      for row in saved.catalog.reports.all() {
+        if row.read(report => report.uses_type(name)) {
+          fail problems.in_use("A report still uses the type.")
+        }
       }
 
       []
