@@ -53,7 +53,7 @@ pub spec fn is_permitted(source: Source, has_totals: Bool, reader: Region) -> Bo
   sums_are_permitted = every sum in source.sums {
     (may_read(reader, sum) and reads_breakdown(reader, source))
       or (has_totals and any allowance in source.allowances {
-        allows_breakdown(allowance, source, reader) and allowance.sum.has(sum.name)
+        allows_breakdown(allowance, source, reader) and allowance.sums(sum.name)
       })
   }
 
@@ -158,7 +158,7 @@ pub fn obstacle(source: Source, has_totals: Bool, reader: Region) -> Used? {
   }
 
   source.sums.first_where(sum => {
-    not sum.is_read_in(reader) and not covering.any(allowance => allowance.sum.has(sum.name))
+    not sum.is_read_in(reader) and not covering.any(allowance => allowance.sums(sum.name))
   })
 }
 
@@ -178,19 +178,19 @@ fn cover_open_totals(covering: [Allowance], source: Source, reader: Region) -> B
   not covering.is_empty()
     and source.extremes.all(extreme => covering.any(allowance => allowance.covers(extreme.facet())))
     and source.sums.all(
-      sum => not sum.is_read_in(reader) or covering.any(allowance => allowance.sum.has(sum.name))
+      sum => not sum.is_read_in(reader) or covering.any(allowance => allowance.sums(sum.name))
     )
 }
 
 // The allowance permits this one of the source's sums, if its groups are large enough.
 pub spec fn allows_sum(allowance: Allowance, source: Source, sum: Used, reader: Region) -> Bool {
-  allows_breakdown(allowance, source, reader) and allowance.sum.has(sum.name)
+  allows_breakdown(allowance, source, reader) and allowance.sums(sum.name)
 }
 
 pub fn covers_sum(allowance: Allowance, source: Source, sum: Used, reader: Region) -> Bool {
   claim result == allows_sum(allowance, source, sum, reader)
 
-  allowance.sum.has(sum.name)
+  allowance.sums(sum.name)
     and allowance.read_in.has(reader)
     and source.keys.all(key => allowance.covers(key.facet()))
     and source.filters.all(filter => allowance.covers(filter.used.facet()))

@@ -26,7 +26,7 @@ pub spec fn permits(report: Report, alias: Name, record_type: RecordType, reader
     not report.sums(alias, facet)
       or (not record_type.hides(facet.name, reader) and breakdown_is_readable)
       or any allowance in record_type.totals {
-        applies(allowance, report, alias, reader) and allowance.sum.has(facet.name)
+        applies(allowance, report, alias, reader) and allowance.sums(facet.name)
       }
   }
 
@@ -117,6 +117,36 @@ pub proof fn keeps_fields_home(
     if report.uses_field(alias, name) and not field.read_in.has(reader) {
       report.has_totals() and any allowance in record_type.totals {
         allowance.read_in.has(reader) and allowance.names(name)
+      }
+    }
+  }
+}
+
+// Whatever is allowed, an id can't tie a hidden value to its record.
+pub proof fn ids_single_nothing_out(
+  report: Report,
+  alias: Name,
+  record_type: RecordType,
+  reader: Region,
+) {
+  require permits(report, alias, record_type, reader)
+
+  spec id = Facet { name: periods.id_name }
+
+  // Records that are shown, filtered or joined by their ids have no hidden field used at all.
+  claim if report.shows(alias, id) or report.filters_by(alias, id) or report.joins_on(alias, id) {
+    every facet: Facet {
+      not (report.uses_facet(alias, facet) and record_type.hides(facet.name, reader))
+    }
+  }
+
+  // The least or greatest id is never that of records which a hidden field chose.
+  claim if report.takes_extreme_of(alias, id) {
+    every facet: Facet {
+      if report.shows(alias, facet)
+          or report.filters_by(alias, facet)
+          or report.joins_on(alias, facet) {
+        not record_type.hides(facet.name, reader)
       }
     }
   }

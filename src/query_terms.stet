@@ -117,7 +117,9 @@ pub spec fn Source.is_defined_by(self, record_type: RecordType) -> Bool {
 spec fn lists_fields_of(fields: [Used], record_type: RecordType) -> Bool {
   opaque
   (every used in fields {
-    record_type.fields.get(used.name) == used.field and used.period is none
+    used.field is not none
+      and record_type.fields.get(used.name) == used.field
+      and used.period is none
   }) and every name, field in record_type.fields { fields.has(Used { name, field }) }
 }
 

@@ -123,5 +123,5 @@ pub spec fn Report.uses_facet(self, alias: Name, facet: Facet) -> Bool {
 
 // It uses the field itself, or any of its periods.
 pub spec fn Report.uses_field(self, alias: Name, name: Name) -> Bool {
-  any period: Period? { @uses_facet(alias, Facet { name, period }) }
+  any facet: Facet { facet.name == name and @uses_facet(alias, facet) }
 }

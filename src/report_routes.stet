@@ -8,6 +8,7 @@ import ./access { Analyst, AnalystOrAdmin, Authority }
 import ./catalog { Catalog, database }
 import ./cells { Put }
 import ./names { Name }
+import ./periods { Facet, id_name }
 import ./problems
 import ./query { Filter, Query, Used }
 import ./report { Comparison, Condition, Join, Output, Reference, Report }
@@ -61,6 +62,21 @@ fn define(analyst: Analyst, request: Request, name: Name, sent: SentReport) -> R
 
 // The catalog's part of a filter. `put_constants` refuses a value that doesn't suit it.
 fn condition_for(sent: SentFilter) -> Condition {
+  claim result.field == sent.field and result.op == sent.op
+
+  // It has the text that an id is compared with, and nothing that a field is.
+  claim every alias: Name {
+    every facet: Facet {
+      if report.refers_to(sent.field, alias, facet) {
+        if facet == Facet { name: id_name } and sent.value is :text(text) {
+          result.id == text
+        } else {
+          result.id is none
+        }
+      }
+    }
+  }
+
   id: Text? = if report.names_id(sent.field) and sent.value is :text(text) { text } else { none }
   Condition { field: sent.field, op: sent.op, id }
 }

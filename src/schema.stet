@@ -30,6 +30,8 @@ pub fn Allowance.covers(self, facet: Facet) -> Bool {
     and @by.any(named => named.name == facet.name and periods.covers(named.period, facet.period))
 }
 
+pub fn Allowance.sums(self, name: FacetName) -> Bool { @sum.any(summed => summed == name) }
+
 // It sums this field, or goes by it or by one of its periods.
 pub fn Allowance.names(self, name: Name) -> Bool {
   @sum.has(name) or @by.any(facet => facet.name == name)

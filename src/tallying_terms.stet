@@ -419,7 +419,7 @@ pub proof fn days_stay_home(
   require source.is_defined_by(record_type), policy.is_permitted(source, has_totals, reader)
   require record_type.hides(named.name, reader)
   require every allowance in allowances {
-    not allowance.sum.has(named.name)
+    not allowance.sums(named.name)
       and every facet in allowance.by { facet.name != named.name or facet == named }
   }
 
