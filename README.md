@@ -74,6 +74,18 @@ Germany.
 
 Sam gets `"rows":[["2026-11",21.25]]`. He may have it by quarter or by year too, but not by week or day.
 
+To find the records that lack a value, list their ids under a filter of `= null`:
+
+    UTE=$(call $ADMIN POST /keys '{"holder": "Ute", "region": "de", "role": "analyst"}' | token)
+    call $KAI POST /types/batch/records '{"records": [{"id": "b4", "fields": {"plant": "Ulm"}}]}'
+
+    call $UTE PUT /reports/undated '{"from": "batch",
+      "where": [{"field": "batch.made", "op": "=", "value": null}],
+      "columns": [{"field": "batch.@id"}, {"field": "batch.plant"}]}'
+    call $UTE GET /reports/undated/results
+
+Ute gets `"rows":[["b4","Ulm"]]`. Sam would get 403, since the US may not read the date.
+
 ## Routes
 
 | Route | Who | |
@@ -104,6 +116,9 @@ An error is `{"error": code, "message": …}`, with a `field` if it's about one.
   `"2026-W07"` (ISO 8601), `"2026-02"`, `"2026-Q1"` and `"2026"`, or null if the date is missing. One can
   stand wherever its date can, and is as restricted. A filter or a join only compares it with the same
   sort of period, in time order. A period with no records gets no row.
+- `batch.@id` is a record's id, which every type has. It can stand wherever a text field can, as in
+  `"on": {"@id": "inspection.batch"}`, and is never null. Every region may read it, and sees what a filter
+  compares it with, so put no secret there. A field that's called `id` is an ordinary one.
 
 A region may have a result if it may read every field that the report shows, filters by, joins on or
 totals. An entry in a type's `totals` makes an exception for the regions in its `read_in`. They may
@@ -114,7 +129,8 @@ filtered by a field that it may not read, `by` has to cover both.
 
 `by` may name a period, as in `made:month`, and then can't name that date again. A field *covers* itself,
 and a date all of its periods too. A month also covers quarter and year, and a quarter also covers year.
-A week or a year covers only itself.
+A week or a year covers only itself. Nothing covers `@id`, so a type that's filtered, joined or grouped
+by its id gets no exception, and the refusal names the field that the region may not read.
 
 A period of a date that the region may not read can be a plain column in a report with totals, exactly
 when a filter on it would be permitted there. So the count needs an allowance, and so does each sum,
@@ -144,7 +160,8 @@ looks for an allowance's small groups, in a region that may read the sum and all
 only its `verdict`. Once every hidden sum has passed one, a `tally` counts and sums a type's records in a
 region that may read all it needs, and a field's `min` or `max` is taken from a tally of its own. Then
 `join`, and `total` or `list`, run in the caller's region. `transfers` lists what crosses each border,
-with the fields and periods that the other side may not read in `allowed_totals`.
+with the fields and periods that the other side may not read in `allowed_totals`. Ids are scanned in the
+region of their tally.
 
 ## What an allowance lets out
 
@@ -178,8 +195,10 @@ panics, and they start after a request is read and its caller's region is looked
 **Where values are saved (1)**
 - Proved: given a type, a clerk's values are accepted exactly when their region may read each field and
   each value is of its field's kind. What's then made ready for saving is what was sent, each value
-  addressed to its own field's region. So is each value that a report's filters compare with, and so
+  addressed to its own field's region. So is each value that a report compares a field with, and so
   is the emptying of a deleted record's cells.
+- Proved: the part of a filter that goes in the catalog has the text that an id is compared with, and
+  nothing that a field is.
 - Proved for every route: no change to a type drops a field, moves it or gives it another kind, no key
   is edited, and a folder stays one region's. These are also checked at each change.
 - Checked at run time: a folder is only sent its own region's values.
@@ -209,8 +228,8 @@ panics, and they start after a request is read and its caller's region is looked
   is small.
 
 **Plans (4)**
-- Proved: each scan reads only fields that are kept in its own region, and feeds a tally in a region
-  that may read them all, including those that it filters by. Every type in the report has a tally,
+- Proved: each scan reads only ids, and fields that are kept in its own region. It feeds a tally in a
+  region that may read them all, including those that it filters by. Every type in the report has a tally,
   every tally gets all of its type's filters and the fields to group by, and each sum is in exactly one.
 - Proved: a tally's output is the count and its sums for each combination of the fields that the
   report shows, groups by or joins on. The tally for a `min` or `max` is broken down by that field too,
@@ -269,6 +288,15 @@ panics, and they start after a request is read and its caller's region is looked
   from it. Records and definitions don't depend on the date at all (2).
 - Only tested: that the rows and refusals are then the same too, for made-up reports, and for every
   route in a scene that's played with two different days.
+
+**Ids (10)**
+- Proved: the claims under (3) to (5) cover ids, as something that every region may read. So a refusal
+  for a restriction never names one, and a report of ids and readable fields always has a plan.
+- Proved: where a permitted report shows, filters or joins one use of a type by its id, that use has no
+  hidden field in it. Where it takes the id's `min` or `max`, that use isn't filtered, joined or grouped
+  by one.
+- Only tested: how `@id` is read and written, which uses of it get 400, and that the reply with a
+  definition shows everyone what it's compared with.
 
 Who may call each route, and the limits on sizes, are only tested.
 
