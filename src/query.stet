@@ -87,10 +87,18 @@ pub fn Used.facet(self) -> Facet { Facet { name: @name, period: @period } }
 
 pub fn Used.is_read_in(self, region: Region) -> Bool { @field?.read_in.has(region) else true }
 
-pub fn Used.kind(self) -> Kind { @field?.kind else :text }
+pub fn Used.kind(self) -> Kind {
+  claim if @field is some(field) { result == field.kind } else { result is :text }
+
+  @field?.kind else :text
+}
 
 // Where a step in `region` gets it from.
-pub fn Used.home_for(self, region: Region) -> Region { @field?.kept_in else region }
+pub fn Used.home_for(self, region: Region) -> Region {
+  claim if @field is some(field) { result == field.kept_in } else { result == region }
+
+  @field?.kept_in else region
+}
 
 fn fields_of(record_type: RecordType) -> List<Used> {
   claim lists_fields_of(result, record_type)

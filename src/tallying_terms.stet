@@ -26,7 +26,7 @@ spec fn Subject.values(self, id: Text, fields: [Used]) -> [Value] {
 spec fn Subject.meets(self, id: Text, filter: Filter) -> Bool {
   constant = match filter.used.field {
     some(field) => @saved.cell(field.kept_in, cells.in_report(@report_name, filter.position))
-    none => filter.id_constant()
+    none => if filter.id is some(text) { Value.text(text) } else { Value.missing }
   }
 
   passes(@value(id, filter.used), filter.op, constant)
