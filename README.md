@@ -190,21 +190,30 @@ from it, whatever it writes.
 
 The numbers are those of the rules in NOTES.md. The proofs hold for any definitions and saved values.
 They take the store library's word for what its tables and changes do. They don't show that nothing
-panics, and they start after a request is read and its caller's region is looked up.
+panics, and they start after a request is read and its caller's region is looked up. A field is
+*hidden* from a region that may not read it.
+
+Two jobs that several of the proofs rely on are only tested:
+- **Reading and writing values as JSON:** that every valid value is accepted, and keeps its meaning. It's
+  proved that an accepted one is of its field's kind, and is only missing if it was sent as null.
+- **Giving a saved date its period.** The calendar is proved (5), but not that it's applied to a record's
+  date. So where a rule below speaks of a record's period, it takes that period to be the right one, with
+  nothing left of the day.
 
 **Where values are saved (1)**
-- Proved: given a type, a clerk's values are accepted exactly when their region may read each field and
-  each value is of its field's kind. What's then made ready for saving is what was sent, each value
-  addressed to its own field's region. So is each value that a report compares a field with, and so
-  is the emptying of a deleted record's cells.
+- Proved: given a type, a clerk's values are only accepted if their region may read each field. All of
+  them, and no others, are then made ready for saving, each addressed to its own field's region.
+- Proved: a value that a report compares a field with is addressed to that field's region too, and so is
+  the order to erase each of a deleted record's values.
 - Proved: the part of a filter that goes in the catalog has the text that an id is compared with, and
   nothing that a field is.
 - Proved for every route: no change to a type drops a field, moves it or gives it another kind, no key
   is edited, and a folder stays one region's. These are also checked at each change.
 - Checked at run time: a folder is only sent its own region's values.
 - Only tested: that the routes pass on the right type and values, that each part reaches its folder,
-  that a write stops if its key or one of its fields is withdrawn partway, and that no restricted value
-  turns up in another folder or the log.
+  that a write stops if its key or one of its fields is withdrawn partway, that a type with records can't
+  be deleted (and so defined again elsewhere), and that no restricted value turns up in another folder or
+  the log.
 
 **What's shown (2)**
 - Proved: a value that the caller's region may not read makes no difference to a record, a page of
@@ -248,9 +257,8 @@ panics, and they start after a request is read and its caller's region is looked
 - Proved: for each type, the tallies count and sum exactly the records that pass its filters, once each,
   wherever the fields are kept. Each join pairs exactly the groups whose values match.
 - Only tested: handing each step's output to the next, the last step, which takes each group's `min` and
-  `max` and multiplies joined groups out into totals and sorted rows, and values as JSON. Whole results
-  are compared with a plain single store's for thousands of made-up reports, and for some through the
-  routes.
+  `max` and multiplies joined groups out into totals and sorted rows. Whole results are compared with a
+  plain single store's for thousands of made-up reports, and for some through the routes.
 
 **All of a write or none (6)**
 - Proved: once a folder has staged its part, it shows none of it until the catalog commits the write,
@@ -266,18 +274,19 @@ panics, and they start after a request is read and its caller's region is looked
 
 **What a clerk can't erase or regroup (7)**
 - Proved: the step that commits a deletion only succeeds for an administrator, or for a region that may
-  read every field of the type as it is then. Such a region has no fields that an allowance fixes, so
-  it can't regroup a record by adding it again.
-- Proved: given the saved records and values, a write passes the test for regrouping exactly when it
-  leaves the existing records' fixed fields and periods as they are. The step that commits it only
-  succeeds if it passes by the allowances as they are then.
+  read every field of the type as it is then. So a clerk who may not regroup a record can't delete it
+  and add it again, either.
+- Proved: given the saved records and values, a write is refused for regrouping exactly when it would
+  move an existing record to another group, under an allowance that tells the clerk's region of a hidden
+  field. The step that commits it checks again, by the allowances as they are then.
 - Only tested: that the routes take those steps, with the values that a write would replace, that a
   refusal saves nothing, and which field it names.
 
 **Whole groups, none of them small (8)**
 - Proved: no tally is run and no rows are returned unless each hidden sum has an allowance that permits
   it, and that has a `min_group` of 1 or no small group among those that pass the filters. That's by
-  the same saved values as the tallies read. `group_too_small` is only the answer if some sum has none.
+  the same saved values as the tallies read. The answer is only `group_too_small` if some hidden sum has
+  no such allowance.
 - Proved: records that agree in all of that allowance's `by` pass the filters together, and go into the
   same group of a tally. Those are exactly the records that the check takes as one group.
 - Only tested: that joins and the last step keep those groups whole, and which field the refusal names.
@@ -285,16 +294,19 @@ panics, and they start after a request is read and its caller's region is looked
 **A hidden date's day (9)**
 - Proved: if a region may not read a date, and its allowances name only one period of it, then moving a
   record within that period changes none of the values that a permitted report's tallies and checks take
-  from it. Records and definitions don't depend on the date at all (2).
+  from it. This relies on the date being given its period (see above). The records and definitions that
+  the region is shown don't depend on the date at all (2).
 - Only tested: that the rows and refusals are then the same too, for made-up reports, and for every
   route in a scene that's played with two different days.
 
 **Ids (10)**
 - Proved: the claims under (3) to (5) cover ids, as something that every region may read. So a refusal
   for a restriction never names one, and a report of ids and readable fields always has a plan.
-- Proved: where a permitted report shows, filters or joins one use of a type by its id, that use has no
-  hidden field in it. Where it takes the id's `min` or `max`, that use isn't filtered, joined or grouped
-  by one.
+- Proved: a permitted report that shows, filters by or joins on `batch.@id` uses no hidden field of
+  `batch`. One that takes that id's `min` or `max` doesn't filter, join or group `batch` by a hidden field.
+- That holds for each alias separately. By joining a type to itself on the readable fields of an
+  allowance's `by`, a report can put ids beside their groups' allowed totals. If those fields tell the
+  records apart, that shows which of them pass a filter on a hidden field in `by`.
 - Only tested: how `@id` is read and written, which uses of it get 400, and that the reply with a
   definition shows everyone what it's compared with.
 
