@@ -64,3 +64,45 @@ Not named anywhere:
 - A deleted value stays in its own region's files for a while, even after a clean stop.
 - On a full server, a count and sum over its large type gets 503.
 - A page's `from` that isn't a `next`, such as a record's id, gives the first page with no error.
+
+## 2027-01-07, a second review, of 1b1d8a9
+
+I found no new bug. The code is the same as for the review above, so its two bugs are still open.
+
+Tried on the built server, where that review didn't look:
+- Disk writes that fail and recover (by a limit on file size), while clerks write and hang up, a report's
+  filter moves between regions, and a field's readers change. Over 47,000 writes and 24 kills, none was
+  lost or half saved, and no secret reached another region's reply or folder.
+- 600 of the largest writes at once: every 200 was saved whole, and no 503 was. Up to 100 reports at once
+  over a million records, and reports that run out of memory, beside writers.
+- Two minutes of overwriting in 256 MB, and 300 flipped bits in the saved files. After each flip, the server
+  either had all of its data or wouldn't start.
+- Data saved by three earlier builds; 3 to 200 regions; regions dropped, reordered and added back; and a
+  type defined again after an abandoned write.
+- A key revoked while a body is arriving, a deletion repeated after the record came back, pages across
+  deletions, the first and last periods across restarts, and secrets in broken JSON.
+- The field named by 41,000 made-up refusals, by widening fields' readers until the report had a plan.
+- README.md's example, as it's written.
+
+### For the owner to decide
+
+Not named anywhere:
+- **A clerk who may read none of a type's fields can still add records to it.** With `plant` read in de and
+  us, and `cost` in de, a French clerk saves b9 with `"fields":{}`. Germany's count goes up, and France can't
+  delete b9. If the US has an allowance for cost by plant, its clerk then gets 403 for giving b9 a plant.
+- **Emptying a field of a deleted record brings it back,** with no values, so reports count it again.
+
+Within the written rules, and seen to be real:
+- **An old catalog undoes a restriction, and the server starts.** Back it up, take the US out of a field's
+  readers, add a record with no values, and restore it. The US reads the field again, and the record is gone.
+- **A dropped region can't come back under its name** once its emptied folder is destroyed. The server won't
+  start with it in `REGIONS`.
+- **The order of joins can decide whether a report runs.** With 1,001 batches and 1,001 shipments at Ulm and
+  one of each at Kiel, list both ids, joined by plant, with a joined `plant` type filtered to Kiel. That
+  gets 422 if `plant` is joined last, and its one row if it's joined first.
+- **A `min` or `max` takes memory for every distinct value.** The `max` of 9 million costs gets 507, where
+  their sum takes 3 s (8 million work). So does the `max` of 300,000 texts of 4,000 bytes.
+- **Lifting the restriction that a refusal names may be of no use.** With `made` read only in de, `cost` in fr
+  and `tons` in us, the US asks for both allowed sums by month, and the refusal names `cost`. Opening `cost`
+  to everyone only gets a refusal that names `made`, and opening `made` alone is enough. Of the 41,000
+  refusals, 16 named a field whose opening never helped, each where no one region could work out a total.
