@@ -206,6 +206,14 @@ fn changed_facet(
   none
 }
 
+// The write has an entry for this id that names no fields, or that gives one a value.
+spec fn asks_to_add(records: [SentRecord], id: Text) -> Bool {
+  any record in records {
+    record.id == id
+      and (record.fields.size == 0 or any _, sent in record.fields { sent is not :null })
+  }
+}
+
 // The catalog's part of a write. A type's readers and allowances can change while the values are
 // being staged, so they're checked again here.
 fn add_ids(
@@ -215,6 +223,20 @@ fn add_ids(
   records: [SentRecord],
   from: Region,
 ) {
+  // It adds exactly the records that it's asked to, so none is added by emptying fields.
+  claim if succeeds {
+    every key: (Text, Text) {
+      (catalog.records.row(key) is not none)
+        == ((old catalog).records.row(key) is not none
+          or (key.0 == name and asks_to_add(records, key.1)))
+    }
+  }
+
+  // No entry is reported saved unless its record is there.
+  claim if succeeds {
+    every record in records { catalog.records.row((name, record.id)) is not none }
+  }
+
   claim if succeeds {
     (old catalog).types.row(name) is some(record_type)
       and every record in records { stays_in_groups(saved, name, record_type, record, from) }
