@@ -23,6 +23,10 @@ pub fn group_too_small(field: Str) -> error.Error {
   about(error.forbidden(code: "group_too_small"), field, message)
 }
 
+pub fn not_found(message: Str) -> error.Error {
+  explained(error.new(404, code: "not_found"), [("message", message)])
+}
+
 pub fn in_use(message: Str) -> error.Error {
   explained(error.conflict(code: "in_use"), [("message", message)])
 }

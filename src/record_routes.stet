@@ -4,7 +4,7 @@ import json { Json }
 import server/http { Request, Response }
 import server/verbs { Verbs }
 import ./access { Authority, Clerk, ClerkOrAdmin, Employee }
-import ./catalog { Catalog }
+import ./catalog { Catalog, database }
 import ./cells { Put }
 import ./names { Name, RecordId, Region }
 import ./periods { Facet, Period }
@@ -53,13 +53,20 @@ fn save(clerk: Clerk, request: Request, name: Name, sent: SentRecords) -> Respon
       record_type = error.found(saved.catalog.types.get(name))
       puts = puts_for(name, record_type, records, clerk.region)
       check_groups_stay(saved, name, record_type, records, clerk.region)
+      added = new_ids(saved.catalog, name, records)
+      check_records_exist(saved.catalog, name, records, added)
       puts
     },
     (catalog, saved) => {
       add_ids(edit catalog, saved, name, records, clerk.region)
       http.json_of(200, Saved { saved: records.size })
     },
-  )
+  ) catch failure {
+    if failure.status != 404 { fail failure }
+
+    // A repeat gets 409 even if its record has since been deleted, and only the store can tell one.
+    database.write(request, clerk.caller, (_, _) => fail failure)
+  }
 }
 
 spec fn is_put_for(
@@ -214,6 +221,33 @@ spec fn asks_to_add(records: [SentRecord], id: Text) -> Bool {
   }
 }
 
+// The ids of the records that a write would add.
+fn new_ids(catalog: Catalog, name: Name, records: [SentRecord]) -> Set<Text> {
+  claim every id: Text {
+    result.has(id) == (asks_to_add(records, id) and catalog.records.row((name, id)) is none)
+  }
+
+  var ids = Set<Text>()
+  for record in records {
+    can_add = record.fields.is_empty() or record.fields.any((_, sent) => sent is not :null)
+    if can_add and not catalog.records.has((name, record.id)) { ids.add(record.id) }
+  }
+
+  ids
+}
+
+fn check_records_exist(catalog: Catalog, name: Name, records: [SentRecord], added: Set<Text>) {
+  claim succeeds == every record in records {
+    added.has(record.id) or catalog.records.row((name, record.id)) is not none
+  }
+
+  for record in records {
+    if not added.has(record.id) and not catalog.records.has((name, record.id)) {
+      fail problems.not_found("There is no record {record.id} whose fields could be emptied.")
+    }
+  }
+}
+
 // The catalog's part of a write. A type's readers and allowances can change while the values are
 // being staged, so they're checked again here.
 fn add_ids(
@@ -257,11 +291,12 @@ fn add_ids(
         fail not_writable(name, field_name, from)
       }
     }
-
-    catalog.records.put((name, record.id), true)
   }
 
   check_groups_stay(saved, name, record_type, records, from)
+  added = new_ids(catalog, name, records)
+  check_records_exist(catalog, name, records, added)
+  for id in added { catalog.records.put((name, id), true) }
 }
 
 fn not_writable(name: Name, field_name: Name, from: Region) -> error.Error {

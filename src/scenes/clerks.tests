@@ -147,7 +147,7 @@ test "nothing that a clerk sends takes a record out of its group under their all
   }))
 }
 
-test "a write is saved in full, unless it has a hidden field or would regroup a record" {
+test "a write is saved in full, unless it has a hidden field, regroups or empties no record" {
   set_time_limit(120s)
   seed = each(0..40)
   with_server(() => for_each_attempt(seed, attempt => {
@@ -162,12 +162,14 @@ test "a write is saved in full, unless it has a hidden field or would regroup a 
       attempt.hidden_fields().has(name) or is_regrouped
     })
 
-    if in_the_way.is_empty() {
+    if not in_the_way.is_empty() {
+      expect reply.status() == 403 and attempt.after == attempt.before
+      expect in_the_way.any(name => reply.text_at("field") == "a.{name}")
+    } else if attempt.before.has(id) or fields.any((_, value) => value != :null) {
       expect reply.status() == 200
       for name, value in fields { expect attempt.after[id][name] == value }
     } else {
-      expect reply.status() == 403 and attempt.after == attempt.before
-      expect in_the_way.any(name => reply.text_at("field") == "a.{name}")
+      expect reply.status() == 404 and attempt.after == attempt.before
     }
   }))
 }

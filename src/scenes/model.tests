@@ -42,7 +42,10 @@ fn save_records(example: Example, from: Region, clerk: TestClient) {
         if field.kept_in == from { fields = fields.put(name, as_json(name, record[name])) }
       }
 
-      sent.push(raw(json.object().put("id", id_at(position)).object("fields", fields).finish()))
+      // The first entry adds the record, which nulls alone wouldn't.
+      for given in [json.object(), fields] {
+        sent.push(raw(json.object().put("id", id_at(position)).object("fields", given).finish()))
+      }
     }
 
     body = json.object().put("records", sent).finish()
