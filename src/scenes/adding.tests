@@ -1,4 +1,5 @@
 // Which writes add a record, and who may send them.
+import tasks
 import server/scenarios { Reply, TestClient }
 import ./company { admin, hire, save, with_server }
 
@@ -85,5 +86,43 @@ test "a repeat of a write that emptied a field gets 409, even once the record is
 
     refusal = save(clerk.with_header("idempotency-key", "other"), "b3", no_cost)
     expect refusal.status() == 404 and not refusal.contains("x-partly-done")
+  })
+}
+
+test "a clerk can only add a record if their region may read one of its type's fields" {
+  with_server(() => {
+    (_, analyst) = set_up()
+    french = hire("fr", "clerk")
+    refusal = save(french, "b9", each("\{}", no_cost))
+    expect refusal.status() == 403 and refusal.text_at("error") == "restricted"
+    expect refusal.text_at("field") is "batch.plant" | "batch.cost"
+    expect save(french, "b1", "\{}").status() == 200  // This adds nothing.
+    expect totals(analyst) == "[[3,60]]"
+
+    expect save(hire("us", "clerk"), "b9", "\{}").status() == 200
+    expect totals(analyst) == "[[4,60]]"
+  })
+}
+
+test "a write that's under way can't add a record once its region has lost the last field" {
+  set_time_limit(5m)
+  with_server(() => {
+    american = hire("us", "clerk")
+    all_in_germany = batch_type.replace(`"kept_in": "us"`, `"kept_in": "de"`)
+    expect admin().put("/types/order", all_in_germany).status() == 200
+    statuses = simulate(
+      only: [],
+      () => tasks.all(
+        () => save(american, "o1", "\{}", "order").status(),
+        () => {
+          narrower = all_in_germany.replace(`["de", "us"]`, `["de"]`)
+          expect admin().put("/types/order", narrower).status() == 200
+          american.get("/types/order/records/o1").status()
+        },
+      ),
+    )
+
+    expect statuses is (200, 200) | (403, 404)
+    expect american.get("/types/order/records/o1").status() == statuses.1
   })
 }
