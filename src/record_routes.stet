@@ -266,6 +266,13 @@ fn add_ids(
     }
   }
 
+  // A region that may read nothing of a type leaves its records as they were.
+  claim every key: (Text, Text) {
+    catalog.records.row(key) == (old catalog).records.row(key)
+      or ((old catalog).types.row(key.0) is some(record_type)
+        and any _, field in record_type.fields { field.read_in.has(from) })
+  }
+
   // No entry is reported saved unless its record is there.
   claim if succeeds {
     every record in records { catalog.records.row((name, record.id)) is not none }
