@@ -31,7 +31,7 @@ None. The owner has settled these:
    told depends on the day within that period.
 10. Every region may use a record's id in a report, and see what a filter compares it with. A refusal
     never names an id. No allowance covers one, so an id can't pick a record out of an allowed total.
-11. No record is added by emptying fields.
+11. No record is added by emptying fields, or by a region that may read nothing of its type.
 
 ## Other rules
 

@@ -104,7 +104,8 @@ Ute gets `"rows":[["b4","Ulm"]]`. Sam would get 403, since the US may not read t
 In a write, an entry with `"fields":{}`, or with any value that isn't null, adds its record if that's new.
 One that names fields and gives null for all of them never does. If its id doesn't exist, and no other entry
 of the write adds it, the whole write gets 404 `not_found`, with that id in the message, and nothing is
-saved. A 400 or 403 comes first.
+saved. A 400 or 403 comes first. A write that would add a record gets 403 `restricted`, naming one of the
+type's fields, unless the clerk's region may read at least one of them.
 
 An error is `{"error": code, "message": …}`, with a `field` if it's about one.
 

@@ -54,6 +54,7 @@ fn save(clerk: Clerk, request: Request, name: Name, sent: SentRecords) -> Respon
       puts = puts_for(name, record_type, records, clerk.region)
       check_groups_stay(saved, name, record_type, records, clerk.region)
       added = new_ids(saved.catalog, name, records)
+      check_may_add(name, record_type, added, clerk.region)
       check_records_exist(saved.catalog, name, records, added)
       puts
     },
@@ -236,6 +237,15 @@ fn new_ids(catalog: Catalog, name: Name, records: [SentRecord]) -> Set<Text> {
   ids
 }
 
+fn check_may_add(name: Name, record_type: RecordType, added: Set<Text>, from: Region) {
+  claim succeeds
+    == (added.is_empty() or any _, field in record_type.fields { field.read_in.has(from) })
+
+  if added.is_empty() or record_type.fields.any((_, field) => field.read_in.has(from)) { return }
+  message = "A record can't be added from {from}, which may read none of its fields."
+  fail problems.restricted("{name}.{record_type.fields.keys()[0]}", message)
+}
+
 fn check_records_exist(catalog: Catalog, name: Name, records: [SentRecord], added: Set<Text>) {
   claim succeeds == every record in records {
     added.has(record.id) or catalog.records.row((name, record.id)) is not none
@@ -302,8 +312,16 @@ fn add_ids(
 
   check_groups_stay(saved, name, record_type, records, from)
   added = new_ids(catalog, name, records)
+  check_may_add(name, record_type, added, from)
   check_records_exist(catalog, name, records, added)
-  for id in added { catalog.records.put((name, id), true) }
+  for id in added {
+    invariant every key: (Text, Text) {
+      is_added = key.0 == name and added.has(key.1) and not _rest.has(key.1)
+      catalog.records.row(key) == if is_added { some(true) } else { (old catalog).records.row(key) }
+    }
+
+    catalog.records.put((name, id), true)
+  }
 }
 
 fn not_writable(name: Name, field_name: Name, from: Region) -> error.Error {

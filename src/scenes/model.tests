@@ -35,12 +35,13 @@ fn define(name: Str, record_type: RecordType) {
 
 fn save_records(example: Example, from: Region, clerk: TestClient) {
   for type_name, records in example.records {
+    own = example.types[type_name].fields.filter((_, field) => field.kept_in == from)
+    if own.is_empty() { continue }
+
     var sent = List<json.RawJson>()
     for position, record in records {
       var fields = json.object()
-      for name, field in example.types[type_name].fields {
-        if field.kept_in == from { fields = fields.put(name, as_json(name, record[name])) }
-      }
+      for name, _ in own { fields = fields.put(name, as_json(name, record[name])) }
 
       // The first entry adds the record, which nulls alone wouldn't.
       for given in [json.object(), fields] {
