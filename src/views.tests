@@ -49,3 +49,40 @@ test "whatever the records' sizes, each is on one page, and no page is over a fe
   set_time_limit(120s)
   check_pages(u64(each(0..40)))
 }
+
+type Digit = Int where 0 <= it <= 9
+type Damage = intact | other_type | last_id | cut_to(u8) | changed(u8, Char) | extended(Text)
+
+test "a page goes on from where the last one ended or is refused, and never starts over" (
+  last: Digit,
+  deleted: List<Digit>,
+  damage: Damage,
+) {
+  var saved = saved_records(11, 1, 0)
+  saved.catalog.edit_value(listed => {
+    listed.types.put("b", listed.types.get("a") else panic("it was just saved"))
+    for n in 0..11 { listed.records.put(("b", n.zero_pad(4)), true) }
+  })
+
+  next = page(saved, if damage is :other_type { "b" } else { "a" }, "", last + 1, "de").next
+    else panic("a record is left")
+  from: Text = match damage {
+    :intact | :other_type => next
+    :last_id => last.zero_pad(4)
+    :cut_to(size) => next.first_bytes(1 + Int(size) % next.size)
+    :changed(at, char) => "{next[..Int(at) % next.size]}{char}{next[Int(at) % next.size + 1..]}"
+    :extended(more) => next + more
+  }
+
+  saved.catalog.edit_value(listed => {
+    for n in deleted { listed.records.remove(("a", n.zero_pad(4))) }
+  })
+
+  found = page(saved, "a", from, 100, "de") catch failure {
+    expect failure.status == 400 and damage is not :intact
+    return
+  }
+
+  left = List.filled_by(11, n => n).filter(n => n > last and not deleted.any(gone => gone == n))
+  expect found.records.map(shown => shown.id) == left.map(n => n.zero_pad(4))
+}
