@@ -32,6 +32,7 @@ None. The owner has settled these:
 10. Every region may use a record's id in a report, and see what a filter compares it with. A refusal
     never names an id. No allowance covers one, so an id can't pick a record out of an allowed total.
 11. No record is added by emptying fields, or by a region that may read nothing of its type.
+12. A page never starts over without saying so.
 
 ## Other rules
 

@@ -107,6 +107,9 @@ of the write adds it, the whole write gets 404 `not_found`, with that id in the 
 saved. A 400 or 403 comes first. A write that would add a record gets 403 `restricted`, naming one of the
 type's fields, unless the clerk's region may read at least one of them.
 
+A missing or empty `from` gives the first page. Any other that isn't a `next` of that type gets 400. A
+`next` works for any caller, after a restart, and after its record is deleted.
+
 An error is `{"error": code, "message": …}`, with a `field` if it's about one.
 
 ## Reports

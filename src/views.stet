@@ -8,6 +8,7 @@ import ./catalog { Catalog }
 import ./cells
 import ./names { Name, RecordId, Region }
 import ./periods { Facet, Period }
+import ./problems
 import ./query { Filter }
 import ./report { Comparison, Join, Output, Report }
 import ./schema { Field, RecordType }
@@ -27,6 +28,10 @@ pub RecordPage is Json { writes_null = true }
 
 pub fn page(saved: Snapshot, name: Name, from: Str, limit: Int, reader: Region) -> RecordPage {
   record_type = error.found(saved.catalog.types.get(name))
+  if from != "" and not is_cursor(saved.catalog, name, from) {
+    fail problems.invalid("from", "It must be the next of a page of this type's records.")
+  }
+
   (wanted, _) = page_of_ids(saved.catalog, name, from, limit)
   count = count_that_fit(saved, name, record_type, wanted, reader)
   (ids, next) = page_of_ids(saved.catalog, name, from, count)
@@ -70,6 +75,16 @@ fn bytes_of(saved: Snapshot, name: Name, record_type: RecordType, id: Str, reade
 fn page_of_ids(listed: Catalog, name: Name, from: Str, limit: Int) -> (List<Text>, Text?) {
   found = listed.records.all().under(name).page(from, limit, ((_, id), _) => id)
   (found.items, found.next)
+}
+
+// The store starts over if it doesn't know a cursor. A real one can lead to the first record too,
+// once those before it are deleted, so this tries it on a copy that has a row before every id.
+fn is_cursor(listed: Catalog, name: Name, from: Str) -> Bool {
+  var marked = copy listed
+  // allow(lost-edit): the copy is only for this test of the cursor.
+  marked.records.put((name, ""), true)
+  (first, _) = page_of_ids(marked, name, from, 1)
+  not first.has("")
 }
 
 fn view(
