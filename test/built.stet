@@ -3,14 +3,17 @@ import exec
 import json { Json }
 import settings
 import system { Setting }
+import tasks
 import web
 
 pub const admin_token = "an-admin-token-for-the-script"
 
+const regions: List<Text> = ["de", "fr", "us"]
+
 data Issued is Json { token: Text }
 
 // Starts the server, and waits until it says that it's ready.
-pub fn start(memory: Setting = "2G") -> exec.Child {
+pub fn start(memory: Setting = "2G", folder: Setting = "data") -> exec.Child {
   program = settings.program("PROGRAM") else panic("PROGRAM isn't set")
   options = exec.Start {
     output: :pipe,
@@ -18,7 +21,8 @@ pub fn start(memory: Setting = "2G") -> exec.Child {
     overrides: exec.any_environment(),
     settings: [
       exec.EnvVar { name: "STET_MEMORY", value: memory },
-      exec.EnvVar { name: "REGIONS", value: "de,us" },
+      exec.EnvVar { name: "DATA", value: folder },
+      exec.EnvVar { name: "REGIONS", value: "de,fr,us" },
       exec.EnvVar { name: "ADMIN_TOKENS", value: "ada:an-admin-token-for-the-script" },
     ],
   }
@@ -53,4 +57,43 @@ pub fn status_of(caller: web.Client, method: Str, path: Url, body: Str = "") -> 
 
 pub fn check(what: Str, status: Int, expected: Int) {
   if status != expected { panic("{what} got {status}, and not {expected}") }
+}
+
+pub fn stop(take server: exec.Child) {
+  if exec.stop(server, :term, 10s) is not :exited(0) { panic("the server didn't stop cleanly") }
+}
+
+// Defines a type that every region may read. Each field is a name, a kind and where it's kept.
+pub fn define(admin: web.Client, type_name: Str, fields: [(Text, Text, Text)]) {
+  var defined = json.object()
+  for (name, kind, home) in fields {
+    field = json.object().put("kind", kind).put("kept_in", home).put("read_in", regions)
+    defined = defined.object(name, field)
+  }
+
+  put(admin, "/types/{type_name}", json.object().object("fields", defined).finish())
+}
+
+pub fn entry(id: Str, fields: Str) -> Text { "\{\"id\":\"{id}\",\"fields\":\{{fields}}}" }
+
+pub fn write_of(entries: [Text]) -> Text { "\{\"records\":[{entries.join(",")}]}" }
+
+pub fn save(clerk: web.Client, type_name: Str, entries: [Text]) -> Int {
+  status_of(clerk, "POST", "/types/{type_name}/records", write_of(entries))
+}
+
+// Adds records in writes of each size, until one is refused for memory. Returns how many it added.
+pub fn fill(clerk: web.Client, type_name: Str, sizes: [Size], entry_at: fn(Int) -> Text) -> Int {
+  var saved = 0
+  for size in sizes {
+    loop {
+      status = save(clerk, type_name, List.filled_by(size, n => entry_at(saved + n)))
+      if status != 200 { break }
+      saved += size
+    }
+
+    _ = tasks.sleep(500ms)  // The store frees some memory when it has rewritten its log.
+  }
+
+  saved
 }
