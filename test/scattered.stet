@@ -1,0 +1,64 @@
+// Fills a built server with values of each size, and then sends the largest writes that only empty
+// fields, before and after a restart. Their records are spread over all of the data, since that's
+// what takes the store most memory.
+import exec
+import system { Setting }
+import web
+import ./built {
+  admin_token, check, client, define, entry, fill, hire, save, start, status_of, stop,
+}
+
+// With these, ids of 100 characters and 50,000 nulls take a write to just under 2 MB.
+const field_names: List<Text> = ["field-a", "field-b", "field-c", "field-d", "field-e"]
+const longest_name = "n".repeat(64)
+
+fn each_field(id: Int, value: Str) -> Text {
+  entry(id.zero_pad(100), field_names.map(name => "\"{name}\":{value}").join(","))
+}
+
+// Types and keys take memory too.
+fn fill_as_administrator(admin: web.Client) {
+  field = `{"kind": "text", "kept_in": "de", "read_in": ["de"]}`
+  fields = List.filled_by(200, n => "\"{n.zero_pad(64)}\": {field}").join(",")
+  var defined = 0
+  while status_of(admin, "PUT", "/types/ballast-{defined}", "\{\"fields\": \{{fields}}}") == 200 {
+    defined += 1
+  }
+}
+
+// Deletes one of the `count` records, and empties others that are evenly spaced from `first`.
+fn make_room(clerk: web.Client, count: Int, first: Int) {
+  deleted = (count - 1 - first).zero_pad(100)
+  check("deleting", status_of(clerk, "DELETE", "/types/{longest_name}/records/{deleted}"), 204)
+
+  // If there are few records, it names some twice, so that the server stays nearly full.
+  step = max(count / 10_000, 12)
+  entries = List.filled_by(10_000, n => each_field(first + n % (count / step) * step, "null"))
+  check("emptying among {count} records", save(clerk, longest_name, entries), 200)
+}
+
+fn try_with_texts_of(bytes: Size, folder: Setting) {
+  var server = start(memory: "256M", folder: folder)
+  admin = client(admin_token)
+  clerk = hire(admin, "de", "clerk")
+  define(admin, longest_name, field_names.map(name => (copy name, "text", "de")))
+
+  text = "\"{"x".repeat(bytes)}\""
+  most = 2_000_000 / (each_field(0, text).size + 2)
+  count = fill(clerk, longest_name, [most, most / 10, 1], n => each_field(n, text))
+  fill_as_administrator(admin)
+
+  for first in 0..2 { make_room(clerk, count, first) }
+  _ = exec.stop(server, :kill, 0s)
+  server = start(memory: "256M", folder: folder)
+  for first in 2..4 { make_room(clerk, count, first) }
+
+  stop(server)
+}
+
+fn main() {
+  try_with_texts_of(0, "empty")
+  try_with_texts_of(200, "short")
+  try_with_texts_of(900, "long")  // The store packs rows of up to 1 KB together.
+  try_with_texts_of(4_000, "longest")
+}
