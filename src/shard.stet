@@ -39,8 +39,14 @@ pub Shard is saved_state.Stored {
 }
 
 // One region's part of a write. `committed` is the last write that the catalog has for the region.
-pub data Part { region: Region, write: Int, committed: Int, puts: List<Put> }
-  where committed < write, every put in puts { put.region == region }
+// A large write comes in batches, and each after its first `continues` what's staged.
+pub data Part {
+  region: Region,
+  write: Int,
+  committed: Int,
+  puts: List<Put>,
+  continues: Bool = false,
+} where committed < write, every put in puts { put.region == region }
 
 // Returns false if this is another region's folder, or if it and the catalog are copies from
 // different times. Reading it would then give wrong answers.
@@ -68,7 +74,7 @@ pub fn Shard.get(self, committed: Int, address: Address) -> Value {
   @settled.get(address) else :missing
 }
 
-// Stages a part, in place of any earlier one that was never committed.
+// Stages a part, in place of any earlier write that was never committed.
 pub fn Shard.stage(edit self, part: Part) {
   // Until the write is committed, readers find none of it, and all that they found before.
   claim every address: Address {
@@ -77,9 +83,10 @@ pub fn Shard.stage(edit self, part: Part) {
 
   // Once it's committed, they find all of it, and nothing of an earlier write that never was.
   claim if succeeds {
+    so_far = if part.continues { part.write } else { part.committed }
     every address: Address {
       @cell(part.write, address)
-        == (last_put(part.puts, address) else (old self).cell(part.committed, address))
+        == (last_put(part.puts, address) else (old self).cell(so_far, address))
     }
   }
 
@@ -89,16 +96,23 @@ pub fn Shard.stage(edit self, part: Part) {
   }
 
   claim succeeds
-    == (part.write > old @staged_write and (old self).is_in_step(part.region, part.committed))
+    == ((old self).is_in_step(part.region, part.committed)
+      and if part.continues {
+        part.write == old @staged_write
+      } else {
+        part.write > old @staged_write
+      })
+
   claim if fails { identical(self, old self) }
 
-  if part.write <= @staged_write or not @is_in_step(part.region, part.committed) {
+  is_next = if part.continues { part.write == @staged_write } else { part.write > @staged_write }
+  if not is_next or not @is_in_step(part.region, part.committed) {
     fail error.other("write {part.write} is out of step with a region's folder")
   }
 
   @settle(part.committed)
   @region = part.region
-  @staged.clear()
+  if not part.continues { @staged.clear() }
   for put in part.puts { @staged.put(put.address, put.value) }
 
   @staged_write = part.write

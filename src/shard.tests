@@ -3,7 +3,7 @@ import ./schema { Field }
 
 type Id = a | b | c
 type Ending = abandoned | committed | settled
-data Write { puts: List<(Id, Bool?)>, ending: Ending }
+data Write { puts: List<(Id, Bool?)>, later_batches: List<List<(Id, Bool?)>>, ending: Ending }
 
 fn address(id: Id) -> Address { cells.in_record("batch", "scrapped", id.name) }
 
@@ -25,9 +25,15 @@ test "a folder shows exactly the committed writes, wherever each one stopped" (
   var shard = Shard {}, committed = 0, model = Map<Id, Value>()
   for index, write in writes {
     shard.stage(part_for("de", index + 1, committed, write.puts))
+    for batch in write.later_batches {
+      shard.stage(Part { ..part_for("de", index + 1, committed, batch), continues: true })
+    }
+
     if write.ending is not :abandoned {
       committed = index + 1
-      for (id, truth) in write.puts { model[id] = as_value(truth) }
+      for (id, truth) in write.puts + write.later_batches.flat_map(batch => batch) {
+        model[id] = as_value(truth)
+      }
     }
 
     if write.ending is not :committed { shard.settle(committed) }
@@ -44,6 +50,12 @@ test "a folder refuses a late write, another region's, and one that follows a wr
   expect shard.stage(part_for("de", write: 4, committed: 0)) fails _
   expect shard.stage(part_for("fr", write: 6, committed: 5)) fails _
   expect shard.stage(part_for("de", write: 7, committed: 6)) fails _
+}
+
+test "a batch only continues the write that's staged" {
+  var shard = Shard {}
+  shard.stage(part_for("de", write: 5, committed: 0))
+  expect shard.stage(Part { ..part_for("de", each(4, 6), 0), continues: true }) fails _
 }
 
 test "an emptied cell takes no row" {

@@ -81,6 +81,7 @@ fn page_of_ids(listed: Catalog, name: Name, from: Str, limit: Int) -> (List<Text
 // once those before it are deleted, so this tries it on a copy that has a row before every id.
 fn is_cursor(listed: Catalog, name: Name, from: Str) -> Bool {
   var marked = copy listed
+
   // allow(lost-edit): the copy is only for this test of the cursor.
   marked.records.put((name, ""), true)
   (first, _) = page_of_ids(marked, name, from, 1)

@@ -9,6 +9,7 @@ import ./catalog { Catalog, database }
 import ./cells { Put }
 import ./names { Region }
 import ./regions
+import ./room
 import ./shard { Part }
 import ./snapshot { Snapshot }
 
@@ -26,16 +27,9 @@ pub fn save(
   prepare: pure fn(Snapshot) -> List<Put> fails error.Error,
   finish: pure fn(edit Catalog, Snapshot) -> Response fails error.Error,
 ) -> Response {
-  // What's staged is a write's values, split by region.
-  claim before stage_all(parts) {
-    any split(_, _, _) returned made { identical(made, parts) }
-  }
-
-  // A write is only committed once all of its parts are staged, and then for all of their regions.
+  // A write is only committed once all of its values are staged, and then for their regions.
   claim before Catalog.commit_write(_, write, involved) {
-    any stage_all(parts) returned _ {
-      involved == parts.map(part => part.region) and every part in parts { part.write == write }
-    }
+    any stage_all(_, number, _) returned staged_in { number == write and involved == staged_in }
   }
 
   // Only the change that commits a write can answer for it.
@@ -49,14 +43,15 @@ pub fn save(
 
     // An earlier write may have given up without learning whether it was committed. This change
     // decides that for good, before a folder is told to settle or drop what it staged.
-    (write, parts, before) = database.change(caller, (state, tx) => {
+    (write, before) = database.change(caller, (state, tx) => {
       number = state.begin_write(tx.now)
       saved = Snapshot { catalog: Frozen.of(copy state), shards }
-      (number, split(prepare(saved), number, state), saved)
+      _ = prepare(saved)
+      (number, saved)
     })
 
-    stage_all(parts)
-    involved = parts.map(part => part.region)
+    // The values are made again, since returning them from the change would keep two copies.
+    involved = stage_all(prepare(before), write, before.catalog)
     response = database.write(request, caller, (state, _) => {
       state.commit_write(write, involved)
       finish(edit state, before)
@@ -69,28 +64,72 @@ pub fn save(
   }
 }
 
-fn split(puts: [Put], write: Int, before: Catalog) -> List<Part> {
-  // No value is left out, and each region gets one part, with its own values in their order.
-  claim every put in puts {
-    any part in result { part.region == put.region }
+// Stages a write's values, and returns their regions. They go in batches, because each value is
+// copied several times on its way to a folder.
+fn stage_all(puts: [Put], write: Int, before: Catalog) -> List<Region> {
+  // No value is left out.
+  claim if succeeds {
+    every put in puts {
+      result.has(put.region)
+        and any regions.send(order) returned _ { order is :stage(part) and part.puts.has(put) }
+    }
   }
 
-  claim result.all_distinct(part => part.region)
-  claim every part in result {
-    part.puts == puts.filter(put => put.region == part.region)
+  claim if succeeds {
+    every region in result {
+      any put in puts { put.region == region }
+    }
+  }
+
+  // Nothing else is staged.
+  claim before regions.send(order) {
+    order is :stage(part)
       and part.write == write
       and part.committed == before.committed_write(part.region)
+      and every put in part.puts { puts.has(put) }
   }
 
-  Set.of(puts.map(put => put.region)).keys().map(region => Part {
+  var involved = Set<Region>()
+  for put in puts { involved.add(put.region) }
+
+  size = room.batch_size()
+  var done = 0
+  while done < puts.size {
+    batch = puts[done..].first_items(size)
+    stage_parts(split(batch, involved.keys(), write, before, continues: done > 0))
+    done += batch.size
+  }
+
+  involved.keys()
+}
+
+fn split(
+  puts: [Put],
+  involved: [Region],
+  write: Int,
+  before: Catalog,
+  continues: Bool,
+) -> List<Part> {
+  // Each region gets one part, with its own values in their order.
+  claim result.size == involved.size
+  claim every at, part in result {
+    part.region == involved[at]
+      and part.puts == puts.filter(put => put.region == part.region)
+      and part.write == write
+      and part.committed == before.committed_write(part.region)
+      and part.continues == continues
+  }
+
+  involved.map(region => Part {
     region,
     write,
     committed: before.committed_write(region),
     puts: puts.filter(put => put.region == region),
+    continues,
   })
 }
 
-fn stage_all(parts: [Part]) {
+fn stage_parts(parts: [Part]) {
   claim if succeeds {
     every part in parts {
       any regions.send(order) returned _ { order == :stage(part) }

@@ -77,6 +77,35 @@ test "syncs that start to fail partway through a write leave all of it or none" 
   })
 }
 
+// In a scene, a batch has 256 values. The US only has one in the second batch, and the first gives
+// b0 a cost that the second replaces.
+fn write_in_batches(clerk: TestClient, number: Int) -> Reply {
+  costs = List.filled_by(260, n => "\{\"id\":\"b{n}\",\"fields\":\{\"cost\":{number}}}")
+  last = "\{\"id\":\"b0\",\"fields\":\{\"plant\":\"{number}\",\"cost\":null}}"
+  clerk.post("/types/batch/records", "\{\"records\":[{costs.join(",")},{last}]}")
+}
+
+const plant_and_cost = """
+  \{"from": "batch", "columns": [\{"total": "max", "field": "batch.plant"},
+                                \{"total": "sum", "field": "batch.cost"}]}
+  """
+
+test "whatever fails, a write of several batches is saved in full or not at all" {
+  set_time_limit(5m)
+  with_server(() => {
+    define_batch()
+    (clerk, analyst) = (hire("de", "clerk"), hire("de", "analyst"))
+    expect analyst.put("/reports/r", plant_and_cost).status() == 204
+    expect write_in_batches(clerk, 1).status() == 200
+    reply = simulate(() => write_in_batches(clerk, 2))
+
+    // This settles or drops whatever is still staged in Germany.
+    expect save(clerk, "b1", `{"alloy":"X-17"}`).status() == 200
+    found = analyst.get("/reports/r/results").json_at("rows")
+    expect found == `[["2",518]]` or (found == `[["1",259]]` and reply.end is not :status(200))
+  })
+}
+
 fn count_where(field: Str, value: Str) -> Text {
   """
     \{"from": "batch", "where": [\{"field": "batch.{field}", "op": "=", "value": {value}}],

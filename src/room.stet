@@ -1,0 +1,27 @@
+// Keeps enough memory free to delete and to empty, since that's how people make room.
+//
+// The store lets data fill three quarters of the memory limit. That's too late, because it's also
+// where the runtime starts to stop large requests, and just past it the store refuses every change.
+import runtime
+
+// About what the largest write takes, besides its batches.
+const bytes_for_a_write = 32 << 20
+
+// How much more the saved data may take, which is negative once it's past its share. The gap from
+// two thirds to three quarters is there because rows can take more after an edit or a restart.
+fn bytes_left() -> Int? {
+  limit = try runtime.read(:memory_limit)
+  limit / 3 * 2 - bytes_for_a_write - (try runtime.read(:memory_long_lived))
+}
+
+// Readers hold a folder's last state, so a change to one row copies those that are packed with it.
+const bytes_per_cell = 64 << 10
+const smallest_batch = 256
+
+// How many cells one change to a folder should have. Each takes a sync, so it's as many as fit.
+pub fn batch_size() -> Int {
+  claim result > 0
+
+  left = bytes_left() else return smallest_batch
+  max(left / bytes_per_cell, smallest_batch)
+}
