@@ -10,6 +10,7 @@ import server/rules
 import server/saved_state { OpenStore }
 import ./catalog
 import ./names { Region }
+import ./room
 import ./shard { Part, Shard }
 
 pub type Order = stage(Part) | settle(region: Region, committed: Int)
@@ -18,6 +19,13 @@ fn Order.region(self) -> Region {
   match self {
     :stage(part) => part.region
     :settle(region, _) => region
+  }
+}
+
+fn Order.committed(self) -> Int {
+  match self {
+    :stage(part) => part.committed
+    :settle(_, committed) => committed
   }
 }
 
@@ -135,6 +143,7 @@ fn carry_out_orders(region: Region) {
 }
 
 fn carry_out(order: Order) -> error.Error? {
+  settle_all_but_a_batch(order.region(), order.committed()) catch failure { return failure }
   shard.database.change(rules.no_caller(), (state, tx) => {
     // A full store lets removals through, but a staged one looks to it like new rows.
     if not order.adds_values() { tx.allow_when_full() }
@@ -147,4 +156,18 @@ fn carry_out(order: Order) -> error.Error? {
   }
 
   none
+}
+
+// Either kind of order settles the committed write. In one change, that could copy the whole
+// folder.
+fn settle_all_but_a_batch(region: Region, committed: Int) {
+  size = room.batch_size()
+  while shard.database.state().unsettled(committed) > size {
+    shard.database.change(rules.no_caller(), (state, tx) => {
+      tx.allow_when_full()
+      state.settle_some(committed, size)
+    })
+
+    Desks.publish(region, shard.database.state())  // This frees the rows that were copied.
+  }
 }

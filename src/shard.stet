@@ -143,3 +143,32 @@ pub fn Shard.settle(edit self, committed: Int) {
   @staged.clear()
   @settled_write = committed
 }
+
+// How many cells `settle` would move.
+pub fn Shard.unsettled(self, committed: Int) -> Size {
+  if committed == @staged_write { @staged.size() } else { 0 }
+}
+
+// Like `settle`, but it only moves `count` of the cells.
+pub fn Shard.settle_some(edit self, committed: Int, count: Int) {
+  claim every address: Address {
+    @cell(committed, address) == (old self).cell(committed, address)
+  }
+
+  claim every region: Region {
+    @is_in_step(region, committed) == (old self).is_in_step(region, committed)
+  }
+
+  claim if committed != old @staged_write { identical(self, old self) }
+
+  // A catalog from before this write no longer fits, since it would find some of the cells.
+  claim if committed == old @staged_write { @settled_write == committed }
+
+  if committed != @staged_write { return }
+  for (address, value) in @staged.all().limit(count).to_list() {
+    if value is :missing { @settled.remove(address) } else { @settled.put(address, value) }
+    @staged.remove(address)
+  }
+
+  @settled_write = committed
+}

@@ -2,7 +2,7 @@ import ./cells
 import ./schema { Field }
 
 type Id = a | b | c
-type Ending = abandoned | committed | settled
+type Ending = abandoned | committed | partly_settled | settled
 data Write { puts: List<(Id, Bool?)>, later_batches: List<List<(Id, Bool?)>>, ending: Ending }
 
 fn address(id: Id) -> Address { cells.in_record("batch", "scrapped", id.name) }
@@ -36,7 +36,8 @@ test "a folder shows exactly the committed writes, wherever each one stopped" (
       }
     }
 
-    if write.ending is not :committed { shard.settle(committed) }
+    if write.ending is :abandoned | :partly_settled { shard.settle_some(committed, 1) }
+    if write.ending is :abandoned | :settled { shard.settle(committed) }
     expect shard.is_in_step("de", committed)
     for id in Id.all {
       expect shard.get(committed, address(id)) == (model.get(id) else :missing)

@@ -38,30 +38,42 @@ pub fn save(
   }
 
   semaphore.with_permit(Turns, () => {
-    // Any write that has been or may yet be committed was staged by now.
-    shards = regions.shards()
-
-    // An earlier write may have given up without learning whether it was committed. This change
-    // decides that for good, before a folder is told to settle or drop what it staged.
-    (write, before) = database.change(caller, (state, tx) => {
-      number = state.begin_write(tx.now)
-      saved = Snapshot { catalog: Frozen.of(copy state), shards }
-      _ = prepare(saved)
-      (number, saved)
-    })
-
-    // The values are made again, since returning them from the change would keep two copies.
-    involved = stage_all(prepare(before), write, before.catalog)
-    response = database.write(request, caller, (state, _) => {
-      state.commit_write(write, involved)
-      finish(edit state, before)
-    })
-
+    (response, involved) = stage_and_commit(request, caller, prepare, finish)
     _ = tasks.map(involved, region => settle(region))
     response
   }) catch tasks.CancelReason(_) {
     fail error.unavailable("other writes took too long")
   }
+}
+
+// Its snapshot has to be gone before the folders settle, or every row that they change would be in
+// memory twice.
+fn stage_and_commit(
+  request: Request,
+  caller: any saved_state.Author,
+  prepare: pure fn(Snapshot) -> List<Put> fails error.Error,
+  finish: pure fn(edit Catalog, Snapshot) -> Response fails error.Error,
+) -> (Response, List<Region>) {
+  // Any write that has been or may yet be committed was staged by now.
+  shards = regions.shards()
+
+  // An earlier write may have given up without learning whether it was committed. This change
+  // decides that for good, before a folder is told to settle or drop what it staged.
+  (write, before) = database.change(caller, (state, tx) => {
+    number = state.begin_write(tx.now)
+    saved = Snapshot { catalog: Frozen.of(copy state), shards }
+    _ = prepare(saved)
+    (number, saved)
+  })
+
+  // The values are made again, since returning them from the change would keep two copies.
+  involved = stage_all(prepare(before), write, before.catalog)
+  response = database.write(request, caller, (state, _) => {
+    state.commit_write(write, involved)
+    finish(edit state, before)
+  })
+
+  (response, involved)
 }
 
 // Stages a write's values, and returns their regions. They go in batches, because each value is
