@@ -33,6 +33,8 @@ None. The owner has settled these:
     never names an id. No allowance covers one, so an id can't pick a record out of an allowed total.
 11. No record is added by emptying fields, or by a region that may read nothing of its type.
 12. A page never starts over without saying so.
+13. However full the server has let itself get, permitted deleting and emptying work, before and after
+    a restart.
 
 ## Other rules
 
@@ -69,8 +71,6 @@ None. The owner has settled these:
   never cut short. So does one where a type or a join has over a million combinations of the fields and
   ids that are shown or joined on. A run may use 60 s of CPU time and 2 GiB. That includes looking for
   small groups, which takes one more scan for each allowance that's tried.
-- Everything is held in memory. Once that's three quarters full (`STET_MEMORY`), a write that adds
-  data gets 507, but deleting and emptying still work.
 - Saving records or a report again under the same `idempotency-key` gets 409 `already_done`, since the
   request isn't remembered. Deleting a record, a report or a type again gets 404.
 - A region can be added to `REGIONS` at a restart, but not dropped while a type or a key names it. One

@@ -15,6 +15,22 @@ values, and `catalog` holds keys, definitions and record ids. Back up each folde
 with the server stopped. It won't start on folders that disagree about which values were written. An
 old catalog does bring back old keys and readers, if no value was written since.
 
+## When memory is full
+
+Everything is held in memory, whose limit is `STET_MEMORY`, or else the machine's. The server is *full*
+once its data takes two thirds of that limit less 32 MB, which is 139 MB of 256 MB. (The figure that it
+logs at the start is higher, and isn't the one that counts.)
+
+- A write that adds a record, gives any value but null, or saves a report then gets 507 `memory`.
+- An administrator has another 32nd of the limit, for new keys and new or larger types.
+- Deleting still works, and so do narrowing a type and any write that gives only nulls to records that
+  exist, before and after a restart. The rest of the memory is kept for those.
+- That's room for two of the largest writes at a time. More of them, or a large report beside one, can get
+  a 5xx, so send such a write again. Each `idempotency-key` also takes about 200 bytes of it for a day.
+
+**Data that an earlier version filled needs more memory once.** Start the server with half as much again,
+delete or empty at least a third of the data, and then go back to the old limit.
+
 ## An example
 
 An administrator issues keys, and defines a type. Costs are kept in Germany, but the US may have

@@ -35,6 +35,10 @@ pub fn too_large(status: u16, message: Str) -> error.Error {
   explained(error.new(status, code: "too_large"), [("message", message)])
 }
 
+pub fn no_room() -> error.Error {
+  error.new_with_cause(507, "memory is full, so nothing was saved", :no_memory, code: "memory")
+}
+
 fn about(take failure: error.Error, field: Str, message: Str) -> error.Error {
   explained(failure, [("message", message), ("field", field)])
 }

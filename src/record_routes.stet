@@ -13,7 +13,7 @@ import ./schema { RecordType }
 import ./snapshot { Snapshot }
 import ./values
 import ./views { RecordPage, RecordView }
-import ./writes
+import ./writes { Prepared }
 
 pub fn add_routes(edit router: http.Router<Text>) {
   // Without `sensitive`, the catalog would keep a hash of the body with an idempotency key.
@@ -56,7 +56,7 @@ fn save(clerk: Clerk, request: Request, name: Name, sent: SentRecords) -> Respon
       added = new_ids(saved.catalog, name, records)
       check_may_add(name, record_type, added, clerk.region)
       check_records_exist(saved.catalog, name, records, added)
-      puts
+      Prepared { puts, adds_to_catalog: not added.is_empty() }
     },
     (catalog, saved) => {
       add_ids(edit catalog, saved, name, records, clerk.region)
@@ -340,7 +340,7 @@ fn delete(by: ClerkOrAdmin, request: Request, name: Name, id: RecordId) -> Respo
       record_type = error.found(saved.catalog.types.get(name))
       check_may_delete(name, record_type, by.authority)
       _ = error.found(saved.catalog.records.get((name, id)))
-      clear_record(name, record_type, id)
+      Prepared { puts: clear_record(name, record_type, id), adds_to_catalog: false }
     },
     (catalog, _) => {
       remove_id(edit catalog, name, id, by.authority)

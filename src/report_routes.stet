@@ -15,7 +15,7 @@ import ./report { Comparison, Condition, Join, Output, Reference, Report }
 import ./snapshot
 import ./values { Value }
 import ./views { ReportView }
-import ./writes
+import ./writes { Prepared }
 
 pub fn add_routes(edit router: http.Router<Text>) {
   // Without `sensitive`, the catalog would keep a hash of the body with an idempotency key.
@@ -50,8 +50,9 @@ fn define(analyst: Analyst, request: Request, name: Name, sent: SentReport) -> R
     request,
     analyst.caller,
     saved => {
-      clear_constants(saved.catalog, name, :employee_in(region))
+      puts = clear_constants(saved.catalog, name, :employee_in(region))
         + put_constants(name, saved.catalog.resolve(defined), sent.filters)
+      Prepared { puts, adds_to_catalog: true }
     },
     (catalog, _) => {
       catalog.reports.put(name, defined)
@@ -87,7 +88,7 @@ fn delete(by: AnalystOrAdmin, request: Request, name: Name) -> Response {
     by.caller,
     saved => {
       _ = error.found(saved.catalog.reports.get(name))
-      clear_constants(saved.catalog, name, by.authority)
+      Prepared { puts: clear_constants(saved.catalog, name, by.authority), adds_to_catalog: false }
     },
     (catalog, _) => {
       catalog.reports.remove(name)

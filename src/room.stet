@@ -14,6 +14,19 @@ fn bytes_left() -> Int? {
   limit / 3 * 2 - bytes_for_a_write - (try runtime.read(:memory_long_lived))
 }
 
+// Whether records, values and reports may be added.
+pub fn is_left_for_data() -> Bool {
+  left = bytes_left() else return true
+  left > 0
+}
+
+// Keys and types may take a little more, so that an administrator can still hire a clerk.
+pub fn is_left_for_administrators() -> Bool {
+  left = bytes_left() else return true
+  limit = runtime.read(:memory_limit) else return true
+  left + limit / 32 > 0
+}
+
 // Readers hold a folder's last state, so a change to one row copies those that are packed with it.
 const bytes_per_cell = 64 << 10
 const smallest_batch = 256

@@ -55,6 +55,12 @@ pub fn RecordType.regions(self) -> Set<Region> {
   regions
 }
 
+// Its fields, its allowances and the names that they list, as a measure of its size.
+pub fn RecordType.part_count(self) -> Int {
+  @fields.values().sum(field => 1 + field.read_in.size)
+    + @totals.sum(allowance => 1 + allowance.read_in.size + allowance.sum.size + allowance.by.size)
+}
+
 // An allowance that tells `region` of a hidden field is broken down by this field or period. If its
 // clerks could change that, they could give each record a group of its own.
 pub spec fn RecordType.is_fixed_for(self, region: Region, facet: Facet) -> Bool {

@@ -8,8 +8,9 @@ import ./catalog { database }
 import ./deployment
 import ./names { Name }
 import ./problems
+import ./room
 import ./schema { RecordType }
-import ./writes
+import ./writes { Prepared }
 
 pub fn add_routes(edit router: http.Router<Text>) {
   // allow(mass-assignment): an administrator chooses all of a type's definition.
@@ -22,6 +23,7 @@ pub fn add_routes(edit router: http.Router<Text>) {
 fn define(admin: Admin, request: Request, name: Name, record_type: RecordType) -> Response {
   record_type.validate()
   for region in record_type.regions() { deployment.check_region("read_in", region) }
+  has_room = room.is_left_for_administrators()
   database.write(request, admin, (catalog, _) => {
     if catalog.types.get(name) is some(earlier)
         and record_type.stranded_field(earlier) is some(field) {
@@ -30,6 +32,10 @@ fn define(admin: Admin, request: Request, name: Name, record_type: RecordType) -
         "A field can't be dropped, moved or given another kind.",
       )
     }
+
+    // A restriction can be tightened however full the server is.
+    grows = record_type.part_count() > (catalog.types.get(name)?.part_count() else 0)
+    if grows and not has_room { fail problems.no_room() }
 
     catalog.types.put(name, record_type)
     http.json_of(200, record_type)
@@ -55,7 +61,7 @@ fn delete(admin: Admin, request: Request, name: Name) -> Response {
         }
       }
 
-      []
+      Prepared { puts: [], adds_to_catalog: false }
     },
     (catalog, _) => {
       catalog.types.remove(name)

@@ -8,6 +8,7 @@ import server/saved_state
 import ./catalog { Catalog, database }
 import ./cells { Put }
 import ./names { Region }
+import ./problems
 import ./regions
 import ./room
 import ./shard { Part }
@@ -15,6 +16,13 @@ import ./snapshot { Snapshot }
 
 // A folder has room for one staged write, so writers take turns.
 pub shared port Turns = semaphore.Semaphore
+
+// A write's values, and whether its change to the catalog could take more memory.
+pub data Prepared { puts: List<Put>, adds_to_catalog: Bool }
+
+fn Prepared.adds_data(self) -> Bool {
+  @adds_to_catalog or @puts.any(put => put.value is not :missing)
+}
 
 // `prepare` returns the values to save. Refuse the request there, while nothing has been saved.
 // `finish` makes the write's own change to the catalog, in the change that commits it, and returns
@@ -24,7 +32,7 @@ pub shared port Turns = semaphore.Semaphore
 pub fn save(
   request: Request,
   caller: any saved_state.Author,
-  prepare: pure fn(Snapshot) -> List<Put> fails error.Error,
+  prepare: pure fn(Snapshot) -> Prepared fails error.Error,
   finish: pure fn(edit Catalog, Snapshot) -> Response fails error.Error,
 ) -> Response {
   // A write is only committed once all of its values are staged, and then for their regions.
@@ -51,24 +59,28 @@ pub fn save(
 fn stage_and_commit(
   request: Request,
   caller: any saved_state.Author,
-  prepare: pure fn(Snapshot) -> List<Put> fails error.Error,
+  prepare: pure fn(Snapshot) -> Prepared fails error.Error,
   finish: pure fn(edit Catalog, Snapshot) -> Response fails error.Error,
 ) -> (Response, List<Region>) {
   // Any write that has been or may yet be committed was staged by now.
   shards = regions.shards()
+  has_room = room.is_left_for_data()
 
   // An earlier write may have given up without learning whether it was committed. This change
   // decides that for good, before a folder is told to settle or drop what it staged.
-  (write, before) = database.change(caller, (state, tx) => {
+  (write, before, adds_data) = database.change(caller, (state, tx) => {
     number = state.begin_write(tx.now)
     saved = Snapshot { catalog: Frozen.of(copy state), shards }
-    _ = prepare(saved)
-    (number, saved)
+    adds = prepare(saved).adds_data()
+    if adds and not has_room { fail problems.no_room() }
+    if not adds { tx.allow_when_full() }
+    (number, saved, adds)
   })
 
   // The values are made again, since returning them from the change would keep two copies.
-  involved = stage_all(prepare(before), write, before.catalog)
-  response = database.write(request, caller, (state, _) => {
+  involved = stage_all(prepare(before).puts, write, before.catalog)
+  response = database.write(request, caller, (state, tx) => {
+    if not adds_data { tx.allow_when_full() }
     state.commit_write(write, involved)
     finish(edit state, before)
   })

@@ -88,7 +88,8 @@ pub fn fill(clerk: web.Client, type_name: Str, sizes: [Size], entry_at: fn(Int) 
   for size in sizes {
     loop {
       status = save(clerk, type_name, List.filled_by(size, n => entry_at(saved + n)))
-      if status != 200 { break }
+      if status == 507 { break }
+      check("adding records", status, 200)
       saved += size
     }
 

@@ -41,6 +41,7 @@ fn main() {
     })
 
     if emptied == 0 {
+      _ = hire(admin, "us", "clerk")
       check("emptying under a key", empty_cost_once(clerk, "10000-20000"), 200)
       check("its repeat", empty_cost_once(clerk, "10000-20000"), 409)
       nothing_left = entry("b1", `"cost":null,"plant":null,"line":null`)

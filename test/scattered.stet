@@ -12,9 +12,9 @@ import ./built {
 const field_names: List<Text> = ["field-a", "field-b", "field-c", "field-d", "field-e"]
 const longest_name = "n".repeat(64)
 
-fn each_field(id: Int, value: Str) -> Text {
-  entry(id.zero_pad(100), field_names.map(name => "\"{name}\":{value}").join(","))
-}
+fn each_field(value: Str) -> Text { field_names.map(name => "\"{name}\":{value}").join(",") }
+
+fn id(n: Int) -> Text { n.zero_pad(100) }
 
 // Types and keys take memory too.
 fn fill_as_administrator(admin: web.Client) {
@@ -28,12 +28,13 @@ fn fill_as_administrator(admin: web.Client) {
 
 // Deletes one of the `count` records, and empties others that are evenly spaced from `first`.
 fn make_room(clerk: web.Client, count: Int, first: Int) {
-  deleted = (count - 1 - first).zero_pad(100)
+  deleted = id(count - 1 - first)
   check("deleting", status_of(clerk, "DELETE", "/types/{longest_name}/records/{deleted}"), 204)
 
   // If there are few records, it names some twice, so that the server stays nearly full.
   step = max(count / 10_000, 12)
-  entries = List.filled_by(10_000, n => each_field(first + n % (count / step) * step, "null"))
+  nulls = each_field("null")
+  entries = List.filled_by(10_000, n => entry(id(first + n % (count / step) * step), nulls))
   check("emptying among {count} records", save(clerk, longest_name, entries), 200)
 }
 
@@ -43,9 +44,9 @@ fn try_with_texts_of(bytes: Size, folder: Setting) {
   clerk = hire(admin, "de", "clerk")
   define(admin, longest_name, field_names.map(name => (copy name, "text", "de")))
 
-  text = "\"{"x".repeat(bytes)}\""
-  most = 2_000_000 / (each_field(0, text).size + 2)
-  count = fill(clerk, longest_name, [most, most / 10, 1], n => each_field(n, text))
+  texts = each_field("\"{"x".repeat(bytes)}\"")
+  most = min(2_000_000 / (entry(id(0), texts).size + 2), 10_000)
+  count = fill(clerk, longest_name, [most, most / 10, 1], n => entry(id(n), texts))
   fill_as_administrator(admin)
 
   for first in 0..2 { make_room(clerk, count, first) }
