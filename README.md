@@ -18,7 +18,7 @@ old catalog does bring back old keys and readers, if no value was written since.
 ## When memory is full
 
 Everything is held in memory, whose limit is `STET_MEMORY`, or else the machine's. The server is *full*
-once its data takes two thirds of that limit less 32 MB, which is 139 MB of 256 MB. (The figure that it
+once its data takes two thirds of that limit less 40 MB, which is 131 MB of 256 MB. (The figure that it
 logs at the start is higher, and isn't the one that counts.)
 
 - A write that adds a record, gives any value but null, or saves a report then gets 507 `memory`.
@@ -27,6 +27,7 @@ logs at the start is higher, and isn't the one that counts.)
   exist, before and after a restart. The rest of the memory is kept for those.
 - That's room for two of the largest writes at a time. More of them, or a large report beside one, can get
   a 5xx, so send such a write again. Each `idempotency-key` also takes about 200 bytes of it for a day.
+- With a limit of under 96 MB, the data may take a quarter of it, and the largest writes may not fit.
 
 **Data that an earlier version filled needs more memory once.** Start the server with half as much again,
 delete or empty at least a third of the data, and then go back to the old limit.

@@ -4,14 +4,17 @@
 // where the runtime starts to stop large requests, and just past it the store refuses every change.
 import runtime
 
-// About what the largest write takes, besides its batches.
-const bytes_for_a_write = 32 << 20
+// The largest write takes about 34 MB, and the last one that adds data can leave a few more.
+const bytes_for_a_write = 40 << 20
 
-// How much more the saved data may take, which is negative once it's past its share. The gap from
-// two thirds to three quarters is there because rows can take more after an edit or a restart.
+// The gap from two thirds to three quarters is there because rows can take more after an edit or a
+// restart. A server that's too small for the largest write still holds some data.
+fn share_for_data(limit: Int) -> Int { max(limit / 3 * 2 - bytes_for_a_write, limit / 4) }
+
+// This is negative once the data is past its share.
 fn bytes_left() -> Int? {
   limit = try runtime.read(:memory_limit)
-  limit / 3 * 2 - bytes_for_a_write - (try runtime.read(:memory_long_lived))
+  share_for_data(limit) - (try runtime.read(:memory_long_lived))
 }
 
 // Whether records, values and reports may be added.

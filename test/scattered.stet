@@ -38,8 +38,8 @@ fn make_room(clerk: web.Client, count: Int, first: Int) {
   check("emptying among {count} records", save(clerk, longest_name, entries), 200)
 }
 
-fn try_with_texts_of(bytes: Size, folder: Setting) {
-  var server = start(memory: "256M", folder: folder)
+fn try_with_texts_of(bytes: Size, memory: Setting, folder: Setting) {
+  var server = start(memory, folder)
   admin = client(admin_token)
   clerk = hire(admin, "de", "clerk")
   define(admin, longest_name, field_names.map(name => (copy name, "text", "de")))
@@ -51,15 +51,15 @@ fn try_with_texts_of(bytes: Size, folder: Setting) {
 
   for first in 0..2 { make_room(clerk, count, first) }
   _ = exec.stop(server, :kill, 0s)
-  server = start(memory: "256M", folder: folder)
+  server = start(memory, folder)
   for first in 2..4 { make_room(clerk, count, first) }
 
   stop(server)
 }
 
 fn main() {
-  try_with_texts_of(0, "empty")
-  try_with_texts_of(200, "short")
-  try_with_texts_of(900, "long")  // The store packs rows of up to 1 KB together.
-  try_with_texts_of(4_000, "longest")
+  try_with_texts_of(0, "96M", "empty")
+  try_with_texts_of(200, "128M", "short")
+  try_with_texts_of(900, "256M", "long")  // The store packs rows of up to 1 KB together.
+  try_with_texts_of(4_000, "256M", "longest")
 }
