@@ -53,10 +53,10 @@ fn save(clerk: Clerk, request: Request, name: Name, sent: SentRecords) -> Respon
       record_type = error.found(saved.catalog.types.get(name))
       puts = puts_for(name, record_type, records, clerk.region)
       check_groups_stay(saved, name, record_type, records, clerk.region)
-      added = new_ids(saved.catalog, name, records)
-      check_may_add(name, record_type, added, clerk.region)
-      check_records_exist(saved.catalog, name, records, added)
-      Prepared { puts, adds_to_catalog: not added.is_empty() }
+      adds = adds_a_record(saved.catalog, name, records)
+      if adds { check_may_add(name, record_type, clerk.region) }
+      check_records_exist(saved.catalog, name, records)
+      Prepared { puts, adds_to_catalog: adds }
     },
     (catalog, saved) => {
       add_ids(edit catalog, saved, name, records, clerk.region)
@@ -222,33 +222,38 @@ spec fn asks_to_add(records: [SentRecord], id: Text) -> Bool {
   }
 }
 
-// The ids of the records that a write would add.
-fn new_ids(catalog: Catalog, name: Name, records: [SentRecord]) -> Set<Text> {
-  claim every id: Text {
-    result.has(id) == (asks_to_add(records, id) and catalog.records.row((name, id)) is none)
-  }
-
-  var ids = Set<Text>()
-  for record in records {
-    can_add = record.fields.is_empty() or record.fields.any((_, sent) => sent is not :null)
-    if can_add and not catalog.records.has((name, record.id)) { ids.add(record.id) }
-  }
-
-  ids
+fn SentRecord.only_empties(self) -> Bool {
+  not @fields.is_empty() and @fields.all((_, sent) => sent is :null)
 }
 
-fn check_may_add(name: Name, record_type: RecordType, added: Set<Text>, from: Region) {
-  claim succeeds
-    == (added.is_empty() or any _, field in record_type.fields { field.read_in.has(from) })
+fn adds_a_record(catalog: Catalog, name: Name, records: [SentRecord]) -> Bool {
+  claim result == any record in records {
+    asks_to_add(records, record.id) and catalog.records.row((name, record.id)) is none
+  }
 
-  if added.is_empty() or record_type.fields.any((_, field) => field.read_in.has(from)) { return }
+  records.any(record => not record.only_empties() and not catalog.records.has((name, record.id)))
+}
+
+fn check_may_add(name: Name, record_type: RecordType, from: Region) {
+  claim succeeds == any _, field in record_type.fields { field.read_in.has(from) }
+
+  if record_type.fields.any((_, field) => field.read_in.has(from)) { return }
   message = "A record can't be added from {from}, which may read none of its fields."
   fail problems.restricted("{name}.{record_type.fields.keys()[0]}", message)
 }
 
-fn check_records_exist(catalog: Catalog, name: Name, records: [SentRecord], added: Set<Text>) {
+fn check_records_exist(catalog: Catalog, name: Name, records: [SentRecord]) {
   claim succeeds == every record in records {
-    added.has(record.id) or catalog.records.row((name, record.id)) is not none
+    asks_to_add(records, record.id) or catalog.records.row((name, record.id)) is not none
+  }
+
+  if not records.any(record => record.only_empties()) { return }
+  var added = Set<Text>()
+  for at, record in records {
+    invariant every id in added { asks_to_add(records, id) }
+    invariant every earlier in records[..at] { earlier.only_empties() or added.has(earlier.id) }
+
+    if not record.only_empties() { added.add(record.id) }
   }
 
   for record in records {
@@ -310,18 +315,20 @@ fn add_ids(
     }
   }
 
-  check_groups_stay(saved, name, record_type, records, from)
-  added = new_ids(catalog, name, records)
-  check_may_add(name, record_type, added, from)
-  check_records_exist(catalog, name, records, added)
-  for id in added {
-    invariant every key: (Text, Text) {
-      is_added = key.0 == name and added.has(key.1) and not _rest.has(key.1)
-      catalog.records.row(key) == if is_added { some(true) } else { (old catalog).records.row(key) }
+  prove every record in records {
+    every field_name, _ in record.fields {
+      record_type.fields.get(field_name) is some(field) and field.read_in.has(from)
     }
-
-    catalog.records.put((name, id), true)
   }
+
+  check_groups_stay(saved, name, record_type, records, from)
+  adds = adds_a_record(catalog, name, records)
+  if adds { check_may_add(name, record_type, from) }
+  check_records_exist(catalog, name, records)
+
+  // Putting an id that's already there takes memory, which a full server may not have.
+  if not adds { return }
+  for record in records { catalog.records.put((name, record.id), true) }
 }
 
 fn not_writable(name: Name, field_name: Name, from: Region) -> error.Error {
