@@ -126,3 +126,20 @@ test "a write that's under way can't add a record once its region has lost the l
     expect american.get("/types/order/records/o1").status() == statuses.1
   })
 }
+
+test "a record stays deleted if one of its fields is emptied at the same time" {
+  set_time_limit(5m)
+  with_server(() => {
+    (clerk, analyst) = set_up()
+    statuses = simulate(
+      only: [],
+      () => tasks.all(
+        () => save(clerk, "b3", no_cost).status(),
+        () => admin().delete("/types/batch/records/b3").status(),
+      ),
+    )
+
+    expect statuses is (200, 204) | (404, 204)
+    expect totals(analyst) == "[[2,30]]"
+  })
+}
