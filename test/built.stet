@@ -98,3 +98,16 @@ pub fn fill(clerk: web.Client, type_name: Str, sizes: [Size], entry_at: fn(Int) 
 
   saved
 }
+
+// Takes the memory that's kept for administrators, by defining types.
+pub fn fill_as_administrator(admin: web.Client) {
+  field = `{"kind": "text", "kept_in": "de", "read_in": ["de"]}`
+  fields = List.filled_by(200, n => "\"{n.zero_pad(64)}\": {field}").join(",")
+  var defined = 0
+  loop {
+    status = status_of(admin, "PUT", "/types/ballast-{defined}", "\{\"fields\": \{{fields}}}")
+    if status == 507 { return }
+    check("defining a type", status, 200)
+    defined += 1
+  }
+}

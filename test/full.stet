@@ -1,10 +1,12 @@
 // Makes room in a built server whose memory is full. A scene can't do this, since it has no limit
 // on memory.
-import exec
 import json { Json }
 import tasks
 import web
-import ./built { admin_token, check, client, hire, put, start, status_of }
+import ./built {
+  admin_token, check, client, entry, fill, fill_as_administrator, hire, put, save, start, status_of,
+  stop,
+}
 
 const note_type = """
   \{"fields": \{
@@ -20,31 +22,11 @@ const count_of_drafts = """
 data Key { id: Text }
 data Keys is Json { keys: List<Key> }
 
-fn save_notes(clerk: web.Client, first: Int, count: Size) -> Int {
-  fields = "\{\"text\":\"{"x".repeat(4_000)}\"}"
-  records = List.filled_by(count, n => "\{\"id\":\"{first + n}\",\"fields\":{fields}}")
-  status_of(clerk, "POST", "/types/note/records", "\{\"records\":[{records.join(",")}]}")
-}
-
-// Saves notes until there's no room for even one.
-fn fill(admin: web.Client, clerk: web.Client) {
-  var saved = 0
-  for count in [400, 40, 40, 1] {
-    while save_notes(clerk, saved, count) == 200 { saved += count }
-    _ = tasks.sleep(500ms)  // The store frees some memory when it has rewritten its log.
-  }
-
-  // That leaves it at the very edge. Some of an administrator's changes get in, and take it past.
-  field = `{"kind": "text", "kept_in": "de", "read_in": ["de"]}`
-  fields = List.filled_by(20, n => "\"{n.zero_pad(64)}\": {field}").join(",")
-  for n in 0..400 {
-    _ = status_of(admin, "PUT", "/types/ballast-{n}", "\{\"fields\": \{{fields}}}")
-  }
-}
+fn note(id: Int) -> Text { entry("{id}", "\"text\":\"{"x".repeat(4_000)}\"") }
 
 fn finds_room(clerk: web.Client) -> Bool {
   for _ in 0..60 {
-    if save_notes(clerk, 0, 1) == 200 { return true }
+    if save(clerk, "note", [note(0)]) == 200 { return true }
     _ = tasks.sleep(500ms)  // Deleted rows stay in memory while the log is being rewritten.
   }
 
@@ -60,7 +42,8 @@ fn main() {
   put(admin, "/types/note", note_type)
   put(admin, "/types/spare", note_type)
   put(analyst, "/reports/drafts", count_of_drafts)
-  fill(admin, clerk)
+  _ = fill(clerk, "note", [400, 40, 40, 1], note)
+  fill_as_administrator(admin)
 
   // Whatever only takes something away has to work.
   emptied = `{"records": [{"id": "0", "fields": {"title": null, "text": null}}]}`
@@ -70,10 +53,10 @@ fn main() {
   check("deleting a type", status_of(admin, "DELETE", "/types/spare"), 204)
   check("deleting a report", status_of(analyst, "DELETE", "/reports/drafts"), 204)
   check("emptying fields", status_of(clerk, "POST", "/types/note/records", emptied), 200)
-  for id in 0..2_000 {
+  for id in 0..5_000 {
     check("deleting a record", status_of(clerk, "DELETE", "/types/note/records/{id}"), 204)
   }
 
   if not finds_room(clerk) { panic("deleting records made no room") }
-  if exec.stop(server, :term, 10s) is not :exited(0) { panic("the server didn't stop cleanly") }
+  stop(server)
 }

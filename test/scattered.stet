@@ -5,7 +5,8 @@ import exec
 import system { Setting }
 import web
 import ./built {
-  admin_token, check, client, define, entry, fill, hire, save, start, status_of, stop,
+  admin_token, check, client, define, entry, fill, fill_as_administrator, hire, save, start,
+  status_of, stop,
 }
 
 // With these, ids of 100 characters and 50,000 nulls take a write to just under 2 MB.
@@ -15,16 +16,6 @@ const longest_name = "n".repeat(64)
 fn each_field(value: Str) -> Text { field_names.map(name => "\"{name}\":{value}").join(",") }
 
 fn id(n: Int) -> Text { n.zero_pad(100) }
-
-// Types and keys take memory too.
-fn fill_as_administrator(admin: web.Client) {
-  field = `{"kind": "text", "kept_in": "de", "read_in": ["de"]}`
-  fields = List.filled_by(200, n => "\"{n.zero_pad(64)}\": {field}").join(",")
-  var defined = 0
-  while status_of(admin, "PUT", "/types/ballast-{defined}", "\{\"fields\": \{{fields}}}") == 200 {
-    defined += 1
-  }
-}
 
 // Deletes one of the `count` records, and empties others that are evenly spaced from `first`.
 fn make_room(clerk: web.Client, count: Int, first: Int) {
