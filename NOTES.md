@@ -10,6 +10,8 @@ None. The owner has settled these:
   reports are known in every region. A secret serial number belongs in a field.
 - **A caller's region is their key's,** wherever they connect from.
 - **What an allowance still lets out is accepted.** README.md lists it.
+- **So is a deleted value's staying in its own folder for a while,** and whatever else REVIEWS.md put to
+  the owner that the rules below don't forbid.
 
 ## Rules that must always hold
 
@@ -30,7 +32,8 @@ None. The owner has settled these:
 9. If a date is hidden from a region, and its allowances name only one period of it, nothing that it's
    told depends on the day within that period.
 10. Every region may use a record's id in a report, and see what a filter compares it with. A refusal
-    never names an id. No allowance covers one, so an id can't pick a record out of an allowed total.
+    never names an id. No allowance covers one, so a use of a type that's filtered, joined or grouped by
+    its id gets no exception. An allowance can still show which record has which value of its `by`.
 11. No record is added by emptying fields, or by a region that may read nothing of its type.
 12. A page never starts over without saying so.
 13. However full the server has let itself get, permitted deleting and emptying work, before and after

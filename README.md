@@ -13,7 +13,8 @@ it, and gives either its rows along with that plan, or the name of the field tha
 It listens on `HOST`:`PORT` (127.0.0.1:8080). Under `DATA` (data), `regions/de` and the like hold the
 values, and `catalog` holds keys, definitions and record ids. Back up each folder in its own region,
 with the server stopped. It won't start on folders that disagree about which values were written. An
-old catalog does bring back old keys and readers, if no value was written since.
+old catalog does bring back old keys and readers, if no value was written since. A deleted value stays
+in its own region's folder for a while, which can be a day.
 
 ## When memory is full
 
@@ -27,6 +28,8 @@ logs at the start is higher, and isn't the one that counts.)
   exist, before and after a restart. The rest of the memory is kept for those.
 - That's room for two of the largest writes at a time. More of them, or a large report beside one, can get
   a 5xx, so send such a write again. Each `idempotency-key` also takes about 200 bytes of it for a day.
+- Large writes are slower near the limit, since they're saved in smaller batches. Memory that's freed in
+  scattered pieces may only count as free after a restart.
 - With a limit of under 96 MB, the data may take a quarter of it, and the largest writes may not fit.
 
 **Data that an earlier version filled needs more memory once.** Start the server with half as much again,
@@ -204,6 +207,10 @@ region of their tally.
 - **The values of a restricted field in `by`.** It's never shown, but counts under filters with `<` and
   `=` find its values. Matching counts can also give away what another region's report compares it
   with. To keep a date's days secret, name only one period of it, and never the date.
+- **Which record has which of those values.** If b1, b2 and b3 have a readable 1, 2 and 4 tons, a sum of 5
+  under `alloy = "X"` picks out b1 and b3. So can a join of the type to itself, on readable fields in `by`
+  that tell its records apart.
+- **Zeros, which count towards `min_group`.** A group with the costs 0, 0 and 77 gives 77.
 
 A `min_group` of 1 gives a lone record's value outright. And though a refusal doesn't say which group is
 small, an analyst can find that out by trying filters.
@@ -291,12 +298,13 @@ Two jobs that several of the proofs rely on are only tested:
   and all of it from then on, with nothing of an earlier write that was abandoned. Settling changes
   nothing that it shows.
 - Proved: a write's values are split among the regions with none left out. It's only committed after
-  every region has reported its part staged, for all of those regions in one change, and never after a
-  later write has begun.
+  each has been reported staged, for all of their regions in one change, and never after a later write
+  has begun.
 - Checked at run time: a folder is in step with the catalog, at the start and whenever it's read or
   staged to.
-- Only tested: that these pieces work together, through crashes, power failures, bad disks and
-  concurrent callers, and that an acknowledged write is never lost.
+- Only tested: that a large write's batches follow on from each other, that these pieces work together,
+  through crashes, power failures, bad disks and concurrent callers, and that an acknowledged write is
+  never lost.
 
 **What a clerk can't erase or regroup (7)**
 - Proved: the step that commits a deletion only succeeds for an administrator, or for a region that may
@@ -335,6 +343,17 @@ Two jobs that several of the proofs rely on are only tested:
   records apart, that shows which of them pass a filter on a hidden field in `by`.
 - Only tested: how `@id` is read and written, which uses of it get 400, and that the reply with a
   definition shows everyone what it's compared with.
+
+**Which records are added (11)**
+- Proved: the step that commits a write adds exactly the ids that have an entry with no fields, or with a
+  value that isn't null. It only succeeds if every entry's record is then there. It adds none for a region
+  that may read no field of the type as it is then.
+- Only tested: that the route takes that step, that the writes which these rules permit are accepted, and
+  which refusal the others get.
+
+**Pages (12) and a full server (13)**
+- Only tested: pages with damaged cursors and deletions in between, and built servers that are filled with
+  values of several sizes, before and after a kill. The memory that's kept free comes from measurements.
 
 Who may call each route, and the limits on sizes, are only tested.
 
