@@ -297,14 +297,13 @@ Two jobs that several of the proofs rely on are only tested:
 - Proved: once a folder has staged its part, it shows none of it until the catalog commits the write,
   and all of it from then on, with nothing of an earlier write that was abandoned. Settling changes
   nothing that it shows.
-- Proved: a write's values are split among the regions with none left out. It's only committed after
-  each has been reported staged, for all of their regions in one change, and never after a later write
-  has begun.
+- Proved: a write's values are split among the regions with none left out, in batches that follow on from
+  each other. It's only committed after every value has been reported staged, for all of their regions in
+  one change, and never after a later write has begun.
 - Checked at run time: a folder is in step with the catalog, at the start and whenever it's read or
   staged to.
-- Only tested: that a large write's batches follow on from each other, that these pieces work together,
-  through crashes, power failures, bad disks and concurrent callers, and that an acknowledged write is
-  never lost.
+- Only tested: that these pieces work together, through crashes, power failures, bad disks and
+  concurrent callers, and that an acknowledged write is never lost.
 
 **What a clerk can't erase or regroup (7)**
 - Proved: the step that commits a deletion only succeeds for an administrator, or for a region that may

@@ -113,12 +113,28 @@ fn stage_all(puts: [Put], write: Int, before: Catalog) -> List<Region> {
       and every put in part.puts { puts.has(put) }
   }
 
+  // What's staged is the values in their order, and no batch takes the place of an earlier one.
+  claim before split(batch, _, _, _, _) {
+    any room.batch_size returned most { batch == puts[split.calls.size * most..].first_items(most) }
+  }
+
+  claim before split(_, among, _, _, continues) {
+    among.all_distinct(region => region) and continues == (split.calls.size > 0)
+  }
+
+  claim before stage_parts(parts) {
+    any split(_, _, _, _, _) returned made { identical(made, parts) }
+  }
+
   var involved = Set<Region>()
   for put in puts { involved.add(put.region) }
 
   size = room.batch_size()
   var done = 0
   while done < puts.size {
+    invariant done == min(split.calls.size * size, puts.size)
+    invariant (done > 0) == (split.calls.size > 0)
+
     batch = puts[done..].first_items(size)
     stage_parts(split(batch, involved.keys(), write, before, continues: done > 0))
     done += batch.size
