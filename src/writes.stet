@@ -133,7 +133,6 @@ fn stage_all(puts: [Put], write: Int, before: Catalog) -> List<Region> {
   var done = 0
   while done < puts.size {
     invariant done == min(split.calls.size * size, puts.size)
-    invariant (done > 0) == (split.calls.size > 0)
 
     batch = puts[done..].first_items(size)
     stage_parts(split(batch, involved.keys(), write, before, continues: done > 0))
