@@ -2,7 +2,11 @@
 
 ## Open questions
 
-None. The owner has settled these:
+- **Should a full server refuse an `idempotency-key` at some point?** Deleting and emptying under one work
+  today, but each key takes memory for a day, and a caller may have 100,000. In 256 MB, two such callers
+  could use up the room that rule 13 relies on, until their keys expire.
+
+The owner has settled these:
 
 - **There are no quotas,** since a key can be revoked. One analyst can hold up everyone's reports, and
   one clerk can fill the memory that all regions share.
