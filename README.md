@@ -16,25 +16,6 @@ with the server stopped. It won't start on folders that disagree about which val
 old catalog does bring back old keys and readers, if no value was written since. A deleted value stays
 in its own region's folder for a while, which can be a day.
 
-## When memory is full
-
-Everything is held in memory, whose limit is `STET_MEMORY`, or else the machine's. The server is *full*
-once its data takes two thirds of that limit less 40 MB, which is 131 MB of 256 MB. (The figure that it
-logs at the start is higher, and isn't the one that counts.)
-
-- A write that adds a record, gives any value but null, or saves a report then gets 507 `memory`.
-- An administrator has another 32nd of the limit, for new keys and new or larger types.
-- Deleting still works, and so do narrowing a type and any write that gives only nulls to records that
-  exist, before and after a restart. The rest of the memory is kept for those.
-- That's room for two of the largest writes at a time. More of them, or a large report beside one, can get
-  a 5xx, so send such a write again. Each `idempotency-key` also takes about 200 bytes of it for a day.
-- Large writes are slower near the limit, since they're saved in smaller batches. Memory that's freed in
-  scattered pieces may only count as free after a restart.
-- With a limit of under 96 MB, the data may take a quarter of it, and the largest writes may not fit.
-
-**Data that an earlier version filled needs more memory once.** Start the server with half as much again,
-delete or empty at least a third of the data, and then go back to the old limit.
-
 ## An example
 
 An administrator issues keys, and defines a type. Costs are kept in Germany, but the US may have
@@ -356,5 +337,45 @@ Two jobs that several of the proofs rely on are only tested:
 
 Who may call each route, and the limits on sizes, are only tested.
 
-One process serves all regions, so values share its memory. How long a report takes, and whether it
-runs out of time or memory, isn't hidden.
+## Accepted limits
+
+### A full server
+
+Everything is held in memory, whose limit is `STET_MEMORY`, or else the machine's. The server is *full*
+once its data takes two thirds of that limit less 40 MB, which is 131 MB of 256 MB. (The figure that it
+logs at the start is higher, and isn't the one that counts.)
+
+- A write that adds a record, gives any value but null, or saves a report then gets 507 `memory`.
+- An administrator has another 32nd of the limit, for new keys and new or larger types.
+- Deleting still works, and so do narrowing a type and any write that gives only nulls to records that
+  exist, before and after a restart. The rest of the memory is kept for those.
+- That's room for two of the largest writes at a time. More of them, or a large report beside one, can get
+  a 5xx, so send such a write again. Each `idempotency-key` also takes about 200 bytes of it for a day,
+  so very many keys can use that room up.
+- Repeating a write of values under its `idempotency-key` gets 507 rather than 409.
+- A report over a large type can get 503.
+- Large writes are slower near the limit, since they're saved in smaller batches. Memory that's freed in
+  scattered pieces may only count as free after a restart.
+- With a limit of under 96 MB, the data may take a quarter of it, and the largest writes may not fit.
+
+**Data that an earlier version filled needs more memory once.** Start the server with half as much again,
+delete or empty at least a third of the data, and then go back to the old limit.
+
+### Other limits
+
+- One process serves all regions, so values share its memory. How long a report takes, and whether it
+  runs out of time or memory, isn't hidden.
+- Ids, the number of records, and the names of types, fields and reports are known in every region. A
+  secret serial number belongs in a field.
+- A caller's region is their key's, wherever they connect from.
+- There are no quotas, since a key can be revoked. One analyst can hold up everyone's reports, and one
+  clerk can fill the memory.
+- A deleted value stays in its own region's folder for a while, which can be a day.
+- Restoring an old catalog brings back its keys, readers and list of records, if no value was written since.
+- A region that was dropped can only be added back with its old folder.
+- A different write under an `idempotency-key` that's already been used gets 409, and isn't saved.
+- A report with few rows can still be too large. It gets 422 if it joins over a million records by id,
+  or if an early join makes over a million pairs, so the order of its joins can matter.
+- A report can run out of memory (507). Listing a million records with ten columns does, and so does
+  the `min` or `max` of 9 million different numbers or 300,000 of the longest texts.
+- If no one region could work out a total, opening up the field that the refusal names may not help.
