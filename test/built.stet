@@ -49,10 +49,14 @@ pub fn put(caller: web.Client, path: Url, body: Str) {
   })
 }
 
-pub fn status_of(caller: web.Client, method: Str, path: Url, body: Str = "") -> Int {
+pub fn send(caller: web.Client, method: Str, path: Url, body: Str) -> web.Response {
   request = web.Request { method, body: :bytes("application/json", copy body.bytes) }
   :response(response) = caller.send(path, request) else panic("the server didn't answer")
-  response.status
+  response
+}
+
+pub fn status_of(caller: web.Client, method: Str, path: Url, body: Str = "") -> Int {
+  send(caller, method, path, body).status
 }
 
 pub fn check(what: Str, status: Int, expected: Int) {

@@ -1,7 +1,7 @@
 // Which writes add a record, and who may send them.
 import tasks
-import server/scenarios { Reply, TestClient }
-import ./company { admin, hire, save, with_server }
+import server/scenarios { TestClient }
+import ./company { admin, hire, save, save_all, with_server }
 
 with scenarios
 
@@ -31,11 +31,6 @@ fn set_up() -> (TestClient, TestClient) {
 }
 
 fn totals(analyst: TestClient) -> Text { analyst.get("/reports/totals/results").json_at("rows") }
-
-fn save_all(clerk: TestClient, entries: [(Str, Str)]) -> Reply {
-  records = entries.map(((id, fields)) => "\{\"id\":\"{id}\",\"fields\":{fields}}")
-  clerk.post("/types/batch/records", "\{\"records\":[{records.join(",")}]}")
-}
 
 test "emptying a field of a deleted record doesn't bring it back" {
   with_server(() => {

@@ -45,9 +45,31 @@ pub fn define_batch() {
   expect admin().put("/types/batch", batch_type).status() == 200
 }
 
+// Sends one write. Each entry is a record's id, and its fields as a JSON object.
+pub fn save_all(clerk: TestClient, entries: [(Text, Text)], type_name: Str = "batch") -> Reply {
+  records = entries.map(((id, fields)) => "\{\"id\":\"{id}\",\"fields\":{fields}}")
+  clerk.post("/types/{type_name}/records", "\{\"records\":[{records.join(",")}]}")
+}
+
 pub fn save(clerk: TestClient, id: Str, fields: Str, type_name: Str = "batch") -> Reply {
-  clerk.post(
-    "/types/{type_name}/records",
-    "\{\"records\":[\{\"id\":\"{id}\",\"fields\":{fields}}]}",
-  )
+  save_all(clerk, [(id, fields)], type_name)
+}
+
+// Defines a type whose fields are all of one kind, and are kept and read only in Germany.
+pub fn define_in_germany(type_name: Str, kind: Str, field_names: [Text]) -> Reply {
+  field = "\{\"kind\":\"{kind}\",\"kept_in\":\"de\",\"read_in\":[\"de\"]}"
+  fields = field_names.map(name => "\"{name}\":{field}")
+  admin().put("/types/{type_name}", "\{\"fields\":\{{fields.join(",")}}}")
+}
+
+// Defines a smaller type of batch, which has no allowance, and saves b1.
+pub fn set_up_one_batch() {
+  definition = """
+    \{"fields": \{
+      "plant": \{"kind": "text",   "kept_in": "us", "read_in": ["de", "fr", "us"]},
+      "cost":  \{"kind": "number", "kept_in": "de", "read_in": ["de"]},
+      "made":  \{"kind": "date",   "kept_in": "de", "read_in": ["de"]}}}
+    """
+  expect admin().put("/types/batch", definition).status() == 200
+  expect save(hire("de", "clerk"), "b1", `{"plant":"Ulm","cost":10}`).status() == 200
 }

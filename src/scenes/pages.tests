@@ -1,6 +1,8 @@
-// What a page's `from` may be.
+// Listing a type's records, a page at a time.
 import server/scenarios { Reply, TestClient, kill, start }
-import ./company { admin, define_batch, hire, plant_type, save, with_server }
+import ./company {
+  admin, define_batch, define_in_germany, hire, plant_type, save, save_all, with_server,
+}
 
 with scenarios
 
@@ -55,5 +57,22 @@ test "a `next` works for another caller, after its record is deleted and the ser
 
     last = page_from(hire("us", "clerk"), next)
     expect last.int_at("records.size") == 1 and last.text_at("records.0.id") == "b3"
+  })
+}
+
+test "a page's `limit` is 1 to 1,000, and 100 if it's left out" {
+  set_time_limit(120s)
+  with_server(() => {
+    expect define_in_germany("t", "number", ["a", "b", "c", "d", "e", "f"]).status() == 200
+    clerk = hire("de", "clerk")
+    entries = List.filled_by(10_000, n => ("{n}", copy `{"a":1,"b":2,"c":3,"d":4,"e":5}`))
+    expect save_all(clerk, entries, "t").status() == 200
+
+    expect clerk.get("/types/t/records").int_at("records.size") == 100
+    expect clerk.get("/types/t/records?limit=1000").int_at("records.size") == 1_000
+    for limit in [0, 1_001] {
+      refusal = clerk.get("/types/t/records?limit={limit}")
+      expect refusal.status() == 400 and refusal.text_at("field") == "limit"
+    }
   })
 }

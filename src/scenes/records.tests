@@ -1,6 +1,8 @@
 import tasks
 import server/scenarios { anonymous }
-import ./company { admin, define_batch, hire, plant_type, save, with_server }
+import ./company {
+  admin, define_batch, define_in_germany, hire, plant_type, save, save_all, with_server,
+}
 
 with scenarios
 
@@ -119,6 +121,23 @@ test "a write of too many records is refused" {
     records = List.filled_by(10_001, n => "\{\"id\":\"{n}\",\"fields\":\{}}").join(",")
     refusal = hire("de", "clerk").post("/types/batch/records", "\{\"records\":[{records}]}")
     expect refusal.status() == 413 and refusal.text_at("error") == "too_large"
+  })
+}
+
+test "a write has up to 50,000 values" {
+  set_time_limit(120s)
+  with_server(() => {
+    expect define_in_germany("t", "number", ["a", "b", "c", "d", "e", "f"]).status() == 200
+    clerk = hire("de", "clerk")
+    largest = List.filled_by(10_000, n => ("{n}", copy `{"a":1,"b":2,"c":3,"d":4,"e":5}`))
+    var one_more = copy largest
+    one_more[0].1 = `{"a":1,"b":2,"c":3,"d":4,"e":5,"f":6}`
+
+    refusal = save_all(clerk, one_more, "t")
+    expect refusal.status() == 413 and refusal.text_at("error") == "too_large"
+    expect clerk.get("/types/t/records/0").status() == 404
+    reply = save_all(clerk, largest, "t")
+    expect reply.status() == 200 and reply.body == `{"saved":10000}`
   })
 }
 

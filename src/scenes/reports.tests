@@ -1,5 +1,5 @@
 import server/scenarios { count_files_containing, kill, start, wait }
-import ./company { admin, define_batch, hire, with_server }
+import ./company { admin, define_batch, define_in_germany, hire, set_up_one_batch, with_server }
 
 with scenarios
 
@@ -100,5 +100,40 @@ test "a type can't be deleted while a report uses it" {
     expect refusal.status() == 409 and not refusal.contains("x-partly-done")
     expect analyst.delete("/reports/x").status() == 204
     expect admin().delete("/types/batch").status() == 204
+  })
+}
+
+test "nor can a type that a report only joins" {
+  with_server(() => {
+    set_up_one_batch()
+    expect define_in_germany("plant", "text", ["name"]).status() == 200
+    analyst = hire("de", "analyst")
+    joined = """
+      \{"from": "batch", "join": [\{"type": "plant", "as": "p", "on": \{"name": "batch.plant"}}],
+       "columns": [\{"total": "count"}]}
+      """
+    expect analyst.put("/reports/x", joined).status() == 204
+    refusal = admin().delete("/types/plant")
+    expect refusal.status() == 409 and refusal.text_at("error") == "in_use"
+
+    expect analyst.put("/reports/x", `{"from":"batch","columns":[{"total":"count"}]}`).status()
+      == 204
+    expect admin().delete("/types/plant").status() == 204
+  })
+}
+
+test "a repeat under an idempotency key doesn't bring a replaced report back" {
+  with_server(() => {
+    set_up_one_batch()
+    analyst = hire("de", "analyst")
+    with_key = analyst.with_header("idempotency-key", "k")
+    first = `{"from":"batch","columns":[{"total":"count"}]}`
+    second = `{"from":"batch","columns":[{"total":"sum","field":"batch.cost"}]}`
+    expect with_key.put("/reports/q", first).status() == 204
+    expect analyst.put("/reports/q", second).status() == 204
+
+    repeat = with_key.put("/reports/q", first)
+    expect repeat.status() == 409 and repeat.text_at("error") == "already_done"
+    expect analyst.get("/reports/q/results").json_at("rows") == "[[10]]"
   })
 }

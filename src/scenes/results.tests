@@ -1,5 +1,7 @@
 import server/scenarios { Reply, TestClient }
-import ./company { admin, batch_type, define_batch, hire, plant_type, save, with_server }
+import ./company {
+  admin, batch_type, define_batch, hire, plant_type, save, set_up_one_batch, with_server,
+}
 
 with scenarios
 
@@ -65,6 +67,29 @@ test "one report gives rows at home, and names the field in its way abroad" {
     expect refusal.text_at("message")
       == "batch.alloy may only be read in de. The report's rows are filtered by it."
     expect hire("us", "analyst").get("/reports/r/plan").body == refusal.body
+  })
+}
+
+test "a refusal says what the report does with the field" {
+  (column, message) = each(
+    (
+      `{"field":"batch.cost"}`,
+      "batch.cost may only be read in de. The report shows it, groups by it or joins on it.",
+    ),
+    (
+      `{"total":"max","field":"batch.cost"}`,
+      "batch.cost may only be read in de. The report takes its least or greatest.",
+    ),
+    (
+      `{"field":"batch.made:month"}`,
+      "batch.made may only be read in de. The report lists its periods, with no totals.",
+    ),
+  )
+  with_server(() => {
+    set_up_one_batch()
+    refusal = run_in("us", "\{\"from\":\"batch\",\"columns\":[{column}]}")
+    expect refusal.status() == 403 and refusal.text_at("error") == "restricted"
+    expect refusal.text_at("message") == message
   })
 }
 

@@ -1,5 +1,5 @@
 import server/scenarios { Reply, anonymous }
-import ./company { admin, batch_type, define_batch, hire, with_server }
+import ./company { admin, batch_type, define_batch, define_in_germany, hire, with_server }
 
 with scenarios
 
@@ -75,5 +75,14 @@ test "an allowance's min_group is a whole number from 1 to a million, and 3 if i
       expect define_with_min_group("{size}").status() == 200
       expect admin().get("/types/batch").int_at("totals.0.min_group") == size
     }
+  })
+}
+
+test "a type has up to 200 fields" {
+  with_server(() => {
+    field_names = List.filled_by(201, n => "f{n}")
+    refusal = define_in_germany("t", "text", field_names)
+    expect refusal.status() == 400 and refusal.text_at("field") == "fields"
+    expect define_in_germany("t", "text", field_names[..200]).status() == 200
   })
 }
