@@ -9,7 +9,7 @@ limits src/main.stet
   // A saved value is only read for a caller who may see it, or by a scan of a permitted plan.
   only src/snapshot may use src/shard.Shard.get
   only src/snapshot, src/tallying may use src/snapshot.Folder.get
-  only src/views, src/record_routes may use src/snapshot.Snapshot.read_for
+  only src/views, src/saving may use src/snapshot.Snapshot.read_for
   only src/results, src/tallying may use src/tallying.groups_of
   only src/results may use src/tallying.verdict_of
   only src/result_routes may use src/planner.plan, src/results.run
