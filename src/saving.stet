@@ -21,11 +21,8 @@ pub fn prepare(saved: Snapshot, name: Name, records: [SentRecord], from: Region)
 
   record_type = error.found(saved.catalog.types.get(name))
   puts = puts_for(name, record_type, records, from)
-  check_groups_stay(saved, name, record_type, records, from)
-  adds = adds_a_record(saved.catalog, name, records)
-  if adds { check_may_add(name, record_type, from) }
-  check_records_exist(saved.catalog, name, records)
-  Prepared { puts, adds_to_catalog: adds }
+  effect = check_rules(saved.catalog, saved, name, record_type, records, from)
+  Prepared { puts, adds_to_catalog: effect is :adds_records }
 }
 
 // The catalog's part of a write. A type's readers and allowances can change while the values are
@@ -72,6 +69,42 @@ pub fn finish(
   }
 
   record_type = catalog.types.get(name) else panic("a type isn't deleted during another write")
+  effect = check_rules(catalog, saved, name, record_type, records, from)
+
+  // Putting an id that's already there takes memory, which a full server may not have.
+  if effect is :only_changes_records { return }
+  for record in records { catalog.records.put((name, record.id), true) }
+}
+
+type Effect = adds_records | only_changes_records
+
+// Refuses a write that breaks a rule, or else says what it does. Both halves call this, so a new
+// rule goes here. `catalog` and `record_type` are as they are now, and `saved` is from when the
+// write began.
+fn check_rules(
+  catalog: Catalog,
+  saved: Snapshot,
+  name: Name,
+  record_type: RecordType,
+  records: [SentRecord],
+  from: Region,
+) -> Effect {
+  check_may_write(name, record_type, records, from)
+  check_groups_stay(saved, name, record_type, records, from)
+  adds = adds_a_record(catalog, name, records)
+  if adds { check_may_add(name, record_type, from) }
+  check_records_exist(catalog, name, records)
+  if adds { :adds_records } else { :only_changes_records }
+}
+
+// Call this once `puts_for` has found that the type has every field that was sent.
+fn check_may_write(name: Name, record_type: RecordType, records: [SentRecord], from: Region) {
+  claim succeeds == every record in records {
+    every field_name, _ in record.fields {
+      record_type.fields.get(field_name) is some(field) and field.read_in.has(from)
+    }
+  }
+
   for record in records {
     for field_name, _ in record.fields {
       if not record_type.fields[field_name].read_in.has(from) {
@@ -79,21 +112,6 @@ pub fn finish(
       }
     }
   }
-
-  prove every record in records {
-    every field_name, _ in record.fields {
-      record_type.fields.get(field_name) is some(field) and field.read_in.has(from)
-    }
-  }
-
-  check_groups_stay(saved, name, record_type, records, from)
-  adds = adds_a_record(catalog, name, records)
-  if adds { check_may_add(name, record_type, from) }
-  check_records_exist(catalog, name, records)
-
-  // Putting an id that's already there takes memory, which a full server may not have.
-  if not adds { return }
-  for record in records { catalog.records.put((name, record.id), true) }
 }
 
 spec fn is_put_for(
@@ -152,18 +170,24 @@ fn puts_for(name: Name, record_type: RecordType, records: [SentRecord], from: Re
   var puts = List<Put>()
   for index, record in records {
     for field_name, sent in record.fields {
-      path = "records[{index}].fields.{field_name}"
       field = record_type.fields.get(field_name)
-        else fail problems.invalid(path, "There is no such field.")
+        else fail invalid_value(index, field_name, "There is no such field.")
       if not field.read_in.has(from) { fail not_writable(name, field_name, from) }
 
-      value = values.from_json(field.kind, sent)
-        else fail problems.invalid(path, "It must be {values.expected(field.kind)}, or null.")
+      value = values.from_json(field.kind, sent) else fail invalid_value(
+        index,
+        field_name,
+        "It must be {values.expected(field.kind)}, or null.",
+      )
       puts.push(cells.put(field, cells.in_record(name, field_name, record.id), value))
     }
   }
 
   puts
+}
+
+fn invalid_value(index: Size, field_name: Name, message: Str) -> error.Error {
+  problems.invalid("records[{index}].fields.{field_name}", message)
 }
 
 fn not_writable(name: Name, field_name: Name, from: Region) -> error.Error {
