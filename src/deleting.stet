@@ -1,4 +1,4 @@
-// The rules on deleting a record. `prepare` and `finish` are its two halves, for `writes.save`.
+// The rules on deleting a record. `prepare` and `finish` are its two halves, for `writes.delete`.
 import error
 import ./access { Authority }
 import ./catalog { Catalog }
@@ -7,13 +7,12 @@ import ./names { Name, RecordId, Region }
 import ./periods { Facet }
 import ./problems
 import ./schema { RecordType }
-import ./writes { Prepared }
 
-pub fn prepare(catalog: Catalog, name: Name, id: RecordId, authority: Authority) -> Prepared {
+pub fn prepare(catalog: Catalog, name: Name, id: RecordId, authority: Authority) -> List<Put> {
   record_type = error.found(catalog.types.get(name))
   check_may_delete(name, record_type, authority)
   _ = error.found(catalog.records.get((name, id)))
-  Prepared { puts: clear_record(name, record_type, id), adds_to_catalog: false }
+  clear_record(name, record_type, id)
 }
 
 // The catalog's part of a deletion. The type can change while it's staged, so it's checked again.

@@ -4,7 +4,6 @@ import json { Json }
 import server/http { Request, Response }
 import server/verbs { Verbs }
 import ./access { Clerk, ClerkOrAdmin, Employee }
-import ./catalog { database }
 import ./deleting
 import ./names { Name, RecordId }
 import ./problems
@@ -53,12 +52,7 @@ fn save(clerk: Clerk, request: Request, name: Name, sent: SentRecords) -> Respon
       saving.finish(edit catalog, saved, name, records, clerk.region)
       http.json_of(200, Saved { saved: records.size })
     },
-  ) catch failure {
-    if failure.status != 404 { fail failure }
-
-    // A repeat gets 409 even if its record has since been deleted, and only the store can tell one.
-    database.write(request, clerk.caller, (_, _) => fail failure)
-  }
+  )
 }
 
 fn delete(by: ClerkOrAdmin, request: Request, name: Name, id: RecordId) -> Response {
@@ -66,14 +60,11 @@ fn delete(by: ClerkOrAdmin, request: Request, name: Name, id: RecordId) -> Respo
     type_name == name and authority == by.authority
   }
 
-  writes.save(
+  writes.delete(
     request,
     by.caller,
-    saved => deleting.prepare(saved.catalog, name, id, by.authority),
-    (catalog, _) => {
-      deleting.finish(edit catalog, name, id, by.authority)
-      http.empty(204)
-    },
+    catalog => deleting.prepare(catalog, name, id, by.authority),
+    catalog => deleting.finish(edit catalog, name, id, by.authority),
   )
 }
 

@@ -83,17 +83,14 @@ fn condition_for(sent: SentFilter) -> Condition {
 }
 
 fn delete(by: AnalystOrAdmin, request: Request, name: Name) -> Response {
-  writes.save(
+  writes.delete(
     request,
     by.caller,
-    saved => {
-      _ = error.found(saved.catalog.reports.get(name))
-      Prepared { puts: clear_constants(saved.catalog, name, by.authority), adds_to_catalog: false }
+    catalog => {
+      _ = error.found(catalog.reports.get(name))
+      clear_constants(catalog, name, by.authority)
     },
-    (catalog, _) => {
-      catalog.reports.remove(name)
-      http.empty(204)
-    },
+    catalog => catalog.reports.remove(name),
   )
 }
 

@@ -4,13 +4,13 @@ import json { Json }
 import server/http { Request, Response, SignedIn }
 import server/verbs { Verbs }
 import ./access { Admin }
-import ./catalog { database }
+import ./catalog { Catalog, database }
 import ./deployment
 import ./names { Name }
 import ./problems
 import ./room
 import ./schema { RecordType }
-import ./writes { Prepared }
+import ./writes
 
 pub fn add_routes(edit router: http.Router<Text>) {
   // allow(mass-assignment): an administrator chooses all of a type's definition.
@@ -45,29 +45,27 @@ fn define(admin: Admin, request: Request, name: Name, record_type: RecordType) -
 // This takes its turn among the writes. Otherwise one that had staged its values could be committed
 // after the type was gone, or had been defined again with its fields in other regions.
 fn delete(admin: Admin, request: Request, name: Name) -> Response {
-  writes.save(
+  writes.delete(
     request,
     admin,
-    saved => {
-      _ = error.found(saved.catalog.types.get(name))
-      if saved.catalog.records.count_under(name) > 0 {
-        fail problems.in_use("The type still has records.")
-      }
-
-      // Filters on ids can make reports large, so they aren't all copied at once.
-      for row in saved.catalog.reports.all() {
-        if row.read(report => report.uses_type(name)) {
-          fail problems.in_use("A report still uses the type.")
-        }
-      }
-
-      Prepared { puts: [], adds_to_catalog: false }
+    catalog => {
+      _ = error.found(catalog.types.get(name))
+      check_unused(catalog, name)
+      []
     },
-    (catalog, _) => {
-      catalog.types.remove(name)
-      http.empty(204)
-    },
+    catalog => catalog.types.remove(name),
   )
+}
+
+fn check_unused(catalog: Catalog, name: Name) {
+  if catalog.records.count_under(name) > 0 { fail problems.in_use("The type still has records.") }
+
+  // Filters on ids can make reports large, so they aren't all copied at once.
+  for row in catalog.reports.all() {
+    if row.read(report => report.uses_type(name)) {
+      fail problems.in_use("A report still uses the type.")
+    }
+  }
 }
 
 data TypeList is Json { types: List<Text> }

@@ -24,12 +24,64 @@ fn Prepared.adds_data(self) -> Bool {
   @adds_to_catalog or @puts.any(put => put.value is not :missing)
 }
 
+// Saves a write that adds or changes something. A repeat under an idempotency key is answered by
+// the store, even if what the write changed has since been deleted.
+//
 // `prepare` returns the values to save. Refuse the request there, while nothing has been saved.
+// It's run twice on the same snapshot: once to admit the write, and once for the values to stage.
+//
 // `finish` makes the write's own change to the catalog, in the change that commits it, and returns
 // the response. Both are given what was saved when the write began. Records and values stay that
 // way between the two, but keys, readers and allowances can change, so `finish` has to check any
 // rights that `prepare` relied on. The store checks the caller's key.
 pub fn save(
+  request: Request,
+  caller: any saved_state.Author,
+  prepare: pure fn(Snapshot) -> Prepared fails error.Error,
+  finish: pure fn(edit Catalog, Snapshot) -> Response fails error.Error,
+) -> Response {
+  claim if succeeds {
+    any saved_state.Database.write(_, _, _, _) returned response { identical(response, result) }
+  }
+
+  carry_out(request, caller, prepare, finish) catch failure {
+    if failure.status == 404 {
+      refuse_unless_repeat(request, caller, failure)
+    } else {
+      fail failure
+    }
+  }
+}
+
+// Only the store can tell a repeat, and it answers one without running the change.
+fn refuse_unless_repeat(
+  request: Request,
+  caller: any saved_state.Author,
+  refusal: error.Error,
+) -> Response {
+  database.write(request, caller, (_, _) => fail refusal)
+}
+
+// Deletes something, and answers 204. `prepare` returns the cells to empty, and otherwise it and
+// `finish` are as for `save`. A repeat gets `prepare`'s 404, since the thing is gone.
+pub fn delete(
+  request: Request,
+  caller: any saved_state.Author,
+  prepare: pure fn(Catalog) -> List<Put> fails error.Error,
+  finish: pure fn(edit Catalog) fails error.Error,
+) -> Response {
+  carry_out(
+    request,
+    caller,
+    saved => Prepared { puts: prepare(saved.catalog), adds_to_catalog: false },
+    (state, _) => {
+      finish(edit state)
+      http.empty(204)
+    },
+  )
+}
+
+fn carry_out(
   request: Request,
   caller: any saved_state.Author,
   prepare: pure fn(Snapshot) -> Prepared fails error.Error,
