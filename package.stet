@@ -16,7 +16,7 @@ limits src/main.stet
 
   // A region's folder is only changed as part of a write.
   only src/writes may use src/regions.send, src/catalog.Catalog.commit_write
-  only src/regions may use src/shard.Shard.stage, src/shard.Shard.settle, src/shard.Shard.settle_some
+  only src/regions may use src/shard.Shard.stage, src/shard.Shard.settle
   only src/main, src/regions, test/run may use files
 
   // No change is let off the catalog's proved rules.

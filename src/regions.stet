@@ -165,7 +165,7 @@ fn settle_all_but_a_batch(region: Region, committed: Int) {
   while shard.database.state().unsettled(committed) > size {
     shard.database.change(rules.no_caller(), (state, tx) => {
       tx.allow_when_full()
-      state.settle_some(committed, size)
+      state.settle(committed, most: size)
     })
 
     Desks.publish(region, shard.database.state())  // This frees the rows that were copied.

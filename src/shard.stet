@@ -118,8 +118,9 @@ pub fn Shard.stage(edit self, part: Part) {
   @staged_write = part.write
 }
 
-// Moves the staged cells in among the others, if they're those of the committed write.
-pub fn Shard.settle(edit self, committed: Int) {
+// Moves up to `most` of the staged cells in among the others, if they're those of the committed
+// write.
+pub fn Shard.settle(edit self, committed: Int, most: Int = Int.max_value()) {
   // No reader can tell whether it has happened.
   claim every address: Address {
     @cell(committed, address) == (old self).cell(committed, address)
@@ -131,44 +132,26 @@ pub fn Shard.settle(edit self, committed: Int) {
 
   // An order that comes late, or after a write that wasn't committed, changes nothing.
   claim if committed != old @staged_write { identical(self, old self) }
-  claim if committed == old @staged_write {
-    @settled_write == committed and every address: Address { @staged.row(address) is none }
+
+  // Otherwise a catalog from before this write no longer fits, since it would find some of the
+  // cells.
+  claim if committed == old @staged_write { @settled_write == committed }
+  claim if committed == old @staged_write and most >= (old self).unsettled(committed) {
+    every address: Address { @staged.row(address) is none }
   }
 
   if committed != @staged_write { return }
-  for (address, value) in @staged.all().to_list() {
+  moves_all = most >= @staged.size()
+  for (address, value) in @staged.all().limit(most).to_list() {
     if value is :missing { @settled.remove(address) } else { @settled.put(address, value) }
+    if not moves_all { @staged.remove(address) }
   }
 
-  @staged.clear()
+  if moves_all { @staged.clear() }  // This saves looking up each cell.
   @settled_write = committed
 }
 
-// How many cells `settle` would move.
+// How many cells are left for `settle` to move.
 pub fn Shard.unsettled(self, committed: Int) -> Size {
   if committed == @staged_write { @staged.size() } else { 0 }
-}
-
-// Like `settle`, but it only moves `count` of the cells.
-pub fn Shard.settle_some(edit self, committed: Int, count: Int) {
-  claim every address: Address {
-    @cell(committed, address) == (old self).cell(committed, address)
-  }
-
-  claim every region: Region {
-    @is_in_step(region, committed) == (old self).is_in_step(region, committed)
-  }
-
-  claim if committed != old @staged_write { identical(self, old self) }
-
-  // A catalog from before this write no longer fits, since it would find some of the cells.
-  claim if committed == old @staged_write { @settled_write == committed }
-
-  if committed != @staged_write { return }
-  for (address, value) in @staged.all().limit(count).to_list() {
-    if value is :missing { @settled.remove(address) } else { @settled.put(address, value) }
-    @staged.remove(address)
-  }
-
-  @settled_write = committed
 }

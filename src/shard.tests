@@ -36,7 +36,7 @@ test "a folder shows exactly the committed writes, wherever each one stopped" (
       }
     }
 
-    if write.ending is :abandoned | :partly_settled { shard.settle_some(committed, 1) }
+    if write.ending is :abandoned | :partly_settled { shard.settle(committed, most: 1) }
     if write.ending is :abandoned | :settled { shard.settle(committed) }
     expect shard.is_in_step("de", committed)
     for id in Id.all {
