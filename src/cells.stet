@@ -30,6 +30,9 @@ pub fn put(field: Field, take address: Address, take value: Value) -> Put {
   Put { region: field.kept_in, address, value }
 }
 
+// Returns false if they only empty cells.
+pub fn adds_values(puts: [Put]) -> Bool { puts.any(each => each.value is not :missing) }
+
 // No two cells share an address, so no value can be read back as another field's or a filter's.
 pub proof fn addresses_differ(a: (Name, Name, Text), b: (Name, Name, Text), i: Size, j: Size) {
   claim (in_record(a.0, a.1, a.2) == in_record(b.0, b.1, b.2)) == (a == b)

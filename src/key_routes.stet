@@ -8,7 +8,6 @@ import server/verbs { Verbs }
 import ./access { Admin }
 import ./catalog { database, Key, Role }
 import ./deployment
-import ./problems
 import ./room
 
 pub fn add_routes(edit router: http.Router<Text>) {
@@ -29,9 +28,9 @@ fn issue(admin: Admin, request: Request, key: Key) -> Response {
   deployment.check_region("region", key.region)
   token = auth.new_token()
   id = codec.hex(token.hash)
-  has_room = room.is_left_for_administrators()
+  room_left = room.for_administrators()
   database.write(request, admin, (catalog, _) => {
-    if not has_room { fail problems.no_room() }
+    room_left.check()
     catalog.keys.insert(id, key)
     http.json_of(201, view(id, key)).with_token("token", token)
   })

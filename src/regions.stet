@@ -9,6 +9,7 @@ import server/mailbox { Ticket }
 import server/rules
 import server/saved_state { OpenStore }
 import ./catalog
+import ./cells
 import ./names { Region }
 import ./room
 import ./shard { Part, Shard }
@@ -27,11 +28,6 @@ fn Order.committed(self) -> Int {
     :stage(part) => part.committed
     :settle(_, committed) => committed
   }
-}
-
-// Settling only moves values, and a part that only empties cells is how a deletion begins.
-fn Order.adds_values(self) -> Bool {
-  self is :stage(part) and part.puts.any(put => put.value is not :missing)
 }
 
 pub shared port Orders = mailbox.Mailbox<Order, error.Error?>
@@ -145,11 +141,16 @@ fn carry_out_orders(region: Region) {
 fn carry_out(order: Order) -> error.Error? {
   settle_all_but_a_batch(order.region(), order.committed()) catch failure { return failure }
   shard.database.change(rules.no_caller(), (state, tx) => {
-    // A full store lets removals through, but a staged one looks to it like new rows.
-    if not order.adds_values() { tx.allow_when_full() }
     match order {
-      :stage(part) => state.stage(part)
-      :settle(_, committed) => state.settle(committed)
+      :stage(part) => {
+        // A full store lets removals through, but a staged one looks to it like new rows.
+        if not cells.adds_values(part.puts) { tx.allow_when_full() }
+        state.stage(part)
+      }
+      :settle(_, committed) => {
+        tx.allow_when_full()  // Settling only moves values.
+        state.settle(committed)
+      }
     }
   }) catch failure {
     return failure

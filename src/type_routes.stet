@@ -23,7 +23,7 @@ pub fn add_routes(edit router: http.Router<Text>) {
 fn define(admin: Admin, request: Request, name: Name, record_type: RecordType) -> Response {
   record_type.validate()
   for region in record_type.regions() { deployment.check_region("read_in", region) }
-  has_room = room.is_left_for_administrators()
+  room_left = room.for_administrators()
   database.write(request, admin, (catalog, _) => {
     if catalog.types.get(name) is some(earlier)
         and record_type.stranded_field(earlier) is some(field) {
@@ -35,7 +35,7 @@ fn define(admin: Admin, request: Request, name: Name, record_type: RecordType) -
 
     // A restriction can be tightened however full the server is.
     grows = record_type.part_count() > (catalog.types.get(name)?.part_count() else 0)
-    if grows and not has_room { fail problems.no_room() }
+    if grows { room_left.check() }
 
     catalog.types.put(name, record_type)
     http.json_of(200, record_type)

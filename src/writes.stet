@@ -8,7 +8,6 @@ import server/saved_state
 import ./catalog { Catalog, database }
 import ./cells { Put }
 import ./names { Region }
-import ./problems
 import ./regions
 import ./room
 import ./shard { Part }
@@ -20,9 +19,7 @@ pub shared port Turns = semaphore.Semaphore
 // A write's values, and whether its change to the catalog could take more memory.
 pub data Prepared { puts: List<Put>, adds_to_catalog: Bool }
 
-fn Prepared.adds_data(self) -> Bool {
-  @adds_to_catalog or @puts.any(put => put.value is not :missing)
-}
+fn Prepared.adds_data(self) -> Bool { @adds_to_catalog or cells.adds_values(@puts) }
 
 // Saves a write that adds or changes something. A repeat under an idempotency key is answered by
 // the store, even if what the write changed has since been deleted.
@@ -88,8 +85,8 @@ fn carry_out(
   finish: pure fn(edit Catalog, Snapshot) -> Response fails error.Error,
 ) -> Response {
   // A write is only committed once all of its values are staged, and then for their regions.
-  claim before Catalog.commit_write(_, write, involved) {
-    any stage_all(_, number, _) returned staged_in { number == write and involved == staged_in }
+  claim before Catalog.commit_write(_, committed, involved) {
+    any stage_all(_, number, _) returned staged_in { number == committed and involved == staged_in }
   }
 
   // Only the change that commits a write can answer for it.
@@ -98,7 +95,11 @@ fn carry_out(
   }
 
   semaphore.with_permit(Turns, () => {
-    (response, involved) = stage_and_commit(request, caller, prepare, finish)
+    write = begin(caller, prepare)
+
+    // The values are made again, since returning them from `begin`'s change would keep two copies.
+    involved = stage_all(prepare(write.before).puts, write.number, write.before.catalog)
+    response = commit(write, involved, request, caller, finish)
     _ = tasks.map(involved, region => settle(region))
     response
   }) catch tasks.CancelReason(_) {
@@ -106,38 +107,44 @@ fn carry_out(
   }
 }
 
-// Its snapshot has to be gone before the folders settle, or every row that they change would be in
-// memory twice.
-fn stage_and_commit(
-  request: Request,
+// A write that has begun. It's unique so that `commit` drops the only copy of its snapshot. If that
+// outlasted the folders' settling, every row that they change would be in memory twice.
+unique type Write { number: Int, before: Snapshot, adds_data: Bool }
+
+// Admits a write and gives it a number, or else refuses it with nothing saved.
+fn begin(
   caller: any saved_state.Author,
   prepare: pure fn(Snapshot) -> Prepared fails error.Error,
-  finish: pure fn(edit Catalog, Snapshot) -> Response fails error.Error,
-) -> (Response, List<Region>) {
+) -> Write {
   // Any write that has been or may yet be committed was staged by now.
   shards = regions.shards()
-  has_room = room.is_left_for_data()
+  room_left = room.for_data()
 
   // An earlier write may have given up without learning whether it was committed. This change
   // decides that for good, before a folder is told to settle or drop what it staged.
-  (write, before, adds_data) = database.change(caller, (state, tx) => {
-    number = state.begin_write(tx.now)
+  (number, before, adds_data) = database.change(caller, (state, tx) => {
+    begun = state.begin_write(tx.now)
     saved = Snapshot { catalog: Frozen.of(copy state), shards }
     adds = prepare(saved).adds_data()
-    if adds and not has_room { fail problems.no_room() }
-    if not adds { tx.allow_when_full() }
-    (number, saved, adds)
+    if adds { room_left.check() } else { tx.allow_when_full() }
+    (begun, saved, adds)
   })
 
-  // The values are made again, since returning them from the change would keep two copies.
-  involved = stage_all(prepare(before).puts, write, before.catalog)
-  response = database.write(request, caller, (state, tx) => {
-    if not adds_data { tx.allow_when_full() }
-    state.commit_write(write, involved)
-    finish(edit state, before)
-  })
+  Write { number, before, adds_data }
+}
 
-  (response, involved)
+fn commit(
+  take write: Write,
+  involved: [Region],
+  request: Request,
+  caller: any saved_state.Author,
+  finish: pure fn(edit Catalog, Snapshot) -> Response fails error.Error,
+) -> Response {
+  database.write(request, caller, (state, tx) => {
+    if not write.adds_data { tx.allow_when_full() }
+    state.commit_write(write.number, involved)
+    finish(edit state, write.before)
+  })
 }
 
 // Stages a write's values, and returns their regions. They go in batches, because each value is
