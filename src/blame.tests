@@ -32,7 +32,7 @@ fn chosen<T: Copy + Owned>(items: [T], edit bits: Int) -> List<T> {
 }
 
 fn is_refused_alike(source: Source, refusal: Refusal, has_totals: Bool, reader: Region) -> Bool {
-  if refusal.reason is :restricted {
+  if refusal.reason is :restricted(_) {
     return policy.obstacle(source, has_totals, reader) is not none
   }
 

@@ -49,7 +49,7 @@ pub data Refusal { source: Source, used: Used, reason: Reason }
 
 // With `cannot_meet`, the reader may have the totals, but no region may read all of these fields.
 // With `cannot_check`, none may read a sum together with all of any covering allowance's `by`.
-pub type Reason = restricted | cannot_meet(List<FacetName>) | cannot_check
+pub type Reason = restricted(policy.Misuse) | cannot_meet(List<FacetName>) | cannot_check
 
 // A scan reads only its own region's folder, and sends only what `destination` may read. Which
 // records it sends gives away its filters' fields, so those count too.
@@ -195,8 +195,8 @@ pub fn plan(query: Query, reader: Region) -> Plan fails Refusal {
   }
 
   for source in query.sources {
-    if policy.obstacle(source, query.has_totals, reader) is some(used) {
-      fail Refusal { source, used, reason: :restricted }
+    if policy.obstacle(source, query.has_totals, reader) is some(found) {
+      fail Refusal { source, used: found.used, reason: :restricted(found.misuse) }
     }
   }
 

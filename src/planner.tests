@@ -31,7 +31,7 @@ test "an allowed count is made in a region that may read its filter" {
 test "a refusal names the field" {
   expect plan(on_batches(["batch.plant"], ["batch.alloy"]), "us") fails refusal
     and refusal.used.name == "alloy"
-    and refusal.reason is :restricted
+    and refusal.reason == :restricted(:filter_without_totals)
 }
 
 test "an allowed total is refused if no region may work it out" {

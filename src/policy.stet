@@ -76,12 +76,24 @@ pub proof fn extremes_tell_no_more(source: Source, has_totals: Bool, reader: Reg
   }
 }
 
-// Returns the field that keeps this source's part of a report from `reader`, if there is one.
-pub fn obstacle(source: Source, has_totals: Bool, reader: Region) -> Used? {
+// A hidden field, and the use of it that isn't permitted.
+pub data Obstacle { used: Used, misuse: Misuse }
+
+pub type Misuse =
+  | key  // The report shows it, groups by it or joins on it.
+  | extreme
+  | period_without_totals
+  | filter_without_totals
+  | totals_not_allowed(by: List<Used>)  // An allowance would have to cover all of these.
+
+// Returns what keeps this source's part of a report from `reader`, if anything does.
+pub fn obstacle(source: Source, has_totals: Bool, reader: Region) -> Obstacle? {
   claim (result is none) == is_permitted(source, has_totals, reader)
 
   // The field that gets the blame is a hidden one. So a report of readable fields is never refused.
-  claim if result is some(used) { uses_field(source, used) and not may_read(reader, used) }
+  claim if result is some(found) {
+    uses_field(source, found.used) and not may_read(reader, found.used)
+  }
 
   // Whatever an administrator allows, a restricted field's own values don't get out, and nor are
   // its periods joined on, or their least or greatest taken.
@@ -104,11 +116,13 @@ pub fn obstacle(source: Source, has_totals: Bool, reader: Region) -> Used? {
       may_read(reader, earlier) or is_period_column(source, earlier)
     }
 
-    if not key.is_read_in(reader) and not is_period_column(source, key) { return key }
+    if not key.is_read_in(reader) and not is_period_column(source, key) {
+      return Obstacle { used: key, misuse: :key }
+    }
   }
 
   if source.extremes.first_where(each => not each.is_read_in(reader)) is some(extreme) {
-    return extreme
+    return Obstacle { used: extreme, misuse: :extreme }
   }
 
   // The hidden fields are added one at a time, and the one that the allowances run out at is named.
@@ -141,7 +155,9 @@ pub fn obstacle(source: Source, has_totals: Bool, reader: Region) -> Used? {
       if has_totals and allows_breakdown(allowance, source, reader) { covering.has(allowance) }
     }
 
-    if not cover_open_totals(covering, source, reader) { return used }
+    if not cover_open_totals(covering, source, reader) {
+      return Obstacle { used, misuse: lack_of_allowance(source, used, has_totals, reader) }
+    }
   }
 
   prove every allowance in covering {
@@ -157,9 +173,23 @@ pub fn obstacle(source: Source, has_totals: Bool, reader: Region) -> Used? {
     if has_totals and allows_breakdown(allowance, source, reader) { covering.has(allowance) }
   }
 
-  source.sums.first_where(sum => {
+  used = try source.sums.first_where(sum => {
     not sum.is_read_in(reader) and not covering.any(allowance => allowance.sums(sum.name))
   })
+
+  Obstacle { used, misuse: lack_of_allowance(source, used, has_totals, reader) }
+}
+
+// Why no allowance lets out this filter, period column or sum.
+fn lack_of_allowance(source: Source, used: Used, has_totals: Bool, reader: Region) -> Misuse {
+  if not has_totals {
+    return if source.keys.has(used) { :period_without_totals } else { :filter_without_totals }
+  }
+
+  // An extreme only has to be covered by an allowance's `by` if a filter or a key is hidden.
+  breakdown = source.breakdown()
+  is_open = breakdown.all(each => each.is_read_in(reader))
+  :totals_not_allowed(if is_open { breakdown } else { breakdown + source.extremes })
 }
 
 // Whether it's for this reader, and breaks totals down by the keys and the filters that it may

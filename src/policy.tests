@@ -4,7 +4,7 @@ import ./samples { on_batches, plants }
 fn blamed(reader: Region, columns: [Str], filters: [Str] = [], joins: Str = "[]") -> Text? {
   asked = on_batches(columns, filters, joins)
   for source in asked.sources {
-    if obstacle(source, asked.has_totals, reader) is some(used) { return used.name }
+    if obstacle(source, asked.has_totals, reader) is some(found) { return found.used.name }
   }
 
   none

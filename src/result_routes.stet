@@ -109,40 +109,27 @@ fn plan_for(catalog: Catalog, name: Name, reader: Region) -> Plan {
     readers = hidden.read_in.join(", ")
     fail problems.restricted(
       field,
-      "{field} may only be read in {readers}. {explain(refusal, asked.has_totals, reader)}",
+      "{field} may only be read in {readers}. {explain(refusal, reader)}",
     )
   }
 }
 
 fn full_name(type_name: Name, field_name: Name) -> Text { "{type_name}.{field_name}" }
 
-fn explain(refusal: Refusal, has_totals: Bool, reader: Region) -> Text {
-  source = refusal.source
-  if refusal.reason is :cannot_meet(fields) {
-    return "No one region may read all of {Set.of(fields).keys().join(", ")} to work out the total."
+fn explain(refusal: Refusal, reader: Region) -> Text {
+  match refusal.reason {
+    :restricted(:key) => "The report shows it, groups by it or joins on it."
+    :restricted(:extreme) => "The report takes its least or greatest."
+    :restricted(:period_without_totals) => "The report lists its periods, with no totals."
+    :restricted(:filter_without_totals) => "The report's rows are filtered by it."
+    :restricted(:totals_not_allowed(breakdown)) => {
+      facets = Set.of(breakdown.map(used => used.facet().text()))
+      by = if facets.is_empty() { "" } else { " by {facets.keys().join(", ")}" }
+      "No allowance for {reader} covers this report's totals of {refusal.source.type_name}{by}."
+    }
+    :cannot_meet(fields) =>
+      "No one region may read all of {Set.of(fields).keys().join(", ")} to work out the total."
+    :cannot_check =>
+      "No one region may read it and all of an allowance's `by`, to look for small groups."
   }
-
-  if refusal.reason is :cannot_check {
-    return "No one region may read it and all of an allowance's `by`, to look for small groups."
-  }
-
-  is_key = source.keys.has(refusal.used)
-  if is_key and not policy.is_period_column(source, refusal.used) {
-    return "The report shows it, groups by it or joins on it."
-  }
-
-  if source.extremes.has(refusal.used) { return "The report takes its least or greatest." }
-  if is_key and not has_totals { return "The report lists its periods, with no totals." }
-  if not has_totals { return "The report's rows are filtered by it." }
-
-  // An extreme only has to be covered by an allowance's `by` if a filter or a key is hidden.
-  extremes = if source.breakdown().all(used => used.is_read_in(reader)) {
-    []
-  } else {
-    copy source.extremes
-  }
-
-  breakdown = Set.of((source.breakdown() + extremes).map(used => used.facet().text()))
-  by = if breakdown.is_empty() { "" } else { " by {breakdown.keys().join(", ")}" }
-  "No allowance for {reader} covers this report's totals of {source.type_name}{by}."
 }
