@@ -122,8 +122,10 @@ pub proof fn keeps_fields_home(
   }
 }
 
-// Whatever is allowed, an id can't tie a hidden value to its record.
-pub proof fn ids_single_nothing_out(
+// Whatever is allowed, a use of a type that goes by its ids gets no exception. This is about one
+// alias. By joining the type to itself, a report can still put ids beside their groups' allowed
+// totals.
+pub proof fn ids_get_no_exception(
   report: Report,
   alias: Name,
   record_type: RecordType,

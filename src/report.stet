@@ -15,6 +15,8 @@ pub data Report {
 
 // A field is written as its type's name or alias, a dot and its own name, as in batch.cost. A
 // date's period follows a colon, as in batch.made:quarter, and a record's id is batch.@id.
+//
+// The longest has two names of 64 bytes, a dot, and the 8 bytes of ":quarter".
 pub type Reference = Text where it.size <= 137
 
 pub fn names_id(reference: Reference) -> Bool { reference.cut('.').1 == id_name }
