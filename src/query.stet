@@ -163,8 +163,8 @@ pub fn resolve(report: Report, find_type: fn(Name) -> RecordType?) -> Query {
   for index, join in report.joins {
     invariant scope.sources.size == index + 1
     invariant are_named_by(scope.sources, report)
-    invariant every at, source in scope.sources {
-      find_type(source.type_name) is some(record_type) and scope.has_type(at, record_type)
+    invariant every source in scope.sources {
+      find_type(source.type_name) is some(record_type) and source.has_type(record_type)
     }
 
     invariant has_links_of(scope.sources, report.joins[..index])
@@ -179,8 +179,8 @@ pub fn resolve(report: Report, find_type: fn(Name) -> RecordType?) -> Query {
     invariant has_links_of(scope.sources, report.joins)
     invariant are_named_by(scope.sources, report)
     invariant has_filters_of(scope.sources, report.filters[..position])
-    invariant every at, source in scope.sources {
-      find_type(source.type_name) is some(record_type) and scope.has_type(at, record_type)
+    invariant every source in scope.sources {
+      find_type(source.type_name) is some(record_type) and source.has_type(record_type)
     }
 
     invariant every source in scope.sources { source.uses_no_more_than(report) }
@@ -199,8 +199,8 @@ pub fn resolve(report: Report, find_type: fn(Name) -> RecordType?) -> Query {
     invariant has_links_of(scope.sources, report.joins)
     invariant are_named_by(scope.sources, report)
     invariant has_filters_of(scope.sources, report.filters)
-    invariant every at, source in scope.sources {
-      find_type(source.type_name) is some(record_type) and scope.has_type(at, record_type)
+    invariant every source in scope.sources {
+      find_type(source.type_name) is some(record_type) and source.has_type(record_type)
     }
 
     invariant are_columns_of(scope.sources, columns, report.columns[..index])
@@ -216,10 +216,9 @@ pub fn resolve(report: Report, find_type: fn(Name) -> RecordType?) -> Query {
   }
 }
 
-// The sources so far, and the fields of each.
-type Scope { sources: List<Source> = [], fields: List<Map<Name, Field>> = [] }
-  claim @sources.size == @fields.size
-  claim every index, source in @sources { source.has_only(@fields[index]) }
+// The sources so far.
+type Scope { sources: List<Source> = [] }
+  claim every source in @sources { source.uses_only_own_fields() }
   claim @sources.all_distinct(source => source.alias)
 
 fn Scope.add_source(edit self, path: Str, alias: Name, type_name: Name, found: RecordType?) {
@@ -230,7 +229,6 @@ fn Scope.add_source(edit self, path: Str, alias: Name, type_name: Name, found: R
       and @sources
         == old @sources
           + [Source { alias, type_name, fields: added.fields, allowances: record_type.totals }]
-      and identical(@fields, old @fields + [record_type.fields])
   }
 
   record_type = found else fail problems.invalid(path, "There is no type {type_name}.")
@@ -240,14 +238,12 @@ fn Scope.add_source(edit self, path: Str, alias: Name, type_name: Name, found: R
 
   fields = fields_of(record_type)
   @sources.push(Source { alias, type_name, fields, allowances: record_type.totals })
-  @fields.push(record_type.fields)
 }
 
 fn Scope.add_join(edit self, path: Str, join: Join, found: RecordType?) {
   claim if succeeds {
     found is some(record_type)
       and @sources.size == old @sources.size + 1
-      and identical(@fields, old @fields + [record_type.fields])
       and @sources.last() is some(added)
       and added.alias == join.source_alias()
       and added.type_name == join.type_name
@@ -313,7 +309,6 @@ fn Scope.add_join(edit self, path: Str, join: Join, found: RecordType?) {
 
 fn Scope.add_column(edit self, path: Str, output: Output) -> Column {
   claim if succeeds { is_column(@sources, result, output) }
-  claim identical(@fields, old @fields)
   claim every index, source in @sources {
     was = (old @sources)[index]
     (every key in source.keys {
@@ -362,7 +357,7 @@ fn Scope.find(self, path: Str, reference: Reference) -> (Size, Used) {
     (source, used) = result
     source < @sources.size
       and refers_to(reference, @sources[source].alias, used.facet())
-      and @fields[source].get(used.name) == used.field
+      and is_among(@sources[source].fields, used)
   }
 
   (alias, rest) = reference.cut('.')
@@ -378,10 +373,10 @@ fn Scope.find(self, path: Str, reference: Reference) -> (Size, Used) {
 fn Scope.find_in(self, source: Size, path: Str, facet: Facet) -> Used {
   proved require source < @sources.size
   claim if succeeds {
-    result.facet() == facet and @fields[source].get(facet.name) == result.field
+    result.facet() == facet and is_among(@sources[source].fields, result)
   }
 
-  field: read Field? = @fields[source].get(facet.name)
+  field = @sources[source].fields.first_where(whole => whole.name == facet.name)?.field
   if field is none and facet.name != id_name {
     fail no_field(path, "{@sources[source].alias}.{facet}")
   }
@@ -398,20 +393,20 @@ fn no_field(path: Str, reference: Str) -> error.Error {
 }
 
 fn Scope.add_key(edit self, source: Size, used: Used) -> Slot {
-  proved require source < @sources.size and @fields[source].get(used.name) == used.field
+  proved require source < @sources.size and is_among(@sources[source].fields, used)
 
   Slot { source, at: position_in(edit @sources[source].keys, used) }
 }
 
 fn Scope.add_joined(edit self, source: Size, used: Used) -> Slot {
-  proved require source < @sources.size and @fields[source].get(used.name) == used.field
+  proved require source < @sources.size and is_among(@sources[source].fields, used)
 
   _ = position_in(edit @sources[source].joined, used)
   @add_key(source, used)
 }
 
 fn Scope.add_extreme(edit self, source: Size, used: Used) -> Slot {
-  proved require source < @sources.size and @fields[source].get(used.name) == used.field
+  proved require source < @sources.size and is_among(@sources[source].fields, used)
 
   Slot { source, at: position_in(edit @sources[source].extremes, used) }
 }
