@@ -3,7 +3,7 @@ import json
 import ./names { Name }
 import ./query { Query }
 import ./report { Condition, Join, Output, Report, Total }
-import ./scenes/company
+import ./scenes/helpers/company
 import ./schema { RecordType }
 
 pub fn find_type(name: Name) -> RecordType? {

@@ -1,7 +1,8 @@
 // Which writes add a record, and who may send them.
 import tasks
 import server/scenarios { TestClient }
-import ./company { admin, hire, save, save_all, with_server }
+import ./helpers/company { admin, hire, save, save_all, with_server }
+import ./helpers/reporting { count, report, total_cost }
 
 with scenarios
 
@@ -12,17 +13,13 @@ const batch_type = """
     "cost":  \{"kind": "number", "kept_in": "de", "read_in": ["de"]}}}
   """
 
-const count_and_cost = """
-  \{"from": "batch", "columns": [\{"total": "count"}, \{"total": "sum", "field": "batch.cost"}]}
-  """
-
 const no_cost = `{"cost":null}`
 
 // Saves three batches, and returns a German clerk and analyst.
 fn set_up() -> (TestClient, TestClient) {
   expect admin().put("/types/batch", batch_type).status() == 200
   (clerk, analyst) = (hire("de", "clerk"), hire("de", "analyst"))
-  expect analyst.put("/reports/totals", count_and_cost).status() == 204
+  expect analyst.put("/reports/totals", report([count, total_cost])).status() == 204
   for n in 1..=3 {
     expect save(clerk, "b{n}", "\{\"plant\":\"Ulm\",\"cost\":{n * 10}}").status() == 200
   }

@@ -1,7 +1,8 @@
 // The ways in which README.md says that an allowance lets out single values. The owner accepts
 // them, so if one of these scenes changes, change those words too.
-import server/scenarios { TestClient }
-import ./company { admin, batch_type, define_batch, hire, save, with_server }
+import server/scenarios
+import ./helpers/company { admin, batch_type, define_batch, hire, save, with_server }
+import ./helpers/reporting { cost_by, count, count_where, filter_by, report, rows, total_cost }
 
 with scenarios
 
@@ -16,31 +17,19 @@ fn save_batches() {
   expect saves.all(reply => reply.status() == 200)
 }
 
-const cost_by_plant = `[{"field":"batch.plant"},{"total":"sum","field":"batch.cost"}]`
-const count = `[{"total":"count"}]`
-
-fn report(columns: Str, filter: Str = "") -> Text {
-  "\{\"from\":\"batch\",\"where\":[{filter}],\"columns\":{columns}}"
-}
-
-fn rows(analyst: TestClient, columns: Str, filter: Str = "") -> Text {
-  expect analyst.put("/reports/r", report(columns, filter)).status() == 204
-  analyst.get("/reports/r/results").json_at("rows")
-}
-
 test "another region's clerk can give each record a group of its own" {
   with_server(() => {
     save_batches()
     (clerk, analyst) = (hire("fr", "clerk"), hire("us", "analyst"))
-    expect rows(analyst, cost_by_plant) == `[["Ulm",21.25]]`
+    expect rows(analyst, cost_by("plant")) == `[["Ulm",21.25]]`
 
     for id in ["b1", "b2", "b3"] {
       expect save(clerk, id, "\{\"plant\":\"{id}\"}").status() == 200
     }
 
-    expect rows(analyst, cost_by_plant) == `[["b1",10.25],["b2",4],["b3",7]]`
+    expect rows(analyst, cost_by("plant")) == `[["b1",10.25],["b2",4],["b3",7]]`
     scrapped = `{"field":"batch.scrapped","op":"=","value":true}`
-    expect rows(analyst, cost_by_plant, scrapped) == `[["b2",4]]`
+    expect rows(analyst, cost_by("plant", scrapped)) == `[["b2",4]]`
   })
 }
 
@@ -49,7 +38,7 @@ test "totals from before and after a deletion give that record's value, even wit
     save_batches()
     expect admin().put("/types/batch", batch_type.replace(`["plant", "scrapped"]`, "[]")).status()
       == 200
-    (analyst, cost) = (hire("us", "analyst"), `[{"total":"sum","field":"batch.cost"}]`)
+    (analyst, cost) = (hire("us", "analyst"), report([total_cost]))
     expect rows(analyst, cost) == "[[21.25]]"
     expect admin().delete("/types/batch/records/b2").status() == 204
     expect rows(analyst, cost) == "[[17.25]]"
@@ -69,9 +58,9 @@ test "two allowances that overlap give a record's value, though neither has a sm
       == 200
 
     analyst = hire("us", "analyst")
-    expect rows(analyst, cost_by_plant) == `[["Ulm",22.25]]`
+    expect rows(analyst, cost_by("plant")) == `[["Ulm",22.25]]`
     kept = `{"field":"batch.scrapped","op":"=","value":false}`
-    expect rows(analyst, `[{"total":"sum","field":"batch.cost"}]`, kept) == "[[18.25]]"
+    expect rows(analyst, report([total_cost], kept)) == "[[18.25]]"
   })
 }
 
@@ -88,15 +77,9 @@ test "so do allowances by week and by month, where a week has days in two months
 
     // November less its one whole week is the cost of November 30.
     analyst = hire("us", "analyst")
-    expect rows(analyst, cost_by_plant.replace("plant", "made:month"))
-      == `[["2026-11",7],["2026-12",24]]`
-    expect rows(analyst, cost_by_plant.replace("plant", "made:week"))
-      == `[["2026-W48",3],["2026-W49",28]]`
+    expect rows(analyst, cost_by("made:month")) == `[["2026-11",7],["2026-12",24]]`
+    expect rows(analyst, cost_by("made:week")) == `[["2026-W48",3],["2026-W49",28]]`
   })
-}
-
-fn alloy_is(op: Str, value: Str) -> Text {
-  "\{\"field\":\"batch.alloy\",\"op\":\"{op}\",\"value\":\"{value}\"}"
 }
 
 test "filters find the values of a restricted field in `by`, and another region's filter's" {
@@ -105,15 +88,14 @@ test "filters find the values of a restricted field in `by`, and another region'
     expect admin().put("/types/batch", batch_type.replace(`"scrapped"]`, `"alloy"]`)).status()
       == 200
     american = hire("us", "analyst")
-    expect rows(american, count, alloy_is("<", "X-17")) == "[[0]]"
-    expect rows(american, count, alloy_is("<", "X-18")) == "[[1]]"
+    expect rows(american, report([count], filter_by("alloy", "<", `"X-17"`))) == "[[0]]"
+    expect rows(american, report([count], filter_by("alloy", "<", `"X-18"`))) == "[[1]]"
 
     // The US isn't shown what this one looks for, but only Y-2 gives the same count.
-    expect hire("de", "analyst").put("/reports/de", report(count, alloy_is("=", "Y-2"))).status()
-      == 204
+    expect hire("de", "analyst").put("/reports/de", count_where("alloy", `"Y-2"`)).status() == 204
     expect not american.get("/reports/de").contains("Y-2")
     expect american.get("/reports/de/results").json_at("rows") == "[[2]]"
-    expect rows(american, count, alloy_is("=", "Y-2")) == "[[2]]"
+    expect rows(american, count_where("alloy", `"Y-2"`)) == "[[2]]"
   })
 }
 
@@ -123,7 +105,7 @@ test "narrowing a field's readers doesn't withdraw an allowance that names it" {
     open_type = batch_type.replace(`"read_in": ["de"]`, `"read_in": ["de", "us"]`)
     expect admin().put("/types/batch", open_type).status() == 200
     american = hire("us", "analyst")
-    expect rows(american, cost_by_plant) == `[["Ulm",21.25]]`
+    expect rows(american, cost_by("plant")) == `[["Ulm",21.25]]`
     define_batch()
     expect american.get("/reports/r/results").json_at("rows") == `[["Ulm",21.25]]`
   })

@@ -7,7 +7,7 @@ import ../examples { any_example, any_value, field_names, id_at, pick, regions }
 import ../names { Name, Region }
 import ../periods { Facet }
 import ../schema { RecordType }
-import ./company { hire, save, with_server }
+import ./helpers/company { hire, save, with_server }
 import ./model { as_json, save_example }
 
 with scenarios

@@ -1,7 +1,8 @@
 // The US may have totals of Germany's costs, and tries to get at single ones.
 import tasks
 import server/scenarios { Reply, TestClient, kill, start }
-import ./company { admin, hire, save, with_server }
+import ./helpers/company { admin, hire, is_refused, save, save_all, start_on, with_server }
+import ./helpers/reporting { column, cost_by, count, report, rows, run, total_cost }
 
 with scenarios
 
@@ -32,47 +33,27 @@ fn set_up() -> TestClient {
   german
 }
 
-const plant_and_cost = `[{"field":"batch.plant"},{"total":"sum","field":"batch.cost"}]`
-const cost_alone = `[{"total":"sum","field":"batch.cost"}]`
-
-fn run(analyst: TestClient, columns: Str, filter: Str = "") -> Reply {
-  report = "\{\"from\":\"batch\",\"where\":[{filter}],\"columns\":{columns}}"
-  expect analyst.put("/reports/costs", report).status() == 204
-  analyst.get("/reports/costs/results")
-}
-
-fn is_refused(reply: Reply, code: Str, field: Str) -> Bool {
-  reply.status() == 403 and reply.text_at("error") == code and reply.text_at("field") == field
-}
-
 fn expect_only_ulm_to_get_out(american: TestClient) {
-  for columns in [cost_alone, plant_and_cost] {
-    refusal = run(american, columns)
-    expect is_refused(refusal, "group_too_small", "batch.cost") and not refusal.contains("Kiel")
+  for definition in [report([total_cost]), cost_by("plant")] {
+    refusal = run(american, definition)
+    expect is_refused(refusal, "batch.cost", "group_too_small") and not refusal.contains("Kiel")
   }
 
-  expect american.get("/reports/costs/plan").status() == 200
-  expect hire("de", "analyst").get("/reports/costs/results").json_at("rows")
+  expect american.get("/reports/r/plan").status() == 200
+  expect hire("de", "analyst").get("/reports/r/results").json_at("rows")
     == `[["Kiel",7],["Ulm",70]]`
   not_kiel = `{"field":"batch.plant","op":"!=","value":"Kiel"}`
-  expect run(american, plant_and_cost, not_kiel).json_at("rows") == `[["Ulm",70]]`
-  plant_and_count = `[{"field":"batch.plant"},{"total":"count"}]`
-  expect run(american, plant_and_count).json_at("rows") == `[["Kiel",1],["Ulm",3]]`
+  expect rows(american, cost_by("plant", not_kiel)) == `[["Ulm",70]]`
+  expect rows(american, report([column("plant"), count])) == `[["Kiel",1],["Ulm",3]]`
 }
 
 // The folders in which the last build without `min_group` saved that set-up and the report `costs`,
 // less their padding.
 const old_data = embed "before_min_group/"
 
-fn start_on_old_data() {
-  kill()
-  for (file, contents) in old_data { scenarios.write_file("data/{file}", contents) }
-  start([])
-}
-
 test "an allowance that was saved without a min_group has one of 3, which is enforced" {
   with_server(() => {
-    start_on_old_data()
+    start_on(old_data)
     expect admin().get("/types/batch").json_at("totals")
       == `[{"read_in":["us"],"sum":["cost"],"by":["plant"],"min_group":3}]`
     expect_only_ulm_to_get_out(hire("us", "analyst"))
@@ -83,7 +64,7 @@ test "a clerk can't delete a record that has a field which their region may not 
   with_server(() => {
     german = set_up()
     refusal = hire("us", "clerk").delete("/types/batch/records/{each("b1", "no-such-record")}")
-    expect is_refused(refusal, "restricted", "batch.cost")
+    expect is_refused(refusal, "batch.cost")
     expect german.get("/types/batch/records/b1").int_at("fields.cost") == 10
   })
 }
@@ -92,10 +73,9 @@ test "a clerk can't move a record to another of their allowance's groups" {
   with_server(() => {
     german = set_up()
     american = hire("us", "clerk")
-    added = `{"id":"b8","fields":{"plant":"Ulm"}}`
-    moved = "\{\"id\":\"b1\",\"fields\":\{\"plant\":{each(`"b1"`, "null")}}}"
-    refusal = american.post("/types/batch/records", "\{\"records\":[{added},{moved}]}")
-    expect is_refused(refusal, "restricted", "batch.plant")
+    moved = each(`{"plant":"b1"}`, `{"plant":null}`)
+    refusal = save_all(american, [("b8", `{"plant":"Ulm"}`), ("b1", moved)])
+    expect is_refused(refusal, "batch.plant")
     expect german.get("/types/batch/records/b8").status() == 404
     expect plant_of("b1", german) == "Ulm"
   })
@@ -105,10 +85,9 @@ test "a record that a write adds may be in it twice, but one that exists can't b
   with_server(() => {
     german = set_up()
     american = hire("us", "clerk")
-    twice =
-      `{"records":[{"id":"ID","fields":{"plant":"Reno"}},{"id":"ID","fields":{"plant":"Ulm"}}]}`
     for (id, status) in [("b8", 200), ("b1", 403)] {
-      expect american.post("/types/batch/records", twice.replace("ID", id)).status() == status
+      expect save_all(american, [(id, `{"plant":"Reno"}`), (id, `{"plant":"Ulm"}`)]).status()
+        == status
       expect plant_of(id, german) == "Ulm"
     }
   })
@@ -176,10 +155,10 @@ test "totals get out as their groups fill up, and as the allowances change" {
       expect save(clerk, id, "\{\"plant\":\"{plant}\"}").status() == 200
     }
 
-    expect is_refused(run(analyst, plant_and_cost), "group_too_small", "batch.cost")
+    expect is_refused(run(analyst, cost_by("plant")), "batch.cost", "group_too_small")
     expect save(german, "b5", `{"cost":0}`).status() == 200
     expect save(german, "b6", `{"cost":5}`).status() == 200
-    expect run(analyst, plant_and_cost).json_at("rows") == `[["Kiel",12],["Reno",0],["Ulm",70]]`
+    expect rows(analyst, cost_by("plant")) == `[["Kiel",12],["Reno",0],["Ulm",70]]`
 
     expect save(clerk, "b3", `{"plant":"Ulm","line":"C"}`).status() == 200
     expect save(german, "b7", `{"plant":"Waco"}`).status() == 200
@@ -188,29 +167,29 @@ test "totals get out as their groups fill up, and as the allowances change" {
     by_line = `{"read_in":["us"],"sum":["cost"],"by":["plant","line"]}`
     ulm = `{"field":"batch.plant","op":"=","value":"Ulm"}`
     expect define(by_line) == 200
-    expect is_refused(run(analyst, plant_and_cost, ulm), "group_too_small", "batch.cost")
+    expect is_refused(run(analyst, cost_by("plant", ulm)), "batch.cost", "group_too_small")
     for allowances in ["{by_line},{by_plant}", with_min_group(by_line, "1")] {
       expect define(allowances) == 200
-      expect run(analyst, plant_and_cost, ulm).json_at("rows") == `[["Ulm",70]]`
+      expect rows(analyst, cost_by("plant", ulm)) == `[["Ulm",70]]`
     }
 
     for size in ["0", "2.5"] { expect define(with_min_group(by_line, size)) == 400 }
 
-    expect is_refused(clerk.delete("/types/batch/records/b1"), "restricted", "batch.cost")
+    expect is_refused(clerk.delete("/types/batch/records/b1"), "batch.cost")
     expect german.delete("/types/batch/records/b7").status() == 204
     shift = `"shift": {"kind": "text", "kept_in": "fr", "read_in": ["fr"]},`
     expect define(with_min_group(by_line, "1"), shift) == 200
-    expect is_refused(german.delete("/types/batch/records/b6"), "restricted", "batch.shift")
+    expect is_refused(german.delete("/types/batch/records/b6"), "batch.shift")
     expect admin().delete("/types/batch/records/b6").status() == 204
     expect admin().get("/types/batch/records/b5").status() == 403
 
     // No region may read both the cost and the shift, so none could look for small groups.
     by_shift = `{"read_in":["us"],"sum":["cost"],"by":["shift"]}`
     expect define(by_shift, shift) == 200
-    expect is_refused(run(analyst, cost_alone), "restricted", "batch.cost")
-    expect is_refused(analyst.get("/reports/costs/plan"), "restricted", "batch.cost")
+    expect is_refused(run(analyst, report([total_cost])), "batch.cost")
+    expect is_refused(analyst.get("/reports/r/plan"), "batch.cost")
     expect define(with_min_group(by_shift, "1"), shift) == 200
-    expect run(analyst, cost_alone).json_at("rows") == "[[77]]"
+    expect rows(analyst, report([total_cost])) == "[[77]]"
   })
 }
 
@@ -224,15 +203,15 @@ test "a report that runs while a group shrinks gets its whole total, or is refus
     german = set_up()
     analyst = hire("us", "analyst")
     expect german.delete("/types/batch/records/b4").status() == 204
-    expect run(analyst, cost_alone).json_at("rows") == "[[70]]"
+    expect rows(analyst, report([total_cost])) == "[[70]]"
     (_, reply) = simulate(
       only: [],
       () => tasks.all(
         () => expect save(german, "b1", `{"cost":null}`).status() == 200,
-        () => analyst.get("/reports/costs/results"),
+        () => analyst.get("/reports/r/results"),
       ),
     )
 
-    expect is_refused(reply, "group_too_small", "batch.cost") or reply.json_at("rows") == "[[70]]"
+    expect is_refused(reply, "batch.cost", "group_too_small") or reply.json_at("rows") == "[[70]]"
   })
 }

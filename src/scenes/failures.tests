@@ -3,7 +3,8 @@ import tasks
 import server/scenarios {
   Reply, TestClient, checkpoint, kill, main_host, power_loss, set_disk_fault, start,
 }
-import ./company { admin, define_batch, hire, save, with_server }
+import ./helpers/company { admin, define_batch, hire, save, save_all, with_server }
+import ./helpers/reporting { count_where }
 
 with scenarios
 
@@ -80,9 +81,9 @@ test "syncs that start to fail partway through a write leave all of it or none" 
 // In a scene, a batch has 256 values. The US only has one in the second batch, and the first gives
 // b0 a cost that the second replaces.
 fn write_in_batches(clerk: TestClient, number: Int) -> Reply {
-  costs = List.filled_by(260, n => "\{\"id\":\"b{n}\",\"fields\":\{\"cost\":{number}}}")
-  last = "\{\"id\":\"b0\",\"fields\":\{\"plant\":\"{number}\",\"cost\":null}}"
-  clerk.post("/types/batch/records", "\{\"records\":[{costs.join(",")},{last}]}")
+  costs = List.filled_by(260, n => ("b{n}", "\{\"cost\":{number}}"))
+  last: (Text, Text) = ("b0", "\{\"plant\":\"{number}\",\"cost\":null}")
+  save_all(clerk, costs + [last])
 }
 
 const plant_and_cost = """
@@ -104,13 +105,6 @@ test "whatever fails, a write of several batches is saved in full or not at all"
     found = analyst.get("/reports/r/results").json_at("rows")
     expect found == `[["2",518]]` or (found == `[["1",259]]` and reply.end is not :status(200))
   })
-}
-
-fn count_where(field: Str, value: Str) -> Text {
-  """
-    \{"from": "batch", "where": [\{"field": "batch.{field}", "op": "=", "value": {value}}],
-     "columns": [\{"total": "count"}]}
-    """
 }
 
 // The filter's value moves from one folder to another, while its field changes in the catalog.

@@ -1,6 +1,7 @@
 // Reports that use records' ids.
 import server/scenarios { Reply, TestClient, kill, start }
-import ./company { admin, hire, save, with_server }
+import ./helpers/company { admin, hire, is_refused, save, start_on, with_server }
+import ./helpers/reporting { count, delete_report, filter_by, plant, report, rows, run, total_cost }
 
 with scenarios
 
@@ -56,28 +57,11 @@ fn add_inspections(clerk: TestClient) {
 const id = `{"field":"batch.@id"}`
 const least_id = `{"total":"min","field":"batch.@id"}`
 const greatest_id = `{"total":"max","field":"batch.@id"}`
-const plant = `{"field":"batch.plant"}`
-const count = `{"total":"count"}`
 const tons = `{"total":"sum","field":"batch.tons"}`
 
-fn report(columns: [Str], filter: Str = "", join: Str = "", from: Str = "batch") -> Text {
-  "\{\"from\":\"{from}\",\"join\":[{join}],\"where\":[{filter}],\"columns\":[{columns.join(",")}]}"
-}
-
-fn id_is(op: Str, value: Str) -> Text {
-  "\{\"field\":\"batch.@id\",\"op\":\"{op}\",\"value\":{value}}"
-}
+fn id_is(op: Str, value: Str) -> Text { filter_by("@id", op, value) }
 
 fn inspections_on(on: Str) -> Text { "\{\"type\":\"inspection\",\"on\":{on}}" }
-
-fn run(analyst: TestClient, definition: Str) -> Reply {
-  expect analyst.put("/reports/r", definition).status() == 204
-  reply = analyst.get("/reports/r/results")
-  expect analyst.delete("/reports/r").status() == 204
-  reply
-}
-
-fn rows(analyst: TestClient, definition: Str) -> Text { run(analyst, definition).json_at("rows") }
 
 test "every region can list ids, which sort as texts do" {
   with_server(() => {
@@ -88,11 +72,13 @@ test "every region can list ids, which sort as texts do" {
     expect reply.json_at("rows")
       == `[["B3","Kiel"],["b1","Ulm"],["b10","Kiel"],["b2","Ulm"],["b4",null]]`
     expect reply.json_at("plan.steps.0.fields") == `["batch.@id","batch.plant"]`
-    expect rows(hire("fr", "analyst"), report([id])) == `[["B3"],["b1"],["b10"],["b2"],["b4"]]`
 
     extremes = run(american, report([plant, least_id, greatest_id]))
     expect extremes.json_at("columns") == `["batch.plant","min(batch.@id)","max(batch.@id)"]`
     expect extremes.json_at("rows") == `[[null,"b4","b4"],["Kiel","B3","b10"],["Ulm","b1","b2"]]`
+
+    delete_report(american)
+    expect rows(hire("fr", "analyst"), report([id])) == `[["B3"],["b1"],["b10"],["b2"],["b4"]]`
   })
 }
 
@@ -102,6 +88,7 @@ test "a filter finds the ids of records, and records by their ids" {
     (german, american) = (hire("de", "analyst"), hire("us", "analyst"))
     expect rows(german, report([id], `{"field":"batch.cost","op":"=","value":null}`)) == `[["b4"]]`
     expect rows(german, report([id, `{"field":"batch.cost"}`], id_is("=", `"b2"`))) == `[["b2",20]]`
+    delete_report(german)
     for (op, value, expected) in [
       (">=", `"b10"`, "[[3,6]]"),
       ("=", `"no such id"`, "[[0,0]]"),
@@ -111,6 +98,7 @@ test "a filter finds the ids of records, and records by their ids" {
       ("<", "\"{"ä".repeat(2_000)}\"", "[[5,15]]"),
     ] {
       expect rows(american, report([count, tons], id_is(op, value))) == expected
+      delete_report(american)
     }
   })
 }
@@ -195,7 +183,6 @@ test "an id is only a text, and only a report can name it" {
   })
 }
 
-const cost = `{"total":"sum","field":"batch.cost"}`
 const alloy = `"alloy": {"kind": "text", "kept_in": "de", "read_in": ["de"]},`
 
 const by_plant_and_alloy =
@@ -210,24 +197,23 @@ test "an id can't pick a record out of an allowed total, and the hidden field ge
     american = hire("us", "analyst")
     to_batches = `{"type":"batch","on":{"@id":"inspection.batch"}}`
     for (definition, field) in [
-      (report([id, cost]), "batch.cost"),
-      (report([cost], id_is("=", `"b2"`)), "batch.cost"),
-      (report([cost], id_is("!=", "null")), "batch.cost"),
-      (report([cost], join: inspections_on(`{"batch":"batch.@id"}`)), "batch.cost"),
-      (report([cost], join: to_batches, from: "inspection"), "batch.cost"),
+      (report([id, total_cost]), "batch.cost"),
+      (report([total_cost], id_is("=", `"b2"`)), "batch.cost"),
+      (report([total_cost], id_is("!=", "null")), "batch.cost"),
+      (report([total_cost], join: inspections_on(`{"batch":"batch.@id"}`)), "batch.cost"),
+      (report([total_cost], join: to_batches, from: "inspection"), "batch.cost"),
       (report([id], `{"field":"batch.cost","op":"=","value":null}`), "batch.cost"),
       (report([id, count], no_alloy), "batch.alloy"),
       (report([least_id], no_alloy), "batch.alloy"),
       (report([count], "{id_is("=", `"b2"`)},{no_alloy}"), "batch.alloy"),
       (report([count], join: inspections_on(`{"@id":"batch.alloy"}`)), "batch.alloy"),
     ] {
-      refusal = run(american, definition)
-      expect refusal.status() == 403 and refusal.text_at("error") == "restricted"
-      expect refusal.text_at("field") == field
+      expect is_refused(run(american, definition), field)
+      delete_report(american)
     }
 
-    expect rows(american, report([count, cost], no_alloy)) == "[[5,75]]"
-    expect rows(american, report([plant, greatest_id, cost]))
+    expect rows(american, report([count, total_cost], no_alloy)) == "[[5,75]]"
+    expect rows(american, report([plant, greatest_id, total_cost]))
       == `[[null,"b4",0],["Kiel","b10",45],["Ulm","b2",30]]`
   })
 }
@@ -292,10 +278,7 @@ const old_data = embed "before_ids/"
 
 test "what was saved earlier reads as it did, and has ids at once" {
   with_server(() => {
-    kill()
-    for (file, contents) in old_data { scenarios.write_file("data/{file}", contents) }
-    start([])
-
+    start_on(old_data)
     analyst = hire("us", "analyst")
     expect admin().get("/types/batch").json_at("totals.0.by") == `["id","made:month"]`
     saved = analyst.get("/reports/old")

@@ -1,5 +1,5 @@
 import server/scenarios { anonymous, kill, start }
-import ./company { admin, hire, with_server }
+import ./helpers/company { admin, hire, with_server }
 
 with scenarios
 

@@ -3,7 +3,8 @@ import server/access_test { Customer }
 import server/request_search
 import server/scenarios { Reply, TestClient, anonymous, checkpoint, kill, main_host, start }
 import server/two_worlds
-import ./company { admin, define_batch, hire, save, with_server }
+import ./helpers/company { admin, define_batch, hire, save, with_server }
+import ./helpers/reporting { count, filter_by, plant, report }
 
 with scenarios
 
@@ -14,11 +15,7 @@ fn folders_holding(text: Str) -> Set<Text> {
 }
 
 fn filter_by_alloy(analyst: TestClient, alloy: Str) -> Reply {
-  report = """
-    \{"from": "batch", "where": [\{"field": "batch.alloy", "op": "=", "value": "{alloy}"}],
-     "columns": [\{"field": "batch.plant"}, \{"total": "count"}]}
-    """
-  analyst.put("/reports/by-alloy", report)
+  analyst.put("/reports/by-alloy", report([plant, count], filter_by("alloy", "=", "\"{alloy}\"")))
 }
 
 test "a value reaches its own region's folder, and no other folder or log" {

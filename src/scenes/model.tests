@@ -9,7 +9,7 @@ import ../names { Region }
 import ../schema { Field, RecordType }
 import ../single_store
 import ../small_groups
-import ./company { admin, hire, with_server }
+import ./helpers/company { admin, hire, with_server }
 
 with scenarios
 

@@ -2,7 +2,8 @@
 import tasks
 import server/scenarios { Reply, TestClient, kill, start }
 import server/two_worlds
-import ./company { admin, hire, save, with_server }
+import ./helpers/company { admin, hire, is_refused, save, start_on, with_server }
+import ./helpers/reporting { column, cost_by, count, filter_by, report, rows, run, total_cost }
 
 with scenarios
 
@@ -50,35 +51,9 @@ fn set_up(allowances: Str, made: Str = open) -> TestClient {
   clerk
 }
 
-const cost = `{"total":"sum","field":"batch.cost"}`
-const count = `{"total":"count"}`
-
-fn report(columns: [Str], filter: Str = "", join: Str = "") -> Text {
-  "\{\"from\":\"batch\",\"join\":[{join}],\"where\":[{filter}],\"columns\":[{columns.join(",")}]}"
-}
-
-fn column(period: Str) -> Text { "\{\"field\":\"batch.made:{period}\"}" }
-
-fn cost_by(period: Str, filter: Str = "") -> Text { report([column(period), cost], filter) }
-
-fn filter_by(period: Str, op: Str, value: Str) -> Text {
-  "\{\"field\":\"batch.made:{period}\",\"op\":\"{op}\",\"value\":{value}}"
-}
-
 fn beside_budget(on: Str = `{"starts:month":"batch.made:month"}`) -> Text {
-  columns = [column("month"), `{"field":"budget.amount"}`, cost]
+  columns = [column("made:month"), `{"field":"budget.amount"}`, total_cost]
   report(columns, join: "\{\"type\":\"budget\",\"on\":{on}}")
-}
-
-fn run(analyst: TestClient, definition: Str) -> Reply {
-  expect analyst.put("/reports/r", definition).status() == 204
-  analyst.get("/reports/r/results")
-}
-
-fn rows(analyst: TestClient, definition: Str) -> Text { run(analyst, definition).json_at("rows") }
-
-fn is_refused(reply: Reply, field: Str, code: Str = "restricted") -> Bool {
-  reply.status() == 403 and reply.text_at("error") == code and reply.text_at("field") == field
 }
 
 const weekly_rows = `[[null,0],["2026-W45",20],["2026-W49",10],["2026-W53",145],["2027-W01",200]]`
@@ -87,13 +62,13 @@ test "a period is a column, a total's field or a filter, and is shown as it was 
   with_server(() => {
     _ = set_up("")
     analyst = hire("de", "analyst")
-    expect rows(analyst, cost_by("week")) == weekly_rows
-    expect rows(analyst, cost_by("year", filter_by("week", "=", `"2026-W53"`)))
+    expect rows(analyst, cost_by("made:week")) == weekly_rows
+    expect rows(analyst, cost_by("made:year", filter_by("made:week", "=", `"2026-W53"`)))
       == `[["2026",45],["2027",100]]`
-    expect rows(analyst, cost_by("year", filter_by("month", "=", "null"))) == "[[null,0]]"
+    expect rows(analyst, cost_by("made:year", filter_by("made:month", "=", "null"))) == "[[null,0]]"
 
-    filter = filter_by("quarter", ">", `"2026-Q4"`)
-    reply = run(analyst, report([column("month"), `{"field":"batch.made"}`], filter))
+    filter = filter_by("made:quarter", ">", `"2026-Q4"`)
+    reply = run(analyst, report([column("made:month"), `{"field":"batch.made"}`], filter))
     expect reply.json_at("columns") == `["batch.made:month","batch.made"]`
     expect reply.json_at("rows") == `[["2027-01","2027-01-01"],["2027-01","2027-01-04"]]`
     expect reply.json_at("plan.steps.0.filtered_by") == `["batch.made:quarter"]`
@@ -128,13 +103,13 @@ test "a period that doesn't exist, or is used as something else, is refused when
     analyst = hire("us", "analyst")
     for (definition, place) in [
       (report([`{"field":"batch.cost:month"}`]), "columns[0].field"),
-      (report([column("day")]), "columns[0].field"),
+      (report([column("made:day")]), "columns[0].field"),
       (report([`{"total":"sum","field":"batch.made:year"}`]), "columns[0]"),
-      (report([count], filter_by("month", "=", `"2026-13"`)), "where[0].value"),
-      (report([count], filter_by("month", "=", `"2026-12-01"`)), "where[0].value"),
-      (report([count], filter_by("week", "=", `"2027-W53"`)), "where[0].value"),
-      (report([count], filter_by("year", "=", "2026")), "where[0].value"),
-      (report([count], filter_by("year", "<", "null")), "where[0].value"),
+      (report([count], filter_by("made:month", "=", `"2026-13"`)), "where[0].value"),
+      (report([count], filter_by("made:month", "=", `"2026-12-01"`)), "where[0].value"),
+      (report([count], filter_by("made:week", "=", `"2027-W53"`)), "where[0].value"),
+      (report([count], filter_by("made:year", "=", "2026")), "where[0].value"),
+      (report([count], filter_by("made:year", "<", "null")), "where[0].value"),
       (report([count], `{"field":"batch.made","op":"=","value":"2026-12"}`), "where[0].value"),
     ] {
       refusal = analyst.put("/reports/r", definition)
@@ -161,7 +136,10 @@ test "a period is as restricted as its date, and so is what a filter compares it
   with_server(() => {
     _ = set_up("", german)
     american = hire("us", "analyst")
-    for definition in [cost_by("year"), report([count], filter_by("year", "=", `"2026"`))] {
+    for definition in [
+      cost_by("made:year"),
+      report([count], filter_by("made:year", "=", `"2026"`)),
+    ] {
       expect is_refused(run(american, definition), "batch.made")
     }
 
@@ -170,11 +148,11 @@ test "a period is as restricted as its date, and so is what a filter compares it
 }
 
 fn expect_monthly_figures(american: TestClient) {
-  reply = run(american, cost_by("month"))
+  reply = run(american, cost_by("made:month"))
   expect reply.json_at("columns") == `["batch.made:month","sum(batch.cost)"]`
   expect reply.json_at("rows") == `[[null,0],["2026-11",30],["2026-12",45],["2027-01",300]]`
-  expect rows(american, cost_by("quarter")) == `[[null,0],["2026-Q4",75],["2027-Q1",300]]`
-  expect rows(american, cost_by("year", filter_by("month", ">=", `"2026-12"`)))
+  expect rows(american, cost_by("made:quarter")) == `[[null,0],["2026-Q4",75],["2027-Q1",300]]`
+  expect rows(american, cost_by("made:year", filter_by("made:month", ">=", `"2026-12"`)))
     == `[["2026",45],["2027",300]]`
 }
 
@@ -197,7 +175,7 @@ test "it covers neither weeks nor the date, even on the first of a month" {
     _ = set_up(by_month())
     american = hire("us", "analyst")
     from_december = `{"field":"batch.made","op":">=","value":"2026-12-01"}`
-    for definition in [cost_by("month", from_december), cost_by("week")] {
+    for definition in [cost_by("made:month", from_december), cost_by("made:week")] {
       expect is_refused(run(american, definition), "batch.cost")
     }
 
@@ -214,8 +192,8 @@ test "small groups go by the allowance's period, even if the report only asks fo
     clerk = set_up(by_month())
     expect save(clerk, "b8", `{"made":"2027-02-01","tons":8,"cost":7}`).status() == 200
     american = hire("us", "analyst")
-    expect is_refused(run(american, cost_by("year")), "batch.cost", "group_too_small")
-    expect rows(american, cost_by("year", filter_by("month", "!=", `"2027-02"`)))
+    expect is_refused(run(american, cost_by("made:year")), "batch.cost", "group_too_small")
+    expect rows(american, cost_by("made:year", filter_by("made:month", "!=", `"2027-02"`)))
       == `[["2026",75],["2027",300]]`
   })
 }
@@ -333,20 +311,20 @@ test "a correction can't undo another clerk's move to a different month" {
 fn expect_only_months_to_get_out(american: TestClient, french: TestClient) {
   expect_monthly_figures(american)
   for definition in [
-    report([column("week"), count]),
-    report([column("month")]),
+    report([column("made:week"), count]),
+    report([column("made:month")]),
     report([`{"total":"max","field":"batch.made:month"}`]),
     report([`{"field":"batch.made"}`, count]),
     beside_budget(),
-    report([column("month"), `{"total":"sum","field":"batch.tons"}`]),
-    report([column("month"), `{"total":"max","field":"batch.tons"}`]),
-    report([column("month"), `{"field":"batch.tons"}`, count]),
-    report([count], filter_by("week", "=", `"2026-W49"`)),
+    report([column("made:month"), `{"total":"sum","field":"batch.tons"}`]),
+    report([column("made:month"), `{"total":"max","field":"batch.tons"}`]),
+    report([column("made:month"), `{"field":"batch.tons"}`, count]),
+    report([count], filter_by("made:week", "=", `"2026-W49"`)),
   ] {
     expect is_refused(run(american, definition), "batch.made")
   }
 
-  expect run(american, report([column("year"), count])).json_at("rows")
+  expect run(american, report([column("made:year"), count])).json_at("rows")
     == `[[null,1],["2026",4],["2027",2]]`
   expect is_refused(french.get("/reports/r/results"), "batch.made")
 }
@@ -363,7 +341,7 @@ test "a hidden date's allowed periods can stand beside allowed totals, and nowhe
       expect_only_months_to_get_out(american, french)
 
       expect define(with_tons(by_month()), german).status() == 200
-      expect rows(american, report([column("month"), `{"total":"sum","field":"batch.tons"}`]))
+      expect rows(american, report([column("made:month"), `{"total":"sum","field":"batch.tons"}`]))
         == `[[null,7],["2026-11",3],["2026-12",7],["2027-01",11]]`
     }
   })
@@ -372,7 +350,7 @@ test "a hidden date's allowed periods can stand beside allowed totals, and nowhe
 test "a hidden date becomes a period at home, and the plan lists that as an allowed total" {
   with_server(() => {
     _ = set_up(by_month(), german)
-    reply = run(hire("us", "analyst"), cost_by("month"))
+    reply = run(hire("us", "analyst"), cost_by("made:month"))
     expect reply.json_at("plan.steps.2.fields") == `["batch.made:month","batch.cost"]`
       and reply.text_at("plan.steps.2.region") == "de"
     expect reply.int_at("plan.transfers.size") == 2
@@ -387,7 +365,7 @@ test "a hidden period can't be joined on from either side, even if it's a column
     _ = set_up(by_month(), german)
     definition = """
       \{"from": "budget", "join": [\{"type": "batch", "on": \{"made:month": "budget.starts:month"}}],
-       "columns": [{each("", "{column("month")},")}{count}]}
+       "columns": [{each("", "{column("made:month")},")}{count}]}
       """
     expect is_refused(run(hire("us", "analyst"), definition), "batch.made")
   })
@@ -417,16 +395,13 @@ const old_data = embed "before_periods/"
 
 test "an allowance by a date that was saved earlier covers its periods, and still fixes the day" {
   with_server(() => {
-    kill()
-    for (file, contents) in old_data { scenarios.write_file("data/{file}", contents) }
-    start([])
-
+    start_on(old_data)
     analyst = hire("us", "analyst")
     expect admin().get("/types/batch").json_at("totals.0.by") == `["made"]`
     expect analyst.get("/reports/old").json_at("join.0.on") == `{"made":"batch.made"}`
     expect analyst.get("/reports/old/results").json_at("rows")
       == `[["2027-01-01",100],["2027-01-04",200]]`
-    expect rows(analyst, cost_by("week")) == weekly_rows
+    expect rows(analyst, cost_by("made:week")) == weekly_rows
     expect is_refused(save(hire("us", "clerk"), "b1", `{"made":"2026-11-03"}`), "batch.made")
   })
 }

@@ -1,6 +1,6 @@
 // Listing a type's records, a page at a time.
 import server/scenarios { Reply, TestClient, kill, start }
-import ./company {
+import ./helpers/company {
   admin, define_batch, define_in_germany, hire, plant_type, save, save_all, with_server,
 }
 

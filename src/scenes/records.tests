@@ -1,6 +1,6 @@
 import tasks
 import server/scenarios { anonymous }
-import ./company {
+import ./helpers/company {
   admin, define_batch, define_in_germany, hire, plant_type, save, save_all, with_server,
 }
 
@@ -118,8 +118,7 @@ test "a type is only deleted while it has no records, even if one is being saved
 test "a write of too many records is refused" {
   with_server(() => {
     define_batch()
-    records = List.filled_by(10_001, n => "\{\"id\":\"{n}\",\"fields\":\{}}").join(",")
-    refusal = hire("de", "clerk").post("/types/batch/records", "\{\"records\":[{records}]}")
+    refusal = save_all(hire("de", "clerk"), List.filled_by(10_001, n => ("{n}", copy `{}`)))
     expect refusal.status() == 413 and refusal.text_at("error") == "too_large"
   })
 }
@@ -145,9 +144,8 @@ test "a write that has a record twice saves the later value" {
   with_server(() => {
     define_batch()
     clerk = hire("de", "clerk")
-    first = `{"id":"b1","fields":{"plant":"Ulm","cost":1}}`
-    later = `{"id":"b1","fields":{"cost":2}}`
-    expect clerk.post("/types/batch/records", "\{\"records\":[{first},{later}]}").status() == 200
+    twice = save_all(clerk, [("b1", `{"plant":"Ulm","cost":1}`), ("b1", `{"cost":2}`)])
+    expect twice.status() == 200
     record = clerk.get("/types/batch/records/b1")
     expect record.text_at("fields.plant") == "Ulm" and record.int_at("fields.cost") == 2
   })

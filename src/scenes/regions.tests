@@ -2,7 +2,7 @@ import server/scenarios {
   checkpoint, count_files_containing, read_file_bytes, run_command, send_sigterm, start, main_host,
   wait,
 }
-import ./company { admin, define_batch, hire, save, with_server }
+import ./helpers/company { admin, define_batch, hire, save, with_server }
 
 with scenarios
 

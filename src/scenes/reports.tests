@@ -1,5 +1,8 @@
 import server/scenarios { count_files_containing, kill, start, wait }
-import ./company { admin, define_batch, define_in_germany, hire, set_up_one_batch, with_server }
+import ./helpers/company {
+  admin, define_batch, define_in_germany, hire, set_up_one_batch, with_server,
+}
+import ./helpers/reporting { count, report, total_cost }
 
 with scenarios
 
@@ -70,7 +73,7 @@ test "replacing or deleting a report leaves none of its values behind" {
     expect analyst.put("/reports/x", by_alloy).status() == 204
     expect count_files_containing("X-17") > 0
     reply = if each(true, false) {
-      analyst.put("/reports/x", `{"from":"batch","columns":[{"total":"count"}]}`)
+      analyst.put("/reports/x", report([count]))
     } else {
       analyst.delete("/reports/x")
     }
@@ -108,16 +111,12 @@ test "nor can a type that a report only joins" {
     set_up_one_batch()
     expect define_in_germany("plant", "text", ["name"]).status() == 200
     analyst = hire("de", "analyst")
-    joined = """
-      \{"from": "batch", "join": [\{"type": "plant", "as": "p", "on": \{"name": "batch.plant"}}],
-       "columns": [\{"total": "count"}]}
-      """
+    joined = report([count], join: `{"type":"plant","as":"p","on":{"name":"batch.plant"}}`)
     expect analyst.put("/reports/x", joined).status() == 204
     refusal = admin().delete("/types/plant")
     expect refusal.status() == 409 and refusal.text_at("error") == "in_use"
 
-    expect analyst.put("/reports/x", `{"from":"batch","columns":[{"total":"count"}]}`).status()
-      == 204
+    expect analyst.put("/reports/x", report([count])).status() == 204
     expect admin().delete("/types/plant").status() == 204
   })
 }
@@ -127,8 +126,8 @@ test "a repeat under an idempotency key doesn't bring a replaced report back" {
     set_up_one_batch()
     analyst = hire("de", "analyst")
     with_key = analyst.with_header("idempotency-key", "k")
-    first = `{"from":"batch","columns":[{"total":"count"}]}`
-    second = `{"from":"batch","columns":[{"total":"sum","field":"batch.cost"}]}`
+    first = report([count])
+    second = report([total_cost])
     expect with_key.put("/reports/q", first).status() == 204
     expect analyst.put("/reports/q", second).status() == 204
 

@@ -1,5 +1,5 @@
 import server/scenarios { Reply, TestClient }
-import ./company {
+import ./helpers/company {
   admin, batch_type, define_batch, hire, plant_type, save, set_up_one_batch, with_server,
 }
 

@@ -2,7 +2,7 @@
 // sent the same bytes in both.
 import server/scenarios { Reply, TestClient, anonymous }
 import server/two_worlds
-import ./company { admin, batch_type, define_batch, hire, save, with_server }
+import ./helpers/company { admin, batch_type, define_batch, hire, save, with_server }
 
 with scenarios
 

@@ -1,5 +1,5 @@
 import server/scenarios { Reply, anonymous }
-import ./company { admin, batch_type, define_batch, define_in_germany, hire, with_server }
+import ./helpers/company { admin, batch_type, define_batch, define_in_germany, hire, with_server }
 
 with scenarios
 

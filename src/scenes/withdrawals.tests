@@ -1,7 +1,8 @@
 // A write takes several steps, and an administrator can withdraw its caller's right between them.
 import tasks
 import server/scenarios { Reply, TestClient }
-import ./company { admin, batch_type, define_batch, hire, save, with_server }
+import ./helpers/company { admin, batch_type, define_batch, hire, save, with_server }
+import ./helpers/reporting { count_where }
 
 with scenarios
 
@@ -63,18 +64,11 @@ test "a deletion that's under way is refused once the type has gained a hidden f
 type Write = save_record | delete_record | save_report | delete_report
 type Withdrawal = revoke_key | narrow_readers
 
-fn count_where_scrapped(value: Bool) -> Text {
-  """
-    \{"from": "batch", "where": [\{"field": "batch.scrapped", "op": "=", "value": {value}}],
-     "columns": [\{"total": "count"}]}
-    """
-}
-
 fn send(write: Write, from: TestClient) -> Reply {
   match write {
     :save_record => save(from, "b1", `{"plant":"Lyon","scrapped":true}`)
     :delete_record => from.delete("/types/batch/records/b1")
-    :save_report => from.put("/reports/r", count_where_scrapped(true))
+    :save_report => from.put("/reports/r", count_where("scrapped", "true"))
     :delete_report => from.delete("/reports/r")
   }
 }
@@ -94,7 +88,7 @@ test "once a right is withdrawn, no write that needed it takes effect" {
     french = hire("fr", if is_by_clerk { "clerk" } else { "analyst" })
     key = "/keys/{admin().get("/keys").text_at("keys.0.id")}"
     expect save(hire("de", "clerk"), "b1", `{"plant":"Ulm","scrapped":false}`).status() == 200
-    expect hire("fr", "analyst").put("/reports/r", count_where_scrapped(false)).status() == 204
+    expect hire("fr", "analyst").put("/reports/r", count_where("scrapped", "false")).status() == 204
     german = hire("de", "analyst")
     before = all_that_is_saved(german)
 

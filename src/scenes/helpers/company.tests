@@ -2,7 +2,7 @@
 // clock.
 import json
 import server/scenarios { Reply, TestClient, as_user }
-import ../main
+import ../../main
 
 const admin_token = "an-admin-token-for-the-tests"
 
@@ -72,4 +72,15 @@ pub fn set_up_one_batch() {
     """
   expect admin().put("/types/batch", definition).status() == 200
   expect save(hire("de", "clerk"), "b1", `{"plant":"Ulm","cost":10}`).status() == 200
+}
+
+pub fn is_refused(reply: Reply, field: Str, code: Str = "restricted") -> Bool {
+  reply.status() == 403 and reply.text_at("error") == code and reply.text_at("field") == field
+}
+
+// Restarts the server on the files that an older build saved.
+pub fn start_on(old_data: [(Str, [u8])]) {
+  scenarios.kill()
+  for (file, contents) in old_data { scenarios.write_file("data/{file}", contents) }
+  scenarios.start([])
 }
