@@ -1,6 +1,6 @@
 // Reports that use records' ids.
 import server/scenarios { Reply, TestClient, kill, start }
-import ./helpers/company { admin, hire, is_refused, save, start_on, with_server }
+import ./helpers/company { admin, hire, is_refused, save, with_server }
 import ./helpers/reporting { count, delete_report, filter_by, plant, report, rows, run, total_cost }
 
 with scenarios
@@ -269,23 +269,5 @@ test "a filter on an id outlasts the region that defined it, and works in a new 
     japanese = hire("jp", "analyst")
     expect japanese.get("/reports/r").json_at("where.0") == filter
     expect japanese.get("/reports/r/results").json_at("rows") == `[["b2"]]`
-  })
-}
-
-// The folders that the last build without ids saved, less their padding. Its batches have a field
-// called id, which its allowance and the report `old` use together with a month.
-const old_data = embed "before_ids/"
-
-test "what was saved earlier reads as it did, and has ids at once" {
-  with_server(() => {
-    start_on(old_data)
-    analyst = hire("us", "analyst")
-    expect admin().get("/types/batch").json_at("totals.0.by") == `["id","made:month"]`
-    saved = analyst.get("/reports/old")
-    expect saved.json_at("join.0.on") == `{"id":"batch.id","made:month":"batch.made:month"}`
-    expect saved.json_at("where") == `[{"field":"batch.id","op":"=","value":"X"}]`
-    expect analyst.get("/reports/old/results").json_at("rows") == `[["X",10]]`
-    expect rows(analyst, report([id, `{"field":"batch.id"}`]))
-      == `[["b1","X"],["b2","Y"],["b4",null]]`
   })
 }

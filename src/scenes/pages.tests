@@ -22,6 +22,21 @@ fn page_from(caller: TestClient, from: Str, type_name: Str = "batch") -> Reply {
   caller.get("/types/{type_name}/records?limit=2&from={from}")
 }
 
+test "records are listed in pages, by id" {
+  with_server(() => {
+    define_batch()
+    clerk = hire("de", "clerk")
+    for id in ["b2", "b3", "b1"] { expect save(clerk, id, `{"alloy":"X-17"}`).status() == 200 }
+
+    american = hire("us", "analyst")
+    first = american.get("/types/batch/records?limit=2")
+    expect first.text_at("records.0.id") == "b1" and first.int_at("records.size") == 2
+    expect not first.contains("X-17")
+    last = american.get("/types/batch/records?from={first.text_at("next").percent_encode()}")
+    expect last.text_at("records.0.id") == "b3" and last.json_at("next") == "null"
+  })
+}
+
 test "a `from` that isn't one of the type's `next`s gets 400" {
   with_server(() => {
     clerk = set_up()

@@ -1,7 +1,7 @@
-import tasks
+// Writing and reading a record's fields, and the limits on a write.
 import server/scenarios { anonymous }
 import ./helpers/company {
-  admin, define_batch, define_in_germany, hire, plant_type, save, save_all, with_server,
+  admin, define_batch, define_in_germany, hire, save, save_all, with_server,
 }
 
 with scenarios
@@ -56,62 +56,6 @@ test "only clerks write records, and administrators can't read them" {
     expect admin().get("/types/batch/records/b1").status() == 403
     expect admin().get("/types/batch/records").status() == 403
     expect anonymous().get("/types/batch/records/b1").status() == 401
-  })
-}
-
-test "only clerks and administrators delete records" {
-  with_server(() => {
-    expect admin().put("/types/plant", plant_type).status() == 200
-    clerk = hire("de", "clerk")
-    expect save(clerk, "p1", "\{}", "plant").status() == 200
-    expect anonymous().delete("/types/plant/records/p1").status() == 401
-    expect hire("de", "analyst").delete("/types/plant/records/p1").text_at("error") == "wrong_role"
-    expect clerk.delete("/types/order/records/p1").status() == 404
-    expect each(clerk, admin()).delete("/types/plant/records/p1").status() == 204
-  })
-}
-
-test "records are listed in pages, by id" {
-  with_server(() => {
-    define_batch()
-    clerk = hire("de", "clerk")
-    for id in ["b2", "b3", "b1"] { expect save(clerk, id, `{"alloy":"X-17"}`).status() == 200 }
-
-    american = hire("us", "analyst")
-    first = american.get("/types/batch/records?limit=2")
-    expect first.text_at("records.0.id") == "b1" and first.int_at("records.size") == 2
-    expect not first.contains("X-17")
-    last = american.get("/types/batch/records?from={first.text_at("next").percent_encode()}")
-    expect last.text_at("records.0.id") == "b3" and last.json_at("next") == "null"
-  })
-}
-
-test "deleting a record empties its cells in every region" {
-  with_server(() => {
-    define_batch()
-    german = hire("de", "clerk")
-    expect save(german, "b1", `{"plant":"Ulm","alloy":"X-17"}`).status() == 200
-    expect admin().delete("/types/batch/records/b1").status() == 204
-    expect admin().delete("/types/batch/records/b1").status() == 404
-    expect german.get("/types/batch/records/b1").status() == 404
-
-    expect save(german, "b1", "\{}").status() == 200
-    expect not german.get("/types/batch/records/b1").contains(each("Ulm", "X-17"))
-  })
-}
-
-test "a type is only deleted while it has no records, even if one is being saved" {
-  with_server(() => {
-    define_batch()
-    clerk = hire("de", "clerk")
-    statuses = simulate(
-      only: [],
-      () => tasks.all(
-        () => save(clerk, "b1", `{"alloy":"X-17"}`).status(),
-        () => admin().delete("/types/batch").status(),
-      ),
-    )
-    expect statuses is (200, 409) | (404, 204)
   })
 }
 

@@ -1,5 +1,9 @@
+// Defining, changing and deleting types.
+import tasks
 import server/scenarios { Reply, anonymous }
-import ./helpers/company { admin, batch_type, define_batch, define_in_germany, hire, with_server }
+import ./helpers/company {
+  admin, batch_type, define_batch, define_in_germany, hire, save, with_server,
+}
 
 with scenarios
 
@@ -84,5 +88,20 @@ test "a type has up to 200 fields" {
     refusal = define_in_germany("t", "text", field_names)
     expect refusal.status() == 400 and refusal.text_at("field") == "fields"
     expect define_in_germany("t", "text", field_names[..200]).status() == 200
+  })
+}
+
+test "a type is only deleted while it has no records, even if one is being saved" {
+  with_server(() => {
+    define_batch()
+    clerk = hire("de", "clerk")
+    statuses = simulate(
+      only: [],
+      () => tasks.all(
+        () => save(clerk, "b1", `{"alloy":"X-17"}`).status(),
+        () => admin().delete("/types/batch").status(),
+      ),
+    )
+    expect statuses is (200, 409) | (404, 204)
   })
 }
