@@ -49,8 +49,16 @@ pub fn put(caller: web.Client, path: Url, body: Str) {
   })
 }
 
-pub fn send(caller: web.Client, method: Str, path: Url, body: Str) -> web.Response {
-  request = web.Request { method, body: :bytes("application/json", copy body.bytes) }
+pub fn send(
+  caller: web.Client,
+  method: Str,
+  path: Url,
+  body: Str,
+  idempotency_key: Str? = none,
+) -> web.Response {
+  var headers = List<(Str, Str)>()
+  if idempotency_key is some(key) { headers.push(("idempotency-key", key)) }
+  request = web.Request { method, headers, body: :bytes("application/json", copy body.bytes) }
   :response(response) = caller.send(path, request) else panic("the server didn't answer")
   response
 }
@@ -63,9 +71,13 @@ pub fn check(what: Str, status: Int, expected: Int) {
   if status != expected { panic("{what} got {status}, and not {expected}") }
 }
 
-pub fn stop(take server: exec.Child) {
-  if exec.stop(server, :term, 10s) is not :exited(0) { panic("the server didn't stop cleanly") }
+pub fn stop(take server: exec.Child, time_limit: Duration = 10s) {
+  if exec.stop(server, :term, time_limit) is not :exited(0) {
+    panic("the server didn't stop cleanly")
+  }
 }
+
+pub fn kill(take server: exec.Child) { _ = exec.stop(server, :kill, 0s) }
 
 // Defines a type that every region may read. Each field is a name, a kind and where it's kept.
 pub fn define(admin: web.Client, type_name: Str, fields: [(Text, Text, Text)]) {
@@ -78,12 +90,23 @@ pub fn define(admin: web.Client, type_name: Str, fields: [(Text, Text, Text)]) {
   put(admin, "/types/{type_name}", json.object().object("fields", defined).finish())
 }
 
+// One record of a write. `fields` is the members of a JSON object, without its braces.
 pub fn entry(id: Str, fields: Str) -> Text { "\{\"id\":\"{id}\",\"fields\":\{{fields}}}" }
+
+// Gives each of these fields the same JSON value.
+pub fn each_field(names: [Text], value: Str) -> Text {
+  names.map(name => "\"{name}\":{value}").join(",")
+}
 
 pub fn write_of(entries: [Text]) -> Text { "\{\"records\":[{entries.join(",")}]}" }
 
-pub fn save(clerk: web.Client, type_name: Str, entries: [Text]) -> Int {
-  status_of(clerk, "POST", "/types/{type_name}/records", write_of(entries))
+pub fn save(
+  clerk: web.Client,
+  type_name: Str,
+  entries: [Text],
+  idempotency_key: Str? = none,
+) -> Int {
+  send(clerk, "POST", "/types/{type_name}/records", write_of(entries), idempotency_key).status
 }
 
 // Adds records in writes of each size, until one is refused for memory. Returns how many it added.
@@ -106,7 +129,7 @@ pub fn fill(clerk: web.Client, type_name: Str, sizes: [Size], entry_at: fn(Int) 
 // Takes the memory that's kept for administrators, by defining types.
 pub fn fill_as_administrator(admin: web.Client) {
   field = `{"kind": "text", "kept_in": "de", "read_in": ["de"]}`
-  fields = List.filled_by(200, n => "\"{n.zero_pad(64)}\": {field}").join(",")
+  fields = each_field(List.filled_by(200, n => n.zero_pad(64)), field)
   var defined = 0
   loop {
     status = status_of(admin, "PUT", "/types/ballast-{defined}", "\{\"fields\": \{{fields}}}")

@@ -3,7 +3,7 @@ import json { Json }
 import web
 import ./built {
   admin_token, check, client, define, entry, fill, fill_as_administrator, hire, put, save, start,
-  status_of, stop,
+  status_of, stop, write_of,
 }
 
 const batch_type = """
@@ -31,17 +31,21 @@ fn main() {
   admin = client(admin_token)
   (clerk, analyst) = (hire(admin, "de", "clerk"), hire(admin, "de", "analyst"))
   put(admin, "/types/batch", batch_type)
-  check("adding a batch", save(clerk, "batch", [entry("b1", `"plant":"Ulm","cost":10`)]), 200)
+  batch = entry("b1", `"plant":"Ulm","cost":10`)
+  check("adding a batch", save(clerk, "batch", [batch], idempotency_key: "once"), 200)
   put(analyst, "/reports/count", count_of_batches)
 
   define(admin, "note", [("text", "text", "de")])
   _ = fill(clerk, "note", [400], n => entry("{n}", "\"text\":\"{"x".repeat(4_000)}\""))
   fill_as_administrator(admin)
 
-  check_no_room(clerk, "POST", "/types/batch/records", built.write_of([entry("b1", `"cost":11`)]))
+  check_no_room(clerk, "POST", "/types/batch/records", write_of([entry("b1", `"cost":11`)]))
   if clerk.get_json<Shown>("/types/batch/records/b1").fields.cost != 10 {
     panic("a refused write was saved")
   }
+
+  // The owner accepts that this isn't a 409, and README.md says so.
+  check("repeating a write", save(clerk, "batch", [batch], idempotency_key: "once"), 507)
 
   check_no_room(analyst, "PUT", "/reports/new", count_of_batches)
   check("reading a refused report", status_of(analyst, "GET", "/reports/new"), 404)

@@ -1,9 +1,8 @@
 // Runs reports on the longest ids through the built server, and then saves many of the largest
 // filters on ids.
-import exec
 import json { Json }
 import web
-import ./built { admin_token, check, client, hire, put, start, status_of }
+import ./built { admin_token, check, client, entry, hire, put, save, start, status_of, stop }
 
 const batch_type = `{"fields":{"after":{"kind":"text","kept_in":"de","read_in":["de","us"]}}}`
 
@@ -12,14 +11,11 @@ const pairs = """
    "columns": [\{"field": "batch.@id"}, \{"field": "b.@id"}]}
   """
 
-data Fields { after: Text }
-data Record { id: Text, fields: Fields }
-data Records is Json { records: List<Record> }
 data Results is Json { rows: List<(Text, Text)> }
 
 fn id(n: Int) -> Text { n.zero_pad(100) }
 
-fn batch(n: Int) -> Record { Record { id: id(n), fields: Fields { after: id(n + 1) } } }
+fn batch(n: Int) -> Text { entry(id(n), "\"after\":\"{id(n + 1)}\"") }
 
 fn with_largest_filters(report: Str) -> Text {
   filter = "\{\"field\": \"batch.@id\", \"op\": \"<\", \"value\": \"{"x".repeat(4_000)}\"}"
@@ -32,8 +28,8 @@ fn main() {
   (clerk, analyst) = (hire(admin, "de", "clerk"), hire(admin, "us", "analyst"))
   put(admin, "/types/batch", batch_type)
   for first in 0..100_000 by 5_000 {
-    body = json.encode(Records { records: List.filled_by(5_000, n => batch(first + n)) })
-    check("adding batches", status_of(clerk, "POST", "/types/batch/records", body), 200)
+    entries = List.filled_by(5_000, n => batch(first + n))
+    check("adding batches", save(clerk, "batch", entries), 200)
   }
 
   report = with_largest_filters(pairs)
@@ -47,5 +43,5 @@ fn main() {
   put(admin, "/types/unused", batch_type)
   check("deleting another type", status_of(admin, "DELETE", "/types/unused"), 204)
 
-  if exec.stop(server, :term, 60s) is not :exited(0) { panic("the server didn't stop cleanly") }
+  stop(server, time_limit: 60s)
 }

@@ -1,9 +1,7 @@
 // Runs a year's costs by month through the built server, and then the largest write of corrections.
-import exec
 import json { Json }
 import time { Date }
-import web
-import ./built { admin_token, check, client, hire, put, start, status_of }
+import ./built { admin_token, check, client, entry, hire, put, save, start, status_of, stop }
 
 fn batch_type(date_read_in: Str) -> Text {
   """
@@ -20,22 +18,17 @@ const cost_by_month = """
    "columns": [\{"field": "batch.made:month"}, \{"total": "sum", "field": "batch.cost"}]}
   """
 
-data Fields { plant: Text? = none, made: Date, cost: Int? = none }
-data Record { id: Text, fields: Fields }
-data Records is Json { records: List<Record> }
 data Results is Json { rows: List<(Text, Int)> }
 
 fn made(n: Int) -> Date {
   Date.of(2026, 1, 1)?.plus_days(n % 365) else panic("it's in 2026")
 }
 
-fn batch(n: Int) -> Record {
-  Record { id: "b{n}", fields: Fields { plant: "plant {n % 4}", made: made(n), cost: n } }
+fn batch(n: Int) -> Text {
+  entry("b{n}", "\"plant\":\"plant {n % 4}\",\"made\":\"{made(n)}\",\"cost\":{n}")
 }
 
-fn save(clerk: web.Client, records: List<Record>) -> Int {
-  status_of(clerk, "POST", "/types/batch/records", json.encode(Records { records }))
-}
+fn correction(n: Int, date: Date) -> Text { entry("b{n}", "\"made\":\"{date}\"") }
 
 fn main() {
   server = start()
@@ -48,15 +41,14 @@ fn main() {
   var expected = List.filled_by(12, month => ("2026-{(month + 1).zero_pad(2)}", 0))
   for first in 0..100_000 by 10_000 {
     records = List.filled_by(10_000, n => batch(first + n))
-    check("adding batches", save(german, records), 200)
+    check("adding batches", save(german, "batch", records), 200)
     for n in first..first + 10_000 { expected[made(n).month - 1].1 += n }
   }
 
-  var corrections =
-    List.filled_by(10_000, n => Record { id: "b{n}", fields: Fields { made: made(n).with_day(1) } })
-  check("correcting their days", save(american, corrections), 200)
-  corrections[9_999].fields.made = made(0)
-  check("moving the last to January", save(american, corrections), 403)
+  var corrections = List.filled_by(10_000, n => correction(n, made(n).with_day(1)))
+  check("correcting their days", save(american, "batch", corrections), 200)
+  corrections[9_999] = correction(9_999, made(0))
+  check("moving the last to January", save(american, "batch", corrections), 403)
 
   for readers in [`["de", "us"]`, `["de"]`] {
     put(admin, "/types/batch", batch_type(readers))
@@ -65,5 +57,5 @@ fn main() {
     }
   }
 
-  if exec.stop(server, :term, 10s) is not :exited(0) { panic("the server didn't stop cleanly") }
+  stop(server)
 }

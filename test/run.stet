@@ -1,9 +1,8 @@
 // Runs the built server on real sockets and files, with the largest write that it accepts and a
 // report over 100,000 records. Tests of behavior, races and failures are in src/scenes/.
-import exec
 import io
 import json { Json }
-import ./built { admin_token, client, hire, put, start }
+import ./built { admin_token, check, client, entry, hire, kill, put, save, start, stop }
 
 const batch_type = """
   \{"fields": \{
@@ -20,21 +19,11 @@ const cost_by_plant = """
    "columns": [\{"field": "batch.plant"}, \{"total": "sum", "field": "batch.cost"}]}
   """
 
-data Fields { plant: Text, line: Int, alloy: Text, cost: Int, scrapped: Bool }
-data Record { id: Text, fields: Fields }
-data Records is Json { records: List<Record> }
 data Results is Json { rows: List<(Text, Int)> }
 
-fn batch(n: Int) -> Record {
-  fields = Fields {
-    plant: "plant {n % 4}",
-    line: n,
-    alloy: "secret-alloy",
-    cost: n,
-    scrapped: n % 7 == 0,
-  }
-
-  Record { id: "b{n}", fields }
+fn batch(n: Int) -> Text {
+  open = "\"plant\":\"plant {n % 4}\",\"line\":{n}"
+  entry("b{n}", "{open},\"alloy\":\"secret-alloy\",\"cost\":{n},\"scrapped\":{n % 7 == 0}")
 }
 
 fn holds_alloy(folder: Path) -> Bool {
@@ -51,20 +40,20 @@ fn main() {
   var expected = List.filled_by(4, plant => ("plant {plant}", 0))
   for first in 0..100_000 by 10_000 {
     records = List.filled_by(10_000, n => batch(first + n))
-    _ = clerk.post_json<json.Tree>("/types/batch/records", json.encode(Records { records }))
+    check("adding batches", save(clerk, "batch", records), 200)
     for n in first..first + 10_000 {
       if n % 7 != 0 { expected[n % 4].1 += n }
     }
   }
 
   // What was acknowledged is really on the disk.
-  _ = exec.stop(server, :kill, 0s)
+  kill(server)
   server = start()
   if analyst.get_json<Results>("/reports/cost/results").rows != expected {
     panic("the totals are wrong")
   }
 
-  if exec.stop(server, :term, 10s) is not :exited(0) { panic("the server didn't stop cleanly") }
+  stop(server)
 
   if not holds_alloy("data/regions/de") { panic("the alloy isn't in Germany's folder") }
   if holds_alloy("data/regions/us") or holds_alloy("data/catalog") {

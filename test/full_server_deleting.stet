@@ -46,13 +46,13 @@ fn main() {
   fill_as_administrator(admin)
 
   // Whatever only takes something away has to work.
-  emptied = `{"records": [{"id": "0", "fields": {"title": null, "text": null}}]}`
+  emptied = entry("0", `"title":null,"text":null`)
   narrower = note_type.replace(`["de", "us"]`, `["us"]`)
   check("revoking a key", status_of(admin, "DELETE", "/keys/{spare_key}"), 204)
   check("narrowing a field", status_of(admin, "PUT", "/types/spare", narrower), 200)
   check("deleting a type", status_of(admin, "DELETE", "/types/spare"), 204)
   check("deleting a report", status_of(analyst, "DELETE", "/reports/drafts"), 204)
-  check("emptying fields", status_of(clerk, "POST", "/types/note/records", emptied), 200)
+  check("emptying fields", save(clerk, "note", [emptied]), 200)
   for id in 0..5_000 {
     check("deleting a record", status_of(clerk, "DELETE", "/types/note/records/{id}"), 204)
   }

@@ -1,24 +1,9 @@
 // Empties fields in a built server that's full of long texts.
 import json { Json }
-import web
-import ./built {
-  admin_token, check, client, define, entry, fill, hire, save, start, stop, write_of,
-}
+import ./built { admin_token, check, client, define, entry, fill, hire, save, start, stop }
 
 data Note { text: Text?, cost: Int? }
 data Shown is Json { fields: Note }
-
-fn empty_cost_once(clerk: web.Client, id: Str) -> Int {
-  request = web.Request {
-    method: "POST",
-    headers: [("idempotency-key", "once")],
-    body: :bytes("application/json", write_of([entry(id, `"cost":null`)]).into_bytes()),
-  }
-
-  :response(response) =
-    clerk.send("/types/note/records", request) else panic("the server didn't answer")
-  response.status
-}
 
 fn main() {
   server = start(memory: "256M")
@@ -42,8 +27,9 @@ fn main() {
 
     if emptied == 0 {
       _ = hire(admin, "us", "clerk")
-      check("emptying under a key", empty_cost_once(clerk, "10000-20000"), 200)
-      check("its repeat", empty_cost_once(clerk, "10000-20000"), 409)
+      no_cost = entry("10000-20000", `"cost":null`)
+      check("emptying under a key", save(clerk, "note", [no_cost], idempotency_key: "once"), 200)
+      check("its repeat", save(clerk, "note", [no_cost], idempotency_key: "once"), 409)
       nothing_left = entry("b1", `"cost":null,"plant":null,"line":null`)
       check("emptying in unused regions", save(clerk, "batch", [nothing_left]), 200)
     }

@@ -1,8 +1,7 @@
 // Makes room in a built server that was killed while it was full. The same rows can take more
 // memory once they've been read back.
-import exec
 import ./built {
-  admin_token, check, client, define, entry, fill, hire, save, start, status_of, stop,
+  admin_token, check, client, define, entry, fill, hire, kill, save, start, status_of, stop,
 }
 
 fn id(n: Int) -> Text { n.zero_pad(100) }
@@ -13,7 +12,7 @@ fn main() {
   clerk = hire(admin, "de", "clerk")
   define(admin, "t", [("cost", "number", "de"), ("plant", "text", "us"), ("line", "text", "fr")])
   _ = fill(clerk, "t", [10_000, 1_000, 1_000, 100, 1], n => entry(id(n), ""))
-  _ = exec.stop(server, :kill, 0s)
+  kill(server)
   server = start(memory: "256M")
 
   check("a clerk's deletion", status_of(clerk, "DELETE", "/types/t/records/{id(0)}"), 204)
