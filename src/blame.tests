@@ -1,7 +1,7 @@
 // The field that a refusal names has to be in the way. That is, some part of the report is
 // accepted, and is refused once a use of that field is put back.
 import random
-import ./examples { any_example, field_names, regions, whole }
+import ./examples { any_example, field_names, mixes, regions, whole }
 import ./names { Region }
 import ./planner { Refusal }
 import ./policy
@@ -65,10 +65,10 @@ test "the field that a refusal names is in the way" {
 
   // If everything is allowed, only fields that can't meet are refused.
   (allows_everything, min_group) = each((false, 1), (true, 1), (true, 3))
-  (has_periods, has_ids) = each((false, false), (true, false), (true, true))
+  features = each(mixes)
   for seed in 0..4_000 {
     var rng = random.new(u64(seed))
-    var asked = any_example(edit rng, has_periods: has_periods, has_ids: has_ids).query()
+    var asked = any_example(edit rng, features).query()
     if allows_everything {
       for edit source in asked.sources {
         source.allowances = [

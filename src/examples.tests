@@ -38,6 +38,27 @@ pub data Example {
   constants: List<Int?>,
 }
 
+// What an example can have, besides plain fields and allowances. Without `min_groups`, whether its
+// report runs doesn't depend on its records.
+pub type Feature = min_groups | periods | ids
+
+// The mixes that a test of many seeds goes through. A feature makes the plainer reports rarer, so
+// they're added one at a time.
+pub const mixes: List<List<Feature>> = [[], [:periods], [:periods, :ids]]
+
+// The mixes that a test about periods takes in turn.
+pub const period_mixes: List<List<Feature>> = [[:periods, :min_groups], [:periods]]
+
+// Runs a test with every combination of these features.
+pub fn each_mix_of(features: [Feature]) -> List<Feature> {
+  var mix = List<Feature>()
+  for feature in features {
+    if each(false, true) { mix.push(feature) }
+  }
+
+  mix
+}
+
 pub fn kind_of(field_name: Str) -> Kind {
   match field_name {
     "t" => :text
@@ -76,10 +97,10 @@ pub fn pick<T: Copy + Owned>(edit rng: Rng, choices: [T]) -> T { choices[rng.bel
 
 pub fn any_small(edit rng: Rng) -> Int? { pick(edit rng, [none, some(-1), 0, 2, 2, 2]) }
 
-// With `has_periods`, a date may be any day of the calendar.
-pub fn any_value(edit rng: Rng, name: Str, has_periods: Bool) -> Int? {
+// With periods, a date may be any day of the calendar.
+pub fn any_value(edit rng: Rng, name: Str, features: [Feature]) -> Int? {
   small = any_small(edit rng)
-  if small is not none and has_periods and kind_of(name) is :date {
+  if small is not none and features.has(:periods) and kind_of(name) is :date {
     pick(edit rng, calendar.days)
   } else {
     small
@@ -120,11 +141,11 @@ fn any_type(edit rng: Rng) -> RecordType {
   RecordType { fields, totals }
 }
 
-fn any_records(edit rng: Rng, has_periods: Bool) -> List<Record> {
+fn any_records(edit rng: Rng, features: [Feature]) -> List<Record> {
   var records = List<Record>()
   for _ in 0..rng.below(7) {
     var record = Map<Name, Int?>()
-    for name in field_names { record[name] = any_value(edit rng, name, has_periods) }
+    for name in field_names { record[name] = any_value(edit rng, name, features) }
     records.push(record)
   }
 
@@ -147,19 +168,18 @@ fn any_output(edit rng: Rng, aliases: [Name], usable: [Text]) -> Output {
   }
 }
 
-// Without `has_min_groups`, whether its report runs doesn't depend on its records.
-pub fn any_example(
-  edit rng: Rng,
-  has_min_groups: Bool = false,
-  has_periods: Bool = false,
-  has_ids: Bool = false,
-) -> Example {
-  var usable: List<Text> = if has_periods { facets } else { field_names.map(name => "{name}") }
-  if has_ids { usable.extend(["@id", "@id", "@id"]) }
+pub fn any_example(edit rng: Rng, features: [Feature] = []) -> Example {
+  var usable: List<Text> = if features.has(:periods) {
+    facets
+  } else {
+    field_names.map(name => "{name}")
+  }
+
+  if features.has(:ids) { usable.extend(["@id", "@id", "@id"]) }
   var types = Map<Name, RecordType>(), records = Map<Name, List<Record>>()
   for name in type_names {
     types[name] = any_type(edit rng)
-    records[name] = any_records(edit rng, has_periods)
+    records[name] = any_records(edit rng, features)
   }
 
   var aliases: List<Name> = ["a"]
@@ -170,7 +190,7 @@ pub fn any_example(
       own = pick(edit rng, usable)
       alike: List<Text> = match own {
         "n" | "m" => ["n", "m"]
-        "t" | "@id" if has_ids => ["t", "@id"]
+        "t" | "@id" if features.has(:ids) => ["t", "@id"]
         else => [own]
       }
 
@@ -192,12 +212,12 @@ pub fn any_example(
 
   var columns = List<Output>()
   for _ in 0..=rng.below(3) { columns.push(any_output(edit rng, aliases, usable)) }
-  if has_min_groups {
+  if features.has(:min_groups) {
     columns.push(Output { total: :sum, field: any_field(edit rng, aliases, ["n", "m"]) })
     add_min_groups(edit rng, edit types, edit records)
   }
 
-  if has_periods { go_by_periods(edit rng, edit types) }
+  if features.has(:periods) { go_by_periods(edit rng, edit types) }
 
   Example {
     types,

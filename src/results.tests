@@ -1,5 +1,8 @@
 import random
-import ./examples { Example, Record, any_example, as_value, regions, type_names, value_for }
+import ./examples {
+  Example, Feature, Record, any_example, as_value, each_mix_of, mixes, period_mixes, regions,
+  type_names, value_for,
+}
 import ./names { Region }
 import ./periods { Facet }
 import ./planner
@@ -21,9 +24,9 @@ fn expected_rows(example: Example) -> List<Row> {
 }
 
 // Returns how many regions were permitted the report.
-fn compare_with_single_store(seed: u64, has_periods: Bool, has_ids: Bool) -> Int {
+fn compare_with_single_store(seed: u64, features: [Feature]) -> Int {
   var rng = random.new(seed), permitted = 0
-  example = any_example(edit rng, has_periods: has_periods, has_ids: has_ids)
+  example = any_example(edit rng, features)
   for reader in regions {
     expect (rows_for(example, reader) else continue) == expected_rows(example)
     permitted += 1
@@ -33,26 +36,23 @@ fn compare_with_single_store(seed: u64, has_periods: Bool, has_ids: Bool) -> Int
 }
 
 test "a permitted report gives exactly the rows of a single store" (seed: u64) {
-  _ = compare_with_single_store(seed, each(false, true), each(false, true))
+  _ = compare_with_single_store(seed, each_mix_of([:periods, :ids]))
 }
 
 test "plenty of the made-up reports are permitted, and plenty refused" {
   var permitted = 0
-  (has_periods, has_ids) = (each(false, true), each(false, true))
-  for seed in 0..2_000 {
-    permitted += compare_with_single_store(u64(seed), has_periods, has_ids)
-  }
+  features = each_mix_of([:periods, :ids])
+  for seed in 0..2_000 { permitted += compare_with_single_store(u64(seed), features) }
 
   expect 1_500 < permitted < 4_500
 }
 
 test "a report that passes its checks for small groups has no row dropped or blanked" {
   set_time_limit(120s)
-  (has_periods, has_ids) = each((false, false), (true, false), (true, true))
+  features = each(mixes)
   for seed in 0..2_000 {
     var rng = random.new(u64(seed))
-    example =
-      any_example(edit rng, has_min_groups: true, has_periods: has_periods, has_ids: has_ids)
+    example = any_example(edit rng, features + [:min_groups])
     for reader in regions {
       if small_groups.answer(example, reader) is not :rows { continue }
       expect rows_for(example, reader, max_rows: 10_000) == expected_rows(example)
@@ -82,10 +82,10 @@ fn is_permitted(example: Example, reader: Region) -> Bool {
 
 test "totals that are permitted one at a time are permitted together" {
   set_time_limit(120s)
-  has_periods = each(false, true)
+  features = each_mix_of([:periods])
   for seed in 0..4_000 {
     var rng = random.new(u64(seed))
-    example = any_example(edit rng, has_periods: has_periods)
+    example = any_example(edit rng, features)
     plain = example.report.columns.filter(column => column.total is none)
     totals = example.report.columns.filter(column => column.total is not none)
     if totals.size < 2 { continue }
@@ -101,7 +101,7 @@ test "beside totals, a period is permitted as a plain column exactly when it is 
   var hidden_but_permitted = 0
   for seed in 0..4_000 {
     var rng = random.new(u64(seed))
-    example = any_example(edit rng, has_min_groups: seed % 2 == 0, has_periods: true)
+    example = any_example(edit rng, period_mixes[seed % period_mixes.size])
     if not example.query().has_totals { continue }
     field = "a.d:{examples.pick(edit rng, ["week", "month", "quarter", "year"])}"
     shown = with_columns(example, example.report.columns + [Output { field }])

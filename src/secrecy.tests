@@ -3,7 +3,8 @@
 import random { Rng }
 import ./calendar
 import ./examples {
-  Example, Record, any_example, any_small, field_names, look_up, pick, regions, type_names,
+  Example, Feature, Record, any_example, any_small, each_mix_of, field_names, look_up, mixes,
+  period_mixes, pick, regions, type_names,
 }
 import ./names { Name, Region }
 import ./planner
@@ -51,9 +52,9 @@ fn with_other_secrets(edit rng: Rng, example: Example, reader: Region) -> Exampl
   other
 }
 
-fn look_for_leak(seed: u64, has_periods: Bool, has_ids: Bool) {
+fn look_for_leak(seed: u64, features: [Feature]) {
   var rng = random.new(seed)
-  example = any_example(edit rng, has_periods: has_periods, has_ids: has_ids)
+  example = any_example(edit rng, features)
   for reader in regions {
     plan = planner.plan(example.query(), reader) catch _ { continue }
     other = with_other_secrets(edit rng, example, reader)
@@ -62,14 +63,14 @@ fn look_for_leak(seed: u64, has_periods: Bool, has_ids: Bool) {
 }
 
 test "a report tells a region only what its fields and allowed totals do" (seed: u64) {
-  look_for_leak(seed, each(false, true), each(false, true))
+  look_for_leak(seed, each_mix_of([:periods, :ids]))
 }
 
 // A leak needs a rare mix of report and records, so this tries more than the test above would.
 test "nor does any of the first few thousand reports" {
   set_time_limit(120s)
-  (has_periods, has_ids) = each((false, false), (true, false), (true, true))
-  for seed in 0..4_000 { look_for_leak(u64(seed), has_periods, has_ids) }
+  features = each(mixes)
+  for seed in 0..4_000 { look_for_leak(u64(seed), features) }
 }
 
 // Wherever the date is hidden from `reader`, and its allowances name just one period of it, moves
@@ -96,7 +97,7 @@ test "neither rows nor a refusal depend on a hidden date's day within its allowe
   var compared = 0
   for seed in 0..12_000 {
     var rng = random.new(u64(seed))
-    example = any_example(edit rng, has_min_groups: seed % 2 == 0, has_periods: true)
+    example = any_example(edit rng, period_mixes[seed % period_mixes.size])
     for reader in regions {
       other = with_other_days(edit rng, example, reader)
       if other.records == example.records { continue }
@@ -180,7 +181,7 @@ test "nor does a refusal for a small group tell it anything of such a field" {
   set_time_limit(120s)
   for seed in 0..2_000 {
     var rng = random.new(u64(seed))
-    example = any_example(edit rng, has_min_groups: true)
+    example = any_example(edit rng, [:min_groups])
     reader = pick(edit rng, regions)
     other = with_other_unnamed_secrets(edit rng, example, reader)
     expect small_groups.answer(example, reader) == small_groups.answer(other, reader)

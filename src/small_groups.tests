@@ -2,7 +2,7 @@
 // and shares nothing with the code that plans and runs the checks.
 import random
 import ./calendar
-import ./examples { Example, Record, any_example, look_up, regions }
+import ./examples { Example, Record, any_example, look_up, mixes, regions }
 import ./names { Name, Region }
 import ./planner
 import ./report { Output }
@@ -133,11 +133,10 @@ fn right_answers(example: Example, reader: Region) -> List<Answer> {
 test "a hidden sum is given exactly when an allowance that permits it has no small group" {
   set_time_limit(120s)
   var given = 0, refused = 0
-  (has_periods, has_ids) = each((false, false), (true, false), (true, true))
+  features = each(mixes)
   for seed in 0..7_000 {
     var rng = random.new(u64(seed))
-    example =
-      any_example(edit rng, has_min_groups: true, has_periods: has_periods, has_ids: has_ids)
+    example = any_example(edit rng, features + [:min_groups])
     for reader in regions {
       found = answer(example, reader)
       expect right_answers(example, reader).has(found)
@@ -163,11 +162,10 @@ fn weights(example: Example, sum: HiddenSum, at: Size) -> List<Int?> {
 // This doesn't consult the rule, or look at any allowance's `by`.
 test "each hidden value in a sum is mixed with enough others that no row tells apart from it" {
   set_time_limit(120s)
-  (has_periods, has_ids) = each((false, false), (true, false), (true, true))
+  features = each(mixes)
   for seed in 0..2_000 {
     var rng = random.new(u64(seed))
-    example =
-      any_example(edit rng, has_min_groups: true, has_periods: has_periods, has_ids: has_ids)
+    example = any_example(edit rng, features + [:min_groups])
     reader = regions[seed % 3]
     if answer(example, reader) is not :rows { continue }
     for sum in hidden_sums(example, reader) {

@@ -1,6 +1,6 @@
 import random
 import ./calendar
-import ./examples { any_example, regions }
+import ./examples { Feature, any_example, each_mix_of, regions }
 import ./samples { on_batches, plants }
 
 test "a plan shows each step's region, and what crosses each border" {
@@ -69,13 +69,7 @@ test "no step handles a field that its region may not read, and every crossing i
   seed: u64,
 ) {
   var rng = random.new(seed)
-  example = any_example(
-    edit rng,
-    has_min_groups: each(false, true),
-    has_periods: each(false, true),
-    has_ids: each(false, true),
-  )
-
+  example = any_example(edit rng, each_mix_of(Feature.all))
   asked = example.query()
   var read_in = Map<Text, List<Region>>()
   for source in asked.sources {

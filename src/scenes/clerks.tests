@@ -3,7 +3,9 @@ import json { Json }
 import random { Rng }
 import server/scenarios { Reply, TestClient }
 import ../calendar
-import ../examples { any_example, any_value, field_names, id_at, pick, regions }
+import ../examples {
+  Feature, any_example, any_value, each_mix_of, field_names, id_at, pick, regions,
+}
 import ../names { Name, Region }
 import ../periods { Facet }
 import ../schema { RecordType }
@@ -37,12 +39,12 @@ fn value_in(records: Records, id: Str, name: Name) -> json.Tree {
 
 type Asked = deletion | write(Map<Name, json.Tree>)
 
-fn any_request(edit rng: Rng, has_periods: Bool) -> Asked {
+fn any_request(edit rng: Rng, features: [Feature]) -> Asked {
   if rng.below(4) == 0 { return :deletion }
   var fields = Map<Name, json.Tree>()
   for _ in 0..=rng.below(2) {
     name = pick(edit rng, field_names)
-    fields[name] = as_json(name, any_value(edit rng, name, has_periods))
+    fields[name] = as_json(name, any_value(edit rng, name, features))
   }
 
   :write(fields)
@@ -63,18 +65,16 @@ fn Attempt.hidden_fields(self) -> List<Name> {
   field_names.filter(name => not @record_type.fields[name].read_in.has(@from))
 }
 
-// Seeds of 20 and up give examples that have periods.
-fn for_each_attempt(seed: Int, judge: fn(Attempt)) {
+fn for_each_attempt(seed: Int, features: [Feature], judge: fn(Attempt)) {
   var rng = random.new(u64(seed))
-  has_periods = seed >= 20
-  example = any_example(edit rng, has_periods: has_periods)
+  example = any_example(edit rng, features)
   clerks = Map.of(regions, region => (region, hire(region, "clerk")))
   save_example(example, clerks)
 
   var before = all_records(clerks)
   for _ in 0..30 {
     (from, id, asked) =
-      (pick(edit rng, regions), id_at(rng.below(7)), any_request(edit rng, has_periods))
+      (pick(edit rng, regions), id_at(rng.below(7)), any_request(edit rng, features))
     reply = match asked {
       :deletion => clerks[from].delete("/types/a/records/{id}")
       :write(fields) => save(clerks[from], id, json.encode_deep(fields), "a")
@@ -88,8 +88,8 @@ fn for_each_attempt(seed: Int, judge: fn(Attempt)) {
 
 test "nothing that a clerk sends changes or erases a value that's hidden from their region" {
   set_time_limit(120s)
-  seed = each(0..40)
-  with_server(() => for_each_attempt(seed, attempt => {
+  (seed, features) = (each(0..40), each_mix_of([:periods]))
+  with_server(() => for_each_attempt(seed, features, attempt => {
     for name in attempt.hidden_fields() {
       for id, record in attempt.before { expect value_in(attempt.after, id, name) == record[name] }
     }
@@ -98,8 +98,8 @@ test "nothing that a clerk sends changes or erases a value that's hidden from th
 
 test "a deletion is refused exactly when a field is hidden, whatever the record holds" {
   set_time_limit(120s)
-  seed = each(0..40)
-  with_server(() => for_each_attempt(seed, attempt => {
+  (seed, features) = (each(0..40), each_mix_of([:periods]))
+  with_server(() => for_each_attempt(seed, features, attempt => {
     if attempt.asked is not :deletion { return }
     (hidden, reply) = (attempt.hidden_fields(), attempt.reply)
     if hidden.is_empty() {
@@ -136,8 +136,8 @@ fn seen_as(facet: Facet, value: json.Tree) -> json.Tree {
 
 test "nothing that a clerk sends takes a record out of its group under their allowance" {
   set_time_limit(120s)
-  seed = each(0..40)
-  with_server(() => for_each_attempt(seed, attempt => {
+  (seed, features) = (each(0..40), each_mix_of([:periods]))
+  with_server(() => for_each_attempt(seed, features, attempt => {
     for facet in attempt.grouping_facets() {
       for id, record in attempt.before {
         expect seen_as(facet, value_in(attempt.after, id, facet.name))
@@ -149,8 +149,8 @@ test "nothing that a clerk sends takes a record out of its group under their all
 
 test "a write is saved in full, unless it has a hidden field, regroups or empties no record" {
   set_time_limit(120s)
-  seed = each(0..40)
-  with_server(() => for_each_attempt(seed, attempt => {
+  (seed, features) = (each(0..40), each_mix_of([:periods]))
+  with_server(() => for_each_attempt(seed, features, attempt => {
     :write(fields) = attempt.asked else return
     (id, reply) = (attempt.id, attempt.reply)
     in_the_way = fields.keys().filter(name => {

@@ -4,7 +4,7 @@ import json
 import random { Rng }
 import server/scenarios { TestClient, power_loss, start }
 import ../calendar
-import ../examples { Example, any_example, id_at, regions, value_for }
+import ../examples { Example, Feature, any_example, each_mix_of, id_at, mixes, regions, value_for }
 import ../names { Region }
 import ../schema { Field, RecordType }
 import ../single_store
@@ -81,14 +81,8 @@ fn expected_rows(example: Example) -> Text {
 }
 
 // Another example, whose fields are kept in the same regions as `earlier`'s.
-fn next_example(
-  edit rng: Rng,
-  earlier: Example,
-  has_min_groups: Bool,
-  has_periods: Bool,
-  has_ids: Bool,
-) -> Example {
-  var next = any_example(edit rng, has_min_groups, has_periods, has_ids)
+fn next_example(edit rng: Rng, earlier: Example, features: [Feature]) -> Example {
+  var next = any_example(edit rng, features)
   for type_name, edit record_type in next.types {
     for name, field in earlier.types[type_name].fields {
       var read_in = copy record_type.fields[name].read_in
@@ -101,14 +95,9 @@ fn next_example(
 }
 
 // Replaces the types, records and report twenty times, and returns how many results it compared.
-fn compare_through_routes(
-  seed: u64,
-  has_min_groups: Bool,
-  has_periods: Bool,
-  has_ids: Bool,
-) -> Int {
+fn compare_through_routes(seed: u64, features: [Feature]) -> Int {
   var rng = random.new(seed), compared = 0
-  var example = any_example(edit rng, has_min_groups, has_periods, has_ids)
+  var example = any_example(edit rng, features)
   clerks = Map.of(regions, region => (region, hire(region, "clerk")))
   analysts = Map.of(regions, region => (region, hire(region, "analyst")))
   for round in 0..20 {
@@ -136,7 +125,7 @@ fn compare_through_routes(
         and reply.text_at("field") == field
     }
 
-    next = next_example(edit rng, example, has_min_groups, has_periods, has_ids)
+    next = next_example(edit rng, example, features)
     for name, records in example.records {
       for position in next.records[name].size..records.size {
         expect admin().delete("/types/{name}/records/{id_at(position)}").status() == 204
@@ -151,9 +140,7 @@ fn compare_through_routes(
 
 test "the server gives a single store's rows, as its types, records and report change" {
   set_time_limit(120s)
-  (seed, has_min_groups) = (each(0..8), each(false, true))
-  (has_periods, has_ids) = each((false, false), (true, false), (true, true))
-  with_server(
-    () => expect compare_through_routes(u64(seed), has_min_groups, has_periods, has_ids) >= 10
-  )
+  seed = each(0..8)
+  features = each(mixes) + each_mix_of([:min_groups])
+  with_server(() => expect compare_through_routes(u64(seed), features) >= 10)
 }
