@@ -38,6 +38,9 @@ pub data Example {
   constants: List<Int?>,
 }
 
+// What a region gets for an example's report. A refusal has the field that it names.
+pub type Answer = rows | restricted(Text) | group_too_small(Text)
+
 // What an example can have, besides plain fields and allowances. Without `min_groups`, whether its
 // report runs doesn't depend on its records.
 pub type Feature = min_groups | periods | ids

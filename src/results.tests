@@ -6,10 +6,10 @@ import ./examples {
 import ./names { Region }
 import ./periods { Facet }
 import ./planner
+import ./real_run
 import ./report { Join, Output, Report }
 import ./schema { Field, RecordType }
 import ./single_store
-import ./small_groups
 
 // Returns none if the report is refused.
 fn rows_for(example: Example, reader: Region, max_rows: Int = 1_000) -> List<Row>? {
@@ -54,7 +54,7 @@ test "a report that passes its checks for small groups has no row dropped or bla
     var rng = random.new(u64(seed))
     example = any_example(edit rng, features + [:min_groups])
     for reader in regions {
-      if small_groups.answer(example, reader) is not :rows { continue }
+      if real_run.answer(example, reader) is not :rows { continue }
       expect rows_for(example, reader, max_rows: 10_000) == expected_rows(example)
     }
   }

@@ -8,9 +8,9 @@ import ./examples {
 }
 import ./names { Name, Region }
 import ./planner
+import ./real_run
 import ./results
 import ./schema { Allowance }
-import ./small_groups
 
 // What an allowance lets out: for each combination of its `by`, the count and then the sums.
 fn allowed_totals(records: [Record], allowance: Allowance) -> Map<List<Int?>, List<Int>> {
@@ -101,8 +101,8 @@ test "neither rows nor a refusal depend on a hidden date's day within its allowe
     for reader in regions {
       other = with_other_days(edit rng, example, reader)
       if other.records == example.records { continue }
-      answer = small_groups.answer(example, reader)
-      expect small_groups.answer(other, reader) == answer
+      answer = real_run.answer(example, reader)
+      expect real_run.answer(other, reader) == answer
       if answer is not :rows { continue }
       plan = planner.plan(example.query(), reader)
       expect results.run(example.snapshot(), "r", plan) == results.run(other.snapshot(), "r", plan)
@@ -184,6 +184,6 @@ test "nor does a refusal for a small group tell it anything of such a field" {
     example = any_example(edit rng, [:min_groups])
     reader = pick(edit rng, regions)
     other = with_other_unnamed_secrets(edit rng, example, reader)
-    expect small_groups.answer(example, reader) == small_groups.answer(other, reader)
+    expect real_run.answer(example, reader) == real_run.answer(other, reader)
   }
 }

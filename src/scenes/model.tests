@@ -6,9 +6,9 @@ import server/scenarios { TestClient, power_loss, start }
 import ../calendar
 import ../examples { Example, Feature, any_example, each_mix_of, id_at, mixes, regions, value_for }
 import ../names { Region }
+import ../real_run
 import ../schema { Field, RecordType }
 import ../single_store
-import ../small_groups
 import ./helpers/company { admin, hire, with_server }
 
 with scenarios
@@ -110,7 +110,7 @@ fn compare_through_routes(seed: u64, features: [Feature]) -> Int {
 
     for region, analyst in analysts {
       reply = analyst.get("/reports/r/results")
-      (code, field) = match small_groups.answer(example, region) {
+      (code, field) = match real_run.answer(example, region) {
         :restricted(field) => ("restricted", field)
         :group_too_small(field) => ("group_too_small", field)
         :rows => {
