@@ -173,7 +173,7 @@ pub spec fn is_to_blame(refusal: Refusal, reader: Region) -> Bool {
 }
 
 pub fn plan(query: Query, reader: Region) -> Plan fails Refusal {
-  claim if succeeds { result.query == query and result.reader == reader }
+  claim if succeeds { identical(result.query, query) and result.reader == reader }
 
   // Wherever its fields are kept, a report has a plan for a region that may read them all.
   claim if every source in query.sources { reads_all(reader, source) } { succeeds }

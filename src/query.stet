@@ -18,7 +18,7 @@ pub data Query { sources: List<Source>, columns: List<Column>, has_totals: Bool 
 pub data Source {
   alias: Name,
   type_name: Name,
-  fields: List<Used>,
+  fields: Map<Name, Field>,
   allowances: List<Allowance>,
   filters: List<Filter> = [],
   keys: List<Used> = [],
@@ -50,14 +50,15 @@ pub fn Source.grouped_for(self, allowance: Allowance, sums: [Used]) -> Source {
   claim every used: Used {
     result.keys.has(used)
       == (allowance.by.has(used.facet())
-        and any whole in @fields { whole.name == used.name and whole.field == used.field })
+        and used.field is not none
+        and @fields.get(used.name) == used.field)
   }
 
-  keys = @fields.flat_map(used => forms_in(allowance.by, used))
+  keys = @fields.keys().flat_map(name => forms_in(allowance.by, name, @fields[name]))
   Source {
     alias: @alias,
     type_name: @type_name,
-    fields: [],
+    fields: Map(),
     allowances: [],
     filters: @filters,
     keys,
@@ -66,16 +67,15 @@ pub fn Source.grouped_for(self, allowance: Allowance, sums: [Used]) -> Source {
 }
 
 // The field itself and each of its periods, as far as `by` names them.
-fn forms_in(by: [Facet], whole: Used) -> List<Used> {
+fn forms_in(by: [Facet], name: Name, field: Field) -> List<Used> {
   claim every used: Used {
-    result.has(used)
-      == (used.name == whole.name and used.field == whole.field and by.has(used.facet()))
+    result.has(used) == (used.name == name and used.field == field and by.has(used.facet()))
   }
 
-  named = by.filter(facet => facet.name == whole.name)
+  named = by.filter(facet => facet.name == name)
   periods.forms
     .filter(period => named.any(facet => facet.period == period))
-    .map(period => Used { ..whole, period })
+    .map(period => Used { name, field, period })
 }
 
 // A field, or with a `period`, that period of it. A period is kept and read where its date is.
@@ -98,12 +98,6 @@ pub fn Used.home_for(self, region: Region) -> Region {
   claim if @field is some(field) { result == field.kept_in } else { result == region }
 
   @field?.kept_in else region
-}
-
-fn fields_of(record_type: RecordType) -> List<Used> {
-  claim lists_fields_of(result, record_type)
-
-  record_type.fields.map((name, field) => Used { name, field })
 }
 
 // `position` is the filter's place among all of the report's, and `id` is its condition's.
@@ -218,17 +212,18 @@ pub fn resolve(report: Report, find_type: fn(Name) -> RecordType?) -> Query {
 
 // The sources so far.
 type Scope { sources: List<Source> = [] }
-  claim every source in @sources { source.uses_only_own_fields() }
+  claim every source in @sources { source.has_only(source.fields) }
   claim @sources.all_distinct(source => source.alias)
 
 fn Scope.add_source(edit self, path: Str, alias: Name, type_name: Name, found: RecordType?) {
   claim if succeeds {
     found is some(record_type)
-      and @sources.last() is some(added)
-      and lists_fields_of(added.fields, record_type)
-      and @sources
-        == old @sources
-          + [Source { alias, type_name, fields: added.fields, allowances: record_type.totals }]
+      and identical(
+        @sources,
+        old @sources + [
+          Source { alias, type_name, fields: record_type.fields, allowances: record_type.totals },
+        ],
+      )
   }
 
   record_type = found else fail problems.invalid(path, "There is no type {type_name}.")
@@ -236,8 +231,12 @@ fn Scope.add_source(edit self, path: Str, alias: Name, type_name: Name, found: R
     fail problems.invalid(path, "The name {alias} is taken, so give this another with \"as\".")
   }
 
-  fields = fields_of(record_type)
-  @sources.push(Source { alias, type_name, fields, allowances: record_type.totals })
+  @sources.push(Source {
+    alias,
+    type_name,
+    fields: record_type.fields,
+    allowances: record_type.totals,
+  })
 }
 
 fn Scope.add_join(edit self, path: Str, join: Join, found: RecordType?) {
@@ -247,7 +246,7 @@ fn Scope.add_join(edit self, path: Str, join: Join, found: RecordType?) {
       and @sources.last() is some(added)
       and added.alias == join.source_alias()
       and added.type_name == join.type_name
-      and lists_fields_of(added.fields, record_type)
+      and identical(added.fields, record_type.fields)
       and added.allowances == record_type.totals
       and added.filters.is_empty()
       and added.sums.is_empty()
@@ -257,8 +256,11 @@ fn Scope.add_join(edit self, path: Str, join: Join, found: RecordType?) {
   claim if succeeds {
     every index, was in old @sources {
       index < @sources.size
-        and @sources[index]
-          == Source { ..was, keys: @sources[index].keys, joined: @sources[index].joined }
+        and identical(@sources[index], Source {
+          ..was,
+          keys: @sources[index].keys,
+          joined: @sources[index].joined,
+        })
         and was.keys.is_prefix_of(@sources[index].keys)
         and every key in was.joined { @sources[index].joined.has(key) }
     }
@@ -328,7 +330,7 @@ fn Scope.add_column(edit self, path: Str, output: Output) -> Column {
 
   claim every index, was in old @sources {
     now = @sources[index]
-    now == Source { ..was, keys: now.keys, sums: now.sums, extremes: now.extremes }
+    identical(now, Source { ..was, keys: now.keys, sums: now.sums, extremes: now.extremes })
       and was.keys.is_prefix_of(now.keys)
       and was.sums.is_prefix_of(now.sums)
       and was.extremes.is_prefix_of(now.extremes)
@@ -357,7 +359,7 @@ fn Scope.find(self, path: Str, reference: Reference) -> (Size, Used) {
     (source, used) = result
     source < @sources.size
       and refers_to(reference, @sources[source].alias, used.facet())
-      and is_among(@sources[source].fields, used)
+      and @sources[source].fields.get(used.name) == used.field
   }
 
   (alias, rest) = reference.cut('.')
@@ -373,10 +375,10 @@ fn Scope.find(self, path: Str, reference: Reference) -> (Size, Used) {
 fn Scope.find_in(self, source: Size, path: Str, facet: Facet) -> Used {
   proved require source < @sources.size
   claim if succeeds {
-    result.facet() == facet and is_among(@sources[source].fields, result)
+    result.facet() == facet and @sources[source].fields.get(facet.name) == result.field
   }
 
-  field = @sources[source].fields.first_where(whole => whole.name == facet.name)?.field
+  field: read Field? = @sources[source].fields.get(facet.name)
   if field is none and facet.name != id_name {
     fail no_field(path, "{@sources[source].alias}.{facet}")
   }
@@ -393,20 +395,20 @@ fn no_field(path: Str, reference: Str) -> error.Error {
 }
 
 fn Scope.add_key(edit self, source: Size, used: Used) -> Slot {
-  proved require source < @sources.size and is_among(@sources[source].fields, used)
+  proved require source < @sources.size and @sources[source].fields.get(used.name) == used.field
 
   Slot { source, at: position_in(edit @sources[source].keys, used) }
 }
 
 fn Scope.add_joined(edit self, source: Size, used: Used) -> Slot {
-  proved require source < @sources.size and is_among(@sources[source].fields, used)
+  proved require source < @sources.size and @sources[source].fields.get(used.name) == used.field
 
   _ = position_in(edit @sources[source].joined, used)
   @add_key(source, used)
 }
 
 fn Scope.add_extreme(edit self, source: Size, used: Used) -> Slot {
-  proved require source < @sources.size and is_among(@sources[source].fields, used)
+  proved require source < @sources.size and @sources[source].fields.get(used.name) == used.field
 
   Slot { source, at: position_in(edit @sources[source].extremes, used) }
 }

@@ -109,36 +109,13 @@ spec fn Source.uses_no_more_than(self, report: Report) -> Bool {
 }
 
 pub spec fn Source.is_defined_by(self, record_type: RecordType) -> Bool {
-  lists_fields_of(@fields, record_type)
+  identical(@fields, record_type.fields)
     and @allowances == record_type.totals
     and @has_only(record_type.fields)
 }
 
-spec fn lists_fields_of(fields: [Used], record_type: RecordType) -> Bool {
-  opaque
-  (every used in fields {
-    used.field is not none
-      and record_type.fields.get(used.name) == used.field
-      and used.period is none
-  }) and every name, field in record_type.fields { fields.has(Used { name, field }) }
-}
-
 spec fn Source.has_type(self, record_type: RecordType) -> Bool {
-  lists_fields_of(@fields, record_type) and @allowances == record_type.totals
-}
-
-// It's one of these fields, a period of one, or the id.
-spec fn is_among(fields: [Used], used: Used) -> Bool {
-  used.field is none
-    or any whole in fields { whole.name == used.name and whole.field == used.field }
-}
-
-spec fn Source.uses_only_own_fields(self) -> Bool {
-  (every key in @keys { is_among(@fields, key) })
-    and (every key in @joined { is_among(@fields, key) })
-    and (every sum in @sums { is_among(@fields, sum) })
-    and (every extreme in @extremes { is_among(@fields, extreme) })
-    and every filter in @filters { is_among(@fields, filter.used) }
+  identical(@fields, record_type.fields) and @allowances == record_type.totals
 }
 
 spec fn Source.has_only(self, fields: Map<Name, Field>) -> Bool {

@@ -29,7 +29,7 @@ fn run(analyst: Analyst, request: Request, name: Name) -> Response {
   // The only plan that's run is this report's, for the caller's own region.
   claim before plan_for(_, planned, reader) { planned == name and reader == analyst.region }
   claim before results.run(_, ran, plan, _) {
-    ran == name and any plan_for(_, _, _) returned made { made == plan }
+    ran == name and any plan_for(_, _, _) returned made { identical(made, plan) }
   }
 
   (saved, reader) = (snapshot.now(), analyst.region)
